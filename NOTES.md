@@ -1,0 +1,51 @@
+# Notes
+
+## Open questions
+- **What if no car holds everyone?** The spec has one trip a day, so the app doesn't split a day
+  between two cars. It suggests nobody, and says how many seats the largest car has.
+- **Does "furthest behind" count trips that are only planned?** Here it doesn't, so one person can
+  be suggested for several days running until a trip is recorded. Where the planned days would
+  change the answer, the app also names who is likely by then.
+- **May a trip have more people than its driver's car has seats?** Here it may, after a warning,
+  since the ledger records what happened, and they may have borrowed a car.
+- **Who drives if two riders are level and neither has ever driven?** The first by name.
+
+## Rules that always hold
+
+### Who may see and do what
+- A visitor sees only the sign-in form. People get in by invitation.
+- A member sees everyone's name, seats, days, trips and balance, and every correction.
+- Only you tick your days, and only you say how many seats your car has.
+- A member records only a trip that they drove. A coordinator can record one for any driver.
+- Only a coordinator corrects or removes a trip, or changes the carpool's settings.
+- A report of a mistake is seen only by the person who wrote it and by coordinators.
+- Only coordinators see email addresses, invite people and disable them. An admin is a coordinator
+  who also gives out roles.
+
+### The ledger
+- Everyone aboard, the driver too, owes exactly the same part of a trip, and the driver earns the
+  whole of it.
+- Everyone's balances add up to exactly zero.
+- A day you didn't ride never changes your balance.
+- A day has one trip. If two people record it, only the first is saved, and the second is told.
+- No trip is recorded for a day that hasn't come.
+- A trip has a driver and at least one passenger, and nobody is aboard twice.
+- A saved trip never changes without a correction that says who changed it, and why. Corrections are
+  never edited or removed.
+- Nobody drops out of the ledger, even if they leave the carpool.
+
+### Whose turn it is
+- The suggested driver is riding that day, and has a seat for everyone who is.
+- No other such rider is further behind.
+- Ties go to whoever drove least recently. Never having driven is the least recent of all.
+- Somebody is suggested whenever two or more are riding and one of them has enough seats.
+- Nobody changes their tick for a day that has passed.
+
+## Other rules that you'd notice
+- Seats include the driver's. A car has 2 to 15, and a trip has at most 15 people.
+- Someone who hasn't said how many seats they have counts as having no car.
+- You can ride on a day without offering your car, and then you aren't suggested for it.
+- Days can be ticked up to a year ahead. Today's ticks close when its trip is recorded.
+- A trip can be recorded for any earlier day, and can include people who hadn't ticked it.
+- "Today" is the date in the carpool's time zone, which is UTC until a coordinator sets it.
+- Balances are kept exactly, and shown in trips to two decimals.

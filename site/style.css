@@ -14,3 +14,4 @@ fieldset[name=code] { display: contents }
 .inline-form { display: flex; flex-flow: row wrap; align-items: end; gap: 1rem }
 .inline-form > div { flex: 1 1 12rem }
 .inline-form > :is(p, .form-error) { flex-basis: 100% }
+.tight { --gap: 0.375rem }

@@ -1,9 +1,11 @@
 // What the server saves, and the rules that it follows. Rows are held in memory, and each change is
 // synced to a log on disk before the reply is sent.
+import time { Date }
 import server/members
 import server/saved_state
 import server/store
 import ../share/units { max_seats }
+import ./pool_settings { Settings }
 import ./roles { Role }
 
 // A form shows the message that follows each `where`.
@@ -17,6 +19,7 @@ pub type Seats = Int where it == 0 or 2 <= it <= max_seats, "Choose from 2 to 15
 pub data Person { name: UserName, seats: Seats? = none }
 
 pub type State {
+  pub settings: Settings = Settings {},
   pub people: store.Table<Text, Person> = store.Table(),  // by account id
 }
 
@@ -43,8 +46,13 @@ pub State is saved_state.Stored {
   // This runs after every change, whichever mutation, job or sign-up made it. If a rule is broken,
   // nothing is saved. state.tests breaks each one on purpose.
   fn rules(before: State, after: State, edit tx: saved_state.Tx) {
-    State { people } = after
+    State { settings, people } = after
     is_coordinator = tx.role >= Role.coordinator.rank()
+
+    tx.guard_rule(
+      "only a coordinator changes the settings",
+      is_coordinator or settings == before.settings,
+    )
 
     only_own_row = people.all_changes(before.people, (id, _, _) => id == tx.user_id)
     tx.guard_rule("only a coordinator adds or changes someone else", only_own_row or is_coordinator)
@@ -60,3 +68,5 @@ pub State is saved_state.Stored {
 pub fn State.name_of(self, id: Str) -> Text {
   @people.get(id)?.name else panic("every account has a person")
 }
+
+pub fn State.today(self, now: Moment) -> Date { @settings.date_at(now) }

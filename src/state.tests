@@ -31,3 +31,7 @@ test "only a coordinator adds or changes someone else" {
 test "only you say how many seats your car has" {
   expect who_may(db => db.people.put("ann", Person { name: "Someone", seats: 4 })) == ["ann"]
 }
+
+test "only a coordinator changes the settings" {
+  expect who_may(db => { db.settings.has_weekends = true }) == ["cy"]
+}

@@ -5,6 +5,7 @@ import router
 import widgets/dialog
 import widgets/menus
 import widgets/toasts
+import ../../src/pool
 import ../../src/profile
 import ./sign_in { SignInAgain }
 
@@ -26,15 +27,19 @@ pub view VisitorLayout(children: view()) in Layout { <main class="flow narrow">c
 // Goes around the screens that need an account.
 pub view Shell(children: view()) in Layout {
   live me = await Server.profile.me()
+  live settings = await Server.pool.details()
 
   task live { await Server.follow_changes() }
 
   <div class="shell">
     <header>
-      <a class="brand" href="/"><Icon name={icons.car_front}/>"Whose Turn to Drive"</a>
+      <a class="brand" href="/"><Icon name={icons.car_front}/>{@settings.name}</a>
       <nav>
         if @me.is_coordinator {
           <NavLink href="/people" section="people"><Icon name={icons.users}/>"People"</NavLink>
+          <NavLink href="/settings" section="settings">
+            <Icon name={icons.settings}/>"Settings"
+          </NavLink>
         }
       </nav>
       <menus.Menu class="ghost" aria-label="Your menu">

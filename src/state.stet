@@ -5,6 +5,8 @@ import server/members
 import server/saved_state
 import server/store
 import ../share/units { max_seats }
+import ./crew { Crew }
+import ./ledger { DatedCrew, Ledger }
 import ./pool_settings { Settings }
 import ./roles { Role }
 
@@ -15,12 +17,16 @@ pub type UserName = Text
 // A car's seats include the driver's, and 0 means that there's no car.
 pub type Seats = Int where it == 0 or 2 <= it <= max_seats, "Choose from 2 to 15 seats, or no car."
 
-// `seats` is none until they've said.
-pub data Person { name: UserName, seats: Seats? = none }
+// `seats` is none until they've said. Someone who leaves keeps their row, since their balance
+// stays.
+pub data Person { name: UserName, seats: Seats? = none, has_left: Bool = false }
+
+pub data Trip { crew: Crew, recorded_by: Text, recorded_at: Moment }
 
 pub type State {
   pub settings: Settings = Settings {},
   pub people: store.Table<Text, Person> = store.Table(),  // by account id
+  pub trips: store.Table<Date, Trip> = store.Table(),
 }
 
 pub State is store.Tables
@@ -46,22 +52,68 @@ pub State is saved_state.Stored {
   // This runs after every change, whichever mutation, job or sign-up made it. If a rule is broken,
   // nothing is saved. state.tests breaks each one on purpose.
   fn rules(before: State, after: State, edit tx: saved_state.Tx) {
-    State { settings, people } = after
+    State { settings, people, trips } = after
     is_coordinator = tx.role >= Role.coordinator.rank()
 
-    tx.guard_rule(
+    kept_settings = tx.keeps_rule(
       "only a coordinator changes the settings",
       is_coordinator or settings == before.settings,
     )
+    proved require kept_settings
 
     only_own_row = people.all_changes(before.people, (id, _, _) => id == tx.user_id)
-    tx.guard_rule("only a coordinator adds or changes someone else", only_own_row or is_coordinator)
+    kept_only_own_row = tx.keeps_rule(
+      "only a coordinator adds or changes someone else",
+      only_own_row or is_coordinator,
+    )
+    proved require kept_only_own_row
 
     only_own_seats = people.all_changes(before.people, (id, old_person, new_person) => {
       id == tx.user_id or old_person?.seats == new_person?.seats
     })
 
-    tx.guard_rule("only you say how many seats your car has", only_own_seats)
+    kept_only_own_seats = tx.keeps_rule("only you say how many seats your car has", only_own_seats)
+    proved require kept_only_own_seats
+
+    by_driver = trips.all_changes(before.trips, (_, old_trip, new_trip) => {
+      old_trip is not none
+        or (new_trip is some(trip)
+          and trip.recorded_by == tx.user_id
+          and (is_coordinator or trip.crew.driver == tx.user_id))
+    })
+
+    kept_by_driver = tx.keeps_rule("only its driver or a coordinator records a trip", by_driver)
+    proved require kept_by_driver
+
+    has_come = trips.all_changes(before.trips, (day, old_trip, _) => {
+      old_trip is not none or day <= before.today(tx.now)
+    })
+
+    kept_has_come = tx.keeps_rule("no trip is recorded for a day that hasn't come", has_come)
+    proved require kept_has_come
+
+    first_stays = trips.all_old_rows(before.trips, _ => false)
+    kept_first_stays = tx.keeps_rule("only the first record of a day is saved", first_stays)
+    proved require kept_first_stays
+  }
+
+  // A new release also tests these on all the rows that it starts with.
+  fn invariants(before: State, after: State, edit checks: saved_state.Checks) {
+    State { people, trips, .. } = after
+
+    are_known = trips.all_new_values(
+      before.trips,
+      trip => trip.crew,
+      crew => {
+        people.has(crew.driver) and crew.passengers.all(id => people.has(id))
+      },
+    )
+    kept_are_known = checks.keeps_rule("everyone on a trip is in the ledger", are_known)
+    proved require kept_are_known
+
+    all_stay = people.all_changes(before.people, (_, _, person) => person is not none)
+    kept_all_stay = checks.keeps_rule("nobody drops out of the ledger", all_stay)
+    proved require kept_all_stay
   }
 }
 
@@ -70,3 +122,7 @@ pub fn State.name_of(self, id: Str) -> Text {
 }
 
 pub fn State.today(self, now: Moment) -> Date { @settings.date_at(now) }
+
+pub fn State.ledger(self) -> Ledger {
+  Ledger.of(@trips.all().map(row => DatedCrew { day: row.key(), crew: row.value().crew }))
+}

@@ -1,17 +1,23 @@
 // These tests break each rule on purpose. The mutations never do, so nothing else would notice if
 // a rule were weakened or removed.
+import ./ledger { crew_of, march }
 
-// Ann and Bo are members, and Cy is a coordinator.
+// Ann and Bo are members, and Cy is a coordinator. It's March 2, and Ann drove Bo yesterday.
 fn sample_state() -> State {
   var sample = State {}
   for id in ["ann", "bo", "cy"] { sample.people.insert(id, Person { name: "Someone" }) }
+  sample.trips.insert(march(1), trip_by("ann", crew_of("ann", ["bo"])))
   sample
+}
+
+fn trip_by(recorded_by: Str, crew: Crew) -> Trip {
+  Trip { crew, recorded_by, recorded_at: Moment.epoch() }
 }
 
 fn is_allowed(user_id: Str, make_edit: fn(edit State)) -> Bool {
   before = sample_state()
   role: Role = if user_id == "cy" { :coordinator } else { :member }
-  var after = copy before, tx = saved_state.fake_tx(user_id, Moment.epoch(), role.rank())
+  var after = copy before, tx = saved_state.fake_tx(user_id, march(2).start_of_day(), role.rank())
   make_edit(edit after)
   saved_state.run_rules(before, after, edit tx)
   tx.broken_rule is none
@@ -34,4 +40,27 @@ test "only you say how many seats your car has" {
 
 test "only a coordinator changes the settings" {
   expect who_may(db => { db.settings.has_weekends = true }) == ["cy"]
+}
+
+test "only its driver or a coordinator records a trip, and in their own name" {
+  crew = crew_of("ann", ["bo"])
+  expect who_may(db => db.trips.put(march(2), trip_by("ann", crew))) == ["ann"]
+  expect who_may(db => db.trips.put(march(2), trip_by("bo", crew))).is_empty()
+  expect who_may(db => db.trips.put(march(2), trip_by("cy", crew))) == ["cy"]
+}
+
+test "no trip is recorded for a day that hasn't come" {
+  expect who_may(db => db.trips.put(march(3), trip_by("cy", crew_of("cy", ["bo"])))).is_empty()
+}
+
+test "only the first record of a day is saved" {
+  second = trip_by(each("bo", "cy"), crew_of("bo", ["ann"]))
+  expect who_may(db => db.trips.put(march(1), second)).is_empty()
+  expect who_may(db => db.trips.remove(march(1))).is_empty()
+}
+
+test "everyone on a trip is in the ledger, and stays there" {
+  crew = each(crew_of("cy", ["stranger"]), crew_of("stranger", ["cy"]))
+  expect who_may(db => db.trips.put(march(2), trip_by("cy", crew))).is_empty()
+  expect who_may(db => db.people.remove("bo")).is_empty()
 }

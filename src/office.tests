@@ -1,0 +1,36 @@
+// The coworkers that most scenes begin with. A scene starts on Monday, March 1.
+import time { Date }
+import server/scenarios { TestClient }
+import ./people { invited }
+import ./profile { set_seats }
+import ./roles { Role }
+import ./state { Seats }
+import ./trips { Roster }
+
+pub data Coworker { client: TestClient, id: Text }
+
+// Ann's car has 5 seats, Bo's 4 and Cy's 2. Di has no car, and is the coordinator.
+pub data Office { ann: Coworker, bo: Coworker, cy: Coworker, di: Coworker }
+
+// They join out of order, so that a list which should be by name can't be so by luck.
+pub fn open_office() -> Office {
+  (di, bo) = (coworker("Di", 0, :coordinator), coworker("Bo", 4))
+  (cy, ann) = (coworker("Cy", 2), coworker("Ann", 5))
+  Office { ann, bo, cy, di }
+}
+
+pub fn coworker(name: Str, seats: Seats, role: Role = :member) -> Coworker {
+  (client, id) = invited(name, role)
+  set_seats(client, seats)
+  Coworker { client, id }
+}
+
+pub fn roster(driver: Coworker, came: [Coworker]) -> Roster {
+  Roster { driver: driver.id, came: came.map(it => it.id) }
+}
+
+pub fn Coworker.drove(self, day: Date, passengers: [Coworker]) {
+  @client.send(Server.trips.record(day, roster(self, passengers)))
+}
+
+pub fn february(day: Int) -> Date { Date.of(2027, 2, day) else panic("February has no such day") }

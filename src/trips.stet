@@ -1,0 +1,49 @@
+// Recording who came.
+import calls
+import time { Date }
+import server/backend { Tx, User }
+import ./access
+import ./crew { Crew, Passengers }
+import ./state { State, Trip }
+
+// A trip as a form has it. The driver is aboard whether or not `came` lists them.
+pub data Roster { driver: Text, came: List<Text> }
+
+pub fn crew_from(db: State, roster: Roster) -> Crew {
+  claim if succeeds {
+    result.driver == roster.driver
+      and (every id: Text {
+        result.has(id) == (id == roster.driver or roster.came.has(id))
+      })
+  }
+
+  if not db.people.has(roster.driver) { fail calls.invalid("Choose who drove.", field: "driver") }
+  if not roster.came.all(id => db.people.has(id)) {
+    fail calls.invalid("One of those people isn't in the carpool.")
+  }
+
+  var others = Set.of(roster.came)
+  others.swap_remove(roster.driver)
+  passengers =
+    Passengers.of(others) else fail calls.invalid("Tick from 1 to 14 people besides the driver.")
+  Crew { driver: roster.driver, passengers }
+}
+
+export mutation record(user: User, edit db: State, edit tx: Tx, day: Date, roster: Roster) {
+  // Only the first record of a day is saved, even if the second is a coordinator's.
+  claim if (old db).trips.has(day) { fails }
+
+  access.check_may_record(user, roster.driver)
+  if db.trips.get(day) is some(first) {
+    fail calls.invalid(
+      "{db.name_of(first.recorded_by)} has already recorded this day's trip, so yours wasn't saved."
+    )
+  }
+
+  if day > db.today(tx.now) {
+    fail calls.invalid("That day hasn't come yet. Record the trip once you've made it.")
+  }
+
+  crew = crew_from(db, roster)
+  db.trips.insert(day, Trip { crew, recorded_by: user.id, recorded_at: tx.now })
+}

@@ -1,0 +1,65 @@
+import tasks
+import server/scenarios { anonymous }
+import ./ledger { march }
+import ./main { play }
+import ./office { Office, february, open_office, roster }
+import ./pool { change_settings }
+import ./state { Person }
+
+test "only the first record of a day is saved, and the second person is told" with scenarios {
+  play(() => {
+    Office { ann, bo, cy, di } = open_office()
+    ann.drove(march(1), [bo])
+    for late in [ann, bo, di] {
+      expect late.drove(march(1), [cy]) fails e
+        and e.message == "Ann has already recorded this day's trip, so yours wasn't saved."
+    }
+  })
+}
+
+test "of three drivers who record the same day at once, exactly one succeeds" with scenarios {
+  play(() => {
+    Office { ann, bo, cy, di } = open_office()
+    drivers = [ann, bo, cy]
+    simulate(only: [], () => {
+      replies = tasks.map_index(drivers.size, i => {
+        drivers[i].client.post_call(Server.trips.record(march(1), roster(drivers[i], [di])))
+      })
+
+      expect replies.count(reply => reply.status() == 200) == 1
+      expect replies.count(reply => reply.contains("has already recorded")) == 2
+    })
+  })
+}
+
+test "only its driver or a coordinator records a trip" with scenarios {
+  play(() => {
+    Office { ann, bo, di, .. } = open_office()
+    recording = Server.trips.record(march(1), roster(ann, [bo]))
+    expect anonymous().send(recording) fails e and e.kind is :signed_out
+    expect bo.client.send(recording) fails e and e.kind is :forbidden
+    di.client.send(recording)
+  })
+}
+
+test "a trip isn't recorded until its day has come in the carpool's time zone" with scenarios {
+  play(() => {
+    Office { ann, bo, di, .. } = open_office()
+    change_settings(di.client, time_zone: "Pacific/Honolulu")
+    expect ann.drove(march(1), [bo]) fails e and e.message.starts_with("That day hasn't come yet.")
+    ann.drove(february(28), [bo])
+  })
+}
+
+test "a trip needs 1 to 14 known passengers, and counts each of them once" {
+  ids = List.filled_by(16, i => "{i}")
+  var db = State {}
+  for id in ids { db.people.insert(id, Person { name: "Someone" }) }
+
+  expect crew_from(db, Roster { driver: "0", came: ["1", "0", "1"] }).head_count() == 2
+  expect crew_from(db, Roster { driver: "0", came: ids[..15] }).head_count() == 15
+  expect crew_from(db, Roster { driver: "0", came: ids }) fails _
+  expect crew_from(db, Roster { driver: "0", came: ["0"] }) fails _
+  expect crew_from(db, Roster { driver: "0", came: ["stranger"] }) fails _
+  expect crew_from(db, Roster { driver: "stranger", came: ["1"] }) fails _
+}

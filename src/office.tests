@@ -3,6 +3,7 @@ import time { Date }
 import server/scenarios { TestClient }
 import ./people { invited }
 import ./profile { set_seats }
+import ./rides { Tick }
 import ./roles { Role }
 import ./state { Seats }
 import ./trips { Roster }
@@ -31,6 +32,10 @@ pub fn roster(driver: Coworker, came: [Coworker]) -> Roster {
 
 pub fn Coworker.drove(self, day: Date, passengers: [Coworker]) {
   @client.send(Server.trips.record(day, roster(self, passengers)))
+}
+
+pub fn Coworker.ticks(self, day: Date, tick: Tick = :riding) {
+  @client.send(Server.rides.set(day, tick))
 }
 
 pub fn february(day: Int) -> Date { Date.of(2027, 2, day) else panic("February has no such day") }

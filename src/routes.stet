@@ -7,6 +7,7 @@ import ./people
 import ./pool
 import ./profile
 import ./reset
+import ./rides
 import ./state { database }
 import ./trips
 
@@ -24,6 +25,7 @@ pub fn add(edit router: backend.Router) {
   pool.add_routes(edit router)
   profile.add_routes(edit router)
   reset.add_routes(edit router)
+  rides.add_routes(edit router)
   trips.add_routes(edit router)
   backend.add_sign_out(edit router, database)
   router.background(() => account_mail.send_codes(database))

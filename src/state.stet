@@ -21,11 +21,15 @@ pub type Seats = Int where it == 0 or 2 <= it <= max_seats, "Choose from 2 to 15
 // stays.
 pub data Person { name: UserName, seats: Seats? = none, has_left: Bool = false }
 
+// Someone needs a ride on some day. Only a Trip changes a balance.
+pub data Ride { offers_car: Bool }
+
 pub data Trip { crew: Crew, recorded_by: Text, recorded_at: Moment }
 
 pub type State {
   pub settings: Settings = Settings {},
-  pub people: store.Table<Text, Person> = store.Table(),  // by account id
+  pub people: store.Table<Text, Person> = store.Table(),       // by account id
+  pub rides: store.Table<(Date, Text), Ride> = store.Table(),  // by day and account id
   pub trips: store.Table<Date, Trip> = store.Table(),
 }
 
@@ -52,7 +56,7 @@ pub State is saved_state.Stored {
   // This runs after every change, whichever mutation, job or sign-up made it. If a rule is broken,
   // nothing is saved. state.tests breaks each one on purpose.
   fn rules(before: State, after: State, edit tx: saved_state.Tx) {
-    State { settings, people, trips } = after
+    State { settings, people, rides, trips } = after
     is_coordinator = tx.role >= Role.coordinator.rank()
 
     kept_settings = tx.keeps_rule(
@@ -74,6 +78,14 @@ pub State is saved_state.Stored {
 
     kept_only_own_seats = tx.keeps_rule("only you say how many seats your car has", only_own_seats)
     proved require kept_only_own_seats
+
+    only_own_ticks = rides.all_changes(before.rides, ((day, id), _, _) => {
+      id == tx.user_id and day >= before.today(tx.now)
+    })
+
+    kept_only_own_ticks =
+      tx.keeps_rule("only you tick your days, and only until they've passed", only_own_ticks)
+    proved require kept_only_own_ticks
 
     by_driver = trips.all_changes(before.trips, (_, old_trip, new_trip) => {
       old_trip is not none

@@ -64,3 +64,9 @@ test "everyone on a trip is in the ledger, and stays there" {
   expect who_may(db => db.trips.put(march(2), trip_by("cy", crew))).is_empty()
   expect who_may(db => db.people.remove("bo")).is_empty()
 }
+
+test "only you tick your days, and only until they've passed" {
+  ride = Ride { offers_car: true }
+  expect who_may(db => db.rides.put((march(2), "bo"), ride)) == ["bo"]
+  expect who_may(db => db.rides.put((march(1), "bo"), ride)).is_empty()
+}

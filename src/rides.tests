@@ -1,0 +1,19 @@
+import server/scenarios
+import ./ledger { march }
+import ./main { play }
+import ./office { Office, february, open_office }
+
+test "a day can be ticked from today to a year ahead, until its trip is recorded" with scenarios {
+  play(() => {
+    Office { ann, bo, .. } = open_office()
+    expect ann.ticks(february(28)) fails e and e.message == "That day has already passed."
+    ann.ticks(march(1))
+    ann.ticks(Date.of(2028, 3, 1) else never)
+    expect ann.ticks(Date.of(2028, 3, 2) else never) fails e
+      and e.message == "Days can be ticked up to a year ahead."
+
+    bo.drove(march(1), [ann])
+    expect ann.ticks(march(1), :not_riding) fails e
+      and e.message == "That day's trip has already been recorded."
+  })
+}

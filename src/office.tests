@@ -38,4 +38,8 @@ pub fn Coworker.ticks(self, day: Date, tick: Tick = :riding) {
   @client.send(Server.rides.set(day, tick))
 }
 
+pub fn all_tick(day: Date, riders: [Coworker]) {
+  for rider in riders { rider.ticks(day) }
+}
+
 pub fn february(day: Int) -> Date { Date.of(2027, 2, day) else panic("February has no such day") }

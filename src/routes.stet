@@ -4,6 +4,7 @@ import server/http
 import ./account
 import ./account_mail
 import ./people
+import ./plan
 import ./pool
 import ./profile
 import ./reset
@@ -22,6 +23,7 @@ pub fn config() -> http.Config {
 pub fn add(edit router: backend.Router) {
   account.add_routes(edit router)
   people.add_routes(edit router)
+  plan.add_routes(edit router)
   pool.add_routes(edit router)
   profile.add_routes(edit router)
   reset.add_routes(edit router)

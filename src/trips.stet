@@ -1,6 +1,7 @@
 // Recording who came.
 import calls
 import time { Date }
+import extra/text_order
 import server/backend { Tx, User }
 import ./access
 import ./crew { Crew, Passengers }
@@ -8,6 +9,19 @@ import ./state { State, Trip }
 
 // A trip as a form has it. The driver is aboard whether or not `came` lists them.
 pub data Roster { driver: Text, came: List<Text> }
+
+pub data Named { key id: Text, name: Text }
+
+// `share` is what each of them owes, in points.
+pub data TripSummary { driver: Named, passengers: List<Named>, share: Int }
+
+pub fn named(db: State, id: Str) -> Named { Named { id, name: db.name_of(id) } }
+
+pub fn summary(db: State, crew: Crew) -> TripSummary {
+  var passengers = crew.passengers.map(id => named(db, id))
+  text_order.sort_by(edit passengers, passenger => passenger.name)
+  TripSummary { driver: named(db, crew.driver), passengers, share: crew.share() }
+}
 
 pub fn crew_from(db: State, roster: Roster) -> Crew {
   claim if succeeds {

@@ -12,6 +12,10 @@ pub type Turn =
   | no_car_fits(most_seats: Int)
   | suggested(driver: Rider, reason: Reason)
 
+pub fn Turn.driver(self) -> Rider? {
+  if self is :suggested(driver, _) { driver } else { none }
+}
+
 // A complete tie goes to whoever comes first, so pass the riders in the order of their names.
 pub fn whose_turn(riders: [Rider]) -> Turn {
   // Nobody is left without a seat, or asked to drive on a day when they aren't riding.

@@ -1,0 +1,125 @@
+// Who is riding on each day, and whose turn it is.
+import time { Date }
+import extra/text_order
+import server/backend { Now, User }
+import ./access
+import ./crew { Crew, Passengers }
+import ./ledger { Ledger }
+import ./rides { Tick }
+import ./state { State }
+import ./trips { TripSummary }
+import ./turn { Rider, Turn, whose_turn }
+
+pub type Status =
+  | recorded(TripSummary)
+  | never_recorded
+  // `likely` is who will be suggested instead, if the days before this one go as they're planned.
+  | coming(turn: Turn, likely: Text?)
+
+pub data Day { key date: Date, riders: List<Rider>, status: Status, my_tick: Tick, may_tick: Bool }
+
+pub data Week { today: Date, monday: Date, days: List<Day> }
+
+// With no date, this gives the week of the next day on which the carpool runs.
+export query week(user: User, db: State, now: Now, containing: Date?) -> Week {
+  (today, ledger) = (db.today(now), db.ledger())
+  dates = rides.days_of_week(containing else next_running_day(db, today))
+  days = dates.filter(date => is_shown(db, date)).map(date => day_of(db, ledger, user, today, date))
+  Week { today, monday: dates[0], days }
+}
+
+// The first day that still needs a driver.
+export query next_trip(user: User, db: State, now: Now) -> Day? {
+  (today, ledger) = (db.today(now), db.ledger())
+  date = try planned_dates(db, today).first_where(date => riders_on(db, ledger, date).size >= 2)
+  day_of(db, ledger, user, today, date)
+}
+
+// The days in the past week on which a trip was planned and none was recorded. A member is reminded
+// of those that they ticked, and a coordinator of them all.
+export query unrecorded_days(user: User, db: State, now: Now) -> List<Date> {
+  today = db.today(now)
+  planned_dates(db, today.plus_days(-7) else today).filter(date => {
+    date < today
+      and db.rides.count_under(date) >= 2
+      and (access.is_coordinator(user) or db.rides.has((date, user.id)))
+  })
+}
+
+pub fn day_of(db: State, ledger: Ledger, user: User, today: Date, date: Date) -> Day {
+  riders = riders_on(db, ledger, date)
+  status: Status = if db.trips.get(date) is some(trip) {
+    :recorded(trips.summary(db, trip.crew))
+  } else if date < today {
+    :never_recorded
+  } else {
+    suggestion = whose_turn(riders)
+    likely = whose_turn(riders_on(db, forecast(db, ledger, today, date), date)).driver()
+    :coming(suggestion, if likely?.id != suggestion.driver()?.id { likely?.name } else { none })
+  }
+
+  Day {
+    date,
+    riders,
+    status,
+    my_tick: rides.tick_of(db, date, user.id),
+    may_tick: rides.why_closed(db, date, today) is none,
+  }
+}
+
+// Those who have ticked a day and haven't left the carpool since, by name.
+fn riders_on(db: State, ledger: Ledger, date: Date) -> List<Rider> {
+  var riders = List<Rider>()
+  for row in db.rides.all().under(date) {
+    id = row.key().1
+    person = db.people.get(id) else panic("every account has a person")
+    if person.has_left { continue }
+    riders.push(Rider {
+      id,
+      name: person.name,
+      seats: if row.value().offers_car { person.seats else 0 } else { 0 },
+      balance: ledger.balance(id),
+      last_drove: ledger.last_drove(id),
+    })
+  }
+
+  text_order.sort_by(edit riders, rider => rider.name)
+  riders
+}
+
+// The ledger as it will be on `date`, if each planned day until then is driven as suggested.
+fn forecast(db: State, take ledger: Ledger, today: Date, date: Date) -> Ledger {
+  for planned in planned_dates(db, today) {
+    if planned >= date { break }
+    riders = riders_on(db, ledger, planned)
+    driver = whose_turn(riders).driver() else continue
+    others = Set.of(riders.map(rider => rider.id).filter(id => id != driver.id))
+    passengers = Passengers.of(others) else panic("the suggested car holds them all")
+    ledger.add(planned, Crew { driver: driver.id, passengers })
+  }
+
+  ledger
+}
+
+// The days from `first` on that someone has ticked, and that have no trip.
+fn planned_dates(db: State, first: Date) -> List<Date> {
+  var dates = List<Date>()
+  for row in db.rides.all().from(first) {
+    date = row.key().0
+    if dates.last() != date and not db.trips.has(date) { dates.push(date) }
+  }
+
+  dates
+}
+
+// A weekend day that has a tick or a trip is shown whatever the settings say.
+fn is_shown(db: State, date: Date) -> Bool {
+  date.weekday() <= 5
+    or db.settings.has_weekends
+    or db.trips.has(date)
+    or db.rides.count_under(date) > 0
+}
+
+fn next_running_day(db: State, today: Date) -> Date {
+  today.through(today.plus_days(2) else today).first_where(date => is_shown(db, date)) else today
+}

@@ -1,0 +1,106 @@
+import server/scenarios { wait }
+import ./ledger { march }
+import ./main { play }
+import ./office { Coworker, Office, all_tick, february, open_office }
+import ./people
+import ./pool { change_settings }
+import ./profile { set_seats }
+
+fn days_for(viewer: Coworker, containing: Date? = none) -> List<Day> {
+  viewer.client.send(Server.plan.week(containing)).days
+}
+
+// Gives each coming day's suggested driver, with the likely one in brackets.
+fn suggestions(viewer: Coworker, containing: Date? = none) -> List<Text> {
+  days_for(viewer, containing).filter_map(day => match day.status {
+    :coming(:suggested(driver, _), some(likely)) => some("{driver.name} ({likely})")
+    :coming(:suggested(driver, _), none) => some(driver.name)
+    else => none
+  })
+}
+
+test "suggestions go by recorded trips, and the forecast by planned ones too" with scenarios {
+  play(() => {
+    Office { ann, bo, di, .. } = open_office()
+    for date in [1, 2, 3, 8] { all_tick(march(date), [ann, bo, di]) }
+    expect suggestions(di) == ["Ann", "Ann (Bo)", "Ann"]
+    expect suggestions(di, march(10)) == ["Ann (Bo)"]
+
+    ann.drove(march(1), [bo, di])
+    expect suggestions(di) == ["Bo", "Bo (Ann)"]
+  })
+}
+
+test "two riders who are level take turns by who drove least recently" with scenarios {
+  play(() => {
+    Office { ann, bo, .. } = open_office()
+    ann.drove(february(26), [bo])
+    bo.drove(february(25), [ann])
+    all_tick(march(1), [ann, bo])
+    expect suggestions(ann) == ["Bo"]
+  })
+}
+
+test "nobody is suggested who has too few seats, has left their car at home, or has left"
+    with scenarios {
+  play(() => {
+    Office { ann, bo, cy, di } = open_office()
+    ann.drove(february(26), [cy])
+    all_tick(march(1), [bo, cy])
+    all_tick(march(2), [ann, bo, cy])
+    all_tick(march(3), [ann, cy])
+    bo.ticks(march(3), :riding_without_car)
+    expect suggestions(di).map(it => Text(it.cut(' ').0)) == ["Cy", "Bo", "Ann"]
+
+    set_seats(cy.client, 3)
+    expect suggestions(di) == ["Cy", "Cy (Bo)", "Cy"]
+
+    di.client.send(Server.people.set_disabled(cy.id, true))
+    expect days_for(di).map(day => day.riders.size) == [1, 2, 2, 0, 0]
+    expect suggestions(di) == ["Bo", "Ann"]
+  })
+}
+
+test "repeating last week adds its ticks to the days that are still open" with scenarios {
+  play(() => {
+    Office { ann, bo, .. } = open_office()
+    for date in [1, 3, 4] { ann.ticks(march(date)) }
+    ann.ticks(march(11), :riding_without_car)
+    bo.ticks(march(5))
+    wait(8 * 24h)
+    expect ann.client.send(Server.rides.repeat_last_week(march(8))) == 1
+    expect days_for(ann).map(day => day.my_tick)
+      == [:not_riding, :not_riding, :riding, :riding_without_car, :not_riding]
+  })
+}
+
+test "a weekend day is shown if the carpool runs then, or if someone has ticked it" with scenarios {
+  play(() => {
+    Office { ann, di, .. } = open_office()
+    wait(5 * 24h)
+    expect days_for(ann).map(day => day.date.day) == [8, 9, 10, 11, 12]
+    ann.ticks(march(7))
+    expect days_for(ann).map(day => day.date.day) == [1, 2, 3, 4, 5, 7]
+    change_settings(di.client, has_weekends: true)
+    expect days_for(ann).size == 7
+    for edge in [Date.of(0, 1, 1), Date.of(9999, 12, 31)] {
+      expect days_for(ann, edge).all(day => not day.may_tick)
+    }
+  })
+}
+
+test "riders and coordinators are reminded for a week of a trip that wasn't recorded"
+    with scenarios {
+  play(() => {
+    Office { ann, bo, cy, di } = open_office()
+    for date in [1, 2, 4] { all_tick(march(date), [ann, bo]) }
+    ann.ticks(march(3))
+    ann.drove(march(1), [bo])
+    wait(3 * 24h)
+    reminders = Server.plan.unrecorded_days()
+    expect ann.client.send(reminders) == [march(2)] and di.client.send(reminders) == [march(2)]
+    expect cy.client.send(reminders).is_empty()
+    wait(6 * 24h)
+    expect ann.client.send(reminders) == [march(4)]
+  })
+}

@@ -3,6 +3,13 @@
 /* The build works out the page's colors from this one. `stet doc PAGE-PARTS.look` has the other settings, and the classes. */
 @palette { color: #1d5fa8 }
 
+:root {
+  --font-size: 15px;
+  --road-line: #ffd34e;
+  --ahead: light-dark(#17663a, #7fd9a1);
+  --behind: light-dark(#a63a12, #ffab8a);
+}
+
 .sign-in { width: 100%; max-width: 24rem; margin-inline: auto }
 .signed-out { visibility: hidden }
 .sign-in-again { width: 26rem; border: 0; background: none; box-shadow: none }

@@ -35,6 +35,7 @@ pub view Shell(children: view()) in Layout {
     <header>
       <a class="brand" href="/"><Icon name={icons.car_front}/>{@settings.name}</a>
       <nav>
+        <NavLink href="/" section=""><Icon name={icons.calendar_days}/>"Week"</NavLink>
         if @me.is_coordinator {
           <NavLink href="/people" section="people"><Icon name={icons.users}/>"People"</NavLink>
           <NavLink href="/settings" section="settings">

@@ -1,20 +1,87 @@
-// The first screen.
-import ../../src/profile
+// The first screen says whose turn is next, and has a week of days to tick.
+import icons { Icon }
+import locale
+import time { Date }
+import widgets/toasts
+import ../../src/plan { Week }
+import ../../src/profile { Profile }
+import ../../src/rides
+import ./day_card { DayCard }
 import ./layout { Shell }
+import ./next_trip { NextTrip, NoTripYet }
 import ./profile_form { ProfileForm }
 
-view WeekScreen() at "/" in Shell {
+view WeekScreen(week: Date? = none) at "/" in Shell {
   live me = await Server.profile.me()
+  live shown = await Server.plan.week(week)
+  live next = await Server.plan.next_trip()
 
   <main class="flow">
-    if @me.profile.seats is none {
-      <div class="card stack">
-        <hgroup>
-          <h2>"Do you have a car?"</h2>
-          <p>"You're only suggested as the driver on days when everyone fits in it."</p>
-        </hgroup>
-        <ProfileForm profile={@me.profile}/>
-      </div>
+    <h1 class="sr-only">"Whose turn to drive"</h1>
+    if @me.profile.seats is none { <CarQuestion profile={@me.profile}/> }
+    if @next is some(day) {
+      <NextTrip day={day} today={@shown.today} my_id={@me.id}/>
+    } else {
+      <NoTripYet/>
     }
+    <WeekHeader week={@shown}/>
+    <ul class="week">
+      for day in @shown.days {
+        <DayCard
+          day={day}
+          is_today={day.date == @shown.today}
+          has_car={(@me.profile.seats else 0) > 0}
+        />
+      }
+    </ul>
   </main>
+}
+
+view CarQuestion(profile: Profile) {
+  <div class="card stack">
+    <hgroup>
+      <h2>"Do you have a car?"</h2>
+      <p>"You're only suggested as the driver on days when everyone fits in it."</p>
+    </hgroup>
+    <ProfileForm profile={profile}/>
+  </div>
+}
+
+view WeekHeader(week: Week) {
+  live days_away = week.monday.day_number() - week.today.monday().day_number()
+
+  <div class="row">
+    <h2>
+      match @days_away {
+        -7 => "Last week"
+        0 => "This week"
+        7 => "Next week"
+        else => "Week of {locale.date(week.monday)}"
+      }
+    </h2>
+    if week.monday.plus_days(-7) is some(earlier) {
+      <a class="button ghost icon" href="/?week={earlier}" aria-label="Earlier week">
+        <Icon name={icons.chevron_left}/>
+      </a>
+    }
+    if week.monday.plus_days(7) is some(later) {
+      <a class="button ghost icon" href="/?week={later}" aria-label="Later week">
+        <Icon name={icons.chevron_right}/>
+      </a>
+    }
+    if week.days.any(day => day.may_tick) {
+      <button class="end" on.click={await repeat_last_week(week.monday)}>
+        <Icon name={icons.repeat}/>"Repeat the week before"
+      </button>
+    }
+  </div>
+}
+
+fn repeat_last_week(monday: Date) {
+  added = await Server.rides.repeat_last_week(monday)
+  if added == 0 {
+    toasts.show("The week before has no more ticks to copy.")
+  } else {
+    toasts.show("Ticked {added.with_noun("day", "days")}.", kind: :success)
+  }
 }

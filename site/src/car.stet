@@ -1,0 +1,34 @@
+// A car seen from above, with its riders in their seats.
+import avatar { Avatar }
+import ../../src/turn { Rider }
+
+pub view Car(driver: Rider, riders: List<Rider>) {
+  live names =
+    [driver.name] + riders.filter(rider => rider.id != driver.id).map(rider => rider.name)
+
+  <div class="road">
+    <div class="car" role="img" aria-label="{riders.size} of {driver.seats} seats taken">
+      for i, bench in benches(driver.seats) key i {
+        <div class="bench">
+          for seat in bench {
+            if @names.get(seat) is some(name) {
+              <Avatar name={name} class={if seat == 0 { "seat at-wheel" } else { "seat" }}/>
+            } else {
+              <span class="seat free"></span>
+            }
+          }
+        </div>
+      }
+    </div>
+  </div>
+}
+
+// Numbers the seats, with two in front and up to three in each row behind.
+fn benches(seats: Int) -> List<List<Int>> {
+  var rows: List<List<Int>> = [[0, 1]]
+  for first in 2..seats by 3 {
+    rows.push(List.filled_by(min(3, seats - first), i => first + i))
+  }
+
+  rows
+}

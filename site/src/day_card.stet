@@ -1,0 +1,85 @@
+// One day of the week, with its tick, its driver and its riders.
+import avatar { Avatar }
+import icons { Icon }
+import locale
+import ../../src/plan { Day }
+import ../../src/rides
+
+pub view DayCard(day: Day, is_today: Bool, has_car: Bool) {
+  live names = if day.status is :recorded(trip) {
+    [trip.driver.name] + trip.passengers.map(passenger => passenger.name)
+  } else {
+    day.riders.map(rider => rider.name)
+  }
+
+  <li class="day" aria-current={if is_today { "date" }}>
+    <h3>
+      {locale.date(day.date, :weekday)}
+      <small>
+        if is_today { "Today" } else { {locale.date(day.date, :month_and_day)} }
+      </small>
+    </h3>
+    <Verdict day={day}/>
+    <ul class="riders" aria-label="Riders">
+      for i, name in @names key i {
+        <li><Avatar name={name}/><span class="name">{name}</span></li>
+      }
+    </ul>
+    if day.status is :coming(_, some(name)) {
+      <small class="likely muted">
+        "Likely {name}'s turn by then, if earlier days go as planned"
+      </small>
+    }
+    if day.may_tick { <TickBoxes day={day} has_car={has_car}/> }
+  </li>
+}
+
+view Verdict(day: Day) {
+  match day.status {
+    :recorded(trip) => <p class="verdict done">
+      <Icon name={icons.check}/>"{trip.driver.name} drove"
+    </p>
+    :never_recorded => <p class="verdict">"No trip recorded"</p>
+    :coming(:too_few_riders, _) => <p class="verdict">
+      if day.riders.is_empty() { "No riders yet" } else { "Needs a second rider" }
+    </p>
+    :coming(:no_car_fits(_), _) => <p class="verdict stuck">
+      <Icon name={icons.triangle_alert}/>"No car fits {day.riders.size}"
+    </p>
+    :coming(:suggested(driver, _), _) => <p class="verdict turn">
+      <Icon name={icons.car_front}/>"{driver.name}'s turn"
+    </p>
+  }
+}
+
+// A tick shows at once, and goes back if the server refuses it.
+view TickBoxes(day: Day, has_car: Bool) {
+  live tick = Server.rides.set.pending_for(day.date)?.tick else day.my_tick
+  live weekday = locale.date(day.date, :weekday)
+
+  <div class="ticks">
+    if has_car and @tick is not :not_riding {
+      <label class="offer">
+        <input
+          type="checkbox"
+          aria-label="I can drive on {@weekday}"
+          checked={@tick is :riding}
+          on.change={Server.rides.set(
+            day.date,
+            if checked { :riding } else { :riding_without_car },
+          )}
+        />
+        "I can drive"
+      </label>
+    }
+    <label class="tick">
+      <input
+        type="checkbox"
+        aria-label="I need a ride on {@weekday}"
+        checked={@tick is not :not_riding}
+        on.change={Server.rides.set(day.date, if checked { :riding } else { :not_riding })}
+      />
+      "I need a ride"
+    </label>
+  </div>
+}

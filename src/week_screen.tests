@@ -1,0 +1,77 @@
+import test_tabs { css }
+import server/scenarios { becomes_true, wait }
+import ./ledger { march }
+import ./main { play }
+import ./office { Office, all_tick, february, open_office }
+
+with scenarios, test_tabs
+
+test "the week shows each day's riders and driver, and the banner shows the next trip" {
+  play(() => {
+    Office { ann, bo, cy, di } = open_office()
+    all_tick(march(1), [ann, bo, cy])
+    for date in [2, 3] { all_tick(march(date), [ann, bo, di]) }
+    all_tick(march(4), [cy, di])
+    bo.ticks(march(4), :riding_without_car)
+    cy.ticks(march(5))
+    bo.drove(march(1), [ann])
+
+    tab = di.client.open_tab("/")
+    expect tab.texts(css(".verdict"))
+      == ["Bo drove", "Ann's turn", "Ann's turn", "No car fits 3", "Needs a second rider"]
+    expect tab.texts(css(".likely")) == ["Likely Bo's turn by then, if earlier days go as planned"]
+    expect tab.texts(css(".day[aria-current] .name")) == ["Bo", "Ann"]
+    expect tab.texts(css(".day:nth-child(4) .name")) == ["Bo", "Cy", "Di"]
+    expect tab.texts(css(".sign :is(p, h2)")) == [
+      "Next trip · Tuesday, Mar 2",
+      "It's Ann's turn to drive",
+      "Furthest behind of the riders who have enough seats.",
+      "Picking up Bo and Di.",
+    ]
+    expect tab.texts(css(".seat")) == ["A", "B", "D", "", ""]
+    expect not tab.is_visible("I need a ride on Monday")
+  })
+}
+
+test "ticks change the suggestion on everyone's screen" {
+  play(() => {
+    Office { ann, bo, .. } = open_office()
+    ann.drove(february(26), [bo])
+    (anns, bos) = (ann.client.open_tab("/"), bo.client.open_tab("/"))
+    anns.click("I need a ride on Monday")
+    expect anns.is_visible("Nothing is planned yet")
+    wait(5s)
+    bos.click("I need a ride on Monday")
+    expect bos.is_visible("It's your turn to drive")
+    expect becomes_true(5s, () => anns.is_visible("It's Bo's turn to drive"))
+    bos.click("I can drive on Monday")
+    expect becomes_true(5s, () => anns.is_visible("It's your turn to drive"))
+    bos.click("I need a ride on Monday")
+    expect bos.texts(css(".riders .name")) == ["Ann"]
+  })
+}
+
+test "a member copies this week's ticks to the next" {
+  play(() => {
+    ann = open_office().ann
+    for date in [2, 4] { ann.ticks(march(date)) }
+    tab = ann.client.open_tab("/")
+    tab.click("Later week")
+    tab.click("Repeat the week before")
+    expect tab.is_visible("Next week") and tab.is_visible("Ticked 2 days.")
+    expect tab.is_checked("I need a ride on Tuesday")
+      and not tab.is_checked("I need a ride on Monday")
+  })
+}
+
+test "a tick shows at once, and goes back if it can't be saved" {
+  play(() => {
+    tab = open_office().ann.client.open_tab("/")
+    tab.set_network(:offline)
+    tab.click("I need a ride on Friday")
+    expect tab.is_checked("I need a ride on Friday")
+    wait(1m)
+    expect not tab.is_checked("I need a ride on Friday")
+    expect tab.has_text(css("body"), "The server can't be reached")
+  })
+}

@@ -1,6 +1,5 @@
 // Who may do what. Queries and mutations ask here, and don't test the user themselves. An export
 // that's only for coordinators takes `Staff`.
-import calls
 import server/backend { User }
 import ./roles { Role }
 import ./state { Person, State }
@@ -12,8 +11,4 @@ pub fn own_person(db: State, user: User) -> Person {
   db.people.get(user.id) else panic("every account has a person")
 }
 
-pub fn check_may_record(user: User, driver: Str) {
-  if driver != user.id and not is_coordinator(user) {
-    fail calls.forbidden("Only its driver or a coordinator can record a trip.")
-  }
-}
+pub fn may_record(user: User, driver: Str) -> Bool { driver == user.id or is_coordinator(user) }

@@ -10,17 +10,18 @@ import ./state { State, Trip }
 // A trip as a form has it. The driver is aboard whether or not `came` lists them.
 pub data Roster { driver: Text, came: List<Text> }
 
-pub data Named { key id: Text, name: Text }
+// `change` is what the trip did to their balance, in points.
+pub data Aboard { key id: Text, name: Text, change: Int }
+pub data TripSummary { driver: Aboard, passengers: List<Aboard> }
 
-// `share` is what each of them owes, in points.
-pub data TripSummary { driver: Named, passengers: List<Named>, share: Int }
-
-pub fn named(db: State, id: Str) -> Named { Named { id, name: db.name_of(id) } }
+fn aboard(db: State, crew: Crew, id: Str) -> Aboard {
+  Aboard { id, name: db.name_of(id), change: crew.effect_on(id) }
+}
 
 pub fn summary(db: State, crew: Crew) -> TripSummary {
-  var passengers = crew.passengers.map(id => named(db, id))
+  var passengers = crew.passengers.map(id => aboard(db, crew, id))
   text_order.sort_by(edit passengers, passenger => passenger.name)
-  TripSummary { driver: named(db, crew.driver), passengers, share: crew.share() }
+  TripSummary { driver: aboard(db, crew, crew.driver), passengers }
 }
 
 pub fn crew_from(db: State, roster: Roster) -> Crew {
@@ -47,7 +48,10 @@ export mutation record(user: User, edit db: State, edit tx: Tx, day: Date, roste
   // Only the first record of a day is saved, even if the second is a coordinator's.
   claim if (old db).trips.has(day) { fails }
 
-  access.check_may_record(user, roster.driver)
+  if not access.may_record(user, roster.driver) {
+    fail calls.forbidden("Only its driver or a coordinator can record a trip.")
+  }
+
   if db.trips.get(day) is some(first) {
     fail calls.invalid(
       "{db.name_of(first.recorded_by)} has already recorded this day's trip, so yours wasn't saved."

@@ -14,7 +14,7 @@ pub view DayCard(day: Day, is_today: Bool, has_car: Bool) {
 
   <li class="day" aria-current={if is_today { "date" }}>
     <h3>
-      {locale.date(day.date, :weekday)}
+      <a href="/days/{day.date}">{locale.date(day.date, :weekday)}</a>
       <small>
         if is_today { "Today" } else { {locale.date(day.date, :month_and_day)} }
       </small>

@@ -32,6 +32,9 @@ pub view NextTrip(day: Day, today: Date, my_id: Str) {
         }
         :too_few_riders => {}
       }
+      <a class="button" href="/days/{day.date}">
+        if day.date == today { "Drove today? Record the trip" } else { "See who's in line" }
+      </a>
     </div>
     if turn is :suggested(driver, _) { <Car driver={driver} riders={day.riders}/> }
   </div>

@@ -10,11 +10,13 @@ import ./day_card { DayCard }
 import ./layout { Shell }
 import ./next_trip { NextTrip, NoTripYet }
 import ./profile_form { ProfileForm }
+import ./words
 
 view WeekScreen(week: Date? = none) at "/" in Shell {
   live me = await Server.profile.me()
   live shown = await Server.plan.week(week)
   live next = await Server.plan.next_trip()
+  live unrecorded = await Server.plan.unrecorded_days()
 
   <main class="flow">
     <h1 class="sr-only">"Whose turn to drive"</h1>
@@ -23,6 +25,14 @@ view WeekScreen(week: Date? = none) at "/" in Shell {
       <NextTrip day={day} today={@shown.today} my_id={@me.id}/>
     } else {
       <NoTripYet/>
+    }
+    for date in @unrecorded key date {
+      <p class="alert warning">
+        <span>
+          "No trip is recorded for " <a href="/days/{date}">{words.day_name(date)}</a>
+          ", so it doesn't count toward anyone's turn."
+        </span>
+      </p>
     }
     <WeekHeader week={@shown}/>
     <ul class="week">

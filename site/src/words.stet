@@ -22,3 +22,21 @@ pub fn no_car_fits(rider_count: Int, most_seats: Int) -> Text {
     "{rider_count} are riding, and the largest car has {most_seats} seats."
   }
 }
+
+pub fn split(head_count: Int, driver: Str) -> Text {
+  "With {head_count} aboard, each owes 1/{head_count} of the trip, and {driver} earns all of it."
+}
+
+pub fn offer(seats: Int, rider_count: Int) -> Text {
+  if seats == 0 {
+    "No car that day"
+  } else if seats < rider_count {
+    "Only {seats} seats"
+  } else {
+    "{seats} seats"
+  }
+}
+
+pub fn last_drive(day: Date?) -> Text {
+  if day is some(date) { "last drove {locale.date(date)}" } else { "has never driven" }
+}

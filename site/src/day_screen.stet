@@ -1,0 +1,94 @@
+// One day: why its driver is suggested, and then the trip that was made.
+import avatar { Avatar }
+import icons { Icon }
+import locale
+import time { Date }
+import ../../src/days
+import ../../src/profile
+import ../../src/trips { Roster, TripSummary }
+import ../../src/turn { Rider, Turn }
+import ./amount { Amount }
+import ./layout { Shell }
+import ./trip_forms { RecordForm }
+import ./words
+
+view DayScreen(date: Date) at "/days/{date}" in Shell {
+  live me = await Server.profile.me()
+  live full = await Server.days.get(date)
+  live expected = Roster { driver: @me.id, came: @full.day.riders.map(rider => rider.id) }
+
+  <title>{words.day_name(date)}</title>
+  <main class="flow narrow">
+    <header>
+      <h1>{locale.date(date, :full)}</h1>
+      <a class="button ghost" href="/?week={date}">
+        <Icon name={icons.calendar_days}/>"See its week"
+      </a>
+    </header>
+    if @full.may_record {
+      <RecordForm date={date} expected={@expected} choices={@full.choices}/>
+    }
+    match @full.day.status {
+      :recorded(trip) => <RecordedTrip trip={trip}/>
+      :coming(turn, _) => <Line turn={turn} riders={@full.line}/>
+      :never_recorded => <p class="muted">"If nobody drove that day, there's nothing to record."</p>
+    }
+  </main>
+}
+
+view Line(turn: Turn, riders: List<Rider>) {
+  <div class="card stack">
+    <hgroup>
+      match turn {
+        :suggested(driver, reason) => {
+          <h2>"{driver.name}'s turn"</h2>
+          <p>{words.why(reason)}</p>
+        }
+        :no_car_fits(most_seats) => {
+          <h2>"No car fits everyone"</h2>
+          <p>{words.no_car_fits(riders.size, most_seats)}</p>
+        }
+        :too_few_riders => {
+          <h2>"No driver yet"</h2>
+          <p>"One is suggested once two people have ticked this day."</p>
+        }
+      }
+    </hgroup>
+    <ol class="list line">
+      for rider in riders {
+        <li>
+          <Avatar name={rider.name}/>
+          <div>
+            <span class="name">{rider.name}</span>
+            <small>
+              "{words.offer(rider.seats, riders.size)} · {words.last_drive(rider.last_drove)}"
+            </small>
+          </div>
+          if turn is :suggested(driver, _) and driver.id == rider.id {
+            <span class="badge warning">"Suggested"</span>
+          }
+          <Amount points={rider.balance}/>
+        </li>
+      }
+    </ol>
+  </div>
+}
+
+view RecordedTrip(trip: TripSummary) {
+  <div class="card stack">
+    <hgroup>
+      <h2>"{trip.driver.name} drove"</h2>
+      <p>{words.split(trip.passengers.size + 1, trip.driver.name)}</p>
+    </hgroup>
+    <ul class="list aboard">
+      for person in [trip.driver] + trip.passengers {
+        <li>
+          <Avatar name={person.name}/>
+          <div class="name">{person.name}</div>
+          if person.id == trip.driver.id { <span class="badge success">"Driver"</span> }
+          <Amount points={person.change}/>
+        </li>
+      }
+    </ul>
+  </div>
+}

@@ -1,0 +1,74 @@
+// The forms that say who drove and who came.
+import editing { Draft }
+import time { Date }
+import widgets/toasts
+import ../../src/days { Choice }
+import ../../src/trips { Roster }
+import ./words
+
+pub view RecordForm(date: Date, expected: Roster, choices: List<Choice>) {
+  var draft = Draft<Roster>.blank().preset((edit new) => new.set(expected))
+
+  <form
+    class="card"
+    edits={edit @draft}
+    key={date}
+    on.submit={
+      await Server.trips.record(date, form)
+      toasts.show("The trip is recorded.", kind: :success)
+    }
+  >
+    <h2>"Record the trip"</h2>
+    <RosterFields roster={edit @draft} choices={choices}/>
+    <footer><button class="primary">"Save trip"</button></footer>
+  </form>
+}
+
+view RosterFields(edit roster: Draft<Roster>, choices: List<Choice>) {
+  live driver_id = @roster.driver.text()
+  live head_count = (@roster.came.value() else []).count(id => id != @driver_id) + 1
+
+  <div>
+    <label>
+      "Who drove"
+      <select value={edit @roster.driver}>
+        for choice in choices if choice.may_be_driver {
+          <option value={choice.id}>{choice.name}</option>
+        }
+      </select>
+    </label>
+  </div>
+  <fieldset>
+    <legend>"Who came"</legend>
+    <CameBoxes roster={edit @roster} choices={choices.filter(choice => not choice.has_left)}/>
+    if choices.any(choice => choice.has_left) {
+      <details>
+        <summary>"People who have left"</summary>
+        <CameBoxes roster={edit @roster} choices={choices.filter(choice => choice.has_left)}/>
+      </details>
+    }
+  </fieldset>
+  if @head_count > 1 and choices.first_where(choice => choice.id == @driver_id) is some(driver) {
+    <p class="muted" role="status">{words.split(@head_count, driver.name)}</p>
+    if @head_count > driver.seats {
+      <p class="alert warning">
+        "That's more people than {driver.name} has seats for. Is it right?"
+      </p>
+    }
+  }
+}
+
+view CameBoxes(edit roster: Draft<Roster>, choices: List<Choice>) {
+  <div class="came">
+    for choice in choices {
+      <label>
+        if choice.id == @roster.driver.text() {
+          <input type="checkbox" checked={true} disabled/>
+        } else {
+          <input type="checkbox" value={choice.id} checked={edit @roster.came}/>
+        }
+        {choice.name}
+      </label>
+    }
+  </div>
+}

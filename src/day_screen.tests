@@ -1,0 +1,82 @@
+import test_tabs { css }
+import server/scenarios { becomes_true, wait }
+import ./ledger { march }
+import ./main { play }
+import ./office { Office, all_tick, february, open_office }
+
+with scenarios, test_tabs
+
+test "a coming day lists its riders by balance, and says who was passed over" {
+  play(() => {
+    Office { ann, bo, cy, di } = open_office()
+    ann.drove(february(24), [bo, cy, di])
+    ann.drove(february(25), [cy, di])
+    ann.drove(february(26), [di])
+    all_tick(march(2), [ann, bo, cy, di])
+
+    tab = ann.client.open_tab("/")
+    tab.click("See who's in line")
+    expect tab.texts(css(".line .name")) == ["Di", "Cy", "Bo", "Ann"]
+    expect tab.texts(css(".line .amount")) == ["−1.08", "−0.58", "−0.25", "+1.92"]
+    expect tab.texts(css(".line small")) == [
+      "No car that day · has never driven",
+      "Only 2 seats · has never driven",
+      "4 seats · has never driven",
+      "5 seats · last drove Feb 26, 2027",
+    ]
+    expect tab.is_visible("Bo's turn") and tab.has_text(css(".line li:nth-child(3)"), "Suggested")
+    expect not tab.is_visible("Save trip")
+  })
+}
+
+test "the driver starts from the ticks, and records who really came" {
+  play(() => {
+    Office { ann, bo, cy, .. } = open_office()
+    all_tick(march(1), [ann, bo, cy])
+    wait(24h)
+    tab = cy.client.open_tab("/")
+    tab.click("Monday, Mar 1")
+    expect tab.texts(css("option")) == ["Cy"]
+    expect tab.is_visible("That's more people than Cy has seats for. Is it right?")
+    tab.click("Bo")
+    expect tab.count(css(".alert")) == 0
+    tab.click("Di")
+    expect tab.is_visible("With 3 aboard, each owes 1/3 of the trip, and Cy earns all of it.")
+    tab.click("Save trip")
+    expect tab.texts(css(".aboard .name")) == ["Cy", "Ann", "Di"]
+    expect tab.texts(css(".aboard .amount")) == ["+0.67", "−0.33", "−0.33"]
+  })
+}
+
+test "a trip with no passengers is refused in plain words" {
+  play(() => {
+    tab = open_office().ann.client.open_tab("/days/2027-03-01")
+    tab.click("Save trip")
+    expect tab.has_text(css("form"), "Tick from 1 to 14 people besides the driver.")
+  })
+}
+
+test "of two drivers who both press Save, the later one is told, and sees the saved trip" {
+  play(() => {
+    Office { ann, bo, .. } = open_office()
+    all_tick(march(1), [ann, bo])
+    (anns, bos) = (ann.client.open_tab("/days/2027-03-01"), bo.client.open_tab("/days/2027-03-01"))
+    anns.set_network(:late_request(2s))
+    anns.click("Save trip")
+    bos.click("Save trip")
+    expect becomes_true(10s, () => anns.has_text(css("body"), "Bo has already recorded this day's"))
+    expect anns.is_visible("Bo drove") and not anns.is_visible("The trip is recorded.")
+  })
+}
+
+test "a driver whose request or reply is lost isn't told that someone got there first" {
+  play(() => {
+    tab = open_office().ann.client.open_tab("/days/2027-03-01")
+    tab.click("Bo")
+    tab.set_network(each(:lost_request(1), :lost_reply(1), :repeat(1s)))
+    tab.click("Save trip")
+    expect becomes_true(45s, () => tab.is_visible("The trip is recorded."))
+    wait(5s)
+    expect tab.is_visible("Ann drove") and not tab.has_text(css("body"), "already recorded")
+  })
+}

@@ -1,0 +1,42 @@
+// One day in full.
+import time { Date }
+import extra/text_order
+import server/backend { Now, User }
+import ./access
+import ./plan { Day }
+import ./state { State }
+import ./turn { Rider }
+
+// Someone who can be put on a trip. `may_be_driver` says whether this user may record their trips.
+pub data Choice { key id: Text, name: Text, seats: Int, has_left: Bool, may_be_driver: Bool }
+
+pub data DayInFull {
+  day: Day,
+  line: List<Rider>,  // The riders, with whoever is furthest behind first.
+  choices: List<Choice>,
+  may_record: Bool,
+}
+
+export query get(user: User, db: State, now: Now, date: Date) -> DayInFull {
+  today = db.today(now)
+  day = plan.day_of(db, db.ledger(), user, today, date)
+  DayInFull {
+    line: day.riders.sorted_by(rider => rider.place_in_line()),
+    day,
+    choices: choices_for(db, user),
+    may_record: date <= today and not db.trips.has(date),
+  }
+}
+
+fn choices_for(db: State, user: User) -> List<Choice> {
+  var choices = db.people.all().to_list().map(((id, person)) => Choice {
+    id,
+    name: person.name,
+    seats: person.seats else 0,
+    has_left: person.has_left,
+    may_be_driver: access.may_record(user, id),
+  })
+
+  text_order.sort_by(edit choices, choice => choice.name)
+  choices
+}

@@ -22,3 +22,6 @@ fieldset[name=code] { display: contents }
 .inline-form > div { flex: 1 1 12rem }
 .inline-form > :is(p, .form-error) { flex-basis: 100% }
 .tight { --gap: 0.375rem }
+
+.who { display: flex; align-items: center; gap: 0.75rem; padding-block: 0.25rem }
+.who small { display: block; color: var(--muted-foreground); font-weight: 400 }

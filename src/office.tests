@@ -20,6 +20,16 @@ pub fn open_office() -> Office {
   Office { ann, bo, cy, di }
 }
 
+// That leaves Ann at +7/6, Bo at +1/2, Cy at −5/6 and Di at −5/6.
+pub fn office_with_trips() -> Office {
+  office = open_office()
+  Office { ann, bo, cy, di } = office
+  ann.drove(february(26), [bo, cy, di])
+  ann.drove(february(23), [cy, di])
+  bo.drove(february(24), [ann, cy, di])
+  office
+}
+
 pub fn coworker(name: Str, seats: Seats, role: Role = :member) -> Coworker {
   (client, id) = invited(name, role)
   set_seats(client, seats)

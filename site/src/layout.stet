@@ -36,6 +36,7 @@ pub view Shell(children: view()) in Layout {
       <a class="brand" href="/"><Icon name={icons.car_front}/>{@settings.name}</a>
       <nav>
         <NavLink href="/" section=""><Icon name={icons.calendar_days}/>"Week"</NavLink>
+        <NavLink href="/balances" section="balances"><Icon name={icons.scale}/>"Balances"</NavLink>
         if @me.is_coordinator {
           <NavLink href="/people" section="people"><Icon name={icons.users}/>"People"</NavLink>
           <NavLink href="/settings" section="settings">

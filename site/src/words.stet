@@ -1,4 +1,4 @@
-// How the screens word days and suggestions.
+// How the screens word days, cars and suggestions.
 import locale
 import time { Date }
 import ../../src/turn { Reason }
@@ -6,6 +6,17 @@ import ../../src/turn { Reason }
 // As in "Monday, Mar 1".
 pub fn day_name(day: Date) -> Text {
   "{locale.date(day, :weekday)}, {locale.date(day, :month_and_day)}"
+}
+
+// As in "Mon, Mar 1, 2027".
+pub fn dated(day: Date) -> Text { "{locale.date(day, :short_weekday)}, {locale.date(day)}" }
+
+pub fn car(seats: Int?) -> Text {
+  match seats {
+    none => "Hasn't said if they have a car"
+    some(0) => "No car"
+    some(count) => "{count} seats"
+  }
 }
 
 pub table why(reason: Reason) -> Str {

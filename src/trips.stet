@@ -1,5 +1,6 @@
-// Recording who came.
+// Recording who came, and listing the trips.
 import calls
+import fields
 import time { Date }
 import extra/text_order
 import server/backend { Tx, User }
@@ -13,6 +14,19 @@ pub data Roster { driver: Text, came: List<Text> }
 // `change` is what the trip did to their balance, in points.
 pub data Aboard { key id: Text, name: Text, change: Int }
 pub data TripSummary { driver: Aboard, passengers: List<Aboard> }
+
+pub data ListedTrip { key date: Date, driver: Text, passengers: Text, head_count: Int }
+
+pub ListedTrip is fields.Fields
+
+export query list(_: User, db: State) -> List<ListedTrip> {
+  db.trips.all().to_list().map(((date, trip)) => ListedTrip {
+    date,
+    driver: db.name_of(trip.crew.driver),
+    passengers: summary(db, trip.crew).passengers.map(it => it.name).join(", "),
+    head_count: trip.crew.head_count(),
+  })
+}
 
 fn aboard(db: State, crew: Crew, id: Str) -> Aboard {
   Aboard { id, name: db.name_of(id), change: crew.effect_on(id) }

@@ -1,8 +1,9 @@
 import tasks
-import server/scenarios { anonymous }
+import test_tabs { css }
+import server/scenarios { anonymous, becomes_true }
 import ./ledger { march }
 import ./main { play }
-import ./office { Office, february, open_office, roster }
+import ./office { Office, february, office_with_trips, open_office, roster }
 import ./pool { change_settings }
 import ./state { Person }
 
@@ -62,4 +63,21 @@ test "a trip needs 1 to 14 known passengers, and counts each of them once" {
   expect crew_from(db, Roster { driver: "0", came: ["0"] }) fails _
   expect crew_from(db, Roster { driver: "0", came: ["stranger"] }) fails _
   expect crew_from(db, Roster { driver: "stranger", came: ["1"] }) fails _
+}
+
+test "the trips are listed newest first, and can be searched" with scenarios, test_tabs {
+  play(() => {
+    tab = office_with_trips().cy.client.open_tab("/trips")
+    expect tab.texts(css("tbody a"))
+      == ["Fri, Feb 26, 2027", "Wed, Feb 24, 2027", "Tue, Feb 23, 2027"]
+    expect tab.texts(css("tbody td:nth-child(2)")) == ["Ann", "Bo", "Ann"]
+    expect tab.texts(css("tbody td:nth-child(3)")) == ["Bo, Cy, Di", "Ann, Cy, Di", "Cy, Di"]
+    expect tab.texts(css("tbody td:nth-child(4)")) == ["4", "4", "3"]
+    tab.type(css("input[type=search]"), "Bo")
+    expect becomes_true(2s, () => tab.count(css("tbody a")) == 2)
+
+    tab.type("Day of the trip", "2027-02-25")
+    tab.click("Record a trip")
+    expect tab.address() == "/days/2027-02-25" and tab.is_visible("Save trip")
+  })
 }

@@ -37,6 +37,7 @@ pub view Shell(children: view()) in Layout {
       <nav>
         <NavLink href="/" section=""><Icon name={icons.calendar_days}/>"Week"</NavLink>
         <NavLink href="/balances" section="balances"><Icon name={icons.scale}/>"Balances"</NavLink>
+        <NavLink href="/trips" section="trips"><Icon name={icons.route}/>"Trips"</NavLink>
         if @me.is_coordinator {
           <NavLink href="/people" section="people"><Icon name={icons.users}/>"People"</NavLink>
           <NavLink href="/settings" section="settings">

@@ -42,7 +42,10 @@ fn set_up_users(name: Str) -> Customer {
   Customer {
     people: [user],
     staff: [copy admin, copy clerk],  // They may see every user's data.
-    staff_only: ["/_calls/people/*", "/_calls/pool/update", "/_calls/pool/time_zones"],
+    staff_only: [
+      "/_calls/people/*", "/_calls/corrections/correct", "/_calls/corrections/remove",
+      "/_calls/pool/update", "/_calls/pool/time_zones",
+    ],
     refused: [(signed_out, "/_calls/profile/me"), (clerk, only_for_admins)],
     leavers: [(leaver, admin.new_call(Server.people.set_disabled(leaver_id, true)))],
   }

@@ -5,6 +5,7 @@ import server/backend { Now, User }
 import ./access
 import ./plan { Day }
 import ./state { State }
+import ./trips { Roster, roster_of }
 import ./turn { Rider }
 
 // Someone who can be put on a trip. `may_be_driver` says whether this user may record their trips.
@@ -14,6 +15,7 @@ pub data DayInFull {
   day: Day,
   line: List<Rider>,  // The riders, with whoever is furthest behind first.
   choices: List<Choice>,
+  roster: Roster?,  // The trip, if one is recorded.
   may_record: Bool,
 }
 
@@ -24,6 +26,7 @@ export query get(user: User, db: State, now: Now, date: Date) -> DayInFull {
     line: day.riders.sorted_by(rider => rider.place_in_line()),
     day,
     choices: choices_for(db, user),
+    roster: db.trips.get(date).map(trip => roster_of(trip.crew)),
     may_record: date <= today and not db.trips.has(date),
   }
 }

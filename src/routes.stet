@@ -4,6 +4,7 @@ import server/http
 import ./account
 import ./account_mail
 import ./balances
+import ./corrections
 import ./days
 import ./people
 import ./plan
@@ -25,6 +26,7 @@ pub fn config() -> http.Config {
 pub fn add(edit router: backend.Router) {
   account.add_routes(edit router)
   balances.add_routes(edit router)
+  corrections.add_routes(edit router)
   days.add_routes(edit router)
   people.add_routes(edit router)
   plan.add_routes(edit router)

@@ -14,6 +14,9 @@ import ./roles { Role }
 pub type UserName = Text
   where not it.is_blank() and it.char_count() <= 100, "Enter a name of up to 100 characters."
 
+pub type Explanation = Text
+  where not it.is_blank() and it.char_count() <= 300, "Say what was wrong, in up to 300 characters."
+
 // A car's seats include the driver's, and 0 means that there's no car.
 pub type Seats = Int where it == 0 or 2 <= it <= max_seats, "Choose from 2 to 15 seats, or no car."
 
@@ -26,11 +29,17 @@ pub data Ride { offers_car: Bool }
 
 pub data Trip { crew: Crew, recorded_by: Text, recorded_at: Moment }
 
+// `became` is none if the trip was removed.
+pub data Correction { by: Text, at: Moment, reason: Explanation, was: Trip, became: Crew? }
+
 pub type State {
   pub settings: Settings = Settings {},
   pub people: store.Table<Text, Person> = store.Table(),       // by account id
   pub rides: store.Table<(Date, Text), Ride> = store.Table(),  // by day and account id
   pub trips: store.Table<Date, Trip> = store.Table(),
+
+  // Each day's corrections are numbered from 0.
+  pub corrections: store.Table<(Date, Int), Correction> = store.Table(),
 }
 
 pub State is store.Tables
@@ -56,7 +65,7 @@ pub State is saved_state.Stored {
   // This runs after every change, whichever mutation, job or sign-up made it. If a rule is broken,
   // nothing is saved. state.tests breaks each one on purpose.
   fn rules(before: State, after: State, edit tx: saved_state.Tx) {
-    State { settings, people, rides, trips } = after
+    State { settings, people, rides, trips, corrections } = after
     is_coordinator = tx.role >= Role.coordinator.rank()
 
     kept_settings = tx.keeps_rule(
@@ -104,9 +113,22 @@ pub State is saved_state.Stored {
     kept_has_come = tx.keeps_rule("no trip is recorded for a day that hasn't come", has_come)
     proved require kept_has_come
 
-    first_stays = trips.all_old_rows(before.trips, _ => false)
-    kept_first_stays = tx.keeps_rule("only the first record of a day is saved", first_stays)
+    first_stays = trips.all_old_rows(before.trips, _ => is_coordinator)
+    kept_first_stays = tx.keeps_rule("only a coordinator changes a saved trip", first_stays)
     proved require kept_first_stays
+
+    is_explained = trips.all_changes(before.trips, (day, old_trip, new_trip) => {
+      was = old_trip else return true
+      added = corrections.get((day, before.corrections.count_under(day))) else return false
+      added.by == tx.user_id and added.was == was and added.became == new_trip?.crew
+    })
+
+    kept_is_explained = tx.keeps_rule("a saved trip only changes with a correction", is_explained)
+    proved require kept_is_explained
+
+    are_fixed = corrections.all_old_rows(before.corrections, _ => false)
+    kept_are_fixed = tx.keeps_rule("corrections are never edited or removed", are_fixed)
+    proved require kept_are_fixed
   }
 
   // A new release also tests these on all the rows that it starts with.

@@ -7,6 +7,7 @@ fn sample_state() -> State {
   var sample = State {}
   for id in ["ann", "bo", "cy"] { sample.people.insert(id, Person { name: "Someone" }) }
   sample.trips.insert(march(1), trip_by("ann", crew_of("ann", ["bo"])))
+  sample.corrections.insert((march(2), 0), removal_by("cy"))
   sample
 }
 
@@ -53,10 +54,36 @@ test "no trip is recorded for a day that hasn't come" {
   expect who_may(db => db.trips.put(march(3), trip_by("cy", crew_of("cy", ["bo"])))).is_empty()
 }
 
-test "only the first record of a day is saved" {
+test "a saved trip isn't replaced or removed without a correction" {
   second = trip_by(each("bo", "cy"), crew_of("bo", ["ann"]))
   expect who_may(db => db.trips.put(march(1), second)).is_empty()
   expect who_may(db => db.trips.remove(march(1))).is_empty()
+}
+
+fn removal_by(by: Str) -> Correction {
+  was = trip_by("ann", crew_of("ann", ["bo"]))
+  Correction { by, at: Moment.epoch(), reason: "Snow day", was, became: none }
+}
+
+fn who_may_remove(correction: Correction) -> List<Text> {
+  who_may(db => {
+    db.trips.remove(march(1))
+    db.corrections.put((march(1), 0), correction)
+  })
+}
+
+test "only a coordinator corrects a trip, and the correction says truly who changed what" {
+  expect who_may_remove(removal_by("cy")) == ["cy"]
+  expect who_may_remove(removal_by("ann")).is_empty()
+
+  other = crew_of("bo", ["ann"])
+  expect who_may_remove(Correction { ..removal_by("cy"), became: other }).is_empty()
+  expect who_may_remove(Correction { ..removal_by("cy"), was: trip_by("bo", other) }).is_empty()
+}
+
+test "corrections are never edited or removed" {
+  expect who_may(db => db.corrections.remove((march(2), 0))).is_empty()
+  expect who_may(db => db.corrections.put((march(2), 0), removal_by("bo"))).is_empty()
 }
 
 test "everyone on a trip is in the ledger, and stays there" {

@@ -38,6 +38,10 @@ pub fn summary(db: State, crew: Crew) -> TripSummary {
   TripSummary { driver: aboard(db, crew, crew.driver), passengers }
 }
 
+pub fn roster_of(crew: Crew) -> Roster {
+  Roster { driver: crew.driver, came: ([crew.driver] + crew.passengers.keys()).sorted() }
+}
+
 pub fn crew_from(db: State, roster: Roster) -> Crew {
   claim if succeeds {
     result.driver == roster.driver

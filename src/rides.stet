@@ -36,16 +36,24 @@ export mutation set(user: User, edit db: State, edit tx: Tx, day: Date, tick: Ti
 // Ticks the weekdays that the user ticked the week before, and returns how many ticks that adds.
 export mutation repeat_last_week(user: User, edit db: State, edit tx: Tx, week: Date) -> Int {
   today = db.today(tx.now)
-  var added = 0
-  for day in days_of_week(week) {
-    if why_closed(db, day, today) is not none or db.rides.has((day, user.id)) { continue }
-    if day.plus_days(-7) is some(earlier) and db.rides.has((earlier, user.id)) {
-      db.rides.put((day, user.id), Ride { offers_car: true })
-      added += 1
+  days = days_of_week(week).filter(day => {
+    why_closed(db, day, today) is none and is_missing_tick(db, day, user.id)
+  })
+
+  for day in days {
+    invariant every key: (Date, Text) {
+      db.rides.row(key) == (old db).rides.row(key) or (key.0 >= today and key.1 == user.id)
     }
+
+    db.rides.put((day, user.id), Ride { offers_car: true })
   }
 
-  added
+  days.size
+}
+
+fn is_missing_tick(db: State, day: Date, person: Text) -> Bool {
+  week_before = day.plus_days(-7) else return false
+  db.rides.has((week_before, person)) and not db.rides.has((day, person))
 }
 
 // The days from Monday to Sunday of the week that `day` is in.

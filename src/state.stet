@@ -6,6 +6,7 @@ import server/saved_state
 import server/store
 import ../share/units { max_seats }
 import ./crew { Crew }
+import ./data_rules
 import ./ledger { DatedCrew, Ledger }
 import ./pool_settings { Settings }
 import ./roles { Role }
@@ -63,91 +64,77 @@ pub State is saved_state.Stored {
   staff_role = Role.coordinator.rank()  // The lowest rank for an export that takes `Staff`.
 
   // This runs after every change, whichever mutation, job or sign-up made it. If a rule is broken,
-  // nothing is saved. state.tests breaks each one on purpose.
+  // nothing is saved. It's also proved that no change breaks one.
   fn rules(before: State, after: State, edit tx: saved_state.Tx) {
-    State { settings, people, rides, trips, corrections } = after
-    is_coordinator = tx.role >= Role.coordinator.rank()
+    // A new table won't compile until it's listed here, as a reminder to give it rules.
+    State { settings: _, people: _, rides: _, trips: _, corrections: _ } = after
 
     kept_settings = tx.keeps_rule(
       "only a coordinator changes the settings",
-      is_coordinator or settings == before.settings,
+      data_rules.settings_by_coordinator(before, after, tx),
     )
     proved require kept_settings
 
-    only_own_row = people.all_changes(before.people, (id, _, _) => id == tx.user_id)
-    kept_only_own_row = tx.keeps_rule(
+    kept_people = tx.keeps_rule(
       "only a coordinator adds or changes someone else",
-      only_own_row or is_coordinator,
+      data_rules.only_own_row(before, after, tx),
     )
-    proved require kept_only_own_row
+    proved require kept_people
 
-    only_own_seats = people.all_changes(before.people, (id, old_person, new_person) => {
-      id == tx.user_id or old_person?.seats == new_person?.seats
-    })
+    kept_seats = tx.keeps_rule(
+      "only you say how many seats your car has",
+      data_rules.only_own_seats(before, after, tx),
+    )
+    proved require kept_seats
 
-    kept_only_own_seats = tx.keeps_rule("only you say how many seats your car has", only_own_seats)
-    proved require kept_only_own_seats
+    kept_ticks = tx.keeps_rule(
+      "only you tick your days, and only until they've passed",
+      data_rules.only_own_ticks(before, after, tx),
+    )
+    proved require kept_ticks
 
-    only_own_ticks = rides.all_changes(before.rides, ((day, id), _, _) => {
-      id == tx.user_id and day >= before.today(tx.now)
-    })
+    kept_recorder = tx.keeps_rule(
+      "only its driver or a coordinator records a trip",
+      data_rules.recorded_by_driver(before, after, tx),
+    )
+    proved require kept_recorder
 
-    kept_only_own_ticks =
-      tx.keeps_rule("only you tick your days, and only until they've passed", only_own_ticks)
-    proved require kept_only_own_ticks
+    kept_day = tx.keeps_rule(
+      "no trip is recorded for a day that hasn't come",
+      data_rules.day_has_come(before, after, tx),
+    )
+    proved require kept_day
 
-    by_driver = trips.all_changes(before.trips, (_, old_trip, new_trip) => {
-      old_trip is not none
-        or (new_trip is some(trip)
-          and trip.recorded_by == tx.user_id
-          and (is_coordinator or trip.crew.driver == tx.user_id))
-    })
+    kept_first_record = tx.keeps_rule(
+      "only a coordinator changes a saved trip",
+      data_rules.changed_by_coordinator(before, after, tx),
+    )
+    proved require kept_first_record
 
-    kept_by_driver = tx.keeps_rule("only its driver or a coordinator records a trip", by_driver)
-    proved require kept_by_driver
+    kept_explained = tx.keeps_rule(
+      "a saved trip only changes with a correction",
+      data_rules.change_is_explained(before, after, tx),
+    )
+    proved require kept_explained
 
-    has_come = trips.all_changes(before.trips, (day, old_trip, _) => {
-      old_trip is not none or day <= before.today(tx.now)
-    })
-
-    kept_has_come = tx.keeps_rule("no trip is recorded for a day that hasn't come", has_come)
-    proved require kept_has_come
-
-    first_stays = trips.all_old_rows(before.trips, _ => is_coordinator)
-    kept_first_stays = tx.keeps_rule("only a coordinator changes a saved trip", first_stays)
-    proved require kept_first_stays
-
-    is_explained = trips.all_changes(before.trips, (day, old_trip, new_trip) => {
-      was = old_trip else return true
-      added = corrections.get((day, before.corrections.count_under(day))) else return false
-      added.by == tx.user_id and added.was == was and added.became == new_trip?.crew
-    })
-
-    kept_is_explained = tx.keeps_rule("a saved trip only changes with a correction", is_explained)
-    proved require kept_is_explained
-
-    are_fixed = corrections.all_old_rows(before.corrections, _ => false)
-    kept_are_fixed = tx.keeps_rule("corrections are never edited or removed", are_fixed)
-    proved require kept_are_fixed
+    kept_corrections = tx.keeps_rule(
+      "corrections are never edited or removed",
+      data_rules.corrections_are_fixed(before, after),
+    )
+    proved require kept_corrections
   }
 
   // A new release also tests these on all the rows that it starts with.
   fn invariants(before: State, after: State, edit checks: saved_state.Checks) {
-    State { people, trips, .. } = after
-
-    are_known = trips.all_new_values(
-      before.trips,
-      trip => trip.crew,
-      crew => {
-        people.has(crew.driver) and crew.passengers.all(id => people.has(id))
-      },
+    kept_crews = checks.keeps_rule(
+      "everyone on a trip is in the ledger",
+      data_rules.crews_are_known(before, after),
     )
-    kept_are_known = checks.keeps_rule("everyone on a trip is in the ledger", are_known)
-    proved require kept_are_known
+    proved require kept_crews
 
-    all_stay = people.all_changes(before.people, (_, _, person) => person is not none)
-    kept_all_stay = checks.keeps_rule("nobody drops out of the ledger", all_stay)
-    proved require kept_all_stay
+    kept_people =
+      checks.keeps_rule("nobody drops out of the ledger", data_rules.people_stay(before, after))
+    proved require kept_people
   }
 }
 

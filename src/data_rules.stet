@@ -1,0 +1,68 @@
+// What each rule in `State.rules` and `State.invariants` asks of a change. state.tests breaks each
+// one on purpose.
+import server/saved_state { Tx }
+import ./roles { Role }
+import ./state { State }
+
+fn is_coordinator(tx: Tx) -> Bool { tx.role >= Role.coordinator.rank() }
+
+pub fn settings_by_coordinator(before: State, after: State, tx: Tx) -> Bool {
+  is_coordinator(tx) or after.settings == before.settings
+}
+
+pub fn only_own_row(before: State, after: State, tx: Tx) -> Bool {
+  is_coordinator(tx) or after.people.all_changes(before.people, (id, _, _) => id == tx.user_id)
+}
+
+pub fn only_own_seats(before: State, after: State, tx: Tx) -> Bool {
+  after.people.all_changes(before.people, (id, old_person, new_person) => {
+    id == tx.user_id or old_person?.seats == new_person?.seats
+  })
+}
+
+pub fn only_own_ticks(before: State, after: State, tx: Tx) -> Bool {
+  after.rides.all_changes(before.rides, ((day, id), _, _) => {
+    id == tx.user_id and day >= before.today(tx.now)
+  })
+}
+
+pub fn recorded_by_driver(before: State, after: State, tx: Tx) -> Bool {
+  after.trips.all_changes(before.trips, (_, old_trip, new_trip) => {
+    (none, some(trip)) = (old_trip, new_trip) else return true
+    trip.recorded_by == tx.user_id and (trip.crew.driver == tx.user_id or is_coordinator(tx))
+  })
+}
+
+pub fn day_has_come(before: State, after: State, tx: Tx) -> Bool {
+  after.trips.all_changes(before.trips, (day, old_trip, _) => {
+    old_trip is not none or day <= before.today(tx.now)
+  })
+}
+
+pub fn changed_by_coordinator(before: State, after: State, tx: Tx) -> Bool {
+  after.trips.all_old_rows(before.trips, _ => is_coordinator(tx))
+}
+
+pub fn change_is_explained(before: State, after: State, tx: Tx) -> Bool {
+  after.trips.all_changes(before.trips, (day, old_trip, new_trip) => {
+    was = old_trip else return true
+    added = after.corrections.get((day, before.corrections.count_under(day))) else return false
+    added.by == tx.user_id and added.was == was and added.became == new_trip?.crew
+  })
+}
+
+pub fn corrections_are_fixed(before: State, after: State) -> Bool {
+  after.corrections.all_old_rows(before.corrections, _ => false)
+}
+
+pub fn crews_are_known(before: State, after: State) -> Bool {
+  after.trips.all_new_values(
+    before.trips,
+    trip => trip.crew,
+    crew => after.people.has(crew.driver) and crew.passengers.all(id => after.people.has(id)),
+  )
+}
+
+pub fn people_stay(before: State, after: State) -> Bool {
+  after.people.all_changes(before.people, (_, _, person) => person is not none)
+}

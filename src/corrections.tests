@@ -1,4 +1,5 @@
 import tasks
+import test_tabs { css }
 import server/scenarios
 import ./balances
 import ./main { play }
@@ -72,5 +73,54 @@ test "when two coordinators act on the same trip at once, neither undoes the oth
       expect replies.count(reply => reply.status() == 200) == 1
       expect di.client.send(Server.corrections.history(day)).size == 2
     })
+  })
+}
+
+// ## Through the page
+
+test "a coordinator corrects and removes a trip, and members see its history" with test_tabs {
+  play(() => {
+    Office { ann, bo, cy, di } = office_with_trips()
+    tab = di.client.open_tab("/days/2027-02-26")
+    tab.click("Correct this trip")
+    tab.type("Who drove", "Bo")
+    tab.click("Cy")
+    tab.type("What was wrong", " ")
+    tab.click("Save correction")
+    expect tab.is_visible("Say what was wrong, in up to 300 characters.")
+    tab.type("What was wrong", "Cy was ill")
+    tab.click("Save correction")
+    expect tab.texts(css(".aboard .name")) == ["Bo", "Ann", "Di"]
+    expect tab.texts(css(".aboard .amount")) == ["+0.67", "−0.33", "−0.33"]
+
+    tab.click("Remove this trip")
+    tab.type("What was wrong", "Wrong day")
+    tab.click("Remove")
+    cy.drove(february(26), [bo])
+
+    anns = ann.client.open_tab("/days/2027-02-26")
+    expect anns.texts(css(".history .what")) == [
+      "Ann recorded that Ann drove Bo, Cy, and Di.",
+      "Di corrected it: Bo drove Ann and Di.",
+      "Di removed the trip.",
+      "Cy recorded that Cy drove Bo.",
+    ]
+    expect anns.texts(css(".history q")) == ["Cy was ill", "Wrong day"]
+    expect not anns.is_visible("Correct this trip") and not anns.is_visible("Remove this trip")
+  })
+}
+
+test "a form that was opened before someone else's correction doesn't undo it" with test_tabs {
+  play(() => {
+    Office { bo, cy, di, .. } = office_with_trips()
+    tab = di.client.open_tab("/days/2027-02-26")
+    tab.click("Correct this trip")
+    tab.click("Cy")
+    tab.type("What was wrong", "Cy was ill")
+    correct_to(coworker("Ed", 0, :coordinator), february(26), roster(bo, [cy]))
+    tab.click("Save correction")
+    expect tab.has_text(css("dialog"), "while you were editing")
+    expect di.client.send(Server.corrections.history(february(26))).map(it => it.by)
+      == ["Ann", "Ed"]
   })
 }

@@ -3,11 +3,13 @@ import avatar { Avatar }
 import icons { Icon }
 import locale
 import time { Date }
+import ../../src/corrections
 import ../../src/days
 import ../../src/profile
 import ../../src/trips { Roster, TripSummary }
 import ../../src/turn { Rider, Turn }
 import ./amount { Amount }
+import ./correcting { CorrectionButtons, History }
 import ./layout { Shell }
 import ./trip_forms { RecordForm }
 import ./words
@@ -15,6 +17,7 @@ import ./words
 view DayScreen(date: Date) at "/days/{date}" in Shell {
   live me = await Server.profile.me()
   live full = await Server.days.get(date)
+  live history = await Server.corrections.history(date)
   live expected = Roster { driver: @me.id, came: @full.day.riders.map(rider => rider.id) }
 
   <title>{words.day_name(date)}</title>
@@ -33,6 +36,10 @@ view DayScreen(date: Date) at "/days/{date}" in Shell {
       :coming(turn, _) => <Line turn={turn} riders={@full.line}/>
       :never_recorded => <p class="muted">"If nobody drove that day, there's nothing to record."</p>
     }
+    if @me.is_coordinator and @full.roster is some(roster) {
+      <CorrectionButtons date={date} roster={roster} choices={@full.choices}/>
+    }
+    if not @history.is_empty() { <History events={@history}/> }
   </main>
 }
 

@@ -24,7 +24,7 @@ pub view RecordForm(date: Date, expected: Roster, choices: List<Choice>) {
   </form>
 }
 
-view RosterFields(edit roster: Draft<Roster>, choices: List<Choice>) {
+pub view RosterFields(edit roster: Draft<Roster>, choices: List<Choice>) {
   live driver_id = @roster.driver.text()
   live head_count = (@roster.came.value() else []).count(id => id != @driver_id) + 1
 

@@ -1,0 +1,98 @@
+// A coordinator's buttons for a mistaken trip, and the history that everyone sees.
+import calls
+import editing { Draft }
+import icons { Icon }
+import locale
+import time { Date }
+import widgets/dialog
+import ../../src/corrections { Event }
+import ../../src/days { Choice }
+import ../../src/trips { Roster, TripSummary }
+import ./layout { Field }
+import ./trip_forms { RosterFields }
+
+pub view CorrectionButtons(date: Date, roster: Roster, choices: List<Choice>) {
+  live decision = calls.deciding_on(roster)
+  var is_correcting = false
+  var is_removing = false
+
+  <div class="row">
+    <button on.click={@is_correcting = true}><Icon name={icons.pencil}/>"Correct this trip"</button>
+    <button class="ghost" on.click={@is_removing = true}>
+      <Icon name={icons.trash}/>"Remove this trip"
+    </button>
+  </div>
+  if @is_correcting {
+    <dialog.AlertDialog aria-label="Correct the trip" on.close={@is_correcting = false}>
+      <CorrectionForm
+        date={date}
+        roster={roster}
+        choices={choices}
+        on.close={@is_correcting = false}
+      />
+    </dialog.AlertDialog>
+  }
+  if @is_removing {
+    <dialog.AlertDialog aria-label="Remove the trip" on.close={@is_removing = false}>
+      <form on.submit={await Server.corrections.remove(date, @decision.seen, form)}>
+        <h2>"Remove the trip?"</h2>
+        <p>"It will stop counting toward anyone's balance, and will stay in this day's history."</p>
+        <Field label="What was wrong" name="reason" required autofocus autocomplete="off"/>
+        <footer>
+          <button type="button" on.click={@is_removing = false}>"Cancel"</button>
+          <button class="danger">"Remove"</button>
+        </footer>
+      </form>
+    </dialog.AlertDialog>
+  }
+}
+
+view CorrectionForm(date: Date, roster: Roster, choices: List<Choice>, on.close) {
+  var draft = Draft.of(roster)
+
+  <form
+    edits={edit @draft}
+    key={date}
+    on.submit={
+      await Server.corrections.correct(date, form)
+      on.close()
+    }
+  >
+    <h2>"Correct the trip"</h2>
+    <RosterFields roster={edit @draft} choices={choices}/>
+    <Field label="What was wrong" name="reason" required autocomplete="off"/>
+    <footer>
+      <button type="button" on.click={on.close()}>"Cancel"</button>
+      <button class="primary">"Save correction"</button>
+    </footer>
+  </form>
+}
+
+pub view History(events: List<Event>) {
+  <section>
+    <h2>"History"</h2>
+    <ol class="list history">
+      for i, event in events key i {
+        <li>
+          <div>
+            <span class="what">
+              match event.change {
+                :recorded(trip) => "{event.by} recorded that {describe(trip)}."
+                :corrected(trip) => "{event.by} corrected it: {describe(trip)}."
+                :removed => "{event.by} removed the trip."
+              }
+            </span>
+            <small>
+              {locale.date_time(event.at)}
+              if event.reason is some(reason) { " · " <q>{reason}</q> }
+            </small>
+          </div>
+        </li>
+      }
+    </ol>
+  </section>
+}
+
+fn describe(trip: TripSummary) -> Text {
+  "{trip.driver.name} drove {locale.list(trip.passengers.map(passenger => passenger.name))}"
+}

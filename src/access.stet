@@ -1,8 +1,9 @@
 // Who may do what. Queries and mutations ask here, and don't test the user themselves. An export
 // that's only for coordinators takes `Staff`.
 import server/backend { User }
+import server/private_rows { Private }
 import ./roles { Role }
-import ./state { Person, State }
+import ./state { Person, Report, State }
 
 pub fn is_coordinator(user: User) -> Bool { user.role >= Role.coordinator.rank() }
 pub fn is_admin(user: User) -> Bool { user.role >= Role.admin.rank() }
@@ -12,3 +13,13 @@ pub fn own_person(db: State, user: User) -> Person {
 }
 
 pub fn may_record(user: User, driver: Str) -> Bool { driver == user.id or is_coordinator(user) }
+
+// This is the only way to look inside a report.
+pub fn report(user: User, stored: Private<Report>) -> read Report? {
+  from stored
+
+  claim (result is not none) == (stored.owner == user.id or user.role >= Role.coordinator.rank())
+
+  if stored.owner != user.id and not is_coordinator(user) { return none }
+  stored.read(private_rows.read_as(stored.owner))
+}

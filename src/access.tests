@@ -1,9 +1,12 @@
+import calls { Seen }
 import server/access_test { Customer }
 import server/scenarios { anonymous }
 import server/two_worlds
 import ./account { joined, signed_in }
 import ./main { play }
+import ./office { Office, february, office_with_trips }
 import ./people { invited }
+import ./reports { OpenReport }
 
 // A carpool's members share its ledger, so this tests the roles. It finds each export by itself.
 test "each route refuses those whose role is too low" with scenarios {
@@ -23,6 +26,21 @@ test "only coordinators can tell what a member's email address is" with scenario
       () => admin.post_call(Server.people.invite("Ann", "ann@example.com", :member)),
       () => admin.post_call(Server.people.invite("Ann", "amy@example.com", :member)),
     )
+  })
+}
+
+test "a driver can't tell that their trip has been reported" with scenarios {
+  set_time_limit(5m)
+  two_worlds.run(play, worlds => {
+    Office { ann, cy, .. } = office_with_trips()
+    _ = worlds.secretly(
+      owner: cy.client,
+      outsiders: [ann.client, anonymous()],
+      () => cy.client.post_call(Server.reports.send(february(26), "I was ill")),
+    )
+
+    guess = OpenReport { day: february(26), author_id: cy.id, author: "Cy", text: "A guess" }
+    _ = ann.client.post_call(Server.reports.close(Seen.of(guess)))
   })
 }
 

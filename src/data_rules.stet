@@ -55,6 +55,13 @@ pub fn corrections_are_fixed(before: State, after: State) -> Bool {
   after.corrections.all_old_rows(before.corrections, _ => false)
 }
 
+pub fn only_own_reports(before: State, after: State, tx: Tx) -> Bool {
+  after.reports.all_changes(before.reports, ((_, author), _, new_report) => match new_report {
+    some(report) => author == tx.user_id and report.owner == author
+    none => author == tx.user_id or is_coordinator(tx)
+  })
+}
+
 pub fn crews_are_known(before: State, after: State) -> Bool {
   after.trips.all_new_values(
     before.trips,

@@ -10,6 +10,7 @@ import ./people
 import ./plan
 import ./pool
 import ./profile
+import ./reports
 import ./reset
 import ./rides
 import ./state { database }
@@ -32,6 +33,7 @@ pub fn add(edit router: backend.Router) {
   plan.add_routes(edit router)
   pool.add_routes(edit router)
   profile.add_routes(edit router)
+  reports.add_routes(edit router)
   reset.add_routes(edit router)
   rides.add_routes(edit router)
   trips.add_routes(edit router)

@@ -2,6 +2,7 @@
 // synced to a log on disk before the reply is sent.
 import time { Date }
 import server/members
+import server/private_rows { Private }
 import server/saved_state
 import server/store
 import ../share/units { max_seats }
@@ -33,6 +34,9 @@ pub data Trip { crew: Crew, recorded_by: Text, recorded_at: Moment }
 // `became` is none if the trip was removed.
 pub data Correction { by: Text, at: Moment, reason: Explanation, was: Trip, became: Crew? }
 
+// What a member says is wrong with a trip. It may blame a coworker, so it's private.
+pub data Report { text: Explanation }
+
 pub type State {
   pub settings: Settings = Settings {},
   pub people: store.Table<Text, Person> = store.Table(),       // by account id
@@ -41,6 +45,7 @@ pub type State {
 
   // Each day's corrections are numbered from 0.
   pub corrections: store.Table<(Date, Int), Correction> = store.Table(),
+  pub reports: store.Table<(Date, Text), Private<Report>> = store.Table(),  // by day and author
 }
 
 pub State is store.Tables
@@ -67,7 +72,7 @@ pub State is saved_state.Stored {
   // nothing is saved. It's also proved that no change breaks one.
   fn rules(before: State, after: State, edit tx: saved_state.Tx) {
     // A new table won't compile until it's listed here, as a reminder to give it rules.
-    State { settings: _, people: _, rides: _, trips: _, corrections: _ } = after
+    State { settings: _, people: _, rides: _, trips: _, corrections: _, reports: _ } = after
 
     kept_settings = tx.keeps_rule(
       "only a coordinator changes the settings",
@@ -122,6 +127,12 @@ pub State is saved_state.Stored {
       data_rules.corrections_are_fixed(before, after),
     )
     proved require kept_corrections
+
+    kept_reports = tx.keeps_rule(
+      "only you write your report, and only you or a coordinator close it",
+      data_rules.only_own_reports(before, after, tx),
+    )
+    proved require kept_reports
   }
 
   // A new release also tests these on all the rows that it starts with.

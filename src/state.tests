@@ -8,6 +8,7 @@ fn sample_state() -> State {
   for id in ["ann", "bo", "cy"] { sample.people.insert(id, Person { name: "Someone" }) }
   sample.trips.insert(march(1), trip_by("ann", crew_of("ann", ["bo"])))
   sample.corrections.insert((march(2), 0), removal_by("cy"))
+  sample.reports.insert((march(1), "bo"), Private("bo", Report { text: "I was ill" }))
   sample
 }
 
@@ -96,4 +97,10 @@ test "only you tick your days, and only until they've passed" {
   ride = Ride { offers_car: true }
   expect who_may(db => db.rides.put((march(2), "bo"), ride)) == ["bo"]
   expect who_may(db => db.rides.put((march(1), "bo"), ride)).is_empty()
+}
+
+test "only you write your report, and only you or a coordinator close it" {
+  rewritten = Private("bo", Report { text: "All is well" })
+  expect who_may(db => db.reports.put((march(1), "bo"), rewritten)) == ["bo"]
+  expect who_may(db => db.reports.remove((march(1), "bo"))) == ["bo", "cy"]
 }

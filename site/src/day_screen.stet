@@ -6,11 +6,13 @@ import time { Date }
 import ../../src/corrections
 import ../../src/days
 import ../../src/profile
+import ../../src/reports
 import ../../src/trips { Roster, TripSummary }
 import ../../src/turn { Rider, Turn }
 import ./amount { Amount }
 import ./correcting { CorrectionButtons, History }
 import ./layout { Shell }
+import ./reporting { OpenReports, ReportButton }
 import ./trip_forms { RecordForm }
 import ./words
 
@@ -18,6 +20,8 @@ view DayScreen(date: Date) at "/days/{date}" in Shell {
   live me = await Server.profile.me()
   live full = await Server.days.get(date)
   live history = await Server.corrections.history(date)
+  live all_reports = await Server.reports.list()
+  live open_reports = @all_reports.filter(report => report.day == date)
   live expected = Roster { driver: @me.id, came: @full.day.riders.map(rider => rider.id) }
 
   <title>{words.day_name(date)}</title>
@@ -28,6 +32,7 @@ view DayScreen(date: Date) at "/days/{date}" in Shell {
         <Icon name={icons.calendar_days}/>"See its week"
       </a>
     </header>
+    <OpenReports reports={@open_reports} my_id={@me.id}/>
     if @full.may_record {
       <RecordForm date={date} expected={@expected} choices={@full.choices}/>
     }
@@ -36,8 +41,12 @@ view DayScreen(date: Date) at "/days/{date}" in Shell {
       :coming(turn, _) => <Line turn={turn} riders={@full.line}/>
       :never_recorded => <p class="muted">"If nobody drove that day, there's nothing to record."</p>
     }
-    if @me.is_coordinator and @full.roster is some(roster) {
-      <CorrectionButtons date={date} roster={roster} choices={@full.choices}/>
+    if @full.roster is some(roster) {
+      if @me.is_coordinator {
+        <CorrectionButtons date={date} roster={roster} choices={@full.choices}/>
+      } else if @open_reports.is_empty() {
+        <ReportButton date={date}/>
+      }
     }
     if not @history.is_empty() { <History events={@history}/> }
   </main>

@@ -5,11 +5,13 @@ import time { Date }
 import widgets/toasts
 import ../../src/plan { Week }
 import ../../src/profile { Profile }
+import ../../src/reports
 import ../../src/rides
 import ./day_card { DayCard }
 import ./layout { Shell }
 import ./next_trip { NextTrip, NoTripYet }
 import ./profile_form { ProfileForm }
+import ./reporting { OpenReports }
 import ./words
 
 view WeekScreen(week: Date? = none) at "/" in Shell {
@@ -17,6 +19,7 @@ view WeekScreen(week: Date? = none) at "/" in Shell {
   live shown = await Server.plan.week(week)
   live next = await Server.plan.next_trip()
   live unrecorded = await Server.plan.unrecorded_days()
+  live open_reports = await Server.reports.list()
 
   <main class="flow">
     <h1 class="sr-only">"Whose turn to drive"</h1>
@@ -34,6 +37,7 @@ view WeekScreen(week: Date? = none) at "/" in Shell {
         </span>
       </p>
     }
+    <OpenReports reports={@open_reports} my_id={@me.id}/>
     <WeekHeader week={@shown}/>
     <ul class="week">
       for day in @shown.days {

@@ -15,7 +15,8 @@
 ### Who may see and do what
 - A visitor sees only the sign-in form. People get in by invitation.
 - A member sees everyone's name, seats, days, trips and balance, and every correction.
-- Only you tick your days, and only you say how many seats your car has.
+- Only you tick your days, and only you say how many seats your car has. If you leave the carpool,
+  your coming days are cleared.
 - A member records only a trip that they drove. A coordinator can record one for any driver.
 - Only a coordinator corrects or removes a trip, or changes the carpool's settings.
 - A report of a mistake is seen only by the person who wrote it and by coordinators.

@@ -21,8 +21,9 @@ pub fn only_own_seats(before: State, after: State, tx: Tx) -> Bool {
 }
 
 pub fn only_own_ticks(before: State, after: State, tx: Tx) -> Bool {
-  after.rides.all_changes(before.rides, ((day, id), _, _) => {
-    id == tx.user_id and day >= before.today(tx.now)
+  after.rides.all_changes(before.rides, ((day, id), _, ride) => {
+    is_leaving = ride is none and after.people.get(id)?.has_left == true
+    (id == tx.user_id or is_leaving) and day >= before.today(tx.now)
   })
 }
 

@@ -73,7 +73,7 @@ Invitation is backend.Change {
 // Removes someone who hasn't accepted, which ends their link and frees their address.
 export mutation withdraw(staff: Staff, edit db: State, edit tx: Tx, id: Text) {
   members.withdraw_invitation(edit tx, id, members.as_staff(staff), database)
-  set_has_left(edit db, id, true)
+  set_has_left(edit db, tx, id, true)
 }
 
 export mutation set_role(staff: Staff, edit _db: State, edit tx: Tx, id: Text, role: Role) {
@@ -81,7 +81,7 @@ export mutation set_role(staff: Staff, edit _db: State, edit tx: Tx, id: Text, r
   members.set_role(edit tx, id, role.rank(), members.as_staff(staff), database)
 }
 
-// For someone who has left. They're signed out and can't sign in, and their rows stay.
+// For someone who has left. They're signed out and can't sign in, and their trips stay.
 export mutation set_disabled(
   staff: Staff,
   edit db: State,
@@ -95,10 +95,15 @@ export mutation set_disabled(
     members.enable(edit tx, id, members.as_staff(staff), database)
   }
 
-  set_has_left(edit db, id, is_disabled)
+  set_has_left(edit db, tx, id, is_disabled)
 }
 
-fn set_has_left(edit db: State, id: Str, has_left: Bool) {
+// Someone who leaves gives up their coming days.
+fn set_has_left(edit db: State, tx: Tx, id: Text, has_left: Bool) {
   is_found = db.people.update(id, person => { person.has_left = has_left })
   if not is_found { fail calls.not_found("That person isn't in the carpool.") }
+  if not has_left { return }
+  for (day, rider) in db.rides.all().from(db.today(tx.now)).keys() {
+    if rider == id { db.rides.remove((day, rider)) }
+  }
 }

@@ -67,17 +67,16 @@ pub fn day_of(db: State, ledger: Ledger, user: User, today: Date, date: Date) ->
   }
 }
 
-// Those who have ticked a day and haven't left the carpool since, by name.
+// Those who have ticked a day, by name.
 fn riders_on(db: State, ledger: Ledger, date: Date) -> List<Rider> {
   var riders = List<Rider>()
   for row in db.rides.all().under(date) {
     id = row.key().1
     person = db.people.get(id) else panic("every account has a person")
-    if person.has_left { continue }
     riders.push(Rider {
       id,
       name: person.name,
-      seats: if row.value().offers_car { person.seats else 0 } else { 0 },
+      seats: if row.value().offers_car and not person.has_left { person.seats else 0 } else { 0 },
       balance: ledger.balance(id),
       last_drove: ledger.last_drove(id),
     })

@@ -104,3 +104,16 @@ test "riders and coordinators are reminded for a week of a trip that wasn't reco
     expect ann.client.send(reminders) == [march(4)]
   })
 }
+
+test "someone who leaves keeps their past ticks, and nobody is reminded of their later ones"
+    with scenarios {
+  play(() => {
+    Office { ann, bo, di, .. } = open_office()
+    for date in [1, 2] { all_tick(march(date), [ann, bo]) }
+    wait(24h)
+    di.client.send(Server.people.set_disabled(bo.id, true))
+    wait(24h)
+    expect days_for(ann).map(day => day.riders.size) == [2, 1, 0, 0, 0]
+    expect ann.client.send(Server.plan.unrecorded_days()) == [march(1)]
+  })
+}

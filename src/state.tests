@@ -9,6 +9,10 @@ fn sample_state() -> State {
   sample.trips.insert(march(1), trip_by("ann", crew_of("ann", ["bo"])))
   sample.corrections.insert((march(2), 0), removal_by("cy"))
   sample.reports.insert((march(1), "bo"), Private("bo", Report { text: "I was ill" }))
+  for day in [1, 3] {
+    sample.rides.insert((march(day), "ann"), Ride { offers_car: true })
+  }
+
   sample
 }
 
@@ -103,4 +107,16 @@ test "only you write your report, and only you or a coordinator close it" {
   rewritten = Private("bo", Report { text: "All is well" })
   expect who_may(db => db.reports.put((march(1), "bo"), rewritten)) == ["bo"]
   expect who_may(db => db.reports.remove((march(1), "bo"))) == ["bo", "cy"]
+}
+
+test "someone else only removes your tick if you're leaving, and its day hasn't passed" {
+  expect who_may(db => db.rides.remove((march(3), "ann"))) == ["ann"]
+
+  day = each(1, 3)
+  may_remove = is_allowed("cy", db => {
+    db.people.put("ann", Person { name: "Someone", has_left: true })
+    db.rides.remove((march(day), "ann"))
+  })
+
+  expect may_remove == (day == 3)
 }

@@ -57,10 +57,13 @@ pub fn corrections_are_fixed(before: State, after: State) -> Bool {
 }
 
 pub fn only_own_reports(before: State, after: State, tx: Tx) -> Bool {
-  after.reports.all_changes(before.reports, ((_, author), _, new_report) => match new_report {
-    some(report) => author == tx.user_id and report.owner == author
-    none => author == tx.user_id or is_coordinator(tx)
-  })
+  after.reports.all_changes(
+    before.reports,
+    ((_, author), old_report, new_report) => match new_report {
+      some(report) => author == tx.user_id and report.owner == author
+      none => old_report?.owner == tx.user_id or is_coordinator(tx)
+    },
+  )
 }
 
 pub fn crews_are_known(before: State, after: State) -> Bool {

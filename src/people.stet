@@ -10,6 +10,7 @@ import server/members
 import server/password_reset
 import ./account { UserName }
 import ./account_mail
+import ./rides
 import ./roles
 import ./roles { Role }
 import ./state { database, Person, State }
@@ -102,8 +103,5 @@ export mutation set_disabled(
 fn set_has_left(edit db: State, tx: Tx, id: Text, has_left: Bool) {
   is_found = db.people.update(id, person => { person.has_left = has_left })
   if not is_found { fail calls.not_found("That person isn't in the carpool.") }
-  if not has_left { return }
-  for (day, rider) in db.rides.all().from(db.today(tx.now)).keys() {
-    if rider == id { db.rides.remove((day, rider)) }
-  }
+  if has_left { rides.clear_from(edit db, db.today(tx.now), id) }
 }

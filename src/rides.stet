@@ -56,6 +56,17 @@ fn is_missing_tick(db: State, day: Date, person: Text) -> Bool {
   db.rides.has((week_before, person)) and not db.rides.has((day, person))
 }
 
+pub fn clear_from(edit db: State, first: Date, person: Text) {
+  for (day, rider) in db.rides.all().keys() {
+    invariant every key: (Date, Text) {
+      db.rides.row(key) == (old db).rides.row(key)
+        or (db.rides.row(key) is none and key.0 >= first and key.1 == person)
+    }
+
+    if rider == person and day >= first { db.rides.remove((day, rider)) }
+  }
+}
+
 // The days from Monday to Sunday of the week that `day` is in.
 pub fn days_of_week(day: Date) -> List<Date> {
   day.monday().through(day.monday().plus_days(6) else day)

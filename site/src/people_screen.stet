@@ -1,5 +1,10 @@
-// The coordinators' list of accounts. For anyone else the query is refused, and they get the error
-// page.
+// The coordinators' list of accounts. For anyone else, the query is refused.
+import avatar { Avatar }
+import icons { Icon }
+import extra/data_table
+import widgets/dialog
+import widgets/menus
+import widgets/toasts
 import ../../src/people { Account }
 import ../../src/profile
 import ../../src/roles { Role }
@@ -8,73 +13,112 @@ import ./layout { Field, Shell }
 view PeopleScreen() at "/people" in Shell {
   live everyone = await Server.people.list()
   live me = await Server.profile.me()
-  live is_admin = @me.is_admin
+  live columns = [
+    data_table.column("name", "Name"),
+    data_table.column("role", "Role"),
+    data_table.column("status", "Status", has_data: false),
+    data_table.actions_column("Changes"),
+  ]
+  live table = data_table.table(@everyone, it => it.id, @columns, default_sort: "name")
 
   <title>"People"</title>
   <main class="flow">
     <h1>"People"</h1>
-    <ul class="list">
-      for person in @everyone { <PersonRow person={person} is_admin={@is_admin}/> }
-    </ul>
-    <h2>"Invite someone"</h2>
-    <form
-      class="card"
-      on.submit={
-        await Server.people.invite(form)
-        form.reset()
-      }
-    >
-      <Field label="Their name" name="name" required autocomplete="off"/>
-      <Field label="Their email" name="email" type="email" required autocomplete="off"/>
-      <label>
-        "Their role"
-        <select name="role">
-          for role in Role.all.filter(it => @is_admin or it is :member) key role {
-            <option value={role}>{role.name}</option>
+    <div class="columns">
+      <div class="wide stack">
+        <data_table.Table table={@table} label="Accounts">
+          view cell(person, field) {
+            match field {
+              "name" => <div class="who">
+                <Avatar name={person.name}/>
+                <div>{person.name} <small>{person.email}</small></div>
+              </div>
+              "status" => <Status person={person}/>
+              "actions" => {
+                if person.may_change { <Changes person={person} is_admin={@me.is_admin}/> }
+              }
+              else => "{@table.cell_text(person, field)}"
+            }
           }
-        </select>
-      </label>
-      if @is_admin {
-        <p class="muted">"An admin can demote or disable any other admin, including you."</p>
-      }
-      <button class="primary">"Invite"</button>
-    </form>
+        </data_table.Table>
+        if @table.page_count > 1 { <data_table.Footer table={@table}/> }
+      </div>
+      <div><InviteForm is_admin={@me.is_admin}/></div>
+    </div>
   </main>
 }
 
-view PersonRow(person: Account, is_admin: Bool) {
-  <li tabindex="-1">
-    <div>
-      "{person.name} ({person.email})"
-      <small>
-        {person.role.name}
-        if person.is_invited { ", invited" }
-      </small>
-    </div>
-    if person.may_change {
-      for role in Role.all.filter(it => is_admin and it != person.role) key role {
-        <button
-          aria-label="Make {person.email} {role.name}"
-          on.click={await Server.people.set_role(person.id, role)}
-        >
-          "Make {role.name}"
-        </button>
-      }
-      verb = if person.is_disabled { "Enable" } else { "Disable" }
-      <button
-        aria-label="{verb} {person.email}"
-        on.click={await Server.people.set_disabled(person.id, not person.is_disabled)}
-      >
-        {verb}
-      </button>
-      if person.is_invited {
-        <button
-          aria-label="Delete {person.email}"
-          on.click={await Server.people.withdraw(person.id)}
-        >
-          "Delete"
-        </button>
-      }
+view Status(person: Account) {
+  if person.is_disabled {
+    <span class="badge">"Has left"</span>
+  } else if person.is_invited {
+    <span class="badge warning">"Invited"</span>
+  } else {
+    <span class="badge success">"Active"</span>
+  }
+}
+
+view Changes(person: Account, is_admin: Bool) {
+  action disable() {
+    skip if running
+
+    detail = "They'll be signed out, and their coming days cleared. Their trips and balance stay."
+    if await dialog.confirm(
+      "Has {person.name} left?",
+      detail: detail,
+      accept: "Disable",
+      is_destructive: true,
+    ) {
+      await Server.people.set_disabled(person.id, true)
     }
-  </li>
+  }
+
+  <menus.Menu class="ghost icon" aria-label="Change {person.email}">
+    view label() { <Icon name={icons.ellipsis}/> }
+    for role in Role.all.filter(it => is_admin and it != person.role) key role {
+      <menus.MenuItem on.click={Server.people.set_role(person.id, role)}>
+        "Make {role.name}"
+      </menus.MenuItem>
+    }
+    if person.is_disabled {
+      <menus.MenuItem on.click={Server.people.set_disabled(person.id, false)}>
+        "Let back in"
+      </menus.MenuItem>
+    } else if person.is_invited {
+      <menus.MenuItem on.click={Server.people.withdraw(person.id)}>
+        "Withdraw invitation"
+      </menus.MenuItem>
+    } else {
+      <menus.MenuItem on.click={disable()}>"Disable account"</menus.MenuItem>
+    }
+  </menus.Menu>
+}
+
+view InviteForm(is_admin: Bool) {
+  <form
+    class="card"
+    on.submit={
+      await Server.people.invite(form)
+      form.reset()
+      toasts.show("The invitation is on its way.", kind: :success)
+    }
+  >
+    <h2>"Invite a coworker"</h2>
+    <Field label="Their name" name="name" required autocomplete="off"/>
+    <Field label="Their email" name="email" type="email" required autocomplete="off"/>
+    <label>
+      "Their role"
+      <select name="role">
+        for role in Role.all.filter(it => is_admin or it is :member) key role {
+          <option value={role}>{role.name}</option>
+        }
+      </select>
+    </label>
+    if is_admin {
+      <p class="muted">
+        "A coordinator corrects trips and invites people. An admin also gives out roles, and can demote or disable you."
+      </p>
+    }
+    <button class="primary">"Invite"</button>
+  </form>
 }

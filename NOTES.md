@@ -50,3 +50,4 @@
 - A trip can be recorded for any earlier day, and can include people who hadn't ticked it.
 - "Today" is the date in the carpool's time zone, which is UTC until a coordinator sets it.
 - Balances are kept exactly, and shown in trips to two decimals.
+- Nobody can take, or be invited under, the name of someone who is still in the carpool.

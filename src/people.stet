@@ -11,6 +11,7 @@ import server/members
 import server/password_reset
 import ./account { UserName }
 import ./account_mail
+import ./profile { check_name_is_free }
 import ./rides
 import ./roles
 import ./roles { Role }
@@ -70,6 +71,7 @@ Invitation is backend.Change {
     if @role is not :member { roles.check_at_least(staff.role, :admin) }
     member = password_reset.invite(edit tx, @email, members.as_staff(staff), database)
     members.set_role(edit tx, member.id, @role.rank(), members.as_staff(staff), database)
+    check_name_is_free(db, member.id, @name)
     db.people.put(member.id, Person { name: @name, seats: db.people.get(member.id)?.seats })
   }
 }
@@ -106,5 +108,9 @@ export mutation set_disabled(
 fn set_has_left(edit db: State, tx: Tx, id: Text, has_left: Bool) {
   is_found = db.people.update(id, person => { person.has_left = has_left })
   if not is_found { fail calls.not_found("That person isn't in the carpool.") }
-  if has_left { rides.clear_from(edit db, db.today(tx.now), id) }
+  if has_left {
+    rides.clear_from(edit db, db.today(tx.now), id)
+  } else {
+    check_name_is_free(db, id, db.name_of(id))
+  }
 }

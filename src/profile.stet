@@ -1,5 +1,6 @@
 // A member's own name and car.
 import calls { Edit }
+import unicode
 import server/backend { User }
 import ./access
 import ./state { Person, Seats, State, UserName }
@@ -21,8 +22,23 @@ export query me(user: User, db: State) -> Me {
 export mutation update(user: User, edit db: State, change: Edit<Profile>) -> Profile {
   var person = access.own_person(db, user)
   changed = change.over(profile_of(person))
+  check_name_is_free(db, user.id, changed.name)
   person.name = changed.name
   person.seats = changed.seats
   db.people.put(user.id, person)
   changed
+}
+
+// Drivers tick their passengers by name, so two people with one name would get each other's trips.
+pub fn check_name_is_free(db: State, id: Str, name: Str) {
+  is_taken = db.people.all().to_list().any(((other_id, other)) => {
+    other_id != id and not other.has_left and unicode.name_key(other.name) == unicode.name_key(name)
+  })
+
+  if is_taken {
+    fail calls.invalid(
+      "Someone else here is called {name}. One of them needs a surname or an initial.",
+      field: "name",
+    )
+  }
 }

@@ -2,6 +2,8 @@ import test_tabs
 import server/scenarios { TestClient }
 import ./account { joined }
 import ./main { play }
+import ./office { Office, open_office }
+import ./people
 
 pub fn set_seats(member: TestClient, seats: Seats) {
   before = member.send(Server.profile.me()).profile
@@ -23,4 +25,22 @@ test "a newcomer is asked about their car until they've answered" with scenarios
 test "a car has room for a passenger, and is no larger than a van" {
   expect Seats.of(each(-1, 1, 16)) is none
   expect Seats.of(each(0, 2, 15)) is not none
+}
+
+test "nobody gets a coworker's name, whether by renaming, being invited or coming back"
+    with scenarios {
+  play(() => {
+    Office { ann, bo, di, .. } = open_office()
+    renaming = Server.profile.update(
+      Edit.of(Profile { name: "Bo", seats: 4 }, Profile { name: " ANN", seats: 4 })
+    )
+    expect bo.client.send(renaming) fails e and e.message.starts_with("Someone else here is called")
+    expect di.client.send(Server.people.invite("Ann", "other@example.com", :member)) fails e
+      and e.message.starts_with("Someone else here is called")
+
+    di.client.send(Server.people.set_disabled(ann.id, true))
+    _ = bo.client.send(renaming)
+    expect di.client.send(Server.people.set_disabled(ann.id, false)) fails e
+      and e.message.starts_with("Someone else here is called")
+  })
 }

@@ -5,12 +5,22 @@
 
 :root {
   --font-size: 15px;
+  --road: #333c4a;
+  --road-sign: #17508f;
   --road-line: #ffd34e;
   --ahead: light-dark(#17663a, #7fd9a1);
   --behind: light-dark(#a63a12, #ffab8a);
 }
 
 .sign-in { width: 100%; max-width: 24rem; margin-inline: auto }
+.welcome {
+  padding: 1.5rem 1.25rem 3rem;
+  border-radius: var(--radius);
+  background:
+    repeating-linear-gradient(90deg, var(--road-line) 0 1.5rem, transparent 1.5rem 2.5rem) 0 calc(100% - 0.8rem) / 100% 3px no-repeat,
+    linear-gradient(to top, var(--road) 1.75rem, var(--road-sign) 0);
+}
+.welcome > * { color: #fff }
 .signed-out { visibility: hidden }
 .sign-in-again { width: 26rem; border: 0; background: none; box-shadow: none }
 .sign-in-again[open] { display: grid; gap: 1rem }

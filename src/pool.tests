@@ -1,6 +1,6 @@
-import test_tabs { css }
+import test_tabs { css, open_blank_tab }
 import server/scenarios { TestClient }
-import ./account { joined, signed_in }
+import ./account { joined, sign_in_by_form, signed_in }
 import ./ledger { march }
 import ./main { play }
 
@@ -18,7 +18,11 @@ test "a coordinator names the carpool, and its time zone decides the date"
   play(() => {
     admin = signed_in("admin")
     expect admin.send(Server.pool.today()) == march(1)
-    tab = admin.open_tab("/settings")
+    tab = open_blank_tab()
+    tab.set_time_zone("Pacific/Honolulu")
+    tab.visit("/")
+    sign_in_by_form(tab, "admin", "a-password")
+    tab.click("Set your time zone")
     tab.type("Name of the carpool", "Pali Highway")
     tab.type("Time zone", "honol")
     tab.click("Pacific/Honolulu")

@@ -5,7 +5,7 @@
   background:
     repeating-linear-gradient(90deg, var(--road-line) 0 2rem, transparent 2rem 3.5rem) 0 0.75rem / 100% 4px no-repeat,
     linear-gradient(#fff9, #fff9) 0 calc(100% - 0.75rem) / 100% 3px no-repeat,
-    #333c4a;
+    var(--road);
 }
 
 .car {

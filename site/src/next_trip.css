@@ -4,7 +4,7 @@
   min-height: 13rem;
   overflow: hidden;
   border-radius: calc(var(--radius) * 2);
-  background: #17508f;
+  background: var(--road-sign);
   color: #fff;
 }
 

@@ -4,18 +4,20 @@ import locale
 import time { Date }
 import widgets/toasts
 import ../../src/plan { Week }
-import ../../src/profile { Profile }
+import ../../src/pool
+import ../../src/profile
 import ../../src/reports
 import ../../src/rides
 import ./day_card { DayCard }
+import ./getting_started { GettingStarted }
 import ./layout { Shell }
 import ./next_trip { NextTrip, NoTripYet }
-import ./profile_form { ProfileForm }
 import ./reporting { OpenReports }
 import ./words
 
 view WeekScreen(week: Date? = none) at "/" in Shell {
   live me = await Server.profile.me()
+  live settings = await Server.pool.details()
   live shown = await Server.plan.week(week)
   live next = await Server.plan.next_trip()
   live unrecorded = await Server.plan.unrecorded_days()
@@ -23,7 +25,7 @@ view WeekScreen(week: Date? = none) at "/" in Shell {
 
   <main class="flow">
     <h1 class="sr-only">"Whose turn to drive"</h1>
-    if @me.profile.seats is none { <CarQuestion profile={@me.profile}/> }
+    <GettingStarted me={@me} time_zone={@settings.time_zone}/>
     if @next is some(day) {
       <NextTrip day={day} today={@shown.today} my_id={@me.id}/>
     } else {
@@ -49,16 +51,6 @@ view WeekScreen(week: Date? = none) at "/" in Shell {
       }
     </ul>
   </main>
-}
-
-view CarQuestion(profile: Profile) {
-  <div class="card stack">
-    <hgroup>
-      <h2>"Do you have a car?"</h2>
-      <p>"You're only suggested as the driver on days when everyone fits in it."</p>
-    </hgroup>
-    <ProfileForm profile={profile}/>
-  </div>
 }
 
 view WeekHeader(week: Week) {

@@ -30,8 +30,15 @@ fieldset[name=code] { display: contents }
 
 .inline-form { display: flex; flex-flow: row wrap; align-items: end; gap: 1rem }
 .inline-form > div { flex: 1 1 12rem }
+.inline-form > button { align-self: end }
 .inline-form > :is(p, .form-error) { flex-basis: 100% }
 .tight { --gap: 0.375rem }
+
+.alert, form.card { max-width: none }
+form > p { margin-block: 0 }
+
+.list > li { align-items: center; overflow-wrap: anywhere }
+.list > li small { white-space: normal }
 
 .who { display: flex; align-items: center; gap: 0.75rem; padding-block: 0.25rem }
 .who small { display: block; color: var(--muted-foreground); font-weight: 400 }

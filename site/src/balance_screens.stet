@@ -19,8 +19,7 @@ view BalancesScreen() at "/balances" in Shell {
     data_table.column("rode", "Rode along"),
     data_table.column("last_drove", "Last drove"),
   ]
-  live table =
-    data_table.table(@standings, it => it.id, @columns, default_sort: "balance", is_paged: false)
+  live table = data_table.table(@standings, it => it.id, @columns, default_sort: "balance")
 
   <title>"Balances"</title>
   <main class="flow">
@@ -30,7 +29,7 @@ view BalancesScreen() at "/balances" in Shell {
         "Counted in trips. Everyone aboard owes an equal part of one, and its driver earns all of it."
       </p>
     </hgroup>
-    <data_table.Table table={@table} label="Balances" style.max-height="75vh">
+    <data_table.Table table={@table} label="Balances">
       view cell(standing, field) {
         match field {
           "name" => <Who standing={standing}/>
@@ -41,6 +40,7 @@ view BalancesScreen() at "/balances" in Shell {
         }
       }
     </data_table.Table>
+    <data_table.Footer table={@table}/>
     <p class="muted total">
       "Together they come to " <Amount points={@standings.sum(it => it.balance)}/>
       ". The ledger is exact, and only rounds what it shows."

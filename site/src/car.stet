@@ -7,7 +7,7 @@ pub view Car(driver: Rider, riders: List<Rider>) {
     [driver.name] + riders.filter(rider => rider.id != driver.id).map(rider => rider.name)
 
   <div class="road">
-    <div class="car" role="img" aria-label="{riders.size} of {driver.seats} seats taken">
+    <div class="car light" role="img" aria-label="{riders.size} of {driver.seats} seats taken">
       for i, bench in benches(driver.seats) key i {
         <div class="bench">
           for seat in bench {

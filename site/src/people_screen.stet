@@ -41,7 +41,7 @@ view PeopleScreen() at "/people" in Shell {
             }
           }
         </data_table.Table>
-        if @table.page_count > 1 { <data_table.Footer table={@table}/> }
+        <data_table.Footer table={@table}/>
       </div>
       <div><InviteForm is_admin={@me.is_admin}/></div>
     </div>

@@ -36,6 +36,9 @@ pub view RosterFields(edit roster: Draft<Roster>, choices: List<Choice>) {
           <option value={choice.id}>{choice.name}</option>
         }
       </select>
+      if not choices.all(choice => choice.may_be_driver) {
+        <small>"If someone else drove, leave this for them or a coordinator."</small>
+      }
     </label>
   </div>
   <fieldset>

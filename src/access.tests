@@ -1,17 +1,26 @@
 import calls { Seen }
 import server/access_test { Customer }
+import server/request_search
 import server/scenarios { anonymous }
 import server/two_worlds
 import ./account { joined, signed_in }
+import ./corrections { correct_to, saved_roster }
+import ./ledger { march }
 import ./main { play }
-import ./office { Office, february, office_with_trips }
-import ./people { invited }
+import ./office { Office, all_tick, coworker, february, office_with_trips, roster }
+import ./people { id_of, invited }
 import ./reports { OpenReport }
 
 // A carpool's members share its ledger, so this tests the roles. It finds each export by itself.
 test "each route refuses those whose role is too low" with scenarios {
   set_time_limit(5m)
   access_test.run(play, set_up_users, [:shared("/*")])
+}
+
+test "no request breaks a rule or makes the server panic" (seed: request_search.Seed)
+    with scenarios {
+  set_time_limit(10m)
+  request_search.run(play, seed, set_up_users)
 }
 
 // This plays a scene twice, changing only a secret, and fails if any route then sends an outsider
@@ -41,6 +50,7 @@ test "a driver can't tell that their trip has been reported" with scenarios {
 
     guess = OpenReport { day: february(26), author_id: cy.id, author: "Cy", text: "A guess" }
     _ = ann.client.post_call(Server.reports.close(Seen.of(guess)))
+    ann.client.send(Server.reports.send(february(26), "My own report"))
   })
 }
 
@@ -50,21 +60,46 @@ const only_for_admins = """
   /_calls/people/set_disabled
   """
 
-// This is called for each of two users, on one server. If the test can't make an export work, it
-// prints a line to add here, and a release waits for that.
+const only_for_coordinators: List<Text> = [
+  "/_calls/people/*",
+  "/_calls/corrections/correct",
+  "/_calls/corrections/remove",
+  "/_calls/pool/update",
+  "/_calls/pool/time_zones",
+]
+
+const only_for_members = """
+  /_calls/* except /_calls/account/sign_in /_calls/account/join /_calls/reset/* /_calls/session
+  /_calls/sign_out /_calls/live
+  """
+
+// This is called for each of two users, on one server. It makes a call of each export whose
+// arguments the tests couldn't guess.
 fn set_up_users(name: Str) -> Customer {
-  (user, signed_out, admin) = (joined(name), joined("old-{name}"), signed_in("admin"))
+  (member, coordinator) = (coworker(name, 4), coworker("clerk-{name}", 5, :coordinator))
+  (signed_out, leaver) = (joined("old-{name}"), coworker("left-{name}", 0, :coordinator))
+  admin = signed_in("admin")
+
+  day = february(if name == access_test.names[0] { 25 } else { 26 })
+  member.drove(day, [coordinator])
+  coordinator.client.send(Server.corrections.remove(day, Seen.of(saved_roster(member, day)), name))
+  member.drove(day, [leaver])
+  correct_to(coordinator, day, roster(member, [coordinator, leaver]))
+  member.client.send(Server.reports.send(day, name))
+  all_tick(march(2), [member, coordinator, leaver])
+
+  admin.send(Server.people.invite("typo-{name}", "typo-{name}@example.com", :member))
+  admin.send(Server.people.withdraw(id_of(admin, "typo-{name}")))
   expect signed_out.post("/_calls/sign_out", "").status() == 204
-  ((clerk, _), (leaver, leaver_id)) =
-    (invited("clerk-{name}", :coordinator), invited("left-{name}", :coordinator))
+  admin.send(Server.people.set_disabled(leaver.id, true))
   Customer {
-    people: [user],
-    staff: [copy admin, copy clerk],  // They may see every user's data.
-    staff_only: [
-      "/_calls/people/*", "/_calls/corrections/correct", "/_calls/corrections/remove",
-      "/_calls/pool/update", "/_calls/pool/time_zones",
+    people: [member.client],
+    staff: [admin, coordinator.client],
+    staff_only: only_for_coordinators,
+    refused: [
+      (signed_out, only_for_members),
+      (leaver.client, only_for_members),
+      (coordinator.client, only_for_admins),
     ],
-    refused: [(signed_out, "/_calls/profile/me"), (clerk, only_for_admins)],
-    leavers: [(leaver, admin.new_call(Server.people.set_disabled(leaver_id, true)))],
   }
 }

@@ -1,0 +1,87 @@
+#!/usr/bin/env python3
+"""Records ten years of trips among 30 people in the built server, kills it, and starts it again
+with no admin in its settings. Every balance then has to equal one that's worked out here, in
+fractions."""
+import contextlib
+import datetime
+import http.cookiejar
+import json
+import os
+import random
+import subprocess
+import time
+import urllib.request
+import uuid
+from fractions import Fraction
+
+URL = os.environ["URL"]
+EMAIL, PASSWORD = "admin@example.com", "a-long-password"
+POINTS_PER_TRIP = 360_360
+DAYS = 3653
+
+browser = urllib.request.build_opener(
+    urllib.request.ProxyHandler({}),
+    urllib.request.HTTPCookieProcessor(http.cookiejar.CookieJar()),
+)
+
+
+def call(export, **arguments):
+    headers = {"Content-Type": "application/json", "Origin": URL, "Idempotency-Key": uuid.uuid4().hex}
+    request = urllib.request.Request(f"{URL}/_calls/{export}", json.dumps(arguments).encode(), headers)
+    with browser.open(request, timeout=30) as reply:
+        return json.loads(reply.read() or "null")
+
+
+def wait_until_serving():
+    for _ in range(300):
+        with contextlib.suppress(OSError), browser.open(f"{URL}/healthz", timeout=5):
+            return
+        time.sleep(0.1)
+    raise SystemExit("The server didn't start:\n" + open("server.log").read())
+
+
+@contextlib.contextmanager
+def server(**settings):
+    with open("server.log", "w") as log:
+        process = subprocess.Popen([os.environ["PROGRAM"]], env=os.environ | settings, stdout=log, stderr=log)
+    try:
+        wait_until_serving()
+        yield
+    finally:
+        process.kill()
+        process.wait()
+
+
+def record_trips(people):
+    """Returns the balances that the trips should leave."""
+    dice = random.Random(1)
+    balances = dict.fromkeys(people, Fraction(0))
+    for days_ago in dice.sample(range(2, DAYS + 2), DAYS):
+        day = datetime.date.today() - datetime.timedelta(days_ago)
+        aboard = dice.sample(people, dice.randint(2, 15))
+        call("trips/record", day=str(day), roster={"driver": aboard[0], "came": aboard})
+        balances[aboard[0]] += 1
+        for person in aboard:
+            balances[person] -= Fraction(1, len(aboard))
+    return balances
+
+
+def timed(export, **arguments):
+    start = time.monotonic()
+    result = call(export, **arguments)
+    print(f"{export}: {1000 * (time.monotonic() - start):.0f} ms")
+    return result
+
+
+with server(ADMIN_EMAIL=EMAIL, ADMIN_PASSWORD=PASSWORD, SMTP="log"):
+    call("account/sign_in", email=EMAIL, password=PASSWORD)
+    for number in range(29):
+        call("people/invite", name=f"Rider {number}", email=f"{number}@example.com", role="member")
+    expected = record_trips([account["id"] for account in call("people/list")])
+
+with server():
+    shown = {row["id"]: Fraction(row["balance"], POINTS_PER_TRIP) for row in timed("balances/list")}
+    assert shown == expected, (shown, expected)
+    assert sum(shown.values()) == 0
+    assert len(timed("trips/list")) == DAYS
+    assert len(timed("plan/week", containing=None)["days"]) >= 5

@@ -25,9 +25,8 @@ pub data Statement { standing: Standing, entries: List<Entry> }
 pub Standing is fields.Fields
 pub Entry is fields.Fields
 
-// Someone who has left is listed if they were on any trip, so that the list adds up to zero.
 export query list(_: User, db: State) -> List<Standing> {
-  standings(db).filter(standing => not standing.has_left or standing.drove + standing.rode > 0)
+  standings(db).filter(standing => db.is_listed(standing.id))
 }
 
 export query statement(_: User, db: State, id: Text) -> Statement {

@@ -1,9 +1,10 @@
 import test_tabs { css }
 import server/scenarios { kill, start }
+import ./days
 import ./ledger { march }
 import ./main { play }
 import ./office { Office, office_with_trips, roster }
-import ./people
+import ./people { id_of }
 import ./trips
 
 with scenarios
@@ -74,5 +75,22 @@ test "a trip counts once, even if the server crashes or its disk fails while sav
     kill()
     start([])
     expect bo.client.send(Server.balances.statement(bo.id)).standing.balance == 360_360
+  })
+}
+
+test "a withdrawn invitation leaves no trace in the lists, unless that person has ridden" {
+  play(() => {
+    Office { ann, di, .. } = office_with_trips()
+    ids = ["Ed", "Flo"].map(name => {
+      di.client.send(Server.people.invite(name, "{name}@example.com", :member))
+      id_of(di.client, name)
+    })
+
+    ann.client.send(Server.trips.record(march(1), trips.Roster { driver: ann.id, came: [ids[0]] }))
+    for id in ids { di.client.send(Server.people.withdraw(id)) }
+
+    listed: List<Text> = ["Admin", "Ann", "Bo", "Cy", "Di", "Ed"]
+    expect di.client.send(Server.balances.list()).map(it => it.name) == listed
+    expect di.client.send(Server.days.get(march(1))).choices.map(it => it.name) == listed
   })
 }

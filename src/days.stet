@@ -25,14 +25,15 @@ export query get(user: User, db: State, now: Now, date: Date) -> DayInFull {
   DayInFull {
     line: day.riders.sorted_by(rider => rider.place_in_line()),
     day,
-    choices: choices_for(db, user),
+    choices: choices_for(db, user, date),
     roster: db.trips.get(date).map(trip => roster_of(trip.crew)),
     may_record: date <= today and not db.trips.has(date),
   }
 }
 
-fn choices_for(db: State, user: User) -> List<Choice> {
-  var choices = db.people.all().to_list().map(((id, person)) => Choice {
+fn choices_for(db: State, user: User, date: Date) -> List<Choice> {
+  people = db.people.all().to_list().filter(((id, _)) => db.is_listed(id) or db.rides.has((date, id)))
+  var choices = people.map(((id, person)) => Choice {
     id,
     name: person.name,
     seats: person.seats else 0,

@@ -153,6 +153,16 @@ pub fn State.name_of(self, id: Str) -> Text {
   @people.get(id)?.name else panic("every account has a person")
 }
 
+// Someone who has left stays in lists if they were on any trip, so that balances add up to zero.
+pub fn State.is_listed(self, id: Str) -> Bool {
+  if @people.get(id)?.has_left == false { return true }
+  for row in @trips.all() {
+    if row.value().crew.has(id) { return true }
+  }
+
+  false
+}
+
 pub fn State.today(self, now: Moment) -> Date { @settings.date_at(now) }
 
 pub fn State.ledger(self) -> Ledger {

@@ -20,6 +20,9 @@ pub fn Crew.share(self) -> Int {
 
 // What this trip adds to someone's balance, in points.
 pub fn Crew.effect_on(self, person: Str) -> Int {
+  claim if person == @driver { result == points_per_trip - @share() }
+  claim if @passengers.has(person) { result == -@share() }
+
   // Driving always earns something, and a passenger never owes more than half of a trip.
   claim if person == @driver { 0 < result < points_per_trip }
   claim if @passengers.has(person) { -points_per_trip / 2 <= result < 0 }

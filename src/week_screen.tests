@@ -75,3 +75,28 @@ test "a tick shows at once, and goes back if it can't be saved" {
     expect tab.has_text(css("body"), "The server can't be reached")
   })
 }
+
+test "the banner says when no car fits, and how large the largest is" {
+  play(() => {
+    Office { ann, cy, di, .. } = open_office()
+    ann.ticks(march(1), :riding_without_car)
+    all_tick(march(1), [cy, di])
+    tab = cy.client.open_tab("/")
+    expect tab.is_visible("3 are riding, and the largest car has 2 seats.")
+    tab.click("I can drive on Monday")
+    expect tab.is_visible("None of the 3 riders has offered a car.")
+  })
+}
+
+test "a screen that's left open overnight moves on to the new day" {
+  play(() => {
+    Office { ann, bo, .. } = open_office()
+    all_tick(march(1), [ann, bo])
+    wait(14h + 59m)
+    tab = ann.client.open_tab("/")
+    expect tab.is_visible("It's your turn to drive")
+    wait(2m)
+    expect tab.texts(css(".day[aria-current] a")) == ["Tuesday"]
+    expect tab.has_text(css(".alert"), "No trip is recorded for Monday, Mar 1")
+  })
+}

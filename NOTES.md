@@ -8,6 +8,8 @@
   change the answer, the app also names who is likely by then.
 - **May a trip have more people than its driver's car has seats?** Here it may, after a warning,
   since the ledger records what happened, and they may have borrowed a car.
+- **What becomes of the balance of someone who has no car, or who leaves?** It stays as it is, since
+  only trips change a balance. So a rider with no car keeps falling behind, and is never suggested.
 - **Who drives if two riders are level and neither has ever driven?** The first by name.
 
 ## Rules that always hold
@@ -51,3 +53,11 @@
 - "Today" is the date in the carpool's time zone, which is UTC until a coordinator sets it.
 - Balances are kept exactly, and shown in trips to two decimals.
 - Nobody can take, or be invited under, the name of someone who is still in the carpool.
+- A trip that was planned and never recorded counts for nothing. Those who ticked it, and the
+  coordinators, are reminded of it for a week.
+- Saturdays and Sundays are shown if the settings say so, or if they have a tick or a trip.
+- "Repeat the week before" only adds ticks, and offers your car on each of them.
+- Removing a trip frees its day, so a trip on the wrong day is removed and recorded again.
+- A member has at most one open report for each trip. It stays open until they withdraw it or a
+  coordinator marks it as settled, even if the trip is corrected.
+- Someone can be put on a trip as soon as they're invited.

@@ -18,7 +18,7 @@ To check it, run `stet prove --thorough` and `stet test --thorough --scripts`. T
 | For any list of trips, the ledger's balances add up to zero, and each comes only from trips that its owner was on. A last drive is the latest that they drove. | That the saved trips are the list that's used, and each statement's running balance. |
 | Among a day's riders, the one who's suggested has enough seats. Nobody else with enough is further behind, or is level and drove less recently. Someone is suggested whenever two or more are riding and a car fits. | Gathering those riders with their seats and balances, the reason that's shown, the last tie-break by name, and who is "likely" later on. |
 | Recording a day that already has a trip is refused. | That a first record is saved, and counts once through races, lost replies and crashes. |
-| Only its driver or a coordinator adds a trip, and never after today. Only a coordinator changes one, and only along with a correction that's never edited or removed. Everyone on a trip stays in the ledger. | Which date today is in the carpool's time zone, and that an out-of-date form can't undo a correction. |
+| Only its driver or a coordinator adds a trip, and never for a day after today. Only a coordinator changes one, and only along with a correction that's never edited or removed. Everyone on a trip stays in the ledger. | Which date today is in the carpool's time zone, and that an out-of-date form can't undo a correction. |
 | Only you set your seats or tick your days, except that leaving clears your coming days. Past ticks never change. Only a coordinator changes the settings. | Who may invite, disable and give out roles, and that visitors and those who have left are refused. |
 | Only you write your report. The one function that looks inside it does so just for you or a coordinator. | That a report or an email address can't be detected in another member's replies. |
 

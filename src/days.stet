@@ -32,7 +32,8 @@ export query get(user: User, db: State, now: Now, date: Date) -> DayInFull {
 }
 
 fn choices_for(db: State, user: User, date: Date) -> List<Choice> {
-  people = db.people.all().to_list().filter(((id, _)) => db.is_listed(id) or db.rides.has((date, id)))
+  people =
+    db.people.all().to_list().filter(((id, _)) => db.is_listed(id) or db.rides.has((date, id)))
   var choices = people.map(((id, person)) => Choice {
     id,
     name: person.name,

@@ -35,6 +35,8 @@
 - A trip has a driver and at least one passenger, and nobody is aboard twice.
 - A saved trip never changes without a correction that says who changed it, and why. Corrections are
   never edited or removed.
+- A correction is only added when a coordinator changes or removes that trip, and is in their name.
+- A trip always says who first recorded it, and when, however it's corrected.
 - Nobody drops out of the ledger, even if they leave the carpool.
 
 ### Whose turn it is

@@ -30,7 +30,17 @@ pub fn only_own_ticks(before: State, after: State, tx: Tx) -> Bool {
 pub fn recorded_by_driver(before: State, after: State, tx: Tx) -> Bool {
   after.trips.all_changes(before.trips, (_, old_trip, new_trip) => {
     (none, some(trip)) = (old_trip, new_trip) else return true
-    trip.recorded_by == tx.user_id and (trip.crew.driver == tx.user_id or is_coordinator(tx))
+    trip.crew.driver == tx.user_id or is_coordinator(tx)
+  })
+}
+
+pub fn recorder_is_true(before: State, after: State, tx: Tx) -> Bool {
+  after.trips.all_changes(before.trips, (_, old_trip, new_trip) => {
+    trip = new_trip else return true
+    match old_trip {
+      some(was) => trip.recorded_by == was.recorded_by and trip.recorded_at == was.recorded_at
+      none => trip.recorded_by == tx.user_id and trip.recorded_at == tx.now
+    }
   })
 }
 
@@ -49,6 +59,17 @@ pub fn change_is_explained(before: State, after: State, tx: Tx) -> Bool {
     was = old_trip else return true
     added = after.corrections.get((day, before.corrections.count_under(day))) else return false
     added.by == tx.user_id and added.was == was and added.became == new_trip?.crew
+  })
+}
+
+pub fn correction_is_true(before: State, after: State, tx: Tx) -> Bool {
+  after.corrections.all_changes(before.corrections, ((day, number), old_row, new_row) => {
+    (none, some(added)) = (old_row, new_row) else return true
+    was = before.trips.get(day) else return false
+    became = after.trips.get(day)?.crew
+    is_signed = is_coordinator(tx) and added.by == tx.user_id and added.at == tx.now
+    is_next = number == before.corrections.count_under(day)
+    is_signed and is_next and added.was == was and added.became == became and became != was.crew
   })
 }
 

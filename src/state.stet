@@ -104,6 +104,12 @@ pub State is saved_state.Stored {
     )
     proved require kept_recorder
 
+    kept_signature = tx.keeps_rule(
+      "a trip always says who first recorded it, and when",
+      data_rules.recorder_is_true(before, after, tx),
+    )
+    proved require kept_signature
+
     kept_day = tx.keeps_rule(
       "no trip is recorded for a day that hasn't come",
       data_rules.day_has_come(before, after, tx),
@@ -121,6 +127,12 @@ pub State is saved_state.Stored {
       data_rules.change_is_explained(before, after, tx),
     )
     proved require kept_explained
+
+    kept_truthful = tx.keeps_rule(
+      "a correction says truly who changed a trip, when and how",
+      data_rules.correction_is_true(before, after, tx),
+    )
+    proved require kept_truthful
 
     kept_corrections = tx.keeps_rule(
       "corrections are never edited or removed",

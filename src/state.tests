@@ -16,17 +16,22 @@ fn sample_state() -> State {
   sample
 }
 
-fn trip_by(recorded_by: Str, crew: Crew) -> Trip {
-  Trip { crew, recorded_by, recorded_at: Moment.epoch() }
+fn now() -> Moment { march(2).start_of_day() }
+
+fn trip_by(recorded_by: Str, crew: Crew) -> Trip { Trip { crew, recorded_by, recorded_at: now() } }
+
+// Returns the first rule that this edit breaks.
+fn broken_rule(user_id: Str, make_edit: fn(edit State)) -> Text? {
+  before = sample_state()
+  role: Role = if user_id == "cy" { :coordinator } else { :member }
+  var after = copy before, tx = saved_state.fake_tx(user_id, now(), role.rank())
+  make_edit(edit after)
+  saved_state.run_rules(before, after, edit tx)
+  tx.broken_rule.map(rule => "{rule.text()}")
 }
 
 fn is_allowed(user_id: Str, make_edit: fn(edit State)) -> Bool {
-  before = sample_state()
-  role: Role = if user_id == "cy" { :coordinator } else { :member }
-  var after = copy before, tx = saved_state.fake_tx(user_id, march(2).start_of_day(), role.rank())
-  make_edit(edit after)
-  saved_state.run_rules(before, after, edit tx)
-  tx.broken_rule is none
+  broken_rule(user_id, make_edit) is none
 }
 
 // Returns those of Ann, Bo and Cy whom the rules let make this edit.
@@ -67,23 +72,68 @@ test "a saved trip isn't replaced or removed without a correction" {
 
 fn removal_by(by: Str) -> Correction {
   was = trip_by("ann", crew_of("ann", ["bo"]))
-  Correction { by, at: Moment.epoch(), reason: "Snow day", was, became: none }
+  Correction { by, at: now(), reason: "Snow day", was, became: none }
 }
 
-fn who_may_remove(correction: Correction) -> List<Text> {
-  who_may(db => {
+fn broken_by_removal(user_id: Str, correction: Correction) -> Text? {
+  broken_rule(user_id, db => {
     db.trips.remove(march(1))
     db.corrections.put((march(1), 0), correction)
   })
 }
 
+// Two rules refuse each of these, so this names the first, or it could be weakened unnoticed.
 test "only a coordinator corrects a trip, and the correction says truly who changed what" {
-  expect who_may_remove(removal_by("cy")) == ["cy"]
-  expect who_may_remove(removal_by("ann")).is_empty()
+  (truthful, other) = (removal_by("cy"), crew_of("bo", ["ann"]))
+  untrue = each(
+    removal_by("ann"),
+    Correction { ..truthful, became: other },
+    Correction { ..truthful, was: trip_by("bo", other) },
+  )
 
-  other = crew_of("bo", ["ann"])
-  expect who_may_remove(Correction { ..removal_by("cy"), became: other }).is_empty()
-  expect who_may_remove(Correction { ..removal_by("cy"), was: trip_by("bo", other) }).is_empty()
+  expect broken_by_removal("cy", truthful) is none
+  expect broken_by_removal("cy", untrue) == "a saved trip only changes with a correction"
+  expect broken_by_removal("cy", Correction { ..truthful, at: now() - 1h }) == untrue_correction
+  expect broken_by_removal(each("ann", "bo"), each(truthful, untrue))
+    == "only a coordinator changes a saved trip"
+}
+
+const untrue_correction = "a correction says truly who changed a trip, when and how"
+
+test "nobody adds a correction when no trip has changed" {
+  (by, day) = (each("ann", "cy"), march(each(1, 3)))
+  became: Crew? = each(none, crew_of("ann", ["bo"]), crew_of("bo", ["ann"]))
+  correction = Correction { ..removal_by(by), became }
+  expect broken_rule(each("ann", "cy"), db => db.corrections.put((day, 0), correction))
+    == untrue_correction
+}
+
+test "a second correction can't be slipped in beside a true one" {
+  key = each((march(1), 1), (march(1), -1), (march(2), 1))
+  broken = broken_rule("cy", db => {
+    db.trips.remove(march(1))
+    db.corrections.put((march(1), 0), removal_by("cy"))
+    db.corrections.put(key, removal_by("cy"))
+  })
+
+  expect broken == untrue_correction
+}
+
+fn who_may_correct(corrected: Trip) -> List<Text> {
+  who_may(db => {
+    db.trips.put(march(1), corrected)
+    db.corrections.put((march(1), 0), Correction { ..removal_by("cy"), became: corrected.crew })
+  })
+}
+
+test "a trip always says who first recorded it, and when" {
+  corrected = trip_by("ann", crew_of("bo", ["ann"]))
+  expect who_may_correct(corrected) == ["cy"]
+  expect who_may_correct(Trip { ..corrected, recorded_by: "cy" }).is_empty()
+  expect who_may_correct(Trip { ..corrected, recorded_at: now() + 1h }).is_empty()
+
+  backdated = Trip { ..trip_by("ann", crew_of("ann", ["bo"])), recorded_at: now() - 1h }
+  expect who_may(db => db.trips.put(march(2), backdated)).is_empty()
 }
 
 test "corrections are never edited or removed" {

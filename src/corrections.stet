@@ -17,6 +17,23 @@ export mutation correct(
   change: Edit<Roster>,
   reason: Explanation,
 ) -> Roster {
+  // It's accepted exactly when the form is up to date, and has a valid crew that's different.
+  spec asked = asked_for(old db, day, change)
+  claim succeeds
+    == (asked is some(roster)
+      and (old db).trips.row(day) is some(was)
+      and roster.is_valid(old db)
+      and not roster.describes(was.crew))
+
+  claim if succeeds {
+    asked is some(roster)
+      and db.trips.row(day) is some(saved)
+      and roster.describes(saved.crew)
+      and result.describes(saved.crew)
+  }
+
+  claim if succeeds { is_one_correction(old db, db, day, reason) } else { identical(db, old db) }
+
   trip = saved_trip(db, day)
   crew = crew_from(db, change.over(roster_of(trip.crew)))
   if crew == trip.crew {
@@ -37,10 +54,30 @@ export mutation remove(
   seen: Seen<Roster>,
   reason: Explanation,
 ) {
+  // It's accepted exactly when the trip is still as the coordinator saw it.
+  claim succeeds == ((old db).trips.row(day) is some(was) and seen.value == roster_of(was.crew))
+  claim if succeeds { db.trips.row(day) is none }
+  claim if succeeds { is_one_correction(old db, db, day, reason) } else { identical(db, old db) }
+
   trip = saved_trip(db, day)
   seen.check_unchanged(roster_of(trip.crew))
   db.trips.remove(day)
   add_correction(edit db, tx, day, trip, none, reason)
+}
+
+// What the form asks for, or none if that day's trip isn't the one that it began from.
+spec fn asked_for(db: State, day: Date, change: Edit<Roster>) -> Roster? {
+  trip = try db.trips.get(day)
+  change.over(roster_of(trip.crew)) catch _ { return none }
+}
+
+// Nothing has changed but that day's trip, and one new correction that gives this reason.
+spec fn is_one_correction(before: State, after: State, day: Date, reason: Explanation) -> Bool {
+  key = (day, before.corrections.count_under(day))
+  after.trips.differs_only_at(before.trips, day)
+    and after.corrections.differs_only_at(before.corrections, key)
+    and after.corrections.row(key)?.reason == reason
+    and identical(after, State { ..before, trips: after.trips, corrections: after.corrections })
 }
 
 // All that has been recorded for a day, oldest first.

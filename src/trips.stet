@@ -6,6 +6,7 @@ import extra/text_order
 import server/backend { Tx, User }
 import ./access
 import ./crew { Crew, Passengers }
+import ./roles { Role }
 import ./state { State, Trip }
 
 // A trip as a form has it. The driver is aboard whether or not `came` lists them.
@@ -39,16 +40,26 @@ pub fn summary(db: State, crew: Crew) -> TripSummary {
 }
 
 pub fn roster_of(crew: Crew) -> Roster {
+  claim result.describes(crew)
+
   Roster { driver: crew.driver, came: ([crew.driver] + crew.passengers.keys()).sorted() }
 }
 
+pub spec fn Roster.describes(self, crew: Crew) -> Bool {
+  crew.driver == @driver
+    and (every id: Text { crew.passengers.has(id) == (id != @driver and @came.has(id)) })
+}
+
+// Everyone on it is in the carpool, and it has from 1 to 14 people besides the driver.
+pub spec fn Roster.is_valid(self, db: State) -> Bool {
+  db.people.row(@driver) is not none
+    and (every id in @came { db.people.row(id) is not none })
+    and 1 <= Set.of(@came).size - Int(@came.has(@driver)) <= 14
+}
+
 pub fn crew_from(db: State, roster: Roster) -> Crew {
-  claim if succeeds {
-    result.driver == roster.driver
-      and (every id: Text {
-        result.has(id) == (id == roster.driver or roster.came.has(id))
-      })
-  }
+  claim succeeds == roster.is_valid(db)
+  claim if succeeds { roster.describes(result) }
 
   if not db.people.has(roster.driver) { fail calls.invalid("Choose who drove.", field: "driver") }
   if not roster.came.all(id => db.people.has(id)) {
@@ -65,6 +76,20 @@ pub fn crew_from(db: State, roster: Roster) -> Crew {
 export mutation record(user: User, edit db: State, edit tx: Tx, day: Date, roster: Roster) {
   // Only the first record of a day is saved, even if the second is a coordinator's.
   claim if (old db).trips.has(day) { fails }
+
+  // A first record is accepted exactly when it's valid.
+  spec is_allowed = roster.driver == user.id or user.role >= Role.coordinator.rank()
+  spec is_open = not (old db).trips.has(day) and day <= (old db).today((old tx).now)
+  claim succeeds == (is_allowed and is_open and roster.is_valid(old db))
+
+  // It saves that crew on that day, and changes nothing else.
+  claim if succeeds {
+    db.trips.row(day) is some(saved) and roster.describes(saved.crew)
+  }
+
+  claim db.trips.differs_only_at((old db).trips, day)
+  claim identical(db, State { ..old db, trips: db.trips })
+  claim if fails { identical(db, old db) }
 
   if not access.may_record(user, roster.driver) {
     fail calls.forbidden("Only its driver or a coordinator can record a trip.")

@@ -59,6 +59,16 @@ pub fn Ledger.add(edit self, day: Date, crew: Crew) {
     @balance(person) == (old self).balance(person) + crew.effect_on(person)
   }
 
+  // Only the driver's last drive moves, and only forward.
+  claim @last_drove(crew.driver) == match (old self).last_drove(crew.driver) {
+    some(last) if last > day => last
+    else => day
+  }
+
+  claim every person: Text {
+    person == crew.driver or @last_drove(person) == (old self).last_drove(person)
+  }
+
   share = crew.share()
   for passenger in crew.passengers {
     invariant @balances.values().sum() == -share * (crew.passengers.size - _rest.size())

@@ -178,5 +178,31 @@ pub fn State.is_listed(self, id: Str) -> Bool {
 pub fn State.today(self, now: Moment) -> Date { @settings.date_at(now) }
 
 pub fn State.ledger(self) -> Ledger {
-  Ledger.of(@trips.all().map(row => DatedCrew { day: row.key(), crew: row.value().crew }))
+  claim @agrees_with(result)
+
+  Ledger.of(@trips.all().to_list().map(((day, trip)) => DatedCrew { day, crew: trip.crew }))
+}
+
+pub spec fn State.agrees_with(self, ledger: Ledger) -> Bool {
+  every person: Text {
+    ledger.balance(person) == @true_balance(person)
+      and @is_last_drive(person, ledger.last_drove(person))
+  }
+}
+
+// Each saved trip that they were on counts once, and no other counts at all.
+pub spec fn State.true_balance(self, person: Text) -> Int {
+  @trips.entries()
+    .filter(((_, trip)) => trip.crew.has(person))
+    .sum(((_, trip)) => trip.crew.effect_on(person))
+}
+
+// `last` is the day of the latest saved trip that they drove, or none if there isn't one.
+pub spec fn State.is_last_drive(self, person: Text, last: Date?) -> Bool {
+  happened = if last is some(day) { @trips.row(day)?.crew.driver == person } else { true }
+  none_is_later = every (day, trip) in @trips.entries() {
+    if trip.crew.driver == person { last is some(latest) and latest >= day }
+  }
+
+  happened and none_is_later
 }

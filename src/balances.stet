@@ -2,8 +2,8 @@
 import calls
 import fields
 import time { Date }
-import extra/text_order
 import server/backend { User }
+import ./names
 import ./state { State }
 
 // `balance` is in points. `rode` counts the trips on which they were a passenger.
@@ -30,17 +30,42 @@ export query list(_: User, db: State) -> List<Standing> {
 }
 
 export query statement(_: User, db: State, id: Text) -> Statement {
+  claim succeeds == (db.people.row(id) is not none)
+  claim if succeeds { result.standing.id == id and result.standing.is_true(db) }
+
+  // It has a line for each trip that they were on, by date, and for no other.
+  spec own_trips = db.trips.entries().filter(((_, trip)) => trip.crew.has(id))
+  claim if succeeds {
+    result.entries.map(entry => (entry.date, entry.change))
+      == own_trips.map(((day, trip)) => (day, trip.crew.effect_on(id)))
+  }
+
+  // Its running balance starts from zero, and ends at their balance.
+  claim if succeeds { adds_up(result.entries) }
+  claim if succeeds {
+    (result.entries.last()?.balance else 0) == result.standing.balance
+  }
+
   standing = standings(db).first_where(it => it.id == id)
     else fail calls.not_found("That person isn't in the carpool.")
 
   var entries = List<Entry>(), balance = 0
-  for row in db.trips.all() {
-    crew = row.value().crew
+  trips = db.trips.all().to_list()
+  for done, (date, trip) in trips {
+    invariant entries.map(entry => (entry.date, entry.change))
+      == trips[..done]
+        .filter(((_, it)) => it.crew.has(id))
+        .map(((day, it)) => (day, it.crew.effect_on(id)))
+    invariant balance
+      == trips[..done].filter(((_, it)) => it.crew.has(id)).sum(((_, it)) => it.crew.effect_on(id))
+    invariant adds_up(entries) and balance == (entries.last()?.balance else 0)
+
+    crew = trip.crew
     if not crew.has(id) { continue }
     change = crew.effect_on(id)
     balance += change
     entries.push(Entry {
-      date: row.key(),
+      date,
       driver: db.name_of(crew.driver),
       head_count: crew.head_count(),
       change,
@@ -51,7 +76,22 @@ export query statement(_: User, db: State, id: Text) -> Statement {
   Statement { standing, entries }
 }
 
+spec fn adds_up(entries: [Entry]) -> Bool {
+  every i, entry in entries {
+    entry.balance == (if i == 0 { 0 } else { entries[i - 1].balance }) + entry.change
+  }
+}
+
+spec fn Standing.is_true(self, db: State) -> Bool {
+  db.people.row(@id)?.name == @name
+    and @balance == db.true_balance(@id)
+    and db.is_last_drive(@id, @last_drove)
+}
+
 fn standings(db: State) -> List<Standing> {
+  claim is_permutation(result.map(it => it.id), db.people.entries().map(((id, _)) => id))
+  claim every standing in result { standing.is_true(db) }
+
   (ledger, trips) = (db.ledger(), db.trips.all().values())
   var everyone = db.people.all().to_list().map(((id, person)) => Standing {
     id,
@@ -64,6 +104,10 @@ fn standings(db: State) -> List<Standing> {
     balance: ledger.balance(id),
   })
 
-  text_order.sort_by(edit everyone, standing => standing.name)
+  spec unsorted = everyone
+  prove every standing in unsorted { standing.is_true(db) }
+  prove unsorted.map(it => it.id) == db.people.entries().map(((id, _)) => id)
+  names.sort(edit everyone, standing => standing.name)
+  proof permutation_map(everyone, unsorted, it => it.id)
   everyone
 }

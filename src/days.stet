@@ -1,8 +1,8 @@
 // One day in full.
 import time { Date }
-import extra/text_order
 import server/backend { Now, User }
 import ./access
+import ./names
 import ./plan { Day }
 import ./state { State }
 import ./trips { Roster, roster_of }
@@ -42,6 +42,6 @@ fn choices_for(db: State, user: User, date: Date) -> List<Choice> {
     may_be_driver: access.may_record(user, id),
   })
 
-  text_order.sort_by(edit choices, choice => choice.name)
+  names.sort(edit choices, choice => choice.name)
   choices
 }

@@ -1,10 +1,10 @@
 // Who is riding on each day, and whose turn it is.
 import time { Date }
-import extra/text_order
 import server/backend { Now, User }
 import ./access
 import ./crew { Crew, Passengers }
 import ./ledger { Ledger }
+import ./names
 import ./rides { Tick }
 import ./state { State }
 import ./trips { TripSummary }
@@ -82,7 +82,7 @@ fn riders_on(db: State, ledger: Ledger, date: Date) -> List<Rider> {
     })
   }
 
-  text_order.sort_by(edit riders, rider => rider.name)
+  names.sort(edit riders, rider => rider.name)
   riders
 }
 

@@ -2,10 +2,10 @@
 import calls
 import fields
 import time { Date }
-import extra/text_order
 import server/backend { Tx, User }
 import ./access
 import ./crew { Crew, Passengers }
+import ./names
 import ./roles { Role }
 import ./state { State, Trip }
 
@@ -35,7 +35,7 @@ fn aboard(db: State, crew: Crew, id: Str) -> Aboard {
 
 pub fn summary(db: State, crew: Crew) -> TripSummary {
   var passengers = crew.passengers.map(id => aboard(db, crew, id))
-  text_order.sort_by(edit passengers, passenger => passenger.name)
+  names.sort(edit passengers, passenger => passenger.name)
   TripSummary { driver: aboard(db, crew, crew.driver), passengers }
 }
 

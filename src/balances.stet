@@ -5,6 +5,7 @@ import time { Date }
 import server/backend { User }
 import ./names
 import ./state { State }
+import ./zero_sum
 
 // `balance` is in points. `rode` counts the trips on which they were a passenger.
 pub data Standing {
@@ -26,7 +27,27 @@ pub Standing is fields.Fields
 pub Entry is fields.Fields
 
 export query list(_: User, db: State) -> List<Standing> {
-  standings(db).filter(standing => db.is_listed(standing.id))
+  // The rows add up to zero, even though some people are left out.
+  claim if db.knows_every_crew() { succeeds and result.sum(it => it.balance) == 0 }
+
+  // Each row has its owner's own figures, and nobody has two.
+  claim succeeds and every standing in result { standing.is_true(db) }
+  claim succeeds and result.all_distinct(it => it.id)
+
+  // Someone is only left out if they've left the carpool, and neither owe nor are owed.
+  claim succeeds and every (id, person) in db.people.entries() {
+    (any standing in result { standing.id == id }) or (person.has_left and db.true_balance(id) == 0)
+  }
+
+  everyone = standings(db)
+  prove if db.knows_every_crew() { everyone.sum(it => it.balance) == 0 } by {
+    zero_sum.of_carpool(db, everyone.map(it => it.id))
+  }
+
+  listed = everyone.filter(standing => db.is_listed(standing.id))
+  prove listed == everyone.filter(standing => db.belongs_in_lists(standing.id))
+  prove every standing in everyone { db.belongs_in_lists(standing.id) or standing.balance == 0 }
+  listed
 }
 
 export query statement(_: User, db: State, id: Text) -> Statement {
@@ -89,7 +110,11 @@ spec fn Standing.is_true(self, db: State) -> Bool {
 }
 
 fn standings(db: State) -> List<Standing> {
-  claim is_permutation(result.map(it => it.id), db.people.entries().map(((id, _)) => id))
+  claim result.all_distinct(it => it.id)
+  claim every (id, _) in db.people.entries() {
+    any standing in result { standing.id == id }
+  }
+
   claim every standing in result { standing.is_true(db) }
 
   (ledger, trips) = (db.ledger(), db.trips.all().values())

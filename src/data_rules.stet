@@ -88,11 +88,7 @@ pub fn only_own_reports(before: State, after: State, tx: Tx) -> Bool {
 }
 
 pub fn crews_are_known(before: State, after: State) -> Bool {
-  after.trips.all_new_values(
-    before.trips,
-    trip => trip.crew,
-    crew => after.people.has(crew.driver) and crew.passengers.all(id => after.people.has(id)),
-  )
+  after.trips.all_new_values(before.trips, trip => trip.crew, crew => after.knows(crew))
 }
 
 pub fn people_stay(before: State, after: State) -> Bool {

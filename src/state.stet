@@ -149,17 +149,39 @@ pub State is saved_state.Stored {
 
   // A new release also tests these on all the rows that it starts with.
   fn invariants(before: State, after: State, edit checks: saved_state.Checks) {
-    kept_crews = checks.keeps_rule(
-      "everyone on a trip is in the ledger",
-      data_rules.crews_are_known(before, after),
-    )
+    are_known = data_rules.crews_are_known(before, after)
+    kept_crews = checks.keeps_rule("everyone on a trip is in the ledger", are_known)
     proved require kept_crews
 
-    kept_people =
-      checks.keeps_rule("nobody drops out of the ledger", data_rules.people_stay(before, after))
+    all_stay = data_rules.people_stay(before, after)
+    kept_people = checks.keeps_rule("nobody drops out of the ledger", all_stay)
     proved require kept_people
+
+    // Those two only look at the rows that changed, and that's enough to cover all the rows.
+    proved require if before.knows_every_crew()
+        and checks.have_passed()
+        and are_known
+        and all_stay {
+      after.knows_every_crew()
+    }
   }
 }
+
+pub fn State.knows(self, crew: Crew) -> Bool {
+  spec has_passengers = every id in crew.passengers { @people.row(id) is not none }
+  claim result == (@people.row(crew.driver) is not none and has_passengers)
+
+  @people.has(crew.driver) and crew.passengers.all(id => @people.has(id))
+}
+
+// This is true of a new carpool, and `invariants` proves that each change and each start keeps it.
+pub spec fn State.knows_every_crew(self) -> Bool {
+  every day: Date {
+    if @trips.row(day) is some(trip) { @knows(trip.crew) }
+  }
+}
+
+pub proof fn new_carpool_knows_every_crew() { claim State {}.knows_every_crew() }
 
 pub fn State.name_of(self, id: Str) -> Text {
   @people.get(id)?.name else panic("every account has a person")
@@ -167,12 +189,18 @@ pub fn State.name_of(self, id: Str) -> Text {
 
 // Someone who has left stays in lists if they were on any trip, so that balances add up to zero.
 pub fn State.is_listed(self, id: Str) -> Bool {
+  claim result == @belongs_in_lists(id)
+
   if @people.get(id)?.has_left == false { return true }
   for row in @trips.all() {
     if row.value().crew.has(id) { return true }
   }
 
   false
+}
+
+pub spec fn State.belongs_in_lists(self, id: Str) -> Bool {
+  @people.row(id)?.has_left == false or (any (_, trip) in @trips.entries() { trip.crew.has(id) })
 }
 
 pub fn State.today(self, now: Moment) -> Date { @settings.date_at(now) }

@@ -20,6 +20,9 @@ pub data DayInFull {
 }
 
 export query get(user: User, db: State, now: Now, date: Date) -> DayInFull {
+  claim succeeds and result.day.date == date and result.day.is_true(db, db.today(now))
+  claim succeeds and is_permutation(result.line, result.day.riders)
+
   today = db.today(now)
   day = plan.day_of(db, db.ledger(), user, today, date)
   DayInFull {

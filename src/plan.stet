@@ -6,7 +6,7 @@ import ./crew { Crew, Passengers }
 import ./ledger { Ledger }
 import ./names
 import ./rides { Tick }
-import ./state { State }
+import ./state { Person, Ride, State }
 import ./trips { TripSummary }
 import ./turn { Rider, Turn, whose_turn }
 
@@ -20,8 +20,46 @@ pub data Day { key date: Date, riders: List<Rider>, status: Status, my_tick: Tic
 
 pub data Week { today: Date, monday: Date, days: List<Day> }
 
+// What `day_of` promises, and so does each query that shows a day.
+pub spec fn Day.is_true(self, db: State, today: Date) -> Bool {
+  has_own_figures = every rider in @riders {
+    rider.balance == db.true_balance(rider.id) and db.is_last_drive(rider.id, rider.last_drove)
+  }
+
+  trip = db.trips.row(@date)
+  has_its_status = match @status {
+    :recorded(summary) => trip?.crew.driver == summary.driver.id
+    :never_recorded => trip is none and @date < today
+    :coming(turn, _) => trip is none and @date >= today and turn == whose_turn(@riders)
+  }
+
+  are_riders_on(db, @date, @riders) and has_own_figures and has_its_status
+}
+
+// These are just the people who ticked that day, once each, with the seats that each offers.
+spec fn are_riders_on(db: State, date: Date, riders: [Rider]) -> Bool {
+  all_ticked = every rider in riders {
+    db.rides.row((date, rider.id)) is some(ride)
+      and db.people.row(rider.id) is some(person)
+      and rider.name == person.name
+      and rider.seats == seats_offered(person, ride)
+  }
+
+  none_is_missing = every id: Text {
+    db.rides.row((date, id)) is none or (any rider in riders { rider.id == id })
+  }
+
+  all_ticked and none_is_missing and riders.all_distinct(rider => rider.id)
+}
+
+spec fn seats_offered(person: Person, ride: Ride) -> Int {
+  if person.has_left or not ride.offers_car { 0 } else { person.seats else 0 }
+}
+
 // With no date, this gives the week of the next day on which the carpool runs.
 export query week(user: User, db: State, now: Now, containing: Date?) -> Week {
+  claim succeeds and every day in result.days { day.is_true(db, db.today(now)) }
+
   (today, ledger) = (db.today(now), db.ledger())
   dates = rides.days_of_week(containing else next_running_day(db, today))
   days = dates.filter(date => is_shown(db, date)).map(date => day_of(db, ledger, user, today, date))
@@ -30,6 +68,8 @@ export query week(user: User, db: State, now: Now, containing: Date?) -> Week {
 
 // The first day that still needs a driver.
 export query next_trip(user: User, db: State, now: Now) -> Day? {
+  claim succeeds and if result is some(day) { day.is_true(db, db.today(now)) }
+
   (today, ledger) = (db.today(now), db.ledger())
   date = try planned_dates(db, today).first_where(date => riders_on(db, ledger, date).size >= 2)
   day_of(db, ledger, user, today, date)
@@ -47,6 +87,15 @@ export query unrecorded_days(user: User, db: State, now: Now) -> List<Date> {
 }
 
 pub fn day_of(db: State, ledger: Ledger, user: User, today: Date, date: Date) -> Day {
+  proved require db.agrees_with(ledger)
+  claim result.date == date and result.is_true(db, today)
+
+  // Nobody is asked to drive who left their car at home, or whose car would leave someone behind.
+  claim if result.status is :coming(:suggested(driver, _), _) {
+    db.rides.row((date, driver.id))?.offers_car == true
+      and (db.people.row(driver.id)?.seats else 0) >= db.rides.count_under(date)
+  }
+
   riders = riders_on(db, ledger, date)
   status: Status = if db.trips.get(date) is some(trip) {
     :recorded(trips.summary(db, trip.crew))
@@ -69,19 +118,28 @@ pub fn day_of(db: State, ledger: Ledger, user: User, today: Date, date: Date) ->
 
 // Those who have ticked a day, by name.
 fn riders_on(db: State, ledger: Ledger, date: Date) -> List<Rider> {
-  var riders = List<Rider>()
-  for row in db.rides.all().under(date) {
-    id = row.key().1
-    person = db.people.get(id) else panic("every account has a person")
-    riders.push(Rider {
-      id,
-      name: person.name,
-      seats: if row.value().offers_car and not person.has_left { person.seats else 0 } else { 0 },
-      balance: ledger.balance(id),
-      last_drove: ledger.last_drove(id),
-    })
+  claim are_riders_on(db, date, result) and result.size == db.rides.count_under(date)
+  claim every rider in result {
+    rider.balance == ledger.balance(rider.id) and rider.last_drove == ledger.last_drove(rider.id)
   }
 
+  ticks = db.rides.all().under(date).to_list()
+  prove every (key, _) in ticks { key.0 == date }
+  prove every (key, ride) in ticks { db.rides.row((date, key.1)) == ride }
+  prove ticks.all_distinct(((key, _)) => key.1)
+
+  var riders = ticks.map((((_, id), ride)) => {
+    person = db.people.get(id) else panic("every account has a person")
+    Rider {
+      id,
+      name: person.name,
+      seats: if ride.offers_car and not person.has_left { person.seats else 0 } else { 0 },
+      balance: ledger.balance(id),
+      last_drove: ledger.last_drove(id),
+    }
+  })
+
+  prove are_riders_on(db, date, riders)
   names.sort(edit riders, rider => rider.name)
   riders
 }

@@ -6,6 +6,7 @@
 // read what's private to them. People choose their own passwords, by a link that's mailed to them.
 import calls
 import fields
+import time { Date }
 import server/backend { After, Staff, Tx }
 import server/members
 import server/password_reset
@@ -95,6 +96,11 @@ export mutation set_disabled(
   id: Text,
   is_disabled: Bool,
 ) {
+  // Nobody is counted on for a seat or a car after they've left.
+  claim if succeeds and is_disabled {
+    every day: Date { day < db.today(tx.now) or db.rides.row((day, id)) is none }
+  }
+
   if is_disabled {
     members.disable(edit tx, id, members.as_staff(staff), database)
   } else {

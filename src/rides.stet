@@ -25,6 +25,21 @@ pub fn why_closed(db: State, day: Date, today: Date) -> Text? {
 }
 
 export mutation set(user: User, edit db: State, edit tx: Tx, day: Date, tick: Tick) {
+  // It's accepted from today to a year ahead, until that day's trip is recorded.
+  spec today = (old db).today((old tx).now)
+  spec is_in_range = day >= today and day.day_number() - today.day_number() <= 366
+  claim succeeds == (is_in_range and (old db).trips.row(day) is none)
+
+  // It saves what they chose, and touches no other tick.
+  claim if succeeds {
+    match db.rides.row((day, user.id)) {
+      none => tick is :not_riding
+      some(ride) => if ride.offers_car { tick is :riding } else { tick is :riding_without_car }
+    }
+  }
+
+  claim db.rides.differs_only_at((old db).rides, (day, user.id))
+
   if why_closed(db, day, db.today(tx.now)) is some(reason) { fail calls.invalid(reason) }
   if tick is :not_riding {
     db.rides.remove((day, user.id))
@@ -57,10 +72,16 @@ fn is_missing_tick(db: State, day: Date, person: Text) -> Bool {
 }
 
 pub fn clear_from(edit db: State, first: Date, person: Text) {
-  for (day, rider) in db.rides.all().keys() {
+  claim every key: (Date, Text) {
+    is_cleared = key.0 >= first and key.1 == person
+    db.rides.row(key) == if is_cleared { none } else { (old db).rides.row(key) }
+  }
+
+  ticks = db.rides.all().keys()
+  for done, (day, rider) in ticks {
     invariant every key: (Date, Text) {
-      db.rides.row(key) == (old db).rides.row(key)
-        or (db.rides.row(key) is none and key.0 >= first and key.1 == person)
+      is_cleared = key.0 >= first and key.1 == person and ticks[..done].has(key)
+      db.rides.row(key) == if is_cleared { none } else { (old db).rides.row(key) }
     }
 
     if rider == person and day >= first { db.rides.remove((day, rider)) }

@@ -36,6 +36,14 @@ pub fn whose_turn(riders: [Rider]) -> Turn {
     }
   }
 
+  // It's never said that they have the only car, or are furthest behind, unless that's so.
+  claim if result is :suggested(chosen, reason) {
+    cars = riders.count(rider => rider.seats >= riders.size)
+    level = riders.count(rider => rider.seats >= riders.size and rider.balance == chosen.balance)
+    (reason is :only_car) == (cars == 1)
+      and (reason is :furthest_behind) == (cars > 1 and level == 1)
+  }
+
   if riders.size < 2 { return :too_few_riders }
   able = riders.filter(rider => rider.seats >= riders.size)
   driver =

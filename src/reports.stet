@@ -4,12 +4,20 @@ import time { Date }
 import server/backend { User }
 import server/private_rows { Private }
 import ./access
+import ./roles { Role }
 import ./state { Explanation, Report, State }
 
 pub data OpenReport { day: Date, author_id: Text, author: Text, text: Text }
 
 // The reports that the user may read, with the earliest day's first.
 export query list(user: User, db: State) -> List<OpenReport> {
+  // A member gets just their own, and a coordinator gets them all.
+  claim succeeds and every key: (Date, Text) {
+    (any report in result { (report.day, report.author_id) == key })
+      == (db.reports.row(key) is some(stored)
+        and (stored.owner == user.id or user.role >= Role.coordinator.rank()))
+  }
+
   db.reports.all().keys().filter_map(((day, author_id)) => find(db, user, day, author_id))
 }
 

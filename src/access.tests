@@ -1,15 +1,17 @@
 import calls { Seen }
 import server/access_test { Customer }
 import server/request_search
-import server/scenarios { anonymous }
+import server/scenarios { TestClient, anonymous, checkpoint }
 import server/two_worlds
-import ./account { joined, signed_in }
+import ./account { joined, mailed_code, signed_in }
 import ./corrections { correct_to, saved_roster }
 import ./ledger { march }
 import ./main { play }
 import ./office { Office, all_tick, coworker, february, office_with_trips, roster }
 import ./people { id_of, invited }
+import ./profile { set_seats }
 import ./reports { OpenReport }
+import ./reset
 
 // A carpool's members share its ledger, so this tests the roles. It finds each export by itself.
 test "each route refuses those whose role is too low" with scenarios {
@@ -80,16 +82,30 @@ fn set_up_users(name: Str) -> Customer {
   (signed_out, leaver) = (joined("old-{name}"), coworker("left-{name}", 0, :coordinator))
   admin = signed_in("admin")
 
+  // An edit is refused unless its record is as it was seen. So the seats and the trip end as they
+  // began, and the search can replay these.
+  set_seats(member.client, 5)
+  set_seats(member.client, 4)
   day = february(if name == access_test.names[0] { 25 } else { 26 })
-  member.drove(day, [coordinator])
+  member.drove(day, [leaver])
   coordinator.client.send(Server.corrections.remove(day, Seen.of(saved_roster(member, day)), name))
   member.drove(day, [leaver])
   correct_to(coordinator, day, roster(member, [coordinator, leaver]))
+  correct_to(coordinator, day, roster(member, [leaver]))
   member.client.send(Server.reports.send(day, name))
   all_tick(march(2), [member, coordinator, leaver])
 
   admin.send(Server.people.invite("typo-{name}", "typo-{name}@example.com", :member))
   admin.send(Server.people.withdraw(id_of(admin, "typo-{name}")))
+
+  // This leaves an invitation for the search to withdraw.
+  admin.send(Server.people.invite("typo-{name}", "typo-{name}@example.com", :member))
+  _ = id_of(admin, "typo-{name}")
+
+  // The search can't read mail. So it's shown a reset that works, and a code that's still good.
+  expect reset_password(member.client, "left-{name}", "another-password") == 200
+  expect reset_password(member.client, "old-{name}", "short") == 400
+
   expect signed_out.post("/_calls/sign_out", "").status() == 204
   admin.send(Server.people.set_disabled(leaver.id, true))
   Customer {
@@ -102,4 +118,11 @@ fn set_up_users(name: Str) -> Customer {
       (coordinator.client, only_for_admins),
     ],
   }
+}
+
+// Returns the reply's status.
+fn reset_password(client: TestClient, name: Str, password: Str) -> Int {
+  since = checkpoint()
+  client.send(Server.reset.send_link("{name}@example.com"))
+  client.post_call(Server.reset.set_password(mailed_code(name, since), password)).status()
 }

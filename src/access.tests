@@ -1,4 +1,4 @@
-import calls { Seen }
+import calls { Edit, Seen }
 import server/access_test { Customer }
 import server/request_search
 import server/scenarios { TestClient, anonymous, checkpoint }
@@ -12,6 +12,8 @@ import ./people { id_of, invited }
 import ./profile { set_seats }
 import ./reports { OpenReport }
 import ./reset
+import ./trips { Roster }
+import ./balances
 
 // A carpool's members share its ledger, so this tests the roles. It finds each export by itself.
 test "each route refuses those whose role is too low" with scenarios {
@@ -30,13 +32,31 @@ test "no request breaks a rule or makes the server panic" (seed: request_search.
 test "only coordinators can tell what a member's email address is" with scenarios {
   set_time_limit(5m)
   two_worlds.run(play, worlds => {
-    (admin, (bo, _)) = (signed_in("admin"), invited("bo"))
+    (admin, (bo, bo_id)) = (signed_in("admin"), invited("bo"))
     _ = worlds.secretly_either(
       owner: admin,
       outsiders: [bo, anonymous()],
       () => admin.post_call(Server.people.invite("Ann", "ann@example.com", :member)),
       () => admin.post_call(Server.people.invite("Ann", "amy@example.com", :member)),
     )
+
+    // Bo drives Ann, and then each outsider tries each write about that trip.
+    (day, everyone) = (february(26), bo.send(Server.balances.list()))
+    ann = everyone.first_where(it => it.name == "Ann") else panic("Ann isn't listed")
+    saved = Roster { driver: bo_id, came: [ann.id, bo_id].sorted() }
+    bo.send(Server.trips.record(day, saved))
+    for outsider in [bo, anonymous()] {
+      change = Edit.of(saved, Roster { ..saved, driver: ann.id })
+      _ = outsider.post_call(Server.corrections.correct(day, change, "Ann drove"))
+      _ = outsider.post_call(Server.corrections.remove(day, Seen.of(saved), "Ann was ill"))
+
+      // For Bo, the first day has no trip, the second is accepted, and the third is a repeat.
+      for reported in [february(25), day, day] {
+        _ = outsider.post_call(Server.reports.send(reported, "Ann was ill"))
+      }
+    }
+
+    expect bo.send(Server.reports.list()).size == 1
   })
 }
 

@@ -24,6 +24,8 @@
 - A report of a mistake is seen only by the person who wrote it and by coordinators.
 - Only coordinators see email addresses, invite people and disable them. An admin is a coordinator
   who also gives out roles.
+- Nobody can take, be invited under or come back with the name of someone who is still in the
+  carpool.
 
 ### The ledger
 - Everyone aboard, the driver too, owes exactly the same part of a trip, and the driver earns the
@@ -54,7 +56,8 @@
 - A trip can be recorded for any earlier day, and can include people who hadn't ticked it.
 - "Today" is the date in the carpool's time zone, which is UTC until a coordinator sets it.
 - Balances are kept exactly, and shown in trips to two decimals.
-- Nobody can take, or be invited under, the name of someone who is still in the carpool.
+- An admin who is added by the server's settings is called "Admin", or if that's taken, "Admin 2"
+  and so on.
 - A trip that was planned and never recorded counts for nothing. Those who ticked it, and the
   coordinators, are reminded of it for a week.
 - Saturdays and Sundays are shown if the settings say so, or if they have a tick or a trip.

@@ -14,6 +14,14 @@ pub fn only_own_row(before: State, after: State, tx: Tx) -> Bool {
   is_coordinator(tx) or after.people.all_changes(before.people, (id, _, _) => id == tx.user_id)
 }
 
+pub fn names_differ(before: State, after: State) -> Bool {
+  after.people.all_changes(before.people, (id, old_person, new_person) => {
+    person = new_person else return true
+    had_it = old_person is some(was) and not was.has_left and was.name == person.name
+    person.has_left or had_it or not after.is_name_taken(id, person.name)
+  })
+}
+
 pub fn only_own_seats(before: State, after: State, tx: Tx) -> Bool {
   after.people.all_changes(before.people, (id, old_person, new_person) => {
     id == tx.user_id or old_person?.seats == new_person?.seats

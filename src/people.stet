@@ -27,9 +27,22 @@ pub fn add_first_admin() {
     database,
     Role.admin.rank(),
     (draft, admin) => {
-      draft.state.people.insert(admin.id, Person { name: "Admin" })
+      draft.state.people.insert(admin.id, Person { name: name_for_admin(draft.state, admin.id) })
     },
   )
+}
+
+// The first of "Admin", "Admin 2" and so on that's free.
+fn name_for_admin(db: State, id: Str) -> UserName {
+  claim not db.is_name_taken(id, result)
+
+  var name = "Admin", number = 1
+  while db.is_name_taken(id, name) {
+    number += 1
+    name = "Admin {number}"
+  }
+
+  UserName.of(name) else panic("a numbered name is short enough")
 }
 
 pub data Account {

@@ -1,6 +1,5 @@
 // A member's own name and car.
 import calls { Edit }
-import unicode
 import server/backend { User }
 import ./access
 import ./state { Person, Seats, State, UserName }
@@ -31,11 +30,7 @@ export mutation update(user: User, edit db: State, change: Edit<Profile>) -> Pro
 
 // Drivers tick their passengers by name, so two people with one name would get each other's trips.
 pub fn check_name_is_free(db: State, id: Str, name: Str) {
-  is_taken = db.people.all().to_list().any(((other_id, other)) => {
-    other_id != id and not other.has_left and unicode.name_key(other.name) == unicode.name_key(name)
-  })
-
-  if is_taken {
+  if db.is_name_taken(id, name) {
     fail calls.invalid(
       "Someone else here is called {name}. One of them needs a surname or an initial.",
       field: "name",

@@ -1,6 +1,7 @@
 // What the server saves, and the rules that it follows. Rows are held in memory, and each change is
 // synced to a log on disk before the reply is sent.
 import time { Date }
+import unicode
 import server/members
 import server/private_rows { Private }
 import server/saved_state
@@ -85,6 +86,12 @@ pub State is saved_state.Stored {
       data_rules.only_own_row(before, after, tx),
     )
     proved require kept_people
+
+    kept_names = tx.keeps_rule(
+      "nobody gets the name of someone who is still in the carpool",
+      data_rules.names_differ(before, after),
+    )
+    proved require kept_names
 
     kept_seats = tx.keeps_rule(
       "only you say how many seats your car has",
@@ -185,6 +192,13 @@ pub proof fn new_carpool_knows_every_crew() { claim State {}.knows_every_crew() 
 
 pub fn State.name_of(self, id: Str) -> Text {
   @people.get(id)?.name else panic("every account has a person")
+}
+
+// Whether someone besides `id`, who is still in the carpool, goes by this name.
+pub fn State.is_name_taken(self, id: Str, name: Str) -> Bool {
+  @people.all().to_list().any(((other_id, other)) => {
+    other_id != id and not other.has_left and unicode.name_key(other.name) == unicode.name_key(name)
+  })
 }
 
 // Someone who has left stays in lists if they were on any trip, so that balances add up to zero.

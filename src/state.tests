@@ -5,7 +5,9 @@ import ./ledger { crew_of, march }
 // Ann and Bo are members, and Cy is a coordinator. It's March 2, and Ann drove Bo yesterday.
 fn sample_state() -> State {
   var sample = State {}
-  for id in ["ann", "bo", "cy"] { sample.people.insert(id, Person { name: "Someone" }) }
+  for id in ["ann", "bo", "cy"] { sample.people.insert(id, Person { name: id }) }
+  sample.people.insert("former bo", Person { name: "bo", has_left: true })
+  sample.people.insert("ed", Person { name: "ed", has_left: true })
   sample.trips.insert(march(1), trip_by("ann", crew_of("ann", ["bo"])))
   sample.corrections.insert((march(2), 0), removal_by("cy"))
   sample.reports.insert((march(1), "bo"), Private("bo", Report { text: "I was ill" }))
@@ -45,8 +47,15 @@ test "only a coordinator adds or changes someone else" {
   expect who_may(db => db.people.put("di", Person { name: "Di" })) == ["cy"]
 }
 
+test "nobody gets the name of someone who is still in the carpool" {
+  id = each("ann", "newcomer", "former bo")
+  expect who_may(db => db.people.put(id, Person { name: "bo" })).is_empty()
+  expect who_may(db => db.people.put(id, Person { name: " BO" })).is_empty()
+  expect is_allowed("cy", db => db.people.put(id, Person { name: "ed" }))
+}
+
 test "only you say how many seats your car has" {
-  expect who_may(db => db.people.put("ann", Person { name: "Someone", seats: 4 })) == ["ann"]
+  expect who_may(db => db.people.put("ann", Person { name: "ann", seats: 4 })) == ["ann"]
 }
 
 test "only a coordinator changes the settings" {
@@ -164,7 +173,7 @@ test "someone else only removes your tick if you're leaving, and its day hasn't 
 
   day = each(1, 3)
   may_remove = is_allowed("cy", db => {
-    db.people.put("ann", Person { name: "Someone", has_left: true })
+    db.people.put("ann", Person { name: "ann", has_left: true })
     db.rides.remove((march(day), "ann"))
   })
 

@@ -1,0 +1,245 @@
+// Compares the server with a plain model of one week, which is written from SPEC.md and NOTES.md.
+// It covers what the proofs leave out, such as who is likely to drive later in the week.
+import calls { Edit, Seen }
+import server/scenarios { kill, start, wait }
+import ./account { signed_in }
+import ./balances
+import ./corrections
+import ./ledger { march }
+import ./main { play }
+import ./office { Coworker, Office, open_office }
+import ./people
+import ./plan { Status }
+import ./profile { set_seats }
+import ./rides { Tick }
+import ./state { Seats }
+import ./trips { Roster }
+
+// People are numbered in the order of their names.
+type Who = Int where 0 <= it <= 3
+const names: List<Text> = ["Ann", "Bo", "Cy", "Di"]
+const everyone: List<Int> = [0, 1, 2, 3]
+const coordinator = 3
+
+type Weekday = Int where 1 <= it <= 5
+type SmallCar = Int where it == 0 or 2 <= it <= 4
+
+data Outing { driver: Who, came: List<Who> }
+
+type Action =
+  | tick(Who, Weekday, Tick)
+  | set_seats(Who, SmallCar)
+  | record(by: Who, day: Weekday, outing: Outing)
+  | correct(Weekday, Outing)
+  | remove(Weekday)
+  | leave_or_return(Who)
+  | next_day
+  | crash
+
+type Actions = List<Action> where it.size <= 20
+
+type Model {
+  today: Int = 1,
+  seats: List<Int> = [5, 4, 2, 0],
+  gone: Set<Int> = Set(),
+  ticks: Map<(Int, Int), Tick> = Map(),  // by day and person
+  trips: Map<Int, Outing> = Map(),
+  events: List<Int> = [],  // The day of each record, correction and removal.
+}
+
+// ## The model
+
+fn Outing.aboard(self) -> List<Int> {
+  everyone.filter(who => who == @driver or @came.any(it => it == who))
+}
+
+// This is in twelfths of a trip, which two, three or four people can share.
+fn balance(trips: Map<Int, Outing>, who: Int) -> Int {
+  earned = 12 * trips.count((_, trip) => trip.driver == who)
+  earned - trips.values().filter(it => it.aboard().has(who)).sum(it => 12 / it.aboard().size)
+}
+
+// This is 0 for someone who has never driven.
+fn last_drive(trips: Map<Int, Outing>, who: Int) -> Int {
+  trips.keys().filter(day => trips[day].driver == who).max() else 0
+}
+
+fn Model.riders(self, day: Int) -> List<Int> {
+  everyone.filter(who => (@ticks.get((day, who)) else :not_riding) != :not_riding)
+}
+
+fn Model.driver(self, trips: Map<Int, Outing>, day: Int) -> Int? {
+  riders = @riders(day)
+  if riders.size < 2 { return none }
+  able = riders.filter(who => @ticks[(day, who)] == :riding and @seats[who] >= riders.size)
+  able.sorted_by(who => (balance(trips, who), last_drive(trips, who), who)).first()
+}
+
+fn Model.likely_driver(self, day: Int) -> Int? {
+  var trips = copy @trips
+  for earlier in @today..day {
+    if not trips.has(earlier) and @driver(trips, earlier) is some(driver) {
+      trips[earlier] = Outing { driver, came: @riders(earlier).map(who => Who(who)) }
+    }
+  }
+
+  @driver(trips, day)
+}
+
+fn Model.status(self, day: Int) -> Text {
+  if @trips.get(day) is some(trip) {
+    passengers = trip.aboard().filter(who => who != trip.driver).map(who => names[who])
+    return "{names[trip.driver]} drove {passengers.join(", ")}"
+  }
+
+  if day < @today { return "never recorded" }
+  driver = @driver(@trips, day) else return "no driver"
+  likely = @likely_driver(day) else panic("the same cars fit")
+  "{names[driver]}'s turn" + if likely == driver { "" } else { ", likely {names[likely]}" }
+}
+
+fn Model.allows(self, action: Action) -> Bool {
+  match action {
+    :tick(who, day, _) => not @gone.has(who) and day >= @today and not @trips.has(day)
+    :set_seats(who, _) => not @gone.has(who)
+    :record(by, day, outing) => {
+      may_record = not @gone.has(by) and (by == outing.driver or by == coordinator)
+      may_record and day <= @today and not @trips.has(day) and outing.aboard().size >= 2
+    }
+    :correct(day, outing) => {
+      was = @trips.get(day) else return false
+      outing.aboard().size >= 2 and (outing.driver, outing.aboard()) != (was.driver, was.aboard())
+    }
+    :remove(day) => @trips.has(day)
+    :leave_or_return(who) => who != coordinator
+    :next_day | :crash => true
+  }
+}
+
+fn Model.apply(edit self, action: Action) {
+  match action {
+    :tick(who, day, tick) => @ticks[(day, who)] = tick
+    :set_seats(who, seats) => @seats[who] = seats
+    :record(_, day, outing) | :correct(day, outing) => {
+      @trips[day] = outing
+      @events.push(day)
+    }
+    :remove(day) => {
+      @trips.swap_remove(day)
+      @events.push(day)
+    }
+    :leave_or_return(who) if @gone.has(who) => @gone.swap_remove(who)
+    :leave_or_return(who) => {
+      @gone.add(who)
+      for day in @today..6 { @ticks[(day, who)] = :not_riding }
+    }
+    :next_day => @today += 1
+    :crash => {}
+  }
+}
+
+// ## The server
+
+fn roster_for(office: [Coworker], outing: Outing?) -> Roster {
+  trip = outing else return Roster { driver: "", came: [] }
+  Roster { driver: office[trip.driver].id, came: trip.aboard().map(who => office[who].id).sorted() }
+}
+
+fn send(edit office: List<Coworker>, model: Model, action: Action) {
+  staff = office[coordinator].client
+  match action {
+    :tick(who, day, tick) => office[who].ticks(march(day), tick)
+    :set_seats(who, seats) => set_seats(office[who].client, Seats(seats))
+    :record(by, day, outing) =>
+      office[by].client.send(Server.trips.record(march(day), roster_for(office, outing)))
+    :correct(day, outing) => {
+      change = Edit.of(roster_for(office, model.trips.get(day)), roster_for(office, outing))
+      _ = staff.send(Server.corrections.correct(march(day), change, "A mistake"))
+    }
+    :remove(day) => {
+      seen = Seen.of(roster_for(office, model.trips.get(day)))
+      staff.send(Server.corrections.remove(march(day), seen, "A mistake"))
+    }
+    :leave_or_return(who) => {
+      staff.send(Server.people.set_disabled(office[who].id, not model.gone.has(who)))
+      if model.gone.has(who) { office[who].client = signed_in(names[who]) }
+    }
+    :next_day => wait(24h)
+    :crash => {
+      kill()
+      start([])
+    }
+  }
+}
+
+fn status_text(status: Status) -> Text {
+  match status {
+    :recorded(trip) => "{trip.driver.name} drove {trip.passengers.map(it => it.name).join(", ")}"
+    :never_recorded => "never recorded"
+    :coming(:suggested(driver, _), none) => "{driver.name}'s turn"
+    :coming(:suggested(driver, _), some(likely)) => "{driver.name}'s turn, likely {likely}"
+    :coming(_, _) => "no driver"
+  }
+}
+
+fn expect_agreement(viewer: Coworker, model: Model) {
+  listed = viewer.client.send(Server.balances.list()).filter(it => it.name != "Admin")
+  expected = everyone.filter_map(who => {
+    drove = model.trips.count((_, trip) => trip.driver == who)
+    aboard = model.trips.count((_, trip) => trip.aboard().has(who))
+    if model.gone.has(who) and aboard == 0 { return none }
+    some("{names[who]} {drove} {aboard - drove} {balance(model.trips, who) * 30_030}")
+  })
+
+  expect listed.map(it => "{it.name} {it.drove} {it.rode} {it.balance}") == expected
+
+  weekdays: List<Int> = [1, 2, 3, 4, 5]
+  shown = viewer.client.send(Server.plan.week(march(1))).days
+  expect shown.map(day => status_text(day.status)) == weekdays.map(day => model.status(day))
+  for day in weekdays {
+    expect shown[day - 1].riders.map(it => it.name) == model.riders(day).map(who => names[who])
+    expect viewer.client.send(Server.corrections.history(march(day))).size
+      == model.events.count(it => it == day)
+  }
+
+  expect viewer.client.send(Server.plan.next_trip())?.date
+    == weekdays
+      .first_where(
+        day => day >= model.today and not model.trips.has(day) and model.riders(day).size >= 2
+      )
+      .map(day => march(day))
+}
+
+// Few generated actions would fill a week by chance, so each run begins on a busy Tuesday.
+fn opening() -> List<Action> {
+  var actions = List<Action>()
+  for who in everyone {
+    for day in 2..=5 { actions.push(:tick(who, day, :riding)) }
+  }
+
+  actions + [:record(1, 1, Outing { driver: 1, came: [0, 2] }), :next_day]
+}
+
+test "the server agrees with a plain model of a week" (actions: Actions) with scenarios {
+  set_time_limit(5m)
+  play(() => {
+    Office { ann, bo, cy, di } = open_office()
+    var office: List<Coworker> = [ann, bo, cy, di], model = Model {}
+    for action in opening() {
+      send(edit office, model, action)
+      model.apply(action)
+    }
+
+    for action in actions {
+      if model.allows(action) {
+        send(edit office, model, action)
+        model.apply(action)
+      } else {
+        expect send(edit office, model, action) fails e
+          and e.kind is :invalid | :forbidden | :not_found | :signed_out
+      }
+
+      expect_agreement(office[coordinator], model)
+    }
+  })
+}

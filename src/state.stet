@@ -222,7 +222,14 @@ pub fn State.today(self, now: Moment) -> Date { @settings.date_at(now) }
 pub fn State.ledger(self) -> Ledger {
   claim @agrees_with(result)
 
-  Ledger.of(@trips.all().to_list().map(((day, trip)) => DatedCrew { day, crew: trip.crew }))
+  // `map` would copy each crew a second time.
+  var crews = List<DatedCrew>()
+  for (day, trip) in take @trips.all().to_list() {
+    crews.push(DatedCrew { day, crew: take trip.crew })
+  }
+
+  prove identical(crews, @trips.entries().map(((day, trip)) => DatedCrew { day, crew: trip.crew }))
+  Ledger.of(crews)
 }
 
 pub spec fn State.agrees_with(self, ledger: Ledger) -> Bool {

@@ -3,6 +3,7 @@ import server/scenarios { becomes_true, wait }
 import ./ledger { march }
 import ./main { play }
 import ./office { Office, all_tick, february, open_office }
+import ./people
 
 with scenarios, test_tabs
 
@@ -78,5 +79,21 @@ test "a driver whose request or reply is lost isn't told that someone got there 
     expect becomes_true(45s, () => tab.is_visible("The trip is recorded."))
     wait(5s)
     expect tab.is_visible("Ann drove") and not tab.has_text(css("body"), "already recorded")
+  })
+}
+
+test "a rider who has since left isn't put on the trip out of the driver's sight" {
+  play(() => {
+    Office { ann, bo, cy, di } = open_office()
+    all_tick(march(1), [ann, bo, cy])
+    wait(24h)
+    di.client.send(Server.people.set_disabled(cy.id, true))
+
+    tab = ann.client.open_tab("/days/2027-03-01")
+    cys_box = css(".came label", showing: "Cy")
+    expect tab.is_visible(cys_box)
+    tab.click(cys_box)
+    tab.click("Save trip")
+    expect tab.texts(css(".aboard .name")) == ["Ann", "Bo"]
   })
 }

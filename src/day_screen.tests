@@ -97,3 +97,27 @@ test "a rider who has since left isn't put on the trip out of the driver's sight
     expect tab.texts(css(".aboard .name")) == ["Ann", "Bo"]
   })
 }
+
+test "both forms show a tick for just the people who are saved, whoever has left" {
+  play(() => {
+    Office { ann, bo, cy, di } = open_office()
+    all_tick(march(1), [ann, di])
+    for rider in [bo, cy] { rider.ticks(march(1), each(:riding, :not_riding)) }
+    wait(24h)
+    for rider in [bo, cy] {
+      di.client.send(Server.people.set_disabled(rider.id, each(false, true)))
+    }
+
+    ticked = css(".came label:has(:checked)")
+    anns = ann.client.open_tab("/days/2027-03-01")
+    recording = anns.texts(ticked)
+    anns.click("Save trip")
+
+    dis = di.client.open_tab("/days/2027-03-01")
+    saved = dis.texts(css(".aboard .name"))
+    dis.click("Correct this trip")
+    for labels in [recording, dis.texts(ticked)] {
+      expect labels.map(label => Text(label.cut(' ').0)) == saved
+    }
+  })
+}

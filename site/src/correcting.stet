@@ -59,7 +59,7 @@ view CorrectionForm(date: Date, roster: Roster, choices: List<Choice>, on.close)
     }
   >
     <h2>"Correct the trip"</h2>
-    <RosterFields roster={edit @draft} choices={choices}/>
+    <RosterFields roster={edit @draft} began_as={roster} choices={choices}/>
     <Field label="What was wrong" name="reason" required autocomplete="off"/>
     <footer>
       <button type="button" on.click={on.close()}>"Cancel"</button>

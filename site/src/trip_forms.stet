@@ -19,14 +19,17 @@ pub view RecordForm(date: Date, expected: Roster, choices: List<Choice>) {
     }
   >
     <h2>"Record the trip"</h2>
-    <RosterFields roster={edit @draft} choices={choices}/>
+    <RosterFields roster={edit @draft} began_as={expected} choices={choices}/>
     <footer><button class="primary">"Save trip"</button></footer>
   </form>
 }
 
-pub view RosterFields(edit roster: Draft<Roster>, choices: List<Choice>) {
+pub view RosterFields(edit roster: Draft<Roster>, began_as: Roster, choices: List<Choice>) {
   live driver_id = @roster.driver.text()
   live head_count = (@roster.came.value() else []).count(id => id != @driver_id) + 1
+
+  // A tick that the form began with has to be in sight, even if that person has left.
+  live folded = choices.filter(choice => choice.has_left and not began_as.came.has(choice.id))
 
   <div>
     <label>
@@ -43,11 +46,11 @@ pub view RosterFields(edit roster: Draft<Roster>, choices: List<Choice>) {
   </div>
   <fieldset>
     <legend>"Who came"</legend>
-    <CameBoxes roster={edit @roster} choices={choices.filter(choice => not choice.has_left)}/>
-    if choices.any(choice => choice.has_left) {
+    <CameBoxes roster={edit @roster} choices={choices.filter(choice => not @folded.has(choice))}/>
+    if not @folded.is_empty() {
       <details>
         <summary>"People who have left"</summary>
-        <CameBoxes roster={edit @roster} choices={choices.filter(choice => choice.has_left)}/>
+        <CameBoxes roster={edit @roster} choices={@folded}/>
       </details>
     }
   </fieldset>

@@ -1,9 +1,11 @@
 import test_tabs { css }
 import server/scenarios { becomes_true, wait }
+import ./corrections { saved_roster }
 import ./ledger { march }
 import ./main { play }
-import ./office { Office, all_tick, february, open_office }
+import ./office { Office, all_tick, coworker, february, open_office }
 import ./people
+import ./profile { rename }
 
 with scenarios, test_tabs
 
@@ -119,5 +121,21 @@ test "both forms show a tick for just the people who are saved, whoever has left
     for labels in [recording, dis.texts(ticked)] {
       expect labels.map(label => Text(label.cut(' ').0)) == saved
     }
+  })
+}
+
+test "a coordinator who picks Cy as the driver doesn't credit a Cy who has left" {
+  play(() => {
+    Office { ann, cy, di, .. } = open_office()
+    ann.drove(february(26), [cy])
+    di.client.send(Server.people.set_disabled(cy.id, true))
+    newcomer = coworker("Cyrus", 4)
+    rename(newcomer.client, "Cy")
+
+    tab = di.client.open_tab("/days/2027-03-01")
+    tab.type("Who drove", "Cy")
+    tab.click("Ann")
+    tab.click("Save trip")
+    expect saved_roster(di, march(1)).driver == newcomer.id
   })
 }

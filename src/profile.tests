@@ -10,6 +10,11 @@ pub fn set_seats(member: TestClient, seats: Seats) {
   _ = member.send(Server.profile.update(Edit.of(before, Profile { ..before, seats })))
 }
 
+pub fn rename(member: TestClient, name: UserName) {
+  before = member.send(Server.profile.me()).profile
+  _ = member.send(Server.profile.update(Edit.of(before, Profile { ..before, name })))
+}
+
 test "a newcomer is asked about their car until they've answered" with scenarios, test_tabs {
   play(() => {
     (tab, answer) = (joined("Ann").open_tab("/"), each("0", "5"))

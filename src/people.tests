@@ -1,8 +1,12 @@
 import test_tabs { open_tab }
-import server/scenarios { TestClient, anonymous, checkpoint, kill, start }
+import server/scenarios { TestClient, anonymous, checkpoint, kill, start, wait }
 import ./account { mailed_code, signed_in }
+import ./corrections { correct_to }
+import ./ledger { march }
 import ./main { play }
+import ./office { Office, all_tick, coworker, february, open_office, roster }
 import ./people
+import ./reports
 import ./reset
 import ./roles { Role }
 
@@ -72,5 +76,36 @@ test "each admin that the settings add has a name of their own" with scenarios {
 
     expect signed_in("third").send(Server.people.list()).map(it => it.name).sorted()
       == ["Admin", "Admin 2", "Admin 3"]
+  })
+}
+
+// Their name is free for a newcomer to take. The lists of balances and people have a note instead.
+test "wherever someone who has left is named, it says so" with scenarios, test_tabs {
+  play(() => {
+    (Office { ann, bo, di, .. }, leaver) = (open_office(), coworker("Zed", 4, :coordinator))
+    all_tick(march(1), [ann, leaver])
+    leaver.drove(february(25), [ann])
+    ann.drove(february(26), [bo])
+    correct_to(leaver, february(26), roster(ann, [leaver]))
+    leaver.client.send(Server.reports.send(february(25), "Wrong day"))
+    wait(24h)
+    signed_in("admin").send(Server.people.set_disabled(leaver.id, true))
+
+    addresses: List<Text> = [
+      "/",
+      "/?week=2027-02-25",
+      "/days/2027-02-25",
+      "/days/2027-02-26",
+      "/days/2027-03-01",
+      "/trips",
+      "/balances/{ann.id}",
+      "/balances/{leaver.id}",
+    ]
+
+    for address in addresses {
+      screen = di.client.open_tab(address).screen()
+      expect screen.contains("Zed")
+      expect not screen.replace("Zed (has left)", "").contains("Zed")
+    }
   })
 }

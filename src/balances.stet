@@ -21,7 +21,7 @@ pub data Standing {
 
 // One trip on someone's statement, with their balance after it.
 pub data Entry { key date: Date, driver: Text, head_count: Int, change: Int, balance: Int }
-pub data Statement { standing: Standing, entries: List<Entry> }
+pub data Statement { title: Text, standing: Standing, entries: List<Entry> }
 
 pub Standing is fields.Fields
 pub Entry is fields.Fields
@@ -94,7 +94,7 @@ export query statement(_: User, db: State, id: Text) -> Statement {
     })
   }
 
-  Statement { standing, entries }
+  Statement { title: db.name_of(id), standing, entries }
 }
 
 spec fn adds_up(entries: [Entry]) -> Bool {

@@ -89,8 +89,9 @@ test "a withdrawn invitation leaves no trace in the lists, unless that person ha
     ann.client.send(Server.trips.record(march(1), trips.Roster { driver: ann.id, came: [ids[0]] }))
     for id in ids { di.client.send(Server.people.withdraw(id)) }
 
-    listed: List<Text> = ["Admin", "Ann", "Bo", "Cy", "Di", "Ed"]
-    expect di.client.send(Server.balances.list()).map(it => it.name) == listed
-    expect di.client.send(Server.days.get(march(1))).choices.map(it => it.name) == listed
+    staying: List<Text> = ["Admin", "Ann", "Bo", "Cy", "Di"]
+    expect di.client.send(Server.balances.list()).map(it => it.name) == staying + ["Ed"]
+    expect di.client.send(Server.days.get(march(1))).choices.map(it => it.name)
+      == staying + ["Ed (has left)"]
   })
 }

@@ -118,9 +118,7 @@ test "both forms show a tick for just the people who are saved, whoever has left
     dis = di.client.open_tab("/days/2027-03-01")
     saved = dis.texts(css(".aboard .name"))
     dis.click("Correct this trip")
-    for labels in [recording, dis.texts(ticked)] {
-      expect labels.map(label => Text(label.cut(' ').0)) == saved
-    }
+    expect recording == saved and dis.texts(ticked) == saved
   })
 }
 

@@ -39,7 +39,7 @@ fn choices_for(db: State, user: User, date: Date) -> List<Choice> {
     db.people.all().to_list().filter(((id, _)) => db.is_listed(id) or db.rides.has((date, id)))
   var choices = people.map(((id, person)) => Choice {
     id,
-    name: person.name,
+    name: person.shown_name(),
     seats: person.seats else 0,
     has_left: person.has_left,
     may_be_driver: access.may_record(user, id),

@@ -86,10 +86,14 @@ fn Model.likely_driver(self, day: Int) -> Int? {
   @driver(trips, day)
 }
 
+fn Model.name(self, who: Int) -> Text {
+  names[who] + if @gone.has(who) { " (has left)" } else { "" }
+}
+
 fn Model.status(self, day: Int) -> Text {
   if @trips.get(day) is some(trip) {
-    passengers = trip.aboard().filter(who => who != trip.driver).map(who => names[who])
-    return "{names[trip.driver]} drove {passengers.join(", ")}"
+    passengers = trip.aboard().filter(who => who != trip.driver).map(who => @name(who))
+    return "{@name(trip.driver)} drove {passengers.join(", ")}"
   }
 
   if day < @today { return "never recorded" }
@@ -197,7 +201,7 @@ fn expect_agreement(viewer: Coworker, model: Model) {
   shown = viewer.client.send(Server.plan.week(march(1))).days
   expect shown.map(day => status_text(day.status)) == weekdays.map(day => model.status(day))
   for day in weekdays {
-    expect shown[day - 1].riders.map(it => it.name) == model.riders(day).map(who => names[who])
+    expect shown[day - 1].riders.map(it => it.name) == model.riders(day).map(who => model.name(who))
     expect viewer.client.send(Server.corrections.history(march(day))).size
       == model.events.count(it => it == day)
   }

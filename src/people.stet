@@ -60,7 +60,7 @@ pub Account is fields.Fields
 export query list(staff: Staff) -> List<Account> {
   database.members().list().items.map(member => Account {
     id: member.id,
-    name: database.state().name_of(member.id),
+    name: database.state().people.get(member.id)?.name else panic("every account has a person"),
     email: member.name,
     role: roles.with_rank(member.role),
     is_invited: member.invited,

@@ -103,7 +103,7 @@ test "wherever someone who has left is named, it says so" with scenarios, test_t
     ]
 
     for address in addresses {
-      screen = di.client.open_tab(address).screen()
+      screen = di.client.open_tab(address).screen().replace("(Zed)", "")  // That's an avatar.
       expect screen.contains("Zed")
       expect not screen.replace("Zed (has left)", "").contains("Zed")
     }

@@ -41,7 +41,7 @@ spec fn are_riders_on(db: State, date: Date, riders: [Rider]) -> Bool {
   all_ticked = every rider in riders {
     db.rides.row((date, rider.id)) is some(ride)
       and db.people.row(rider.id) is some(person)
-      and rider.name == person.name
+      and rider.name == person.shown_name()
       and rider.seats == seats_offered(person, ride)
   }
 
@@ -132,7 +132,7 @@ fn riders_on(db: State, ledger: Ledger, date: Date) -> List<Rider> {
     person = db.people.get(id) else panic("every account has a person")
     Rider {
       id,
-      name: person.name,
+      name: person.shown_name(),
       seats: if ride.offers_car and not person.has_left { person.seats else 0 } else { 0 },
       balance: ledger.balance(id),
       last_drove: ledger.last_drove(id),

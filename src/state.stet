@@ -6,6 +6,7 @@ import server/members
 import server/private_rows { Private }
 import server/saved_state
 import server/store
+import ../share/leaving
 import ../share/units { max_seats }
 import ./crew { Crew }
 import ./data_rules
@@ -26,6 +27,10 @@ pub type Seats = Int where it == 0 or 2 <= it <= max_seats, "Choose from 2 to 15
 // `seats` is none until they've said. Someone who leaves keeps their row, since their balance
 // stays.
 pub data Person { name: UserName, seats: Seats? = none, has_left: Bool = false }
+
+pub fn Person.shown_name(self) -> Text {
+  if @has_left { leaving.with_note(@name) } else { @name }
+}
 
 // Someone needs a ride on some day. Only a Trip changes a balance.
 pub data Ride { offers_car: Bool }
@@ -191,7 +196,7 @@ pub spec fn State.knows_every_crew(self) -> Bool {
 pub proof fn new_carpool_knows_every_crew() { claim State {}.knows_every_crew() }
 
 pub fn State.name_of(self, id: Str) -> Text {
-  @people.get(id)?.name else panic("every account has a person")
+  @people.get(id)?.shown_name() else panic("every account has a person")
 }
 
 // Whether someone besides `id`, who is still in the carpool, goes by this name.

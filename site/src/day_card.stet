@@ -2,6 +2,7 @@
 import avatar { Avatar }
 import icons { Icon }
 import locale
+import ../../share/leaving
 import ../../src/plan { Day }
 import ../../src/rides
 
@@ -22,7 +23,7 @@ pub view DayCard(day: Day, is_today: Bool, has_car: Bool) {
     <Verdict day={day}/>
     <ul class="riders" aria-label="Riders">
       for i, name in @names key i {
-        <li><Avatar name={name}/><span class="name">{name}</span></li>
+        <li><Avatar name={leaving.without_note(name)}/><span class="name">{name}</span></li>
       }
     </ul>
     if day.status is :coming(_, some(name)) {

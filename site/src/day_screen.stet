@@ -3,6 +3,7 @@ import avatar { Avatar }
 import icons { Icon }
 import locale
 import time { Date }
+import ../../share/leaving
 import ../../src/corrections
 import ../../src/days
 import ../../src/profile
@@ -99,7 +100,7 @@ view RecordedTrip(trip: TripSummary) {
     <ul class="list aboard">
       for person in [trip.driver] + trip.passengers {
         <li>
-          <Avatar name={person.name}/>
+          <Avatar name={leaving.without_note(person.name)}/>
           <div class="name">{person.name}</div>
           if person.id == trip.driver.id { <span class="badge success">"Driver"</span> }
           <Amount points={person.change}/>

@@ -137,3 +137,19 @@ test "a coordinator who picks Cy as the driver doesn't credit a Cy who has left"
     expect saved_roster(di, march(1)).driver == newcomer.id
   })
 }
+
+test "a coordinator who follows the reminder of other people's trip is asked who drove" {
+  play(() => {
+    (Office { ann, bo, .. }, ed) = (open_office(), coworker("Ed", 5, :coordinator))
+    all_tick(march(1), [ann, bo])
+    wait(24h)
+
+    tab = ed.client.open_tab("/")
+    tab.click("Monday, Mar 1")
+    tab.click("Save trip")
+    expect tab.texts(css(".aboard .name")) == []
+    tab.type("Who drove", "Bo")
+    tab.click("Save trip")
+    expect tab.texts(css(".aboard .name")) == ["Bo", "Ann"]
+  })
+}

@@ -153,3 +153,18 @@ test "a coordinator who follows the reminder of other people's trip is asked who
     expect tab.texts(css(".aboard .name")) == ["Bo", "Ann"]
   })
 }
+
+test "a form that's saved as it comes records just those who ticked, whoever opens it" {
+  play(() => {
+    Office { ann, bo, .. } = open_office()
+    (ed, is_riding) = (coworker("Ed", 5, each(:member, :coordinator, :admin)), each(true, false))
+    all_tick(march(1), [ann, bo])
+    if is_riding { ed.ticks(march(1)) }
+    wait(each(0h, 24h))
+
+    tab = ed.client.open_tab("/days/2027-03-01")
+    tab.click("Save trip")
+    aboard: List<Text> = if is_riding { ["Ed", "Ann", "Bo"] } else { [] }
+    expect tab.texts(css(".aboard .name")) == aboard
+  })
+}

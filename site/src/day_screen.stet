@@ -23,7 +23,7 @@ view DayScreen(date: Date) at "/days/{date}" in Shell {
   live history = await Server.corrections.history(date)
   live all_reports = await Server.reports.list()
   live open_reports = @all_reports.filter(report => report.day == date)
-  live expected = Roster { driver: @me.id, came: @full.day.riders.map(rider => rider.id) }
+  live expected = expected_roster(@full.day.riders, @me.id)
 
   <title>{words.day_name(date)}</title>
   <main class="flow narrow">
@@ -51,6 +51,12 @@ view DayScreen(date: Date) at "/days/{date}" in Shell {
     }
     if not @history.is_empty() { <History events={@history}/> }
   </main>
+}
+
+// Someone who looks in on other people's day isn't taken for its driver.
+fn expected_roster(riders: [Rider], my_id: Text) -> Roster {
+  came = riders.map(rider => rider.id)
+  Roster { driver: if came.is_empty() or came.has(my_id) { my_id } else { "" }, came }
 }
 
 view Line(turn: Turn, riders: List<Rider>) {

@@ -34,7 +34,8 @@ pub view RosterFields(edit roster: Draft<Roster>, began_as: Roster, choices: Lis
   <div>
     <label>
       "Who drove"
-      <select value={edit @roster.driver}>
+      <select value={edit @roster.driver} required>
+        if @driver_id.is_empty() { <option value="">"Choose…"</option> }
         for choice in choices if choice.may_be_driver {
           <option value={choice.id}>{choice.name}</option>
         }

@@ -49,3 +49,12 @@ test "nobody gets a coworker's name, whether by renaming, being invited or comin
       and e.message.starts_with("Someone else here is called")
   })
 }
+
+test "a second space doesn't make a coworker's name free" with scenarios {
+  play(() => {
+    Office { ann, di, .. } = open_office()
+    rename(ann.client, "Ann Lee")
+    expect di.client.send(Server.people.invite("Ann  Lee", "other@example.com", :member)) fails e
+      and e.message.starts_with("Someone else here is called")
+  })
+}

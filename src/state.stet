@@ -1,7 +1,6 @@
 // What the server saves, and the rules that it follows. Rows are held in memory, and each change is
 // synced to a log on disk before the reply is sent.
 import time { Date }
-import unicode
 import server/members
 import server/private_rows { Private }
 import server/saved_state
@@ -11,6 +10,7 @@ import ../share/units { max_seats }
 import ./crew { Crew }
 import ./data_rules
 import ./ledger { DatedCrew, Ledger }
+import ./names
 import ./pool_settings { Settings }
 import ./roles { Role }
 
@@ -202,7 +202,7 @@ pub fn State.name_of(self, id: Str) -> Text {
 // Whether someone besides `id`, who is still in the carpool, goes by this name.
 pub fn State.is_name_taken(self, id: Str, name: Str) -> Bool {
   @people.all().to_list().any(((other_id, other)) => {
-    other_id != id and not other.has_left and unicode.name_key(other.name) == unicode.name_key(name)
+    other_id != id and not other.has_left and names.key(other.name) == names.key(name)
   })
 }
 

@@ -1,5 +1,6 @@
 // These tests break each rule on purpose. The mutations never do, so nothing else would notice if
 // a rule were weakened or removed.
+import unicode
 import ./ledger { crew_of, march }
 
 // Ann and Bo are members, and Cy is a coordinator. It's March 2, and Ann drove Bo yesterday.

@@ -52,6 +52,23 @@ test "a trip isn't recorded until its day has come in the carpool's time zone" w
   })
 }
 
+test "a trip isn't recorded for a mistyped year, but an old paper ledger can be copied in"
+    with scenarios, test_tabs {
+  play(() => {
+    Office { ann, bo, .. } = open_office()
+    for day in [Date.of(1027, 2, 25), Date.of(1999, 12, 31)] {
+      expect ann.drove(day else never, [bo]) fails e
+        and e.message == "Check the year. Trips can be recorded from 2000 on."
+    }
+
+    expect not ann.client.open_tab("/days/1999-12-31").is_visible("Save trip")
+    tab = ann.client.open_tab("/days/2000-01-01")
+    tab.click("Bo")
+    tab.click("Save trip")
+    expect tab.is_visible("Ann drove")
+  })
+}
+
 test "a trip needs 1 to 14 known passengers, and counts each of them once" {
   ids = List.filled_by(16, i => "{i}")
   var db = State {}

@@ -128,6 +128,12 @@ pub State is saved_state.Stored {
     )
     proved require kept_day
 
+    kept_year = tx.keeps_rule(
+      "no trip is recorded for a year before 2000",
+      data_rules.day_is_not_too_early(before, after),
+    )
+    proved require kept_year
+
     kept_first_record = tx.keeps_rule(
       "only a coordinator changes a saved trip",
       data_rules.changed_by_coordinator(before, after, tx),

@@ -117,6 +117,23 @@ test "no trip is recorded for a day that hasn't come" {
   expect who_may(db => db.trips.put(march(3), trip_by("cy", crew_of("cy", ["bo"])))).is_empty()
 }
 
+test "no trip is recorded for a year before 2000" {
+  year = each(0, 1999, 2000)
+  (day, trip) = (Date.of(year, 6, 1) else never, trip_by("cy", crew_of("cy", ["bo"])))
+  expect is_allowed("cy", db => db.trips.put(day, trip)) == (year == 2000)
+}
+
+test "a trip that's already saved for such a year can still be removed" {
+  day = Date.of(1027, 2, 25) else never
+  var before = sample_state(), tx = saved_state.fake_tx("cy", now(), Role.coordinator.rank())
+  before.trips.insert(day, removal_by("cy").was)
+  var after = copy before
+  after.trips.remove(day)
+  after.corrections.insert((day, 0), removal_by("cy"))
+  saved_state.run_rules(before, after, edit tx)
+  expect tx.broken_rule is none
+}
+
 test "a saved trip isn't replaced or removed without a correction" {
   second = trip_by(each("bo", "cy"), crew_of("bo", ["ann"]))
   expect who_may(db => db.trips.put(march(1), second)).is_empty()

@@ -53,7 +53,8 @@
 - Someone who hasn't said how many seats they have counts as having no car.
 - You can ride on a day without offering your car, and then you aren't suggested for it.
 - Days can be ticked up to a year ahead. Today's ticks close when its trip is recorded.
-- A trip can be recorded for any earlier day, and can include people who hadn't ticked it.
+- A trip can be recorded for any earlier day from the year 2000 on, and can include people who
+  hadn't ticked it.
 - "Today" is the date in the carpool's time zone, which is UTC until a coordinator sets it.
 - Balances are kept exactly, and shown in trips to two decimals.
 - An admin who is added by the server's settings is called "Admin", or if that's taken, "Admin 2"

@@ -30,7 +30,7 @@ export query get(user: User, db: State, now: Now, date: Date) -> DayInFull {
     day,
     choices: choices_for(db, user, date),
     roster: db.trips.get(date).map(trip => roster_of(trip.crew)),
-    may_record: date <= today and not db.trips.has(date),
+    may_record: date.year >= trips.first_year and date <= today and not db.trips.has(date),
   }
 }
 

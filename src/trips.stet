@@ -9,6 +9,9 @@ import ./names
 import ./roles { Role }
 import ./state { State, Trip }
 
+// An earlier year is a slip. Refusing it also bounds the trips that each screen has to add up.
+pub const first_year = 2000
+
 // A trip as a form has it. The driver is aboard whether or not `came` lists them.
 pub data Roster { driver: Text, came: List<Text> }
 
@@ -79,7 +82,8 @@ export mutation record(user: User, edit db: State, edit tx: Tx, day: Date, roste
 
   // A first record is accepted exactly when it's valid.
   spec is_allowed = roster.driver == user.id or user.role >= Role.coordinator.rank()
-  spec is_open = not (old db).trips.has(day) and day <= (old db).today((old tx).now)
+  spec is_in_range = day.year >= 2000 and day <= (old db).today((old tx).now)
+  spec is_open = is_in_range and not (old db).trips.has(day)
   claim succeeds == (is_allowed and is_open and roster.is_valid(old db))
 
   // It saves that crew on that day, and changes nothing else.
@@ -103,6 +107,10 @@ export mutation record(user: User, edit db: State, edit tx: Tx, day: Date, roste
 
   if day > db.today(tx.now) {
     fail calls.invalid("That day hasn't come yet. Record the trip once you've made it.")
+  }
+
+  if day.year < first_year {
+    fail calls.invalid("Check the year. Trips can be recorded from {first_year} on.")
   }
 
   crew = crew_from(db, roster)

@@ -117,3 +117,16 @@ test "someone who leaves keeps their past ticks, and nobody is reminded of their
     expect ann.client.send(Server.plan.unrecorded_days()) == [march(1)]
   })
 }
+
+test "someone who has left doesn't need a seat when a new time zone brings yesterday back"
+    with scenarios {
+  play(() => {
+    Office { bo, cy, di, .. } = open_office()
+    all_tick(march(1), [bo, cy, di])
+    wait(16h)  // It's Tuesday in UTC, and Monday afternoon in Honolulu.
+    di.client.send(Server.people.set_disabled(bo.id, true))
+    change_settings(di.client, time_zone: "Pacific/Honolulu")
+    expect suggestions(di) == ["Cy"]
+    expect days_for(di)[0].riders.map(rider => rider.name) == ["Cy", "Di"]
+  })
+}

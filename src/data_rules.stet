@@ -59,7 +59,10 @@ pub fn day_has_come(before: State, after: State, tx: Tx) -> Bool {
 }
 
 pub fn day_is_not_too_early(before: State, after: State) -> Bool {
-  after.trips.all_changes(before.trips, (day, old_trip, _) => old_trip is not none or day.year >= 2000)
+  after.trips.all_changes(
+    before.trips,
+    (day, old_trip, _) => old_trip is not none or day.year >= 2000,
+  )
 }
 
 pub fn changed_by_coordinator(before: State, after: State, tx: Tx) -> Bool {

@@ -33,7 +33,11 @@ pub spec fn Day.is_true(self, db: State, today: Date) -> Bool {
     :coming(turn, _) => trip is none and @date >= today and turn == whose_turn(@riders)
   }
 
-  are_riders_on(db, @date, @riders) and has_own_figures and has_its_status
+  // No driver waits for someone who has left, or is passed over for want of a seat for them.
+  counts_on_no_leaver =
+    @date < today or (every rider in @riders { db.people.row(rider.id)?.has_left == false })
+
+  are_riders_on(db, @date, @riders) and has_own_figures and has_its_status and counts_on_no_leaver
 }
 
 // These are just the people who ticked that day, once each, with the seats that each offers.

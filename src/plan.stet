@@ -37,11 +37,15 @@ pub spec fn Day.is_true(self, db: State, today: Date) -> Bool {
   counts_on_no_leaver =
     @date < today or (every rider in @riders { db.people.row(rider.id)?.has_left == false })
 
-  are_riders_on(db, @date, @riders) and has_own_figures and has_its_status and counts_on_no_leaver
+  are_riders_on(db, today, @date, @riders)
+    and has_own_figures
+    and has_its_status
+    and counts_on_no_leaver
 }
 
-// These are just the people who ticked that day, once each, with the seats that each offers.
-spec fn are_riders_on(db: State, date: Date, riders: [Rider]) -> Bool {
+// These are just the people who ticked that day, once each, with the seats that each offers. Only
+// someone who has left may be missing, and only from a day that hasn't passed.
+spec fn are_riders_on(db: State, today: Date, date: Date, riders: [Rider]) -> Bool {
   all_ticked = every rider in riders {
     db.rides.row((date, rider.id)) is some(ride)
       and db.people.row(rider.id) is some(person)
@@ -50,7 +54,9 @@ spec fn are_riders_on(db: State, date: Date, riders: [Rider]) -> Bool {
   }
 
   none_is_missing = every id: Text {
-    db.rides.row((date, id)) is none or (any rider in riders { rider.id == id })
+    db.rides.row((date, id)) is none
+      or (date >= today and db.people.row(id)?.has_left == true)
+      or (any rider in riders { rider.id == id })
   }
 
   all_ticked and none_is_missing and riders.all_distinct(rider => rider.id)
@@ -75,7 +81,8 @@ export query next_trip(user: User, db: State, now: Now) -> Day? {
   claim succeeds and if result is some(day) { day.is_true(db, db.today(now)) }
 
   (today, ledger) = (db.today(now), db.ledger())
-  date = try planned_dates(db, today).first_where(date => riders_on(db, ledger, date).size >= 2)
+  date =
+    try planned_dates(db, today).first_where(date => riders_on(db, ledger, today, date).size >= 2)
   day_of(db, ledger, user, today, date)
 }
 
@@ -97,17 +104,17 @@ pub fn day_of(db: State, ledger: Ledger, user: User, today: Date, date: Date) ->
   // Nobody is asked to drive who left their car at home, or whose car would leave someone behind.
   claim if result.status is :coming(:suggested(driver, _), _) {
     db.rides.row((date, driver.id))?.offers_car == true
-      and (db.people.row(driver.id)?.seats else 0) >= db.rides.count_under(date)
+      and (db.people.row(driver.id)?.seats else 0) >= result.riders.size
   }
 
-  riders = riders_on(db, ledger, date)
+  riders = riders_on(db, ledger, today, date)
   status: Status = if db.trips.get(date) is some(trip) {
     :recorded(trips.summary(db, trip.crew))
   } else if date < today {
     :never_recorded
   } else {
     suggestion = whose_turn(riders)
-    likely = whose_turn(riders_on(db, forecast(db, ledger, today, date), date)).driver()
+    likely = whose_turn(riders_on(db, forecast(db, ledger, today, date), today, date)).driver()
     :coming(suggestion, if likely?.id != suggestion.driver()?.id { likely?.name } else { none })
   }
 
@@ -120,9 +127,11 @@ pub fn day_of(db: State, ledger: Ledger, user: User, today: Date, date: Date) ->
   }
 }
 
-// Those who have ticked a day, by name.
-fn riders_on(db: State, ledger: Ledger, date: Date) -> List<Rider> {
-  claim are_riders_on(db, date, result) and result.size == db.rides.count_under(date)
+// Those who have ticked a day, by name. Leaving clears someone's coming days, but a change of time
+// zone can bring back a day that had passed.
+fn riders_on(db: State, ledger: Ledger, today: Date, date: Date) -> List<Rider> {
+  claim are_riders_on(db, today, date, result)
+  claim date < today or (every rider in result { db.people.row(rider.id)?.has_left == false })
   claim every rider in result {
     rider.balance == ledger.balance(rider.id) and rider.last_drove == ledger.last_drove(rider.id)
   }
@@ -132,7 +141,7 @@ fn riders_on(db: State, ledger: Ledger, date: Date) -> List<Rider> {
   prove every (key, ride) in ticks { db.rides.row((date, key.1)) == ride }
   prove ticks.all_distinct(((key, _)) => key.1)
 
-  var riders = ticks.map((((_, id), ride)) => {
+  ticked = ticks.map((((_, id), ride)) => {
     person = db.people.get(id) else panic("every account has a person")
     Rider {
       id,
@@ -143,7 +152,9 @@ fn riders_on(db: State, ledger: Ledger, date: Date) -> List<Rider> {
     }
   })
 
-  prove are_riders_on(db, date, riders)
+  prove are_riders_on(db, today, date, ticked)
+  var riders = ticked.filter(rider => date < today or db.people.get(rider.id)?.has_left == false)
+  prove are_riders_on(db, today, date, riders)
   names.sort(edit riders, rider => rider.name)
   riders
 }
@@ -152,7 +163,7 @@ fn riders_on(db: State, ledger: Ledger, date: Date) -> List<Rider> {
 fn forecast(db: State, take ledger: Ledger, today: Date, date: Date) -> Ledger {
   for planned in planned_dates(db, today) {
     if planned >= date { break }
-    riders = riders_on(db, ledger, planned)
+    riders = riders_on(db, ledger, today, planned)
     driver = whose_turn(riders).driver() else continue
     others = Set.of(riders.map(rider => rider.id).filter(id => id != driver.id))
     passengers = Passengers.of(others) else panic("the suggested car holds them all")

@@ -19,6 +19,15 @@ export query me(user: User, db: State) -> Me {
 }
 
 export mutation update(user: User, edit db: State, change: Edit<Profile>) -> Profile {
+  // The suggestions go by the seats that were typed.
+  claim if succeeds {
+    db.people.row(user.id) is some(saved)
+      and asked_for(old db, user, change) == Profile { name: saved.name, seats: saved.seats }
+  }
+
+  // Nobody leaves the carpool, or comes back, by saving their profile.
+  claim db.people.row(user.id)?.has_left == (old db).people.row(user.id)?.has_left
+
   var person = access.own_person(db, user)
   changed = change.over(profile_of(person))
   check_name_is_free(db, user.id, changed.name)
@@ -26,6 +35,11 @@ export mutation update(user: User, edit db: State, change: Edit<Profile>) -> Pro
   person.seats = changed.seats
   db.people.put(user.id, person)
   changed
+}
+
+// What the form asks for, or none if the profile isn't the one that it began from.
+spec fn asked_for(db: State, user: User, change: Edit<Profile>) -> Profile? {
+  change.over(profile_of(try db.people.get(user.id))) catch _ { return none }
 }
 
 // Drivers tick their passengers by name, so two people with one name would get each other's trips.

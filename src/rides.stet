@@ -50,6 +50,12 @@ export mutation set(user: User, edit db: State, edit tx: Tx, day: Date, tick: Ti
 
 // Ticks the weekdays that the user ticked the week before, and returns how many ticks that adds.
 export mutation repeat_last_week(user: User, edit db: State, edit tx: Tx, week: Date) -> Int {
+  // It changes no tick that's already there, and adds none to a day whose trip is recorded.
+  claim every key: (Date, Text) {
+    db.rides.row(key) == (old db).rides.row(key)
+      or ((old db).rides.row(key) is none and db.trips.row(key.0) is none)
+  }
+
   today = db.today(tx.now)
   days = days_of_week(week).filter(day => {
     why_closed(db, day, today) is none and is_missing_tick(db, day, user.id)
@@ -58,6 +64,11 @@ export mutation repeat_last_week(user: User, edit db: State, edit tx: Tx, week: 
   for day in days {
     invariant every key: (Date, Text) {
       db.rides.row(key) == (old db).rides.row(key) or (key.0 >= today and key.1 == user.id)
+    }
+
+    invariant every key: (Date, Text) {
+      db.rides.row(key) == (old db).rides.row(key)
+        or ((old db).rides.row(key) is none and db.trips.row(key.0) is none)
     }
 
     db.rides.put((day, user.id), Ride { offers_car: true })

@@ -1,6 +1,6 @@
 import tasks
 import test_tabs { css }
-import server/scenarios
+import server/scenarios { wait }
 import ./balances
 import ./main { play }
 import ./office { Coworker, Office, coworker, february, office_with_trips, roster }
@@ -122,5 +122,23 @@ test "a form that was opened before someone else's correction doesn't undo it" w
     expect tab.has_text(css("dialog"), "while you were editing")
     expect di.client.send(Server.corrections.history(february(26))).map(it => it.by)
       == ["Ann", "Ed"]
+  })
+}
+
+test "a trip that's corrected while someone types their reason for removing it isn't removed"
+    with test_tabs {
+  play(() => {
+    Office { bo, cy, di, .. } = office_with_trips()
+    tab = di.client.open_tab("/days/2027-02-26")
+    tab.click("Remove this trip")
+    correct_to(coworker("Ed", 0, :coordinator), february(26), roster(bo, [cy]))
+
+    // The server refuses it, or the page does once the change has reached it.
+    (delay, refusal) = each((0s, "since you saw it"), (30s, "since you opened it"))
+    wait(delay)
+    tab.type("What was wrong", "Ann was ill")
+    tab.click("Remove")
+    expect tab.has_text(css("dialog"), "this has changed {refusal}")
+    expect saved_roster(di, february(26)).driver == bo.id
   })
 }

@@ -63,7 +63,7 @@ spec fn are_riders_on(db: State, today: Date, date: Date, riders: [Rider]) -> Bo
 }
 
 spec fn seats_offered(person: Person, ride: Ride) -> Int {
-  if person.has_left or not ride.offers_car { 0 } else { person.seats else 0 }
+  if not ride.offers_car { 0 } else { person.seats else 0 }
 }
 
 // With no date, this gives the week of the next day on which the carpool runs.
@@ -146,7 +146,7 @@ fn riders_on(db: State, ledger: Ledger, today: Date, date: Date) -> List<Rider> 
     Rider {
       id,
       name: person.shown_name(),
-      seats: if ride.offers_car and not person.has_left { person.seats else 0 } else { 0 },
+      seats: if ride.offers_car { person.seats else 0 } else { 0 },
       balance: ledger.balance(id),
       last_drove: ledger.last_drove(id),
     }

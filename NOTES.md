@@ -1,6 +1,23 @@
 # Notes
 
 ## Open questions
+- **Should a driver's word be enough to charge someone?** Here it is. A member can put anyone, even
+  someone who had left by then, on any day since 2000 that has no trip. Nobody is told, and a
+  coordinator has to undo each trip, and settle each report, by hand. Members could be held to the
+  last few weeks, or passengers asked to confirm.
+- **May a rider decline to drive?** Here they may, by unticking "I can drive", however far behind
+  they are. The spec has no such choice.
+- **Should "Repeat the week before" copy a day without your car as that?** Here it offers your car
+  again, so you can be suggested on the weekday when you never have it. Copying the day as it was
+  would instead let one day off from driving go on unnoticed.
+- **Should a name stay with someone who has left?** Here anyone may take it. Its first owner then
+  can't be let back in until the new one renames, which nobody else can do for them, and two who
+  have both left can't be told apart. Keeping it would make a newcomer add an initial.
+- **Should only coordinators change names?** Here members change their own. One who means to can
+  still copy the look of a coworker's, as with a Cyrillic А, and a new name shows in old trips too.
+- **What if an invitation went to the wrong address, and that person has ridden?** Inviting them
+  afresh starts a second balance, so a coordinator has to move each trip by a correction. The app
+  could do that itself, or keep people off trips until they accept.
 - **What if no car holds everyone?** The spec has one trip a day, so the app doesn't split a day
   between two cars. It suggests nobody, and says how many seats the largest car has.
 - **Does "furthest behind" count trips that are only planned?** Here it doesn't, so one person can
@@ -25,7 +42,7 @@
 - Only coordinators see email addresses, invite people and disable them. An admin is a coordinator
   who also gives out roles.
 - Nobody can take, be invited under or come back with the name of someone who is still in the
-  carpool.
+  carpool. Case, extra spaces and invisible characters don't make a name different.
 
 ### The ledger
 - Everyone aboard, the driver too, owes exactly the same part of a trip, and the driver earns the
@@ -33,7 +50,8 @@
 - Everyone's balances add up to exactly zero.
 - A day you didn't ride never changes your balance.
 - A day has one trip. If two people record it, only the first is saved, and the second is told.
-- No trip is recorded for a day that hasn't come.
+- No trip is recorded for a day that hasn't come, or for a year before 2000.
+- A trip's form never begins with a tick that's out of sight.
 - A trip has a driver and at least one passenger, and nobody is aboard twice.
 - A saved trip never changes without a correction that says who changed it, and why. Corrections are
   never edited or removed.
@@ -46,6 +64,7 @@
 - No other such rider is further behind.
 - Ties go to whoever drove least recently. Never having driven is the least recent of all.
 - Somebody is suggested whenever two or more are riding and one of them has enough seats.
+- Someone who has left is never counted among a coming day's riders.
 - Nobody changes their tick for a day that has passed.
 
 ## Other rules that you'd notice
@@ -55,7 +74,11 @@
 - Days can be ticked up to a year ahead. Today's ticks close when its trip is recorded.
 - A trip can be recorded for any earlier day from the year 2000 on, and can include people who
   hadn't ticked it.
-- "Today" is the date in the carpool's time zone, which is UTC until a coordinator sets it.
+- "Today" is the date in the carpool's time zone, which is UTC until a coordinator sets it. Changing
+  the zone can bring back yesterday, whose ticks can then be changed again.
+- A trip's form begins with you as the driver, unless others ticked that day and you didn't.
+- Someone who has left is shown as "Cy (has left)".
+- If an earlier release let two people have one name, neither can save their seats until one renames.
 - Balances are kept exactly, and shown in trips to two decimals.
 - An admin who is added by the server's settings is called "Admin", or if that's taken, "Admin 2"
   and so on.

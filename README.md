@@ -17,13 +17,13 @@ To check it, run `stet prove --thorough` and `stet test --thorough --scripts`. T
 | A trip splits into exactly equal parts. Everyone aboard owes one, and the driver earns the whole trip. | The figures on the screens, and their rounding. |
 | Each balance in the list counts once every saved trip that its owner was on, and no other. The rows add up to zero. Nobody is listed twice, and anyone who's left out has left the carpool with a balance of zero. A last drive is the latest that they drove. | The counts of drives and rides, the order by name, and the list of trips. |
 | A statement has a line for each trip that its owner was on, and for no other. Its running balance starts from zero and ends at their balance. | The driver and the head count on each line. |
-| A day's riders are just those who ticked it, once each, with their own balance and last drive, and the seats that they offer. | Which days the week shows, which is the next trip, and the passengers shown for a recorded trip. |
+| A day's riders are just those who ticked it, once each, with their own balance and last drive, and the seats that they offer. On a coming day, anyone who has left is left out. | Which days the week shows, which is the next trip, and the passengers shown for a recorded trip. |
 | The rider who's suggested has offered a car with a seat for everyone. Nobody else with enough is further behind, or is level and drove less recently. On a coming day with no trip, someone is suggested whenever two or more are riding and a car fits. The reasons "only car" and "furthest behind" are given just when they're true. | The last tie-break by name, the reason that's given for a tie, and who is "likely" later on. |
-| A record is accepted exactly when its day has come and has no trip, it's from the driver or a coordinator, and it has a known driver and 1 to 14 known passengers. It saves that crew on that day, and changes nothing else. | That it counts once through races, lost replies and crashes, and which date today is in the carpool's time zone. |
+| A record is accepted exactly when its day has come, is in 2000 or later and has no trip, it's from the driver or a coordinator, and it has a known driver and 1 to 14 known passengers. It saves that crew on that day, and changes nothing else. | That it counts once through races, lost replies and crashes, that the form shows each tick that it begins with, and which date today is in the carpool's time zone. |
 | A coordinator's correction is accepted exactly when its form is up to date and has a valid, different crew, and a removal when the trip is as they saw it. Each does what was asked to that day's trip, adds one correction with their reason, and changes nothing else. | That the page sends the trip as it was seen, and the history that's shown. |
-| On every route: only its driver or a coordinator adds a trip, never for a day after today, and it always says who first recorded it and when. Only a coordinator changes one. A correction is added just when they do, says truly who changed what and when, and is never edited or removed. Everyone on a trip stays in the ledger. | Who may invite, disable and give out roles, and that visitors and those who have left are refused. |
-| On every route: only you set your seats or tick your days, except that leaving clears your coming days. Past ticks never change. Only a coordinator changes the settings. Nobody is given a name that's found to be taken. | Finding whether a name is taken, and that valid seats, names and settings are saved. |
-| A tick is accepted exactly when its day is open, and is saved as it was chosen. Disabling someone clears all their coming days. | Repeating a week, and the reminders of trips that weren't recorded. |
+| On every route: only its driver or a coordinator adds a trip, never for a day after today or before 2000, and it always says who first recorded it and when. Only a coordinator changes one. A correction is added just when they do, says truly who changed what and when, and is never edited or removed. Everyone on a trip stays in the ledger. | Who may invite, disable and give out roles, and that visitors and those who have left are refused. |
+| On every route: only you set your seats or tick your days, except that leaving clears your coming days. No tick changes on a day that has passed in the carpool's time zone, as that's then set. Only a coordinator changes the settings. Nobody is given a name that's found to be taken. | Finding whether a name is taken, marking the names of those who have left, and that valid settings are saved. |
+| A tick is accepted exactly when its day is open, and is saved as it was chosen. Disabling someone clears all their coming days. Repeating a week changes no tick that's there, and adds none to a recorded day. A profile that's accepted is saved as it was typed. | Which days a repeat adds, that a valid profile is accepted, and the reminders of trips that weren't recorded. |
 | Only you write your report. A member's list has just their own, and a coordinator's has them all. The answer to sending or closing one doesn't depend on another member's, and the one function that looks inside a report does so just for its author or a coordinator. | That no other reply gives a report away, that a valid one is saved, and that no reply gives a member someone's email address. |
 
 The rules that hold on every route are also checked at run time, before each change is saved. They're about changes, so of the rows that an earlier release saved, a start only checks that everyone on a trip is in the ledger. The list's adding up to zero rests on that.

@@ -22,7 +22,7 @@ To check it, run `stet prove --thorough` and `stet test --thorough --scripts`. T
 | A record is accepted exactly when its day has come, is in 2000 or later and has no trip, it's from the driver or a coordinator, and it has a known driver and 1 to 14 known passengers. It saves that crew on that day, and changes nothing else. | That it counts once through races, lost replies and crashes, that the form shows each tick that it begins with, and which date today is in the carpool's time zone. |
 | A coordinator's correction is accepted exactly when its form is up to date and has a valid, different crew, and a removal when the trip is as they saw it. Each does what was asked to that day's trip, adds one correction with their reason, and changes nothing else. | That the page sends the trip as it was seen, and the history that's shown. |
 | On every route: only its driver or a coordinator adds a trip, never for a day after today or before 2000, and it always says who first recorded it and when. Only a coordinator changes one. A correction is added just when they do, says truly who changed what and when, and is never edited or removed. Everyone on a trip stays in the ledger. | Who may invite, disable and give out roles, and that visitors and those who have left are refused. |
-| On every route: only you set your seats or tick your days, except that leaving clears your coming days. No tick changes on a day that has passed in the carpool's time zone, as that's then set. Only a coordinator changes the settings. Nobody is given a name that's found to be taken. | Finding whether a name is taken, marking the names of those who have left, and that valid settings are saved. |
+| On every route: only you set your seats or tick your days, except that leaving clears your coming days. No tick changes on a day that has passed in the carpool's time zone, as that's then set. Only a coordinator changes the settings. Nobody is given a name that counts as that of someone who is still in the carpool. | Which names count as the same, marking the names of those who have left, and that valid settings are saved. |
 | A tick is accepted exactly when its day is open, and is saved as it was chosen. Disabling someone clears all their coming days. Repeating a week changes no tick that's there, and adds none to a recorded day. A profile that's accepted is saved as it was typed. | Which days a repeat adds, that a valid profile is accepted, and the reminders of trips that weren't recorded. |
 | Only you write your report. A member's list has just their own, and a coordinator's has them all. The answer to sending or closing one doesn't depend on another member's, and the one function that looks inside a report does so just for its author or a coordinator. | That no other reply gives a report away, that a valid one is saved, and that no reply gives a member someone's email address. |
 

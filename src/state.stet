@@ -207,9 +207,20 @@ pub fn State.name_of(self, id: Str) -> Text {
 
 // Whether someone besides `id`, who is still in the carpool, goes by this name.
 pub fn State.is_name_taken(self, id: Str, name: Str) -> Bool {
-  @people.all().to_list().any(((other_id, other)) => {
-    other_id != id and not other.has_left and names.key(other.name) == names.key(name)
+  claim result == (any other_id: Text {
+    other_id != id and @people.row(other_id) is some(other) and other.holds_name(name)
   })
+
+  for (other_id, other) in @people.all().to_list() {
+    prove @people.row(other_id) == other
+    if other_id != id and other.holds_name(name) { return true }
+  }
+
+  false
+}
+
+fn Person.holds_name(self, name: Str) -> Bool {
+  not @has_left and names.key(@name) == names.key(name)
 }
 
 // Someone who has left stays in lists if they were on any trip, so that balances add up to zero.

@@ -1,0 +1,74 @@
+// The trips that a member has to leave to a coordinator.
+import test_tabs { css }
+import time { Date }
+import server/scenarios { wait }
+import ./corrections { correct_to }
+import ./main { play }
+import ./office { Coworker, Office, february, open_office, roster }
+import ./pool { change_settings }
+import ./reports
+import ./trips
+
+with scenarios, test_tabs
+
+// The rows of the balances screen that aren't zero, by name.
+fn shown_balances(viewer: Coworker) -> List<Text> {
+  tab = viewer.client.open_tab("/balances")
+  (names, amounts) = (tab.texts(css("tbody a")), tab.texts(css("tbody .amount")))
+  rows = List.filled_by(names.size, i => "{names[i]} {amounts[i]}")
+  rows.filter(row => not row.ends_with(" 0.00")).sorted()
+}
+
+const too_old = "That day is more than 14 days ago. Ask a coordinator to record its trip."
+
+test "a member records a trip up to 14 days back, and no further" {
+  play(() => {
+    Office { ann, bo, .. } = open_office()
+    ann.drove(february(15), [bo])
+    for day in [february(14), Date.of(2003, 6, 2) else never] {
+      expect ann.drove(day, [bo]) fails e and e.message == too_old
+    }
+
+    expect shown_balances(ann) == ["Ann +0.50", "Bo −0.50"]
+  })
+}
+
+test "an older day's page sends a member to a coordinator, who has the form" {
+  play(() => {
+    Office { ann, di, .. } = open_office()
+    closed = ann.client.open_tab("/days/2027-02-14")
+    expect closed.is_visible(too_old) and closed.count(css("form")) == 0
+    for tab in [ann.client.open_tab("/days/2027-02-15"), di.client.open_tab("/days/2027-02-14")] {
+      expect tab.is_visible("Save trip") and not tab.is_visible(too_old)
+    }
+  })
+}
+
+test "a coordinator records and corrects a trip of any age, and a member can report it" {
+  play(() => {
+    (Office { ann, bo, cy, di }, day) = (open_office(), Date.of(2003, 6, 2) else never)
+    di.client.send(Server.trips.record(day, roster(ann, [bo])))
+    expect bo.drove(day, [ann]) fails e and e.message.starts_with("Di has already recorded")
+    expect shown_balances(bo) == ["Ann +0.50", "Bo −0.50"]
+
+    tab = bo.client.open_tab("/days/2003-06-02")
+    expect not tab.is_visible(too_old)
+    tab.click("Report a mistake")
+    tab.type("What's wrong", "Cy came too")
+    tab.click("Send")
+    expect di.client.send(Server.reports.list()).map(it => it.text) == ["Cy came too"]
+    correct_to(di, day, roster(ann, [bo, cy]))
+    expect shown_balances(bo) == ["Ann +0.67", "Bo −0.33", "Cy −0.33"]
+  })
+}
+
+test "the 14 days are counted in the carpool's time zone" {
+  play(() => {
+    Office { ann, bo, di, .. } = open_office()
+    wait(17h)  // It's 02:00 on March 2 in UTC, and still March 1 in New York.
+    expect ann.drove(february(15), [bo]) fails e and e.message == too_old
+    change_settings(di.client, time_zone: "America/New_York")
+    expect ann.client.open_tab("/days/2027-02-15").is_visible("Save trip")
+    ann.drove(february(15), [bo])
+  })
+}

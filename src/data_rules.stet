@@ -65,6 +65,13 @@ pub fn day_is_not_too_early(before: State, after: State) -> Bool {
   )
 }
 
+pub fn old_trip_by_coordinator(before: State, after: State, tx: Tx) -> Bool {
+  after.trips.all_changes(before.trips, (day, old_trip, _) => {
+    if old_trip is not none or is_coordinator(tx) { return true }
+    before.today(tx.now).day_number() - day.day_number() <= 14
+  })
+}
+
 pub fn changed_by_coordinator(before: State, after: State, tx: Tx) -> Bool {
   after.trips.all_old_rows(before.trips, _ => is_coordinator(tx))
 }

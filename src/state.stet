@@ -134,6 +134,12 @@ pub State is saved_state.Stored {
     )
     proved require kept_year
 
+    kept_recent = tx.keeps_rule(
+      "only a coordinator records a trip more than 14 days back",
+      data_rules.old_trip_by_coordinator(before, after, tx),
+    )
+    proved require kept_recent
+
     kept_first_record = tx.keeps_rule(
       "only a coordinator changes a saved trip",
       data_rules.changed_by_coordinator(before, after, tx),

@@ -134,6 +134,12 @@ test "a trip that's already saved for such a year can still be removed" {
   expect tx.broken_rule is none
 }
 
+test "only a coordinator records a trip more than 14 days back" {
+  (days_back, by) = (each(0, 14, 15, 9000), each("ann", "cy"))
+  (day, trip) = (march(2).plus_days(-days_back) else never, trip_by(by, crew_of("ann", ["bo"])))
+  expect is_allowed(by, db => db.trips.put(day, trip)) == (by == "cy" or days_back <= 14)
+}
+
 test "a saved trip isn't replaced or removed without a correction" {
   second = trip_by(each("bo", "cy"), crew_of("bo", ["ann"]))
   expect who_may(db => db.trips.put(march(1), second)).is_empty()

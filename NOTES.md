@@ -37,6 +37,7 @@
 - Only you tick your days, and only you say how many seats your car has. If you leave the carpool,
   your coming days are cleared.
 - A member records only a trip that they drove. A coordinator can record one for any driver.
+- By no route does a member add a trip more than 14 days back, by the carpool's time zone.
 - Only a coordinator corrects or removes a trip, or changes the carpool's settings.
 - A report of a mistake is seen only by the person who wrote it and by coordinators.
 - Only coordinators see email addresses, invite people and disable them. An admin is a coordinator
@@ -72,8 +73,10 @@
 - Someone who hasn't said how many seats they have counts as having no car.
 - You can ride on a day without offering your car, and then you aren't suggested for it.
 - Days can be ticked up to a year ahead. Today's ticks close when its trip is recorded.
-- A trip can be recorded for any earlier day from the year 2000 on, and can include people who
-  hadn't ticked it.
+- For a day more than 14 days back that has no trip, even one before 2000, a member is told to ask
+  a coordinator, and gets no form. A coordinator can record any day from the year 2000 on.
+- A trip can include people who hadn't ticked it.
+- A member can report a mistake in a trip of any age.
 - "Today" is the date in the carpool's time zone, which is UTC until a coordinator sets it. Changing
   the zone can bring back yesterday, whose ticks can then be changed again.
 - A trip's form begins with you as the driver, unless others ticked that day and you didn't.

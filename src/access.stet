@@ -1,5 +1,6 @@
 // Who may do what. Queries and mutations ask here, and don't test the user themselves. An export
 // that's only for coordinators takes `Staff`.
+import time { Date }
 import server/backend { User }
 import server/private_rows { Private }
 import ./roles { Role }
@@ -13,6 +14,13 @@ pub fn own_person(db: State, user: User) -> Person {
 }
 
 pub fn may_record(user: User, driver: Str) -> Bool { driver == user.id or is_coordinator(user) }
+
+// A member's trips have to be recent, since nobody would notice a charge on an older day.
+pub const max_days_back = 14
+
+pub fn may_go_back_to(user: User, day: Date, today: Date) -> Bool {
+  today.day_number() - day.day_number() <= max_days_back or is_coordinator(user)
+}
 
 // This is the only way to look inside a report.
 pub fn report(user: User, stored: Private<Report>) -> read Report? {

@@ -17,6 +17,7 @@ pub data DayInFull {
   choices: List<Choice>,
   roster: Roster?,  // The trip, if one is recorded.
   may_record: Bool,
+  refusal: Text?,  // What a member is told in place of the form, if the day is too long ago.
 }
 
 export query get(user: User, db: State, now: Now, date: Date) -> DayInFull {
@@ -25,12 +26,14 @@ export query get(user: User, db: State, now: Now, date: Date) -> DayInFull {
 
   today = db.today(now)
   day = plan.day_of(db, db.ledger(), user, today, date)
+  (has_trip, is_too_old) = (db.trips.has(date), not access.may_go_back_to(user, date, today))
   DayInFull {
     line: day.riders.sorted_by(rider => rider.place_in_line()),
     day,
     choices: choices_for(db, user, date),
     roster: db.trips.get(date).map(trip => roster_of(trip.crew)),
-    may_record: date.year >= trips.first_year and date <= today and not db.trips.has(date),
+    may_record: date.year >= trips.first_year and date <= today and not has_trip and not is_too_old,
+    refusal: if is_too_old and not has_trip { trips.too_old_message } else { none },
   }
 }
 

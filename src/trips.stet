@@ -12,6 +12,9 @@ import ./state { State, Trip }
 // An earlier year is a slip. Refusing it also bounds the trips that each screen has to add up.
 pub const first_year = 2000
 
+pub const too_old_message =
+  "That day is more than {access.max_days_back} days ago. Ask a coordinator to record its trip."
+
 // A trip as a form has it. The driver is aboard whether or not `came` lists them.
 pub data Roster { driver: Text, came: List<Text> }
 
@@ -81,8 +84,11 @@ export mutation record(user: User, edit db: State, edit tx: Tx, day: Date, roste
   claim if (old db).trips.has(day) { fails }
 
   // A first record is accepted exactly when it's valid.
-  spec is_allowed = roster.driver == user.id or user.role >= Role.coordinator.rank()
-  spec is_in_range = day.year >= 2000 and day <= (old db).today((old tx).now)
+  spec today = (old db).today((old tx).now)
+  spec is_recent = today.day_number() - day.day_number() <= 14
+  spec member_may = roster.driver == user.id and is_recent
+  spec is_allowed = member_may or user.role >= Role.coordinator.rank()
+  spec is_in_range = day.year >= 2000 and day <= today
   spec is_open = is_in_range and not (old db).trips.has(day)
   claim succeeds == (is_allowed and is_open and roster.is_valid(old db))
 
@@ -107,6 +113,10 @@ export mutation record(user: User, edit db: State, edit tx: Tx, day: Date, roste
 
   if day > db.today(tx.now) {
     fail calls.invalid("That day hasn't come yet. Record the trip once you've made it.")
+  }
+
+  if not access.may_go_back_to(user, day, db.today(tx.now)) {
+    fail calls.forbidden(too_old_message)
   }
 
   if day.year < first_year {

@@ -55,14 +55,19 @@ test "a trip isn't recorded until its day has come in the carpool's time zone" w
 test "a trip isn't recorded for a mistyped year, but an old paper ledger can be copied in"
     with scenarios, test_tabs {
   play(() => {
-    Office { ann, bo, .. } = open_office()
+    Office { ann, bo, di, .. } = open_office()
     for day in [Date.of(1027, 2, 25), Date.of(1999, 12, 31)] {
-      expect ann.drove(day else never, [bo]) fails e
+      expect ann.drove(day else never, [bo]) fails e and e.message == too_old_message
+      expect di.drove(day else never, [bo]) fails e
         and e.message == "Check the year. Trips can be recorded from 2000 on."
     }
 
-    expect not ann.client.open_tab("/days/1999-12-31").is_visible("Save trip")
-    tab = ann.client.open_tab("/days/2000-01-01")
+    for viewer in [ann, di] {
+      expect not viewer.client.open_tab("/days/1999-12-31").is_visible("Save trip")
+    }
+
+    tab = di.client.open_tab("/days/2000-01-01")
+    tab.type("Who drove", "Ann")
     tab.click("Bo")
     tab.click("Save trip")
     expect tab.is_visible("Ann drove")

@@ -37,6 +37,7 @@ view DayScreen(date: Date) at "/days/{date}" in Shell {
     if @full.may_record {
       <RecordForm date={date} expected={@expected} choices={@full.choices}/>
     }
+    if @full.refusal is some(refusal) { <p class="alert">{refusal}</p> }
     match @full.day.status {
       :recorded(trip) => <RecordedTrip trip={trip}/>
       :coming(turn, _) => <Line turn={turn} riders={@full.line}/>

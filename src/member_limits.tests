@@ -3,8 +3,10 @@ import test_tabs { css }
 import time { Date }
 import server/scenarios { wait }
 import ./corrections { correct_to }
+import ./ledger { march }
 import ./main { play }
-import ./office { Coworker, Office, february, open_office, roster }
+import ./office { Coworker, Office, all_tick, february, open_office, roster }
+import ./people
 import ./pool { change_settings }
 import ./reports
 import ./trips
@@ -70,5 +72,63 @@ test "the 14 days are counted in the carpool's time zone" {
     change_settings(di.client, time_zone: "America/New_York")
     expect ann.client.open_tab("/days/2027-02-15").is_visible("Save trip")
     ann.drove(february(15), [bo])
+  })
+}
+
+const cy_has_left =
+  "Cy has left the carpool and has no tick for that day. Ask a coordinator to record this trip."
+
+test "a member's record is refused if it has someone who left while the form was open" {
+  play(() => {
+    Office { ann, bo, cy, di } = open_office()
+    tab = ann.client.open_tab("/days/2027-03-01")
+    for name in ["Bo", "Cy"] { tab.click(name) }
+    di.client.send(Server.people.set_disabled(cy.id, true))
+    wait(each(0s, 5s))  // The page may have heard by now.
+    tab.click("Save trip")
+    expect tab.has_text(css("form"), cy_has_left)
+    expect shown_balances(di).is_empty() and di.client.send(Server.trips.list()).is_empty()
+
+    tab.reload()
+    expect tab.texts(css(".came label")) == ["Admin", "Ann", "Bo", "Di"]
+    expect not tab.is_visible("People who have left")
+    di.client.send(Server.trips.record(march(1), roster(ann, [bo, cy])))
+    expect shown_balances(di) == ["Ann +0.67", "Bo −0.33", "Cy −0.33"]
+  })
+}
+
+test "a member includes someone who has left only on a day whose tick still stands" {
+  play(() => {
+    Office { ann, cy, di, .. } = open_office()
+    for day in [1, 2] { all_tick(march(day), [ann, cy]) }
+    wait(24h)
+    di.client.send(Server.people.set_disabled(cy.id, true))
+
+    tab = ann.client.open_tab("/days/2027-03-01")
+    expect tab.is_visible("Cy (has left)") and tab.is_checked("Cy (has left)")
+    tab.click("Save trip")
+    expect ann.drove(march(2), [cy]) fails e and e.message == cy_has_left
+    expect shown_balances(di) == ["Ann +0.50", "Cy −0.50"]
+  })
+}
+
+test "only a coordinator's forms offer someone who has left and has no tick" {
+  play(() => {
+    Office { ann, bo, cy, di } = open_office()
+    ann.drove(february(25), [cy])
+    ann.drove(february(26), [bo])
+    di.client.send(Server.people.set_disabled(cy.id, true))
+    anns = ann.client.open_tab("/days/2027-03-01")
+    expect not anns.screen().contains("Cy") and not anns.is_visible("People who have left")
+
+    dis = di.client.open_tab("/days/2027-03-01")
+    for step in ["People who have left", "Cy (has left)", "Save trip"] { dis.click(step) }
+    expect dis.texts(css(".aboard .name")) == ["Di", "Cy (has left)"]
+
+    dis.visit("/days/2027-02-26")
+    for step in ["Correct this trip", "People who have left", "Cy (has left)"] { dis.click(step) }
+    dis.type("What was wrong", "Cy came too")
+    dis.click("Save correction")
+    expect dis.texts(css(".aboard .name")) == ["Ann", "Bo", "Cy (has left)"]
   })
 }

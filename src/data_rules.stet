@@ -1,5 +1,6 @@
 // What each rule in `State.rules` and `State.invariants` asks of a change. state.tests breaks each
 // one on purpose.
+import time { Date }
 import server/saved_state { Tx }
 import ./roles { Role }
 import ./state { State }
@@ -74,6 +75,19 @@ pub fn old_trip_by_coordinator(before: State, after: State, tx: Tx) -> Bool {
 
 pub fn changed_by_coordinator(before: State, after: State, tx: Tx) -> Bool {
   after.trips.all_old_rows(before.trips, _ => is_coordinator(tx))
+}
+
+pub fn unticked_leaver_by_coordinator(before: State, after: State, tx: Tx) -> Bool {
+  after.trips.all_changes(before.trips, (day, _, new_trip) => {
+    trip = new_trip else return true
+    is_coordinator(tx)
+      or (is_here_or_ticked(before, day, trip.crew.driver)
+        and trip.crew.passengers.all(id => is_here_or_ticked(before, day, id)))
+  })
+}
+
+fn is_here_or_ticked(db: State, day: Date, id: Text) -> Bool {
+  db.people.get(id)?.has_left == false or db.rides.has((day, id))
 }
 
 pub fn change_is_explained(before: State, after: State, tx: Tx) -> Bool {

@@ -107,7 +107,9 @@ fn Model.allows(self, action: Action) -> Bool {
     :tick(who, day, _) => not @gone.has(who) and day >= @today and not @trips.has(day)
     :set_seats(who, _) => not @gone.has(who)
     :record(by, day, outing) => {
-      may_record = not @gone.has(by) and (by == outing.driver or by == coordinator)
+      leavers_ticked = outing.aboard().all(who => not @gone.has(who) or @riders(day).has(who))
+      member_may = by == outing.driver and @today - day <= 14 and leavers_ticked
+      may_record = not @gone.has(by) and (member_may or by == coordinator)
       may_record and day <= @today and not @trips.has(day) and outing.aboard().size >= 2
     }
     :correct(day, outing) => {

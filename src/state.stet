@@ -146,6 +146,12 @@ pub State is saved_state.Stored {
     )
     proved require kept_first_record
 
+    kept_leavers = tx.keeps_rule(
+      "only a coordinator includes someone who has left and has no tick for that day",
+      data_rules.unticked_leaver_by_coordinator(before, after, tx),
+    )
+    proved require kept_leavers
+
     kept_explained = tx.keeps_rule(
       "a saved trip only changes with a correction",
       data_rules.change_is_explained(before, after, tx),

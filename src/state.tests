@@ -2,8 +2,10 @@
 // a rule were weakened or removed.
 import unicode
 import ./ledger { crew_of, march }
+import ./office { february }
 
 // Ann and Bo are members, and Cy is a coordinator. It's March 2, and Ann drove Bo yesterday.
+// Ed ticked February 26, and has since left.
 fn sample_state() -> State {
   var sample = State {}
   for id in ["ann", "bo", "cy"] { sample.people.insert(id, Person { name: id }) }
@@ -16,6 +18,7 @@ fn sample_state() -> State {
     sample.rides.insert((march(day), "ann"), Ride { offers_car: true })
   }
 
+  sample.rides.insert((february(26), "ed"), Ride { offers_car: false })
   sample
 }
 
@@ -138,6 +141,13 @@ test "only a coordinator records a trip more than 14 days back" {
   (days_back, by) = (each(0, 14, 15, 9000), each("ann", "cy"))
   (day, trip) = (march(2).plus_days(-days_back) else never, trip_by(by, crew_of("ann", ["bo"])))
   expect is_allowed(by, db => db.trips.put(day, trip)) == (by == "cy" or days_back <= 14)
+}
+
+test "only a coordinator includes someone who has left and has no tick for that day" {
+  crew = each(crew_of("ann", ["ed"]), crew_of("ann", ["bo", "ed"]), crew_of("ed", ["ann"]))
+  (day, by) = (each(25, 26, 27), each(crew.driver, "cy"))
+  expect is_allowed(by, db => db.trips.put(february(day), trip_by(by, crew)))
+    == (by == "cy" or day == 26)
 }
 
 test "a saved trip isn't replaced or removed without a correction" {

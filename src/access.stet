@@ -22,6 +22,11 @@ pub fn may_go_back_to(user: User, day: Date, today: Date) -> Bool {
   today.day_number() - day.day_number() <= max_days_back or is_coordinator(user)
 }
 
+// Someone who has left can't sign in to see a charge, or to report it.
+pub fn may_include(db: State, user: User, day: Date, id: Text) -> Bool {
+  db.people.get(id)?.has_left == false or db.rides.has((day, id)) or is_coordinator(user)
+}
+
 // This is the only way to look inside a report.
 pub fn report(user: User, stored: Private<Report>) -> read Report? {
   from stored

@@ -8,7 +8,7 @@ import ./state { State }
 import ./trips { Roster, roster_of }
 import ./turn { Rider }
 
-// Someone who can be put on a trip. `may_be_driver` says whether this user may record their trips.
+// Someone whom the user can put on a trip. `may_be_driver` says whether that can be as its driver.
 pub data Choice { key id: Text, name: Text, seats: Int, has_left: Bool, may_be_driver: Bool }
 
 pub data DayInFull {
@@ -38,8 +38,10 @@ export query get(user: User, db: State, now: Now, date: Date) -> DayInFull {
 }
 
 fn choices_for(db: State, user: User, date: Date) -> List<Choice> {
-  people =
-    db.people.all().to_list().filter(((id, _)) => db.is_listed(id) or db.rides.has((date, id)))
+  people = db.people.all().to_list().filter(((id, _)) => {
+    access.may_include(db, user, date, id) and (db.is_listed(id) or db.rides.has((date, id)))
+  })
+
   var choices = people.map(((id, person)) => Choice {
     id,
     name: person.shown_name(),

@@ -97,6 +97,19 @@ test "a member's record is refused if it has someone who left while the form was
   })
 }
 
+test "the refusal names each person that it's about, and no longer one who is let back in" {
+  play(() => {
+    Office { ann, bo, cy, di } = open_office()
+    for leaver in [bo, cy] { di.client.send(Server.people.set_disabled(leaver.id, true)) }
+    expect ann.drove(march(1), [cy, di, bo, cy]) fails e
+      and e.message.starts_with("Bo and Cy have left the carpool and have no tick")
+    di.client.send(Server.people.set_disabled(bo.id, false))
+    expect ann.drove(march(1), [bo, cy]) fails e and e.message == cy_has_left
+    ann.drove(march(1), [bo])
+    expect ann.drove(march(1), [cy]) fails e and e.message.starts_with("Ann has already recorded")
+  })
+}
+
 test "a member includes someone who has left only on a day whose tick still stands" {
   play(() => {
     Office { ann, cy, di, .. } = open_office()

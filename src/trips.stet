@@ -3,6 +3,7 @@ import calls
 import fields
 import time { Date }
 import server/backend { Tx, User }
+import ../share/leaving
 import ./access
 import ./crew { Crew, Passengers }
 import ./names
@@ -86,7 +87,13 @@ export mutation record(user: User, edit db: State, edit tx: Tx, day: Date, roste
   // A first record is accepted exactly when it's valid.
   spec today = (old db).today((old tx).now)
   spec is_recent = today.day_number() - day.day_number() <= 14
-  spec member_may = roster.driver == user.id and is_recent
+  spec leavers_ticked = every id: Text {
+    if (id == roster.driver or roster.came.has(id)) and (old db).people.row(id)?.has_left == true {
+      (old db).rides.row((day, id)) is not none
+    }
+  }
+
+  spec member_may = roster.driver == user.id and is_recent and leavers_ticked
   spec is_allowed = member_may or user.role >= Role.coordinator.rank()
   spec is_in_range = day.year >= 2000 and day <= today
   spec is_open = is_in_range and not (old db).trips.has(day)
@@ -124,5 +131,17 @@ export mutation record(user: User, edit db: State, edit tx: Tx, day: Date, roste
   }
 
   crew = crew_from(db, roster)
+  check_may_include(db, user, day, crew)
   db.trips.insert(day, Trip { crew, recorded_by: user.id, recorded_at: tx.now })
+}
+
+fn check_may_include(db: State, user: User, day: Date, crew: Crew) {
+  refused = roster_of(crew).came.filter(id => not access.may_include(db, user, day, id))
+  if refused.is_empty() { return }
+
+  var leavers = refused.map(id => Text(leaving.without_note(db.name_of(id))))
+  names.sort(edit leavers, name => name)
+  (who, has) = (leavers.join(" and "), if leavers.size == 1 { "has" } else { "have" })
+  reason = "{who} {has} left the carpool and {has} no tick for that day."
+  fail calls.forbidden("{reason} Ask a coordinator to record this trip.")
 }

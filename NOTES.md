@@ -37,7 +37,8 @@
 - Only you tick your days, and only you say how many seats your car has. If you leave the carpool,
   your coming days are cleared.
 - A member records only a trip that they drove. A coordinator can record one for any driver.
-- By no route does a member add a trip more than 14 days back, by the carpool's time zone.
+- By no route does a member add a trip more than 14 days back, by the carpool's time zone, or one with
+  someone who has left and has no tick for that day. Neither limit binds a coordinator.
 - Only a coordinator corrects or removes a trip, or changes the carpool's settings.
 - A report of a mistake is seen only by the person who wrote it and by coordinators.
 - Only coordinators see email addresses, invite people and disable them. An admin is a coordinator
@@ -75,7 +76,11 @@
 - Days can be ticked up to a year ahead. Today's ticks close when its trip is recorded.
 - For a day more than 14 days back that has no trip, even one before 2000, a member is told to ask
   a coordinator, and gets no form. A coordinator can record any day from the year 2000 on.
-- A trip can include people who hadn't ticked it.
+- A trip can include people who hadn't ticked it. But if one of those has left by the time that a
+  member saves it, the whole record is refused, in words that name them and say to ask a coordinator.
+- A day's second recorder is told that it has a trip, ahead of those two refusals.
+- A member's form offers only people whom they may include. If someone who is ticked loses their box
+  by leaving while a form is open, it says so, and they stay ticked until you press "Untick them".
 - A member can report a mistake in a trip of any age.
 - "Today" is the date in the carpool's time zone, which is UTC until a coordinator sets it. Changing
   the zone can bring back yesterday, whose ticks can then be changed again.

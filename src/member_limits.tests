@@ -5,7 +5,7 @@ import server/scenarios { wait }
 import ./corrections { correct_to }
 import ./ledger { march }
 import ./main { play }
-import ./office { Coworker, Office, all_tick, february, open_office, roster }
+import ./office { Coworker, Office, all_tick, coworker, february, open_office, roster }
 import ./people
 import ./pool { change_settings }
 import ./reports
@@ -94,6 +94,20 @@ test "a member's record is refused if it has someone who left while the form was
     expect not tab.is_visible("People who have left")
     di.client.send(Server.trips.record(march(1), roster(ann, [bo, cy])))
     expect shown_balances(di) == ["Ann +0.67", "Bo −0.33", "Cy −0.33"]
+  })
+}
+
+test "an open form says that someone who is ticked has left, and can untick them" {
+  play(() => {
+    Office { cy, di, .. } = open_office()
+    tab = coworker("Ed", 5, each(:member, :coordinator)).client.open_tab("/days/2027-03-01")
+    for name in ["Bo", "Cy"] { tab.click(name) }
+    expect not tab.is_visible("Untick them")
+    di.client.send(Server.people.set_disabled(cy.id, true))
+    wait(5s)
+    tab.click("Untick them")
+    tab.click("Save trip")
+    expect tab.texts(css(".aboard .name")) == ["Ed", "Bo"]
   })
 }
 

@@ -26,10 +26,14 @@ pub view RecordForm(date: Date, expected: Roster, choices: List<Choice>) {
 
 pub view RosterFields(edit roster: Draft<Roster>, began_as: Roster, choices: List<Choice>) {
   live driver_id = @roster.driver.text()
-  live head_count = (@roster.came.value() else []).count(id => id != @driver_id) + 1
+  live ticked = @roster.came.value() else []
+  live head_count = @ticked.count(id => id != @driver_id) + 1
 
   // A tick that the form began with has to be in sight, even if that person has left.
   live folded = choices.filter(choice => choice.has_left and not began_as.came.has(choice.id))
+
+  // Someone who leaves while the form is open can lose their box, but stays ticked in the draft.
+  live still_offered = @ticked.filter(id => choices.any(choice => choice.id == id))
 
   <div>
     <label>
@@ -55,6 +59,16 @@ pub view RosterFields(edit roster: Draft<Roster>, began_as: Roster, choices: Lis
       </details>
     }
   </fieldset>
+  if @still_offered != @ticked {
+    <p class="alert warning" role="status">
+      <span>
+        "Someone who is ticked here has since left the carpool. "
+        <button type="button" class="link" on.click={@roster.came.set(@still_offered)}>
+          "Untick them"
+        </button>
+      </span>
+    </p>
+  }
   if @head_count > 1 and choices.first_where(choice => choice.id == @driver_id) is some(driver) {
     <p class="muted" role="status">{words.split(@head_count, driver.name)}</p>
     if @head_count > driver.seats {

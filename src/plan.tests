@@ -74,6 +74,33 @@ test "repeating last week adds its ticks to the days that are still open" with s
   })
 }
 
+test "repeating last week offers a car only on the days that had it" with scenarios {
+  play(() => {
+    Office { ann, bo, .. } = open_office()
+    ann.drove(february(26), [bo])
+    bo.ticks(march(2), :riding_without_car)
+    bo.ticks(march(3))
+    for date in [9, 10] { ann.ticks(march(date)) }
+    expect bo.client.send(Server.rides.repeat_last_week(march(8))) == 2
+
+    days = days_for(bo, march(8))
+    expect days.map(day => day.my_tick)
+      == [:not_riding, :riding_without_car, :riding, :not_riding, :not_riding]
+    expect days[1].status is :coming(:suggested(driver, :only_car), _) and driver.id == ann.id
+    expect days[2].status is :coming(:suggested(next, :furthest_behind), _) and next.id == bo.id
+  })
+}
+
+test "repeating last week doesn't take back a car that's already offered" with scenarios {
+  play(() => {
+    bo = open_office().bo
+    bo.ticks(march(2), :riding_without_car)
+    bo.ticks(march(9))
+    expect bo.client.send(Server.rides.repeat_last_week(march(8))) == 0
+    expect days_for(bo, march(8))[1].my_tick == :riding
+  })
+}
+
 test "a weekend day is shown if the carpool runs then, or if someone has ticked it" with scenarios {
   play(() => {
     Office { ann, di, .. } = open_office()

@@ -56,6 +56,13 @@ export mutation repeat_last_week(user: User, edit db: State, edit tx: Tx, week: 
       or ((old db).rides.row(key) is none and db.trips.row(key.0) is none)
   }
 
+  // Each tick that it adds is as it was seven days before, with the car or without.
+  claim every key: (Date, Text) {
+    db.rides.row(key) == (old db).rides.row(key)
+      or (key.0.plus_days(-7) is some(earlier)
+        and db.rides.row(key) == (old db).rides.row((earlier, key.1)))
+  }
+
   today = db.today(tx.now)
   days = days_of_week(week).filter(day => {
     why_closed(db, day, today) is none and is_missing_tick(db, day, user.id)

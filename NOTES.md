@@ -68,6 +68,7 @@
 - Somebody is suggested whenever two or more are riding and one of them has enough seats.
 - Someone who has left is never counted among a coming day's riders.
 - Nobody changes their tick for a day that has passed.
+- Repeating a week never offers your car on a day when you didn't offer it the week before.
 
 ## Other rules that you'd notice
 - Seats include the driver's. A car has 2 to 15, and a trip has at most 15 people.
@@ -93,7 +94,8 @@
 - A trip that was planned and never recorded counts for nothing. Those who ticked it, and the
   coordinators, are reminded of it for a week.
 - Saturdays and Sundays are shown if the settings say so, or if they have a tick or a trip.
-- "Repeat the week before" only adds ticks, and offers your car on each of them.
+- "Repeat the week before" only adds ticks. Each is as it was seven days before, with your car or
+  without.
 - Removing a trip frees its day, so a trip on the wrong day is removed and recorded again.
 - A member has at most one open report for each trip. It stays open until they withdraw it or a
   coordinator marks it as settled, even if the trip is corrected.

@@ -64,11 +64,8 @@ export mutation repeat_last_week(user: User, edit db: State, edit tx: Tx, week: 
   }
 
   today = db.today(tx.now)
-  days = days_of_week(week).filter(day => {
-    why_closed(db, day, today) is none and is_missing_tick(db, day, user.id)
-  })
-
-  for day in days {
+  ticks = days_of_week(week).filter_map(day => tick_to_repeat(db, day, today, user.id))
+  for (day, ride) in ticks {
     invariant every key: (Date, Text) {
       db.rides.row(key) == (old db).rides.row(key) or (key.0 >= today and key.1 == user.id)
     }
@@ -78,15 +75,22 @@ export mutation repeat_last_week(user: User, edit db: State, edit tx: Tx, week: 
         or ((old db).rides.row(key) is none and db.trips.row(key.0) is none)
     }
 
-    db.rides.put((day, user.id), Ride { offers_car: true })
+    invariant every key: (Date, Text) {
+      db.rides.row(key) == (old db).rides.row(key)
+        or (key.0.plus_days(-7) is some(earlier)
+          and db.rides.row(key) == (old db).rides.row((earlier, key.1)))
+    }
+
+    db.rides.put((day, user.id), ride)
   }
 
-  days.size
+  ticks.size
 }
 
-fn is_missing_tick(db: State, day: Date, person: Text) -> Bool {
-  week_before = day.plus_days(-7) else return false
-  db.rides.has((week_before, person)) and not db.rides.has((day, person))
+fn tick_to_repeat(db: State, day: Date, today: Date, person: Text) -> (Date, Ride)? {
+  if why_closed(db, day, today) is not none or db.rides.has((day, person)) { return none }
+  week_before = try day.plus_days(-7)
+  (day, try db.rides.get((week_before, person)))
 }
 
 pub fn clear_from(edit db: State, first: Date, person: Text) {

@@ -47,7 +47,7 @@ pub fn summary(db: State, crew: Crew) -> TripSummary {
 }
 
 pub fn roster_of(crew: Crew) -> Roster {
-  claim result.describes(crew)
+  claim result.describes(crew) and result.came.has(crew.driver)
 
   Roster { driver: crew.driver, came: ([crew.driver] + crew.passengers.keys()).sorted() }
 }
@@ -136,6 +136,8 @@ export mutation record(user: User, edit db: State, edit tx: Tx, day: Date, roste
 }
 
 fn check_may_include(db: State, user: User, day: Date, crew: Crew) {
+  claim succeeds == (every id: Text { not crew.has(id) or access.may_include(db, user, day, id) })
+
   refused = roster_of(crew).came.filter(id => not access.may_include(db, user, day, id))
   if refused.is_empty() { return }
 

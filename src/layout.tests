@@ -1,9 +1,12 @@
 // Where things are on the screen. These run in Chromium.
-import test_tabs { css }
+import test_tabs { BrowserTab, css }
 import server/scenarios
+import ./ledger { march }
 import ./main { play }
-import ./office { coworker }
+import ./office { Office, all_tick, coworker, february, open_office }
+import ./people
 import ./profile { rename }
+import ./reports
 import ./state { UserName }
 
 with scenarios, test_tabs
@@ -15,5 +18,63 @@ test "a long name wraps in the heading of a statement" {
     tab = ann.client.open_tab("/balances/{ann.id}")
     tab.resize(390, 800)
     expect not tab.overflows_horizontally(css("html, h1"))
+  })
+}
+
+// This looks at each box as well as the page, since a box may cut its text off, or scroll it.
+fn overflowing(tab: BrowserTab) -> List<Text> {
+  tags = "html header main dialog form div h1 h2 p li label small th td".words().list()
+  tags.map(tag => Text(tag)).filter(tag => {
+    boxes = css("{tag}:not(.sr-only, thead *)", showing: "WWW")
+    tab.count(boxes) > 0 and tab.overflows_horizontally(boxes)
+  })
+}
+
+test "the longest name fits wherever it's shown" {
+  set_time_limit(5m)
+  play(() => {
+    Office { ann, bo, cy, di } = open_office()
+    name = UserName("W".repeat(100))
+    rename(ann.client, name)
+    ann.drove(february(26), [bo])
+    bo.drove(february(25), [ann, cy])
+    ann.client.send(Server.reports.send(february(26), "Cy came too"))
+    all_tick(march(1), [ann, each(bo, di)])  // She's picked up, or it's her turn.
+    all_tick(march(2), [ann, bo])
+
+    (tab, width) = (di.client.open_tab("/"), each(390, 800, 1280))
+    tab.resize(width, 800)
+    addresses: List<Text> = [
+      "/",
+      "/?week=2027-02-26",
+      "/days/2027-03-01",
+      "/days/2027-02-26",
+      "/balances",
+      "/balances/{ann.id}",
+      "/trips",
+      "/people",
+    ]
+
+    var found = List<Text>()
+    for address in addresses {
+      tab.visit(address)
+      expect tab.screen().contains(name)
+      found += overflowing(tab).map(tag => "{tag} at {address}")
+    }
+
+    tab.type("Their name", name)
+    tab.type("Their email", "twin@example.com")
+    for step in ["Invite", "Change Ann@example.com", "Disable account"] { tab.click(step) }
+    found += overflowing(tab).map(tag => "{tag} in a refusal or a question")
+    tab.click("Cancel")
+
+    tab.visit("/days/2027-02-26")
+    tab.click("Correct this trip")
+    found += overflowing(tab).map(tag => "{tag} in a correction")
+
+    own = ann.client.open_tab("/days/2027-03-01")
+    own.resize(width, 800)
+    found += overflowing(own).map(tag => "{tag} on her own screen")
+    expect found == []
   })
 }

@@ -87,6 +87,7 @@
   the zone can bring back yesterday, whose ticks can then be changed again.
 - A trip's form begins with you as the driver, unless others ticked that day and you didn't.
 - Someone who has left is shown as "Cy (has left)".
+- A long name wraps. Your own is shortened with "…" in a wide screen's top bar, which has one line.
 - If an earlier release let two people have one name, neither can save their seats until one renames.
 - Balances are kept exactly, and shown in trips to two decimals.
 - An admin who is added by the server's settings is called "Admin", or if that's taken, "Admin 2"

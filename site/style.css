@@ -37,6 +37,16 @@ fieldset[name=code] { display: contents }
 .alert, form.card { max-width: none }
 form > p { margin-block: 0 }
 
+/* A name can be 100 letters with no space. It wraps, except in the top bar, which has one line. */
+h1, h2, p, small, .form-error { overflow-wrap: anywhere }
+tbody :is(.name-cell, .wrap) { white-space: normal; overflow-wrap: anywhere }
+.own-name { max-width: 18vw; overflow: hidden; text-overflow: ellipsis }
+
+/* Otherwise a crowded table would break short names too. */
+@media (min-width: 40rem) {
+  .name-cell { min-width: 10rem }
+}
+
 .list > li { align-items: center; overflow-wrap: anywhere }
 .list > li small { white-space: normal }
 

@@ -21,12 +21,15 @@ test "a long name wraps in the heading of a statement" {
   })
 }
 
-// This looks at each box as well as the page, since a box may cut its text off, or scroll it.
-fn overflowing(tab: BrowserTab) -> List<Text> {
+// The kinds of box that cut the long name off, or reach past the window's edge. A table's frame
+// can scroll whatever the names are, so its cells are measured in its place.
+fn overflowing(tab: BrowserTab, width: Int) -> List<Text> {
   tags = "html header main dialog form div h1 h2 p li label small th td".words().list()
   tags.map(tag => Text(tag)).filter(tag => {
-    boxes = css("{tag}:not(.sr-only, thead *)", showing: "WWW")
-    tab.count(boxes) > 0 and tab.overflows_horizontally(boxes)
+    boxes = css("{tag}:not(.sr-only, div:has(table))", showing: "WWW")
+    if tab.count(boxes) == 0 { return false }
+    tab.overflows_horizontally(boxes)
+      or tab.bounding_boxes(boxes).any(box => box.x + box.width > F64(width))
   })
 }
 
@@ -59,22 +62,22 @@ test "the longest name fits wherever it's shown" {
     for address in addresses {
       tab.visit(address)
       expect tab.screen().contains(name)
-      found += overflowing(tab).map(tag => "{tag} at {address}")
+      found += overflowing(tab, width).map(tag => "{tag} at {address}")
     }
 
     tab.type("Their name", name)
     tab.type("Their email", "twin@example.com")
     for step in ["Invite", "Change Ann@example.com", "Disable account"] { tab.click(step) }
-    found += overflowing(tab).map(tag => "{tag} in a refusal or a question")
+    found += overflowing(tab, width).map(tag => "{tag} in a refusal or a question")
     tab.click("Cancel")
 
     tab.visit("/days/2027-02-26")
     tab.click("Correct this trip")
-    found += overflowing(tab).map(tag => "{tag} in a correction")
+    found += overflowing(tab, width).map(tag => "{tag} in a correction")
 
     own = ann.client.open_tab("/days/2027-03-01")
     own.resize(width, 800)
-    found += overflowing(own).map(tag => "{tag} on her own screen")
+    found += overflowing(own, width).map(tag => "{tag} on her own screen")
     expect found == []
   })
 }

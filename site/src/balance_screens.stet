@@ -12,7 +12,7 @@ view BalancesScreen() at "/balances" in Shell {
   live standings = await Server.balances.list()
   live widest = max(points_per_trip, @standings.map(it => it.balance.abs()).max() else 0)
   live columns = [
-    data_table.column("name", "Name"),
+    data_table.column("name", "Name", cell_class: "name-cell"),
     data_table.column("balance", "Balance", cell_class: "card-top"),
     data_table.column("bar", "Behind or ahead", cell_class: "wide-only", has_data: false),
     data_table.column("drove", "Drove"),
@@ -79,7 +79,7 @@ view StatementScreen(id: Text) at "/balances/{id}" in Shell {
   live standing = @statement.standing
   live columns = [
     data_table.column("date", "Day"),
-    data_table.column("driver", "Driver"),
+    data_table.column("driver", "Driver", cell_class: "name-cell"),
     data_table.column("head_count", "Aboard"),
     data_table.column("change", "Change", cell_class: "card-top"),
     data_table.column("balance", "Balance after"),

@@ -48,7 +48,7 @@ pub view Shell(children: view()) in Layout {
       <menus.Menu class="ghost" aria-label="Your menu">
         view label() {
           <Avatar name={@me.profile.name}/>
-          <span class="wide-only">{@me.profile.name}</span>
+          <span class="own-name wide-only">{@me.profile.name}</span>
         }
         <menus.MenuLink href="/account">"Your car and account"</menus.MenuLink>
         <menus.MenuItem on.click={Server.sign_out("/")}>"Sign out"</menus.MenuItem>

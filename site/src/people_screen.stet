@@ -14,7 +14,7 @@ view PeopleScreen() at "/people" in Shell {
   live everyone = await Server.people.list()
   live me = await Server.profile.me()
   live columns = [
-    data_table.column("name", "Name"),
+    data_table.column("name", "Name", cell_class: "name-cell"),
     data_table.column("role", "Role"),
     data_table.column("status", "Status", has_data: false),
     data_table.actions_column("Changes"),

@@ -12,7 +12,7 @@ view TripsScreen() at "/trips" in Shell {
   live today = await Server.pool.today()
   live columns = [
     data_table.column("date", "Day"),
-    data_table.column("driver", "Driver"),
+    data_table.column("driver", "Driver", cell_class: "name-cell"),
     data_table.column("passengers", "Passengers", sortable: false, cell_class: "wrap"),
     data_table.column("head_count", "Aboard"),
   ]

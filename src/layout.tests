@@ -81,3 +81,16 @@ test "the longest name fits wherever it's shown" {
     expect found == []
   })
 }
+
+test "a ticked day has “I need a ride” before “I can drive”, to the eye and to the keyboard" {
+  play(() => {
+    ann = coworker("Ann", 5)
+    ann.ticks(march(1))
+    tab = ann.client.open_tab("/")
+    tab.resize(each(1280, 800, 390), 800)
+    labels = css(".day[aria-current] label")
+    expect tab.texts(labels) == ["I need a ride", "I can drive"]
+    [ride, drive] = tab.bounding_boxes(labels) else panic("a ticked day has two boxes")
+    expect ride.y + ride.height <= drive.y or (ride.y == drive.y and ride.x + ride.width <= drive.x)
+  })
+}

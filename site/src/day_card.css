@@ -34,7 +34,8 @@ h3 small { color: var(--muted-foreground); font-weight: 400 }
 .riders li { display: flex; align-items: center; gap: 0.5rem; margin: 0 }
 .riders :global(.avatar) { width: 1.5rem; height: 1.5rem; font-size: 0.625rem }
 
-.day > .ticks { display: flex; flex-direction: column; gap: 0.25rem; margin-top: auto }
+.day > .ticks { display: grid; gap: 0.25rem; margin-top: auto }
+.with-car { grid-template-rows: 1fr 1fr } /* So the offer doesn't appear under the pointer. */
 .ticks label { padding: 0.5rem 0.625rem; border: 1px solid transparent; border-radius: var(--radius); cursor: pointer }
 .ticks .offer { color: var(--muted-foreground) }
 .ticks .tick { width: auto; border-color: var(--border); font-weight: 500 }
@@ -42,6 +43,6 @@ h3 small { color: var(--muted-foreground); font-weight: 400 }
 
 @media (max-width: 30rem) {
   .riders { flex-flow: row wrap }
-  .day > .ticks { flex-direction: row-reverse }
+  .day > .ticks { display: flex }
   .ticks label { flex: 1 }
 }

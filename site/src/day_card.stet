@@ -58,7 +58,16 @@ view TickBoxes(day: Day, has_car: Bool) {
   live tick = Server.rides.set.pending_for(day.date)?.tick else day.my_tick
   live weekday = locale.date(day.date, :weekday)
 
-  <div class="ticks">
+  <div class="ticks" class.with-car={has_car}>
+    <label class="tick">
+      <input
+        type="checkbox"
+        aria-label="I need a ride on {@weekday}"
+        checked={@tick is not :not_riding}
+        on.change={Server.rides.set(day.date, if checked { :riding } else { :not_riding })}
+      />
+      "I need a ride"
+    </label>
     if has_car and @tick is not :not_riding {
       <label class="offer">
         <input
@@ -73,14 +82,5 @@ view TickBoxes(day: Day, has_car: Bool) {
         "I can drive"
       </label>
     }
-    <label class="tick">
-      <input
-        type="checkbox"
-        aria-label="I need a ride on {@weekday}"
-        checked={@tick is not :not_riding}
-        on.change={Server.rides.set(day.date, if checked { :riding } else { :not_riding })}
-      />
-      "I need a ride"
-    </label>
   </div>
 }

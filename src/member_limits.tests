@@ -97,6 +97,19 @@ test "a member's record is refused if it has someone who left while the form was
   })
 }
 
+test "a member's record is refused if someone on it leaves while it's on its way" {
+  play(() => {
+    Office { ann, cy, di, .. } = open_office()
+    all_tick(march(1), [ann, cy])
+    tab = ann.client.open_tab("/days/2027-03-01")
+    tab.set_network(:late_request(2s))
+    tab.click("Save trip")
+    di.client.send(Server.people.set_disabled(cy.id, true))
+    wait(10s)
+    expect tab.has_text(css("form"), cy_has_left) and shown_balances(di).is_empty()
+  })
+}
+
 test "an open form says that someone who is ticked has left, and can untick them" {
   play(() => {
     Office { cy, di, .. } = open_office()

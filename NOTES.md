@@ -1,33 +1,7 @@
 # Notes
 
 ## Open questions
-- **Should a driver's word be enough to charge someone?** Here it is. A member can put anyone, even
-  someone who had left by then, on any day since 2000 that has no trip. Nobody is told, and a
-  coordinator has to undo each trip, and settle each report, by hand. Members could be held to the
-  last few weeks, or passengers asked to confirm.
-- **May a rider decline to drive?** Here they may, by unticking "I can drive", however far behind
-  they are. The spec has no such choice.
-- **Should "Repeat the week before" copy a day without your car as that?** Here it offers your car
-  again, so you can be suggested on the weekday when you never have it. Copying the day as it was
-  would instead let one day off from driving go on unnoticed.
-- **Should a name stay with someone who has left?** Here anyone may take it. Its first owner then
-  can't be let back in until the new one renames, which nobody else can do for them, and two who
-  have both left can't be told apart. Keeping it would make a newcomer add an initial.
-- **Should only coordinators change names?** Here members change their own. One who means to can
-  still copy the look of a coworker's, as with a Cyrillic А, and a new name shows in old trips too.
-- **What if an invitation went to the wrong address, and that person has ridden?** Inviting them
-  afresh starts a second balance, so a coordinator has to move each trip by a correction. The app
-  could do that itself, or keep people off trips until they accept.
-- **What if no car holds everyone?** The spec has one trip a day, so the app doesn't split a day
-  between two cars. It suggests nobody, and says how many seats the largest car has.
-- **Does "furthest behind" count trips that are only planned?** Here it doesn't, so one person can
-  be suggested for several days running until a trip is recorded. Where the planned days would
-  change the answer, the app also names who is likely by then.
-- **May a trip have more people than its driver's car has seats?** Here it may, after a warning,
-  since the ledger records what happened, and they may have borrowed a car.
-- **What becomes of the balance of someone who has no car, or who leaves?** It stays as it is, since
-  only trips change a balance. So a rider with no car keeps falling behind, and is never suggested.
-- **Who drives if two riders are level and neither has ever driven?** The first by name.
+There are none.
 
 ## Rules that always hold
 
@@ -60,6 +34,7 @@
 - A correction is only added when a coordinator changes or removes that trip, and is in their name.
 - A trip always says who first recorded it, and when, however it's corrected.
 - Nobody drops out of the ledger, even if they leave the carpool.
+- Data that an earlier release saved still opens, with every trip and balance as it was.
 
 ### Whose turn it is
 - The suggested driver is riding that day, and has a seat for everyone who is.
@@ -73,12 +48,26 @@
 ## Other rules that you'd notice
 - Seats include the driver's. A car has 2 to 15, and a trip has at most 15 people.
 - Someone who hasn't said how many seats they have counts as having no car.
-- You can ride on a day without offering your car, and then you aren't suggested for it.
+- You may decline to drive, however far behind you are. Untick "I can drive", and you aren't
+  suggested for that day.
+- Suggestions go by recorded trips, so one person can be suggested for several days running. Where
+  the planned days would change the answer, the app also names who is likely by then.
+- If riders are level and none of them has ever driven, the first by name is suggested.
+- Where no car holds everyone, nobody is suggested, and the app says how large the largest car is.
+- Within a member's limits, a driver's word is enough. Passengers don't confirm a trip.
+- A trip with more people than its driver's car has seats is saved after a warning.
+- Leaving, or having no car, doesn't change a balance. So a rider with no car keeps falling behind.
+- Members change their own names, and a new name shows in old trips too.
+- The name of someone who has left may be taken. They can't come back until its new owner renames.
+- A look-alike from another alphabet, such as a Cyrillic А, makes a different name.
+- Inviting someone at a second address starts a second balance. A coordinator moves their trips to
+  it by corrections.
 - Days can be ticked up to a year ahead. Today's ticks close when its trip is recorded.
 - For a day more than 14 days back that has no trip, even one before 2000, a member is told to ask
   a coordinator, and gets no form. A coordinator can record any day from the year 2000 on.
 - A trip can include people who hadn't ticked it. But if one of those has left by the time that a
-  member saves it, the whole record is refused, in words that name them and say to ask a coordinator.
+  member saves it, the whole record is refused. The refusal names them, and says to ask a
+  coordinator.
 - A day's second recorder is told that it has a trip, ahead of those two refusals.
 - A member's form offers only people whom they may include. If someone who is ticked loses their box
   by leaving while a form is open, it says so, and they stay ticked until you press "Untick them".

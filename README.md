@@ -1,6 +1,6 @@
 # Whose Turn to Drive
 
-A carpool ledger that names the next driver fairly, even though a different mix of people rides each day. Coworkers tick the days that they need a ride, and the app suggests whoever is furthest behind and has enough seats. The driver then records who came. Members can report a mistake, and a coordinator corrects it. NOTES.md has the rules in full.
+A carpool ledger that names the next driver fairly, even though a different mix of people rides each day. Coworkers tick the days that they need a ride, and the app suggests whoever is furthest behind and has enough seats. The driver then has 14 days to record who came, and after that a coordinator can. Members can report a mistake, and a coordinator corrects it. NOTES.md has the rules in full.
 
 ## Starting it
 
@@ -9,6 +9,11 @@ A carpool ledger that names the next driver fairly, even though a different mix 
 Open http://127.0.0.1:8081 and sign in. Set the time zone under Settings, and invite your coworkers under People. With no mail settings, each invitation's link is printed in the terminal. The server also starts with no settings at all, but nobody can get in until there's an admin. Admins can demote or disable each other.
 
 To check it, run `stet prove --thorough` and `stet test --thorough --scripts`. That needs Node 22.15 or later, Chromium and Python 3.9 or later.
+
+## Limits
+
+- **A name doesn't prove who someone is.** Members change their own names, and look-alikes from other alphabets count as different. Anyone may take the name of someone who has left, who then can't be let back in until its new owner renames.
+- **A balance belongs to one account.** Inviting someone at a second address starts a second balance, and a coordinator has to move each of their trips by a correction.
 
 ## What's proved, and what's only tested
 
@@ -19,16 +24,16 @@ To check it, run `stet prove --thorough` and `stet test --thorough --scripts`. T
 | A statement has a line for each trip that its owner was on, and for no other. Its running balance starts from zero and ends at their balance. | The driver and the head count on each line. |
 | A day's riders are just those who ticked it, once each, with their own balance and last drive, and the seats that they offer. On a coming day, anyone who has left is left out. | Which days the week shows, which is the next trip, and the passengers shown for a recorded trip. |
 | The rider who's suggested has offered a car with a seat for everyone. Nobody else with enough is further behind, or is level and drove less recently. On a coming day with no trip, someone is suggested whenever two or more are riding and a car fits. The reasons "only car" and "furthest behind" are given just when they're true. | The last tie-break by name, the reason that's given for a tie, and who is "likely" later on. |
-| A record is accepted exactly when its day has come, is in 2000 or later and has no trip, it's from the driver or a coordinator, and it has a known driver and 1 to 14 known passengers. It saves that crew on that day, and changes nothing else. | That it counts once through races, lost replies and crashes, that the form shows each tick that it begins with, and which date today is in the carpool's time zone. |
+| A record is accepted exactly when its day has come, is in 2000 or later and has no trip, it's from the driver or a coordinator, and it has a known driver and 1 to 14 known passengers. A member's also has to be at most 14 days back, and anyone on it who has left has to have a tick for that day. It saves that crew on that day, and changes nothing else. | That it counts once through races, lost replies and crashes, that the form shows each tick that it begins with, which days have a form and whom it offers, the words of a refusal, and which date today is in the carpool's time zone. |
 | A coordinator's correction is accepted exactly when its form is up to date and has a valid, different crew, and a removal when the trip is as they saw it. Each does what was asked to that day's trip, adds one correction with their reason, and changes nothing else. | That the page sends the trip as it was seen, and the history that's shown. |
-| On every route: only its driver or a coordinator adds a trip, never for a day after today or before 2000, and it always says who first recorded it and when. Only a coordinator changes one. A correction is added just when they do, says truly who changed what and when, and is never edited or removed. Everyone on a trip stays in the ledger. | Who may invite, disable and give out roles, and that visitors and those who have left are refused. |
+| On every route: only its driver or a coordinator adds a trip, never for a day after today or before 2000, and it always says who first recorded it and when. Only a coordinator adds one that's more than 14 days back, or that has someone who has left and has no tick for that day. Only a coordinator changes one. A correction is added just when they do, says truly who changed what and when, and is never edited or removed. Everyone on a trip stays in the ledger. | Who may invite, disable and give out roles, and that visitors and those who have left are refused. |
 | On every route: only you set your seats or tick your days, except that leaving clears your coming days. No tick changes on a day that has passed in the carpool's time zone, as that's then set. Only a coordinator changes the settings. Nobody is given a name that counts as that of someone who is still in the carpool. | Which names count as the same, marking the names of those who have left, and that valid settings are saved. |
-| A tick is accepted exactly when its day is open, and is saved as it was chosen. Disabling someone clears all their coming days. Repeating a week changes no tick that's there, and adds none to a recorded day. A profile that's accepted is saved as it was typed. | Which days a repeat adds, that a valid profile is accepted, and the reminders of trips that weren't recorded. |
+| A tick is accepted exactly when its day is open, and is saved as it was chosen. Disabling someone clears all their coming days. Repeating a week changes no tick that's there, and adds none to a recorded day. Each tick that it adds is as yours was seven days before, with the car or without. A profile that's accepted is saved as it was typed. | Which days a repeat adds, that a valid profile is accepted, and the reminders of trips that weren't recorded. |
 | Only you write your report. A member's list has just their own, and a coordinator's has them all. The answer to sending or closing one doesn't depend on another member's, and the one function that looks inside a report does so just for its author or a coordinator. | That no other reply gives a report away, that a valid one is saved, and that no reply gives a member someone's email address. |
 
 The rules that hold on every route are also checked at run time, before each change is saved. They're about changes, so of the rows that an earlier release saved, a start only checks that everyone on a trip is in the ledger. The list's adding up to zero rests on that.
 
-The proofs are about calls that don't panic or run out of room. They take on trust Stet's store, its sign-in and its test of whether a form is up to date. Nothing about the page is proved.
+The proofs are about calls that don't panic or run out of room. They take on trust Stet's store, its sign-in and its test of whether a form is up to date. Nothing about the page is proved. src/layout.tests measures in Chromium that the longest name fits on each screen.
 
 Three tests are broad. src/model.tests compares the server with a plain model of a week, through generated actions and crashes. src/access.tests searches for a request that breaks a rule, and gets every write to save but joining by yourself, which is always refused. test/ten_years.py runs 3,653 trips among 30 people through the built server, and compares each balance with its own fractions.
 

@@ -1,7 +1,10 @@
 # Notes
 
 ## Open questions
-There are none.
+- Which trip is an old report about, if its day's trip was removed and recorded again before days had
+  several cars? Such a report was saved with only its day, so nothing can tell. It's kept with the
+  last trip that the day had by then, as the earlier release did, and says that it may be about one
+  that was removed before.
 
 ## Rules that always hold
 
@@ -24,23 +27,33 @@ There are none.
 - Everyone aboard, the driver too, owes exactly the same part of a trip, and the driver earns the
   whole of it.
 - Everyone's balances add up to exactly zero.
-- A day you didn't ride never changes your balance.
-- A day has one trip. If two people record it, only the first is saved, and the second is told.
+- A car that you weren't in never changes your balance.
+- Each car is a trip of its own. By no route is anyone on two trips on one day.
+- Two records for one day that have anyone in common are the same trip. Only the first is saved, even
+  if the second is a coordinator's. Records with nobody in common are all saved, whatever was suggested.
 - No trip is recorded for a day that hasn't come, or for a year before 2000.
 - A trip's form never begins with a tick that's out of sight.
 - A trip has a driver and at least one passenger, and nobody is aboard twice.
 - A saved trip never changes without a correction that says who changed it, and why. Corrections are
   never edited or removed.
 - A correction is only added when a coordinator changes or removes that trip, and is in their name.
+- A correction, a removal or a report is about one trip, and shows which. It stays with that trip even
+  if its driver is corrected, and never passes to another.
+- Changing one trip never changes another, or makes another's open form out of date.
 - A trip always says who first recorded it, and when, however it's corrected.
 - Nobody drops out of the ledger, even if they leave the carpool.
-- Data that an earlier release saved still opens, with every trip and balance as it was.
+- Data that an earlier release saved still opens, with every trip and balance as it was, and each
+  correction and report with its trip.
 
 ### Whose turn it is
-- The suggested driver is riding that day, and has a seat for everyone who is.
-- No other such rider is further behind.
-- Ties go to whoever drove least recently. Never having driven is the least recent of all.
-- Somebody is suggested whenever two or more are riding and one of them has enough seats.
+- A day's waiting riders are those who ticked it and are on none of its trips. They stand in line by
+  who is furthest behind, then who drove least recently, then name. Never having driven is the least
+  recent of all.
+- A suggestion seats every waiting rider exactly once, overfills no car, and uses the fewest offered
+  cars possible.
+- Nobody is asked to drive if a passenger who is further behind, or is level and drove less recently,
+  could take their place with enough seats for everyone.
+- There's a suggestion whenever two or more are waiting on a coming day and the offered seats suffice.
 - Someone who has left is never counted among a coming day's riders.
 - Nobody changes their tick for a day that has passed.
 - Repeating a week never offers your car on a day when you didn't offer it the week before.
@@ -51,9 +64,18 @@ There are none.
 - You may decline to drive, however far behind you are. Untick "I can drive", and you aren't
   suggested for that day.
 - Suggestions go by recorded trips, so one person can be suggested for several days running. Where
-  the planned days would change the answer, the app also names who is likely by then.
-- If riders are level and none of them has ever driven, the first by name is suggested.
-- Where no car holds everyone, nobody is suggested, and the app says how large the largest car is.
+  making every suggested trip on earlier days would change who drives, the app also names the likely
+  drivers, directly under the suggested ones and as legibly.
+- If riders are level and none of them has ever driven, the first by name is first in line.
+- Drivers are chosen by going down the line, and taking each car's owner unless that makes it
+  impossible to seat everyone in the fewest cars.
+- The others are seated in line order, each in the car with the fewest aboard that has a free seat. A
+  tie goes to the driver who is earlier in line. Passengers are shown by name.
+- A driver who is left without passengers is shown as driving alone, which isn't a trip.
+- If all the offered cars together are too small, nobody is suggested, and the app says how many seats
+  are missing.
+- The next trip is the first coming day with two or more waiting. Its banner tells a rider first whom
+  they go with or pick up.
 - Within a member's limits, a driver's word is enough. Passengers don't confirm a trip.
 - A trip with more people than its driver's car has seats is saved after a warning.
 - Leaving, or having no car, doesn't change a balance. So a rider with no car keeps falling behind.
@@ -62,31 +84,40 @@ There are none.
 - A look-alike from another alphabet, such as a Cyrillic А, makes a different name.
 - Inviting someone at a second address starts a second balance. A coordinator moves their trips to
   it by corrections.
-- Days can be ticked up to a year ahead. Today's ticks close when its trip is recorded.
-- For a day more than 14 days back that has no trip, even one before 2000, a member is told to ask
-  a coordinator, and gets no form. A coordinator can record any day from the year 2000 on.
+- Days can be ticked up to a year ahead. Your tick for today closes when you're on a trip, and a
+  repeat then leaves it alone.
+- For a day more than 14 days back, even one before 2000, a member gets no form. Unless they're on one
+  of its trips, they're told to ask a coordinator, who can record any day from the year 2000 on.
 - A trip can include people who hadn't ticked it. But if one of those has left by the time that a
   member saves it, the whole record is refused. The refusal names them, and says to ask a
   coordinator.
-- A day's second recorder is told that it has a trip, ahead of those two refusals.
-- A member's form offers only people whom they may include. If someone who is ticked loses their box
-  by leaving while a form is open, it says so, and they stay ticked until you press "Untick them".
+- A record that has someone who is already on a trip is refused ahead of those two refusals. That
+  names those in common, and who first recorded their trips.
+- A correction that would put someone on two trips is refused, naming them.
+- A form offers only people who are on no other trip that day, and a member's only those whom they
+  may include. So a member who is on a trip gets no form for another.
+- If someone who is ticked loses their box while a form is open, by leaving or by being put on another
+  trip, it says so, and they stay ticked until you press "Untick them".
 - A member can report a mistake in a trip of any age.
 - "Today" is the date in the carpool's time zone, which is UTC until a coordinator sets it. Changing
   the zone can bring back yesterday, whose ticks can then be changed again.
-- A trip's form begins with you as the driver, unless others ticked that day and you didn't.
+- A trip's form begins with you as the driver, unless you're already on a trip, or others ticked that
+  day and you didn't.
+- If one offered car holds all the waiting riders, the form begins with them ticked. Otherwise it
+  begins with any passengers who are suggested for you today, and on a past day with none.
 - Someone who has left is shown as "Cy (has left)".
 - A long name wraps. Your own is shortened with "…" in a wide screen's top bar, which has one line.
 - If an earlier release let two people have one name, neither can save their seats until one renames.
 - Balances are kept exactly, and shown in trips to two decimals.
 - An admin who is added by the server's settings is called "Admin", or if that's taken, "Admin 2"
   and so on.
-- A trip that was planned and never recorded counts for nothing. Those who ticked it, and the
-  coordinators, are reminded of it for a week.
+- A trip that was planned and never recorded counts for nothing. While two or more are waiting on a
+  past day, they and the coordinators are reminded of it, for a week.
 - Saturdays and Sundays are shown if the settings say so, or if they have a tick or a trip.
 - "Repeat the week before" only adds ticks. Each is as it was seven days before, with your car or
   without.
-- Removing a trip frees its day, so a trip on the wrong day is removed and recorded again.
+- Removing a trip frees those who were on it, so a trip on the wrong day is removed and recorded again.
+  The removed trip stays on its day's page, with its history and its open reports.
 - A member has at most one open report for each trip. It stays open until they withdraw it or a
-  coordinator marks it as settled, even if the trip is corrected.
+  coordinator marks it as settled, even if the trip is corrected or removed.
 - Someone can be put on a trip as soon as they're invited.

@@ -47,12 +47,12 @@ test "only coordinators can tell what a member's email address is" with scenario
     bo.send(Server.trips.record(day, saved))
     for outsider in [bo, anonymous()] {
       change = Edit.of(saved, Roster { ..saved, driver: ann.id })
-      _ = outsider.post_call(Server.corrections.correct(day, change, "Ann drove"))
-      _ = outsider.post_call(Server.corrections.remove(day, Seen.of(saved), "Ann was ill"))
+      _ = outsider.post_call(Server.corrections.correct(day, 1, change, "Ann drove"))
+      _ = outsider.post_call(Server.corrections.remove(day, 1, Seen.of(saved), "Ann was ill"))
 
       // For Bo, the first day has no trip, the second is accepted, and the third is a repeat.
       for reported in [february(25), day, day] {
-        _ = outsider.post_call(Server.reports.send(reported, "Ann was ill"))
+        _ = outsider.post_call(Server.reports.send(reported, 1, "Ann was ill"))
       }
     }
 
@@ -67,12 +67,19 @@ test "a driver can't tell that their trip has been reported" with scenarios {
     _ = worlds.secretly(
       owner: cy.client,
       outsiders: [ann.client, anonymous()],
-      () => cy.client.post_call(Server.reports.send(february(26), "I was ill")),
+      () => cy.client.post_call(Server.reports.send(february(26), 1, "I was ill")),
     )
 
-    guess = OpenReport { day: february(26), author_id: cy.id, author: "Cy", text: "A guess" }
+    guess = OpenReport {
+      day: february(26),
+      number: 1,
+      author_id: cy.id,
+      author: "Cy",
+      text: "A guess",
+    }
+
     _ = ann.client.post_call(Server.reports.close(Seen.of(guess)))
-    ann.client.send(Server.reports.send(february(26), "My own report"))
+    ann.client.send(Server.reports.send(february(26), 1, "My own report"))
   })
 }
 
@@ -108,11 +115,13 @@ fn set_up_users(name: Str) -> Customer {
   set_seats(member.client, 4)
   day = february(if name == access_test.names[0] { 25 } else { 26 })
   member.drove(day, [leaver])
-  coordinator.client.send(Server.corrections.remove(day, Seen.of(saved_roster(member, day)), name))
+  coordinator.client.send(
+    Server.corrections.remove(day, 1, Seen.of(saved_roster(member, day)), name)
+  )
   member.drove(day, [leaver])
-  correct_to(coordinator, day, roster(member, [coordinator, leaver]))
-  correct_to(coordinator, day, roster(member, [leaver]))
-  member.client.send(Server.reports.send(day, name))
+  correct_to(coordinator, day, roster(member, [coordinator, leaver]), number: 2)
+  correct_to(coordinator, day, roster(member, [leaver]), number: 2)
+  member.client.send(Server.reports.send(day, 2, name))
   all_tick(march(2), [member, coordinator, leaver])
 
   admin.send(Server.people.invite("typo-{name}", "typo-{name}@example.com", :member))

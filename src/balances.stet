@@ -58,7 +58,7 @@ export query statement(_: User, db: State, id: Text) -> Statement {
   spec own_trips = db.trips.entries().filter(((_, trip)) => trip.crew.has(id))
   claim if succeeds {
     result.entries.map(entry => (entry.date, entry.change))
-      == own_trips.map(((day, trip)) => (day, trip.crew.effect_on(id)))
+      == own_trips.map(((key, trip)) => (key.0, trip.crew.effect_on(id)))
   }
 
   // Its running balance starts from zero, and ends at their balance.
@@ -72,11 +72,11 @@ export query statement(_: User, db: State, id: Text) -> Statement {
 
   var entries = List<Entry>(), balance = 0
   trips = db.trips.all().to_list()
-  for done, (date, trip) in trips {
+  for done, ((date, _), trip) in trips {
     invariant entries.map(entry => (entry.date, entry.change))
       == trips[..done]
         .filter(((_, it)) => it.crew.has(id))
-        .map(((day, it)) => (day, it.crew.effect_on(id)))
+        .map(((key, it)) => (key.0, it.crew.effect_on(id)))
     invariant balance
       == trips[..done].filter(((_, it)) => it.crew.has(id)).sum(((_, it)) => it.crew.effect_on(id))
     invariant adds_up(entries) and balance == (entries.last()?.balance else 0)

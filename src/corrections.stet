@@ -14,67 +14,83 @@ export mutation correct(
   edit db: State,
   edit tx: Tx,
   day: Date,
+  number: Int,
   change: Edit<Roster>,
   reason: Explanation,
 ) -> Roster {
   // It's accepted exactly when the form is up to date, and has a valid crew that's different.
-  spec asked = asked_for(old db, day, change)
+  spec asked = asked_for(old db, (day, number), change)
   claim succeeds
     == (asked is some(roster)
-      and (old db).trips.row(day) is some(was)
+      and (old db).trips.row((day, number)) is some(was)
       and roster.is_valid(old db)
       and not roster.describes(was.crew))
 
   claim if succeeds {
     asked is some(roster)
-      and db.trips.row(day) is some(saved)
+      and db.trips.row((day, number)) is some(saved)
       and roster.describes(saved.crew)
       and result.describes(saved.crew)
   }
 
-  claim if succeeds { is_one_correction(old db, db, day, reason) } else { identical(db, old db) }
+  claim if succeeds {
+    is_one_correction(old db, db, (day, number), reason)
+  } else {
+    identical(db, old db)
+  }
 
-  trip = saved_trip(db, day)
+  trip = saved_trip(db, (day, number))
   crew = crew_from(db, change.over(roster_of(trip.crew)))
   if crew == trip.crew {
     fail calls.invalid("That's how the trip is already recorded.")
   }
 
-  db.trips.put(day, Trip { ..trip, crew })
-  add_correction(edit db, tx, day, trip, crew, reason)
+  db.trips.put((day, number), Trip { ..trip, crew })
+  add_correction(edit db, tx, (day, number), trip, crew, reason)
   roster_of(crew)
 }
 
-// This frees the day, so that its trip can be recorded afresh.
+// This frees those who were aboard, so that their trip can be recorded afresh.
 export mutation remove(
   _: Staff,
   edit db: State,
   edit tx: Tx,
   day: Date,
+  number: Int,
   seen: Seen<Roster>,
   reason: Explanation,
 ) {
   // It's accepted exactly when the trip is still as the coordinator saw it.
-  claim succeeds == ((old db).trips.row(day) is some(was) and seen.value == roster_of(was.crew))
-  claim if succeeds { db.trips.row(day) is none }
-  claim if succeeds { is_one_correction(old db, db, day, reason) } else { identical(db, old db) }
+  claim succeeds
+    == ((old db).trips.row((day, number)) is some(was) and seen.value == roster_of(was.crew))
+  claim if succeeds { db.trips.row((day, number)) is none }
+  claim if succeeds {
+    is_one_correction(old db, db, (day, number), reason)
+  } else {
+    identical(db, old db)
+  }
 
-  trip = saved_trip(db, day)
+  trip = saved_trip(db, (day, number))
   seen.check_unchanged(roster_of(trip.crew))
-  db.trips.remove(day)
-  add_correction(edit db, tx, day, trip, none, reason)
+  db.trips.remove((day, number))
+  add_correction(edit db, tx, (day, number), trip, none, reason)
 }
 
-// What the form asks for, or none if that day's trip isn't the one that it began from.
-spec fn asked_for(db: State, day: Date, change: Edit<Roster>) -> Roster? {
-  trip = try db.trips.get(day)
+// What the form asks for, or none if the trip is no longer as it was when the form began.
+spec fn asked_for(db: State, key: (Date, Int), change: Edit<Roster>) -> Roster? {
+  trip = try db.trips.get(key)
   change.over(roster_of(trip.crew)) catch _ { return none }
 }
 
-// Nothing has changed but that day's trip, and one new correction that gives this reason.
-spec fn is_one_correction(before: State, after: State, day: Date, reason: Explanation) -> Bool {
-  key = (day, before.corrections.count_under(day))
-  after.trips.differs_only_at(before.trips, day)
+// Nothing has changed but that trip, and one new correction that gives this reason.
+spec fn is_one_correction(
+  before: State,
+  after: State,
+  trip: (Date, Int),
+  reason: Explanation,
+) -> Bool {
+  key = (trip.0, trip.1, before.corrections.count_under(trip))
+  after.trips.differs_only_at(before.trips, trip)
     and after.corrections.differs_only_at(before.corrections, key)
     and after.corrections.row(key)?.reason == reason
     and identical(after, State { ..before, trips: after.trips, corrections: after.corrections })
@@ -90,7 +106,10 @@ export query history(_: User, db: State, day: Date) -> List<Event> {
     is_new_trip = became is none
   }
 
-  if is_new_trip and db.trips.get(day) is some(trip) { events.push(recording_of(db, trip)) }
+  if is_new_trip and db.trips.all().under(day).values().first() is some(trip) {
+    events.push(recording_of(db, trip))
+  }
+
   events
 }
 
@@ -102,19 +121,18 @@ fn recording_of(db: State, trip: Trip) -> Event {
   }
 }
 
-fn saved_trip(db: State, day: Date) -> Trip {
-  db.trips.get(day)
-    else fail calls.not_found("That day has no trip. It may have just been removed.")
+fn saved_trip(db: State, key: (Date, Int)) -> Trip {
+  db.trips.get(key) else fail calls.not_found(trips.missing_message)
 }
 
 fn add_correction(
   edit db: State,
   tx: Tx,
-  day: Date,
+  trip: (Date, Int),
   was: Trip,
   became: Crew?,
   reason: Explanation,
 ) {
   correction = Correction { by: tx.user_id, at: tx.now, reason, was, became }
-  db.corrections.insert((day, db.corrections.count_under(day)), correction)
+  db.corrections.insert((trip.0, trip.1, db.corrections.count_under(trip)), correction)
 }

@@ -8,13 +8,14 @@ import ./days
 
 with scenarios
 
-pub fn saved_roster(viewer: Coworker, day: Date) -> Roster {
-  viewer.client.send(Server.days.get(day)).roster else panic("that day has no trip")
+pub fn saved_roster(viewer: Coworker, day: Date, number: Int = 1) -> Roster {
+  saved = viewer.client.send(Server.days.get(day)).trips
+  saved.first_where(trip => trip.number == number)?.roster else panic("there's no such trip")
 }
 
-pub fn correct_to(coordinator: Coworker, day: Date, changed: Roster) {
-  change = Edit.of(saved_roster(coordinator, day), changed)
-  _ = coordinator.client.send(Server.corrections.correct(day, change, "A mistake"))
+pub fn correct_to(coordinator: Coworker, day: Date, changed: Roster, number: Int = 1) {
+  change = Edit.of(saved_roster(coordinator, day, number: number), changed)
+  _ = coordinator.client.send(Server.corrections.correct(day, number, change, "A mistake"))
 }
 
 // The balances of Ann, Bo, Cy and Di, in twelfths of a trip.
@@ -31,7 +32,7 @@ test "correcting or removing a trip moves the balances and the last drive" {
     expect di.client.send(Server.balances.statement(ann.id)).standing.last_drove == february(23)
 
     seen = Seen.of(saved_roster(di, february(26)))
-    di.client.send(Server.corrections.remove(february(26), seen, "Snow day"))
+    di.client.send(Server.corrections.remove(february(26), 1, seen, "Snow day"))
     expect twelfths(di) == [5, 9, -7, -7]
   })
 }
@@ -40,9 +41,9 @@ test "a member can't correct or remove a trip, even their own" {
   play(() => {
     Office { ann, bo, .. } = office_with_trips()
     (day, saved) = (february(26), saved_roster(ann, february(26)))
-    correcting = Server.corrections.correct(day, Edit.of(saved, roster(ann, [bo])), "Mine")
+    correcting = Server.corrections.correct(day, 1, Edit.of(saved, roster(ann, [bo])), "Mine")
     expect ann.client.send(correcting) fails e and e.kind is :forbidden
-    expect ann.client.send(Server.corrections.remove(day, Seen.of(saved), "Mine")) fails e
+    expect ann.client.send(Server.corrections.remove(day, 1, Seen.of(saved), "Mine")) fails e
       and e.kind is :forbidden
   })
 }
@@ -55,6 +56,21 @@ test "a correction has to change something" {
   })
 }
 
+test "a late correction or removal doesn't pass to a trip that was recorded in its place" {
+  play(() => {
+    (Office { ann, bo, cy, di }, day) = (office_with_trips(), february(26))
+    saved = saved_roster(di, day)
+    removing = Server.corrections.remove(day, 1, Seen.of(saved), "Snow day")
+    di.client.send(removing)
+    ann.drove(day, [bo, cy, di])
+
+    correcting = Server.corrections.correct(day, 1, Edit.of(saved, roster(ann, [bo])), "Late")
+    expect di.client.send(correcting) fails e and e.kind is :not_found
+    expect di.client.send(removing) fails e and e.kind is :not_found
+    expect saved_roster(di, day, number: 2) == saved
+  })
+}
+
 test "when two coordinators act on the same trip at once, neither undoes the other" {
   play(() => {
     (Office { ann, bo, di, .. }, ed) = (office_with_trips(), coworker("Ed", 0, :coordinator))
@@ -62,12 +78,12 @@ test "when two coordinators act on the same trip at once, neither undoes the oth
     simulate(only: [], () => {
       replies = tasks.map_index(3, i => match i {
         0 => di.client.post_call(
-          Server.corrections.correct(day, Edit.of(saved, roster(ann, [bo])), "One")
+          Server.corrections.correct(day, 1, Edit.of(saved, roster(ann, [bo])), "One")
         )
         1 => ed.client.post_call(
-          Server.corrections.correct(day, Edit.of(saved, roster(bo, [ann])), "Two")
+          Server.corrections.correct(day, 1, Edit.of(saved, roster(bo, [ann])), "Two")
         )
-        else => ed.client.post_call(Server.corrections.remove(day, Seen.of(saved), "Three"))
+        else => ed.client.post_call(Server.corrections.remove(day, 1, Seen.of(saved), "Three"))
       })
 
       expect replies.count(reply => reply.status() == 200) == 1

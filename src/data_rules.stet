@@ -54,7 +54,7 @@ pub fn recorder_is_true(before: State, after: State, tx: Tx) -> Bool {
 }
 
 pub fn day_has_come(before: State, after: State, tx: Tx) -> Bool {
-  after.trips.all_changes(before.trips, (day, old_trip, _) => {
+  after.trips.all_changes(before.trips, ((day, _), old_trip, _) => {
     old_trip is not none or day <= before.today(tx.now)
   })
 }
@@ -62,15 +62,23 @@ pub fn day_has_come(before: State, after: State, tx: Tx) -> Bool {
 pub fn day_is_not_too_early(before: State, after: State) -> Bool {
   after.trips.all_changes(
     before.trips,
-    (day, old_trip, _) => old_trip is not none or day.year >= 2000,
+    ((day, _), old_trip, _) => old_trip is not none or day.year >= 2000,
   )
 }
 
 pub fn old_trip_by_coordinator(before: State, after: State, tx: Tx) -> Bool {
-  after.trips.all_changes(before.trips, (day, old_trip, _) => {
+  after.trips.all_changes(before.trips, ((day, _), old_trip, _) => {
     if old_trip is not none or is_coordinator(tx) { return true }
     before.today(tx.now).day_number() - day.day_number() <= 14
   })
+}
+
+// Otherwise it would inherit that trip's history and reports.
+pub fn number_is_new(before: State, after: State) -> Bool {
+  after.trips.all_changes(
+    before.trips,
+    (key, old_trip, _) => old_trip is not none or before.corrections.count_under(key) == 0,
+  )
 }
 
 pub fn changed_by_coordinator(before: State, after: State, tx: Tx) -> Bool {
@@ -78,7 +86,7 @@ pub fn changed_by_coordinator(before: State, after: State, tx: Tx) -> Bool {
 }
 
 pub fn unticked_leaver_by_coordinator(before: State, after: State, tx: Tx) -> Bool {
-  after.trips.all_changes(before.trips, (day, _, new_trip) => {
+  after.trips.all_changes(before.trips, ((day, _), _, new_trip) => {
     trip = new_trip else return true
     is_coordinator(tx)
       or (is_here_or_ticked(before, day, trip.crew.driver)
@@ -91,20 +99,21 @@ fn is_here_or_ticked(db: State, day: Date, id: Text) -> Bool {
 }
 
 pub fn change_is_explained(before: State, after: State, tx: Tx) -> Bool {
-  after.trips.all_changes(before.trips, (day, old_trip, new_trip) => {
+  after.trips.all_changes(before.trips, ((day, number), old_trip, new_trip) => {
     was = old_trip else return true
-    added = after.corrections.get((day, before.corrections.count_under(day))) else return false
+    next = before.corrections.count_under((day, number))
+    added = after.corrections.get((day, number, next)) else return false
     added.by == tx.user_id and added.was == was and added.became == new_trip?.crew
   })
 }
 
 pub fn correction_is_true(before: State, after: State, tx: Tx) -> Bool {
-  after.corrections.all_changes(before.corrections, ((day, number), old_row, new_row) => {
+  after.corrections.all_changes(before.corrections, ((day, number, place), old_row, new_row) => {
     (none, some(added)) = (old_row, new_row) else return true
-    was = before.trips.get(day) else return false
-    became = after.trips.get(day)?.crew
+    was = before.trips.get((day, number)) else return false
+    became = after.trips.get((day, number))?.crew
     is_signed = is_coordinator(tx) and added.by == tx.user_id and added.at == tx.now
-    is_next = number == before.corrections.count_under(day)
+    is_next = place == before.corrections.count_under((day, number))
     is_signed and is_next and added.was == was and added.became == became and became != was.crew
   })
 }
@@ -116,7 +125,7 @@ pub fn corrections_are_fixed(before: State, after: State) -> Bool {
 pub fn only_own_reports(before: State, after: State, tx: Tx) -> Bool {
   after.reports.all_changes(
     before.reports,
-    ((_, author), old_report, new_report) => match new_report {
+    ((_, _, author), old_report, new_report) => match new_report {
       some(report) => author == tx.user_id and report.owner == author
       none => old_report?.owner == tx.user_id or is_coordinator(tx)
     },

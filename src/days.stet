@@ -11,11 +11,13 @@ import ./turn { Rider }
 // Someone whom the user can put on a trip. `may_be_driver` says whether that can be as its driver.
 pub data Choice { key id: Text, name: Text, seats: Int, has_left: Bool, may_be_driver: Bool }
 
+pub data SavedTrip { key number: Int, roster: Roster }
+
 pub data DayInFull {
   day: Day,
   line: List<Rider>,  // The riders, with whoever is furthest behind first.
   choices: List<Choice>,
-  roster: Roster?,  // The trip, if one is recorded.
+  trips: List<SavedTrip>,
   may_record: Bool,
   refusal: Text?,  // What a member is told in place of the form, if the day is too long ago.
 }
@@ -26,12 +28,16 @@ export query get(user: User, db: State, now: Now, date: Date) -> DayInFull {
 
   today = db.today(now)
   day = plan.day_of(db, db.ledger(), user, today, date)
-  (has_trip, is_too_old) = (db.trips.has(date), not access.may_go_back_to(user, date, today))
+  (has_trip, is_too_old) =
+    (db.trips.count_under(date) > 0, not access.may_go_back_to(user, date, today))
   DayInFull {
     line: day.riders.sorted_by(rider => rider.place_in_line()),
     day,
     choices: choices_for(db, user, date),
-    roster: db.trips.get(date).map(trip => roster_of(trip.crew)),
+    trips: db.trips.all()
+      .under(date)
+      .to_list()
+      .map((((_, number), trip)) => SavedTrip { number, roster: roster_of(trip.crew) }),
     may_record: date.year >= trips.first_year and date <= today and not has_trip and not is_too_old,
     refusal: if is_too_old and not has_trip { trips.too_old_message } else { none },
   }

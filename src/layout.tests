@@ -4,7 +4,6 @@ import server/scenarios
 import ./ledger { march }
 import ./main { play }
 import ./office { Office, all_tick, coworker, february, open_office }
-import ./people
 import ./profile { rename }
 import ./reports
 import ./state { UserName }
@@ -41,7 +40,7 @@ test "the longest name fits wherever it's shown" {
     rename(ann.client, name)
     ann.drove(february(26), [bo])
     bo.drove(february(25), [ann, cy])
-    ann.client.send(Server.reports.send(february(26), "Cy came too"))
+    ann.client.send(Server.reports.send(february(26), 1, "Cy came too"))
     all_tick(march(1), [ann, each(bo, di)])  // She's picked up, or it's her turn.
     all_tick(march(2), [ann, bo])
 

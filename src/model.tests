@@ -44,7 +44,8 @@ type Model {
   gone: Set<Int> = Set(),
   ticks: Map<(Int, Int), Tick> = Map(),  // by day and person
   trips: Map<Int, Outing> = Map(),
-  events: List<Int> = [],  // The day of each record, correction and removal.
+  records: List<Int> = [],  // The day of each record.
+  events: List<Int> = [],   // The day of each record, correction and removal.
 }
 
 // ## The model
@@ -123,6 +124,7 @@ fn Model.allows(self, action: Action) -> Bool {
 }
 
 fn Model.apply(edit self, action: Action) {
+  if action is :record(_, day, _) { @records.push(day) }
   match action {
     :tick(who, day, tick) => @ticks[(day, who)] = tick
     :set_seats(who, seats) => @seats[who] = seats
@@ -160,11 +162,25 @@ fn send(edit office: List<Coworker>, model: Model, action: Action) {
       office[by].client.send(Server.trips.record(march(day), roster_for(office, outing)))
     :correct(day, outing) => {
       change = Edit.of(roster_for(office, model.trips.get(day)), roster_for(office, outing))
-      _ = staff.send(Server.corrections.correct(march(day), change, "A mistake"))
+      _ = staff.send(
+        Server.corrections.correct(
+          march(day),
+          model.records.count(it => it == day),
+          change,
+          "A mistake",
+        )
+      )
     }
     :remove(day) => {
       seen = Seen.of(roster_for(office, model.trips.get(day)))
-      staff.send(Server.corrections.remove(march(day), seen, "A mistake"))
+      staff.send(
+        Server.corrections.remove(
+          march(day),
+          model.records.count(it => it == day),
+          seen,
+          "A mistake",
+        )
+      )
     }
     :leave_or_return(who) => {
       staff.send(Server.people.set_disabled(office[who].id, not model.gone.has(who)))

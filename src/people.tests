@@ -87,7 +87,7 @@ test "wherever someone who has left is named, it says so" with scenarios, test_t
     leaver.drove(february(25), [ann])
     ann.drove(february(26), [bo])
     correct_to(leaver, february(26), roster(ann, [leaver]))
-    leaver.client.send(Server.reports.send(february(25), "Wrong day"))
+    leaver.client.send(Server.reports.send(february(25), 1, "Wrong day"))
     wait(24h)
     signed_in("admin").send(Server.people.set_disabled(leaver.id, true))
 

@@ -26,7 +26,7 @@ pub spec fn Day.is_true(self, db: State, today: Date) -> Bool {
     rider.balance == db.true_balance(rider.id) and db.is_last_drive(rider.id, rider.last_drove)
   }
 
-  trip = db.trips.row(@date)
+  trip = db.trips.all().under(@date).values().first()
   has_its_status = match @status {
     :recorded(summary) => trip?.crew.driver == summary.driver.id
     :never_recorded => trip is none and @date < today
@@ -108,7 +108,7 @@ pub fn day_of(db: State, ledger: Ledger, user: User, today: Date, date: Date) ->
   }
 
   riders = riders_on(db, ledger, today, date)
-  status: Status = if db.trips.get(date) is some(trip) {
+  status: Status = if db.trips.all().under(date).values().first() is some(trip) {
     :recorded(trips.summary(db, trip.crew))
   } else if date < today {
     :never_recorded
@@ -178,7 +178,7 @@ fn planned_dates(db: State, first: Date) -> List<Date> {
   var dates = List<Date>()
   for row in db.rides.all().from(first) {
     date = row.key().0
-    if dates.last() != date and not db.trips.has(date) { dates.push(date) }
+    if dates.last() != date and db.trips.count_under(date) == 0 { dates.push(date) }
   }
 
   dates
@@ -188,7 +188,7 @@ fn planned_dates(db: State, first: Date) -> List<Date> {
 fn is_shown(db: State, date: Date) -> Bool {
   date.weekday() <= 5
     or db.settings.has_weekends
-    or db.trips.has(date)
+    or db.trips.count_under(date) > 0
     or db.rides.count_under(date) > 0
 }
 

@@ -8,11 +8,11 @@ import ./reports { OpenReport }
 import ./roles { Role }
 import ./state { Explanation, Report, State }
 
-pub type Attempt = send(day: Date, text: Explanation) | close(Seen<OpenReport>)
+pub type Attempt = send(day: Date, number: Int, text: Explanation) | close(Seen<OpenReport>)
 
 fn make(edit db: State, user: User, attempt: Attempt) {
   match attempt {
-    :send(day, text) => reports.send(user, edit db, day, text)
+    :send(day, number, text) => reports.send(user, edit db, day, number, text)
     :close(seen) => reports.close(user, edit db, seen)
   }
 }
@@ -22,12 +22,13 @@ fn refusal_of<E>(call: fn() fails E) -> E? {
   none
 }
 
-// A member gets the same answer whether or not `author` has reported that day's trip.
+// A member gets the same answer whether or not `author` has reported that trip.
 pub fn hidden_report_changes_no_answer(
   edit db: State,
   user: User,
   attempt: Attempt,
   day: Date,
+  number: Int,
   author: Text,
   report: Report,
 ) -> ProofOnly<Bool> fails nothing {
@@ -38,8 +39,8 @@ pub fn hidden_report_changes_no_answer(
   var reported = copy db
 
   // allow(lost-edit): this copy is only compared, and never saved.
-  reported.reports.put((day, author), Private(author, report))
-  db.reports.remove((day, author))
+  reported.reports.put((day, number, author), Private(author, report))
+  db.reports.remove((day, number, author))
 
   with_report = refusal_of(() => make(edit reported, user, attempt))
   without_report = refusal_of(() => make(edit db, user, attempt))

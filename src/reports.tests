@@ -27,7 +27,7 @@ test "a member reports a mistake, and a coordinator sees it and settles it" with
 test "another member can't read or close a report, but its author can withdraw it" {
   play(() => {
     Office { ann, cy, di, .. } = office_with_trips()
-    cy.client.send(Server.reports.send(february(26), "I was ill"))
+    cy.client.send(Server.reports.send(february(26), 1, "I was ill"))
     closing = Server.reports.close(calls.Seen.of(cy.client.send(Server.reports.list())[0]))
     expect ann.client.send(Server.reports.list()).is_empty()
     expect ann.client.send(closing) fails e and e.kind is :not_found
@@ -39,10 +39,10 @@ test "another member can't read or close a report, but its author can withdraw i
 test "a report needs a trip, and each member has one open report for it" {
   play(() => {
     cy = office_with_trips().cy.client
-    expect cy.send(Server.reports.send(february(25), "No")) fails e
-      and e.message.contains("has no trip")
-    cy.send(Server.reports.send(february(26), "I was ill"))
-    expect cy.send(Server.reports.send(february(26), "Again")) fails e
+    expect cy.send(Server.reports.send(february(25), 1, "No")) fails e
+      and e.message.contains("no such trip")
+    cy.send(Server.reports.send(february(26), 1, "I was ill"))
+    expect cy.send(Server.reports.send(february(26), 1, "Again")) fails e
       and e.message.contains("already reported")
   })
 }

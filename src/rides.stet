@@ -16,7 +16,7 @@ pub fn tick_of(db: State, day: Date, person: Text) -> Tick {
 // Returns why nobody can change their tick for this day, or none if they can.
 pub fn why_closed(db: State, day: Date, today: Date) -> Text? {
   if day < today { return "That day has already passed." }
-  if db.trips.has(day) { return "That day's trip has already been recorded." }
+  if db.trips.count_under(day) > 0 { return "That day's trip has already been recorded." }
   if day.day_number() - today.day_number() > max_days_ahead {
     return "Days can be ticked up to a year ahead."
   }
@@ -28,7 +28,7 @@ export mutation set(user: User, edit db: State, edit tx: Tx, day: Date, tick: Ti
   // It's accepted from today to a year ahead, until that day's trip is recorded.
   spec today = (old db).today((old tx).now)
   spec is_in_range = day >= today and day.day_number() - today.day_number() <= 366
-  claim succeeds == (is_in_range and (old db).trips.row(day) is none)
+  claim succeeds == (is_in_range and (old db).trips.count_under(day) == 0)
 
   // It saves what they chose, and touches no other tick.
   claim if succeeds {
@@ -53,7 +53,7 @@ export mutation repeat_last_week(user: User, edit db: State, edit tx: Tx, week: 
   // It changes no tick that's already there, and adds none to a day whose trip is recorded.
   claim every key: (Date, Text) {
     db.rides.row(key) == (old db).rides.row(key)
-      or ((old db).rides.row(key) is none and db.trips.row(key.0) is none)
+      or ((old db).rides.row(key) is none and db.trips.count_under(key.0) == 0)
   }
 
   // Each tick that it adds is as it was seven days before, with the car or without.
@@ -72,7 +72,7 @@ export mutation repeat_last_week(user: User, edit db: State, edit tx: Tx, week: 
 
     invariant every key: (Date, Text) {
       db.rides.row(key) == (old db).rides.row(key)
-        or ((old db).rides.row(key) is none and db.trips.row(key.0) is none)
+        or ((old db).rides.row(key) is none and db.trips.count_under(key.0) == 0)
     }
 
     invariant every key: (Date, Text) {

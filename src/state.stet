@@ -47,14 +47,28 @@ pub type State {
   pub settings: Settings = Settings {},
   pub people: store.Table<Text, Person> = store.Table(),       // by account id
   pub rides: store.Table<(Date, Text), Ride> = store.Table(),  // by day and account id
-  pub trips: store.Table<Date, Trip> = store.Table(),
 
-  // Each day's corrections are numbered from 0.
-  pub corrections: store.Table<(Date, Int), Correction> = store.Table(),
-  pub reports: store.Table<(Date, Text), Private<Report>> = store.Table(),  // by day and author
+  // A day's trips are numbered from 1 as they're recorded, and a number is never used again.
+  pub trips: store.Table<(Date, Int), Trip> = store.Table(),
+
+  // By day and trip, and then each trip's corrections are numbered from 0.
+  pub corrections: store.Table<(Date, Int, Int), Correction> = store.Table(),
+
+  // By day, trip and author.
+  pub reports: store.Table<(Date, Int, Text), Private<Report>> = store.Table(),
 }
 
-pub State is store.Tables
+pub State is store.Tables {
+  trips as store.key_version(2, by: number_trip)
+  corrections as store.key_version(2, by: number_correction)
+  reports as store.key_version(2, by: number_report)
+}
+
+// Earlier releases had one trip a day, and knew it by its day alone. All that they saved gets trip
+// number 0. If they removed a trip and recorded another, both have it, one after the other.
+fn number_trip(day: Date) -> (Date, Int)? { (day, 0) }
+fn number_correction(key: (Date, Int)) -> (Date, Int, Int)? { (key.0, 0, key.1) }
+fn number_report(key: (Date, Text)) -> (Date, Int, Text)? { (key.0, 0, key.1) }
 
 pub const database = saved_state.Database<State>.new()
 
@@ -140,6 +154,12 @@ pub State is saved_state.Stored {
     )
     proved require kept_recent
 
+    kept_number = tx.keeps_rule(
+      "a new trip never takes the place of one that was removed",
+      data_rules.number_is_new(before, after),
+    )
+    proved require kept_number
+
     kept_first_record = tx.keeps_rule(
       "only a coordinator changes a saved trip",
       data_rules.changed_by_coordinator(before, after, tx),
@@ -206,8 +226,8 @@ pub fn State.knows(self, crew: Crew) -> Bool {
 
 // This is true of a new carpool, and `invariants` proves that each change and each start keeps it.
 pub spec fn State.knows_every_crew(self) -> Bool {
-  every day: Date {
-    if @trips.row(day) is some(trip) { @knows(trip.crew) }
+  every key: (Date, Int) {
+    if @trips.row(key) is some(trip) { @knows(trip.crew) }
   }
 }
 
@@ -258,11 +278,12 @@ pub fn State.ledger(self) -> Ledger {
 
   // `map` would copy each crew a second time.
   var crews = List<DatedCrew>()
-  for (day, trip) in take @trips.all().to_list() {
+  for ((day, _), trip) in take @trips.all().to_list() {
     crews.push(DatedCrew { day, crew: take trip.crew })
   }
 
-  prove identical(crews, @trips.entries().map(((day, trip)) => DatedCrew { day, crew: trip.crew }))
+  prove identical(crews, @trips.entries()
+    .map(((key, trip)) => DatedCrew { day: key.0, crew: trip.crew }))
   Ledger.of(crews)
 }
 
@@ -282,9 +303,11 @@ pub spec fn State.true_balance(self, person: Text) -> Int {
 
 // `last` is the day of the latest saved trip that they drove, or none if there isn't one.
 pub spec fn State.is_last_drive(self, person: Text, last: Date?) -> Bool {
-  happened = if last is some(day) { @trips.row(day)?.crew.driver == person } else { true }
-  none_is_later = every (day, trip) in @trips.entries() {
-    if trip.crew.driver == person { last is some(latest) and latest >= day }
+  happened = last is none
+    or (any (key, trip) in @trips.entries() { trip.crew.driver == person and key.0 == last })
+
+  none_is_later = every (key, trip) in @trips.entries() {
+    if trip.crew.driver == person { last is some(latest) and latest >= key.0 }
   }
 
   happened and none_is_later

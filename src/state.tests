@@ -11,9 +11,9 @@ fn sample_state() -> State {
   for id in ["ann", "bo", "cy"] { sample.people.insert(id, Person { name: id }) }
   sample.people.insert("former bo", Person { name: "bo", has_left: true })
   sample.people.insert("ed", Person { name: "ed", has_left: true })
-  sample.trips.insert(march(1), trip_by("ann", crew_of("ann", ["bo"])))
-  sample.corrections.insert((march(2), 0), removal_by("cy"))
-  sample.reports.insert((march(1), "bo"), Private("bo", Report { text: "I was ill" }))
+  sample.trips.insert((march(1), 1), trip_by("ann", crew_of("ann", ["bo"])))
+  sample.corrections.insert((march(2), 2, 0), removal_by("cy"))
+  sample.reports.insert((march(1), 1, "bo"), Private("bo", Report { text: "I was ill" }))
   for day in [1, 3] {
     sample.rides.insert((march(day), "ann"), Ride { offers_car: true })
   }
@@ -111,28 +111,28 @@ test "only a coordinator changes the settings" {
 
 test "only its driver or a coordinator records a trip, and in their own name" {
   crew = crew_of("ann", ["bo"])
-  expect who_may(db => db.trips.put(march(2), trip_by("ann", crew))) == ["ann"]
-  expect who_may(db => db.trips.put(march(2), trip_by("bo", crew))).is_empty()
-  expect who_may(db => db.trips.put(march(2), trip_by("cy", crew))) == ["cy"]
+  expect who_may(db => db.trips.put((march(2), 1), trip_by("ann", crew))) == ["ann"]
+  expect who_may(db => db.trips.put((march(2), 1), trip_by("bo", crew))).is_empty()
+  expect who_may(db => db.trips.put((march(2), 1), trip_by("cy", crew))) == ["cy"]
 }
 
 test "no trip is recorded for a day that hasn't come" {
-  expect who_may(db => db.trips.put(march(3), trip_by("cy", crew_of("cy", ["bo"])))).is_empty()
+  expect who_may(db => db.trips.put((march(3), 1), trip_by("cy", crew_of("cy", ["bo"])))).is_empty()
 }
 
 test "no trip is recorded for a year before 2000" {
   year = each(0, 1999, 2000)
   (day, trip) = (Date.of(year, 6, 1) else never, trip_by("cy", crew_of("cy", ["bo"])))
-  expect is_allowed("cy", db => db.trips.put(day, trip)) == (year == 2000)
+  expect is_allowed("cy", db => db.trips.put((day, 1), trip)) == (year == 2000)
 }
 
 test "a trip that's already saved for such a year can still be removed" {
   day = Date.of(1027, 2, 25) else never
   var before = sample_state(), tx = saved_state.fake_tx("cy", now(), Role.coordinator.rank())
-  before.trips.insert(day, removal_by("cy").was)
+  before.trips.insert((day, 1), removal_by("cy").was)
   var after = copy before
-  after.trips.remove(day)
-  after.corrections.insert((day, 0), removal_by("cy"))
+  after.trips.remove((day, 1))
+  after.corrections.insert((day, 1, 0), removal_by("cy"))
   saved_state.run_rules(before, after, edit tx)
   expect tx.broken_rule is none
 }
@@ -140,20 +140,25 @@ test "a trip that's already saved for such a year can still be removed" {
 test "only a coordinator records a trip more than 14 days back" {
   (days_back, by) = (each(0, 14, 15, 9000), each("ann", "cy"))
   (day, trip) = (march(2).plus_days(-days_back) else never, trip_by(by, crew_of("ann", ["bo"])))
-  expect is_allowed(by, db => db.trips.put(day, trip)) == (by == "cy" or days_back <= 14)
+  expect is_allowed(by, db => db.trips.put((day, 1), trip)) == (by == "cy" or days_back <= 14)
 }
 
 test "only a coordinator includes someone who has left and has no tick for that day" {
   crew = each(crew_of("ann", ["ed"]), crew_of("ann", ["bo", "ed"]), crew_of("ed", ["ann"]))
   (day, by) = (each(25, 26, 27), each(crew.driver, "cy"))
-  expect is_allowed(by, db => db.trips.put(february(day), trip_by(by, crew)))
+  expect is_allowed(by, db => db.trips.put((february(day), 1), trip_by(by, crew)))
     == (by == "cy" or day == 26)
+}
+
+test "a new trip never takes the place of one that was removed" {
+  expect broken_rule("cy", db => db.trips.put((march(2), 2), trip_by("cy", crew_of("cy", ["bo"]))))
+    == "a new trip never takes the place of one that was removed"
 }
 
 test "a saved trip isn't replaced or removed without a correction" {
   second = trip_by(each("bo", "cy"), crew_of("bo", ["ann"]))
-  expect who_may(db => db.trips.put(march(1), second)).is_empty()
-  expect who_may(db => db.trips.remove(march(1))).is_empty()
+  expect who_may(db => db.trips.put((march(1), 1), second)).is_empty()
+  expect who_may(db => db.trips.remove((march(1), 1))).is_empty()
 }
 
 fn removal_by(by: Str) -> Correction {
@@ -163,8 +168,8 @@ fn removal_by(by: Str) -> Correction {
 
 fn broken_by_removal(user_id: Str, correction: Correction) -> Text? {
   broken_rule(user_id, db => {
-    db.trips.remove(march(1))
-    db.corrections.put((march(1), 0), correction)
+    db.trips.remove((march(1), 1))
+    db.corrections.put((march(1), 1, 0), correction)
   })
 }
 
@@ -190,15 +195,15 @@ test "nobody adds a correction when no trip has changed" {
   (by, day) = (each("ann", "cy"), march(each(1, 3)))
   became: Crew? = each(none, crew_of("ann", ["bo"]), crew_of("bo", ["ann"]))
   correction = Correction { ..removal_by(by), became }
-  expect broken_rule(each("ann", "cy"), db => db.corrections.put((day, 0), correction))
+  expect broken_rule(each("ann", "cy"), db => db.corrections.put((day, 1, 0), correction))
     == untrue_correction
 }
 
 test "a second correction can't be slipped in beside a true one" {
-  key = each((march(1), 1), (march(1), -1), (march(2), 1))
+  key = each((march(1), 1, 1), (march(1), 1, -1), (march(1), 2, 0), (march(2), 2, 1))
   broken = broken_rule("cy", db => {
-    db.trips.remove(march(1))
-    db.corrections.put((march(1), 0), removal_by("cy"))
+    db.trips.remove((march(1), 1))
+    db.corrections.put((march(1), 1, 0), removal_by("cy"))
     db.corrections.put(key, removal_by("cy"))
   })
 
@@ -207,8 +212,8 @@ test "a second correction can't be slipped in beside a true one" {
 
 fn who_may_correct(corrected: Trip) -> List<Text> {
   who_may(db => {
-    db.trips.put(march(1), corrected)
-    db.corrections.put((march(1), 0), Correction { ..removal_by("cy"), became: corrected.crew })
+    db.trips.put((march(1), 1), corrected)
+    db.corrections.put((march(1), 1, 0), Correction { ..removal_by("cy"), became: corrected.crew })
   })
 }
 
@@ -219,17 +224,17 @@ test "a trip always says who first recorded it, and when" {
   expect who_may_correct(Trip { ..corrected, recorded_at: now() + 1h }).is_empty()
 
   backdated = Trip { ..trip_by("ann", crew_of("ann", ["bo"])), recorded_at: now() - 1h }
-  expect who_may(db => db.trips.put(march(2), backdated)).is_empty()
+  expect who_may(db => db.trips.put((march(2), 1), backdated)).is_empty()
 }
 
 test "corrections are never edited or removed" {
-  expect who_may(db => db.corrections.remove((march(2), 0))).is_empty()
-  expect who_may(db => db.corrections.put((march(2), 0), removal_by("bo"))).is_empty()
+  expect who_may(db => db.corrections.remove((march(2), 2, 0))).is_empty()
+  expect who_may(db => db.corrections.put((march(2), 2, 0), removal_by("bo"))).is_empty()
 }
 
 test "everyone on a trip is in the ledger, and stays there" {
   crew = each(crew_of("cy", ["stranger"]), crew_of("stranger", ["cy"]))
-  expect who_may(db => db.trips.put(march(2), trip_by("cy", crew))).is_empty()
+  expect who_may(db => db.trips.put((march(2), 1), trip_by("cy", crew))).is_empty()
   expect who_may(db => db.people.remove("bo")).is_empty()
 }
 
@@ -241,8 +246,8 @@ test "only you tick your days, and only until they've passed" {
 
 test "only you write your report, and only you or a coordinator close it" {
   rewritten = Private("bo", Report { text: "All is well" })
-  expect who_may(db => db.reports.put((march(1), "bo"), rewritten)) == ["bo"]
-  expect who_may(db => db.reports.remove((march(1), "bo"))) == ["bo", "cy"]
+  expect who_may(db => db.reports.put((march(1), 1, "bo"), rewritten)) == ["bo"]
+  expect who_may(db => db.reports.remove((march(1), 1, "bo"))) == ["bo", "cy"]
 }
 
 test "someone else only removes your tick if you're leaving, and its day hasn't passed" {

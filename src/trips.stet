@@ -16,6 +16,8 @@ pub const first_year = 2000
 pub const too_old_message =
   "That day is more than {access.max_days_back} days ago. Ask a coordinator to record its trip."
 
+pub const missing_message = "There's no such trip. It may have just been removed."
+
 // A trip as a form has it. The driver is aboard whether or not `came` lists them.
 pub data Roster { driver: Text, came: List<Text> }
 
@@ -23,13 +25,14 @@ pub data Roster { driver: Text, came: List<Text> }
 pub data Aboard { key id: Text, name: Text, change: Int }
 pub data TripSummary { driver: Aboard, passengers: List<Aboard> }
 
-pub data ListedTrip { key date: Date, driver: Text, passengers: Text, head_count: Int }
+pub data ListedTrip { date: Date, number: Int, driver: Text, passengers: Text, head_count: Int }
 
 pub ListedTrip is fields.Fields
 
 export query list(_: User, db: State) -> List<ListedTrip> {
-  db.trips.all().to_list().map(((date, trip)) => ListedTrip {
+  db.trips.all().to_list().map((((date, number), trip)) => ListedTrip {
     date,
+    number,
     driver: db.name_of(trip.crew.driver),
     passengers: summary(db, trip.crew).passengers.map(it => it.name).join(", "),
     head_count: trip.crew.head_count(),
@@ -82,7 +85,7 @@ pub fn crew_from(db: State, roster: Roster) -> Crew {
 
 export mutation record(user: User, edit db: State, edit tx: Tx, day: Date, roster: Roster) {
   // Only the first record of a day is saved, even if the second is a coordinator's.
-  claim if (old db).trips.has(day) { fails }
+  claim if (old db).trips.count_under(day) > 0 { fails }
 
   // A first record is accepted exactly when it's valid.
   spec today = (old db).today((old tx).now)
@@ -96,15 +99,18 @@ export mutation record(user: User, edit db: State, edit tx: Tx, day: Date, roste
   spec member_may = roster.driver == user.id and is_recent and leavers_ticked
   spec is_allowed = member_may or user.role >= Role.coordinator.rank()
   spec is_in_range = day.year >= 2000 and day <= today
-  spec is_open = is_in_range and not (old db).trips.has(day)
+  spec is_open = is_in_range and (old db).trips.count_under(day) == 0
   claim succeeds == (is_allowed and is_open and roster.is_valid(old db))
 
-  // It saves that crew on that day, and changes nothing else.
+  // It saves that crew as a new trip on that day, and changes nothing else.
+  spec key = (day, unused_number(old db, day))
   claim if succeeds {
-    db.trips.row(day) is some(saved) and roster.describes(saved.crew)
+    (old db).trips.row(key) is none
+      and db.trips.row(key) is some(saved)
+      and roster.describes(saved.crew)
   }
 
-  claim db.trips.differs_only_at((old db).trips, day)
+  claim db.trips.differs_only_at((old db).trips, key)
   claim identical(db, State { ..old db, trips: db.trips })
   claim if fails { identical(db, old db) }
 
@@ -112,7 +118,7 @@ export mutation record(user: User, edit db: State, edit tx: Tx, day: Date, roste
     fail calls.forbidden("Only its driver or a coordinator can record a trip.")
   }
 
-  if db.trips.get(day) is some(first) {
+  if db.trips.all().under(day).values().first() is some(first) {
     fail calls.invalid(
       "{db.name_of(first.recorded_by)} has already recorded this day's trip, so yours wasn't saved."
     )
@@ -132,7 +138,15 @@ export mutation record(user: User, edit db: State, edit tx: Tx, day: Date, roste
 
   crew = crew_from(db, roster)
   check_may_include(db, user, day, crew)
-  db.trips.insert(day, Trip { crew, recorded_by: user.id, recorded_at: tx.now })
+  trip = Trip { crew, recorded_by: user.id, recorded_at: tx.now }
+  db.trips.insert((day, unused_number(db, day)), trip)
+}
+
+// A trip that was removed keeps its number, since its corrections and reports go by that.
+fn unused_number(db: State, day: Date) -> Int {
+  var number = 1
+  while db.trips.has((day, number)) or db.corrections.count_under((day, number)) > 0 { number += 1 }
+  number
 }
 
 fn check_may_include(db: State, user: User, day: Date, crew: Crew) {

@@ -6,13 +6,13 @@ import locale
 import time { Date }
 import widgets/dialog
 import ../../src/corrections { Event }
-import ../../src/days { Choice }
-import ../../src/trips { Roster, TripSummary }
+import ../../src/days { Choice, SavedTrip }
+import ../../src/trips { TripSummary }
 import ./layout { Field }
 import ./trip_forms { RosterFields }
 
-pub view CorrectionButtons(date: Date, roster: Roster, choices: List<Choice>) {
-  live decision = calls.deciding_on(roster)
+pub view CorrectionButtons(date: Date, trip: SavedTrip, choices: List<Choice>) {
+  live decision = calls.deciding_on(trip.roster)
   var is_correcting = false
   var is_removing = false
 
@@ -24,17 +24,12 @@ pub view CorrectionButtons(date: Date, roster: Roster, choices: List<Choice>) {
   </div>
   if @is_correcting {
     <dialog.AlertDialog aria-label="Correct the trip" on.close={@is_correcting = false}>
-      <CorrectionForm
-        date={date}
-        roster={roster}
-        choices={choices}
-        on.close={@is_correcting = false}
-      />
+      <CorrectionForm date={date} trip={trip} choices={choices} on.close={@is_correcting = false}/>
     </dialog.AlertDialog>
   }
   if @is_removing {
     <dialog.AlertDialog aria-label="Remove the trip" on.close={@is_removing = false}>
-      <form on.submit={await Server.corrections.remove(date, @decision.seen, form)}>
+      <form on.submit={await Server.corrections.remove(date, trip.number, @decision.seen, form)}>
         <h2>"Remove the trip?"</h2>
         <p>"It will stop counting toward anyone's balance, and will stay in this day's history."</p>
         <Field label="What was wrong" name="reason" required autofocus autocomplete="off"/>
@@ -47,19 +42,19 @@ pub view CorrectionButtons(date: Date, roster: Roster, choices: List<Choice>) {
   }
 }
 
-view CorrectionForm(date: Date, roster: Roster, choices: List<Choice>, on.close) {
-  var draft = Draft.of(roster)
+view CorrectionForm(date: Date, trip: SavedTrip, choices: List<Choice>, on.close) {
+  var draft = Draft.of(trip.roster)
 
   <form
     edits={edit @draft}
-    key={date}
+    key="{date} {trip.number}"
     on.submit={
-      await Server.corrections.correct(date, form)
+      await Server.corrections.correct(date, trip.number, form)
       on.close()
     }
   >
     <h2>"Correct the trip"</h2>
-    <RosterFields roster={edit @draft} began_as={roster} choices={choices}/>
+    <RosterFields roster={edit @draft} began_as={trip.roster} choices={choices}/>
     <Field label="What was wrong" name="reason" required autocomplete="off"/>
     <footer>
       <button type="button" on.click={on.close()}>"Cancel"</button>

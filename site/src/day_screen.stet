@@ -43,11 +43,11 @@ view DayScreen(date: Date) at "/days/{date}" in Shell {
       :coming(turn, _) => <Line turn={turn} riders={@full.line}/>
       :never_recorded => <p class="muted">"If nobody drove that day, there's nothing to record."</p>
     }
-    if @full.roster is some(roster) {
+    for trip in @full.trips {
       if @me.is_coordinator {
-        <CorrectionButtons date={date} roster={roster} choices={@full.choices}/>
-      } else if @open_reports.is_empty() {
-        <ReportButton date={date}/>
+        <CorrectionButtons date={date} trip={trip} choices={@full.choices}/>
+      } else if not @open_reports.any(report => report.number == trip.number) {
+        <ReportButton date={date} number={trip.number}/>
       }
     }
     if not @history.is_empty() { <History events={@history}/> }

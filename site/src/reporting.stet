@@ -7,7 +7,7 @@ import ../../src/reports { OpenReport }
 import ./layout { Field }
 import ./words
 
-pub view ReportButton(date: Date) {
+pub view ReportButton(date: Date, number: Int) {
   var is_open = false
 
   <div><button on.click={@is_open = true}><Icon name={icons.flag}/>"Report a mistake"</button></div>
@@ -15,7 +15,7 @@ pub view ReportButton(date: Date) {
     <dialog.AlertDialog aria-label="Your report" on.close={@is_open = false}>
       <form
         on.submit={
-          await Server.reports.send(date, form)
+          await Server.reports.send(date, number, form)
           @is_open = false
         }
       >
@@ -32,7 +32,7 @@ pub view ReportButton(date: Date) {
 }
 
 pub view OpenReports(reports: List<OpenReport>, my_id: Str) {
-  for report in reports key "{report.day} {report.author_id}" {
+  for report in reports key "{report.day} {report.number} {report.author_id}" {
     <ReportRow report={report} is_mine={report.author_id == my_id}/>
   }
 }

@@ -16,7 +16,8 @@ view TripsScreen() at "/trips" in Shell {
     data_table.column("passengers", "Passengers", sortable: false, cell_class: "wrap"),
     data_table.column("head_count", "Aboard"),
   ]
-  live table = data_table.table(@listed, it => "{it.date}", @columns, default_sort: "-date")
+  live table =
+    data_table.table(@listed, it => "{it.date} {it.number}", @columns, default_sort: "-date")
 
   fn open_day(date: Date) { router.push("/days/{date}") }
 

@@ -9,6 +9,9 @@ import ./trips { Roster, TripSummary, crew_from, roster_of, summary }
 pub type Change = recorded(TripSummary) | corrected(TripSummary) | removed
 pub data Event { by: Text, at: Moment, change: Change, reason: Text? = none }
 
+// `trip` is as it is now, or as it was when it was removed. The events are oldest first.
+pub data TripHistory { number: Int, trip: TripSummary, is_removed: Bool, events: List<Event> }
+
 export mutation correct(
   _: Staff,
   edit db: State,
@@ -96,21 +99,31 @@ spec fn is_one_correction(
     and identical(after, State { ..before, trips: after.trips, corrections: after.corrections })
 }
 
-// All that has been recorded for a day, oldest first.
-export query history(_: User, db: State, day: Date) -> List<Event> {
-  var events = List<Event>(), is_new_trip = true
-  for Correction { by, at, reason, was, became } in db.corrections.all().under(day).values() {
-    if is_new_trip { events.push(recording_of(db, was)) }
+// Each trip that a day has had, in the order that they were recorded.
+export query history(_: User, db: State, day: Date) -> List<TripHistory> {
+  numbers = db.trips.all().under(day).keys().map(key => key.1)
+    + db.corrections.all().under(day).keys().map(key => key.1)
+  Set.of(numbers).keys().sorted().flat_map(number => histories_of(db, day, number))
+}
+
+// Only the number 0 can have had several trips, so a removal ends one of them.
+fn histories_of(db: State, day: Date, number: Int) -> List<TripHistory> {
+  var histories = List<TripHistory>(), changes = List<Event>()
+  for Correction { by, at, reason, was, became } in db.corrections.all()
+      .under((day, number))
+      .values() {
+    if changes.is_empty() { changes.push(recording_of(db, was)) }
     change: Change = if became is some(crew) { :corrected(summary(db, crew)) } else { :removed }
-    events.push(Event { by: db.name_of(by), at, change, reason })
-    is_new_trip = became is none
+    changes.push(Event { by: db.name_of(by), at, change, reason })
+    if became is none {
+      events = replace(edit changes, [])
+      histories.push(TripHistory { number, trip: summary(db, was.crew), is_removed: true, events })
+    }
   }
 
-  if is_new_trip and db.trips.all().under(day).values().first() is some(trip) {
-    events.push(recording_of(db, trip))
-  }
-
-  events
+  trip = db.trips.get((day, number)) else return histories
+  events = if changes.is_empty() { [recording_of(db, trip)] } else { changes }
+  histories + [TripHistory { number, trip: summary(db, trip.crew), is_removed: false, events }]
 }
 
 fn recording_of(db: State, trip: Trip) -> Event {

@@ -87,7 +87,7 @@ test "when two coordinators act on the same trip at once, neither undoes the oth
       })
 
       expect replies.count(reply => reply.status() == 200) == 1
-      expect di.client.send(Server.corrections.history(day)).size == 2
+      expect di.client.send(Server.corrections.history(day)).map(it => it.events.size) == [2]
     })
   })
 }
@@ -115,12 +115,12 @@ test "a coordinator corrects and removes a trip, and members see its history" wi
     cy.drove(february(26), [bo])
 
     anns = ann.client.open_tab("/days/2027-02-26")
-    expect anns.texts(css(".history .what")) == [
+    expect anns.texts(css(".removed .history .what")) == [
       "Ann recorded that Ann drove Bo, Cy, and Di.",
       "Di corrected it: Bo drove Ann and Di.",
       "Di removed the trip.",
-      "Cy recorded that Cy drove Bo.",
     ]
+    expect anns.texts(css(".trip .history .what")) == ["Cy recorded that Cy drove Bo."]
     expect anns.texts(css(".history q")) == ["Cy was ill", "Wrong day"]
     expect not anns.is_visible("Correct this trip") and not anns.is_visible("Remove this trip")
   })
@@ -136,7 +136,7 @@ test "a form that was opened before someone else's correction doesn't undo it" w
     correct_to(coworker("Ed", 0, :coordinator), february(26), roster(bo, [cy]))
     tab.click("Save correction")
     expect tab.has_text(css("dialog"), "while you were editing")
-    expect di.client.send(Server.corrections.history(february(26))).map(it => it.by)
+    expect di.client.send(Server.corrections.history(february(26)))[0].events.map(it => it.by)
       == ["Ann", "Ed"]
   })
 }

@@ -5,13 +5,13 @@ import ./access
 import ./names
 import ./plan { Day }
 import ./state { State }
-import ./trips { Roster, roster_of }
+import ./trips { Roster, TripSummary, roster_of }
 import ./turn { Rider }
 
 // Someone whom the user can put on a trip. `may_be_driver` says whether that can be as its driver.
 pub data Choice { key id: Text, name: Text, seats: Int, has_left: Bool, may_be_driver: Bool }
 
-pub data SavedTrip { key number: Int, roster: Roster }
+pub data SavedTrip { key number: Int, roster: Roster, summary: TripSummary }
 
 pub data DayInFull {
   day: Day,
@@ -34,10 +34,11 @@ export query get(user: User, db: State, now: Now, date: Date) -> DayInFull {
     line: day.riders.sorted_by(rider => rider.place_in_line()),
     day,
     choices: choices_for(db, user, date),
-    trips: db.trips.all()
-      .under(date)
-      .to_list()
-      .map((((_, number), trip)) => SavedTrip { number, roster: roster_of(trip.crew) }),
+    trips: db.trips.all().under(date).to_list().map((((_, number), trip)) => SavedTrip {
+      number,
+      roster: roster_of(trip.crew),
+      summary: trips.summary(db, trip.crew),
+    }),
     may_record: date.year >= trips.first_year and date <= today and not has_trip and not is_too_old,
     refusal: if is_too_old and not has_trip { trips.too_old_message } else { none },
   }

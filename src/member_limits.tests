@@ -58,7 +58,7 @@ test "a coordinator records and corrects a trip of any age, and a member can rep
     tab.click("Report a mistake")
     tab.type("What's wrong", "Cy came too")
     tab.click("Send")
-    expect di.client.send(Server.reports.list()).map(it => it.text) == ["Cy came too"]
+    expect di.client.send(Server.reports.list()).map(it => it.report.text) == ["Cy came too"]
     correct_to(di, day, roster(ann, [bo, cy]))
     expect shown_balances(bo) == ["Ann +0.67", "Bo −0.33", "Cy −0.33"]
   })

@@ -220,7 +220,7 @@ fn expect_agreement(viewer: Coworker, model: Model) {
   expect shown.map(day => status_text(day.status)) == weekdays.map(day => model.status(day))
   for day in weekdays {
     expect shown[day - 1].riders.map(it => it.name) == model.riders(day).map(who => model.name(who))
-    expect viewer.client.send(Server.corrections.history(march(day))).size
+    expect viewer.client.send(Server.corrections.history(march(day))).sum(it => it.events.size)
       == model.events.count(it => it == day)
   }
 

@@ -6,15 +6,26 @@ import server/private_rows { Private }
 import ./access
 import ./roles { Role }
 import ./state { Explanation, Report, State }
-import ./trips
+import ./trips { TripSummary }
 
 pub data OpenReport { day: Date, number: Int, author_id: Text, author: Text, text: Text }
 
+// The trip is kept apart from the report, so that correcting one doesn't get in the way of closing
+// the other.
+pub data ListedReport {
+  report: OpenReport,
+  trip: TripSummary,  // As it is now, or as it was when it was removed.
+  is_removed: Bool,
+  may_mean_earlier_trip: Bool,
+}
+
 // The reports that the user may read, with the earliest day's first.
-export query list(user: User, db: State) -> List<OpenReport> {
+export query list(user: User, db: State) -> List<ListedReport> {
   // A member gets just their own, and a coordinator gets them all.
   claim succeeds and every key: (Date, Int, Text) {
-    (any report in result { (report.day, report.number, report.author_id) == key })
+    (any it in result {
+      (it.report.day, it.report.number, it.report.author_id) == key
+    })
       == (db.reports.row(key) is some(stored)
         and (stored.owner == user.id or user.role >= Role.coordinator.rank()))
   }
@@ -28,21 +39,29 @@ export mutation send(user: User, edit db: State, day: Date, number: Int, text: E
     fail calls.invalid("You've already reported this trip. Withdraw that report to write another.")
   }
 
-  db.reports.insert((day, number, user.id), Private(user.id, Report { text }))
+  db.reports.insert((day, number, user.id), Private(user.id, Report { text, named_its_trip: true }))
 }
 
 // Its author withdraws it, or a coordinator has dealt with it.
 export mutation close(user: User, edit db: State, seen: calls.Seen<OpenReport>) {
   OpenReport { day, number, author_id, .. } = seen.value
-  report = find(db, user, (day, number, author_id))
+  listed = find(db, user, (day, number, author_id))
     else fail calls.not_found("That report is no longer open.")
-  seen.check_unchanged(report)
+  seen.check_unchanged(listed.report)
   db.reports.remove((day, number, author_id))
 }
 
-fn find(db: State, user: User, key: (Date, Int, Text)) -> OpenReport? {
+fn find(db: State, user: User, key: (Date, Int, Text)) -> ListedReport? {
   (day, number, author_id) = key
   stored = try db.reports.get(key)
   report = try access.report(user, stored)
-  OpenReport { day, number, author_id, author: db.name_of(author_id), text: report.text }
+  saved = db.trips.get((day, number))
+  removals = db.corrections.all().under((day, number)).values().filter(it => it.became is none)
+  trip = saved else removals.last()?.was else panic("a trip only goes by a removal")
+  ListedReport {
+    report: OpenReport { day, number, author_id, author: db.name_of(author_id), text: report.text },
+    trip: trips.summary(db, trip.crew),
+    is_removed: saved is none,
+    may_mean_earlier_trip: not report.named_its_trip and removals.size + Int(saved is not none) > 1,
+  }
 }

@@ -1,7 +1,8 @@
 import test_tabs { css }
 import server/scenarios { becomes_true }
+import ./corrections { correct_to, saved_roster }
 import ./main { play }
-import ./office { Office, february, office_with_trips }
+import ./office { Office, february, office_with_trips, roster }
 
 with scenarios
 
@@ -12,12 +13,14 @@ test "a member reports a mistake, and a coordinator sees it and settles it" with
     cys.click("Report a mistake")
     cys.type("What's wrong", "I was ill")
     cys.click("Send")
-    expect cys.texts(css(".report span")) == ["You reported Friday, Feb 26: I was ill"]
+    expect cys.texts(css(".report span"))
+      == ["You reported a trip on Friday, Feb 26 (Ann drove Bo, Cy, and Di): I was ill"]
 
     dis = di.client.open_tab("/days/2027-02-24")
     expect dis.count(css(".report")) == 0
     dis.click("Week")
-    expect dis.texts(css(".report span")) == ["Cy reported Friday, Feb 26: I was ill"]
+    expect dis.texts(css(".report span"))
+      == ["Cy reported a trip on Friday, Feb 26 (Ann drove Bo, Cy, and Di): I was ill"]
     dis.click("Friday, Feb 26")
     dis.click("Mark as settled")
     expect becomes_true(5s, () => cys.is_visible("Report a mistake"))
@@ -28,7 +31,7 @@ test "another member can't read or close a report, but its author can withdraw i
   play(() => {
     Office { ann, cy, di, .. } = office_with_trips()
     cy.client.send(Server.reports.send(february(26), 1, "I was ill"))
-    closing = Server.reports.close(calls.Seen.of(cy.client.send(Server.reports.list())[0]))
+    closing = Server.reports.close(calls.Seen.of(cy.client.send(Server.reports.list())[0].report))
     expect ann.client.send(Server.reports.list()).is_empty()
     expect ann.client.send(closing) fails e and e.kind is :not_found
     cy.client.send(closing)
@@ -44,5 +47,30 @@ test "a report needs a trip, and each member has one open report for it" {
     cy.send(Server.reports.send(february(26), 1, "I was ill"))
     expect cy.send(Server.reports.send(february(26), 1, "Again")) fails e
       and e.message.contains("already reported")
+  })
+}
+
+test "a report stays with its trip when that's corrected or removed" with test_tabs {
+  play(() => {
+    (Office { ann, bo, cy, di }, day) = (office_with_trips(), february(26))
+    cy.client.send(Server.reports.send(day, 1, "Bo drove"))
+    first_seen = calls.Seen.of(di.client.send(Server.reports.list())[0].report)
+    correct_to(di, day, roster(bo, [cy]))
+    tab = cy.client.open_tab("/days/2027-02-26")
+    expect tab.texts(css(".trip .report span"))
+      == ["You reported a trip on Friday, Feb 26 (Bo drove Cy): Bo drove"]
+
+    di.client.send(Server.corrections.remove(day, 1, calls.Seen.of(saved_roster(di, day)), "Snow"))
+    ann.drove(day, [cy])
+    tab.reload()
+    expect tab.texts(css(".removed .report span"))
+      == ["You reported a removed trip on Friday, Feb 26 (Bo drove Cy): Bo drove"]
+    expect tab.count(css(".trip .report")) == 0
+
+    tab.click("Report a mistake")
+    tab.type("What's wrong", "I was ill")
+    tab.click("Send")
+    di.client.send(Server.reports.close(first_seen))
+    expect di.client.send(Server.reports.list()).map(it => it.report.text) == ["I was ill"]
   })
 }

@@ -41,7 +41,8 @@ pub data Trip { crew: Crew, recorded_by: Text, recorded_at: Moment }
 pub data Correction { by: Text, at: Moment, reason: Explanation, was: Trip, became: Crew? }
 
 // What a member says is wrong with a trip. It may blame a coworker, so it's private.
-pub data Report { text: Explanation }
+// `named_its_trip` is false if an earlier release saved it, with only its day.
+pub data Report { text: Explanation, named_its_trip: Bool = false }
 
 pub type State {
   pub settings: Settings = Settings {},

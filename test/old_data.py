@@ -15,13 +15,34 @@ from built_server import EMAIL, PASSWORD, call, server
 # As that release showed them.
 BALANCES = {"Admin": -90_090, "Ann": 150_150, "Bo": -30_030, "Cy": -30_030}
 
+# Nothing that was saved says which of the 3rd's two trips its report is about.
+REPORTS = [
+    ("Cy drove", "Cy Ann Bo", False, False),
+    ("It snowed", "Bo Cy", True, False),
+    ("Ann came too", "Bo Cy", False, True),
+]
+
 
 def balances():
     return {row["name"]: row["balance"] for row in call("balances/list")}
 
 
-def reasons(day):
-    return [event.get("reason") for event in call("corrections/history", day=f"2026-12-0{day}")]
+def crew(trip):
+    return " ".join(person["name"] for person in [trip["driver"], *trip["passengers"]])
+
+
+def trips(day):
+    return [
+        (crew(history["trip"]), history["is_removed"], [event["reason"] for event in history["events"][1:]])
+        for history in call("corrections/history", day=f"2026-12-0{day}")
+    ]
+
+
+def reports():
+    return [
+        (listed["report"]["text"], crew(listed["trip"]), listed["is_removed"], listed["may_mean_earlier_trip"])
+        for listed in call("reports/list")
+    ]
 
 
 subprocess.run(["tar", "-xzf", os.path.join(os.path.dirname(__file__), "old_data.tar.gz")], check=True)
@@ -31,7 +52,22 @@ for _ in range(2):
     with server():
         call("account/sign_in", email=EMAIL, password=PASSWORD)
         assert balances() == BALANCES
-        assert reasons(1) == [None, "It was Cy's car"]
-        assert reasons(2) == [None, "Snow day"]
-        assert reasons(3) == [None, "Wrong day", None, "Cy, not Ann"]
-        assert [report["text"] for report in call("reports/list")] == ["Cy drove", "It snowed", "Ann came too"]
+        assert trips(1) == [("Cy Ann Bo", False, ["It was Cy's car"])]
+        assert trips(2) == [("Bo Cy", True, ["Snow day"])]
+        assert trips(3) == [("Ann Cy", True, ["Wrong day"]), ("Bo Cy", False, ["Cy, not Ann"])]
+        assert trips(4) == [("Ann Admin Bo Cy", False, [])]
+        assert reports() == REPORTS
+
+# A new trip inherits nothing from an old one, and an old one can still be changed.
+with server():
+    ids = {row["name"]: row["id"] for row in call("balances/list")}
+    call("trips/record", day="2026-12-02", roster={"driver": ids["Ann"], "came": [ids["Bo"]]})
+    assert trips(2) == [("Bo Cy", True, ["Snow day"]), ("Ann Bo", False, [])]
+    assert reports() == REPORTS
+
+    call("reports/close", seen=call("reports/list")[2]["report"])
+    call("reports/send", day="2026-12-03", number=0, text="Nobody went")
+    [saved] = call("days/get", date="2026-12-03")["trips"]
+    call("corrections/remove", day="2026-12-03", number=0, seen=saved["roster"], reason="A holiday")
+    assert trips(3) == [("Ann Cy", True, ["Wrong day"]), ("Bo Cy", True, ["Cy, not Ann", "A holiday"])]
+    assert reports()[2] == ("Nobody went", "Bo Cy", True, False)

@@ -7,9 +7,9 @@ import time { Date }
 import widgets/dialog
 import ../../src/corrections { Event }
 import ../../src/days { Choice, SavedTrip }
-import ../../src/trips { TripSummary }
 import ./layout { Field }
 import ./trip_forms { RosterFields }
+import ./words
 
 pub view CorrectionButtons(date: Date, trip: SavedTrip, choices: List<Choice>) {
   live decision = calls.deciding_on(trip.roster)
@@ -30,7 +30,7 @@ pub view CorrectionButtons(date: Date, trip: SavedTrip, choices: List<Choice>) {
   if @is_removing {
     <dialog.AlertDialog aria-label="Remove the trip" on.close={@is_removing = false}>
       <form on.submit={await Server.corrections.remove(date, trip.number, @decision.seen, form)}>
-        <h2>"Remove the trip?"</h2>
+        <hgroup><h2>"Remove the trip?"</h2><p>"{words.who_drove_whom(trip.summary)}."</p></hgroup>
         <p>"It will stop counting toward anyone's balance, and will stay in this day's history."</p>
         <Field label="What was wrong" name="reason" required autofocus autocomplete="off"/>
         <footer>
@@ -53,7 +53,9 @@ view CorrectionForm(date: Date, trip: SavedTrip, choices: List<Choice>, on.close
       on.close()
     }
   >
-    <h2>"Correct the trip"</h2>
+    <hgroup>
+      <h2>"Correct the trip"</h2><p>"It says that {words.who_drove_whom(trip.summary)}."</p>
+    </hgroup>
     <RosterFields roster={edit @draft} began_as={trip.roster} choices={choices}/>
     <Field label="What was wrong" name="reason" required autocomplete="off"/>
     <footer>
@@ -64,30 +66,24 @@ view CorrectionForm(date: Date, trip: SavedTrip, choices: List<Choice>, on.close
 }
 
 pub view History(events: List<Event>) {
-  <section>
-    <h2>"History"</h2>
-    <ol class="list history">
-      for i, event in events key i {
-        <li>
-          <div>
-            <span class="what">
-              match event.change {
-                :recorded(trip) => "{event.by} recorded that {describe(trip)}."
-                :corrected(trip) => "{event.by} corrected it: {describe(trip)}."
-                :removed => "{event.by} removed the trip."
-              }
-            </span>
-            <small>
-              {locale.date_time(event.at)}
-              if event.reason is some(reason) { " · " <q>{reason}</q> }
-            </small>
-          </div>
-        </li>
-      }
-    </ol>
-  </section>
-}
-
-fn describe(trip: TripSummary) -> Text {
-  "{trip.driver.name} drove {locale.list(trip.passengers.map(passenger => passenger.name))}"
+  <h3>"History"</h3>
+  <ol class="list history">
+    for i, event in events key i {
+      <li>
+        <div>
+          <span class="what">
+            match event.change {
+              :recorded(trip) => "{event.by} recorded that {words.who_drove_whom(trip)}."
+              :corrected(trip) => "{event.by} corrected it: {words.who_drove_whom(trip)}."
+              :removed => "{event.by} removed the trip."
+            }
+          </span>
+          <small>
+            {locale.date_time(event.at)}
+            if event.reason is some(reason) { " · " <q>{reason}</q> }
+          </small>
+        </div>
+      </li>
+    }
+  </ol>
 }

@@ -3,26 +3,24 @@ import avatar { Avatar }
 import icons { Icon }
 import locale
 import time { Date }
-import ../../share/leaving
 import ../../src/corrections
 import ../../src/days
 import ../../src/profile
 import ../../src/reports
-import ../../src/trips { Roster, TripSummary }
+import ../../src/trips { Roster }
 import ../../src/turn { Rider, Turn }
 import ./amount { Amount }
-import ./correcting { CorrectionButtons, History }
 import ./layout { Shell }
-import ./reporting { OpenReports, ReportButton }
+import ./trip_cards { RemovedTrips, TripCard }
 import ./trip_forms { RecordForm }
 import ./words
 
 view DayScreen(date: Date) at "/days/{date}" in Shell {
   live me = await Server.profile.me()
   live full = await Server.days.get(date)
-  live history = await Server.corrections.history(date)
+  live histories = await Server.corrections.history(date)
   live all_reports = await Server.reports.list()
-  live open_reports = @all_reports.filter(report => report.day == date)
+  live open_reports = @all_reports.filter(listed => listed.report.day == date)
   live expected = expected_roster(@full.day.riders, @me.id)
 
   <title>{words.day_name(date)}</title>
@@ -33,24 +31,26 @@ view DayScreen(date: Date) at "/days/{date}" in Shell {
         <Icon name={icons.calendar_days}/>"See its week"
       </a>
     </header>
-    <OpenReports reports={@open_reports} my_id={@me.id}/>
+    for trip in @full.trips {
+      <TripCard
+        date={date}
+        trip={trip}
+        choices={@full.choices}
+        reports={@open_reports}
+        histories={@histories}
+        me={@me}
+      />
+    }
     if @full.may_record {
       <RecordForm date={date} expected={@expected} choices={@full.choices}/>
     }
     if @full.refusal is some(refusal) { <p class="alert">{refusal}</p> }
     match @full.day.status {
-      :recorded(trip) => <RecordedTrip trip={trip}/>
+      :recorded(_) => {}
       :coming(turn, _) => <Line turn={turn} riders={@full.line}/>
       :never_recorded => <p class="muted">"If nobody drove that day, there's nothing to record."</p>
     }
-    for trip in @full.trips {
-      if @me.is_coordinator {
-        <CorrectionButtons date={date} trip={trip} choices={@full.choices}/>
-      } else if not @open_reports.any(report => report.number == trip.number) {
-        <ReportButton date={date} number={trip.number}/>
-      }
-    }
-    if not @history.is_empty() { <History events={@history}/> }
+    <RemovedTrips histories={@histories} reports={@open_reports} my_id={@me.id}/>
   </main>
 }
 
@@ -95,24 +95,5 @@ view Line(turn: Turn, riders: List<Rider>) {
         </li>
       }
     </ol>
-  </div>
-}
-
-view RecordedTrip(trip: TripSummary) {
-  <div class="card stack">
-    <hgroup>
-      <h2>"{trip.driver.name} drove"</h2>
-      <p>{words.split(trip.passengers.size + 1, trip.driver.name)}</p>
-    </hgroup>
-    <ul class="list aboard">
-      for person in [trip.driver] + trip.passengers {
-        <li>
-          <Avatar name={leaving.without_note(person.name)}/>
-          <div class="name">{person.name}</div>
-          if person.id == trip.driver.id { <span class="badge success">"Driver"</span> }
-          <Amount points={person.change}/>
-        </li>
-      }
-    </ul>
   </div>
 }

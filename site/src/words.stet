@@ -1,6 +1,7 @@
 // How the screens word days, cars and suggestions.
 import locale
 import time { Date }
+import ../../src/trips { TripSummary }
 import ../../src/turn { Reason }
 
 // As in "Monday, Mar 1".
@@ -10,6 +11,11 @@ pub fn day_name(day: Date) -> Text {
 
 // As in "Mon, Mar 1, 2027".
 pub fn dated(day: Date) -> Text { "{locale.date(day, :short_weekday)}, {locale.date(day)}" }
+
+// As in "Ann drove Bo and Cy".
+pub fn who_drove_whom(trip: TripSummary) -> Text {
+  "{trip.driver.name} drove {locale.list(trip.passengers.map(passenger => passenger.name))}"
+}
 
 pub fn car(seats: Int?) -> Text {
   match seats {

@@ -1,0 +1,70 @@
+// The trips on a day's screen, each with its own reports and history.
+import avatar { Avatar }
+import time { Date }
+import ../../share/leaving
+import ../../src/corrections { TripHistory }
+import ../../src/days { Choice, SavedTrip }
+import ../../src/profile { Me }
+import ../../src/reports { ListedReport }
+import ./amount { Amount }
+import ./correcting { CorrectionButtons, History }
+import ./reporting { OpenReports, ReportButton }
+import ./words
+
+// `reports` and `histories` are those of the whole day.
+pub view TripCard(
+  date: Date,
+  trip: SavedTrip,
+  choices: List<Choice>,
+  reports: List<ListedReport>,
+  histories: List<TripHistory>,
+  me: Me,
+) {
+  live driver = trip.summary.driver
+  live aboard = [@driver] + trip.summary.passengers
+  live own_reports = reports.filter(listed => listed.report.number == trip.number)
+
+  <article class="card stack trip">
+    <hgroup>
+      <h2>"{@driver.name} drove"</h2>
+      <p>{words.split(@aboard.size, @driver.name)}</p>
+    </hgroup>
+    <OpenReports reports={@own_reports} my_id={me.id}/>
+    <ul class="list aboard">
+      for person in @aboard {
+        <li>
+          <Avatar name={leaving.without_note(person.name)}/>
+          <div class="name">{person.name}</div>
+          if person.id == @driver.id { <span class="badge success">"Driver"</span> }
+          <Amount points={person.change}/>
+        </li>
+      }
+    </ul>
+    if me.is_coordinator {
+      <CorrectionButtons date={date} trip={trip} choices={choices}/>
+    } else if @own_reports.is_empty() {
+      <ReportButton date={date} trip={trip}/>
+    }
+    if histories.last_where(it => it.number == trip.number) is some(history) {
+      <History events={history.events}/>
+    }
+  </article>
+}
+
+pub view RemovedTrips(histories: List<TripHistory>, reports: List<ListedReport>, my_id: Str) {
+  for i, history in histories key i {
+    if not history.is_removed { continue }
+    is_last_with_number = histories.get(i + 1)?.number != history.number
+    <article class="card stack removed">
+      <hgroup>
+        <h2>"Removed trip"</h2>
+        <p>"It said that {words.who_drove_whom(history.trip)}."</p>
+      </hgroup>
+      <OpenReports
+        reports={reports.filter(it => is_last_with_number and it.report.number == history.number)}
+        my_id={my_id}
+      />
+      <History events={history.events}/>
+    </article>
+  }
+}

@@ -21,12 +21,14 @@ export mutation correct(
   change: Edit<Roster>,
   reason: Explanation,
 ) -> Roster {
-  // It's accepted exactly when the form is up to date, and has a valid crew that's different.
+  // It's accepted exactly when the form is up to date, and has a valid crew that's different,
+  // with nobody from another of that day's trips.
   spec asked = asked_for(old db, (day, number), change)
   claim succeeds
     == (asked is some(roster)
       and (old db).trips.row((day, number)) is some(was)
       and roster.is_valid(old db)
+      and roster.is_free(old db, day, number)
       and not roster.describes(was.crew))
 
   claim if succeeds {
@@ -46,6 +48,13 @@ export mutation correct(
   crew = crew_from(db, change.over(roster_of(trip.crew)))
   if crew == trip.crew {
     fail calls.invalid("That's how the trip is already recorded.")
+  }
+
+  taken = trips.clashes(db, day, roster_of(crew), number).map(clash => clash.names)
+  if not taken.is_empty() {
+    fail calls.invalid(
+      "That would put {taken.join(" and ")} on two trips. Correct the other trip first."
+    )
   }
 
   db.trips.put((day, number), Trip { ..trip, crew })

@@ -3,8 +3,12 @@ import test_tabs { css }
 import server/scenarios { wait }
 import ./balances
 import ./main { play }
-import ./office { Coworker, Office, coworker, february, office_with_trips, roster }
+import ./office {
+  Annex, Coworker, Office, coworker, february, office_with_trips, open_annex, open_office, roster,
+  shown_balances,
+}
 import ./days
+import ./trips
 
 with scenarios
 
@@ -92,7 +96,75 @@ test "when two coordinators act on the same trip at once, neither undoes the oth
   })
 }
 
+test "a correction and a record that both want someone don't both get them" {
+  play(() => {
+    (Office { ann, bo, cy, di }, flo, day) = (open_office(), open_annex().flo, february(26))
+    ann.drove(day, [cy])
+    change = Edit.of(saved_roster(di, day), roster(ann, [cy, flo]))
+    simulate(only: [], () => {
+      replies = tasks.map_index(2, i => match i {
+        0 => di.client.post_call(Server.corrections.correct(day, 1, change, "Flo came"))
+        else => bo.client.post_call(Server.trips.record(day, roster(bo, [flo])))
+      })
+
+      expect replies.count(reply => reply.status() == 200) == 1
+      expect di.client.send(Server.balances.statement(flo.id)).entries.size == 1
+    })
+  })
+}
+
 // ## Through the page
+
+test "each of a day's trips keeps its own corrections and reports" with test_tabs {
+  play(() => {
+    (Office { ann, bo, cy, di }, Annex { ed, flo, gus, .. }) = (open_office(), open_annex())
+    day = february(26)
+    ann.drove(day, [cy, ed])
+    bo.drove(day, [flo])
+    eds = ed.client.open_tab("/days/2027-02-26")
+    for (driver, text) in [("Ann", "I wasn't in it"), ("Bo", "I was in it")] {
+      eds.click(css(`.trip[aria-label^="` + driver + `"] button`))
+      eds.type("What's wrong", text)
+      eds.click("Send")
+    }
+
+    tab = di.client.open_tab("/")
+    expect tab.texts(css(".report span")) == [
+      "Ed reported a trip on Friday, Feb 26 (Ann drove Cy and Ed): I wasn't in it",
+      "Ed reported a trip on Friday, Feb 26 (Bo drove Flo): I was in it",
+    ]
+
+    adding_ed = Edit.of(saved_roster(di, day, number: 2), roster(bo, [ed, flo]))
+    correcting = Server.corrections.correct(day, 2, adding_ed, "Ed came")
+    expect di.client.send(correcting) fails e
+      and e.message == "That would put Ed on two trips. Correct the other trip first."
+    correct_to(di, day, roster(ann, [cy]))
+    _ = di.client.send(correcting)
+    expect shown_balances(di) == ["Ann +0.50", "Bo +0.67", "Cy −0.50", "Ed −0.33", "Flo −0.33"]
+
+    correct_to(di, day, roster(cy, [ann]))
+    tab.visit("/days/2027-02-26")
+    expect tab.texts(css(`[aria-label="Cy's trip"] :is(.report q, .what)`)) == [
+      "I wasn't in it",
+      "Ann recorded that Ann drove Cy and Ed.",
+      "Di corrected it: Ann drove Cy.",
+      "Di corrected it: Cy drove Ann.",
+    ]
+
+    tab.click(css(`[aria-label="Bo's trip"] button`, text: "Remove this trip"))
+    expect tab.is_visible("Bo drove Ed and Flo.")
+    tab.type("What was wrong", "Wrong day")
+    tab.click("Remove")
+    expect shown_balances(di) == ["Ann −0.50", "Cy +0.50"]
+
+    bo.drove(day, [gus])
+    tab.reload()
+    expect tab.texts(css(`[aria-label="Bo's trip"] :is(.report, .what)`))
+      == ["Bo recorded that Bo drove Gus."]
+    expect tab.texts(css(".removed .report span"))
+      == ["Ed reported a removed trip on Friday, Feb 26 (Bo drove Ed and Flo): I was in it"]
+  })
+}
 
 test "a coordinator corrects and removes a trip, and members see its history" with test_tabs {
   play(() => {

@@ -10,6 +10,12 @@ pub fn Crew.head_count(self) -> Int { @passengers.size + 1 }
 
 pub fn Crew.has(self, person: Str) -> Bool { person == @driver or @passengers.has(person) }
 
+pub fn Crew.overlaps(self, other: Crew) -> Bool {
+  claim result == (any person: Text { @has(person) and other.has(person) })
+
+  other.has(@driver) or @passengers.any(person => other.has(person))
+}
+
 // What each person aboard owes, in points.
 pub fn Crew.share(self) -> Int {
   // The shares are equal, and nothing is left over.

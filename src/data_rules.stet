@@ -136,6 +136,13 @@ pub fn crews_are_known(before: State, after: State) -> Bool {
   after.trips.all_new_values(before.trips, trip => trip.crew, crew => after.knows(crew))
 }
 
+pub fn crews_are_apart(before: State, after: State) -> Bool {
+  after.trips.all_changes(before.trips, ((day, number), _, new_trip) => {
+    trip = new_trip else return true
+    after.trips_on(day).all(((n, other)) => n == number or not other.crew.overlaps(trip.crew))
+  })
+}
+
 pub fn people_stay(before: State, after: State) -> Bool {
   after.people.all_changes(before.people, (_, _, person) => person is not none)
 }

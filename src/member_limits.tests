@@ -5,21 +5,13 @@ import server/scenarios { wait }
 import ./corrections { correct_to }
 import ./ledger { march }
 import ./main { play }
-import ./office { Coworker, Office, all_tick, coworker, february, open_office, roster }
+import ./office { Office, all_tick, coworker, february, open_office, roster, shown_balances }
 import ./people
 import ./pool { change_settings }
 import ./reports
 import ./trips
 
 with scenarios, test_tabs
-
-// The rows of the balances screen that aren't zero, by name.
-fn shown_balances(viewer: Coworker) -> List<Text> {
-  tab = viewer.client.open_tab("/balances")
-  (names, amounts) = (tab.texts(css("tbody a")), tab.texts(css("tbody .amount")))
-  rows = List.filled_by(names.size, i => "{names[i]} {amounts[i]}")
-  rows.filter(row => not row.ends_with(" 0.00")).sorted()
-}
 
 const too_old = "That day is more than 14 days ago. Ask a coordinator to record its trip."
 

@@ -26,12 +26,18 @@ type SmallCar = Int where it == 0 or 2 <= it <= 4
 
 data Outing { driver: Who, came: List<Who> }
 
+// Four people fill two cars at most.
+type Which = first | last
+
+// By day, and then by how many records that day had had.
+type Trips = Map<(Int, Int), Outing>
+
 type Action =
   | tick(Who, Weekday, Tick)
   | set_seats(Who, SmallCar)
   | record(by: Who, day: Weekday, outing: Outing)
-  | correct(Weekday, Outing)
-  | remove(Weekday)
+  | correct(Weekday, Which, Outing)
+  | remove(Weekday, Which)
   | leave_or_return(Who)
   | next_day
   | crash
@@ -43,7 +49,7 @@ type Model {
   seats: List<Int> = [5, 4, 2, 0],
   gone: Set<Int> = Set(),
   ticks: Map<(Int, Int), Tick> = Map(),  // by day and person
-  trips: Map<Int, Outing> = Map(),
+  trips: Trips = Map(),
   records: List<Int> = [],  // The day of each record.
   events: List<Int> = [],   // The day of each record, correction and removal.
 }
@@ -55,21 +61,34 @@ fn Outing.aboard(self) -> List<Int> {
 }
 
 // This is in twelfths of a trip, which two, three or four people can share.
-fn balance(trips: Map<Int, Outing>, who: Int) -> Int {
+fn balance(trips: Trips, who: Int) -> Int {
   earned = 12 * trips.count((_, trip) => trip.driver == who)
   earned - trips.values().filter(it => it.aboard().has(who)).sum(it => 12 / it.aboard().size)
 }
 
 // This is 0 for someone who has never driven.
-fn last_drive(trips: Map<Int, Outing>, who: Int) -> Int {
-  trips.keys().filter(day => trips[day].driver == who).max() else 0
+fn last_drive(trips: Trips, who: Int) -> Int {
+  trips.keys().filter(key => trips[key].driver == who).map(key => key.0).max() else 0
+}
+
+fn Model.keys_on(self, day: Int) -> List<(Int, Int)> {
+  @trips.keys().filter(key => key.0 == day).sorted()
+}
+
+// On a day with no trips, this is a key that none has.
+fn Model.key(self, day: Int, which: Which) -> (Int, Int) {
+  (if which is :first { @keys_on(day).first() } else { @keys_on(day).last() }) else (day, 1)
+}
+
+fn Model.is_aboard(self, day: Int, who: Int, but_for: (Int, Int)? = none) -> Bool {
+  @keys_on(day).any(key => key != but_for and @trips[key].aboard().has(who))
 }
 
 fn Model.riders(self, day: Int) -> List<Int> {
   everyone.filter(who => (@ticks.get((day, who)) else :not_riding) != :not_riding)
 }
 
-fn Model.driver(self, trips: Map<Int, Outing>, day: Int) -> Int? {
+fn Model.driver(self, trips: Trips, day: Int) -> Int? {
   riders = @riders(day)
   if riders.size < 2 { return none }
   able = riders.filter(who => @ticks[(day, who)] == :riding and @seats[who] >= riders.size)
@@ -79,8 +98,8 @@ fn Model.driver(self, trips: Map<Int, Outing>, day: Int) -> Int? {
 fn Model.likely_driver(self, day: Int) -> Int? {
   var trips = copy @trips
   for earlier in @today..day {
-    if not trips.has(earlier) and @driver(trips, earlier) is some(driver) {
-      trips[earlier] = Outing { driver, came: @riders(earlier).map(who => Who(who)) }
+    if @keys_on(earlier).is_empty() and @driver(trips, earlier) is some(driver) {
+      trips[(earlier, 0)] = Outing { driver, came: @riders(earlier).map(who => Who(who)) }
     }
   }
 
@@ -92,7 +111,7 @@ fn Model.name(self, who: Int) -> Text {
 }
 
 fn Model.status(self, day: Int) -> Text {
-  if @trips.get(day) is some(trip) {
+  if @trips.get(@key(day, :first)) is some(trip) {
     passengers = trip.aboard().filter(who => who != trip.driver).map(who => @name(who))
     return "{@name(trip.driver)} drove {passengers.join(", ")}"
   }
@@ -105,35 +124,46 @@ fn Model.status(self, day: Int) -> Text {
 
 fn Model.allows(self, action: Action) -> Bool {
   match action {
-    :tick(who, day, _) => not @gone.has(who) and day >= @today and not @trips.has(day)
+    :tick(who, day, _) => not @gone.has(who) and day >= @today and @keys_on(day).is_empty()
     :set_seats(who, _) => not @gone.has(who)
     :record(by, day, outing) => {
       leavers_ticked = outing.aboard().all(who => not @gone.has(who) or @riders(day).has(who))
       member_may = by == outing.driver and @today - day <= 14 and leavers_ticked
       may_record = not @gone.has(by) and (member_may or by == coordinator)
-      may_record and day <= @today and not @trips.has(day) and outing.aboard().size >= 2
+      is_first = not outing.aboard().any(who => @is_aboard(day, who))
+      may_record and day <= @today and is_first and outing.aboard().size >= 2
     }
-    :correct(day, outing) => {
-      was = @trips.get(day) else return false
+    :correct(day, which, outing) => {
+      was = @trips.get(@key(day, which)) else return false
+      if outing.aboard().any(who => @is_aboard(day, who, but_for: @key(day, which))) {
+        return false
+      }
+
       outing.aboard().size >= 2 and (outing.driver, outing.aboard()) != (was.driver, was.aboard())
     }
-    :remove(day) => @trips.has(day)
+    :remove(day, which) => @trips.has(@key(day, which))
     :leave_or_return(who) => who != coordinator
     :next_day | :crash => true
   }
 }
 
 fn Model.apply(edit self, action: Action) {
-  if action is :record(_, day, _) { @records.push(day) }
   match action {
     :tick(who, day, tick) => @ticks[(day, who)] = tick
     :set_seats(who, seats) => @seats[who] = seats
-    :record(_, day, outing) | :correct(day, outing) => {
-      @trips[day] = outing
+    :record(_, day, outing) => {
+      @records.push(day)
+      @trips[(day, @records.count(it => it == day))] = outing
       @events.push(day)
     }
-    :remove(day) => {
-      @trips.swap_remove(day)
+    :correct(day, which, outing) => {
+      key = @key(day, which)
+      @trips[key] = outing
+      @events.push(day)
+    }
+    :remove(day, which) => {
+      key = @key(day, which)
+      @trips.swap_remove(key)
       @events.push(day)
     }
     :leave_or_return(who) if @gone.has(who) => @gone.swap_remove(who)
@@ -160,27 +190,15 @@ fn send(edit office: List<Coworker>, model: Model, action: Action) {
     :set_seats(who, seats) => set_seats(office[who].client, Seats(seats))
     :record(by, day, outing) =>
       office[by].client.send(Server.trips.record(march(day), roster_for(office, outing)))
-    :correct(day, outing) => {
-      change = Edit.of(roster_for(office, model.trips.get(day)), roster_for(office, outing))
-      _ = staff.send(
-        Server.corrections.correct(
-          march(day),
-          model.records.count(it => it == day),
-          change,
-          "A mistake",
-        )
-      )
+    :correct(day, which, outing) => {
+      key = model.key(day, which)
+      change = Edit.of(roster_for(office, model.trips.get(key)), roster_for(office, outing))
+      _ = staff.send(Server.corrections.correct(march(day), key.1, change, "A mistake"))
     }
-    :remove(day) => {
-      seen = Seen.of(roster_for(office, model.trips.get(day)))
-      staff.send(
-        Server.corrections.remove(
-          march(day),
-          model.records.count(it => it == day),
-          seen,
-          "A mistake",
-        )
-      )
+    :remove(day, which) => {
+      key = model.key(day, which)
+      seen = Seen.of(roster_for(office, model.trips.get(key)))
+      staff.send(Server.corrections.remove(march(day), key.1, seen, "A mistake"))
     }
     :leave_or_return(who) => {
       staff.send(Server.people.set_disabled(office[who].id, not model.gone.has(who)))
@@ -227,7 +245,7 @@ fn expect_agreement(viewer: Coworker, model: Model) {
   expect viewer.client.send(Server.plan.next_trip())?.date
     == weekdays
       .first_where(
-        day => day >= model.today and not model.trips.has(day) and model.riders(day).size >= 2
+        day => day >= model.today and model.keys_on(day).is_empty() and model.riders(day).size >= 2
       )
       .map(day => march(day))
 }

@@ -1,4 +1,5 @@
 // The coworkers that most scenes begin with. A scene starts on Monday, March 1.
+import test_tabs { css }
 import time { Date }
 import server/scenarios { TestClient }
 import ./people { invited }
@@ -18,6 +19,15 @@ pub fn open_office() -> Office {
   (di, bo) = (coworker("Di", 0, :coordinator), coworker("Bo", 4))
   (cy, ann) = (coworker("Cy", 2), coworker("Ann", 5))
   Office { ann, bo, cy, di }
+}
+
+// With these, no car holds everyone. Ed's has 5 seats, and the others have none.
+pub data Annex { ed: Coworker, flo: Coworker, gus: Coworker, hal: Coworker }
+
+pub fn open_annex() -> Annex {
+  (hal, flo) = (coworker("Hal", 0), coworker("Flo", 0))
+  (gus, ed) = (coworker("Gus", 0), coworker("Ed", 5))
+  Annex { ed, flo, gus, hal }
 }
 
 // That leaves Ann at +7/6, Bo at +1/2, Cy at −5/6 and Di at −5/6.
@@ -50,6 +60,14 @@ pub fn Coworker.ticks(self, day: Date, tick: Tick = :riding) {
 
 pub fn all_tick(day: Date, riders: [Coworker]) {
   for rider in riders { rider.ticks(day) }
+}
+
+// The rows of the balances screen that aren't zero, by name.
+pub fn shown_balances(viewer: Coworker) -> List<Text> {
+  tab = viewer.client.open_tab("/balances")
+  (names, amounts) = (tab.texts(css("tbody a")), tab.texts(css("tbody .amount")))
+  rows = List.filled_by(names.size, i => "{names[i]} {amounts[i]}")
+  rows.filter(row => not row.ends_with(" 0.00")).sorted()
 }
 
 pub fn february(day: Int) -> Date { Date.of(2027, 2, day) else panic("February has no such day") }

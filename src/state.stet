@@ -208,12 +208,20 @@ pub State is saved_state.Stored {
     kept_people = checks.keeps_rule("nobody drops out of the ledger", all_stay)
     proved require kept_people
 
-    // Those two only look at the rows that changed, and that's enough to cover all the rows.
+    are_apart = data_rules.crews_are_apart(before, after)
+    kept_apart = checks.keeps_rule("nobody is on two trips on one day", are_apart)
+    proved require kept_apart
+
+    // Those only look at the rows that changed, and that's enough to cover all the rows.
     proved require if before.knows_every_crew()
         and checks.have_passed()
         and are_known
         and all_stay {
       after.knows_every_crew()
+    }
+
+    proved require if before.has_nobody_twice() and checks.have_passed() and are_apart {
+      after.has_nobody_twice()
     }
   }
 }
@@ -233,6 +241,29 @@ pub spec fn State.knows_every_crew(self) -> Bool {
 }
 
 pub proof fn new_carpool_knows_every_crew() { claim State {}.knows_every_crew() }
+
+// So is this.
+pub spec fn State.has_nobody_twice(self) -> Bool {
+  every key: (Date, Int) {
+    every other: Int {
+      if other != key.1 and @trips.row(key) is some(a) and @trips.row((key.0, other)) is some(b) {
+        every id: Text { not (a.crew.has(id) and b.crew.has(id)) }
+      }
+    }
+  }
+}
+
+pub proof fn new_carpool_has_nobody_twice() { claim State {}.has_nobody_twice() }
+
+// A day's trips with their numbers, in the order that they were recorded.
+pub fn State.trips_on(self, day: Date) -> List<(Int, Trip)> {
+  claim every (number, trip) in result { @trips.row((day, number)) == trip }
+  claim every number: Int {
+    if @trips.row((day, number)) is some(trip) { result.has((number, trip)) }
+  }
+
+  @trips.all().under(day).to_list().map((((_, number), trip)) => (number, trip))
+}
 
 pub fn State.name_of(self, id: Str) -> Text {
   @people.get(id)?.shown_name() else panic("every account has a person")

@@ -155,6 +155,29 @@ test "a new trip never takes the place of one that was removed" {
     == "a new trip never takes the place of one that was removed"
 }
 
+test "nobody is on two trips on one day, as driver or passenger" {
+  clashing = each(
+    crew_of("ann", ["cy"]),
+    crew_of("bo", ["cy"]),
+    crew_of("cy", ["ann"]),
+    crew_of("cy", ["ed", "bo"]),
+  )
+  expect broken_rule("cy", db => db.trips.put((march(1), 2), trip_by("cy", clashing)))
+    == "nobody is on two trips on one day"
+  expect is_allowed("cy", db => db.trips.put((march(1), 2), trip_by("cy", crew_of("cy", ["ed"]))))
+
+  by_correction = broken_rule("cy", db => {
+    db.trips.put((march(1), 2), trip_by("cy", crew_of("cy", ["ed"])))
+    db.trips.put((march(1), 1), trip_by("ann", crew_of("ann", ["ed"])))
+    db.corrections.put((march(1), 1, 0), Correction {
+      ..removal_by("cy"),
+      became: crew_of("ann", ["ed"]),
+    })
+  })
+
+  expect by_correction == "nobody is on two trips on one day"
+}
+
 test "a saved trip isn't replaced or removed without a correction" {
   second = trip_by(each("bo", "cy"), crew_of("bo", ["ann"]))
   expect who_may(db => db.trips.put((march(1), 1), second)).is_empty()

@@ -55,6 +55,35 @@ pub fn roster_of(crew: Crew) -> Roster {
   Roster { driver: crew.driver, came: ([crew.driver] + crew.passengers.keys()).sorted() }
 }
 
+fn Roster.has(self, id: Text) -> Bool { id == @driver or @came.has(id) }
+
+// Nobody on it is on any of that day's trips, apart from the one that it's to replace.
+pub spec fn Roster.is_free(self, db: State, day: Date, replacing: Int?) -> Bool {
+  every number: Int {
+    if number != replacing and db.trips.row((day, number)) is some(trip) {
+      every id: Text { not (trip.crew.has(id) and (id == @driver or @came.has(id))) }
+    }
+  }
+}
+
+// A saved trip that has some of a roster's people. `names` lists those.
+pub data Clash { trip: Trip, names: Text }
+
+pub fn clashes(db: State, day: Date, roster: Roster, replacing: Int?) -> List<Clash> {
+  claim result.is_empty() == roster.is_free(db, day, replacing)
+
+  db.trips_on(day).filter_map(((number, trip)) => {
+    in_common = roster_of(trip.crew).came.filter(id => roster.has(id))
+    if number == replacing or in_common.is_empty() { return none }
+    some(Clash { trip, names: joined_names(in_common.map(id => db.name_of(id))) })
+  })
+}
+
+fn joined_names(take people: List<Text>) -> Text {
+  names.sort(edit people, name => name)
+  people.join(" and ")
+}
+
 pub spec fn Roster.describes(self, crew: Crew) -> Bool {
   crew.driver == @driver
     and (every id: Text { crew.passengers.has(id) == (id != @driver and @came.has(id)) })
@@ -84,8 +113,10 @@ pub fn crew_from(db: State, roster: Roster) -> Crew {
 }
 
 export mutation record(user: User, edit db: State, edit tx: Tx, day: Date, roster: Roster) {
-  // Only the first record of a day is saved, even if the second is a coordinator's.
-  claim if (old db).trips.count_under(day) > 0 { fails }
+  // Of two records that have anyone in common, only the first is saved, even if the second is a
+  // coordinator's.
+  spec is_first = roster.is_free(old db, day, none)
+  claim is_first or fails
 
   // A first record is accepted exactly when it's valid.
   spec today = (old db).today((old tx).now)
@@ -99,8 +130,7 @@ export mutation record(user: User, edit db: State, edit tx: Tx, day: Date, roste
   spec member_may = roster.driver == user.id and is_recent and leavers_ticked
   spec is_allowed = member_may or user.role >= Role.coordinator.rank()
   spec is_in_range = day.year >= 2000 and day <= today
-  spec is_open = is_in_range and (old db).trips.count_under(day) == 0
-  claim succeeds == (is_allowed and is_open and roster.is_valid(old db))
+  claim succeeds == (is_allowed and is_in_range and is_first and roster.is_valid(old db))
 
   // It saves that crew as a new trip on that day, and changes nothing else.
   spec key = (day, unused_number(old db, day))
@@ -118,10 +148,12 @@ export mutation record(user: User, edit db: State, edit tx: Tx, day: Date, roste
     fail calls.forbidden("Only its driver or a coordinator can record a trip.")
   }
 
-  if db.trips.all().under(day).values().first() is some(first) {
-    fail calls.invalid(
-      "{db.name_of(first.recorded_by)} has already recorded this day's trip, so yours wasn't saved."
-    )
+  earlier = clashes(db, day, roster, none).map(clash => {
+    "{db.name_of(clash.trip.recorded_by)} has already recorded this day's trip for {clash.names}"
+  })
+
+  if not earlier.is_empty() {
+    fail calls.invalid("{earlier.join(", and ")}, so yours wasn't saved.")
   }
 
   if day > db.today(tx.now) {
@@ -155,9 +187,8 @@ fn check_may_include(db: State, user: User, day: Date, crew: Crew) {
   refused = roster_of(crew).came.filter(id => not access.may_include(db, user, day, id))
   if refused.is_empty() { return }
 
-  var leavers = refused.map(id => Text(leaving.without_note(db.name_of(id))))
-  names.sort(edit leavers, name => name)
-  (who, has) = (leavers.join(" and "), if leavers.size == 1 { "has" } else { "have" })
+  who = joined_names(refused.map(id => Text(leaving.without_note(db.name_of(id)))))
+  has = if refused.size == 1 { "has" } else { "have" }
   reason = "{who} {has} left the carpool and {has} no tick for that day."
   fail calls.forbidden("{reason} Ask a coordinator to record this trip.")
 }

@@ -3,22 +3,88 @@ import test_tabs { css }
 import server/scenarios { anonymous, becomes_true }
 import ./ledger { march }
 import ./main { play }
-import ./office { Office, february, office_with_trips, open_office, roster }
+import ./office {
+  Annex, Office, february, office_with_trips, open_annex, open_office, roster, shown_balances,
+}
+import ./people
 import ./pool { change_settings }
 import ./state { Person }
 
-test "only the first record of a day is saved, and the second person is told" with scenarios {
+test "only the first record that has someone is saved, and the second person is told"
+    with scenarios {
   play(() => {
     Office { ann, bo, cy, di } = open_office()
     ann.drove(march(1), [bo])
-    for late in [ann, bo, di] {
-      expect late.drove(march(1), [cy]) fails e
-        and e.message == "Ann has already recorded this day's trip, so yours wasn't saved."
+    for (late, passenger, name) in [
+      (ann, cy, "Ann"),
+      (bo, cy, "Bo"),
+      (di, ann, "Ann"),
+      (di, bo, "Bo"),
+    ] {
+      expect late.drove(march(1), [passenger]) fails e
+        and e.message
+          == "Ann has already recorded this day's trip for {name}, so yours wasn't saved."
     }
   })
 }
 
-test "of three drivers who record the same day at once, exactly one succeeds" with scenarios {
+test "a refusal names everyone in common and who recorded them, ahead of a member's limits"
+    with scenarios {
+  play(() => {
+    (Office { ann, bo, cy, di }, Annex { ed, flo, gus, hal }) = (open_office(), open_annex())
+    di.client.send(Server.people.set_disabled(hal.id, true))
+    di.client.send(Server.trips.record(february(1), roster(ann, [cy, gus])))
+    expect ed.drove(february(1), [gus, hal]) fails e and e.message.starts_with("Di has already")
+    expect ed.drove(february(1), [flo]) fails e and e.message == too_old_message
+
+    di.client.send(Server.trips.record(march(1), roster(ann, [cy, gus])))
+    bo.drove(march(1), [flo])
+    expect ed.drove(march(1), [hal, gus, flo, di, cy]) fails e
+      and e.message
+        == "Di has already recorded this day's trip for Cy and Gus, and "
+          + "Bo has already recorded this day's trip for Flo, so yours wasn't saved."
+  })
+}
+
+test "two cars that are recorded at once are both saved, and nobody in them is recorded again"
+    with scenarios, test_tabs {
+  play(() => {
+    (Office { ann, bo, cy, di }, Annex { ed, flo, gus, .. }) = (open_office(), open_annex())
+    (day, cars) = (february(26), [(ann, cy), (bo, flo)])
+    simulate(only: [], () => {
+      _ = tasks.map_index(2, i => cars[i].0.drove(day, [cars[i].1]))
+    })
+
+    expect cy.drove(day, [ed]) fails e
+      and e.message == "Ann has already recorded this day's trip for Cy, so yours wasn't saved."
+    expect di.client.send(Server.trips.record(day, roster(ann, [gus]))) fails e
+      and e.message == "Ann has already recorded this day's trip for Ann, so yours wasn't saved."
+    expect shown_balances(di) == ["Ann +0.50", "Bo +0.50", "Cy −0.50", "Flo −0.50"]
+
+    tab = di.client.open_tab("/trips")
+    expect tab.texts(css("tbody td:nth-child(2)")).sorted() == ["Ann", "Bo"]
+  })
+}
+
+test "of two records at once that share a passenger, one is saved, and nothing of the other"
+    with scenarios {
+  play(() => {
+    (Office { ann, bo, cy, di }, flo) = (open_office(), open_annex().flo)
+    records = [(ann, roster(ann, [cy])), (bo, roster(bo, [cy, flo]))]
+    simulate(only: [], () => {
+      are_saved = tasks.map_index(2, i => {
+        records[i].0.client.post_call(Server.trips.record(february(25), records[i].1)).status()
+          == 200
+      })
+
+      expect are_saved[0] != are_saved[1]
+      expect di.client.send(Server.trips.list()).map(it => "{it.driver}: {it.passengers}")
+        == [if are_saved[0] { "Ann: Cy" } else { "Bo: Cy, Flo" }]
+    })
+  })
+}
+
+test "of three drivers who record the same passenger at once, exactly one succeeds" with scenarios {
   play(() => {
     Office { ann, bo, cy, di } = open_office()
     drivers = [ann, bo, cy]

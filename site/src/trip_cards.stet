@@ -24,7 +24,7 @@ pub view TripCard(
   live aboard = [@driver] + trip.summary.passengers
   live own_reports = reports.filter(listed => listed.report.number == trip.number)
 
-  <article class="card stack trip">
+  <article class="card stack trip" aria-label="{@driver.name}'s trip">
     <hgroup>
       <h2>"{@driver.name} drove"</h2>
       <p>{words.split(@aboard.size, @driver.name)}</p>

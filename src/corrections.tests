@@ -13,7 +13,7 @@ import ./trips
 with scenarios
 
 pub fn saved_roster(viewer: Coworker, day: Date, number: Int = 1) -> Roster {
-  saved = viewer.client.send(Server.days.get(day)).trips
+  saved = viewer.client.send(Server.days.get(day)).day.trips
   saved.first_where(trip => trip.number == number)?.roster else panic("there's no such trip")
 }
 

@@ -5,40 +5,32 @@ import ./access
 import ./names
 import ./plan { Day }
 import ./state { State }
-import ./trips { Roster, TripSummary, roster_of }
+import ./trips
 import ./turn { Rider }
 
 // Someone whom the user can put on a trip. `may_be_driver` says whether that can be as its driver.
 pub data Choice { key id: Text, name: Text, seats: Int, has_left: Bool, may_be_driver: Bool }
 
-pub data SavedTrip { key number: Int, roster: Roster, summary: TripSummary }
-
 pub data DayInFull {
   day: Day,
-  line: List<Rider>,  // The riders, with whoever is furthest behind first.
+  line: List<Rider>,  // The waiting riders, with whoever is furthest behind first.
   choices: List<Choice>,
-  trips: List<SavedTrip>,
   may_record: Bool,
   refusal: Text?,  // What a member is told in place of the form, if the day is too long ago.
 }
 
 export query get(user: User, db: State, now: Now, date: Date) -> DayInFull {
   claim succeeds and result.day.date == date and result.day.is_true(db, db.today(now))
-  claim succeeds and is_permutation(result.line, result.day.riders)
+  claim succeeds and is_permutation(result.line, result.day.waiting)
 
   today = db.today(now)
   day = plan.day_of(db, db.ledger(), user, today, date)
   (has_trip, is_too_old) =
     (db.trips.count_under(date) > 0, not access.may_go_back_to(user, date, today))
   DayInFull {
-    line: day.riders.sorted_by(rider => rider.place_in_line()),
+    line: day.waiting.sorted_by(rider => rider.place_in_line()),
     day,
     choices: choices_for(db, user, date),
-    trips: db.trips.all().under(date).to_list().map((((_, number), trip)) => SavedTrip {
-      number,
-      roster: roster_of(trip.crew),
-      summary: trips.summary(db, trip.crew),
-    }),
     may_record: date.year >= trips.first_year and date <= today and not has_trip and not is_too_old,
     refusal: if is_too_old and not has_trip { trips.too_old_message } else { none },
   }

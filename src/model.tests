@@ -13,13 +13,14 @@ import ./plan { Status }
 import ./profile { set_seats }
 import ./rides { Tick }
 import ./state { Seats }
-import ./trips { Roster }
+import ./trips { Roster, TripSummary }
 
 // People are numbered in the order of their names.
 type Who = Int where 0 <= it <= 3
 const names: List<Text> = ["Ann", "Bo", "Cy", "Di"]
 const everyone: List<Int> = [0, 1, 2, 3]
 const coordinator = 3
+const weekdays: List<Int> = [1, 2, 3, 4, 5]
 
 type Weekday = Int where 1 <= it <= 5
 type SmallCar = Int where it == 0 or 2 <= it <= 4
@@ -88,8 +89,12 @@ fn Model.riders(self, day: Int) -> List<Int> {
   everyone.filter(who => (@ticks.get((day, who)) else :not_riding) != :not_riding)
 }
 
+fn Model.waiting(self, day: Int) -> List<Int> {
+  @riders(day).filter(who => not @is_aboard(day, who))
+}
+
 fn Model.driver(self, trips: Trips, day: Int) -> Int? {
-  riders = @riders(day)
+  riders = @waiting(day)
   if riders.size < 2 { return none }
   able = riders.filter(who => @ticks[(day, who)] == :riding and @seats[who] >= riders.size)
   able.sorted_by(who => (balance(trips, who), last_drive(trips, who), who)).first()
@@ -98,8 +103,8 @@ fn Model.driver(self, trips: Trips, day: Int) -> Int? {
 fn Model.likely_driver(self, day: Int) -> Int? {
   var trips = copy @trips
   for earlier in @today..day {
-    if @keys_on(earlier).is_empty() and @driver(trips, earlier) is some(driver) {
-      trips[(earlier, 0)] = Outing { driver, came: @riders(earlier).map(who => Who(who)) }
+    if @driver(trips, earlier) is some(driver) {
+      trips[(earlier, 0)] = Outing { driver, came: @waiting(earlier).map(who => Who(who)) }
     }
   }
 
@@ -110,13 +115,24 @@ fn Model.name(self, who: Int) -> Text {
   names[who] + if @gone.has(who) { " (has left)" } else { "" }
 }
 
-fn Model.status(self, day: Int) -> Text {
-  if @trips.get(@key(day, :first)) is some(trip) {
+fn Model.recorded(self, day: Int) -> List<Text> {
+  @keys_on(day).map(key => {
+    trip = @trips[key]
     passengers = trip.aboard().filter(who => who != trip.driver).map(who => @name(who))
-    return "{@name(trip.driver)} drove {passengers.join(", ")}"
-  }
+    "{@name(trip.driver)} drove {passengers.join(", ")}"
+  })
+}
 
-  if day < @today { return "never recorded" }
+fn Model.reminders(self, who: Int) -> List<Int> {
+  weekdays.filter(day => {
+    1 <= @today - day <= 7
+      and @waiting(day).size >= 2
+      and (who == coordinator or @waiting(day).has(who))
+  })
+}
+
+fn Model.status(self, day: Int) -> Text {
+  if day < @today { return "passed" }
   driver = @driver(@trips, day) else return "no driver"
   likely = @likely_driver(day) else panic("the same cars fit")
   "{names[driver]}'s turn" + if likely == driver { "" } else { ", likely {names[likely]}" }
@@ -124,7 +140,7 @@ fn Model.status(self, day: Int) -> Text {
 
 fn Model.allows(self, action: Action) -> Bool {
   match action {
-    :tick(who, day, _) => not @gone.has(who) and day >= @today and @keys_on(day).is_empty()
+    :tick(who, day, _) => not @gone.has(who) and day >= @today and not @is_aboard(day, who)
     :set_seats(who, _) => not @gone.has(who)
     :record(by, day, outing) => {
       leavers_ticked = outing.aboard().all(who => not @gone.has(who) or @riders(day).has(who))
@@ -212,17 +228,26 @@ fn send(edit office: List<Coworker>, model: Model, action: Action) {
   }
 }
 
+fn trip_text(trip: TripSummary) -> Text {
+  "{trip.driver.name} drove {trip.passengers.map(it => it.name).join(", ")}"
+}
+
 fn status_text(status: Status) -> Text {
   match status {
-    :recorded(trip) => "{trip.driver.name} drove {trip.passengers.map(it => it.name).join(", ")}"
-    :never_recorded => "never recorded"
+    :passed => "passed"
     :coming(:suggested(driver, _), none) => "{driver.name}'s turn"
     :coming(:suggested(driver, _), some(likely)) => "{driver.name}'s turn, likely {likely}"
     :coming(_, _) => "no driver"
   }
 }
 
-fn expect_agreement(viewer: Coworker, model: Model) {
+fn expect_agreement(office: [Coworker], model: Model) {
+  for who in everyone.filter(who => not model.gone.has(who)) {
+    expect office[who].client.send(Server.plan.unrecorded_days()).map(it => it.date.day)
+      == model.reminders(who)
+  }
+
+  viewer = office[coordinator]
   listed = viewer.client.send(Server.balances.list()).filter(it => it.name != "Admin")
   expected = everyone.filter_map(who => {
     drove = model.trips.count((_, trip) => trip.driver == who)
@@ -233,20 +258,19 @@ fn expect_agreement(viewer: Coworker, model: Model) {
 
   expect listed.map(it => "{it.name} {it.drove} {it.rode} {it.balance}") == expected
 
-  weekdays: List<Int> = [1, 2, 3, 4, 5]
   shown = viewer.client.send(Server.plan.week(march(1))).days
   expect shown.map(day => status_text(day.status)) == weekdays.map(day => model.status(day))
   for day in weekdays {
-    expect shown[day - 1].riders.map(it => it.name) == model.riders(day).map(who => model.name(who))
+    expect shown[day - 1].waiting.map(it => it.name)
+      == model.waiting(day).map(who => model.name(who))
+    expect shown[day - 1].trips.map(it => trip_text(it.summary)) == model.recorded(day)
     expect viewer.client.send(Server.corrections.history(march(day))).sum(it => it.events.size)
       == model.events.count(it => it == day)
   }
 
   expect viewer.client.send(Server.plan.next_trip())?.date
     == weekdays
-      .first_where(
-        day => day >= model.today and model.keys_on(day).is_empty() and model.riders(day).size >= 2
-      )
+      .first_where(day => day >= model.today and model.waiting(day).size >= 2)
       .map(day => march(day))
 }
 
@@ -279,7 +303,7 @@ test "the server agrees with a plain model of a week" (actions: Actions) with sc
           and e.kind is :invalid | :forbidden | :not_found | :signed_out
       }
 
-      expect_agreement(office[coordinator], model)
+      expect_agreement(office, model)
     }
   })
 }

@@ -7,54 +7,65 @@ import ./ledger { Ledger }
 import ./names
 import ./rides { Tick }
 import ./state { Person, Ride, State }
-import ./trips { TripSummary }
+import ./trips { SavedTrip }
 import ./turn { Rider, Turn, whose_turn }
 
+// What becomes of a day's waiting riders.
 pub type Status =
-  | recorded(TripSummary)
-  | never_recorded
+  | passed
   // `likely` is who will be suggested instead, if the days before this one go as they're planned.
   | coming(turn: Turn, likely: Text?)
 
-pub data Day { key date: Date, riders: List<Rider>, status: Status, my_tick: Tick, may_tick: Bool }
+pub data Day {
+  key date: Date,
+  trips: List<SavedTrip>,
+  waiting: List<Rider>,  // Those who ticked the day and are on none of its trips, by name.
+  status: Status,
+  my_tick: Tick,
+  may_tick: Bool,
+}
+
+pub data Reminder { key date: Date, has_trips: Bool }
 
 pub data Week { today: Date, monday: Date, days: List<Day> }
 
 // What `day_of` promises, and so does each query that shows a day.
 pub spec fn Day.is_true(self, db: State, today: Date) -> Bool {
-  has_own_figures = every rider in @riders {
+  has_own_figures = every rider in @waiting {
     rider.balance == db.true_balance(rider.id) and db.is_last_drive(rider.id, rider.last_drove)
   }
 
-  trip = db.trips.all().under(@date).values().first()
   has_its_status = match @status {
-    :recorded(summary) => trip?.crew.driver == summary.driver.id
-    :never_recorded => trip is none and @date < today
-    :coming(turn, _) => trip is none and @date >= today and turn == whose_turn(@riders)
+    :passed => @date < today
+    :coming(turn, _) => @date >= today and turn == whose_turn(@waiting)
   }
 
   // No driver waits for someone who has left, or is passed over for want of a seat for them.
   counts_on_no_leaver =
-    @date < today or (every rider in @riders { db.people.row(rider.id)?.has_left == false })
+    @date < today or (every rider in @waiting { db.people.row(rider.id)?.has_left == false })
 
-  are_riders_on(db, today, @date, @riders)
+  are_waiting_on(db, today, @date, @waiting)
+    and trips.are_saved_on(db, @date, @trips)
     and has_own_figures
     and has_its_status
     and counts_on_no_leaver
 }
 
-// These are just the people who ticked that day, once each, with the seats that each offers. Only
-// someone who has left may be missing, and only from a day that hasn't passed.
-spec fn are_riders_on(db: State, today: Date, date: Date, riders: [Rider]) -> Bool {
+// These are just the people who ticked that day and are on none of its trips, once each, with the
+// seats that each offers. Only someone who has left may be missing, and only from a day that hasn't
+// passed.
+spec fn are_waiting_on(db: State, today: Date, date: Date, riders: [Rider]) -> Bool {
   all_ticked = every rider in riders {
     db.rides.row((date, rider.id)) is some(ride)
       and db.people.row(rider.id) is some(person)
+      and not db.has_trip_with(date, rider.id)
       and rider.name == person.shown_name()
       and rider.seats == seats_offered(person, ride)
   }
 
   none_is_missing = every id: Text {
     db.rides.row((date, id)) is none
+      or db.has_trip_with(date, id)
       or (date >= today and db.people.row(id)?.has_left == true)
       or (any rider in riders { rider.id == id })
   }
@@ -82,18 +93,20 @@ export query next_trip(user: User, db: State, now: Now) -> Day? {
 
   (today, ledger) = (db.today(now), db.ledger())
   date =
-    try planned_dates(db, today).first_where(date => riders_on(db, ledger, today, date).size >= 2)
+    try planned_dates(db, today).first_where(date => waiting_on(db, ledger, today, date).size >= 2)
   day_of(db, ledger, user, today, date)
 }
 
-// The days in the past week on which a trip was planned and none was recorded. A member is reminded
-// of those that they ticked, and a coordinator of them all.
-export query unrecorded_days(user: User, db: State, now: Now) -> List<Date> {
+// The days in the past week on which two or more are still waiting. A member is reminded of those
+// on which they're one of them, and a coordinator of them all.
+export query unrecorded_days(user: User, db: State, now: Now) -> List<Reminder> {
   today = db.today(now)
-  planned_dates(db, today.plus_days(-7) else today).filter(date => {
-    date < today
-      and db.rides.count_under(date) >= 2
-      and (access.is_coordinator(user) or db.rides.has((date, user.id)))
+  past = planned_dates(db, today.plus_days(-7) else today).filter(date => date < today)
+  past.filter_map(date => {
+    waiting = db.rides.all().under(date).keys().filter(((_, id)) => not db.is_aboard(date, id))
+    is_for_user = access.is_coordinator(user) or waiting.has((date, user.id))
+    if waiting.size < 2 or not is_for_user { return none }
+    some(Reminder { date, has_trips: db.trips.count_under(date) > 0 })
   })
 }
 
@@ -104,33 +117,32 @@ pub fn day_of(db: State, ledger: Ledger, user: User, today: Date, date: Date) ->
   // Nobody is asked to drive who left their car at home, or whose car would leave someone behind.
   claim if result.status is :coming(:suggested(driver, _), _) {
     db.rides.row((date, driver.id))?.offers_car == true
-      and (db.people.row(driver.id)?.seats else 0) >= result.riders.size
+      and (db.people.row(driver.id)?.seats else 0) >= result.waiting.size
   }
 
-  riders = riders_on(db, ledger, today, date)
-  status: Status = if db.trips.all().under(date).values().first() is some(trip) {
-    :recorded(trips.summary(db, trip.crew))
-  } else if date < today {
-    :never_recorded
+  riders = waiting_on(db, ledger, today, date)
+  status: Status = if date < today {
+    :passed
   } else {
     suggestion = whose_turn(riders)
-    likely = whose_turn(riders_on(db, forecast(db, ledger, today, date), today, date)).driver()
+    likely = whose_turn(waiting_on(db, forecast(db, ledger, today, date), today, date)).driver()
     :coming(suggestion, if likely?.id != suggestion.driver()?.id { likely?.name } else { none })
   }
 
   Day {
     date,
-    riders,
+    trips: trips.saved_on(db, date),
+    waiting: riders,
     status,
     my_tick: rides.tick_of(db, date, user.id),
-    may_tick: rides.why_closed(db, date, today) is none,
+    may_tick: rides.why_closed(db, date, today, user.id) is none,
   }
 }
 
-// Those who have ticked a day, by name. Leaving clears someone's coming days, but a change of time
-// zone can bring back a day that had passed.
-fn riders_on(db: State, ledger: Ledger, today: Date, date: Date) -> List<Rider> {
-  claim are_riders_on(db, today, date, result)
+// Those who have ticked a day and are on none of its trips, by name. Leaving clears someone's
+// coming days, but a change of time zone can bring back a day that had passed.
+fn waiting_on(db: State, ledger: Ledger, today: Date, date: Date) -> List<Rider> {
+  claim are_waiting_on(db, today, date, result)
   claim date < today or (every rider in result { db.people.row(rider.id)?.has_left == false })
   claim every rider in result {
     rider.balance == ledger.balance(rider.id) and rider.last_drove == ledger.last_drove(rider.id)
@@ -152,9 +164,13 @@ fn riders_on(db: State, ledger: Ledger, today: Date, date: Date) -> List<Rider> 
     }
   })
 
-  prove are_riders_on(db, today, date, ticked)
-  var riders = ticked.filter(rider => date < today or db.people.get(rider.id)?.has_left == false)
-  prove are_riders_on(db, today, date, riders)
+  recorded = db.trips_on(date)
+  var riders = ticked.filter(rider => {
+    not recorded.any(((_, trip)) => trip.crew.has(rider.id))
+      and (date < today or db.people.get(rider.id)?.has_left == false)
+  })
+
+  prove are_waiting_on(db, today, date, riders)
   names.sort(edit riders, rider => rider.name)
   riders
 }
@@ -163,7 +179,7 @@ fn riders_on(db: State, ledger: Ledger, today: Date, date: Date) -> List<Rider> 
 fn forecast(db: State, take ledger: Ledger, today: Date, date: Date) -> Ledger {
   for planned in planned_dates(db, today) {
     if planned >= date { break }
-    riders = riders_on(db, ledger, today, planned)
+    riders = waiting_on(db, ledger, today, planned)
     driver = whose_turn(riders).driver() else continue
     others = Set.of(riders.map(rider => rider.id).filter(id => id != driver.id))
     passengers = Passengers.of(others) else panic("the suggested car holds them all")
@@ -173,12 +189,12 @@ fn forecast(db: State, take ledger: Ledger, today: Date, date: Date) -> Ledger {
   ledger
 }
 
-// The days from `first` on that someone has ticked, and that have no trip.
+// The days from `first` on that someone has ticked.
 fn planned_dates(db: State, first: Date) -> List<Date> {
   var dates = List<Date>()
   for row in db.rides.all().from(first) {
     date = row.key().0
-    if dates.last() != date and db.trips.count_under(date) == 0 { dates.push(date) }
+    if dates.last() != date { dates.push(date) }
   }
 
   dates

@@ -1,13 +1,18 @@
 import server/scenarios { wait }
 import ./ledger { march }
 import ./main { play }
-import ./office { Coworker, Office, all_tick, february, open_office }
+import ./office { Annex, Coworker, Office, all_tick, february, open_annex, open_office }
 import ./people
 import ./pool { change_settings }
 import ./profile { set_seats }
 
 fn days_for(viewer: Coworker, containing: Date? = none) -> List<Day> {
   viewer.client.send(Server.plan.week(containing)).days
+}
+
+// The days of March that someone is reminded of.
+fn reminders(viewer: Coworker) -> List<Int> {
+  viewer.client.send(Server.plan.unrecorded_days()).map(reminder => reminder.date.day)
 }
 
 // Gives each coming day's suggested driver, with the likely one in brackets.
@@ -56,7 +61,7 @@ test "nobody is suggested who has too few seats, has left their car at home, or 
     expect suggestions(di) == ["Cy", "Cy (Bo)", "Cy"]
 
     di.client.send(Server.people.set_disabled(cy.id, true))
-    expect days_for(di).map(day => day.riders.size) == [1, 2, 2, 0, 0]
+    expect days_for(di).map(day => day.waiting.size) == [1, 2, 2, 0, 0]
     expect suggestions(di) == ["Bo", "Ann"]
   })
 }
@@ -101,6 +106,38 @@ test "repeating last week doesn't take back a car that's already offered" with s
   })
 }
 
+test "a repeat ticks today for someone who is on no trip, and not for someone who is"
+    with scenarios {
+  play(() => {
+    Office { ann, bo, cy, .. } = open_office()
+    all_tick(march(1), [bo, cy])
+    wait(7 * 24h)
+    ann.drove(march(8), [bo])
+    expect [bo, cy].map(it => it.client.send(Server.rides.repeat_last_week(march(8)))) == [0, 1]
+  })
+}
+
+test "after the first car, the day goes on for those who are still waiting" with scenarios {
+  play(() => {
+    (Office { ann, bo, di, .. }, Annex { ed, flo, .. }) = (open_office(), open_annex())
+    all_tick(march(1), [ann, bo, ed])
+    ann.drove(march(1), [bo])
+    expect bo.ticks(march(1), :not_riding) fails _
+    expect [bo, ed, flo].map(it => days_for(it)[0].may_tick) == [false, true, true]
+    expect di.client.send(Server.plan.next_trip()) is none
+
+    flo.ticks(march(1))
+    expect suggestions(di) == ["Ed"]
+    expect di.client.send(Server.plan.next_trip())?.waiting.map(it => it.name) == ["Ed", "Flo"]
+
+    wait(24h)
+    expect [ed, flo, di].all(it => reminders(it) == [1])
+      and [ann, bo].all(it => reminders(it) == [])
+    ed.drove(march(1), [flo])
+    expect [ed, flo, di].all(it => reminders(it) == [])
+  })
+}
+
 test "a weekend day is shown if the carpool runs then, or if someone has ticked it" with scenarios {
   play(() => {
     Office { ann, di, .. } = open_office()
@@ -124,11 +161,10 @@ test "riders and coordinators are reminded for a week of a trip that wasn't reco
     ann.ticks(march(3))
     ann.drove(march(1), [bo])
     wait(3 * 24h)
-    reminders = Server.plan.unrecorded_days()
-    expect ann.client.send(reminders) == [march(2)] and di.client.send(reminders) == [march(2)]
-    expect cy.client.send(reminders).is_empty()
+    expect reminders(ann) == [2] and reminders(di) == [2]
+    expect reminders(cy).is_empty()
     wait(6 * 24h)
-    expect ann.client.send(reminders) == [march(4)]
+    expect reminders(ann) == [4]
   })
 }
 
@@ -140,8 +176,8 @@ test "someone who leaves keeps their past ticks, and nobody is reminded of their
     wait(24h)
     di.client.send(Server.people.set_disabled(bo.id, true))
     wait(24h)
-    expect days_for(ann).map(day => day.riders.size) == [2, 1, 0, 0, 0]
-    expect ann.client.send(Server.plan.unrecorded_days()) == [march(1)]
+    expect days_for(ann).map(day => day.waiting.size) == [2, 1, 0, 0, 0]
+    expect reminders(ann) == [1]
   })
 }
 
@@ -154,6 +190,6 @@ test "someone who has left doesn't need a seat when a new time zone brings yeste
     di.client.send(Server.people.set_disabled(bo.id, true))
     change_settings(di.client, time_zone: "Pacific/Honolulu")
     expect suggestions(di) == ["Cy"]
-    expect days_for(di)[0].riders.map(rider => rider.name) == ["Cy", "Di"]
+    expect days_for(di)[0].waiting.map(rider => rider.name) == ["Cy", "Di"]
   })
 }

@@ -13,10 +13,10 @@ pub fn tick_of(db: State, day: Date, person: Text) -> Tick {
   if ride.offers_car { :riding } else { :riding_without_car }
 }
 
-// Returns why nobody can change their tick for this day, or none if they can.
-pub fn why_closed(db: State, day: Date, today: Date) -> Text? {
+// Returns why someone can't change their tick for this day, or none if they can.
+pub fn why_closed(db: State, day: Date, today: Date, person: Text) -> Text? {
   if day < today { return "That day has already passed." }
-  if db.trips.count_under(day) > 0 { return "That day's trip has already been recorded." }
+  if db.is_aboard(day, person) { return "Your trip that day has already been recorded." }
   if day.day_number() - today.day_number() > max_days_ahead {
     return "Days can be ticked up to a year ahead."
   }
@@ -25,10 +25,10 @@ pub fn why_closed(db: State, day: Date, today: Date) -> Text? {
 }
 
 export mutation set(user: User, edit db: State, edit tx: Tx, day: Date, tick: Tick) {
-  // It's accepted from today to a year ahead, until that day's trip is recorded.
+  // It's accepted from today to a year ahead, until they're on one of that day's trips.
   spec today = (old db).today((old tx).now)
   spec is_in_range = day >= today and day.day_number() - today.day_number() <= 366
-  claim succeeds == (is_in_range and (old db).trips.count_under(day) == 0)
+  claim succeeds == (is_in_range and not (old db).has_trip_with(day, user.id))
 
   // It saves what they chose, and touches no other tick.
   claim if succeeds {
@@ -40,7 +40,7 @@ export mutation set(user: User, edit db: State, edit tx: Tx, day: Date, tick: Ti
 
   claim db.rides.differs_only_at((old db).rides, (day, user.id))
 
-  if why_closed(db, day, db.today(tx.now)) is some(reason) { fail calls.invalid(reason) }
+  if why_closed(db, day, db.today(tx.now), user.id) is some(reason) { fail calls.invalid(reason) }
   if tick is :not_riding {
     db.rides.remove((day, user.id))
   } else {
@@ -50,10 +50,10 @@ export mutation set(user: User, edit db: State, edit tx: Tx, day: Date, tick: Ti
 
 // Ticks the weekdays that the user ticked the week before, and returns how many ticks that adds.
 export mutation repeat_last_week(user: User, edit db: State, edit tx: Tx, week: Date) -> Int {
-  // It changes no tick that's already there, and adds none to a day whose trip is recorded.
+  // It changes no tick that's already there, and adds none for someone who is on a trip that day.
   claim every key: (Date, Text) {
     db.rides.row(key) == (old db).rides.row(key)
-      or ((old db).rides.row(key) is none and db.trips.count_under(key.0) == 0)
+      or ((old db).rides.row(key) is none and not (old db).has_trip_with(key.0, key.1))
   }
 
   // Each tick that it adds is as it was seven days before, with the car or without.
@@ -72,7 +72,7 @@ export mutation repeat_last_week(user: User, edit db: State, edit tx: Tx, week: 
 
     invariant every key: (Date, Text) {
       db.rides.row(key) == (old db).rides.row(key)
-        or ((old db).rides.row(key) is none and db.trips.count_under(key.0) == 0)
+        or ((old db).rides.row(key) is none and not (old db).has_trip_with(key.0, key.1))
     }
 
     invariant every key: (Date, Text) {
@@ -88,7 +88,7 @@ export mutation repeat_last_week(user: User, edit db: State, edit tx: Tx, week: 
 }
 
 fn tick_to_repeat(db: State, day: Date, today: Date, person: Text) -> (Date, Ride)? {
-  if why_closed(db, day, today) is not none or db.rides.has((day, person)) { return none }
+  if why_closed(db, day, today, person) is not none or db.rides.has((day, person)) { return none }
   week_before = try day.plus_days(-7)
   (day, try db.rides.get((week_before, person)))
 }

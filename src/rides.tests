@@ -3,7 +3,8 @@ import ./ledger { march }
 import ./main { play }
 import ./office { Office, february, open_office }
 
-test "a day can be ticked from today to a year ahead, until its trip is recorded" with scenarios {
+test "a day can be ticked from today to a year ahead, until you're on one of its trips"
+    with scenarios {
   play(() => {
     Office { ann, bo, .. } = open_office()
     expect ann.ticks(february(28)) fails e and e.message == "That day has already passed."
@@ -14,6 +15,6 @@ test "a day can be ticked from today to a year ahead, until its trip is recorded
 
     bo.drove(march(1), [ann])
     expect ann.ticks(march(1), :not_riding) fails e
-      and e.message == "That day's trip has already been recorded."
+      and e.message == "Your trip that day has already been recorded."
   })
 }

@@ -265,6 +265,18 @@ pub fn State.trips_on(self, day: Date) -> List<(Int, Trip)> {
   @trips.all().under(day).to_list().map((((_, number), trip)) => (number, trip))
 }
 
+pub fn State.is_aboard(self, day: Date, id: Text) -> Bool {
+  claim result == @has_trip_with(day, id)
+
+  @trips_on(day).any(((_, trip)) => trip.crew.has(id))
+}
+
+pub spec fn State.has_trip_with(self, day: Date, id: Text) -> Bool {
+  any number: Int {
+    @trips.row((day, number)) is some(trip) and trip.crew.has(id)
+  }
+}
+
 pub fn State.name_of(self, id: Str) -> Text {
   @people.get(id)?.shown_name() else panic("every account has a person")
 }

@@ -24,6 +24,7 @@ pub data Roster { driver: Text, came: List<Text> }
 // `change` is what the trip did to their balance, in points.
 pub data Aboard { key id: Text, name: Text, change: Int }
 pub data TripSummary { driver: Aboard, passengers: List<Aboard> }
+pub data SavedTrip { key number: Int, roster: Roster, summary: TripSummary }
 
 pub data ListedTrip { date: Date, number: Int, driver: Text, passengers: Text, head_count: Int }
 
@@ -47,6 +48,29 @@ pub fn summary(db: State, crew: Crew) -> TripSummary {
   var passengers = crew.passengers.map(id => aboard(db, crew, id))
   names.sort(edit passengers, passenger => passenger.name)
   TripSummary { driver: aboard(db, crew, crew.driver), passengers }
+}
+
+pub fn saved_on(db: State, day: Date) -> List<SavedTrip> {
+  claim are_saved_on(db, day, result)
+
+  db.trips_on(day).map(((number, trip)) => SavedTrip {
+    number,
+    roster: roster_of(trip.crew),
+    summary: summary(db, trip.crew),
+  })
+}
+
+// These are just that day's trips, each with its own driver.
+pub spec fn are_saved_on(db: State, day: Date, shown: [SavedTrip]) -> Bool {
+  all_saved = every trip in shown {
+    db.trips.row((day, trip.number))?.crew.driver == trip.summary.driver.id
+  }
+
+  none_is_missing = every number: Int {
+    db.trips.row((day, number)) is none or (any trip in shown { trip.number == number })
+  }
+
+  all_saved and none_is_missing
 }
 
 pub fn roster_of(crew: Crew) -> Roster {

@@ -17,10 +17,16 @@ test "the week shows each day's riders and driver, and the banner shows the next
     bo.drove(march(1), [ann])
 
     tab = di.client.open_tab("/")
-    expect tab.texts(css(".verdict"))
-      == ["Bo drove", "Ann's turn", "Ann's turn", "No car fits 3", "Needs a second rider"]
+    expect tab.texts(css(".verdict")) == [
+      "Bo drove",
+      "Needs a second rider",
+      "Ann's turn",
+      "Ann's turn",
+      "No car fits 3",
+      "Needs a second rider",
+    ]
     expect tab.texts(css(".likely")) == ["Likely Bo's turn by then, if earlier days go as planned"]
-    expect tab.texts(css(".day[aria-current] .name")) == ["Bo", "Ann"]
+    expect tab.texts(css(".day[aria-current] .name")) == ["Bo", "Ann", "Cy"]
     expect tab.texts(css(".day:nth-child(4) .name")) == ["Bo", "Cy", "Di"]
     expect tab.texts(css(".sign :is(p, h2)")) == [
       "Next trip · Tuesday, Mar 2",
@@ -29,7 +35,8 @@ test "the week shows each day's riders and driver, and the banner shows the next
       "Picking up Bo and Di.",
     ]
     expect tab.texts(css(".seat")) == ["A", "B", "D", "", ""]
-    expect not tab.is_visible("I need a ride on Monday")
+    expect tab.is_visible("I need a ride on Monday")
+    expect not ann.client.open_tab("/").is_visible("I need a ride on Monday")
   })
 }
 
@@ -98,5 +105,24 @@ test "a screen that's left open overnight moves on to the new day" {
     wait(2m)
     expect tab.texts(css(".day[aria-current] a")) == ["Tuesday"]
     expect tab.has_text(css(".alert"), "No trip is recorded for Monday, Mar 1")
+  })
+}
+
+test "a past day shows each recorded car, and its reminder goes once the last is recorded" {
+  play(() => {
+    Office { ann, bo, cy, di } = open_office()
+    all_tick(march(1), [ann, bo, cy, di])
+    ann.drove(march(1), [cy])
+    wait(24h)
+    (tab, monday) = (bo.client.open_tab("/"), css(".day:nth-child(1) :is(.verdict, .name)"))
+    expect tab.texts(monday) == ["Ann drove", "Ann", "Cy", "No trip recorded", "Bo", "Di"]
+    expect tab.texts(css(".alert")) == [
+      "A car may be missing from Monday, Mar 1, since some who ticked it are on none of its trips.",
+    ]
+
+    bo.drove(march(1), [di])
+    tab.reload()
+    expect tab.texts(monday) == ["Ann drove", "Ann", "Cy", "Bo drove", "Bo", "Di"]
+    expect tab.count(css(".alert")) == 0
   })
 }

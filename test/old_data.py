@@ -67,7 +67,7 @@ with server():
 
     call("reports/close", seen=call("reports/list")[2]["report"])
     call("reports/send", day="2026-12-03", number=0, text="Nobody went")
-    [saved] = call("days/get", date="2026-12-03")["trips"]
+    [saved] = call("days/get", date="2026-12-03")["day"]["trips"]
     call("corrections/remove", day="2026-12-03", number=0, seen=saved["roster"], reason="A holiday")
     assert trips(3) == [("Ann Cy", True, ["Wrong day"]), ("Bo Cy", True, ["Cy, not Ann", "A holiday"])]
     assert reports()[2] == ("Nobody went", "Bo Cy", True, False)

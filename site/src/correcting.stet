@@ -6,7 +6,8 @@ import locale
 import time { Date }
 import widgets/dialog
 import ../../src/corrections { Event }
-import ../../src/days { Choice, SavedTrip }
+import ../../src/days { Choice }
+import ../../src/trips { SavedTrip }
 import ./layout { Field }
 import ./trip_forms { RosterFields }
 import ./words

@@ -1,17 +1,16 @@
-// One day of the week, with its tick, its driver and its riders.
+// One day of the week, with its tick, its cars and its riders.
 import avatar { Avatar }
 import icons { Icon }
 import locale
 import ../../share/leaving
 import ../../src/plan { Day }
 import ../../src/rides
+import ../../src/trips { TripSummary }
 
 pub view DayCard(day: Day, is_today: Bool, has_car: Bool) {
-  live names = if day.status is :recorded(trip) {
-    [trip.driver.name] + trip.passengers.map(passenger => passenger.name)
-  } else {
-    day.riders.map(rider => rider.name)
-  }
+  // On a past day that has a trip, one rider who is left over just didn't come.
+  live shows_waiting = day.trips.is_empty()
+    or day.waiting.size >= if day.status is :passed { 2 } else { 1 }
 
   <li class="day" aria-current={if is_today { "date" }}>
     <h3>
@@ -20,12 +19,15 @@ pub view DayCard(day: Day, is_today: Bool, has_car: Bool) {
         if is_today { "Today" } else { {locale.date(day.date, :month_and_day)} }
       </small>
     </h3>
-    <Verdict day={day}/>
-    <ul class="riders" aria-label="Riders">
-      for i, name in @names key i {
-        <li><Avatar name={leaving.without_note(name)}/><span class="name">{name}</span></li>
-      }
-    </ul>
+    for saved in day.trips {
+      TripSummary { driver, passengers } = saved.summary
+      <p class="verdict done"><Icon name={icons.check}/>"{driver.name} drove"</p>
+      <Riders names={[driver.name] + passengers.map(passenger => passenger.name)}/>
+    }
+    if @shows_waiting {
+      <Verdict day={day}/>
+      <Riders names={day.waiting.map(rider => rider.name)}/>
+    }
     if day.status is :coming(_, some(name)) {
       <small class="likely muted">
         "Likely {name}'s turn by then, if earlier days go as planned"
@@ -35,17 +37,22 @@ pub view DayCard(day: Day, is_today: Bool, has_car: Bool) {
   </li>
 }
 
+view Riders(names: List<Text>) {
+  <ul class="riders" aria-label="Riders">
+    for i, name in names key i {
+      <li><Avatar name={leaving.without_note(name)}/><span class="name">{name}</span></li>
+    }
+  </ul>
+}
+
 view Verdict(day: Day) {
   match day.status {
-    :recorded(trip) => <p class="verdict done">
-      <Icon name={icons.check}/>"{trip.driver.name} drove"
-    </p>
-    :never_recorded => <p class="verdict">"No trip recorded"</p>
+    :passed => <p class="verdict">"No trip recorded"</p>
     :coming(:too_few_riders, _) => <p class="verdict">
-      if day.riders.is_empty() { "No riders yet" } else { "Needs a second rider" }
+      if day.waiting.is_empty() { "No riders yet" } else { "Needs a second rider" }
     </p>
     :coming(:no_car_fits(_), _) => <p class="verdict stuck">
-      <Icon name={icons.triangle_alert}/>"No car fits {day.riders.size}"
+      <Icon name={icons.triangle_alert}/>"No car fits {day.waiting.size}"
     </p>
     :coming(:suggested(driver, _), _) => <p class="verdict turn">
       <Icon name={icons.car_front}/>"{driver.name}'s turn"

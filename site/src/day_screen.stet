@@ -21,7 +21,7 @@ view DayScreen(date: Date) at "/days/{date}" in Shell {
   live histories = await Server.corrections.history(date)
   live all_reports = await Server.reports.list()
   live open_reports = @all_reports.filter(listed => listed.report.day == date)
-  live expected = expected_roster(@full.day.riders, @me.id)
+  live expected = expected_roster(@full.day.waiting, @me.id)
 
   <title>{words.day_name(date)}</title>
   <main class="flow narrow">
@@ -31,7 +31,7 @@ view DayScreen(date: Date) at "/days/{date}" in Shell {
         <Icon name={icons.calendar_days}/>"See its week"
       </a>
     </header>
-    for trip in @full.trips {
+    for trip in @full.day.trips {
       <TripCard
         date={date}
         trip={trip}
@@ -45,10 +45,12 @@ view DayScreen(date: Date) at "/days/{date}" in Shell {
       <RecordForm date={date} expected={@expected} choices={@full.choices}/>
     }
     if @full.refusal is some(refusal) { <p class="alert">{refusal}</p> }
-    match @full.day.status {
-      :recorded(_) => {}
-      :coming(turn, _) => <Line turn={turn} riders={@full.line}/>
-      :never_recorded => <p class="muted">"If nobody drove that day, there's nothing to record."</p>
+    if @full.day.status is :coming(turn, _) {
+      if @full.day.trips.is_empty() or not @full.line.is_empty() {
+        <Line turn={turn} riders={@full.line}/>
+      }
+    } else if @full.day.trips.is_empty() {
+      <p class="muted">"If nobody drove that day, there's nothing to record."</p>
     }
     <RemovedTrips histories={@histories} reports={@open_reports} my_id={@me.id}/>
   </main>
@@ -74,7 +76,7 @@ view Line(turn: Turn, riders: List<Rider>) {
         }
         :too_few_riders => {
           <h2>"No driver yet"</h2>
-          <p>"One is suggested once two people have ticked this day."</p>
+          <p>"One is suggested once two people are waiting for a ride."</p>
         }
       }
     </hgroup>

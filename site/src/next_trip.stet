@@ -23,12 +23,12 @@ pub view NextTrip(day: Day, today: Date, my_id: Str) {
             }
           </h2>
           <p>{words.why(reason)}</p>
-          others = day.riders.filter(rider => rider.id != driver.id).map(rider => rider.name)
+          others = day.waiting.filter(rider => rider.id != driver.id).map(rider => rider.name)
           <p>"Picking up {locale.list(others)}."</p>
         }
         :no_car_fits(most_seats) => {
           <h2>"No car fits everyone"</h2>
-          <p>{words.no_car_fits(day.riders.size, most_seats)}</p>
+          <p>{words.no_car_fits(day.waiting.size, most_seats)}</p>
         }
         :too_few_riders => {}
       }
@@ -36,7 +36,7 @@ pub view NextTrip(day: Day, today: Date, my_id: Str) {
         if day.date == today { "Drove today? Record the trip" } else { "See who's in line" }
       </a>
     </div>
-    if turn is :suggested(driver, _) { <Car driver={driver} riders={day.riders}/> }
+    if turn is :suggested(driver, _) { <Car driver={driver} riders={day.waiting}/> }
   </div>
 }
 

@@ -3,8 +3,8 @@ import calls
 import icons { Icon }
 import time { Date }
 import widgets/dialog
-import ../../src/days { SavedTrip }
 import ../../src/reports { ListedReport }
+import ../../src/trips { SavedTrip }
 import ./layout { Field }
 import ./words
 

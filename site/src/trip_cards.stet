@@ -3,9 +3,10 @@ import avatar { Avatar }
 import time { Date }
 import ../../share/leaving
 import ../../src/corrections { TripHistory }
-import ../../src/days { Choice, SavedTrip }
+import ../../src/days { Choice }
 import ../../src/profile { Me }
 import ../../src/reports { ListedReport }
+import ../../src/trips { SavedTrip }
 import ./amount { Amount }
 import ./correcting { CorrectionButtons, History }
 import ./reporting { OpenReports, ReportButton }

@@ -31,11 +31,16 @@ view WeekScreen(week: Date? = none) at "/" in Shell {
     } else {
       <NoTripYet/>
     }
-    for date in @unrecorded key date {
+    for reminder in @unrecorded {
       <p class="alert warning">
         <span>
-          "No trip is recorded for " <a href="/days/{date}">{words.day_name(date)}</a>
-          ", so it doesn't count toward anyone's turn."
+          if reminder.has_trips { "A car may be missing from " } else { "No trip is recorded for " }
+          <a href="/days/{reminder.date}">{words.day_name(reminder.date)}</a>
+          if reminder.has_trips {
+            ", since some who ticked it are on none of its trips."
+          } else {
+            ", so it doesn't count toward anyone's turn."
+          }
         </span>
       </p>
     }

@@ -8,6 +8,7 @@
   --road: #333c4a;
   --road-sign: #17508f;
   --road-line: #ffd34e;
+  --turn: light-dark(#4d3800, #ffe9a3);
   --ahead: light-dark(#17663a, #7fd9a1);
   --behind: light-dark(#a63a12, #ffab8a);
 }
@@ -52,3 +53,6 @@ tbody :is(.name-cell, .wrap) { white-space: normal; overflow-wrap: anywhere }
 
 .who { display: flex; align-items: center; gap: 0.75rem; padding-block: 0.25rem }
 .who small { display: block; color: var(--muted-foreground); font-weight: 400 }
+
+/* The likely drivers are as large and as strong as the suggested ones above them. */
+.likely { margin: 0; padding: 0.5rem 0.625rem; border: 1px dashed var(--turn); border-radius: var(--radius); color: var(--turn); font-weight: 600 }

@@ -93,22 +93,40 @@ fn Model.waiting(self, day: Int) -> List<Int> {
   @riders(day).filter(who => not @is_aboard(day, who))
 }
 
-fn Model.driver(self, trips: Trips, day: Int) -> Int? {
-  riders = @waiting(day)
-  if riders.size < 2 { return none }
-  able = riders.filter(who => @ticks[(day, who)] == :riding and @seats[who] >= riders.size)
-  able.sorted_by(who => (balance(trips, who), last_drive(trips, who), who)).first()
+fn Model.offered(self, day: Int, who: Int) -> Int {
+  if @ticks[(day, who)] == :riding { @seats[who] } else { 0 }
 }
 
-fn Model.likely_driver(self, day: Int) -> Int? {
+// Four people never need more than two cars, so this tries each one, and then each pair.
+fn Model.cars(self, trips: Trips, day: Int) -> List<Outing> {
+  line = @waiting(day).sorted_by(who => (balance(trips, who), last_drive(trips, who), who))
+  if line.size < 2 { return [] }
+  var options: List<List<Int>> = line.map(who => [who])
+  for i, first in line {
+    for second in line[i + 1..] { options.push([first, second]) }
+  }
+
+  drivers = options.first_where(it => it.sum(who => @offered(day, who)) >= line.size) else return []
+  var cars = drivers.map(who => Outing { driver: Who(who), came: [] })
+  for who in line.filter(it => not drivers.has(it)) {
+    with_room = cars.filter(car => car.aboard().size < @offered(day, car.driver))
+    emptiest = with_room.sorted_by(car => car.came.size)[0]
+    at = cars.find(emptiest) else panic("it's one of them")
+    cars[at].came.push(Who(who))
+  }
+
+  cars
+}
+
+fn Model.likely_drivers(self, day: Int) -> List<Int> {
   var trips = copy @trips
   for earlier in @today..day {
-    if @driver(trips, earlier) is some(driver) {
-      trips[(earlier, 0)] = Outing { driver, came: @waiting(earlier).map(who => Who(who)) }
+    for i, car in @cars(trips, earlier) {
+      if not car.came.is_empty() { trips[(earlier, -i)] = car }
     }
   }
 
-  @driver(trips, day)
+  @cars(trips, day).map(car => car.driver)
 }
 
 fn Model.name(self, who: Int) -> Text {
@@ -133,9 +151,16 @@ fn Model.reminders(self, who: Int) -> List<Int> {
 
 fn Model.status(self, day: Int) -> Text {
   if day < @today { return "passed" }
-  driver = @driver(@trips, day) else return "no driver"
-  likely = @likely_driver(day) else panic("the same cars fit")
-  "{names[driver]}'s turn" + if likely == driver { "" } else { ", likely {names[likely]}" }
+  if @waiting(day).size < 2 { return "too few riders" }
+  cars = @cars(@trips, day)
+  if cars.is_empty() {
+    return "{@waiting(day).sum(who => 1 - @offered(day, who))} missing"
+  }
+
+  later = @likely_drivers(day)
+  likely = later.filter(_ => later.any(who => not cars.any(car => car.driver == who)))
+  seated = cars.map(car => "{names[car.driver]} with {car.came.map(who => names[who]).join(" ")}")
+  "{seated.join(", ")}, likely {likely.map(who => names[who]).join(" ")}"
 }
 
 fn Model.allows(self, action: Action) -> Bool {
@@ -235,9 +260,13 @@ fn trip_text(trip: TripSummary) -> Text {
 fn status_text(status: Status) -> Text {
   match status {
     :passed => "passed"
-    :coming(:suggested(driver, _), none) => "{driver.name}'s turn"
-    :coming(:suggested(driver, _), some(likely)) => "{driver.name}'s turn, likely {likely}"
-    :coming(_, _) => "no driver"
+    :coming(:too_few_riders, _) => "too few riders"
+    :coming(:too_few_seats(missing), _) => "{missing} missing"
+    :coming(:suggested(cars, _), likely) => {
+      seated =
+        cars.map(car => "{car.driver.name} with {car.passengers.map(it => it.name).join(" ")}")
+      "{seated.join(", ")}, likely {likely.join(" ")}"
+    }
   }
 }
 
@@ -274,9 +303,10 @@ fn expect_agreement(office: [Coworker], model: Model) {
       .map(day => march(day))
 }
 
-// Few generated actions would fill a week by chance, so each run begins on a busy Tuesday.
-fn opening() -> List<Action> {
-  var actions = List<Action>()
+// Few generated actions would fill a week by chance, so each run begins on a busy Tuesday. With
+// small cars, its days need two.
+fn opening(has_small_cars: Bool) -> List<Action> {
+  var actions: List<Action> = if has_small_cars { [:set_seats(0, 3), :set_seats(1, 2)] } else { [] }
   for who in everyone {
     for day in 2..=5 { actions.push(:tick(who, day, :riding)) }
   }
@@ -284,12 +314,13 @@ fn opening() -> List<Action> {
   actions + [:record(1, 1, Outing { driver: 1, came: [0, 2] }), :next_day]
 }
 
-test "the server agrees with a plain model of a week" (actions: Actions) with scenarios {
+test "the server agrees with a plain model of a week" (has_small_cars: Bool, actions: Actions)
+    with scenarios {
   set_time_limit(5m)
   play(() => {
     Office { ann, bo, cy, di } = open_office()
     var office: List<Coworker> = [ann, bo, cy, di], model = Model {}
-    for action in opening() {
+    for action in opening(has_small_cars) {
       send(edit office, model, action)
       model.apply(action)
     }

@@ -13,8 +13,9 @@ import ./turn { Rider, Turn, whose_turn }
 // What becomes of a day's waiting riders.
 pub type Status =
   | passed
-  // `likely` is who will be suggested instead, if the days before this one go as they're planned.
-  | coming(turn: Turn, likely: Text?)
+  // `likely` is who will drive instead, if the days before this one go as they're planned.
+  // It's empty if that would change nothing.
+  | coming(turn: Turn, likely: List<Text>)
 
 pub data Day {
   key date: Date,
@@ -115,9 +116,11 @@ pub fn day_of(db: State, ledger: Ledger, user: User, today: Date, date: Date) ->
   claim result.date == date and result.is_true(db, today)
 
   // Nobody is asked to drive who left their car at home, or whose car would leave someone behind.
-  claim if result.status is :coming(:suggested(driver, _), _) {
-    db.rides.row((date, driver.id))?.offers_car == true
-      and (db.people.row(driver.id)?.seats else 0) >= result.waiting.size
+  claim if result.status is :coming(:suggested(cars, _), _) {
+    every car in cars {
+      db.rides.row((date, car.driver.id))?.offers_car == true
+        and (db.people.row(car.driver.id)?.seats else 0) > car.passengers.size
+    }
   }
 
   riders = waiting_on(db, ledger, today, date)
@@ -125,8 +128,9 @@ pub fn day_of(db: State, ledger: Ledger, user: User, today: Date, date: Date) ->
     :passed
   } else {
     suggestion = whose_turn(riders)
-    likely = whose_turn(waiting_on(db, forecast(db, ledger, today, date), today, date)).driver()
-    :coming(suggestion, if likely?.id != suggestion.driver()?.id { likely?.name } else { none })
+    later = whose_turn(waiting_on(db, forecast(db, ledger, today, date), today, date))
+    is_same = driver_ids(later) == driver_ids(suggestion)
+    :coming(suggestion, if is_same { [] } else { later.cars().map(car => car.driver.name) })
   }
 
   Day {
@@ -138,6 +142,8 @@ pub fn day_of(db: State, ledger: Ledger, user: User, today: Date, date: Date) ->
     may_tick: rides.why_closed(db, date, today, user.id) is none,
   }
 }
+
+fn driver_ids(turn: Turn) -> List<Text> { turn.cars().map(car => car.driver.id).sorted() }
 
 // Those who have ticked a day and are on none of its trips, by name. Leaving clears someone's
 // coming days, but a change of time zone can bring back a day that had passed.
@@ -175,15 +181,16 @@ fn waiting_on(db: State, ledger: Ledger, today: Date, date: Date) -> List<Rider>
   riders
 }
 
-// The ledger as it will be on `date`, if each planned day until then is driven as suggested.
+// The ledger as it will be on `date`, if every trip that's suggested until then is made.
 fn forecast(db: State, take ledger: Ledger, today: Date, date: Date) -> Ledger {
   for planned in planned_dates(db, today) {
     if planned >= date { break }
-    riders = waiting_on(db, ledger, today, planned)
-    driver = whose_turn(riders).driver() else continue
-    others = Set.of(riders.map(rider => rider.id).filter(id => id != driver.id))
-    passengers = Passengers.of(others) else panic("the suggested car holds them all")
-    ledger.add(planned, Crew { driver: driver.id, passengers })
+    for car in whose_turn(waiting_on(db, ledger, today, planned)).cars() {
+      if car.passengers.is_empty() { continue }
+      passengers = Passengers.of(Set.of(car.passengers.map(rider => rider.id)))
+        else panic("no car is overfilled")
+      ledger.add(planned, Crew { driver: car.driver.id, passengers })
+    }
   }
 
   ledger

@@ -15,11 +15,13 @@ fn reminders(viewer: Coworker) -> List<Int> {
   viewer.client.send(Server.plan.unrecorded_days()).map(reminder => reminder.date.day)
 }
 
-// Gives each coming day's suggested driver, with the likely one in brackets.
+// Gives each coming day's suggested drivers, with the likely ones in brackets.
 fn suggestions(viewer: Coworker, containing: Date? = none) -> List<Text> {
   days_for(viewer, containing).filter_map(day => match day.status {
-    :coming(:suggested(driver, _), some(likely)) => some("{driver.name} ({likely})")
-    :coming(:suggested(driver, _), none) => some(driver.name)
+    :coming(:suggested(cars, _), likely) => {
+      drivers = cars.map(car => car.driver.name).join(", ")
+      some(if likely.is_empty() { drivers } else { "{drivers} ({likely.join(", ")})" })
+    }
     else => none
   })
 }
@@ -91,8 +93,9 @@ test "repeating last week offers a car only on the days that had it" with scenar
     days = days_for(bo, march(8))
     expect days.map(day => day.my_tick)
       == [:not_riding, :riding_without_car, :riding, :not_riding, :not_riding]
-    expect days[1].status is :coming(:suggested(driver, :only_car), _) and driver.id == ann.id
-    expect days[2].status is :coming(:suggested(next, :furthest_behind), _) and next.id == bo.id
+    expect days[1].status is :coming(:suggested([car], :only_car), _) and car.driver.id == ann.id
+    expect days[2].status is :coming(:suggested([next], :furthest_behind), _)
+      and next.driver.id == bo.id
   })
 }
 

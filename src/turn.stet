@@ -1,54 +1,90 @@
 // Whose turn it is to drive, among one day's riders.
 import time { Date }
+import ./seating
 
 // `seats` is how many they offer that day, and `balance` is in points.
-pub data Rider { key id: Text, name: Text, seats: Int, balance: Int, last_drove: Date? }
+pub data Rider { key id: Text, name: Text, seats: Size, balance: Int, last_drove: Date? }
 
-// What set the suggested driver apart from the others who have enough seats.
-pub type Reason = only_car | furthest_behind | drove_least_recently | first_by_name
+// One suggested car. Its passengers are in line order. With none, it isn't a trip.
+pub data Carload { driver: Rider, passengers: List<Rider> }
+
+pub fn Carload.head_count(self) -> Int { @passengers.size + 1 }
+
+// What set a single driver apart from the others who have enough seats, or else `several_cars`.
+pub type Reason = only_car | furthest_behind | drove_least_recently | first_by_name | several_cars
 
 pub type Turn =
   | too_few_riders
-  | no_car_fits(most_seats: Int)
-  | suggested(driver: Rider, reason: Reason)
+  | too_few_seats(missing: Int)
+  | suggested(cars: List<Carload>, reason: Reason)  // The drivers are in line order.
 
-pub fn Turn.driver(self) -> Rider? {
-  if self is :suggested(driver, _) { driver } else { none }
+pub fn Turn.cars(self) -> List<Carload> {
+  if self is :suggested(cars, _) { cars } else { [] }
 }
 
 // A complete tie goes to whoever comes first, so pass the riders in the order of their names.
 pub fn whose_turn(riders: [Rider]) -> Turn {
-  // Nobody is left without a seat, or asked to drive on a day when they aren't riding.
-  claim if result is :suggested(chosen, _) { riders.has(chosen) and chosen.seats >= riders.size }
+  // Everyone gets exactly one seat, and nobody is asked to drive on a day when they aren't riding.
+  claim if result is :suggested(cars, _) {
+    every rider: Rider {
+      cars.sum(car => Int(identical(car.driver, rider)) + car.passengers.count_of(rider))
+        == riders.count_of(rider)
+    }
+  }
 
-  // A group is never left without a driver while one of them could take it.
-  claim (result is :suggested(_, _))
-    == (riders.size >= 2 and (any rider in riders { rider.seats >= riders.size }))
+  // No car is overfilled.
+  claim if result is :suggested(cars, _) {
+    every car in cars { car.passengers.size < car.driver.seats }
+  }
 
-  // Nobody is asked ahead of someone who has the seats and is further behind, or who is level and
-  // drove less recently.
-  claim if result is :suggested(chosen, _) {
-    every other in riders {
-      if other.seats >= riders.size {
-        chosen.balance < other.balance
-          or (chosen.balance == other.balance and not drove_since(chosen, other))
+  // No fewer cars would seat everyone.
+  claim if result is :suggested(cars, _) {
+    every ids: Set<Text> {
+      owners = riders.filter(rider => ids.has(rider.id))
+      owners.size >= cars.size or owners.sum(rider => rider.seats) < riders.size
+    }
+  }
+
+  // A group is never left without drivers while its cars could take it. Otherwise it's told how
+  // many more seats would do.
+  spec offered = riders.sum(rider => rider.seats)
+  claim (result is :suggested(_, _)) == (riders.size >= 2 and offered >= riders.size)
+  claim (result is :too_few_riders) == (riders.size < 2)
+  claim if result is :too_few_seats(missing) { offered + missing == riders.size }
+
+  // Nobody is asked ahead of a passenger who is further behind, or who is level and drove less
+  // recently, if there would be enough seats with that passenger's car in place of theirs.
+  claim if result is :suggested(cars, _) {
+    every car in cars {
+      every other in riders {
+        is_driving = any it in cars { identical(it.driver, other) }
+        if not is_driving
+            and cars.sum(it => it.driver.seats) - car.driver.seats + other.seats >= riders.size {
+          car.driver.balance < other.balance
+            or (car.driver.balance == other.balance and not drove_since(car.driver, other))
+        }
       }
     }
   }
 
   // It's never said that they have the only car, or are furthest behind, unless that's so.
-  claim if result is :suggested(chosen, reason) {
-    cars = riders.count(rider => rider.seats >= riders.size)
-    level = riders.count(rider => rider.seats >= riders.size and rider.balance == chosen.balance)
-    (reason is :only_car) == (cars == 1)
-      and (reason is :furthest_behind) == (cars > 1 and level == 1)
+  claim if result is :suggested(cars, reason) { (reason is :several_cars) == (cars.size != 1) }
+  claim if result is :suggested(cars, reason) and cars.size == 1 {
+    able = riders.count(rider => rider.seats >= riders.size)
+    level =
+      riders.count(rider => rider.seats >= riders.size and rider.balance == cars[0].driver.balance)
+    (reason is :only_car) == (able == 1)
+      and (reason is :furthest_behind) == (able > 1 and level == 1)
   }
 
   if riders.size < 2 { return :too_few_riders }
-  able = riders.filter(rider => rider.seats >= riders.size)
-  driver =
-    first_in_line(able) else return :no_car_fits(riders.map(rider => rider.seats).max() else 0)
-  :suggested(driver, reason_for(driver, able))
+  missing = riders.size - riders.sum(rider => rider.seats)
+  if missing > 0 { return :too_few_seats(missing) }
+
+  (drivers, others) = seating.choose_drivers(riders.sorted_by(rider => rider.place_in_line()))
+  cars = seating.seat(drivers, others)
+  if drivers.size != 1 { return :suggested(cars, :several_cars) }
+  :suggested(cars, reason_for(drivers[0], riders.filter(rider => rider.seats >= riders.size)))
 }
 
 spec fn drove_since(rider: Rider, other: Rider) -> Bool {
@@ -63,8 +99,6 @@ spec fn drove_since(rider: Rider, other: Rider) -> Bool {
 pub fn Rider.place_in_line(self) -> (Int, Int) {
   (@balance, if @last_drove is some(day) { day.day_number() } else { Int.min_value() })
 }
-
-fn first_in_line(riders: [Rider]) -> Rider? { riders.min_by(rider => rider.place_in_line()) }
 
 fn reason_for(driver: Rider, able: [Rider]) -> Reason {
   if able.size == 1 { return :only_car }

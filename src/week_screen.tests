@@ -22,7 +22,7 @@ test "the week shows each day's riders and driver, and the banner shows the next
       "Needs a second rider",
       "Ann's turn",
       "Ann's turn",
-      "No car fits 3",
+      "1 seat is missing",
       "Needs a second rider",
     ]
     expect tab.texts(css(".likely")) == ["Likely Bo's turn by then, if earlier days go as planned"]
@@ -32,7 +32,7 @@ test "the week shows each day's riders and driver, and the banner shows the next
       "Next trip · Tuesday, Mar 2",
       "It's Ann's turn to drive",
       "Furthest behind of the riders who have enough seats.",
-      "Picking up Bo and Di.",
+      "Ann with Bo and Di.",
     ]
     expect tab.texts(css(".seat")) == ["A", "B", "D", "", ""]
     expect tab.is_visible("I need a ride on Monday")
@@ -83,14 +83,16 @@ test "a tick shows at once, and goes back if it can't be saved" {
   })
 }
 
-test "the banner says when no car fits, and how large the largest is" {
+test "the banner says how many seats are missing" {
   play(() => {
     Office { ann, cy, di, .. } = open_office()
     ann.ticks(march(1), :riding_without_car)
     all_tick(march(1), [cy, di])
     tab = cy.client.open_tab("/")
-    expect tab.is_visible("3 are riding, and the largest car has 2 seats.")
+    expect tab.texts(css(".sign h2")) == ["1 seat is missing"]
+    expect tab.is_visible("3 need a ride, and the offered cars have 2 seats in all.")
     tab.click("I can drive on Monday")
+    expect tab.texts(css(".sign h2")) == ["3 seats are missing"]
     expect tab.is_visible("None of the 3 riders has offered a car.")
   })
 }

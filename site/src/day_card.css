@@ -25,12 +25,14 @@ h3 small { color: var(--muted-foreground); font-weight: 400 }
   color: var(--muted-foreground);
 }
 
-.turn { background: light-dark(#fdf0c4, #4a3b0c); color: light-dark(#4d3800, #ffe9a3); font-weight: 600 }
+.turn { background: light-dark(#fdf0c4, #4a3b0c); color: var(--turn); font-weight: 600 }
 .done { background: light-dark(#ddf3e4, #14361f); color: var(--ahead) }
 .stuck { background: light-dark(#fde6dc, #451d10); color: var(--behind); font-weight: 600 }
 
 .riders { display: flex; flex-direction: column; gap: 0.375rem 0.875rem; padding: 0; list-style: none }
 .riders:empty { display: none }
+.carload { padding: 0.5rem 0.625rem; border: 1px solid var(--border); border-radius: var(--radius) }
+.role { flex: none; font-size: 0.8125rem; font-weight: 600; color: var(--primary-text) }
 .riders li { display: flex; align-items: center; gap: 0.5rem; margin: 0 }
 .riders :global(.avatar) { width: 1.5rem; height: 1.5rem; font-size: 0.625rem }
 

@@ -6,6 +6,7 @@ import ../../share/leaving
 import ../../src/plan { Day }
 import ../../src/rides
 import ../../src/trips { TripSummary }
+import ./words
 
 pub view DayCard(day: Day, is_today: Bool, has_car: Bool) {
   // On a past day that has a trip, one rider who is left over just didn't come.
@@ -26,21 +27,32 @@ pub view DayCard(day: Day, is_today: Bool, has_car: Bool) {
     }
     if @shows_waiting {
       <Verdict day={day}/>
-      <Riders names={day.waiting.map(rider => rider.name)}/>
-    }
-    if day.status is :coming(_, some(name)) {
-      <small class="likely muted">
-        "Likely {name}'s turn by then, if earlier days go as planned"
-      </small>
+      if day.status is :coming(:suggested(cars, _), likely) {
+        if not likely.is_empty() { <p class="likely">{words.likely(likely)}</p> }
+        for car in cars key car.driver.id {
+          <Riders
+            names={[car.driver.name] + words.passenger_names(car, day.waiting)}
+            first_is={if car.passengers.is_empty() { "driving alone" } else { "driving" }}
+          />
+        }
+      } else {
+        <Riders names={day.waiting.map(rider => rider.name)}/>
+      }
     }
     if day.may_tick { <TickBoxes day={day} has_car={has_car}/> }
   </li>
 }
 
-view Riders(names: List<Text>) {
-  <ul class="riders" aria-label="Riders">
+// `first_is` marks them as a suggested car, whose driver comes first.
+view Riders(names: List<Text>, first_is: Text? = none) {
+  <ul class="riders" class.carload={first_is is not none} aria-label="Riders">
     for i, name in names key i {
-      <li><Avatar name={leaving.without_note(name)}/><span class="name">{name}</span></li>
+      <li>
+        <Avatar name={leaving.without_note(name)}/>
+        <span class="name">{name}</span> if i == 0 and first_is is some(role) {
+          <span class="role">{role}</span>
+        }
+      </li>
     }
   </ul>
 }
@@ -51,11 +63,11 @@ view Verdict(day: Day) {
     :coming(:too_few_riders, _) => <p class="verdict">
       if day.waiting.is_empty() { "No riders yet" } else { "Needs a second rider" }
     </p>
-    :coming(:no_car_fits(_), _) => <p class="verdict stuck">
-      <Icon name={icons.triangle_alert}/>"No car fits {day.waiting.size}"
+    :coming(:too_few_seats(missing), _) => <p class="verdict stuck">
+      <Icon name={icons.triangle_alert}/>{words.missing_seats(missing)}
     </p>
-    :coming(:suggested(driver, _), _) => <p class="verdict turn">
-      <Icon name={icons.car_front}/>"{driver.name}'s turn"
+    :coming(:suggested(cars, _), _) => <p class="verdict turn">
+      <Icon name={icons.car_front}/>{words.whose_turn(cars)}
     </p>
   }
 }

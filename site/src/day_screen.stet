@@ -1,4 +1,4 @@
-// One day: why its driver is suggested, and then the trip that was made.
+// One day: the trips that were made, and who is suggested for those still waiting.
 import avatar { Avatar }
 import icons { Icon }
 import locale
@@ -45,9 +45,9 @@ view DayScreen(date: Date) at "/days/{date}" in Shell {
       <RecordForm date={date} expected={@expected} choices={@full.choices}/>
     }
     if @full.refusal is some(refusal) { <p class="alert">{refusal}</p> }
-    if @full.day.status is :coming(turn, _) {
+    if @full.day.status is :coming(turn, likely) {
       if @full.day.trips.is_empty() or not @full.line.is_empty() {
-        <Line turn={turn} riders={@full.line}/>
+        <Line turn={turn} likely={likely} riders={@full.line} by_name={@full.day.waiting}/>
       }
     } else if @full.day.trips.is_empty() {
       <p class="muted">"If nobody drove that day, there's nothing to record."</p>
@@ -62,17 +62,23 @@ fn expected_roster(riders: [Rider], my_id: Text) -> Roster {
   Roster { driver: if came.is_empty() or came.has(my_id) { my_id } else { "" }, came }
 }
 
-view Line(turn: Turn, riders: List<Rider>) {
+view Line(turn: Turn, likely: List<Text>, riders: List<Rider>, by_name: List<Rider>) {
+  live cars = if turn is :suggested(suggested, _) { suggested } else { [] }
+
+  // Where there have to be several cars, none is marked as too small.
+  live seats_needed = if @cars.size > 1 { 0 } else { riders.size }
+
   <div class="card stack">
     <hgroup>
       match turn {
-        :suggested(driver, reason) => {
-          <h2>"{driver.name}'s turn"</h2>
+        :suggested(_, reason) => {
+          <h2>{words.whose_turn(@cars)}</h2>
+          if not likely.is_empty() { <p class="likely">{words.likely(likely)}</p> }
           <p>{words.why(reason)}</p>
         }
-        :no_car_fits(most_seats) => {
-          <h2>"No car fits everyone"</h2>
-          <p>{words.no_car_fits(riders.size, most_seats)}</p>
+        :too_few_seats(missing) => {
+          <h2>{words.missing_seats(missing)}</h2>
+          <p>{words.too_few_seats(riders.size, missing)}</p>
         }
         :too_few_riders => {
           <h2>"No driver yet"</h2>
@@ -80,6 +86,14 @@ view Line(turn: Turn, riders: List<Rider>) {
         }
       }
     </hgroup>
+    if not @cars.is_empty() {
+      <ul class="list cars" aria-label="Cars">
+        for car in @cars key car.driver.id {
+          <li><Icon name={icons.car_front}/><div>{words.who_with_whom(car, by_name)}</div></li>
+        }
+      </ul>
+      <h3>"The line"</h3>
+    }
     <ol class="list line">
       for rider in riders {
         <li>
@@ -87,10 +101,10 @@ view Line(turn: Turn, riders: List<Rider>) {
           <div>
             <span class="name">{rider.name}</span>
             <small>
-              "{words.offer(rider.seats, riders.size)} · {words.last_drive(rider.last_drove)}"
+              "{words.offer(rider.seats, @seats_needed)} · {words.last_drive(rider.last_drove)}"
             </small>
           </div>
-          if turn is :suggested(driver, _) and driver.id == rider.id {
+          if @cars.any(car => car.driver.id == rider.id) {
             <span class="badge warning">"Suggested"</span>
           }
           <Amount points={rider.balance}/>

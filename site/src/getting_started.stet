@@ -18,7 +18,7 @@ pub view GettingStarted(me: Me, time_zone: Str) {
     <div class="card stack">
       <hgroup>
         <h2>"Do you have a car?"</h2>
-        <p>"You're only suggested as the driver on days when everyone fits in it."</p>
+        <p>"You're never suggested with more passengers than fit in it."</p>
       </hgroup>
       <ProfileForm profile={me.profile}/>
     </div>

@@ -1,5 +1,4 @@
 // The banner that says whose turn it is next.
-import locale
 import time { Date }
 import ../../src/plan { Day }
 import ./car { Car }
@@ -14,21 +13,22 @@ pub view NextTrip(day: Day, today: Date, my_id: Str) {
         if day.date == today { "Today" } else { {words.day_name(day.date)} }
       </p>
       match turn {
-        :suggested(driver, reason) => {
+        :suggested(cars, reason) => {
           <h2>
-            if driver.id == my_id {
+            if cars.any(car => car.driver.id == my_id) {
               "It's your turn to drive"
+            } else if cars.size == 1 {
+              "It's {cars[0].driver.name}'s turn to drive"
             } else {
-              "It's {driver.name}'s turn to drive"
+              "{cars.size} cars are going"
             }
           </h2>
           <p>{words.why(reason)}</p>
-          others = day.waiting.filter(rider => rider.id != driver.id).map(rider => rider.name)
-          <p>"Picking up {locale.list(others)}."</p>
+          for car in cars key car.driver.id { <p>"{words.who_with_whom(car, day.waiting)}."</p> }
         }
-        :no_car_fits(most_seats) => {
-          <h2>"No car fits everyone"</h2>
-          <p>{words.no_car_fits(day.waiting.size, most_seats)}</p>
+        :too_few_seats(missing) => {
+          <h2>{words.missing_seats(missing)}</h2>
+          <p>{words.too_few_seats(day.waiting.size, missing)}</p>
         }
         :too_few_riders => {}
       }
@@ -36,7 +36,7 @@ pub view NextTrip(day: Day, today: Date, my_id: Str) {
         if day.date == today { "Drove today? Record the trip" } else { "See who's in line" }
       </a>
     </div>
-    if turn is :suggested(driver, _) { <Car driver={driver} riders={day.waiting}/> }
+    if turn is :suggested([car], _) { <Car driver={car.driver} riders={day.waiting}/> }
   </div>
 }
 

@@ -2,7 +2,7 @@
 import locale
 import time { Date }
 import ../../src/trips { TripSummary }
-import ../../src/turn { Reason }
+import ../../src/turn { Carload, Reason, Rider }
 
 // As in "Monday, Mar 1".
 pub fn day_name(day: Date) -> Text {
@@ -30,13 +30,37 @@ pub table why(reason: Reason) -> Str {
   :furthest_behind      => "Furthest behind of the riders who have enough seats."
   :drove_least_recently => "Tied for furthest behind, and drove least recently."
   :first_by_name        => "Tied with others who have never driven, and first by name."
+  :several_cars         => "No car holds everyone, so it's the fewest that do, from the front of the line."
 }
 
-pub fn no_car_fits(rider_count: Int, most_seats: Int) -> Text {
-  if most_seats == 0 {
+pub fn whose_turn(cars: [Carload]) -> Text {
+  drivers = cars.map(car => car.driver.name)
+  if drivers.size == 1 { "{drivers[0]}'s turn" } else { "{locale.list(drivers)} drive" }
+}
+
+pub fn likely(drivers: [Text]) -> Text {
+  who = if drivers.size == 1 { "{drivers[0]}'s turn" } else { locale.list(drivers) }
+  "Likely {who} by then, if earlier days go as planned"
+}
+
+// They come in the order of `waiting`, which is by name.
+pub fn passenger_names(car: Carload, waiting: [Rider]) -> List<Text> {
+  waiting.filter(rider => car.passengers.has(rider)).map(rider => rider.name)
+}
+
+// As in "Ann with Bo and Cy".
+pub fn who_with_whom(car: Carload, waiting: [Rider]) -> Text {
+  if car.passengers.is_empty() { return "{car.driver.name} driving alone" }
+  "{car.driver.name} with {locale.list(passenger_names(car, waiting))}"
+}
+
+pub fn missing_seats(missing: Int) -> Text { "{missing.with_noun("seat is", "seats are")} missing" }
+
+pub fn too_few_seats(rider_count: Int, missing: Int) -> Text {
+  if missing == rider_count {
     "None of the {rider_count} riders has offered a car."
   } else {
-    "{rider_count} are riding, and the largest car has {most_seats} seats."
+    "{rider_count} need a ride, and the offered cars have {rider_count - missing} seats in all."
   }
 }
 
@@ -44,10 +68,11 @@ pub fn split(head_count: Int, driver: Str) -> Text {
   "With {head_count} aboard, each owes 1/{head_count} of the trip, and {driver} earns all of it."
 }
 
-pub fn offer(seats: Int, rider_count: Int) -> Text {
+// `needed` is how many seats a car needs to be of use.
+pub fn offer(seats: Int, needed: Int) -> Text {
   if seats == 0 {
     "No car that day"
-  } else if seats < rider_count {
+  } else if seats < needed {
     "Only {seats} seats"
   } else {
     "{seats} seats"

@@ -1,0 +1,1 @@
+hgroup .likely { margin-block: 0.375rem; font-size: var(--text-lg, 1.125rem) }

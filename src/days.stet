@@ -5,18 +5,27 @@ import ./access
 import ./names
 import ./plan { Day }
 import ./state { State }
-import ./trips
+import ./trips { Roster }
 import ./turn { Rider }
 
 // Someone whom the user can put on a trip. `may_be_driver` says whether that can be as its driver.
-pub data Choice { key id: Text, name: Text, seats: Int, has_left: Bool, may_be_driver: Bool }
+// If they're already on one that day, `trip` is its number, and only its own form offers them.
+pub data Choice {
+  key id: Text,
+  name: Text,
+  seats: Int,
+  has_left: Bool,
+  may_be_driver: Bool,
+  trip: Int?,
+}
 
 pub data DayInFull {
   day: Day,
   line: List<Rider>,  // The waiting riders, with whoever is furthest behind first.
   choices: List<Choice>,
   may_record: Bool,
-  refusal: Text?,  // What a member is told in place of the form, if the day is too long ago.
+  expected: Roster,  // What the form for a new trip begins with.
+  refusal: Text?,    // What a member is told in place of the form, if the day is too long ago.
 }
 
 export query get(user: User, db: State, now: Now, date: Date) -> DayInFull {
@@ -25,15 +34,31 @@ export query get(user: User, db: State, now: Now, date: Date) -> DayInFull {
 
   today = db.today(now)
   day = plan.day_of(db, db.ledger(), user, today, date)
-  (has_trip, is_too_old) =
-    (db.trips.count_under(date) > 0, not access.may_go_back_to(user, date, today))
+  choices = choices_for(db, user, date)
+  has_driver = choices.any(choice => choice.may_be_driver and choice.trip is none)
+  is_too_old = not access.may_go_back_to(user, date, today)
   DayInFull {
     line: day.waiting.sorted_by(rider => rider.place_in_line()),
+    expected: expected_roster(db, day, user.id),
     day,
-    choices: choices_for(db, user, date),
-    may_record: date.year >= trips.first_year and date <= today and not has_trip and not is_too_old,
-    refusal: if is_too_old and not has_trip { trips.too_old_message } else { none },
+    choices,
+    may_record: date.year >= trips.first_year and date <= today and has_driver and not is_too_old,
+    refusal: if is_too_old and has_driver { trips.too_old_message } else { none },
   }
+}
+
+fn expected_roster(db: State, day: Day, my_id: Text) -> Roster {
+  // Someone who looks in on other people's day isn't taken for a driver.
+  is_onlooker = db.rides.count_under(day.date) > 0 and not db.rides.has((day.date, my_id))
+  driver = if is_onlooker or db.is_aboard(day.date, my_id) { "" } else { my_id }
+  Roster { driver, came: expected_aboard(day, my_id).map(rider => rider.id) }
+}
+
+fn expected_aboard(day: Day, my_id: Text) -> List<Rider> {
+  if day.waiting.any(rider => rider.seats >= day.waiting.size) { return day.waiting }
+  :coming(turn, _) = day.status else return []
+  my_car = turn.cars().first_where(car => car.driver.id == my_id) else return []
+  [my_car.driver] + my_car.passengers
 }
 
 fn choices_for(db: State, user: User, date: Date) -> List<Choice> {
@@ -41,12 +66,14 @@ fn choices_for(db: State, user: User, date: Date) -> List<Choice> {
     access.may_include(db, user, date, id) and (db.is_listed(id) or db.rides.has((date, id)))
   })
 
+  recorded = db.trips_on(date)
   var choices = people.map(((id, person)) => Choice {
     id,
     name: person.shown_name(),
     seats: person.seats else 0,
     has_left: person.has_left,
     may_be_driver: access.may_record(user, id),
+    trip: recorded.first_where(((_, trip)) => trip.crew.has(id)).map(((number, _)) => number),
   })
 
   names.sort(edit choices, choice => choice.name)

@@ -38,6 +38,15 @@ test "an older day's page sends a member to a coordinator, who has the form" {
   })
 }
 
+test "an older day that has a trip still sends a member who isn't on it to a coordinator" {
+  play(() => {
+    Office { ann, bo, cy, di } = open_office()
+    di.client.send(Server.trips.record(february(14), roster(ann, [bo])))
+    closed = cy.client.open_tab("/days/2027-02-14")
+    expect closed.is_visible(too_old) and closed.count(css("form")) == 0
+  })
+}
+
 test "a coordinator records and corrects a trip of any age, and a member can report it" {
   play(() => {
     (Office { ann, bo, cy, di }, day) = (open_office(), Date.of(2003, 6, 2) else never)

@@ -7,7 +7,6 @@ import ../../src/corrections
 import ../../src/days
 import ../../src/profile
 import ../../src/reports
-import ../../src/trips { Roster }
 import ../../src/turn { Rider, Turn }
 import ./amount { Amount }
 import ./layout { Shell }
@@ -21,7 +20,6 @@ view DayScreen(date: Date) at "/days/{date}" in Shell {
   live histories = await Server.corrections.history(date)
   live all_reports = await Server.reports.list()
   live open_reports = @all_reports.filter(listed => listed.report.day == date)
-  live expected = expected_roster(@full.day.waiting, @me.id)
 
   <title>{words.day_name(date)}</title>
   <main class="flow narrow">
@@ -42,7 +40,12 @@ view DayScreen(date: Date) at "/days/{date}" in Shell {
       />
     }
     if @full.may_record {
-      <RecordForm date={date} expected={@expected} choices={@full.choices}/>
+      <RecordForm
+        date={date}
+        expected={@full.expected}
+        choices={@full.choices}
+        is_first={@full.day.trips.is_empty()}
+      />
     }
     if @full.refusal is some(refusal) { <p class="alert">{refusal}</p> }
     if @full.day.status is :coming(turn, likely) {
@@ -54,12 +57,6 @@ view DayScreen(date: Date) at "/days/{date}" in Shell {
     }
     <RemovedTrips histories={@histories} reports={@open_reports} my_id={@me.id}/>
   </main>
-}
-
-// Someone who looks in on other people's day isn't taken for its driver.
-fn expected_roster(riders: [Rider], my_id: Text) -> Roster {
-  came = riders.map(rider => rider.id)
-  Roster { driver: if came.is_empty() or came.has(my_id) { my_id } else { "" }, came }
 }
 
 view Line(turn: Turn, likely: List<Text>, riders: List<Rider>, by_name: List<Rider>) {

@@ -1,12 +1,13 @@
 // The forms that say who drove and who came.
 import editing { Draft }
+import locale
 import time { Date }
 import widgets/toasts
 import ../../src/days { Choice }
 import ../../src/trips { Roster }
 import ./words
 
-pub view RecordForm(date: Date, expected: Roster, choices: List<Choice>) {
+pub view RecordForm(date: Date, expected: Roster, choices: List<Choice>, is_first: Bool) {
   var draft = Draft<Roster>.blank().preset((edit new) => new.set(expected))
 
   <form
@@ -16,42 +17,56 @@ pub view RecordForm(date: Date, expected: Roster, choices: List<Choice>) {
     on.submit={
       await Server.trips.record(date, form)
       toasts.show("The trip is recorded.", kind: :success)
+      form.reset()
     }
   >
-    <h2>"Record the trip"</h2>
-    <RosterFields roster={edit @draft} began_as={expected} choices={choices}/>
+    <h2>
+      if is_first { "Record the trip" } else { "Record another car's trip" }
+    </h2>
+    <RosterFields roster={edit @draft} began_as={expected} everyone={choices}/>
     <footer><button class="primary">"Save trip"</button></footer>
   </form>
 }
 
-pub view RosterFields(edit roster: Draft<Roster>, began_as: Roster, choices: List<Choice>) {
+// `number` is that of the trip that's being corrected.
+pub view RosterFields(
+  edit roster: Draft<Roster>,
+  began_as: Roster,
+  everyone: List<Choice>,
+  number: Int? = none,
+) {
+  live choices = everyone.filter(choice => choice.trip is none or choice.trip == number)
   live driver_id = @roster.driver.text()
   live ticked = @roster.came.value() else []
   live head_count = @ticked.count(id => id != @driver_id) + 1
 
   // A tick that the form began with has to be in sight, even if that person has left.
-  live folded = choices.filter(choice => choice.has_left and not began_as.came.has(choice.id))
+  live folded = @choices.filter(choice => choice.has_left and not began_as.came.has(choice.id))
 
-  // Someone who leaves while the form is open can lose their box, but stays ticked in the draft.
-  live still_offered = @ticked.filter(id => choices.any(choice => choice.id == id))
+  // Someone who leaves or is put on another trip while the form is open can lose their box, but
+  // stays ticked in the draft.
+  live still_offered = @ticked.filter(id => @choices.any(choice => choice.id == id))
+  live elsewhere = everyone.filter(choice => @ticked.has(choice.id) and not @choices.has(choice))
 
   <div>
     <label>
       "Who drove"
       <select value={edit @roster.driver} required>
-        if @driver_id.is_empty() { <option value="">"Choose…"</option> }
-        for choice in choices if choice.may_be_driver {
+        if not @choices.any(choice => choice.id == @driver_id) {
+          <option value="">"Choose…"</option>
+        }
+        for choice in @choices if choice.may_be_driver {
           <option value={choice.id}>{choice.name}</option>
         }
       </select>
-      if not choices.all(choice => choice.may_be_driver) {
+      if not @choices.all(choice => choice.may_be_driver) {
         <small>"If someone else drove, leave this for them or a coordinator."</small>
       }
     </label>
   </div>
   <fieldset>
     <legend>"Who came"</legend>
-    <CameBoxes roster={edit @roster} choices={choices.filter(choice => not @folded.has(choice))}/>
+    <CameBoxes roster={edit @roster} choices={@choices.filter(choice => not @folded.has(choice))}/>
     if not @folded.is_empty() {
       <details>
         <summary>"People who have left"</summary>
@@ -62,14 +77,19 @@ pub view RosterFields(edit roster: Draft<Roster>, began_as: Roster, choices: Lis
   if @still_offered != @ticked {
     <p class="alert warning" role="status">
       <span>
-        "Someone who is ticked here has since left the carpool. "
+        if not @elsewhere.is_empty() {
+          "Another trip now has {locale.list(@elsewhere.map(choice => choice.name))}. "
+        }
+        if @still_offered.size + @elsewhere.size < @ticked.size {
+          "Someone who is ticked here has since left the carpool. "
+        }
         <button type="button" class="link" on.click={@roster.came.set(@still_offered)}>
           "Untick them"
         </button>
       </span>
     </p>
   }
-  if @head_count > 1 and choices.first_where(choice => choice.id == @driver_id) is some(driver) {
+  if @head_count > 1 and @choices.first_where(choice => choice.id == @driver_id) is some(driver) {
     <p class="muted" role="status">{words.split(@head_count, driver.name)}</p>
     if @head_count > driver.seats {
       <p class="alert warning">

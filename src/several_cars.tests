@@ -1,0 +1,213 @@
+// Days on which no car holds everyone, through the page.
+import calls
+import test_tabs { BrowserTab, css }
+import server/scenarios { wait }
+import ./corrections { correct_to, saved_roster }
+import ./ledger { march }
+import ./main { play }
+import ./office {
+  Annex, Coworker, Office, all_tick, coworker, february, open_annex, open_office, roster,
+  shown_balances,
+}
+import ./profile { set_seats }
+
+with scenarios, test_tabs
+
+fn open_day(viewer: Coworker, day: Int) -> BrowserTab {
+  viewer.client.open_tab("/days/{march(day)}")
+}
+
+fn cars(tab: BrowserTab) -> List<Text> { tab.texts(css(".cars li")) }
+
+fn offered(tab: BrowserTab) -> List<Text> { tab.texts(css(".came label")) }
+
+// The driver's own box is always ticked, and is left out.
+fn ticked(tab: BrowserTab) -> List<Text> {
+  tab.texts(css(".came label:has(:checked:not(:disabled))"))
+}
+
+test "six riders go in two cars, and each driver records their own" {
+  play(() => {
+    (Office { ann, bo, cy, di }, Annex { ed, flo, .. }) = (open_office(), open_annex())
+    for day in [1, 2] { all_tick(march(day), [ann, bo, cy, di, ed, flo]) }
+    for day in [1, 2] {
+      expect cars(open_day(flo, day)) == ["Ann with Cy and Ed", "Bo with Di and Flo"]
+    }
+
+    likely = "Likely Cy and Ed by then, if earlier days go as planned"
+    expect open_day(flo, 2).texts(css("h2 + .likely")) == [likely]
+    week = flo.client.open_tab("/")
+    expect week.texts(css(".day:nth-child(2) :is(.verdict, .likely, .name, .role)"))
+      == ["Ann and Bo drive", likely, "Ann", "driving", "Cy", "Ed", "Bo", "driving", "Di", "Flo"]
+    expect week.count(css(".likely")) == 1
+
+    anns = open_day(ann, 1)
+    expect ticked(anns) == ["Cy", "Ed"]
+    anns.click("Save trip")
+    expect anns.texts(css(".aboard .name")) == ["Ann", "Cy", "Ed"]
+    expect cars(anns) == ["Bo with Di and Flo"] and not anns.is_visible("Save trip")
+
+    bos = open_day(bo, 1)
+    expect ticked(bos) == ["Di", "Flo"]
+      and offered(bos) == ["Admin", "Bo", "Di", "Flo", "Gus", "Hal"]
+    bos.click("Save trip")
+    expect shown_balances(di)
+      == ["Ann +0.67", "Bo +0.67", "Cy −0.33", "Di −0.33", "Ed −0.33", "Flo −0.33"]
+    expect di.client.open_tab("/trips").texts(css("tbody td:nth-child(3)")).sorted()
+      == ["Cy, Ed", "Di, Flo"]
+    expect cars(open_day(flo, 2)) == ["Cy with Di", "Ed with Ann, Bo, and Flo"]
+  })
+}
+
+test "a car that's too small is passed over, and the suggestion follows the cars on offer" {
+  play(() => {
+    (Office { ann, bo, cy, di }, Annex { ed, flo, gus, hal }) = (open_office(), open_annex())
+    ann.drove(february(26), [cy])
+    all_tick(march(2), [ann, bo, cy, di, ed, flo, gus, hal])
+    expect cars(open_day(di, 2)) == ["Bo with Cy, Flo, and Hal", "Ed with Ann, Di, and Gus"]
+    ed.client.open_tab("/").click("I can drive on Tuesday")
+    expect cars(open_day(di, 2)) == ["Bo with Cy, Ed, and Gus", "Ann with Di, Flo, and Hal"]
+
+    ann.ticks(march(2), :riding_without_car)
+    stuck = open_day(di, 2)
+    expect cars(stuck) == [] and stuck.is_visible("2 seats are missing")
+
+    ann.ticks(march(2))
+    set_seats(ann.client, 8)
+    tab = open_day(di, 2)
+    expect cars(tab) == ["Ann with Bo, Cy, Di, Ed, Flo, Gus, and Hal"]
+    expect tab.is_visible("Nobody else who's riding has enough seats.")
+  })
+}
+
+test "driving alone isn't a trip, for the forecast, the balances or the reminders" {
+  play(() => {
+    Office { bo, cy, di, .. } = open_office()
+    set_seats(bo.client, 2)
+    all_tick(march(1), [bo, cy, di])
+    all_tick(march(2), [bo, cy])
+    week = di.client.open_tab("/")
+    expect week.texts(css(".day[aria-current] :is(.name, .role)"))
+      == ["Bo", "driving", "Di", "Cy", "driving alone"]
+    expect week.texts(css(".likely")) == ["Likely Cy's turn by then, if earlier days go as planned"]
+    expect ticked(open_day(cy, 1)) == []
+
+    tab = open_day(bo, 1)
+    expect cars(tab) == ["Bo with Di", "Cy driving alone"]
+    tab.click("Save trip")
+    expect shown_balances(di) == ["Bo +0.50", "Di −0.50"]
+    wait(24h)
+    expect [bo, cy, di].all(it => it.client.open_tab("/").count(css(".alert")) == 0)
+  })
+}
+
+test "a form for a past day begins with those who are waiting, if one car holds them" {
+  play(() => {
+    (Office { ann, bo, .. }, Annex { ed, flo, .. }) = (open_office(), open_annex())
+    all_tick(march(1), [ann, bo, ed])
+    ann.drove(march(1), [bo])
+    flo.ticks(march(1))
+    wait(24h)
+    tab = ed.client.open_tab("/")
+    tab.click("Monday, Mar 1")
+    expect ticked(tab) == ["Flo"]
+    tab.click("Save trip")
+    tab.click("Week")
+    expect tab.count(css(".alert")) == 0
+  })
+}
+
+test "a form for a past day begins with nobody until one car holds all who are left" {
+  play(() => {
+    (Office { ann, bo, cy, di }, Annex { ed, flo, .. }) = (open_office(), open_annex())
+    all_tick(march(1), [ann, bo, cy, di, ed, flo])
+    wait(24h)
+    tab = open_day(ann, 1)
+    expect ticked(tab) == []
+    for step in ["Cy", "Ed", "Save trip"] { tab.click(step) }
+    expect ticked(open_day(bo, 1)) == ["Di", "Flo"]
+  })
+}
+
+test "a coordinator records one car after another, each from a fresh form" {
+  play(() => {
+    (Office { ann, bo, cy, di }, Annex { ed, flo, .. }) = (open_office(), open_annex())
+    all_tick(march(1), [ann, bo, cy, di, ed, flo])
+    tab = open_day(di, 1)
+    tab.type("Who drove", "Ann")
+    for step in ["Cy", "Di", "Save trip"] { tab.click(step) }
+    expect tab.texts(css("option")) == ["Choose…", "Admin", "Bo", "Ed", "Flo", "Gus", "Hal"]
+    expect ticked(tab) == ["Bo", "Ed", "Flo"] and not tab.is_visible("Untick them")
+    tab.type("Who drove", "Ed")
+    tab.click("Save trip")
+    expect tab.texts(css(".aboard .name")) == ["Ann", "Cy", "Di", "Ed", "Bo", "Flo"]
+  })
+}
+
+test "an open form says that someone who is ticked is now on another trip, and can untick them" {
+  play(() => {
+    Office { ann, bo, cy, .. } = open_office()
+    tab = open_day(bo, 1)
+    for name in ["Cy", "Di"] { tab.click(name) }
+    ann.drove(march(1), [cy])
+    wait(5s)
+    expect tab.has_text(css("form .alert"), "Another trip now has Cy.")
+      and not tab.has_text(css("form"), "has since left")
+    tab.click("Save trip")
+    expect tab.has_text(css("form"), "Ann has already recorded this day's trip for Cy,")
+    for step in ["Untick them", "Save trip"] { tab.click(step) }
+    expect tab.texts(css(".aboard .name")) == ["Ann", "Cy", "Bo", "Di"]
+  })
+}
+
+test "a coordinator is asked again who drove, if that driver is put on another trip" {
+  play(() => {
+    Office { ann, bo, di, .. } = open_office()
+    tab = open_day(di, 1)
+    tab.type("Who drove", "Bo")
+    tab.click("Di")
+    ann.drove(march(1), [bo])
+    wait(5s)
+    tab.click("Save trip")
+    expect tab.texts(css(".aboard .name")) == ["Ann", "Bo"]
+    tab.type("Who drove", "Cy")
+    tab.click("Save trip")
+    expect tab.texts(css(".aboard .name")) == ["Ann", "Bo", "Cy", "Di"]
+  })
+}
+
+test "changing one trip leaves the open forms of the others as they are" {
+  play(() => {
+    (Office { ann, bo, cy, di }, Annex { ed, flo, gus, .. }) = (open_office(), open_annex())
+    (clerk, day) = (coworker("Ivy", 0, :coordinator), march(1))
+    ann.drove(day, [cy])
+    bo.drove(day, [flo])
+
+    (correcting, removing, recording) = (open_day(di, 1), open_day(di, 1), open_day(ed, 1))
+    correcting.click(css(`[aria-label="Bo's trip"] button`, text: "Correct this trip"))
+    expect correcting.texts(css("dialog .came label"))
+      == ["Admin", "Bo", "Di", "Ed", "Flo", "Gus", "Hal", "Ivy"]
+    correcting.click(css("dialog .came label", text: "Di"))
+    removing.click(css(`[aria-label="Bo's trip"] button`, text: "Remove this trip"))
+    recording.click("Hal")
+
+    correct_to(clerk, day, roster(cy, [ann, gus]))
+    if each(false, true) {
+      clerk.client.send(
+        Server.corrections.remove(day, 1, calls.Seen.of(saved_roster(di, day)), "Snow")
+      )
+    }
+
+    wait(each(0s, 30s))
+    (tab, button, effects) = each(
+      (correcting, "Save correction", ["Bo +0.67", "Ed +0.50"]),
+      (removing, "Remove", ["Ed +0.50", "Hal −0.50"]),
+    )
+    tab.type("What was wrong", "A mistake")
+    tab.click(button)
+    recording.click("Save trip")
+    expect tab.count(css("dialog")) == 0
+    expect effects.all(effect => shown_balances(di).has(effect))
+    expect di.client.send(Server.corrections.history(day))[1].events.size == 2
+  })
+}

@@ -2,7 +2,8 @@ import test_tabs { css }
 import server/scenarios { becomes_true, wait }
 import ./ledger { march }
 import ./main { play }
-import ./office { Office, all_tick, february, open_office }
+import ./office { Annex, Coworker, Office, all_tick, february, open_annex, open_office }
+import ./profile { set_seats }
 
 with scenarios, test_tabs
 
@@ -30,13 +31,52 @@ test "the week shows each day's riders and driver, and the banner shows the next
     expect tab.texts(css(".day:nth-child(4) .name")) == ["Bo", "Cy", "Di"]
     expect tab.texts(css(".sign :is(p, h2)")) == [
       "Next trip · Tuesday, Mar 2",
-      "It's Ann's turn to drive",
+      "You go with Ann",
+      "It's Ann's turn to drive, picking up Bo and Di.",
       "Furthest behind of the riders who have enough seats.",
-      "Ann with Bo and Di.",
     ]
     expect tab.texts(css(".seat")) == ["A", "B", "D", "", ""]
     expect tab.is_visible("I need a ride on Monday")
     expect not ann.client.open_tab("/").is_visible("I need a ride on Monday")
+  })
+}
+
+// What the banner says after its date.
+fn banner(viewer: Coworker) -> List<Text> {
+  viewer.client.open_tab("/").texts(css(".sign :is(h2, p:not(.when))"))
+}
+
+test "the banner tells a rider first whom they go with or pick up" {
+  play(() => {
+    (Office { ann, bo, cy, di }, Annex { ed, flo, gus, .. }) = (open_office(), open_annex())
+    all_tick(march(1), [ann, bo, cy, di, ed, flo])
+    rest: List<Text> = [
+      "The drivers are Ann and Bo.",
+      "No car holds everyone. These are the fewest that do, with the furthest behind first.",
+    ]
+
+    expect banner(flo)
+      == ["You go with Bo", "It's Bo's turn to drive, picking up Di and Flo."] + rest
+    expect banner(ann) == ["You pick up Cy and Ed", "It's your turn to drive."] + rest
+    expect banner(gus) == ["2 cars are going"] + rest
+    expect flo.client.open_tab("/").texts(css(".seat")) == ["B", "D", "F", ""]
+
+    ann.drove(march(1), [cy, ed])
+    expect banner(gus) == [
+      "It's Bo's turn to drive",
+      "Picking up Di and Flo.",
+      "Nobody else who's riding has enough seats.",
+    ]
+  })
+}
+
+test "the banner tells a driver who has no passengers that it isn't a trip" {
+  play(() => {
+    Office { bo, cy, di, .. } = open_office()
+    set_seats(bo.client, 2)
+    all_tick(march(1), [bo, cy, di])
+    expect banner(cy)[..2]
+      == ["You're driving alone", "That isn't a trip, so there's nothing to record."]
   })
 }
 
@@ -49,10 +89,10 @@ test "ticks change the suggestion on everyone's screen" {
     expect anns.is_visible("Nothing is planned yet")
     wait(5s)
     bos.click("I need a ride on Monday")
-    expect bos.is_visible("It's your turn to drive")
-    expect becomes_true(5s, () => anns.is_visible("It's Bo's turn to drive"))
+    expect bos.is_visible("You pick up Ann")
+    expect becomes_true(5s, () => anns.is_visible("You go with Bo"))
     bos.click("I can drive on Monday")
-    expect becomes_true(5s, () => anns.is_visible("It's your turn to drive"))
+    expect becomes_true(5s, () => anns.is_visible("You pick up Bo"))
     bos.click("I need a ride on Monday")
     expect bos.texts(css(".riders .name")) == ["Ann"]
   })
@@ -103,7 +143,7 @@ test "a screen that's left open overnight moves on to the new day" {
     all_tick(march(1), [ann, bo])
     wait(14h + 59m)
     tab = ann.client.open_tab("/")
-    expect tab.is_visible("It's your turn to drive")
+    expect tab.is_visible("You pick up Bo")
     wait(2m)
     expect tab.texts(css(".day[aria-current] a")) == ["Tuesday"]
     expect tab.has_text(css(".alert"), "No trip is recorded for Monday, Mar 1")

@@ -1,14 +1,14 @@
 // A car seen from above, with its riders in their seats.
 import avatar { Avatar }
-import ../../src/turn { Rider }
+import ../../src/turn { Carload, Rider }
+import ./words
 
-pub view Car(driver: Rider, riders: List<Rider>) {
-  live names =
-    [driver.name] + riders.filter(rider => rider.id != driver.id).map(rider => rider.name)
+pub view Car(car: Carload, waiting: List<Rider>) {
+  live names = [car.driver.name] + words.passenger_names(car, waiting)
 
   <div class="road">
-    <div class="car light" role="img" aria-label="{riders.size} of {driver.seats} seats taken">
-      for i, bench in benches(driver.seats) key i {
+    <div class="car light" role="img" aria-label="{@names.size} of {car.driver.seats} seats taken">
+      for i, bench in benches(car.driver.seats) key i {
         <div class="bench">
           for seat in bench {
             if @names.get(seat) is some(name) {

@@ -1,12 +1,15 @@
-// The banner that says whose turn it is next.
+// The banner that says whose turn it is next. A rider's own car comes first.
+import locale
 import time { Date }
 import ../../src/plan { Day }
+import ../../src/turn { Carload, Rider, Turn }
 import ./car { Car }
 import ./words
 
 pub view NextTrip(day: Day, today: Date, my_id: Str) {
   <div class="next-trip">
     :coming(turn, _) = day.status else return
+    my_car = car_with(turn, my_id)
     <div class="sign">
       <p class="when">
         "Next trip · "
@@ -14,17 +17,18 @@ pub view NextTrip(day: Day, today: Date, my_id: Str) {
       </p>
       match turn {
         :suggested(cars, reason) => {
-          <h2>
-            if cars.any(car => car.driver.id == my_id) {
-              "It's your turn to drive"
-            } else if cars.size == 1 {
-              "It's {cars[0].driver.name}'s turn to drive"
-            } else {
-              "{cars.size} cars are going"
-            }
-          </h2>
+          if my_car is some(car) {
+            <MyCar car={car} waiting={day.waiting} my_id={my_id}/>
+          } else if cars.size == 1 {
+            <h2>"It's {cars[0].driver.name}'s turn to drive"</h2>
+            <p>"Picking up {locale.list(words.passenger_names(cars[0], day.waiting))}."</p>
+          } else {
+            <h2>"{cars.size} cars are going"</h2>
+          }
+          if cars.size > 1 {
+            <p>"The drivers are {locale.list(cars.map(it => it.driver.name))}."</p>
+          }
           <p>{words.why(reason)}</p>
-          for car in cars key car.driver.id { <p>"{words.who_with_whom(car, day.waiting)}."</p> }
         }
         :too_few_seats(missing) => {
           <h2>{words.missing_seats(missing)}</h2>
@@ -36,8 +40,32 @@ pub view NextTrip(day: Day, today: Date, my_id: Str) {
         if day.date == today { "Drove today? Record the trip" } else { "See who's in line" }
       </a>
     </div>
-    if turn is :suggested([car], _) { <Car driver={car.driver} riders={day.waiting}/> }
+    if my_car is some(car) {
+      <Car car={car} waiting={day.waiting}/>
+    } else if turn is :suggested([only], _) {
+      <Car car={only} waiting={day.waiting}/>
+    }
   </div>
+}
+
+fn car_with(turn: Turn, id: Str) -> Carload? {
+  :suggested(cars, _) = turn else return none
+  cars.first_where(car => car.driver.id == id or car.passengers.any(rider => rider.id == id))
+}
+
+view MyCar(car: Carload, waiting: List<Rider>, my_id: Str) {
+  live passengers = locale.list(words.passenger_names(car, waiting))
+
+  if car.driver.id != my_id {
+    <h2>"You go with {car.driver.name}"</h2>
+    <p>"It's {car.driver.name}'s turn to drive, picking up {@passengers}."</p>
+  } else if car.passengers.is_empty() {
+    <h2>"You're driving alone"</h2>
+    <p>"That isn't a trip, so there's nothing to record."</p>
+  } else {
+    <h2>"You pick up {@passengers}"</h2>
+    <p>"It's your turn to drive."</p>
+  }
 }
 
 pub view NoTripYet() {

@@ -30,7 +30,7 @@ pub table why(reason: Reason) -> Str {
   :furthest_behind      => "Furthest behind of the riders who have enough seats."
   :drove_least_recently => "Tied for furthest behind, and drove least recently."
   :first_by_name        => "Tied with others who have never driven, and first by name."
-  :several_cars         => "No car holds everyone, so it's the fewest that do, from the front of the line."
+  :several_cars         => "No car holds everyone. These are the fewest that do, with the furthest behind first."
 }
 
 pub fn whose_turn(cars: [Carload]) -> Text {

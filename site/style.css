@@ -36,6 +36,8 @@ fieldset[name=code] { display: contents }
 .tight { --gap: 0.375rem }
 
 .alert, form.card { max-width: none }
+.card.stack > .alert { margin-block: 0 }
+.card.stack > h3 + .list { margin-top: -0.75rem }
 form > p { margin-block: 0 }
 
 /* A name can be 100 letters with no space. It wraps, except in the top bar, which has one line. */

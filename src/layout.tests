@@ -1,9 +1,12 @@
 // Where things are on the screen. These run in Chromium.
+import calls { Seen }
 import test_tabs { BrowserTab, css }
 import server/scenarios
+import ./corrections { saved_roster }
 import ./ledger { march }
 import ./main { play }
-import ./office { Office, all_tick, coworker, february, open_office }
+import ./office { Annex, Office, all_tick, coworker, february, open_annex, open_office }
+import ./plan
 import ./profile { rename }
 import ./reports
 import ./state { UserName }
@@ -20,12 +23,12 @@ test "a long name wraps in the heading of a statement" {
   })
 }
 
-// The kinds of box that cut the long name off, or reach past the window's edge. A table's frame
+// The kinds of box that cut a name off, or reach past the window's edge. A table's frame
 // can scroll whatever the names are, so its cells are measured in its place.
-fn overflowing(tab: BrowserTab, width: Int) -> List<Text> {
+fn overflowing(tab: BrowserTab, width: Int, name: Str = "WWW") -> List<Text> {
   tags = "html header main dialog form div h1 h2 p li label small th td".words().list()
   tags.map(tag => Text(tag)).filter(tag => {
-    boxes = css("{tag}:not(.sr-only, div:has(table))", showing: "WWW")
+    boxes = css("{tag}:not(.sr-only, div:has(table))", showing: name)
     if tab.count(boxes) == 0 { return false }
     tab.overflows_horizontally(boxes)
       or tab.bounding_boxes(boxes).any(box => box.x + box.width > F64(width))
@@ -43,6 +46,13 @@ test "the longest name fits wherever it's shown" {
     ann.client.send(Server.reports.send(february(26), 1, "Cy came too"))
     all_tick(march(1), [ann, each(bo, di)])  // She's picked up, or it's her turn.
     all_tick(march(2), [ann, bo])
+    Annex { flo, gus, .. } = open_annex()
+    for day in [3, 4] { all_tick(march(day), [ann, bo, cy, di, flo, gus]) }
+    ann.drove(february(24), [bo])
+    ann.client.send(Server.reports.send(february(24), 1, "It snowed"))
+    di.client.send(
+      Server.corrections.remove(february(24), 1, Seen.of(saved_roster(di, february(24))), "Snow")
+    )
 
     (tab, width) = (di.client.open_tab("/"), each(390, 800, 1280))
     tab.resize(width, 800)
@@ -50,6 +60,8 @@ test "the longest name fits wherever it's shown" {
       "/",
       "/?week=2027-02-26",
       "/days/2027-03-01",
+      "/days/2027-03-04",
+      "/days/2027-02-24",
       "/days/2027-02-26",
       "/balances",
       "/balances/{ann.id}",
@@ -78,6 +90,44 @@ test "the longest name fits wherever it's shown" {
     own.resize(width, 800)
     found += overflowing(own, width).map(tag => "{tag} on her own screen")
     expect found == []
+  })
+}
+
+test "sixty riders go in the first fifteen cars, and fit on a phone" {
+  set_time_limit(5m)
+  play(() => {
+    names = List.filled_by(60, i => "Rider{(i + 1).zero_pad(2)}")
+    riders = names.reversed().map(name => coworker(name, 4))
+    for day in 1..=5 { all_tick(march(day), riders) }
+
+    days = riders[0].client.send(Server.plan.week(none)).days
+    expect days.size == 5
+    for day in days {
+      :coming(turn, _) = day.status else panic("the week has just begun")
+      expect turn.cars().map(car => car.driver.name) == names[..15]
+      expect turn.cars().all(car => car.passengers.size == 3)
+    }
+
+    expect days[1].status is :coming(_, likely) and likely == names[15..30]
+
+    tab = riders[0].client.open_tab("/")
+    tab.resize(390, 800)
+    for address in ["/", "/days/2027-03-01", "/days/2027-03-02"] {
+      tab.visit(address)
+      expect tab.screen().contains("Rider60") and overflowing(tab, 390, name: "Rider") == []
+    }
+  })
+}
+
+test "the likely drivers are directly under the suggested ones" {
+  play(() => {
+    (Office { ann, bo, cy, di }, Annex { ed, flo, .. }) = (open_office(), open_annex())
+    for day in [1, 2] { all_tick(march(day), [ann, bo, cy, di, ed, flo]) }
+    tab = flo.client.open_tab(each("/", "/days/2027-03-02"))
+    tab.resize(each(390, 1280), 800)
+    [suggested, likely] =
+      tab.bounding_boxes(css(":has(+ .likely), .likely")) else panic("Tuesday has both")
+    expect 0.0 <= likely.y - (suggested.y + suggested.height) <= 12.0 and likely.x == suggested.x
   })
 }
 

@@ -137,10 +137,23 @@ pub fn crews_are_known(before: State, after: State) -> Bool {
 }
 
 pub fn crews_are_apart(before: State, after: State) -> Bool {
+  // At a start every trip counts as new, and the proof needs to see each of them tested.
+  if before.trips.size() == 0 { return all_crews_are_apart(after) }
+
   after.trips.all_changes(before.trips, ((day, number), _, new_trip) => {
     trip = new_trip else return true
-    after.trips_on(day).all(((n, other)) => n == number or not other.crew.overlaps(trip.crew))
+    after.is_apart_from_others(day, number, trip.crew)
   })
+}
+
+fn all_crews_are_apart(db: State) -> Bool {
+  claim result == db.has_nobody_twice()
+
+  for ((day, number), trip) in db.trips.all().to_list() {
+    if not db.is_apart_from_others(day, number, trip.crew) { return false }
+  }
+
+  true
 }
 
 pub fn people_stay(before: State, after: State) -> Bool {

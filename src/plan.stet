@@ -170,10 +170,14 @@ fn waiting_on(db: State, ledger: Ledger, today: Date, date: Date) -> List<Rider>
     }
   })
 
-  recorded = db.trips_on(date)
+  prove ticked.all_distinct(rider => rider.id)
+  prove every id: Text {
+    db.rides.row((date, id)) is none or (any rider in ticked { rider.id == id })
+  }
+
+  aboard = db.aboard_on(date)
   var riders = ticked.filter(rider => {
-    not recorded.any(((_, trip)) => trip.crew.has(rider.id))
-      and (date < today or db.people.get(rider.id)?.has_left == false)
+    not aboard.has(rider.id) and (date < today or db.people.get(rider.id)?.has_left == false)
   })
 
   prove are_waiting_on(db, today, date, riders)

@@ -257,12 +257,45 @@ pub proof fn new_carpool_has_nobody_twice() { claim State {}.has_nobody_twice() 
 
 // A day's trips with their numbers, in the order that they were recorded.
 pub fn State.trips_on(self, day: Date) -> List<(Int, Trip)> {
-  claim every (number, trip) in result { @trips.row((day, number)) == trip }
-  claim every number: Int {
-    if @trips.row((day, number)) is some(trip) { result.has((number, trip)) }
+  claim every (number, trip) in result {
+    @trips.row((day, number)) is some(saved) and identical(saved, trip)
   }
 
-  @trips.all().under(day).to_list().map((((_, number), trip)) => (number, trip))
+  claim every number: Int {
+    @trips.row((day, number)) is none or (any it in result { it.0 == number })
+  }
+
+  rows = @trips.all().under(day).to_list()
+  prove every (key, _) in rows { key.0 == day }
+  rows.map((((_, number), trip)) => (number, trip))
+}
+
+// Whether nobody in this crew is on a trip that day besides the one with this number.
+pub fn State.is_apart_from_others(self, day: Date, number: Int, crew: Crew) -> Bool {
+  claim result == (every other: Int {
+    if other != number and @trips.row((day, other)) is some(trip) {
+      every id: Text { not (crew.has(id) and trip.crew.has(id)) }
+    }
+  })
+
+  @trips_on(day).all(((other, trip)) => other == number or not crew.overlaps(trip.crew))
+}
+
+pub fn State.aboard_on(self, day: Date) -> Set<Text> {
+  claim every id: Text { result.has(id) == @has_trip_with(day, id) }
+
+  trips = @trips_on(day)
+  var aboard = Set<Text>()
+  for done, (_, trip) in trips {
+    invariant every id: Text {
+      aboard.has(id) == (any it in trips[..done] { it.1.crew.has(id) })
+    }
+
+    aboard.add(trip.crew.driver)
+    for id in trip.crew.passengers { aboard.add(id) }
+  }
+
+  aboard
 }
 
 pub fn State.is_aboard(self, day: Date, id: Text) -> Bool {

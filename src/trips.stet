@@ -96,11 +96,17 @@ pub data Clash { trip: Trip, names: Text }
 pub fn clashes(db: State, day: Date, roster: Roster, replacing: Int?) -> List<Clash> {
   claim result.is_empty() == roster.is_free(db, day, replacing)
 
-  db.trips_on(day).filter_map(((number, trip)) => {
+  others = db.trips_on(day).filter(((number, _)) => number != replacing)
+  others.filter(((_, trip)) => roster.overlaps(trip.crew)).map(((_, trip)) => {
     in_common = roster_of(trip.crew).came.filter(id => roster.has(id))
-    if number == replacing or in_common.is_empty() { return none }
-    some(Clash { trip, names: joined_names(in_common.map(id => db.name_of(id))) })
+    Clash { trip, names: joined_names(in_common.map(id => db.name_of(id))) }
   })
+}
+
+fn Roster.overlaps(self, crew: Crew) -> Bool {
+  claim result == (any id: Text { crew.has(id) and (id == @driver or @came.has(id)) })
+
+  crew.has(@driver) or @came.any(id => crew.has(id))
 }
 
 fn joined_names(take people: List<Text>) -> Text {

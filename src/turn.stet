@@ -8,7 +8,7 @@ pub data Rider { key id: Text, name: Text, seats: Size, balance: Int, last_drove
 // One suggested car. Its passengers are in line order. With none, it isn't a trip.
 pub data Carload { driver: Rider, passengers: List<Rider> }
 
-pub fn Carload.head_count(self) -> Int { @passengers.size + 1 }
+pub fn Carload.has_room(self) -> Bool { @passengers.size + 1 < @driver.seats }
 
 // What set a single driver apart from the others who have enough seats, or else `several_cars`.
 pub type Reason = only_car | furthest_behind | drove_least_recently | first_by_name | several_cars
@@ -27,9 +27,13 @@ pub fn whose_turn(riders: [Rider]) -> Turn {
   // Everyone gets exactly one seat, and nobody is asked to drive on a day when they aren't riding.
   claim if result is :suggested(cars, _) {
     every rider: Rider {
-      cars.sum(car => Int(identical(car.driver, rider)) + car.passengers.count_of(rider))
+      cars.map(car => car.driver).count_of(rider) + cars.sum(car => car.passengers.count_of(rider))
         == riders.count_of(rider)
     }
+  }
+
+  claim if result is :suggested(cars, _) {
+    every car in cars { riders.has(car.driver) }
   }
 
   // No car is overfilled.
@@ -57,7 +61,7 @@ pub fn whose_turn(riders: [Rider]) -> Turn {
   claim if result is :suggested(cars, _) {
     every car in cars {
       every other in riders {
-        is_driving = any it in cars { identical(it.driver, other) }
+        is_driving = cars.map(it => it.driver).has(other)
         if not is_driving
             and cars.sum(it => it.driver.seats) - car.driver.seats + other.seats >= riders.size {
           car.driver.balance < other.balance
@@ -68,23 +72,41 @@ pub fn whose_turn(riders: [Rider]) -> Turn {
   }
 
   // It's never said that they have the only car, or are furthest behind, unless that's so.
-  claim if result is :suggested(cars, reason) { (reason is :several_cars) == (cars.size != 1) }
-  claim if result is :suggested(cars, reason) and cars.size == 1 {
-    able = riders.count(rider => rider.seats >= riders.size)
-    level =
-      riders.count(rider => rider.seats >= riders.size and rider.balance == cars[0].driver.balance)
-    (reason is :only_car) == (able == 1)
-      and (reason is :furthest_behind) == (able > 1 and level == 1)
+  claim if result is :suggested(cars, reason) {
+    if cars.size == 1 { reason.is_true_of(cars[0].driver, riders) } else { reason is :several_cars }
   }
 
   if riders.size < 2 { return :too_few_riders }
   missing = riders.size - riders.sum(rider => rider.seats)
   if missing > 0 { return :too_few_seats(missing) }
 
-  (drivers, others) = seating.choose_drivers(riders.sorted_by(rider => rider.place_in_line()))
+  line = riders.sorted_by(rider => rider.place_in_line())
+  (drivers, others) = seating.choose_drivers(line)
+  prove every ids: Set<Text> {
+    owners = riders.filter(rider => ids.has(rider.id))
+    owners.size >= drivers.size or owners.sum(rider => rider.seats) < riders.size
+  } by {
+    seating.none_have_more_seats(line, 0, drivers.size - 1, ids)
+  }
+
   cars = seating.seat(drivers, others)
+  prove every rider in riders { drivers.count_of(rider) > 0 or others.count_of(rider) > 0 }
+  prove every rider in riders { drivers.has(rider) or others.has(rider) }
+  prove every car in cars { drivers.has(car.driver) }
+  prove every driver in drivers { riders.count_of(driver) > 0 }
+  prove every car in cars { riders.has(car.driver) }
+  prove cars.sum(car => car.driver.seats) == seating.seats_of(drivers)
   if drivers.size != 1 { return :suggested(cars, :several_cars) }
-  :suggested(cars, reason_for(drivers[0], riders.filter(rider => rider.seats >= riders.size)))
+  prove identical(cars[0].driver, drivers[0])
+  :suggested(cars, reason_for(drivers[0], riders))
+}
+
+spec fn Reason.is_true_of(self, driver: Rider, riders: [Rider]) -> Bool {
+  cars = riders.count(rider => rider.seats >= riders.size)
+  level = riders.count(rider => rider.seats >= riders.size and rider.balance == driver.balance)
+  self is not :several_cars
+    and (self is :only_car) == (cars == 1)
+    and (self is :furthest_behind) == (cars > 1 and level == 1)
 }
 
 spec fn drove_since(rider: Rider, other: Rider) -> Bool {
@@ -100,7 +122,10 @@ pub fn Rider.place_in_line(self) -> (Int, Int) {
   (@balance, if @last_drove is some(day) { day.day_number() } else { Int.min_value() })
 }
 
-fn reason_for(driver: Rider, able: [Rider]) -> Reason {
+fn reason_for(driver: Rider, riders: [Rider]) -> Reason {
+  claim result.is_true_of(driver, riders)
+
+  able = riders.filter(rider => rider.seats >= riders.size)
   if able.size == 1 { return :only_car }
   level = able.filter(rider => rider.balance == driver.balance)
   if level.size == 1 { return :furthest_behind }

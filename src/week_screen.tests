@@ -62,6 +62,8 @@ test "the banner tells a rider first whom they go with or pick up" {
     expect flo.client.open_tab("/").texts(css(".seat")) == ["B", "D", "F", ""]
 
     ann.drove(march(1), [cy, ed])
+    expect [ann, bo].map(it => it.client.open_tab("/").is_visible("Drove today? Record the trip"))
+      == [false, true]
     expect banner(gus) == [
       "It's Bo's turn to drive",
       "Picking up Di and Flo.",

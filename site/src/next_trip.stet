@@ -10,6 +10,7 @@ pub view NextTrip(day: Day, today: Date, my_id: Str) {
   <div class="next-trip">
     :coming(turn, _) = day.status else return
     my_car = car_with(turn, my_id)
+    is_on_a_trip = day.trips.any(trip => trip.roster.came.has(my_id))
     <div class="sign">
       <p class="when">
         "Next trip · "
@@ -37,7 +38,7 @@ pub view NextTrip(day: Day, today: Date, my_id: Str) {
         :too_few_riders => {}
       }
       <a class="button" href="/days/{day.date}">
-        if day.date == today { "Drove today? Record the trip" } else { "See who's in line" }
+        if day.date == today and not is_on_a_trip { "Drove today? Record the trip" } else { "See who's in line" }
       </a>
     </div>
     if my_car is some(car) {

@@ -97,7 +97,8 @@
 - A form offers only people who are on no other trip that day, and a member's only those whom they
   may include. So a member who is on a trip gets no form for another.
 - If someone who is ticked loses their box while a form is open, by leaving or by being put on another
-  trip, it says so, and they stay ticked until you press "Untick them".
+  trip, it says so, and they stay ticked until you press "Untick them". If it's the chosen driver who
+  goes, the form asks again who drove.
 - A member can report a mistake in a trip of any age.
 - "Today" is the date in the carpool's time zone, which is UTC until a coordinator sets it. Changing
   the zone can bring back yesterday, whose ticks can then be changed again.
@@ -113,6 +114,7 @@
   and so on.
 - A trip that was planned and never recorded counts for nothing. While two or more are waiting on a
   past day, they and the coordinators are reminded of it, for a week.
+- On a past day that has a trip, the week doesn't show a single rider who ticked it and didn't come.
 - Saturdays and Sundays are shown if the settings say so, or if they have a tick or a trip.
 - "Repeat the week before" only adds ticks. Each is as it was seven days before, with your car or
   without.

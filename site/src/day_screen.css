@@ -1,1 +1,1 @@
-hgroup .likely { margin-block: 0.375rem; font-size: var(--text-lg, 1.125rem) }
+hgroup .likely { margin-block: 0.375rem; font-size: 1.0625rem }

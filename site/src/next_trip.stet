@@ -38,7 +38,11 @@ pub view NextTrip(day: Day, today: Date, my_id: Str) {
         :too_few_riders => {}
       }
       <a class="button" href="/days/{day.date}">
-        if day.date == today and not is_on_a_trip { "Drove today? Record the trip" } else { "See who's in line" }
+        if day.date == today and not is_on_a_trip {
+          "Drove today? Record the trip"
+        } else {
+          "See who's in line"
+        }
       </a>
     </div>
     if my_car is some(car) {

@@ -1,10 +1,9 @@
 # Notes
 
 ## Open questions
-- Which trip is an old report about, if its day's trip was removed and recorded again before days had
-  several cars? Such a report was saved with only its day, so nothing can tell. It's kept with the
-  last trip that the day had by then, as the earlier release did, and says that it may be about one
-  that was removed before.
+- May a guest's host be someone who wasn't aboard, as when Cy stays home and his intern rides? The
+  ticket for guests doesn't say, and SPEC.md says that a day you didn't ride never changes your
+  balance. So such a trip is refused, and someone aboard has to be the host.
 
 ## Rules that always hold
 
@@ -24,21 +23,25 @@
   carpool. Case, extra spaces and invisible characters don't make a name different.
 
 ### The ledger
-- Everyone aboard, the driver too, owes exactly the same part of a trip, and the driver earns the
-  whole of it.
+- Everyone aboard, the driver and each guest too, owes exactly the same part of a trip, and the driver
+  earns the whole of it.
+- A guest has no name, account or balance. Their part is charged just once, to their host.
 - Everyone's balances add up to exactly zero.
-- A car that you weren't in never changes your balance.
+- A car that you weren't in never changes your balance. So a guest's host is always aboard.
 - Each car is a trip of its own. By no route is anyone on two trips on one day.
 - Two records for one day that have anyone in common are the same trip. Only the first is saved, even
   if the second is a coordinator's. Records with nobody in common are all saved, whatever was suggested.
 - No trip is recorded for a day that hasn't come, or for a year before 2000.
 - A trip's form never begins with a tick that's out of sight.
-- A trip has a driver and at least one passenger, and nobody is aboard twice.
+- A trip has a driver and at least one coworker as a passenger, and nobody is aboard twice.
 - A saved trip never changes without a correction that says who changed it, and why. Corrections are
   never edited or removed.
 - A correction is only added when a coordinator changes or removes that trip, and is in their name.
 - A correction, a removal or a report is about one trip, and shows which. It stays with that trip even
   if its driver is corrected, and never passes to another.
+- A report that was saved with only its day, before days had several cars, stays with the last trip
+  that the day had by then. If one was removed before that, it says that it may be about an earlier one.
+- Guests that a correction doesn't touch stay as they were, with the same host, whoever now drives.
 - Changing one trip never changes another, or makes another's open form out of date.
 - A trip always says who first recorded it, and when, however it's corrected.
 - Nobody drops out of the ledger, even if they leave the carpool.
@@ -54,12 +57,13 @@
 - Nobody is asked to drive if a passenger who is further behind, or is level and drove less recently,
   could take their place with enough seats for everyone.
 - There's a suggestion whenever two or more are waiting on a coming day and the offered seats suffice.
+- Guests play no part in ticks, reminders or the seats of a suggestion.
 - Someone who has left is never counted among a coming day's riders.
 - Nobody changes their tick for a day that has passed.
 - Repeating a week never offers your car on a day when you didn't offer it the week before.
 
 ## Other rules that you'd notice
-- Seats include the driver's. A car has 2 to 15, and a trip has at most 15 people.
+- Seats include the driver's. A car has 2 to 15, and a trip has at most 15 people, with its guests.
 - Someone who hasn't said how many seats they have counts as having no car.
 - You may decline to drive, however far behind you are. Untick "I can drive", and you aren't
   suggested for that day.
@@ -77,7 +81,17 @@
 - The next trip is the first coming day with two or more waiting. Its banner tells a rider first whom
   they go with or pick up.
 - Within a member's limits, a driver's word is enough. Passengers don't confirm a trip.
-- A trip with more people than its driver's car has seats is saved after a warning.
+- A trip with more people than its driver's car has seats, counting guests, is saved after a warning.
+- Whoever records a trip can add guests, and says who is the host of each. A host may have several,
+  and may be the driver. A new trip's form begins with none.
+- A form has a row for each host and their number of guests. Two rows for one host add up, and 0 is
+  the same as no row.
+- Unticking a host doesn't take their guests off. The form says so, and is refused until the host is
+  ticked again, or the guests are removed or given another host.
+- A correction may do no more than add guests, take them off or change their host.
+- A saved trip's guests are shown beside their host, as in "Cy and 1 guest", and are in every head
+  count. A host's statement has one line for the trip, with the whole change. The counts of drives and
+  rides ignore guests.
 - Leaving, or having no car, doesn't change a balance. So a rider with no car keeps falling behind.
 - Members change their own names, and a new name shows in old trips too.
 - The name of someone who has left may be taken. They can't come back until its new owner renames.

@@ -50,6 +50,15 @@ tbody :is(.name-cell, .wrap) { white-space: normal; overflow-wrap: anywhere }
   .name-cell { min-width: 10rem }
 }
 
+/* The balances' figures have to fit, so their bars get the room that's left, and go if that's too little. */
+@media (40rem <= width < 64rem) {
+  .standings :is(th, td):not(:first-child) { padding-inline-start: 0.75rem }
+}
+
+@media (width < 49rem) {
+  .standings .bar-cell { display: none }
+}
+
 .list > li { align-items: center; overflow-wrap: anywhere }
 .list > li small { white-space: normal }
 

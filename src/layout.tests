@@ -5,7 +5,9 @@ import server/scenarios
 import ./corrections { saved_roster }
 import ./ledger { march }
 import ./main { play }
-import ./office { Annex, Office, all_tick, coworker, february, open_annex, open_office }
+import ./office {
+  Annex, Office, all_tick, coworker, february, office_with_trips, open_annex, open_office,
+}
 import ./plan
 import ./profile { rename }
 import ./reports
@@ -141,5 +143,22 @@ test "a ticked day has “I need a ride” before “I can drive”, to the eye 
     expect tab.texts(labels) == ["I need a ride", "I can drive"]
     [ride, drive] = tab.bounding_boxes(labels) else panic("a ticked day has two boxes")
     expect ride.y + ride.height <= drive.y or (ride.y == drive.y and ride.x + ride.width <= drive.x)
+  })
+}
+
+test "the balances show “Last drove” without scrolling sideways" {
+  set_time_limit(2m)
+  play(() => {
+    Office { ann, di, .. } = office_with_trips()
+    rename(ann.client, UserName(each("Ann", "W".repeat(100))))
+    tab = di.client.open_tab("/balances")
+    for width in [800, 390, 660, 720, 784, 900, 1024, 1280] {
+      tab.resize(width, 800)
+      expect not tab.overflows_horizontally(css("html, div:has(table)"))
+    }
+
+    tab.resize(800, 800)
+    heading = tab.bounding_box(css("th", showing: "Last drove"))
+    expect heading.x + heading.width <= 800.0
   })
 }

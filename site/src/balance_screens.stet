@@ -14,7 +14,7 @@ view BalancesScreen() at "/balances" in Shell {
   live columns = [
     data_table.column("name", "Name", cell_class: "name-cell"),
     data_table.column("balance", "Balance", cell_class: "card-top"),
-    data_table.column("bar", "Behind or ahead", cell_class: "wide-only", has_data: false),
+    data_table.column("bar", "Behind or ahead", cell_class: "bar-cell", has_data: false),
     data_table.column("drove", "Drove"),
     data_table.column("rode", "Rode along"),
     data_table.column("last_drove", "Last drove"),
@@ -29,7 +29,7 @@ view BalancesScreen() at "/balances" in Shell {
         "Counted in trips. Everyone aboard owes an equal part of one, and its driver earns all of it."
       </p>
     </hgroup>
-    <data_table.Table table={@table} label="Balances">
+    <data_table.Table table={@table} label="Balances" class="standings">
       view cell(standing, field) {
         match field {
           "name" => <Who standing={standing}/>

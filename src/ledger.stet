@@ -80,6 +80,8 @@ pub fn Ledger.add(edit self, day: Date, crew: Crew) {
     @balances.get_or_insert(passenger, 0) -= share
   }
 
+  for host, count in crew.guests { @balances.get_or_insert(host, 0) -= share * count }
+
   @balances.get_or_insert(crew.driver, 0) += points_per_trip - share
 
   if @last_drives.get(crew.driver) is some(last) and last > day { return }

@@ -1,4 +1,4 @@
-import ./crew { Passengers }
+import ./crew { GuestCount, Guests, Passengers }
 
 pub fn march(day: Int) -> Date { Date.of(2027, 3, day) else panic("March has no such day") }
 
@@ -9,6 +9,14 @@ pub fn crew_of(driver: Str, passengers: [Text]) -> Crew {
 test "the driver earns the whole trip, and all three aboard owe a third" {
   ledger = Ledger.of([DatedCrew { day: march(1), crew: crew_of("ann", ["bo", "cy"]) }])
   expect ["ann", "bo", "cy", "di"].map(id => ledger.balance(id)) == [240_240, -120_120, -120_120, 0]
+}
+
+test "a guest owes the same part as everyone else, which is charged to their host" {
+  guests: Guests = Map.of_pairs([("ann", GuestCount(1)), ("cy", GuestCount(2))])
+  crew = Crew { ..crew_of("ann", ["bo", "cy"]), guests }
+  ledger = Ledger.of([DatedCrew { day: march(1), crew }])
+  expect crew.head_count() == 6
+  expect ["ann", "bo", "cy", "di"].map(id => ledger.balance(id)) == [240_240, -60_060, -180_180, 0]
 }
 
 test "a group of any size is level once each of them has driven the rest" {

@@ -114,12 +114,13 @@ fn set_up_users(name: Str) -> Customer {
   set_seats(member.client, 5)
   set_seats(member.client, 4)
   day = february(if name == access_test.names[0] { 25 } else { 26 })
-  member.drove(day, [leaver])
+  member.drove(day, [leaver], guests: [member.brings(1)])
   coordinator.client.send(
     Server.corrections.remove(day, 1, Seen.of(saved_roster(member, day)), name)
   )
   member.drove(day, [leaver])
-  correct_to(coordinator, day, roster(member, [coordinator, leaver]), number: 2)
+  with_guests = roster(member, [coordinator, leaver], guests: [leaver.brings(2)])
+  correct_to(coordinator, day, with_guests, number: 2)
   correct_to(coordinator, day, roster(member, [leaver]), number: 2)
   member.client.send(Server.reports.send(day, 2, name))
   all_tick(march(2), [member, coordinator, leaver])

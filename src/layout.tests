@@ -6,7 +6,7 @@ import ./corrections { saved_roster }
 import ./ledger { march }
 import ./main { play }
 import ./office {
-  Annex, Office, all_tick, coworker, february, office_with_trips, open_annex, open_office,
+  Annex, Office, all_tick, coworker, february, office_with_guest, open_annex, open_office,
 }
 import ./plan
 import ./profile { rename }
@@ -149,7 +149,7 @@ test "a ticked day has “I need a ride” before “I can drive”, to the eye 
 test "the balances show “Last drove” without scrolling sideways" {
   set_time_limit(2m)
   play(() => {
-    Office { ann, di, .. } = office_with_trips()
+    Office { ann, di, .. } = office_with_guest()
     rename(ann.client, UserName(each("Ann", "W".repeat(100))))
     tab = di.client.open_tab("/balances")
     for width in [800, 390, 660, 720, 784, 900, 1024, 1280] {

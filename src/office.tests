@@ -7,7 +7,7 @@ import ./profile { set_seats }
 import ./rides { Tick }
 import ./roles { Role }
 import ./state { Seats }
-import ./trips { Roster }
+import ./trips { GuestRow, Roster, TypedGuests }
 
 pub data Coworker { client: TestClient, id: Text }
 
@@ -40,18 +40,27 @@ pub fn office_with_trips() -> Office {
   office
 }
 
+// That leaves Ann at +3/4, Bo at −1/4 and Cy at −1/2.
+pub fn office_with_guest() -> Office {
+  office = open_office()
+  office.ann.drove(february(26), [office.bo, office.cy], guests: [office.cy.brings(1)])
+  office
+}
+
 pub fn coworker(name: Str, seats: Seats, role: Role = :member) -> Coworker {
   (client, id) = invited(name, role)
   set_seats(client, seats)
   Coworker { client, id }
 }
 
-pub fn roster(driver: Coworker, came: [Coworker]) -> Roster {
-  Roster { driver: driver.id, came: came.map(it => it.id) }
+pub fn roster(driver: Coworker, came: [Coworker], guests: List<GuestRow> = []) -> Roster {
+  Roster { driver: driver.id, came: came.map(it => it.id), guests }
 }
 
-pub fn Coworker.drove(self, day: Date, passengers: [Coworker]) {
-  @client.send(Server.trips.record(day, roster(self, passengers)))
+pub fn Coworker.brings(self, count: TypedGuests) -> GuestRow { GuestRow { host: @id, count } }
+
+pub fn Coworker.drove(self, day: Date, passengers: [Coworker], guests: List<GuestRow> = []) {
+  @client.send(Server.trips.record(day, roster(self, passengers, guests: guests)))
 }
 
 pub fn Coworker.ticks(self, day: Date, tick: Tick = :riding) {

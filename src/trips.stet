@@ -4,8 +4,9 @@ import fields
 import time { Date }
 import server/backend { Tx, User }
 import ../share/leaving
+import ../share/units { max_guests, max_seats }
 import ./access
-import ./crew { Crew, Passengers }
+import ./crew { Crew, GuestCount, Guests, Passengers }
 import ./names
 import ./roles { Role }
 import ./state { State, Trip }
@@ -19,7 +20,12 @@ pub const too_old_message =
 pub const missing_message = "There's no such trip. It may have just been removed."
 
 // A trip as a form has it. The driver is aboard whether or not `came` lists them.
-pub data Roster { driver: Text, came: List<Text> }
+pub data Roster { driver: Text, came: List<Text>, guests: List<GuestRow> = [] }
+
+// Rows with the same host add up. They have no key, so a form never merges two coordinators' changes
+// to them, which could count a guest twice.
+pub data GuestRow { host: Text, count: TypedGuests }
+pub type TypedGuests = Int where 0 <= it <= max_guests, "Enter from 0 to 13 guests."
 
 // `change` is what the trip did to their balance, in points.
 pub data Aboard { key id: Text, name: Text, change: Int }
@@ -76,7 +82,11 @@ pub spec fn are_saved_on(db: State, day: Date, shown: [SavedTrip]) -> Bool {
 pub fn roster_of(crew: Crew) -> Roster {
   claim result.describes(crew) and result.came.has(crew.driver)
 
-  Roster { driver: crew.driver, came: ([crew.driver] + crew.passengers.keys()).sorted() }
+  Roster {
+    driver: crew.driver,
+    came: ([crew.driver] + crew.passengers.keys()).sorted(),
+    guests: crew.guests.map((host, count) => GuestRow { host, count }).sorted_by(row => row.host[..]),
+  }
 }
 
 fn Roster.has(self, id: Text) -> Bool { id == @driver or @came.has(id) }
@@ -117,13 +127,22 @@ fn joined_names(take people: List<Text>) -> Text {
 pub spec fn Roster.describes(self, crew: Crew) -> Bool {
   crew.driver == @driver
     and (every id: Text { crew.passengers.has(id) == (id != @driver and @came.has(id)) })
+    and (every id: Text { crew.guests_of(id) == guests_of(@guests, id) })
 }
 
-// Everyone on it is in the carpool, and it has from 1 to 14 people besides the driver.
+spec fn guests_of(rows: [GuestRow], host: Text) -> Int {
+  rows.sum(row => if row.host == host { Int(row.count) } else { 0 })
+}
+
+// Everyone on it is in the carpool, and each guest's host is aboard. Besides the driver it has at
+// least one coworker, and at most 14 people in all.
 pub spec fn Roster.is_valid(self, db: State) -> Bool {
+  coworkers = Set.of(@came).size - Int(@came.has(@driver))
   db.people.row(@driver) is not none
     and (every id in @came { db.people.row(id) is not none })
-    and 1 <= Set.of(@came).size - Int(@came.has(@driver)) <= 14
+    and (every row in @guests { row.count == 0 or row.host == @driver or @came.has(row.host) })
+    and 1 <= coworkers
+    and coworkers + @guests.sum(row => row.count) <= 14
 }
 
 pub fn crew_from(db: State, roster: Roster) -> Crew {
@@ -139,7 +158,25 @@ pub fn crew_from(db: State, roster: Roster) -> Crew {
   others.swap_remove(roster.driver)
   passengers =
     Passengers.of(others) else fail calls.invalid("Tick from 1 to 14 people besides the driver.")
-  Crew { driver: roster.driver, passengers }
+  if roster.guests.any(row => row.count > 0 and not roster.has(row.host)) {
+    fail calls.invalid("A guest's host has to be aboard.")
+  }
+
+  head_count = 1 + passengers.size + roster.guests.sum(row => Int(row.count))
+  if head_count > max_seats {
+    fail calls.invalid("That's {head_count} aboard with the guests, and a trip has at most 15.")
+  }
+
+  Crew { driver: roster.driver, passengers, guests: by_host(roster.guests) }
+}
+
+fn by_host(rows: [GuestRow]) -> Guests {
+  var guests: Guests = Map()
+  for GuestRow { host, count } in rows {
+    if count > 0 { guests[host] = GuestCount((guests.get(host) else 0) + count) }
+  }
+
+  guests
 }
 
 export mutation record(user: User, edit db: State, edit tx: Tx, day: Date, roster: Roster) {

@@ -1,0 +1,134 @@
+// Trips with guests, as the server counts them.
+import calls { Edit, Seen }
+import tasks
+import test_tabs
+import server/scenarios { kill, start }
+import ./balances
+import ./corrections { correct_to, saved_roster }
+import ./ledger { march }
+import ./main { play }
+import ./office {
+  Office, all_tick, coworker, february, office_with_guest, open_office, roster, shown_balances,
+}
+import ./trips { GuestRow }
+
+with scenarios, test_tabs
+
+test "a host's statement has one line with the whole change, and one ride" {
+  play(() => {
+    Office { cy, .. } = office_with_guest()
+    kill()
+    start([])
+    expect shown_balances(cy) == ["Ann +0.75", "Bo −0.25", "Cy −0.50"]
+    statement = cy.client.send(Server.balances.statement(cy.id))
+    expect statement.entries.map(it => (it.head_count, it.change)) == [(4, -180_180)]
+    expect (statement.standing.drove, statement.standing.rode) == (0, 1)
+  })
+}
+
+test "a driver's own guests are charged to her, and aren't rides" {
+  play(() => {
+    Office { ann, bo, .. } = open_office()
+    rows: List<GuestRow> = each([ann.brings(2)], [ann.brings(1), bo.brings(0), ann.brings(1)])
+    ann.drove(february(26), [bo], guests: rows)
+    expect shown_balances(bo) == ["Ann +0.25", "Bo −0.25"]
+    expect saved_roster(bo, february(26)).guests == [ann.brings(2)]
+    standing = ann.client.send(Server.balances.statement(ann.id)).standing
+    expect (standing.drove, standing.rode) == (1, 0)
+  })
+}
+
+test "a trip needs a coworker as a passenger, and its guests count toward the 15 aboard" {
+  play(() => {
+    (Office { ann, bo, cy, .. }, day) = (open_office(), february(26))
+    expect ann.drove(day, [], guests: [ann.brings(1)]) fails e and e.kind is :invalid
+
+    too_many = "That's 16 aboard with the guests, and a trip has at most 15."
+    expect ann.drove(day, [bo, cy], guests: [bo.brings(13)]) fails e and e.message == too_many
+    expect ann.drove(day, [bo], guests: [bo.brings(7), bo.brings(7)]) fails e
+      and e.message == too_many
+
+    // A typed call can't hold these counts, but any request can.
+    post = "\{\"day\": \"{day}\", \"roster\": \{\"driver\": \"{ann.id}\", \"came\": [\"{bo.id}\"], "
+      + "\"guests\": [\{\"host\": \"{bo.id}\", \"count\": COUNT}]}}"
+    for count in ["14", "-1"] {
+      refusal = ann.client.post("/_calls/trips/record", post.replace("COUNT", count))
+      expect refusal.status() == 400 and refusal.contains("Enter from 0 to 13 guests.")
+    }
+
+    expect ann.client.send(Server.trips.list()).is_empty()
+    ann.drove(day, [bo], guests: [bo.brings(13)])
+    expect shown_balances(bo) == ["Ann +0.93", "Bo −0.93"]
+  })
+}
+
+test "nobody is charged for a guest in a car that they weren't in" {
+  play(() => {
+    Office { ann, bo, cy, di } = office_with_guest()
+    host = each(cy.id, "", "stranger")
+    without_host = roster(ann, [bo], guests: [GuestRow { host, count: 1 }])
+    expect di.client.send(Server.trips.record(february(25), without_host)) fails e
+      and e.message == "A guest's host has to be aboard."
+    expect correct_to(di, february(26), without_host) fails e
+      and e.message == "A guest's host has to be aboard."
+    expect shown_balances(di) == ["Ann +0.75", "Bo −0.25", "Cy −0.50"]
+  })
+}
+
+test "a change of guests is enough for a correction, but listing them another way isn't" {
+  play(() => {
+    (Office { ann, bo, cy, di }, day) = (office_with_guest(), february(26))
+    correct_to(di, day, roster(ann, [bo, cy], guests: [cy.brings(2), bo.brings(1)]))
+    expect shown_balances(di) == ["Ann +0.83", "Bo −0.33", "Cy −0.50"]
+    same = roster(ann, [cy, bo], guests: [bo.brings(1), cy.brings(1), ann.brings(0), cy.brings(1)])
+    expect correct_to(di, day, same) fails e
+      and e.message == "That's how the trip is already recorded."
+  })
+}
+
+test "a member can't change a saved trip's guests" {
+  play(() => {
+    (Office { ann, bo, cy, .. }, day) = (office_with_guest(), february(26))
+    changed = roster(ann, [bo, cy], guests: [bo.brings(1)])
+    expect correct_to(ann, day, changed) fails e and e.kind is :forbidden
+    expect ann.client.send(Server.trips.record(day, changed)) fails e and e.kind is :invalid
+    expect saved_roster(ann, day).guests == [cy.brings(1)]
+  })
+}
+
+test "of several changes at once to a trip's guests, one is saved, and the rest are out of date" {
+  play(() => {
+    (Office { ann, bo, cy, di }, ed) = (office_with_guest(), coworker("Ed", 0, :coordinator))
+    (day, saved) = (february(26), saved_roster(di, february(26)))
+    changes =
+      [bo.brings(1), cy.brings(2)].map(row => Edit.of(saved, roster(ann, [bo, cy], guests: [row])))
+    simulate(only: [], () => {
+      replies = tasks.map_index(3, i => match i {
+        0 => di.client.post_call(Server.corrections.correct(day, 1, changes[0], "Bo's"))
+        1 => ed.client.post_call(Server.corrections.correct(day, 1, changes[1], "Two came"))
+        else => ed.client.post_call(Server.corrections.remove(day, 1, Seen.of(saved), "Snow"))
+      })
+
+      expect replies.count(reply => reply.status() == 200) == 1
+      expect di.client.send(Server.balances.statement(cy.id)).standing.balance
+        == [-90_090, -216_216, 0][replies.find_where(reply => reply.status() == 200) else never]
+    })
+  })
+}
+
+test "a guest's part moves their host up the line, until the trip is removed" {
+  play(() => {
+    Office { bo, cy, di, .. } = office_with_guest()
+    all_tick(march(2), [bo, cy])
+    tab = di.client.open_tab("/days/2027-03-02")
+    expect tab.is_visible("Cy with Bo")
+    expect tab.is_visible("Furthest behind of the riders who have enough seats.")
+
+    seen = Seen.of(saved_roster(di, february(26)))
+    di.client.send(Server.corrections.remove(february(26), 1, seen, "Snow day"))
+    expect shown_balances(di) == []
+    tab.reload()
+    expect tab.is_visible("Bo with Cy")
+    expect tab.is_visible("Tied with others who have never driven, and first by name.")
+  })
+}

@@ -1,7 +1,7 @@
-// Trips with guests, as the server counts them.
+// Trips with guests: how they count, and how they're shown.
 import calls { Edit, Seen }
 import tasks
-import test_tabs
+import test_tabs { css }
 import server/scenarios { kill, start }
 import ./balances
 import ./corrections { correct_to, saved_roster }
@@ -11,6 +11,7 @@ import ./office {
   Office, all_tick, coworker, february, office_with_guest, open_office, roster, shown_balances,
 }
 import ./trips { GuestRow }
+import ./reports
 
 with scenarios, test_tabs
 
@@ -130,5 +131,50 @@ test "a guest's part moves their host up the line, until the trip is removed" {
     tab.reload()
     expect tab.is_visible("Bo with Cy")
     expect tab.is_visible("Tied with others who have never driven, and first by name.")
+  })
+}
+
+test "a guest is shown with their host, and is in every head count" {
+  play(() => {
+    Office { cy, .. } = office_with_guest()
+    tab = cy.client.open_tab("/days/2027-02-26")
+    expect tab.is_visible("With 4 aboard, each owes 1/4 of the trip, and Ann earns all of it.")
+    expect tab.texts(css(".aboard .name")) == ["Ann", "Bo", "Cy and 1 guest"]
+    expect tab.texts(css(".aboard .amount")) == ["+0.75", "−0.25", "−0.50"]
+
+    tab.visit("/?week=2027-02-26")
+    expect tab.texts(css(".riders .name")) == ["Ann", "Bo", "Cy and 1 guest"]
+    expect tab.texts(css(".riders .avatar")) == ["A", "B", "C"]
+    tab.visit("/trips")
+    expect tab.texts(css("tbody tr > *")) == ["Fri, Feb 26, 2027", "Ann", "Bo, Cy and 1 guest", "4"]
+    tab.visit("/balances/{cy.id}")
+    expect tab.texts(css("tbody tr > *")) == ["Fri, Feb 26, 2027", "Ann", "4", "−0.50", "−0.50"]
+    expect tab.texts(css(".stats dd")) == ["−0.50", "0", "1", "Never"]
+  })
+}
+
+test "the driver's guests are shown as hers, in a report and in a removed trip too" {
+  play(() => {
+    (Office { ann, bo, cy, di }, day) = (open_office(), february(26))
+    ann.drove(day, [bo, cy, di], guests: [ann.brings(2), cy.brings(1)])
+    tab = di.client.open_tab("/trips")
+    expect tab.texts(css("tbody tr > :not(:first-child)"))
+      == ["Ann and 2 guests", "Bo, Cy and 1 guest, Di", "7"]
+    for address in ["/?week=2027-02-26", "/days/2027-02-26"] {
+      tab.visit(address)
+      expect tab.texts(css(":is(.riders, .aboard) .name"))
+        == ["Ann and 2 guests", "Bo", "Cy and 1 guest", "Di"]
+    }
+
+    crew = "Ann, with 2 guests, drove Bo, Cy and 1 guest, and Di"
+    bo.client.send(Server.reports.send(day, 1, "It snowed"))
+    di.client.send(Server.corrections.remove(day, 1, Seen.of(saved_roster(di, day)), "Snow"))
+    tab.reload()
+    expect tab.texts(css(".removed :is(hgroup p, .report span, .what)")) == [
+      "It said that {crew}.",
+      "Bo reported a removed trip on Friday, Feb 26 ({crew}): It snowed",
+      "Ann recorded that {crew}.",
+      "Di removed the trip.",
+    ]
   })
 }

@@ -13,7 +13,7 @@ import ./plan { Status }
 import ./profile { set_seats }
 import ./rides { Tick }
 import ./state { Seats }
-import ./trips { Roster, TripSummary }
+import ./trips { Roster, TripSummary, TypedGuests }
 
 // People are numbered in the order of their names.
 type Who = Int where 0 <= it <= 3
@@ -25,7 +25,14 @@ const weekdays: List<Int> = [1, 2, 3, 4, 5]
 type Weekday = Int where 1 <= it <= 5
 type SmallCar = Int where it == 0 or 2 <= it <= 4
 
-data Outing { driver: Who, came: List<Who> }
+data Outing { driver: Who, came: List<Who>, parties: Parties = [] }
+
+// `seat` picks a host who is aboard, except that the last picks someone who isn't, if it can. Two
+// parties can be too many for a trip.
+data Party { seat: Seat, size: PartySize }
+type Seat = Int where 0 <= it <= 12
+type PartySize = Int where 0 <= it <= 7
+type Parties = List<Party> where it.size <= 2
 
 // Four people fill two cars at most.
 type Which = first | last
@@ -61,10 +68,27 @@ fn Outing.aboard(self) -> List<Int> {
   everyone.filter(who => who == @driver or @came.any(it => it == who))
 }
 
-// This is in twelfths of a trip, which two, three or four people can share.
+fn Outing.host_of(self, party: Party) -> Int {
+  if party.seat < 12 { return @aboard()[party.seat % @aboard().size] }
+  everyone.first_where(who => not @aboard().has(who)) else @driver
+}
+
+// Who pays for each seat that's taken.
+fn Outing.payers(self) -> List<Int> {
+  (@aboard() + @parties.flat_map(party => List.filled(party.size, @host_of(party)))).sorted()
+}
+
+fn Outing.guests_of(self, who: Int) -> Int { @payers().count(it => it == who) - 1 }
+
+fn Outing.is_valid(self) -> Bool {
+  @aboard().size >= 2 and @payers().size <= 15 and @payers().all(who => @aboard().has(who))
+}
+
+// A trip is 360,360 points, which up to fifteen people can share.
 fn balance(trips: Trips, who: Int) -> Int {
-  earned = 12 * trips.count((_, trip) => trip.driver == who)
-  earned - trips.values().filter(it => it.aboard().has(who)).sum(it => 12 / it.aboard().size)
+  earned = 360_360 * trips.count((_, trip) => trip.driver == who)
+  earned - trips.values()
+    .sum(trip => 360_360 / trip.payers().size * trip.payers().count(it => it == who))
 }
 
 // This is 0 for someone who has never driven.
@@ -136,8 +160,9 @@ fn Model.name(self, who: Int) -> Text {
 fn Model.recorded(self, day: Int) -> List<Text> {
   @keys_on(day).map(key => {
     trip = @trips[key]
-    passengers = trip.aboard().filter(who => who != trip.driver).map(who => @name(who))
-    "{@name(trip.driver)} drove {passengers.join(", ")}"
+    passengers = trip.aboard().filter(who => who != trip.driver)
+    shown = passengers.map(who => "{@name(who)}+{trip.guests_of(who)}").join(", ")
+    "{@name(trip.driver)}+{trip.guests_of(trip.driver)} drove {shown}: {trip.payers().size}"
   })
 }
 
@@ -172,7 +197,7 @@ fn Model.allows(self, action: Action) -> Bool {
       member_may = by == outing.driver and @today - day <= 14 and leavers_ticked
       may_record = not @gone.has(by) and (member_may or by == coordinator)
       is_first = not outing.aboard().any(who => @is_aboard(day, who))
-      may_record and day <= @today and is_first and outing.aboard().size >= 2
+      may_record and day <= @today and is_first and outing.is_valid()
     }
     :correct(day, which, outing) => {
       was = @trips.get(@key(day, which)) else return false
@@ -180,7 +205,7 @@ fn Model.allows(self, action: Action) -> Bool {
         return false
       }
 
-      outing.aboard().size >= 2 and (outing.driver, outing.aboard()) != (was.driver, was.aboard())
+      outing.is_valid() and (outing.driver, outing.payers()) != (was.driver, was.payers())
     }
     :remove(day, which) => @trips.has(@key(day, which))
     :leave_or_return(who) => who != coordinator
@@ -221,7 +246,19 @@ fn Model.apply(edit self, action: Action) {
 
 fn roster_for(office: [Coworker], outing: Outing?) -> Roster {
   trip = outing else return Roster { driver: "", came: [] }
-  Roster { driver: office[trip.driver].id, came: trip.aboard().map(who => office[who].id).sorted() }
+  Roster {
+    driver: office[trip.driver].id,
+    came: trip.aboard().map(who => office[who].id).sorted(),
+    guests: trip.parties.map(party => office[trip.host_of(party)].brings(party.size)),
+  }
+}
+
+// A saved trip is shown with one row for each host.
+fn seen_roster(office: [Coworker], outing: Outing?) -> Roster {
+  trip = outing else return roster_for(office, none)
+  hosts = trip.aboard().filter(who => trip.guests_of(who) > 0).sorted_by(who => office[who].id[..])
+  guests = hosts.map(who => office[who].brings(TypedGuests(trip.guests_of(who))))
+  Roster { ..roster_for(office, trip), guests }
 }
 
 fn send(edit office: List<Coworker>, model: Model, action: Action) {
@@ -233,12 +270,12 @@ fn send(edit office: List<Coworker>, model: Model, action: Action) {
       office[by].client.send(Server.trips.record(march(day), roster_for(office, outing)))
     :correct(day, which, outing) => {
       key = model.key(day, which)
-      change = Edit.of(roster_for(office, model.trips.get(key)), roster_for(office, outing))
+      change = Edit.of(seen_roster(office, model.trips.get(key)), roster_for(office, outing))
       _ = staff.send(Server.corrections.correct(march(day), key.1, change, "A mistake"))
     }
     :remove(day, which) => {
       key = model.key(day, which)
-      seen = Seen.of(roster_for(office, model.trips.get(key)))
+      seen = Seen.of(seen_roster(office, model.trips.get(key)))
       staff.send(Server.corrections.remove(march(day), key.1, seen, "A mistake"))
     }
     :leave_or_return(who) => {
@@ -254,7 +291,8 @@ fn send(edit office: List<Coworker>, model: Model, action: Action) {
 }
 
 fn trip_text(trip: TripSummary) -> Text {
-  "{trip.driver.name} drove {trip.passengers.map(it => it.name).join(", ")}"
+  shown = trip.passengers.map(it => "{it.name}+{it.guests}").join(", ")
+  "{trip.driver.name}+{trip.driver.guests} drove {shown}: {trip.head_count}"
 }
 
 fn status_text(status: Status) -> Text {
@@ -282,7 +320,7 @@ fn expect_agreement(office: [Coworker], model: Model) {
     drove = model.trips.count((_, trip) => trip.driver == who)
     aboard = model.trips.count((_, trip) => trip.aboard().has(who))
     if model.gone.has(who) and aboard == 0 { return none }
-    some("{names[who]} {drove} {aboard - drove} {balance(model.trips, who) * 30_030}")
+    some("{names[who]} {drove} {aboard - drove} {balance(model.trips, who)}")
   })
 
   expect listed.map(it => "{it.name} {it.drove} {it.rode} {it.balance}") == expected

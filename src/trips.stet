@@ -3,6 +3,7 @@ import calls
 import fields
 import time { Date }
 import server/backend { Tx, User }
+import ../share/hosting { with_guests }
 import ../share/leaving
 import ../share/units { max_guests, max_seats }
 import ./access
@@ -27,9 +28,9 @@ pub data Roster { driver: Text, came: List<Text>, guests: List<GuestRow> = [] }
 pub data GuestRow { host: Text, count: TypedGuests }
 pub type TypedGuests = Int where 0 <= it <= max_guests, "Enter from 0 to 13 guests."
 
-// `change` is what the trip did to their balance, in points.
-pub data Aboard { key id: Text, name: Text, change: Int }
-pub data TripSummary { driver: Aboard, passengers: List<Aboard> }
+// `change` is what the trip did to their balance, in points, with their guests' parts.
+pub data Aboard { key id: Text, name: Text, guests: Int, change: Int }
+pub data TripSummary { driver: Aboard, passengers: List<Aboard>, head_count: Int }
 pub data SavedTrip { key number: Int, roster: Roster, summary: TripSummary }
 
 pub data ListedTrip { date: Date, number: Int, driver: Text, passengers: Text, head_count: Int }
@@ -37,23 +38,26 @@ pub data ListedTrip { date: Date, number: Int, driver: Text, passengers: Text, h
 pub ListedTrip is fields.Fields
 
 export query list(_: User, db: State) -> List<ListedTrip> {
-  db.trips.all().to_list().map((((date, number), trip)) => ListedTrip {
-    date,
-    number,
-    driver: db.name_of(trip.crew.driver),
-    passengers: summary(db, trip.crew).passengers.map(it => it.name).join(", "),
-    head_count: trip.crew.head_count(),
+  db.trips.all().to_list().map((((date, number), trip)) => {
+    TripSummary { driver, passengers, head_count } = summary(db, trip.crew)
+    ListedTrip {
+      date,
+      number,
+      driver: with_guests(driver.name, driver.guests),
+      passengers: passengers.map(it => with_guests(it.name, it.guests)).join(", "),
+      head_count,
+    }
   })
 }
 
 fn aboard(db: State, crew: Crew, id: Str) -> Aboard {
-  Aboard { id, name: db.name_of(id), change: crew.effect_on(id) }
+  Aboard { id, name: db.name_of(id), guests: crew.guests_of(id), change: crew.effect_on(id) }
 }
 
 pub fn summary(db: State, crew: Crew) -> TripSummary {
   var passengers = crew.passengers.map(id => aboard(db, crew, id))
   names.sort(edit passengers, passenger => passenger.name)
-  TripSummary { driver: aboard(db, crew, crew.driver), passengers }
+  TripSummary { driver: aboard(db, crew, crew.driver), passengers, head_count: crew.head_count() }
 }
 
 pub fn saved_on(db: State, day: Date) -> List<SavedTrip> {

@@ -2,6 +2,7 @@
 import avatar { Avatar }
 import icons { Icon }
 import locale
+import ../../share/hosting { with_guests }
 import ../../share/leaving
 import ../../src/plan { Day }
 import ../../src/rides
@@ -21,9 +22,10 @@ pub view DayCard(day: Day, is_today: Bool, has_car: Bool) {
       </small>
     </h3>
     for saved in day.trips {
-      TripSummary { driver, passengers } = saved.summary
+      TripSummary { driver, passengers, .. } = saved.summary
+      aboard = [driver] + passengers
       <p class="verdict done"><Icon name={icons.check}/>"{driver.name} drove"</p>
-      <Riders names={[driver.name] + passengers.map(passenger => passenger.name)}/>
+      <Riders names={aboard.map(it => it.name)} guests={aboard.map(it => it.guests)}/>
     }
     if @shows_waiting {
       <Verdict day={day}/>
@@ -43,13 +45,14 @@ pub view DayCard(day: Day, is_today: Bool, has_car: Bool) {
   </li>
 }
 
-// `first_is` marks them as a suggested car, whose driver comes first.
-view Riders(names: List<Text>, first_is: Text? = none) {
+// `first_is` marks them as a suggested car, whose driver comes first. A saved trip has `guests`, with
+// a count for each name.
+view Riders(names: List<Text>, guests: List<Int> = [], first_is: Text? = none) {
   <ul class="riders" class.carload={first_is is not none} aria-label="Riders">
     for i, name in names key i {
       <li>
         <Avatar name={leaving.without_note(name)}/>
-        <span class="name">{name}</span> if i == 0 and first_is is some(role) {
+        <span class="name">{with_guests(name, guests.get(i) else 0)}</span> if i == 0 and first_is is some(role) {
           <span class="role">{role}</span>
         }
       </li>

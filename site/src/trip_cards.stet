@@ -1,6 +1,7 @@
 // The trips on a day's screen, each with its own reports and history.
 import avatar { Avatar }
 import time { Date }
+import ../../share/hosting { with_guests }
 import ../../share/leaving
 import ../../src/corrections { TripHistory }
 import ../../src/days { Choice }
@@ -28,14 +29,14 @@ pub view TripCard(
   <article class="card stack trip" aria-label="{@driver.name}'s trip">
     <hgroup>
       <h2>"{@driver.name} drove"</h2>
-      <p>{words.split(@aboard.size, @driver.name)}</p>
+      <p>{words.split(trip.summary.head_count, @driver.name)}</p>
     </hgroup>
     <OpenReports reports={@own_reports} my_id={me.id}/>
     <ul class="list aboard">
       for person in @aboard {
         <li>
           <Avatar name={leaving.without_note(person.name)}/>
-          <div class="name">{person.name}</div>
+          <div class="name">{with_guests(person.name, person.guests)}</div>
           if person.id == @driver.id { <span class="badge success">"Driver"</span> }
           <Amount points={person.change}/>
         </li>

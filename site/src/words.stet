@@ -1,6 +1,7 @@
 // How the screens word days, cars and suggestions.
 import locale
 import time { Date }
+import ../../share/hosting { with_guests }
 import ../../src/trips { TripSummary }
 import ../../src/turn { Carload, Reason, Rider }
 
@@ -12,9 +13,19 @@ pub fn day_name(day: Date) -> Text {
 // As in "Mon, Mar 1, 2027".
 pub fn dated(day: Date) -> Text { "{locale.date(day, :short_weekday)}, {locale.date(day)}" }
 
-// As in "Ann drove Bo and Cy".
+// As in "Ann drove Bo and Cy". Commas keep guests with their host, as in "Ann, with 2 guests, drove
+// Bo and 1 guest, and Cy".
 pub fn who_drove_whom(trip: TripSummary) -> Text {
-  "{trip.driver.name} drove {locale.list(trip.passengers.map(passenger => passenger.name))}"
+  TripSummary { driver, passengers, .. } = trip
+  own_guests = if driver.guests == 0 { "" } else { ", with {hosting.counted(driver.guests)}," }
+  parties = passengers.map(it => with_guests(it.name, it.guests))
+  whom = if parties.size == 2 and passengers.any(it => it.guests > 0) {
+    parties.join(", and ")
+  } else {
+    locale.list(parties)
+  }
+
+  "{driver.name}{own_guests} drove {whom}"
 }
 
 pub fn car(seats: Int?) -> Text {

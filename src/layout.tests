@@ -3,6 +3,7 @@ import calls { Seen }
 import test_tabs { BrowserTab, css }
 import server/scenarios
 import ./corrections { saved_roster }
+import ./guest_forms { add_guests }
 import ./ledger { march }
 import ./main { play }
 import ./office {
@@ -43,8 +44,8 @@ test "the longest name fits wherever it's shown" {
     Office { ann, bo, cy, di } = open_office()
     name = UserName("W".repeat(100))
     rename(ann.client, name)
-    ann.drove(february(26), [bo])
-    bo.drove(february(25), [ann, cy])
+    ann.drove(february(26), [bo], guests: [ann.brings(2)])
+    bo.drove(february(25), [ann, cy], guests: [ann.brings(12)])
     ann.client.send(Server.reports.send(february(26), 1, "Cy came too"))
     all_tick(march(1), [ann, each(bo, di)])  // She's picked up, or it's her turn.
     all_tick(march(2), [ann, bo])
@@ -161,4 +162,32 @@ test "the balances show “Last drove” without scrolling sideways" {
     heading = tab.bounding_box(css("th", showing: "Last drove"))
     expect heading.x + heading.width <= 800.0
   })
+}
+
+test "a form with guests of two hosts fits on a phone" {
+  set_time_limit(2m)
+  play(() => {
+    Office { cy, di, .. } = office_with_guest()
+    name = UserName(each("Cy", "W".repeat(100)))
+    rename(cy.client, name)
+    tab = di.client.open_tab("/days/2027-02-25")
+    tab.resize(390, 800)
+    for step in ["Bo", name] { tab.click(step) }
+    add_guests(tab, name)
+    add_guests(tab, "Bo", count: "2")
+    expect tab.count(css(".host")) == 2 and form_fits(tab, "form")
+
+    tab.visit("/days/2027-02-26")
+    tab.click("Correct this trip")
+    tab.click(css("dialog button", text: "Add a guest"))
+    tab.type(css("dialog .host:nth-child(2 of .host) select"), "Bo")
+    expect form_fits(tab, "dialog")
+  })
+}
+
+fn form_fits(tab: BrowserTab, frame: Str) -> Bool {
+  outer = tab.bounding_box(css(frame))
+  parts = tab.bounding_boxes(css("{frame} :is(select, input, button, label, p)"))
+  not tab.overflows_horizontally(css("html, {frame}"))
+    and parts.all(box => outer.x <= box.x and box.x + box.width <= outer.x + outer.width <= 390.0)
 }

@@ -1,10 +1,11 @@
-// The forms that say who drove and who came.
+// The forms that say who drove, who came and whose guests were aboard.
 import editing { Draft }
 import locale
 import time { Date }
 import widgets/toasts
 import ../../src/days { Choice }
 import ../../src/trips { Roster }
+import ./guest_fields { GuestFields }
 import ./words
 
 pub view RecordForm(date: Date, expected: Roster, choices: List<Choice>, is_first: Bool) {
@@ -38,7 +39,10 @@ pub view RosterFields(
   live choices = everyone.filter(choice => choice.trip is none or choice.trip == number)
   live driver_id = @roster.driver.text()
   live ticked = @roster.came.value() else []
-  live head_count = @ticked.count(id => id != @driver_id) + 1
+  live passenger_count = @ticked.count(id => id != @driver_id)
+  live guest_counts = @roster.guests.filter_map(row => row.count.value())
+  live head_count = 1 + @passenger_count + @guest_counts.sum(count => Int(count))
+  live is_countable = @passenger_count > 0 and @guest_counts.size == @roster.guests.size
 
   // A tick that the form began with has to be in sight, even if that person has left.
   live folded = @choices.filter(choice => choice.has_left and not began_as.came.has(choice.id))
@@ -89,7 +93,8 @@ pub view RosterFields(
       </span>
     </p>
   }
-  if @head_count > 1 and @choices.first_where(choice => choice.id == @driver_id) is some(driver) {
+  <GuestFields roster={edit @roster} aboard={[@driver_id] + @ticked} everyone={everyone}/>
+  if @is_countable and @choices.first_where(choice => choice.id == @driver_id) is some(driver) {
     <p class="muted" role="status">{words.split(@head_count, driver.name)}</p>
     if @head_count > driver.seats {
       <p class="alert warning">

@@ -1,0 +1,175 @@
+// Adding and correcting a trip's guests, through the page.
+import test_tabs { BrowserTab, css }
+import server/scenarios { wait }
+import ./main { play }
+import ./office { Office, february, office_with_guest, open_office, shown_balances }
+import ./people
+
+with scenarios, test_tabs
+
+const day = "/days/2027-02-26"
+const last_host = ".host:nth-last-child(1 of .host)"
+
+pub fn add_guests(tab: BrowserTab, host: Str, count: Str = "1") {
+  tab.click("Add a guest")
+  tab.type(css("{last_host} select"), host)
+  if count != "1" { tab.type(css("{last_host} input"), count) }
+}
+
+test "a form begins with no guests, and counts one as soon as they're added" {
+  play(() => {
+    ann = open_office().ann
+    tab = ann.client.open_tab(day)
+    expect tab.count(css(".host")) == 0
+    for step in ["Bo", "Cy", "Add a guest"] { tab.click(step) }
+    expect tab.texts(css(".host option")) == ["Choose…", "Ann", "Bo", "Cy"]
+    expect tab.is_focused("Whose guest")
+
+    tab.click("Save trip")
+    expect tab.count(css(".field-error")) == 1 and shown_balances(ann) == []
+    tab.type("Whose guest", "Cy")
+    expect tab.is_visible("With 4 aboard, each owes 1/4 of the trip, and Ann earns all of it.")
+    expect tab.count(css(".alert")) == 0
+    tab.click("Save trip")
+    expect tab.texts(css(".aboard .name")) == ["Ann", "Bo", "Cy and 1 guest"]
+    expect shown_balances(ann) == ["Ann +0.75", "Bo −0.25", "Cy −0.50"]
+  })
+}
+
+test "a coordinator adds the driver's guests one by one, and her next form has none" {
+  play(() => {
+    di = open_office().di
+    tab = di.client.open_tab(day)
+    tab.type("Who drove", "Ann")
+    tab.click("Bo")
+    for _ in 0..2 { add_guests(tab, "Ann") }
+    tab.click("Save trip")
+    expect shown_balances(di) == ["Ann +0.25", "Bo −0.25"]
+    expect tab.is_visible("Record another car's trip") and tab.count(css(".host")) == 0
+  })
+}
+
+test "guests count toward the warning about seats" {
+  play(() => {
+    cy = open_office().cy
+    tab = cy.client.open_tab(day)
+    tab.click("Bo")
+    expect tab.count(css(".alert")) == 0
+    add_guests(tab, "Bo")
+    expect tab.is_visible("That's more people than Cy has seats for. Is it right?")
+    tab.click("Save trip")
+    expect shown_balances(cy) == ["Bo −0.67", "Cy +0.67"]
+  })
+}
+
+test "a form is refused with only a guest, or with a number of guests that can't be" {
+  play(() => {
+    ann = open_office().ann
+    tab = ann.client.open_tab(day)
+    add_guests(tab, "Ann")
+    expect not tab.has_text(css("form"), "each owes")
+    tab.click("Save trip")
+    expect tab.has_text(css("form"), "Tick from 1 to 14 people besides the driver.")
+
+    tab.click("Bo")
+    tab.type("Whose guest", "Bo")
+    for count in ["14", "-1", "1.5", ""] {
+      tab.type("How many", count)
+      tab.click("Save trip")
+      expect tab.count(css(".host .field-error")) == 1
+        and not tab.has_text(css("form"), "each owes")
+      expect shown_balances(ann) == []
+    }
+
+    tab.type("How many", "13")
+    tab.click("Save trip")
+    expect shown_balances(ann) == ["Ann +0.93", "Bo −0.93"]
+  })
+}
+
+fn save_correction(tab: BrowserTab) {
+  tab.type("What was wrong", "A mistake")
+  tab.click("Save correction")
+}
+
+test "corrections move a guest, leave them alone and take them off, and a stale one is refused" {
+  play(() => {
+    di = office_with_guest().di
+    (tab, stale) = (di.client.open_tab(day), di.client.open_tab(day))
+    stale.click("Correct this trip")
+    tab.click("Correct this trip")
+    tab.type(css("dialog .host select"), "Bo")
+    save_correction(tab)
+    expect shown_balances(di) == ["Ann +0.75", "Bo −0.50", "Cy −0.25"]
+
+    stale.type("How many", "2")
+    save_correction(stale)
+    expect stale.has_text(css("dialog"), "while you were editing")
+    expect shown_balances(di) == ["Ann +0.75", "Bo −0.50", "Cy −0.25"]
+
+    tab.click("Correct this trip")
+    tab.type(css("dialog select:not(.host select)"), "Cy")
+    save_correction(tab)
+    expect shown_balances(di) == ["Ann −0.25", "Bo −0.50", "Cy +0.75"]
+
+    tab.click("Correct this trip")
+    tab.click("Remove these guests")
+    save_correction(tab)
+    expect shown_balances(di) == ["Ann −0.33", "Bo −0.33", "Cy +0.67"]
+    expect tab.texts(css(".history .what")) == [
+      "Ann recorded that Ann drove Bo, and Cy and 1 guest.",
+      "Di corrected it: Ann drove Bo and 1 guest, and Cy.",
+      "Di corrected it: Cy drove Ann, and Bo and 1 guest.",
+      "Di corrected it: Cy drove Ann and Bo.",
+    ]
+  })
+}
+
+test "unticking a host doesn't drop their guest, or charge someone who wasn't aboard" {
+  play(() => {
+    di = office_with_guest().di
+    tab = di.client.open_tab(day)
+    tab.click("Correct this trip")
+    tab.click(css("dialog .came label", text: "Cy"))
+    expect tab.is_visible("Cy isn't aboard. Choose another host for these guests, or remove them.")
+    save_correction(tab)
+    expect tab.has_text(css("dialog"), "A guest's host has to be aboard.")
+    tab.type("Whose guest", "Ann")
+    tab.click("Save correction")
+    expect shown_balances(di) == ["Ann +0.33", "Bo −0.33"]
+  })
+}
+
+test "a guest stays in sight if their host leaves or joins another trip while the form is open" {
+  play(() => {
+    Office { ann, bo, cy, di } = open_office()
+    tab = ann.client.open_tab(day)
+    for name in ["Bo", "Cy"] { tab.click(name) }
+    add_guests(tab, "Cy")
+    name = each("Cy", "Someone who has left")
+    if name == "Cy" {
+      cy.drove(february(26), [di])
+    } else {
+      di.client.send(Server.people.set_disabled(cy.id, true))
+    }
+
+    wait(30s)
+    tab.click("Untick them")
+    expect tab.has_text(css(".host .alert"), "{name} isn't aboard.")
+    tab.click("Remove these guests")
+    tab.click("Save trip")
+    expect tab.texts(css(`[aria-label="Ann's trip"] .name`)) == ["Ann", "Bo"]
+  })
+}
+
+test "a double click removes just one host's guests" {
+  play(() => {
+    tab = open_office().ann.client.open_tab(day)
+    tab.click("Bo")
+    add_guests(tab, "Ann")
+    add_guests(tab, "Bo", count: "2")
+    tab.double_click(css(".host:nth-child(1 of .host) button"))
+    tab.click("Save trip")
+    expect tab.texts(css(".aboard .name")) == ["Ann", "Bo and 2 guests"]
+  })
+}

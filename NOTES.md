@@ -89,6 +89,8 @@
 - Unticking a host doesn't take their guests off. The form says so, and is refused until the host is
   ticked again, or the guests are removed or given another host.
 - A correction may do no more than add guests, take them off or change their host.
+- If a trip's guests change after its correction form was opened, the form's next save is refused as
+  out of date. It then takes in the change, or asks whose guests to keep if both changed them.
 - A saved trip's guests are shown beside their host, as in "Cy and 1 guest", and are in every head
   count. A host's statement has one line for the trip, with the whole change. The counts of drives and
   rides ignore guests.

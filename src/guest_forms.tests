@@ -1,8 +1,9 @@
 // Adding and correcting a trip's guests, through the page.
 import test_tabs { BrowserTab, css }
 import server/scenarios { wait }
+import ./corrections { correct_to, saved_roster }
 import ./main { play }
-import ./office { Office, february, office_with_guest, open_office, shown_balances }
+import ./office { Office, february, office_with_guest, open_office, roster, shown_balances }
 import ./people
 
 with scenarios, test_tabs
@@ -102,6 +103,7 @@ test "corrections move a guest, leave them alone and take them off, and a stale 
     save_correction(tab)
     expect shown_balances(di) == ["Ann +0.75", "Bo −0.50", "Cy −0.25"]
 
+    wait(each(0s, 30s))  // By then the change has reached the other page.
     stale.type("How many", "2")
     save_correction(stale)
     expect stale.has_text(css("dialog"), "while you were editing")
@@ -122,6 +124,41 @@ test "corrections move a guest, leave them alone and take them off, and a stale 
       "Di corrected it: Cy drove Ann, and Bo and 1 guest.",
       "Di corrected it: Cy drove Ann and Bo.",
     ]
+  })
+}
+
+test "after a refusal as out of date, a coordinator chooses whose guests to keep, and never both" {
+  play(() => {
+    Office { ann, bo, cy, di } = office_with_guest()
+    tab = di.client.open_tab(day)
+    tab.click("Correct this trip")
+    tab.type("Whose guest", "Ann")
+    tab.click(css("dialog .came label", text: "Di"))
+    correct_to(di, february(26), roster(ann, [bo, cy], guests: [bo.brings(1)]))
+    wait(each(0s, 30s))
+    save_correction(tab)
+
+    choice = each("Keep mine", "Use theirs")
+    tab.click(choice)
+    tab.click("Save correction")
+    host = if choice == "Keep mine" { ann } else { bo }
+    expect saved_roster(di, february(26)).guests == [host.brings(1)]
+    expect tab.count(css(".aboard .name")) == 4
+  })
+}
+
+test "a form that doesn't touch the guests doesn't undo someone else's change to them" {
+  play(() => {
+    Office { ann, bo, cy, di } = office_with_guest()
+    tab = di.client.open_tab(day)
+    tab.click("Correct this trip")
+    correct_to(di, february(26), roster(ann, [bo, cy], guests: [bo.brings(1)]))
+    wait(each(0s, 30s))
+    tab.click(css("dialog .came label", text: "Di"))
+    save_correction(tab)
+    expect tab.has_text(css("dialog"), "this has changed since you saw it")
+    tab.click("Save correction")
+    expect tab.texts(css(".aboard .name")) == ["Ann", "Bo and 1 guest", "Cy", "Di"]
   })
 }
 

@@ -7,7 +7,7 @@ import time { Date }
 import widgets/dialog
 import ../../src/corrections { Event }
 import ../../src/days { Choice }
-import ../../src/trips { SavedTrip }
+import ../../src/trips { GuestRow, Roster, SavedTrip }
 import ./layout { Field }
 import ./trip_forms { RosterFields }
 import ./words
@@ -44,13 +44,20 @@ pub view CorrectionButtons(date: Date, trip: SavedTrip, choices: List<Choice>) {
 }
 
 view CorrectionForm(date: Date, trip: SavedTrip, choices: List<Choice>, on.close) {
-  var draft = Draft.of(trip.roster)
+  // The guests stay as the form found them until a save has been refused. Otherwise a change to them
+  // could slip into a form that's open but untouched, and the next would be made on top of it unseen.
+  var held_guests: List<GuestRow>? = trip.roster.guests
+  var draft = Draft.of(Roster { ..trip.roster, guests: @held_guests else trip.roster.guests })
 
   <form
     edits={edit @draft}
     key="{date} {trip.number}"
     on.submit={
-      await Server.corrections.correct(date, trip.number, form)
+      await Server.corrections.correct(date, trip.number, form) catch refusal {
+        @held_guests = none
+        fail refusal
+      }
+
       on.close()
     }
   >

@@ -1,6 +1,7 @@
 // These tests break each rule on purpose. The mutations never do, so nothing else would notice if
 // a rule were weakened or removed.
 import unicode
+import ./crew { GuestCount }
 import ./ledger { crew_of, march }
 import ./office { february }
 
@@ -248,6 +249,12 @@ test "a trip always says who first recorded it, and when" {
 
   backdated = Trip { ..trip_by("ann", crew_of("ann", ["bo"])), recorded_at: now() - 1h }
   expect who_may(db => db.trips.put((march(2), 1), backdated)).is_empty()
+}
+
+test "a saved trip's guests only change by a coordinator's correction" {
+  crew = Crew { ..crew_of("ann", ["bo"]), guests: Map.of_pairs([("bo", GuestCount(1))]) }
+  expect who_may(db => db.trips.put((march(1), 1), trip_by("ann", crew))).is_empty()
+  expect who_may_correct(trip_by("ann", crew)) == ["cy"]
 }
 
 test "corrections are never edited or removed" {

@@ -38,3 +38,14 @@ for _ in range(2):
         assert trips() == [("Ann", "Bo", 2), ("Cy", "Admin", 2), ("Ann", "Bo, Cy", 3)]
         assert (reasons(2), reasons(3)) == (["Bo came too"], ["Snow day"])
         assert [listed["report"]["text"] for listed in call("reports/list")] == ["Bo came too"]
+
+# An old trip can be given a guest, which a later start still has.
+with server():
+    [saved] = call("days/get", date="2026-12-02")["day"]["trips"]
+    guests = [{"host": saved["roster"]["driver"], "count": 1}]
+    change = {"was": saved["roster"], "now": saved["roster"] | {"guests": guests}}
+    call("corrections/correct", day="2026-12-02", number=1, change=change, reason="Ann's intern came")
+
+with server():
+    assert trips()[2] == ("Ann and 1 guest", "Bo, Cy", 4)
+    assert balances() == {"Admin": -180_180, "Ann": 360_360, "Bo": -270_270, "Cy": 90_090}

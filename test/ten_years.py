@@ -1,7 +1,7 @@
 #!/usr/bin/env python3
-"""Records ten years of trips among 30 people in the built server, kills it, and starts it again
-with no admin in its settings. Every balance then has to equal one that's worked out here, in
-fractions."""
+"""Records ten years of trips among 30 people and their guests in the built server, kills it, and
+starts it again with no admin in its settings. Every balance then has to equal one that's worked out
+here, in fractions."""
 import datetime
 import random
 import time
@@ -19,10 +19,12 @@ def record_trips(people):
     for days_ago in dice.sample(range(2, DAYS + 2), DAYS):
         day = datetime.date.today() - datetime.timedelta(days_ago)
         aboard = dice.sample(people, dice.randint(2, 15))
-        call("trips/record", day=str(day), roster={"driver": aboard[0], "came": aboard})
+        hosts = dice.choices(aboard, k=dice.choice([0, dice.randint(0, 15 - len(aboard))]))
+        guests = [{"host": host, "count": 1} for host in hosts]
+        call("trips/record", day=str(day), roster={"driver": aboard[0], "came": aboard, "guests": guests})
         balances[aboard[0]] += 1
-        for person in aboard:
-            balances[person] -= Fraction(1, len(aboard))
+        for payer in aboard + hosts:
+            balances[payer] -= Fraction(1, len(aboard + hosts))
     return balances
 
 

@@ -3,4 +3,6 @@ pub fn with_guests(name: Str, guests: Int) -> Text {
   if guests == 0 { name } else { "{name} and {counted(guests)}" }
 }
 
-pub fn counted(guests: Int) -> Text { if guests == 1 { "1 guest" } else { "{guests} guests" } }
+pub fn counted(guests: Int) -> Text {
+  if guests == 1 { "1 guest" } else { "{guests} guests" }
+}

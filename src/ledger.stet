@@ -80,7 +80,17 @@ pub fn Ledger.add(edit self, day: Date, crew: Crew) {
     @balances.get_or_insert(passenger, 0) -= share
   }
 
-  for host, count in crew.guests { @balances.get_or_insert(host, 0) -= share * count }
+  spec without_guests = @balances
+  for host, count in crew.guests {
+    invariant @balances.values().sum()
+      == -share * (crew.head_count() - 1 - _rest.entry_list().sum(it => it.value))
+    invariant every person: Text {
+      charged = if _rest.has(person) { 0 } else { share * crew.guests_of(person) }
+      (@balances.get(person) else 0) == (without_guests.get(person) else 0) - charged
+    }
+
+    @balances.get_or_insert(host, 0) -= share * count
+  }
 
   @balances.get_or_insert(crew.driver, 0) += points_per_trip - share
 

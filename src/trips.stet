@@ -23,8 +23,8 @@ pub const missing_message = "There's no such trip. It may have just been removed
 // A trip as a form has it. The driver is aboard whether or not `came` lists them.
 pub data Roster { driver: Text, came: List<Text>, guests: List<GuestRow> = [] }
 
-// Rows with the same host add up. They have no key, so a form never merges two coordinators' changes
-// to them, which could count a guest twice.
+// Rows with the same host add up. They have no key, so a form never merges two coordinators'
+// changes to them, which could count a guest twice.
 pub data GuestRow { host: Text, count: TypedGuests }
 pub type TypedGuests = Int where 0 <= it <= max_guests, "Enter from 0 to 13 guests."
 
@@ -89,7 +89,9 @@ pub fn roster_of(crew: Crew) -> Roster {
   Roster {
     driver: crew.driver,
     came: ([crew.driver] + crew.passengers.keys()).sorted(),
-    guests: crew.guests.map((host, count) => GuestRow { host, count }).sorted_by(row => row.host[..]),
+    guests: crew.guests
+      .map((host, count) => GuestRow { host, count })
+      .sorted_by(row => row.host[..]),
   }
 }
 
@@ -175,8 +177,12 @@ pub fn crew_from(db: State, roster: Roster) -> Crew {
 }
 
 fn by_host(rows: [GuestRow]) -> Guests {
+  claim every id: Text { (result.get(id) else 0) == guests_of(rows, id) }
+
   var guests: Guests = Map()
-  for GuestRow { host, count } in rows {
+  for done, GuestRow { host, count } in rows {
+    invariant every id: Text { (guests.get(id) else 0) == guests_of(rows[..done], id) }
+
     if count > 0 { guests[host] = GuestCount((guests.get(host) else 0) + count) }
   }
 

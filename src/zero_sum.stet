@@ -33,13 +33,30 @@ proof fn of_trip(crew: Crew, people: [Text]) {
   pigeonhole(crew.passengers.keys(), id => id, passengers)
   prove people.count(id => id == crew.driver) == 1
   prove people.count(id => crew.passengers.has(id)) == crew.passengers.size
+  each_guest_once(crew, people)
   total_effect(crew, people)
+}
+
+// Adding up everyone's guests counts each guest on the trip just once.
+proof fn each_guest_once(crew: Crew, people: [Text]) {
+  require people.all_distinct(id => id)
+  require every host, _ in crew.guests { people.has(host) }
+  claim people.sum(id => crew.guests_of(id)) == crew.guests.values().sum()
+
+  sum_by_rows_or_columns(
+    people,
+    crew.guests.entry_list(),
+    (id, entry) => if entry.key == id { Int(entry.value) } else { 0 },
+    id => crew.guests_of(id),
+    entry => entry.value,
+  )
 }
 
 proof fn total_effect(crew: Crew, people: [Text]) {
   claim people.sum(id => crew.effect_on(id))
     == (points_per_trip - crew.share()) * people.count(id => id == crew.driver)
       - crew.share() * people.count(id => crew.passengers.has(id))
+      - crew.share() * people.sum(id => crew.guests_of(id))
 
   if people.size > 0 { total_effect(crew, people[..people.size - 1]) }
 }

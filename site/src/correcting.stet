@@ -44,8 +44,9 @@ pub view CorrectionButtons(date: Date, trip: SavedTrip, choices: List<Choice>) {
 }
 
 view CorrectionForm(date: Date, trip: SavedTrip, choices: List<Choice>, on.close) {
-  // The guests stay as the form found them until a save has been refused. Otherwise a change to them
-  // could slip into a form that's open but untouched, and the next would be made on top of it unseen.
+  // The guests stay as the form found them until a save has been refused. Otherwise a change to
+  // them could slip into a form that's open but untouched, and the next would be made on top of it
+  // unseen.
   var held_guests: List<GuestRow>? = trip.roster.guests
   var draft = Draft.of(Roster { ..trip.roster, guests: @held_guests else trip.roster.guests })
 

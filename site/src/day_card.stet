@@ -45,14 +45,15 @@ pub view DayCard(day: Day, is_today: Bool, has_car: Bool) {
   </li>
 }
 
-// `first_is` marks them as a suggested car, whose driver comes first. A saved trip has `guests`, with
-// a count for each name.
+// `first_is` marks them as a suggested car, whose driver comes first. A saved trip has `guests`,
+// with a count for each name.
 view Riders(names: List<Text>, guests: List<Int> = [], first_is: Text? = none) {
   <ul class="riders" class.carload={first_is is not none} aria-label="Riders">
     for i, name in names key i {
       <li>
         <Avatar name={leaving.without_note(name)}/>
-        <span class="name">{with_guests(name, guests.get(i) else 0)}</span> if i == 0 and first_is is some(role) {
+        <span class="name">{with_guests(name, guests.get(i) else 0)}</span> if i == 0
+            and first_is is some(role) {
           <span class="role">{role}</span>
         }
       </li>

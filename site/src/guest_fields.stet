@@ -11,6 +11,7 @@ pub view GuestFields(edit roster: Draft<Roster>, aboard: List<Text>, everyone: L
 
     // Removing a row gives the rest new keys, so that a double click doesn't remove two.
     for i, _ in @roster.guests key "{i} of {@roster.guests.size}" {
+      // allow(old-index): a row is only written by its own fields, which never wait.
       <HostRow
         row={edit @roster.guests[i]}
         aboard={aboard}
@@ -55,7 +56,12 @@ view HostRow(edit row: Draft<GuestRow>, aboard: List<Text>, everyone: List<Choic
     <div>
       <label>"How many" <input type="number" value={edit @row.count}/></label>
     </div>
-    <button type="button" class="ghost icon" aria-label="Remove these guests" on.click={on.remove()}>
+    <button
+      type="button"
+      class="ghost icon"
+      aria-label="Remove these guests"
+      on.click={on.remove()}
+    >
       <Icon name={icons.x}/>
     </button>
 

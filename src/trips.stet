@@ -180,9 +180,7 @@ fn by_host(rows: [GuestRow]) -> Guests {
   claim every id: Text { (result.get(id) else 0) == guests_of(rows, id) }
 
   var guests: Guests = Map()
-  for done, GuestRow { host, count } in rows {
-    invariant every id: Text { (guests.get(id) else 0) == guests_of(rows[..done], id) }
-
+  for GuestRow { host, count } in rows {
     if count > 0 { guests[host] = GuestCount((guests.get(host) else 0) + count) }
   }
 

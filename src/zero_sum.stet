@@ -28,6 +28,7 @@ proof fn of_trip(crew: Crew, people: [Text]) {
   require every id in crew.passengers { people.has(id) }
   claim people.sum(id => crew.effect_on(id)) == 0
 
+  // The list has the driver, each passenger and each guest's host just once.
   passengers = people.filter(id => crew.passengers.has(id))
   pigeonhole(passengers, id => id, crew.passengers.keys())
   pigeonhole(crew.passengers.keys(), id => id, passengers)

@@ -126,6 +126,7 @@
 - A long name wraps. Your own is shortened with "…" in a wide screen's top bar, which has one line.
 - If an earlier release let two people have one name, neither can save their seats until one renames.
 - Balances are kept exactly, and shown in trips to two decimals.
+- The balances table doesn't scroll sideways. Its bars are left out below 784 pixels.
 - An admin who is added by the server's settings is called "Admin", or if that's taken, "Admin 2"
   and so on.
 - A trip that was planned and never recorded counts for nothing. While two or more are waiting on a

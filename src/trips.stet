@@ -164,13 +164,15 @@ pub fn crew_from(db: State, roster: Roster) -> Crew {
   others.swap_remove(roster.driver)
   passengers =
     Passengers.of(others) else fail calls.invalid("Tick from 1 to 14 people besides the driver.")
-  if roster.guests.any(row => row.count > 0 and not roster.has(row.host)) {
-    fail calls.invalid("A guest's host has to be aboard.")
-  }
 
+  // This comes first, so that a huge request leaves only a few hosts to look for.
   head_count = 1 + passengers.size + roster.guests.sum(row => Int(row.count))
   if head_count > max_seats {
     fail calls.invalid("That's {head_count} aboard with the guests, and a trip has at most 15.")
+  }
+
+  if roster.guests.any(row => row.count > 0 and not roster.has(row.host)) {
+    fail calls.invalid("A guest's host has to be aboard.")
   }
 
   Crew { driver: roster.driver, passengers, guests: by_host(roster.guests) }

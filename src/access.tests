@@ -12,7 +12,7 @@ import ./people { id_of, invited }
 import ./profile { set_seats }
 import ./reports { OpenReport }
 import ./reset
-import ./trips { Roster }
+import ./trips { GuestRow, Roster }
 import ./balances
 
 // A carpool's members share its ledger, so this tests the roles. It finds each export by itself.
@@ -114,14 +114,15 @@ fn set_up_users(name: Str) -> Customer {
   set_seats(member.client, 5)
   set_seats(member.client, 4)
   day = february(if name == access_test.names[0] { 25 } else { 26 })
-  member.drove(day, [leaver], guests: [member.brings(1)])
+  guests: List<GuestRow> = [member.brings(1)]
+  member.drove(day, [leaver], guests: guests)
   coordinator.client.send(
     Server.corrections.remove(day, 1, Seen.of(saved_roster(member, day)), name)
   )
-  member.drove(day, [leaver])
-  with_guests = roster(member, [coordinator, leaver], guests: [leaver.brings(2)])
-  correct_to(coordinator, day, with_guests, number: 2)
-  correct_to(coordinator, day, roster(member, [leaver]), number: 2)
+  member.drove(day, [leaver], guests: guests)
+  changed = roster(member, [coordinator, leaver], guests: [leaver.brings(2)])
+  correct_to(coordinator, day, changed, number: 2)
+  correct_to(coordinator, day, roster(member, [leaver], guests: guests), number: 2)
   member.client.send(Server.reports.send(day, 2, name))
   all_tick(march(2), [member, coordinator, leaver])
 

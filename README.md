@@ -19,25 +19,92 @@ To check it, run `stet prove --thorough` and `stet test --thorough --scripts`. T
 
 ## What's proved, and what's only tested
 
-| Proved | Only tested |
-|-|-|
-| A trip splits into exactly equal parts, one for each person aboard, guests too. Each coworker is charged their own part and one for each of their guests, and the driver earns the whole trip. Nobody else is charged. | The figures on the screens, their rounding, and the guests and head counts that are shown. |
-| Each balance in the list counts once every saved trip that its owner was on, and no other. The rows add up to zero. Nobody is listed twice, and anyone who's left out has left the carpool with a balance of zero. A last drive is the latest that they drove. | The counts of drives and rides, the order by name, and the list of trips. |
-| A statement has a line for each trip that its owner was on, and for no other. Its running balance starts from zero and ends at their balance. | The driver and the head count on each line. |
-| A day's waiting riders are just those who ticked it and are on none of its trips, once each, with their own balance and last drive, and the seats that they offer. On a coming day, anyone who has left is left out. Each of a day's trips is listed, with its driver. | Which days the week shows, which is the next trip, and the passengers shown for a recorded trip. |
-| A suggestion seats each waiting rider exactly once, in offered cars, and overfills none. No fewer cars would seat everyone. Nobody is asked to drive if a passenger who is further behind, or is level and drove less recently, could take their place with enough seats for everyone. On a coming day there's a suggestion whenever two or more are waiting and the seats suffice, and if they don't, the number that are missing is right. For one car, the reasons "only car" and "furthest behind" are given just when they're true. | That the drivers are the very ones found by going down the line, with its last tie-break by name, and which car each passenger gets. src/turn.tests compares those with a search of every set of drivers. Also the reason that's given for a tie, and who is "likely" later on. |
-| A record is accepted exactly when its day has come, is in 2000 or later, nobody on it is on a trip that day, it's from the driver or a coordinator, it has a known driver and at least one known passenger, each guest's host is on it, and at most 15 are aboard with the guests. A member's also has to be at most 14 days back, and anyone on it who has left has to have a tick for that day. It saves that crew, with each host's number of guests, as a new trip on that day, and changes nothing else. | That it counts once through races, lost replies and crashes, whom a form begins with and that it shows each of those ticks, that it begins with no guests, its warnings, which days have a form and whom it offers, the words of a refusal, and which date today is in the carpool's time zone. |
-| A coordinator's correction is accepted exactly when its form is up to date and has a valid, different crew with nobody from another of that day's trips, and a removal when the trip is as they saw it. A crew is different even if only its guests are. Each does what was asked to that one trip, adds one correction with their reason, and changes nothing else. | That the page sends the trip as it was seen, and keeps the guests that weren't touched, that other trips' open forms still save, and the history that's shown. |
-| On every route: nobody is on two trips on one day. A new trip never takes the number of one that has corrections, as each removed one does. Only its driver or a coordinator adds a trip, never for a day after today or before 2000, and it always says who first recorded it and when. Only a coordinator adds one that's more than 14 days back, or that has someone who has left and has no tick for that day. Only a coordinator changes one. A correction is added just when they do, says truly who changed what and when, and is never edited or removed. Everyone on a trip stays in the ledger. | Who may invite, disable and give out roles, and that visitors and those who have left are refused. |
-| On every route: only you set your seats or tick your days, except that leaving clears your coming days. No tick changes on a day that has passed in the carpool's time zone, as that's then set. Only a coordinator changes the settings. Nobody is given a name that counts as that of someone who is still in the carpool. | Which names count as the same, marking the names of those who have left, and that valid settings are saved. |
-| A tick is accepted exactly when its day is from today to a year ahead and you're on none of its trips, and is saved as it was chosen. Disabling someone clears all their coming days. Repeating a week changes no tick that's there, and adds none to a day on which you're on a trip. Each tick that it adds is as yours was seven days before, with the car or without. A profile that's accepted is saved as it was typed. | Which days a repeat adds, that a valid profile is accepted, and the reminders of trips that weren't recorded. |
-| Only you write your report. A member's list has just their own, and a coordinator's has them all. The answer to sending or closing one doesn't depend on another member's, and the one function that looks inside a report does so just for its author or a coordinator. | That no other reply gives a report away, that a valid one is saved and shown with its trip, and that no reply gives a member someone's email address. |
+The proofs are about the server. These gaps apply to all the rules below:
+- **The page is only tested.** That includes the figures on the screens, their rounding, whom a form offers, and what it sends.
+- **Which date today is** in the carpool's time zone is only tested. So is who may invite, disable and give out roles, and that visitors and those who have left are refused.
+- **Stet's store, its sign-in and its test of whether a form is up to date** are taken on trust. Races, lost replies and crashes are only tested, and nothing is proved of a call that panics or runs out of room.
 
-The rules that hold on every route are also checked at run time, before each change is saved. They're about changes, so of the rows that an earlier release saved, a start only checks that everyone on a trip is in the ledger, and that nobody is on two in a day. The list's adding up to zero rests on the first.
+### Balances
+Proved:
+- A trip splits into exactly equal parts, one for each person aboard, guests too. The driver earns the whole trip.
+- Each coworker aboard is charged their own part, and one for each of their guests. Nobody else is charged.
+- Your balance counts each saved trip that you were on once, and no other. Your last drive is the latest trip that you drove.
+- The list of balances adds up to zero, and has nobody twice. Anyone who is missing from it has left the carpool with a balance of zero.
+- Your statement has a line for each trip that you were on, and no other. Its running balance starts from zero and ends at your balance.
 
-The proofs are about calls that don't panic or run out of room. They take on trust Stet's store, its sign-in and its test of whether a form is up to date. Nothing about the page is proved. src/layout.tests measures in Chromium that the longest name fits on each screen, that sixty riders and a form with guests fit on a phone, and that the balances don't scroll sideways.
+Only tested: the counts of drives and rides, the order by name, the list of trips, and the driver and head count on a statement's lines.
 
-Three tests are broad. src/model.tests compares the server with a plain model of a week, through generated actions and crashes. src/access.tests searches for a request that breaks a rule, and gets every write to save but joining by yourself, which is always refused. test/ten_years.py runs 3,653 trips among 30 people and their guests through the built server, and compares each balance with its own fractions. test/old_data.py starts that server on data from the last release that had one trip a day, test/data_before_guests.py on data from the last without guests, and test/sixty_riders.py times a full week.
+### Whose turn it is
+Here a car only counts if its owner offered it for that day.
+
+Proved:
+- A day's waiting riders are those who ticked it and are on none of its trips. Each is there once, with their own balance, last drive and seats. On a coming day, anyone who has left is left out.
+- A day lists each of its trips, with its driver.
+- A coming day has a suggestion whenever two or more are waiting and there are enough seats. If there aren't, the number of missing seats is right.
+- A suggestion seats each waiting rider exactly once, overfills no car, and uses the fewest cars possible.
+- Nobody is asked to drive if a passenger who is further behind, or is level and drove less recently, could drive instead with enough seats for everyone.
+- The reason "only car" is given only if no other car is large enough. "Furthest behind" is given only if the driver is behind everyone else who has a large enough car.
+
+Only tested: the exact choice of drivers, with its last tie-break by name, and which car each passenger gets. src/turn.tests compares those with a search of every set of drivers. Also only tested: the reason that's given for a tie, who is "likely" later on, which days the week shows, which trip is next, and the reminders.
+
+### Recording a trip
+Proved:
+- A record is accepted exactly when all of these hold:
+  - It's from the driver or a coordinator.
+  - Its day has come, and is in 2000 or later.
+  - It has a driver and at least one coworker as a passenger, all known to the carpool, and none of them is already on a trip that day.
+  - Each guest's host is aboard, and at most 15 are aboard with the guests.
+  - If it's a member's, its day is at most 14 days back, and anyone on it who has left has a tick for that day.
+- It's saved as a new trip on that day, with the people and the guests that were sent. Nothing else changes.
+
+Only tested: which days have a form, what it begins with, its warnings, and the words of a refusal.
+
+### Correcting a trip
+Proved:
+- A coordinator's correction is accepted exactly when its form is up to date, it changes the driver, passengers or guests, and the result is a valid trip with nobody from another of that day's trips.
+- A removal is accepted exactly when the trip is still as the coordinator saw it.
+- Either does what was asked to that one trip, and adds one correction with their reason. Nothing else changes.
+
+Only tested: that a form keeps the guests that weren't touched, that other trips' open forms still save, and the history that's shown.
+
+### Ticks and profiles
+Proved:
+- A tick is accepted exactly when its day is from today to a year ahead, and you're on none of that day's trips. It's saved as you chose it.
+- Repeating a week changes no tick that's there, and adds none to a day on which you're on a trip. Each tick that it adds is as yours was seven days before, with your car or without.
+- Disabling someone clears all their coming days.
+- A name and seats that are accepted are saved as they were typed.
+
+Only tested: which days a repeat adds, and that a valid profile or valid settings are accepted.
+
+### Reports
+Proved:
+- A member's list has just their own reports, and a coordinator's has them all.
+- Sending or closing a report tells a member nothing about anyone else's.
+- Only one function can look inside a report, and it does so just for its author or a coordinator.
+
+Only tested: that no other reply gives a report away, that a valid one is saved and shown with its trip, and that no reply gives a member someone's email address.
+
+### Whatever is asked of the server
+These are proved of every change, and are also checked before each is saved:
+- Nobody is on two trips on one day, and everyone on a trip stays in the ledger.
+- Only its driver or a coordinator adds a trip, and never for a day after today or before 2000.
+- Only a coordinator adds a trip that's more than 14 days back, or that has someone who has left and has no tick for that day.
+- A trip always says who first recorded it, and when. A new trip never takes over a removed trip's history.
+- Only a coordinator changes or removes a trip. That adds a correction, and nothing else does.
+- A correction says truly who changed what and when, and is never edited or removed.
+- Only you set your seats or tick your days, except that leaving clears your coming days.
+- No tick changes on a day that has passed. A change of time zone can bring back yesterday.
+- Only you write your report, and only a coordinator changes the settings.
+- Nobody is given the name of someone who is still in the carpool. Which names count as the same is only tested.
+
+Data from an earlier release is checked at startup against the first of those rules alone. The balances' adding up to zero rests on that check.
+
+### The broad tests
+- src/model.tests compares the server with a plain model of a week, through generated actions and crashes.
+- src/access.tests searches for a request that breaks a rule. It gets every kind of change to save, except joining without an invitation, which is always refused.
+- src/layout.tests measures in Chromium that the longest name fits on each screen, that sixty riders and a form with guests fit on a phone, and that the balances don't scroll sideways.
+- test/ten_years.py runs 3,653 trips among 30 people and their guests through the built server, and compares each balance with its own fractions. test/sixty_riders.py times a full week.
+- test/old_data.py starts the built server on data from the last release that had one trip a day, and test/data_before_guests.py on data from the last without guests.
 
 ## Reading the code
 

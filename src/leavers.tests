@@ -1,11 +1,17 @@
 // People who have left, in a trip's form.
+import calls { Seen }
 import test_tabs { BrowserTab, css }
 import server/scenarios { wait }
 import ./account { signed_in }
+import ./corrections { correct_to }
+import ./days
 import ./ledger { march }
 import ./main { play }
-import ./office { Coworker, Office, all_tick, coworker, open_office, shown_balances }
+import ./office {
+  Coworker, Office, all_tick, coworker, february, open_office, roster, shown_balances,
+}
 import ./people
+import ./trips
 
 with scenarios, test_tabs
 
@@ -34,5 +40,103 @@ test "someone who has left stays in sight, ticked, when another car is recorded"
     expect tab.is_visible("Cy (has left)") and not tab.is_checked("Cy (has left)")
     tab.click("Save trip")
     expect shown_balances(di) == ["Ann +0.50", "Bo −0.50", "Di −0.50", "Ed +0.50"]
+  })
+}
+
+// ## Whatever happens while a form is open
+
+type Form = members | coordinators | correction
+
+// Cy has left, with a tick. Flo has left without one, and Gus is still here.
+type Passenger = cy | flo | gus
+
+type Step =
+  | press_box(Passenger)
+  | choose_as_driver(Passenger)
+  | open_or_close_the_fold
+  | reload
+  | leave_or_return(Passenger)
+  | other_car_comes_or_goes(with_them: Passenger?)
+  | other_correction(Passenger)
+
+type Steps = List<Step> where 4 <= it.size <= 12
+
+fn open_form(tab: BrowserTab, form: Form) {
+  if form is :correction {
+    tab.click(css(".trip:nth-child(1 of .trip) button", text: "Correct this trip"))
+  }
+}
+
+test "no tick is ever out of sight, and a form saves just those that it shows" (
+  form: Form,
+  steps: Steps,
+) {
+  set_time_limit(5m)
+  play(() => {
+    (Office { ann, bo, cy, di }, ed, day) = (open_office(), coworker("Ed", 2), march(1))
+    (riders, admin) = ([cy, coworker("Flo", 0), coworker("Gus", 0)], signed_in("admin"))
+    ann.drove(february(26), [riders[1]])
+    all_tick(day, [ed, ann, cy, di])
+    wait(24h)
+    for leaver in riders[..2] { disable(leaver) }
+    if form is :correction { ed.drove(day, [cy, di]) }
+
+    tab = (if form is :members { ed } else { di }).client.open_tab("/days/{day}")
+    open_form(tab, form)
+    within = if form is :correction { "dialog" } else { "form.card" }
+    ticks = css("{within} .came label:has(:checked)")
+    for step in steps {
+      saved = admin.send(Server.days.get(day)).day.trips
+      accounts = admin.send(Server.people.list())
+      account_of = riders.map(rider => accounts.first_where(it => it.id == rider.id) else never)
+      match step {
+        :press_box(who) => {
+          box = css("{within} .came label:has(:enabled)", showing: account_of[Int(who)].name)
+          if tab.is_visible(box) { tab.click(box) }
+        }
+        :choose_as_driver(who) => {
+          select = "{within} select"
+          options = tab.texts(css("{select} option", showing: account_of[Int(who)].name))
+          if options is [option] { tab.type(css(select), option) }
+        }
+        :open_or_close_the_fold => {
+          if tab.is_visible(css("{within} summary")) { tab.click(css("{within} summary")) }
+        }
+        :reload => {
+          tab.reload()
+          open_form(tab, form)
+        }
+        :leave_or_return(who) => {
+          account = account_of[Int(who)]
+          admin.send(Server.people.set_disabled(account.id, not account.is_disabled))
+        }
+        :other_car_comes_or_goes(with_them) => {
+          if saved.first_where(it => it.roster.driver == ann.id) is some(trip) {
+            admin.send(Server.corrections.remove(day, trip.number, Seen.of(trip.roster), "Snow"))
+          } else {
+            extra = riders.filter(it => with_them is some(who) and it.id == riders[Int(who)].id)
+            free = extra.filter(it => not saved.any(trip => trip.roster.came.has(it.id)))
+            admin.send(Server.trips.record(day, roster(ann, [bo] + free)))
+          }
+        }
+        :other_correction(who) => {
+          rider = riders[Int(who)]
+          if form is :correction and not saved.any(trip => trip.roster.came.has(rider.id)) {
+            correct_to(di, day, roster(ed, [rider]))
+          }
+        }
+      }
+
+      wait(5s)
+      expect tab.texts(ticks).size == tab.count(ticks)
+    }
+
+    (before, in_sight) = (admin.send(Server.days.get(day)).day.trips, tab.texts(ticks))
+    if form is :correction { tab.type("What was wrong", "A mistake") }
+    tab.click(css("{within} button.primary"))
+    for trip in admin.send(Server.days.get(day)).day.trips.filter(it => not before.has(it)) {
+      expect ([trip.summary.driver] + trip.summary.passengers).map(it => it.name).sorted()
+        == in_sight
+    }
   })
 }

@@ -32,7 +32,8 @@
 - Two records for one day that have anyone in common are the same trip. Only the first is saved, even
   if the second is a coordinator's. Records with nobody in common are all saved, whatever was suggested.
 - No trip is recorded for a day that hasn't come, or for a year before 2000.
-- A trip's form never begins with a tick that's out of sight.
+- No form charges someone whose tick is out of sight, unless it has said so. Whoever is ticked stays
+  in sight for as long as they have a box.
 - A trip has a driver and at least one coworker as a passenger, and nobody is aboard twice.
 - A saved trip never changes without a correction that says who changed it, and why. Corrections are
   never edited or removed.
@@ -112,6 +113,8 @@
 - A correction that would put someone on two trips is refused, naming them.
 - A form offers only people who are on no other trip that day, and a member's only those whom they
   may include. So a member who is on a trip gets no form for another.
+- Those who have left are folded under "People who have left". One who is ticked or chosen as the
+  driver is listed with the others, and unticking them doesn't fold them away again.
 - If someone who is ticked loses their box while a form is open, by leaving or by being put on another
   trip, it says so, and they stay ticked until you press "Untick them". If it's the chosen driver who
   goes, the form asks again who drove.

@@ -43,6 +43,25 @@ test "someone who has left stays in sight, ticked, when another car is recorded"
   })
 }
 
+test "a box comes out of the fold with the focus when it's ticked, until the form is saved" {
+  play(() => {
+    Office { ann, cy, di, .. } = open_office()
+    ann.drove(february(25), [cy])
+    disable(cy)
+
+    tab = di.client.open_tab("/days/2027-02-26")
+    for step in ["People who have left", "Cy (has left)"] { tab.click(step) }
+    expect ticks_in_sight(tab) == ["Cy (has left)", "Di"] and tab.count(css("details")) == 0
+    expect tab.is_focused("Cy (has left)")
+    tab.press("space")
+    expect ticks_in_sight(tab) == ["Di"] and tab.is_focused("Cy (has left)")
+
+    for step in ["Bo", "Save trip"] { tab.click(step) }
+    expect tab.texts(css(".came label")) == ["Admin", "Ann"]
+    expect tab.is_visible("People who have left")
+  })
+}
+
 // ## Whatever happens while a form is open
 
 type Form = members | coordinators | correction

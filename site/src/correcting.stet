@@ -65,12 +65,7 @@ view CorrectionForm(date: Date, trip: SavedTrip, choices: List<Choice>, on.close
     <hgroup>
       <h2>"Correct the trip"</h2><p>"It says that {words.who_drove_whom(trip.summary)}."</p>
     </hgroup>
-    <RosterFields
-      roster={edit @draft}
-      began_as={trip.roster}
-      everyone={choices}
-      number={trip.number}
-    />
+    <RosterFields roster={edit @draft} everyone={choices} number={trip.number}/>
     <Field label="What was wrong" name="reason" required autocomplete="off"/>
     <footer>
       <button type="button" on.click={on.close()}>"Cancel"</button>

@@ -10,6 +10,7 @@ import ./words
 
 pub view RecordForm(date: Date, expected: Roster, choices: List<Choice>, is_first: Bool) {
   var draft = Draft<Roster>.blank().preset((edit new) => new.set(expected))
+  var save_count = 0  // Each car begins with fresh fields.
 
   <form
     class="card"
@@ -19,33 +20,34 @@ pub view RecordForm(date: Date, expected: Roster, choices: List<Choice>, is_firs
       await Server.trips.record(date, form)
       toasts.show("The trip is recorded.", kind: :success)
       form.reset()
+      @save_count += 1
     }
   >
     <h2>
       if is_first { "Record the trip" } else { "Record another car's trip" }
     </h2>
-    <RosterFields roster={edit @draft} began_as={expected} everyone={choices}/>
+    <RosterFields key={@save_count} roster={edit @draft} everyone={choices}/>
     <footer><button class="primary">"Save trip"</button></footer>
   </form>
 }
 
 // `number` is that of the trip that's being corrected.
-pub view RosterFields(
-  edit roster: Draft<Roster>,
-  began_as: Roster,
-  everyone: List<Choice>,
-  number: Int? = none,
-) {
+pub view RosterFields(edit roster: Draft<Roster>, everyone: List<Choice>, number: Int? = none) {
+  var pressed: List<Text> = []  // Whose boxes have been pressed, in that order.
+
   live choices = everyone.filter(choice => choice.trip is none or choice.trip == number)
   live driver_id = @roster.driver.text()
   live ticked = @roster.came.value() else []
+  live aboard = [@driver_id] + @ticked
   live passenger_count = @ticked.count(id => id != @driver_id)
   live guest_counts = @roster.guests.filter_map(row => row.count.value())
   live head_count = 1 + @passenger_count + @guest_counts.sum(count => Int(count))
   live is_countable = @passenger_count > 0 and @guest_counts.size == @roster.guests.size
 
-  // A tick that the form began with has to be in sight, even if that person has left.
-  live folded = @choices.filter(choice => choice.has_left and not began_as.came.has(choice.id))
+  // A tick is never folded out of sight, and a box doesn't vanish as it's unticked.
+  live folded = @choices.filter(choice => {
+    choice.has_left and not @aboard.has(choice.id) and not @pressed.has(choice.id)
+  })
 
   // Someone who leaves or is put on another trip while the form is open can lose their box, but
   // stays ticked in the draft.
@@ -70,11 +72,11 @@ pub view RosterFields(
   </div>
   <fieldset>
     <legend>"Who came"</legend>
-    <CameBoxes roster={edit @roster} choices={@choices.filter(choice => not @folded.has(choice))}/>
+    <CameBoxes roster={edit @roster} pressed={edit @pressed} choices={@choices.filter(choice => not @folded.has(choice))}/>
     if not @folded.is_empty() {
       <details>
         <summary>"People who have left"</summary>
-        <CameBoxes roster={edit @roster} choices={@folded}/>
+        <CameBoxes roster={edit @roster} pressed={edit @pressed} choices={@folded}/>
       </details>
     }
   </fieldset>
@@ -93,7 +95,7 @@ pub view RosterFields(
       </span>
     </p>
   }
-  <GuestFields roster={edit @roster} aboard={[@driver_id] + @ticked} everyone={everyone}/>
+  <GuestFields roster={edit @roster} aboard={@aboard} everyone={everyone}/>
   if @is_countable and @choices.first_where(choice => choice.id == @driver_id) is some(driver) {
     <p class="muted" role="status">{words.split(@head_count, driver.name)}</p>
     if @head_count > driver.seats {
@@ -104,14 +106,21 @@ pub view RosterFields(
   }
 }
 
-view CameBoxes(edit roster: Draft<Roster>, choices: List<Choice>) {
+view CameBoxes(edit roster: Draft<Roster>, edit pressed: List<Text>, choices: List<Choice>) {
   <div class="came">
     for choice in choices {
       <label>
         if choice.id == @roster.driver.text() {
           <input type="checkbox" checked={true} disabled/>
         } else {
-          <input type="checkbox" value={choice.id} checked={edit @roster.came}/>
+          // The focus follows a box that comes out of the fold as it's ticked.
+          <input
+            type="checkbox"
+            value={choice.id}
+            checked={edit @roster.came}
+            autofocus={@pressed.last() == choice.id}
+            on.change={@pressed.push(choice.id)}
+          />
         }
         {choice.name}
       </label>

@@ -10,7 +10,7 @@ import ./main { play }
 import ./office {
   Coworker, Office, all_tick, coworker, february, open_office, roster, shown_balances,
 }
-import ./people
+import ./people { id_of }
 import ./trips
 
 with scenarios, test_tabs
@@ -21,6 +21,71 @@ fn disable(leaver: Coworker) {
 
 // The ticks that can be seen without opening anything, with the driver's.
 fn ticks_in_sight(tab: BrowserTab) -> List<Text> { tab.texts(css(".came label:has(:checked)")) }
+
+test "a coordinator records a leaver's first ride, and moves it to another day" {
+  play(() => {
+    Office { ann, cy, di, .. } = open_office()
+    di.client.send(Server.people.set_disabled(cy.id, true))
+    expect not di.client.open_tab("/balances").screen().contains("Cy")
+    expect ann.client.open_tab("/days/2027-02-26").count(css(".came label")) == 4
+
+    tab = di.client.open_tab("/days/2027-02-26")
+    tab.click("People who have left")
+    expect tab.texts(css("details label")) == ["Cy (has left)"]
+    tab.type("Who drove", "Ann")
+    for step in ["Cy (has left)", "Save trip"] { tab.click(step) }
+    expect shown_balances(di) == ["Ann +0.50", "Cy −0.50"]
+
+    tab.click("Remove this trip")
+    tab.type("What was wrong", "Wrong day")
+    tab.click("Remove")
+    tab.visit("/days/2027-02-25")
+    tab.type("Who drove", "Cy (has left)")
+    for step in ["Ann", "Save trip"] { tab.click(step) }
+    expect shown_balances(di) == ["Ann −0.50", "Cy +0.50"]
+  })
+}
+
+fn correct_by_pressing(tab: BrowserTab, names: [Str]) {
+  tab.click("Correct this trip")
+  tab.click(css("dialog summary"))
+  for name in names { tab.click(css("dialog .came label", text: name)) }
+  tab.type("What was wrong", "A mistake")
+  tab.click("Save correction")
+}
+
+test "corrections put on someone whose invitation was withdrawn, and put a leaver back" {
+  play(() => {
+    Office { ann, cy, di, .. } = open_office()
+    ann.drove(february(26), [cy])
+    di.client.send(Server.people.set_disabled(cy.id, true))
+    di.client.send(Server.people.invite("Eve", "Eve@example.com", :member))
+    di.client.send(Server.people.withdraw(id_of(di.client, "Eve")))
+
+    tab = di.client.open_tab("/days/2027-02-26")
+    correct_by_pressing(tab, ["Eve (has left)", "Cy (has left)"])
+    expect shown_balances(di) == ["Ann +0.50", "Eve −0.50"]
+    correct_by_pressing(tab, ["Cy (has left)"])
+    expect shown_balances(di) == ["Ann +0.67", "Cy −0.33", "Eve −0.33"]
+    expect tab.texts(css(".came label")) == ["Admin", "Bo", "Di"] and tab.count(css("details")) == 0
+    expect tab.texts(css("option")) == ["Admin", "Bo", "Di"]
+  })
+}
+
+test "someone who leaves while they're ticked in a coordinator's form stays in sight" {
+  play(() => {
+    Office { cy, di, .. } = open_office()
+    tab = di.client.open_tab("/days/2027-02-26")
+    tab.type("Who drove", "Ann")
+    for name in ["Bo", "Cy"] { tab.click(name) }
+    disable(cy)
+    wait(5s)
+    expect ticks_in_sight(tab) == ["Ann", "Bo", "Cy (has left)"]
+    expect not tab.is_visible("Untick them")
+    tab.click("Save trip")
+    expect shown_balances(di) == ["Ann +0.67", "Bo −0.33", "Cy −0.33"]
+  })
+}
 
 test "someone who has left stays in sight, ticked, when another car is recorded" {
   play(() => {

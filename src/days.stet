@@ -4,6 +4,7 @@ import server/backend { Now, User }
 import ./access
 import ./names
 import ./plan { Day }
+import ./roles { Role }
 import ./state { State }
 import ./trips { Roster }
 import ./turn { Rider }
@@ -31,6 +32,17 @@ pub data DayInFull {
 export query get(user: User, db: State, now: Now, date: Date) -> DayInFull {
   claim succeeds and result.day.date == date and result.day.is_true(db, db.today(now))
   claim succeeds and is_permutation(result.line, result.day.waiting)
+  claim succeeds and are_choices_for(db, user, date, result.choices)
+
+  // A coordinator has a form on every day that can take a trip.
+  spec is_in_range = date.year >= 2000 and date <= db.today(now)
+  spec anyone_is_free = any id: Text {
+    db.people.row(id) is not none and not db.has_trip_with(date, id)
+  }
+
+  claim if user.role >= Role.coordinator.rank() and is_in_range and anyone_is_free {
+    succeeds and result.may_record
+  }
 
   today = db.today(now)
   day = plan.day_of(db, db.ledger(), user, today, date)
@@ -61,7 +73,29 @@ fn expected_aboard(day: Day, my_id: Text) -> List<Rider> {
   [my_car.driver] + my_car.passengers
 }
 
+// These are just the people whom the rules let this user put on a trip that day, as its driver or
+// not, each with the trip that they're already on.
+spec fn are_choices_for(db: State, user: User, date: Date, choices: [Choice]) -> Bool {
+  is_coordinator = user.role >= Role.coordinator.rank()
+  are_those_allowed = every id: Text {
+    (any choice in choices { choice.id == id })
+      == (db.people.row(id) is some(person)
+        and (is_coordinator or not person.has_left or db.rides.row((date, id)) is not none))
+  }
+
+  are_true = every choice in choices {
+    choice.may_be_driver == (is_coordinator or choice.id == user.id) and match choice.trip {
+      some(number) => db.trips.row((date, number)) is some(trip) and trip.crew.has(choice.id)
+      none => not db.has_trip_with(date, choice.id)
+    }
+  }
+
+  are_those_allowed and are_true
+}
+
 fn choices_for(db: State, user: User, date: Date) -> List<Choice> {
+  claim are_choices_for(db, user, date, result)
+
   people = db.people.all().to_list().filter(((id, _)) => {
     access.may_include(db, user, date, id) and (db.is_listed(id) or db.rides.has((date, id)))
   })

@@ -72,7 +72,11 @@ pub view RosterFields(edit roster: Draft<Roster>, everyone: List<Choice>, number
   </div>
   <fieldset>
     <legend>"Who came"</legend>
-    <CameBoxes roster={edit @roster} pressed={edit @pressed} choices={@choices.filter(choice => not @folded.has(choice))}/>
+    <CameBoxes
+      roster={edit @roster}
+      pressed={edit @pressed}
+      choices={@choices.filter(choice => not @folded.has(choice))}
+    />
     if not @folded.is_empty() {
       <details>
         <summary>"People who have left"</summary>

@@ -15,6 +15,7 @@
 - A member records only a trip that they drove. A coordinator can record one for any driver.
 - By no route does a member add a trip more than 14 days back, by the carpool's time zone, or one with
   someone who has left and has no tick for that day. Neither limit binds a coordinator.
+- A coordinator can enter on the page any trip that the rules allow them.
 - Only a coordinator corrects or removes a trip, or changes the carpool's settings.
 - A report of a mistake is seen only by the person who wrote it and by coordinators.
 - Only coordinators see email addresses, invite people and disable them. An admin is a coordinator
@@ -112,12 +113,13 @@
   names those in common, and who first recorded their trips.
 - A correction that would put someone on two trips is refused, naming them.
 - A form offers only people who are on no other trip that day, and a member's only those whom they
-  may include. So a member who is on a trip gets no form for another.
+  may include. So a member who is on a trip gets no form for another. A coordinator's forms offer
+  everyone who has left, even by a withdrawn invitation.
 - Those who have left are folded under "People who have left". One who is ticked or chosen as the
   driver is listed with the others, and unticking them doesn't fold them away again.
-- If someone who is ticked loses their box while a form is open, by leaving or by being put on another
-  trip, it says so, and they stay ticked until you press "Untick them". If it's the chosen driver who
-  goes, the form asks again who drove.
+- Someone who is ticked can lose their box while a form is open, by being put on another trip, or in a
+  member's form by leaving. The form says so, and they stay ticked until you press "Untick them". If
+  it's the chosen driver who goes, the form asks again who drove.
 - A member can report a mistake in a trip of any age.
 - "Today" is the date in the carpool's time zone, which is UTC until a coordinator sets it. Changing
   the zone can bring back yesterday, whose ticks can then be changed again.

@@ -78,7 +78,7 @@ test "a trip counts once, even if the server crashes or its disk fails while sav
   })
 }
 
-test "a withdrawn invitation leaves no trace in the lists, unless that person has ridden" {
+test "a withdrawn invitation is among the balances only if that person has ridden" {
   play(() => {
     Office { ann, di, .. } = office_with_trips()
     ids = ["Ed", "Flo"].map(name => {
@@ -91,7 +91,8 @@ test "a withdrawn invitation leaves no trace in the lists, unless that person ha
 
     staying: List<Text> = ["Admin", "Ann", "Bo", "Cy", "Di"]
     expect di.client.send(Server.balances.list()).map(it => it.name) == staying + ["Ed"]
+    expect ann.client.send(Server.days.get(march(1))).choices.map(it => it.name) == staying
     expect di.client.send(Server.days.get(march(1))).choices.map(it => it.name)
-      == staying + ["Ed (has left)"]
+      == staying + ["Ed (has left)", "Flo (has left)"]
   })
 }

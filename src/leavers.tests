@@ -27,7 +27,9 @@ test "a coordinator records a leaver's first ride, and moves it to another day" 
     Office { ann, cy, di, .. } = open_office()
     di.client.send(Server.people.set_disabled(cy.id, true))
     expect not di.client.open_tab("/balances").screen().contains("Cy")
-    expect ann.client.open_tab("/days/2027-02-26").count(css(".came label")) == 4
+    anns = ann.client.open_tab("/days/2027-02-26")
+    expect anns.texts(css(".came label")) == ["Admin", "Ann", "Bo", "Di"]
+    expect not anns.is_visible("People who have left")
 
     tab = di.client.open_tab("/days/2027-02-26")
     tab.click("People who have left")

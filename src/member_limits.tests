@@ -111,10 +111,10 @@ test "a member's record is refused if someone on it leaves while it's on its way
   })
 }
 
-test "an open form says that someone who is ticked has left, and can untick them" {
+test "a member's open form says that someone who is ticked has left, and can untick them" {
   play(() => {
     Office { cy, di, .. } = open_office()
-    tab = coworker("Ed", 5, each(:member, :coordinator)).client.open_tab("/days/2027-03-01")
+    tab = coworker("Ed", 5).client.open_tab("/days/2027-03-01")
     for name in ["Bo", "Cy"] { tab.click(name) }
     expect not tab.is_visible("Untick them")
     di.client.send(Server.people.set_disabled(cy.id, true))

@@ -332,7 +332,8 @@ fn Person.holds_name(self, name: Str) -> Bool {
   not @has_left and names.key(@name) == names.key(name)
 }
 
-// Someone who has left stays in lists if they were on any trip, so that balances add up to zero.
+// Someone who has left stays among the balances if they were on any trip, so that those add up to
+// zero.
 pub fn State.is_listed(self, id: Str) -> Bool {
   claim result == @belongs_in_lists(id)
 

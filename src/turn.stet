@@ -71,7 +71,7 @@ pub fn whose_turn(riders: [Rider]) -> Turn {
     }
   }
 
-  // It's never said that they have the only car, or are furthest behind, unless that's so.
+  // No reason is given unless it's true.
   claim if result is :suggested(cars, reason) {
     if cars.size == 1 { reason.is_true_of(cars[0].driver, riders) } else { reason is :several_cars }
   }
@@ -101,12 +101,20 @@ pub fn whose_turn(riders: [Rider]) -> Turn {
   :suggested(cars, reason_for(drivers[0], riders))
 }
 
+// What each reason tells the riders. A claim above has that nobody who is able is ahead of the
+// driver.
 spec fn Reason.is_true_of(self, driver: Rider, riders: [Rider]) -> Bool {
-  cars = riders.count(rider => rider.seats >= riders.size)
-  level = riders.count(rider => rider.seats >= riders.size and rider.balance == driver.balance)
-  self is not :several_cars
-    and (self is :only_car) == (cars == 1)
-    and (self is :furthest_behind) == (cars > 1 and level == 1)
+  able = riders.filter(rider => rider.seats >= riders.size)
+  level = able.filter(rider => rider.balance == driver.balance)
+  alike = level.count(rider => rider.last_drove == driver.last_drove)
+  is_first = every rider in riders { driver.place_in_line() <= rider.place_in_line() }
+  match self {
+    :only_car => able.size == 1
+    :furthest_behind => able.size > 1 and level.size == 1
+    :drove_least_recently => level.size > 1 and alike == 1 and is_first
+    :first_by_name => alike > 1 and driver.last_drove is none and is_first
+    :several_cars => false
+  }
 }
 
 spec fn drove_since(rider: Rider, other: Rider) -> Bool {
@@ -123,8 +131,6 @@ pub fn Rider.place_in_line(self) -> (Int, Int) {
 }
 
 fn reason_for(driver: Rider, riders: [Rider]) -> Reason {
-  claim result.is_true_of(driver, riders)
-
   able = riders.filter(rider => rider.seats >= riders.size)
   if able.size == 1 { return :only_car }
   level = able.filter(rider => rider.balance == driver.balance)

@@ -59,6 +59,7 @@
 - Nobody is asked to drive if a passenger who is further behind, or is level and drove less recently,
   could take their place with enough seats for everyone.
 - There's a suggestion whenever two or more are waiting on a coming day and the offered seats suffice.
+- The reason given for a suggestion is true of that day's riders and the cars that they offer.
 - Guests play no part in ticks, reminders or the seats of a suggestion.
 - Someone who has left is never counted among a coming day's riders.
 - Nobody changes their tick for a day that has passed.
@@ -72,7 +73,10 @@
 - Suggestions go by recorded trips, so one person can be suggested for several days running. Where
   making every suggested trip on earlier days would change who drives, the app also names the likely
   drivers, directly under the suggested ones and as legibly.
-- If riders are level and none of them has ever driven, the first by name is first in line.
+- If riders are level, and have never driven or last drove on the same day, the first by name is first
+  in line. The reason says which it was.
+- If someone with too few seats is ahead of a tied driver in line, the reason adds "That's among the
+  riders who have enough seats."
 - Drivers are chosen by going down the line, and taking each car's owner unless that makes it
   impossible to seat everyone in the fewest cars.
 - The others are seated in line order, each in the car with the fewest aboard that has a free seat. A

@@ -11,7 +11,14 @@ pub data Carload { driver: Rider, passengers: List<Rider> }
 pub fn Carload.has_room(self) -> Bool { @passengers.size + 1 < @driver.seats }
 
 // What set a single driver apart from the others who have enough seats, or else `several_cars`.
-pub type Reason = only_car | furthest_behind | drove_least_recently | first_by_name | several_cars
+pub type Reason =
+  | only_car
+  | furthest_behind
+  | tied(tie: Tie, passes_over: Bool)  // It passes over anyone ahead in line with too few seats.
+  | several_cars
+
+// The last two are settled by name.
+pub type Tie = drove_least_recently | never_drove | last_drove_on_same_day
 
 pub type Turn =
   | too_few_riders
@@ -98,11 +105,10 @@ pub fn whose_turn(riders: [Rider]) -> Turn {
   prove cars.sum(car => car.driver.seats) == seating.seats_of(drivers)
   if drivers.size != 1 { return :suggested(cars, :several_cars) }
   prove identical(cars[0].driver, drivers[0])
-  :suggested(cars, reason_for(drivers[0], riders))
+  :suggested(cars, reason_for(drivers[0], line[0], riders))
 }
 
-// What each reason tells the riders. A claim above has that nobody who is able is ahead of the
-// driver.
+// What each reason tells the riders. That nobody with enough seats is ahead has its own claim.
 spec fn Reason.is_true_of(self, driver: Rider, riders: [Rider]) -> Bool {
   able = riders.filter(rider => rider.seats >= riders.size)
   level = able.filter(rider => rider.balance == driver.balance)
@@ -111,8 +117,11 @@ spec fn Reason.is_true_of(self, driver: Rider, riders: [Rider]) -> Bool {
   match self {
     :only_car => able.size == 1
     :furthest_behind => able.size > 1 and level.size == 1
-    :drove_least_recently => level.size > 1 and alike == 1 and is_first
-    :first_by_name => alike > 1 and driver.last_drove is none and is_first
+    :tied(tie, passes_over) => (passes_over or is_first) and match tie {
+      :drove_least_recently => level.size > 1 and alike == 1
+      :never_drove => alike > 1 and driver.last_drove is none
+      :last_drove_on_same_day => alike > 1 and driver.last_drove is not none
+    }
     :several_cars => false
   }
 }
@@ -130,14 +139,24 @@ pub fn Rider.place_in_line(self) -> (Int, Int) {
   (@balance, if @last_drove is some(day) { day.day_number() } else { Int.min_value() })
 }
 
-fn reason_for(driver: Rider, riders: [Rider]) -> Reason {
+fn reason_for(driver: Rider, first_in_line: Rider, riders: [Rider]) -> Reason {
+  proved require riders.has(driver) and driver.seats >= riders.size
+  proved require every rider in riders { first_in_line.place_in_line() <= rider.place_in_line() }
+  claim result.is_true_of(driver, riders)
+
   able = riders.filter(rider => rider.seats >= riders.size)
   if able.size == 1 { return :only_car }
   level = able.filter(rider => rider.balance == driver.balance)
   if level.size == 1 { return :furthest_behind }
-  if level.count(rider => rider.last_drove == driver.last_drove) == 1 {
+  prove level.has(driver)
+  prove level.count(rider => rider.last_drove == driver.last_drove) > 0
+  tie: Tie = if level.count(rider => rider.last_drove == driver.last_drove) == 1 {
     :drove_least_recently
+  } else if driver.last_drove is none {
+    :never_drove
   } else {
-    :first_by_name
+    :last_drove_on_same_day
   }
+
+  :tied(tie, driver != first_in_line)
 }

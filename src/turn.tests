@@ -21,11 +21,17 @@ test "a car needs a seat for its driver too" {
 test "a tie goes to whoever drove least recently, or has never driven" {
   last_drove: Date? = each(march(1), Date.of(2026, 12, 31), Date.of(1, 1, 1), none)
   riders = [rider("ann", 4, -1, march(2)), rider("bo", 4, -1, last_drove), rider("cy", 4, 2)]
-  expect choice(riders) == ("bo", :drove_least_recently)
+  expect choice(riders) == ("bo", :tied(:drove_least_recently, false))
 }
 
 test "in a new carpool, the first by name drives" {
-  expect choice([rider("ann", 0), rider("bo", 4), rider("cy", 7)]) == ("bo", :first_by_name)
+  expect choice([rider("ann", 0), rider("bo", 4), rider("cy", 7)])
+    == ("bo", :tied(:never_drove, true))
+}
+
+test "of two who last drove on the same day, the first by name drives" {
+  riders = [rider("ann", 4, 1, march(1)), rider("bo", 4, 1, march(1)), rider("cy", 0, 1, march(1))]
+  expect choice(riders) == ("ann", :tied(:last_drove_on_same_day, false))
 }
 
 test "nobody is suggested for fewer than two riders, or if seats are missing" {

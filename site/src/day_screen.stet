@@ -12,6 +12,7 @@ import ./amount { Amount }
 import ./layout { Shell }
 import ./trip_cards { RemovedTrips, TripCard }
 import ./trip_forms { RecordForm }
+import ./why { Why }
 import ./words
 
 view DayScreen(date: Date) at "/days/{date}" in Shell {
@@ -71,7 +72,7 @@ view Line(turn: Turn, likely: List<Text>, riders: List<Rider>, by_name: List<Rid
         :suggested(_, reason) => {
           <h2>{words.whose_turn(@cars)}</h2>
           if not likely.is_empty() { <p class="likely">{words.likely(likely)}</p> }
-          <p>{words.why(reason)}</p>
+          <Why reason={reason}/>
         }
         :too_few_seats(missing) => {
           <h2>{words.missing_seats(missing)}</h2>

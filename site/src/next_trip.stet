@@ -4,6 +4,7 @@ import time { Date }
 import ../../src/plan { Day }
 import ../../src/turn { Carload, Rider, Turn }
 import ./car { Car }
+import ./why { Why }
 import ./words
 
 pub view NextTrip(day: Day, today: Date, my_id: Str) {
@@ -29,7 +30,7 @@ pub view NextTrip(day: Day, today: Date, my_id: Str) {
           if cars.size > 1 {
             <p>"The drivers are {locale.list(cars.map(it => it.driver.name))}."</p>
           }
-          <p>{words.why(reason)}</p>
+          <Why reason={reason}/>
         }
         :too_few_seats(missing) => {
           <h2>{words.missing_seats(missing)}</h2>

@@ -3,7 +3,7 @@ import locale
 import time { Date }
 import ../../share/hosting { with_guests }
 import ../../src/trips { TripSummary }
-import ../../src/turn { Carload, Reason, Rider }
+import ../../src/turn { Carload, Rider }
 
 // As in "Monday, Mar 1".
 pub fn day_name(day: Date) -> Text {
@@ -34,14 +34,6 @@ pub fn car(seats: Int?) -> Text {
     some(0) => "No car"
     some(count) => "{count} seats"
   }
-}
-
-pub table why(reason: Reason) -> Str {
-  :only_car             => "Nobody else who's riding has enough seats."
-  :furthest_behind      => "Furthest behind of the riders who have enough seats."
-  :drove_least_recently => "Tied for furthest behind, and drove least recently."
-  :first_by_name        => "Tied with others who have never driven, and first by name."
-  :several_cars         => "No car holds everyone. These are the fewest that do, with the furthest behind first."
 }
 
 pub fn whose_turn(cars: [Carload]) -> Text {

@@ -1,10 +1,11 @@
-import test_tabs { css }
+import test_tabs { BrowserTab, css }
 import server/scenarios
 import ./ledger { march }
 import ./main { play }
-import ./office { Office, all_tick, open_office }
+import ./office { Office, all_tick, february, open_office }
 import ./people
 import ./profile { rename }
+import ./state { UserName }
 
 test "a space that nobody can see doesn't change who drives, or a list's order"
     with scenarios, test_tabs {
@@ -25,5 +26,96 @@ test "a space that nobody can see doesn't change who drives, or a list's order"
       == ["admin", "Cy", "Di", "Ann", "Bo", "zoe"]
     expect di.client.open_tab("/days/2027-03-01").texts(css(".came label"))
       == ["Admin", "Cy", "Di", "Sam Adams", "Sam Young", "Zoe"]
+  })
+}
+
+// ## Any name, with anything in it that can't be seen
+
+const spaces: List<Text> = [" ", "\t", "\u{a0}", "\u{2003}", "\u{2800}", "\u{3000}"]
+const invisibles: List<Text> = ["\u{1}", "\u{ad}", "\u{200b}", "\u{200e}", "\u{3164}", "\u{feff}"]
+
+type Pick = Int where 0 <= it <= 5
+type Unseen = space(Pick) | invisible(Pick)
+type Run = List<Unseen> where it.size <= 2
+
+// What's added to a name of two words. `inside` goes after its first letter.
+data Padding { before: Run, inside: Pick?, between: Run, after: Run }
+
+fn text_of(run: Run) -> Text {
+  run
+    .map(unseen => match unseen {
+      :space(pick) => spaces[pick]
+      :invisible(pick) => invisibles[pick]
+    })
+    .join("")
+}
+
+fn Padding.around(self, name: Str) -> Text {
+  (first, some(last)) = name.cut(' ') else panic("it has two words")
+  inside = if @inside is some(pick) { invisibles[pick] } else { "" }
+  "{text_of(@before)}{first[..1]}{inside}{first[1..]} {text_of(@between)}{last}{text_of(@after)}"
+}
+
+fn letters(text: Str) -> Text {
+  text.bytes.filter(byte => byte is 'A'..='Z' | 'a'..='z').utf8_lossy()
+}
+
+test "names are sorted as they look" (a: Padding, b: Padding, c: Padding, d: Padding) {
+  in_order: List<Text> = [
+    a.around("Jo Young"), b.around("joe adams"), c.around("Sam 9th"), d.around("Sam 10th"),
+  ]
+  var sorted = in_order.reversed()
+  sort(edit sorted, name => name)
+  expect sorted == in_order
+}
+
+// The Sams that a list has, in its order.
+fn sams(tab: BrowserTab, selector: Str) -> List<Text> {
+  tab.texts(css(selector)).flat_map(text => {
+    letters(text).split_text("Sam").list()[1..].map(rest => Text(rest.first_bytes(5)))
+  })
+}
+
+test "every screen has names in the order that they look" (a: Padding, b: Padding, c: Padding)
+    with scenarios, test_tabs {
+  set_time_limit(5m)
+  play(() => {
+    Office { ann, bo, cy, di } = open_office()
+    for (who, name) in [
+      (bo, a.around("Sam Adams")),
+      (cy, b.around("Sam Baker")),
+      (ann, c.around("Sam Young")),
+    ] {
+      rename(who.client, UserName.of(name) else panic("it's short enough"))
+    }
+
+    in_order: List<Text> = ["Adams", "Baker", "Young"]
+    all_tick(march(2), [ann, bo, cy])
+    tab = di.client.open_tab("/days/2027-03-02")
+    expect sams(tab, ".line .name") == in_order and sams(tab, ".cars li") == in_order
+
+    for i, driver in [cy, ann, bo] { driver.drove(february(22 + i), [di]) }
+    di.drove(february(26), [ann, bo, cy])
+    for (address, selector) in [
+      ("/days/2027-02-25", ".came label"),
+      ("/days/2027-02-25", "option"),
+      ("/days/2027-02-26", ".aboard .name"),
+      ("/people", "tbody .who"),
+      ("/balances", "tbody a"),
+      ("/trips", "tbody td:nth-child(3)"),
+    ] {
+      tab.visit(address)
+      expect sams(tab, selector) == in_order
+    }
+
+    for (address, header) in [
+      ("/balances", "Name"),
+      ("/trips", "Driver"),
+      ("/balances/{di.id}", "Driver"),
+    ] {
+      tab.visit(address)
+      tab.click(css("th button", text: header))
+      expect sams(tab, "tbody .name-cell") == in_order
+    }
   })
 }

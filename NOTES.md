@@ -22,6 +22,8 @@
   who also gives out roles.
 - Nobody can take, be invited under or come back with the name of someone who is still in the
   carpool. Case, extra spaces and invisible characters don't make a name different.
+- Extra spaces and invisible characters play no part in the order of names, in the line or in any
+  list. A name is still saved and shown as it was typed.
 
 ### The ledger
 - Everyone aboard, the driver and each guest too, owes exactly the same part of a trip, and the driver

@@ -11,6 +11,7 @@ import ./zero_sum
 pub data Standing {
   key id: Text,
   name: Text,
+  sort_name: Text,
   seats: Int?,
   has_left: Bool,
   drove: Int,
@@ -20,7 +21,15 @@ pub data Standing {
 }
 
 // One trip on someone's statement, with their balance after it.
-pub data Entry { key date: Date, driver: Text, head_count: Int, change: Int, balance: Int }
+pub data Entry {
+  key date: Date,
+  driver: Text,
+  sort_name: Text,
+  head_count: Int,
+  change: Int,
+  balance: Int,
+}
+
 pub data Statement { title: Text, standing: Standing, entries: List<Entry> }
 
 pub Standing is fields.Fields
@@ -85,9 +94,11 @@ export query statement(_: User, db: State, id: Text) -> Statement {
     if not crew.has(id) { continue }
     change = crew.effect_on(id)
     balance += change
+    driver = db.name_of(crew.driver)
     entries.push(Entry {
       date,
-      driver: db.name_of(crew.driver),
+      sort_name: names.tidy(driver),
+      driver,
       head_count: crew.head_count(),
       change,
       balance,
@@ -121,6 +132,7 @@ fn standings(db: State) -> List<Standing> {
   var everyone = db.people.all().to_list().map(((id, person)) => Standing {
     id,
     name: person.name,
+    sort_name: names.tidy(person.name),
     seats: person.seats,
     has_left: person.has_left,
     drove: trips.count(trip => trip.crew.driver == id),

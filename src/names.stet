@@ -2,15 +2,26 @@
 import unicode
 import extra/text_order
 
-// Names have the same key if they differ only in case, spacing or invisible characters.
-pub fn key(name: Str) -> Text {
-  visible = unicode.split_where(name, unicode.is_default_ignorable).join("")
-  unicode.name_key(unicode.words(visible).join(" "))
+const braille_blank = "\u{2800}"  // It looks like a space, but Unicode calls it a symbol.
+
+// A name without its extra spaces and invisible characters. Every list sorts by this, so a row that
+// the page sorts has it as `sort_name`. It isn't shown, since some scripts and emoji need those
+// characters.
+pub fn tidy(name: Str) -> Text {
+  visible = unicode.split_where(name, is_invisible).join("").replace(braille_blank, " ")
+  unicode.words(visible).join(" ")
 }
+
+fn is_invisible(c: Char) -> Bool {
+  unicode.is_default_ignorable(c) or (unicode.category(c) is :control and not c.is_space())
+}
+
+// Names have the same key if they differ only in case, spacing or invisible characters.
+pub fn key(name: Str) -> Text { unicode.name_key(tidy(name)) }
 
 pub fn sort<T: Copy + Owned>(edit people: List<T>, name_of: fn(T) -> Text) {
   // Nobody is lost or repeated. That's slow to prove inside each caller.
   claim is_permutation(people, old people)
 
-  text_order.sort_by(edit people, name_of)
+  text_order.sort_by(edit people, person => tidy(name_of(person)))
 }

@@ -76,16 +76,14 @@ fn sams(tab: BrowserTab, selector: Str) -> List<Text> {
   })
 }
 
-test "every screen has names in the order that they look" (a: Padding, b: Padding, c: Padding)
-    with scenarios, test_tabs {
+test "every screen has names in the order that they look" with scenarios, test_tabs {
   set_time_limit(5m)
   play(() => {
+    // Whether it would sort early or late, it would take one of the others past Baker.
+    unseen = (spaces + invisibles)[each(0..12)]
+    sam = each("{unseen}Sam ", "Sam {unseen}")
     Office { ann, bo, cy, di } = open_office()
-    for (who, name) in [
-      (bo, a.around("Sam Adams")),
-      (cy, b.around("Sam Baker")),
-      (ann, c.around("Sam Young")),
-    ] {
+    for (who, name) in [(bo, "{sam}Adams"), (cy, "Sam Baker"), (ann, "{sam}Young")] {
       rename(who.client, UserName.of(name) else panic("it's short enough"))
     }
 

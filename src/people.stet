@@ -12,6 +12,7 @@ import server/members
 import server/password_reset
 import ./account { UserName }
 import ./account_mail
+import ./names
 import ./profile { check_name_is_free }
 import ./rides
 import ./roles
@@ -48,6 +49,7 @@ fn name_for_admin(db: State, id: Str) -> UserName {
 pub data Account {
   key id: Text,
   name: Text,
+  sort_name: Text,
   email: Text,
   role: Role,
   is_invited: Bool,
@@ -58,15 +60,21 @@ pub data Account {
 pub Account is fields.Fields
 
 export query list(staff: Staff) -> List<Account> {
-  database.members().list().items.map(member => Account {
-    id: member.id,
-    name: database.state().people.get(member.id)?.name else panic("every account has a person"),
-    email: member.name,
-    role: roles.with_rank(member.role),
-    is_invited: member.invited,
-    is_disabled: member.disabled,
-    may_change: member.role < staff.role
-      or (member.role == staff.role and staff.role >= Role.admin.rank() and member.id != staff.id),
+  database.members().list().items.map(member => {
+    name = database.state().people.get(member.id)?.name else panic("every account has a person")
+    Account {
+      id: member.id,
+      sort_name: names.tidy(name),
+      name,
+      email: member.name,
+      role: roles.with_rank(member.role),
+      is_invited: member.invited,
+      is_disabled: member.disabled,
+      may_change: member.role < staff.role
+        or (member.role == staff.role
+          and staff.role >= Role.admin.rank()
+          and member.id != staff.id),
+    }
   })
 }
 

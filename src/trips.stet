@@ -33,7 +33,14 @@ pub data Aboard { key id: Text, name: Text, guests: Int, change: Int }
 pub data TripSummary { driver: Aboard, passengers: List<Aboard>, head_count: Int }
 pub data SavedTrip { key number: Int, roster: Roster, summary: TripSummary }
 
-pub data ListedTrip { date: Date, number: Int, driver: Text, passengers: Text, head_count: Int }
+pub data ListedTrip {
+  date: Date,
+  number: Int,
+  driver: Text,
+  sort_name: Text,
+  passengers: Text,
+  head_count: Int,
+}
 
 pub ListedTrip is fields.Fields
 
@@ -44,6 +51,7 @@ export query list(_: User, db: State) -> List<ListedTrip> {
       date,
       number,
       driver: with_guests(driver.name, driver.guests),
+      sort_name: with_guests(names.tidy(driver.name), driver.guests),
       passengers: passengers.map(it => with_guests(it.name, it.guests)).join(", "),
       head_count,
     }

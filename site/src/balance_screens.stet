@@ -12,7 +12,7 @@ view BalancesScreen() at "/balances" in Shell {
   live standings = await Server.balances.list()
   live widest = max(points_per_trip, @standings.map(it => it.balance.abs()).max() else 0)
   live columns = [
-    data_table.column("name", "Name", cell_class: "name-cell"),
+    data_table.column("sort_name", "Name", cell_class: "name-cell"),
     data_table.column("balance", "Balance", cell_class: "card-top"),
     data_table.column("bar", "Behind or ahead", cell_class: "bar-cell", has_data: false),
     data_table.column("drove", "Drove"),
@@ -32,7 +32,7 @@ view BalancesScreen() at "/balances" in Shell {
     <data_table.Table table={@table} label="Balances" class="standings">
       view cell(standing, field) {
         match field {
-          "name" => <Who standing={standing}/>
+          "sort_name" => <Who standing={standing}/>
           "balance" => <Amount points={standing.balance}/>
           "bar" => <Bar points={standing.balance} widest={@widest}/>
           "last_drove" => <LastDrive standing={standing}/>
@@ -79,7 +79,7 @@ view StatementScreen(id: Text) at "/balances/{id}" in Shell {
   live standing = @statement.standing
   live columns = [
     data_table.column("date", "Day"),
-    data_table.column("driver", "Driver", cell_class: "name-cell"),
+    data_table.column("sort_name", "Driver", cell_class: "name-cell"),
     data_table.column("head_count", "Aboard"),
     data_table.column("change", "Change", cell_class: "card-top"),
     data_table.column("balance", "Balance after"),
@@ -100,6 +100,7 @@ view StatementScreen(id: Text) at "/balances/{id}" in Shell {
       view cell(entry, field) {
         match field {
           "date" => <a class="row-link" href="/days/{entry.date}">{words.dated(entry.date)}</a>
+          "sort_name" => "{entry.driver}"
           "change" => <Amount points={entry.change}/>
           "balance" => <Amount points={entry.balance}/>
           else => "{@table.cell_text(entry, field)}"

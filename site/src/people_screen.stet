@@ -14,12 +14,12 @@ view PeopleScreen() at "/people" in Shell {
   live everyone = await Server.people.list()
   live me = await Server.profile.me()
   live columns = [
-    data_table.column("name", "Name", cell_class: "name-cell"),
+    data_table.column("sort_name", "Name", cell_class: "name-cell"),
     data_table.column("role", "Role"),
     data_table.column("status", "Status", has_data: false),
     data_table.actions_column("Changes"),
   ]
-  live table = data_table.table(@everyone, it => it.id, @columns, default_sort: "name")
+  live table = data_table.table(@everyone, it => it.id, @columns, default_sort: "sort_name")
 
   <title>"People"</title>
   <main class="flow">
@@ -29,7 +29,7 @@ view PeopleScreen() at "/people" in Shell {
         <data_table.Table table={@table} label="Accounts">
           view cell(person, field) {
             match field {
-              "name" => <div class="who">
+              "sort_name" => <div class="who">
                 <Avatar name={person.name}/>
                 <div>{person.name} <small>{person.email}</small></div>
               </div>

@@ -12,7 +12,7 @@ view TripsScreen() at "/trips" in Shell {
   live today = await Server.pool.today()
   live columns = [
     data_table.column("date", "Day"),
-    data_table.column("driver", "Driver", cell_class: "name-cell"),
+    data_table.column("sort_name", "Driver", cell_class: "name-cell", also_shows: ["driver"]),
     data_table.column("passengers", "Passengers", sortable: false, cell_class: "wrap"),
     data_table.column("head_count", "Aboard"),
   ]
@@ -44,6 +44,7 @@ view TripsScreen() at "/trips" in Shell {
       view cell(trip, field) {
         match field {
           "date" => <a class="row-link" href="/days/{trip.date}">{words.dated(trip.date)}</a>
+          "sort_name" => "{trip.driver}"
           else => "{@table.cell_text(trip, field)}"
         }
       }

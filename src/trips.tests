@@ -1,6 +1,6 @@
 import tasks
-import test_tabs { css }
-import server/scenarios { anonymous, becomes_true }
+import test_tabs { BrowserTab, css }
+import server/scenarios { anonymous, becomes_true, wait }
 import ./ledger { march }
 import ./main { play }
 import ./office {
@@ -167,5 +167,32 @@ test "the trips are listed newest first, and can be searched" with scenarios, te
     tab.type("Day of the trip", "2027-02-25")
     tab.click("Record a trip")
     expect tab.address() == "/days/2027-02-25" and tab.is_visible("Save trip")
+  })
+}
+
+// The days of the trips that a search finds.
+fn search(tab: BrowserTab, text: Str) -> List<Text> {
+  tab.type(css("input[type=search]"), text)
+  wait(2s)
+  tab.texts(css("tbody a"))
+}
+
+test "a trip is found by its day as it's shown, and days still sort by date"
+    with scenarios, test_tabs {
+  play(() => {
+    Office { ann, bo, cy, .. } = open_office()
+    ann.drove(february(25), [bo])
+    bo.drove(february(26), [cy])
+    (thursday, friday) = ("Thu, Feb 25, 2027", "Fri, Feb 26, 2027")
+    tab = cy.client.open_tab("/trips")
+    for text in [friday, "Fri", "Feb 26, 2027", "2027-02-26"] {
+      expect search(tab, text) == [friday]
+    }
+
+    expect search(tab, "Thu") == [thursday]
+
+    expect search(tab, "") == [friday, thursday]
+    tab.click(css("th button", text: "Day"))
+    expect tab.texts(css("tbody a")) == [thursday, friday]
   })
 }

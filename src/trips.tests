@@ -1,6 +1,7 @@
 import tasks
-import test_tabs { BrowserTab, css }
+import test_tabs { BrowserTab, css, open_blank_tab }
 import server/scenarios { anonymous, becomes_true, wait }
+import ./account { sign_in_by_form }
 import ./ledger { march }
 import ./main { play }
 import ./office {
@@ -194,5 +195,39 @@ test "a trip is found by its day as it's shown, and days still sort by date"
     expect search(tab, "") == [friday, thursday]
     tab.click(css("th button", text: "Day"))
     expect tab.texts(css("tbody a")) == [thursday, friday]
+  })
+}
+
+test "a trip is found by each of its cells as it's shown, on any weekday and in any language"
+    with scenarios, test_tabs {
+  set_time_limit(5m)
+  play(() => {
+    Office { ann, bo, cy, .. } = open_office()
+    for day in 22..=28 {
+      ann.drove(february(day), [bo, cy], guests: [[ann, cy][day % 2].brings(1)])
+    }
+
+    tab = open_blank_tab()
+    tab.set_language(each("en-US", "de", "fr", "ja", "vi"))
+    tab.visit("/trips")
+    sign_in_by_form(tab, "Di", "a-password")
+
+    cells = tab.texts(css("tbody tr > *"))
+    expect cells.size == 7 * 4
+    for row in cells.chunks(4) {
+      for text in row { expect search(tab, text).has(row[0]) }
+      expect search(tab, row.join(" ")).has(row[0])
+    }
+  })
+}
+
+test "a search for Ed doesn't find every Wednesday" with scenarios, test_tabs {
+  play(() => {
+    (Office { ann, bo, .. }, ed) = (open_office(), open_annex().ed)
+    ann.drove(february(24), [bo])
+    ann.drove(february(25), [ed])
+    tab = ann.client.open_tab("/trips")
+    expect search(tab, "Ed") == ["Thu, Feb 25, 2027"]
+    expect search(tab, "wed") == ["Wed, Feb 24, 2027"]
   })
 }

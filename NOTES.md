@@ -150,4 +150,6 @@
   The removed trip stays on its day's page, with its history and its open reports.
 - A member has at most one open report for each trip. It stays open until they withdraw it or a
   coordinator marks it as settled, even if the trip is corrected or removed.
+- The search in Trips finds a day as it's shown, or as 2027-02-26. A weekday has to be typed as it's
+  shown, such as "Wed", so that "Ed" doesn't find every Wednesday.
 - Someone can be put on a trip as soon as they're invited.

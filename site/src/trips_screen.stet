@@ -1,23 +1,48 @@
 // Every trip that has been recorded.
+import fields
+import locale
 import router
+import text_search
 import time { Date }
-import extra/data_table
+import extra/data_table { Query }
 import ../../src/pool
-import ../../src/trips
+import ../../src/trips { ListedTrip }
 import ./layout { Shell }
 import ./words
+
+// The table searches a date without its weekday, so `shown_day` gives it that too.
+data Row { trip: ListedTrip, shown_day: Text }
+
+Row is fields.Fields
 
 view TripsScreen() at "/trips" in Shell {
   live listed = await Server.trips.list()
   live today = await Server.pool.today()
+  var query = Query {}
+
+  // Weekdays are only searched when one is asked for, or else "Ed" would find every "Wed".
+  live week = @today.through(@today.plus_days(6) else panic("the calendar goes on"))
+  live asks_for_weekday =
+    @week.any(day => text_search.contains(@query.search, locale.date(day, :short_weekday)))
+  live rows = @listed.map(trip => Row {
+    trip,
+    shown_day: if @asks_for_weekday { words.dated(trip.date) } else { "" },
+  })
+
   live columns = [
-    data_table.column("date", "Day"),
-    data_table.column("sort_name", "Driver", cell_class: "name-cell", also_shows: ["driver"]),
-    data_table.column("passengers", "Passengers", sortable: false, cell_class: "wrap"),
-    data_table.column("head_count", "Aboard"),
+    data_table.column("trip.date", "Day", also_shows: ["shown_day"]),
+    data_table.column("trip.sort_name", "Driver", cell_class: "name-cell", also_shows: ["trip.driver"]),
+    data_table.column("trip.passengers", "Passengers", sortable: false, cell_class: "wrap"),
+    data_table.column("trip.head_count", "Aboard"),
   ]
-  live table =
-    data_table.table(@listed, it => "{it.date} {it.number}", @columns, default_sort: "-date")
+  live table = data_table.table(
+    @rows,
+    it => "{it.trip.date} {it.trip.number}",
+    @columns,
+    @query,
+    default_sort: "-trip.date",
+    on.query: @query = value,
+  )
 
   fn open_day(date: Date) { router.push("/days/{date}") }
 
@@ -41,11 +66,12 @@ view TripsScreen() at "/trips" in Shell {
     </header>
     <div class="row"><data_table.Search table={@table}/></div>
     <data_table.Table table={@table} label="Trips" empty="No trips have been recorded yet.">
-      view cell(trip, field) {
+      view cell(row, field) {
+        trip = row.trip
         match field {
-          "date" => <a class="row-link" href="/days/{trip.date}">{words.dated(trip.date)}</a>
-          "sort_name" => "{trip.driver}"
-          else => "{@table.cell_text(trip, field)}"
+          "trip.date" => <a class="row-link" href="/days/{trip.date}">{words.dated(trip.date)}</a>
+          "trip.sort_name" => "{trip.driver}"
+          else => "{@table.cell_text(row, field)}"
         }
       }
     </data_table.Table>

@@ -1,9 +1,7 @@
 # Notes
 
 ## Open questions
-- May a guest's host be someone who wasn't aboard, as when Cy stays home and his intern rides? The
-  ticket for guests doesn't say, and SPEC.md says that a day you didn't ride never changes your
-  balance. So such a trip is refused, and someone aboard has to be the host.
+None.
 
 ## Rules that always hold
 
@@ -105,9 +103,6 @@
 - Leaving, or having no car, doesn't change a balance. So a rider with no car keeps falling behind.
 - Members change their own names, and a new name shows in old trips too.
 - The name of someone who has left may be taken. They can't come back until its new owner renames.
-- A look-alike from another alphabet, such as a Cyrillic А, makes a different name.
-- Inviting someone at a second address starts a second balance. A coordinator moves their trips to
-  it by corrections.
 - Days can be ticked up to a year ahead. Your tick for today closes when you're on a trip, and a
   repeat then leaves it alone.
 - For a day more than 14 days back, even one before 2000, a member gets no form. Unless they're on one
@@ -127,8 +122,7 @@
   member's form by leaving. The form says so, and they stay ticked until you press "Untick them". If
   it's the chosen driver who goes, the form asks again who drove.
 - A member can report a mistake in a trip of any age.
-- "Today" is the date in the carpool's time zone, which is UTC until a coordinator sets it. Changing
-  the zone can bring back yesterday, whose ticks can then be changed again.
+- "Today" is the date in the carpool's time zone, which is UTC until a coordinator sets it.
 - A trip's form begins with you as the driver, unless you're already on a trip, or others ticked that
   day and you didn't.
 - If one offered car holds all the waiting riders, the form begins with them ticked. Otherwise it

@@ -12,15 +12,22 @@ To check it, run `stet prove --thorough` and `stet test --thorough --scripts`. T
 
 ## Limits
 
-- **A name doesn't prove who someone is.** Members change their own names, and look-alikes from other alphabets count as different. Anyone may take the name of someone who has left, who then can't be let back in until its new owner renames.
+- **A name doesn't prove who someone is.** Members change their own names, and look-alike names, such as one with a Cyrillic А, aren't refused. Anyone may take the name of someone who has left, who then can't be let back in until its new owner renames.
 - **A balance belongs to one account.** Inviting someone at a second address starts a second balance, and a coordinator has to move each of their trips by a correction.
+- **A withdrawn invitation keeps its balance,** and inviting that address again starts a new one.
+- **Inviting an address that's still pending** replaces its name and role, and keeps its balance.
+- **Disabling someone clears today's tick.** So disable them once their last trip is recorded, or have a coordinator record it.
+- **A newcomer starts at zero,** so may be asked to drive many days running where others have carried a rider with no car. They can decline.
+- **A car that isn't offered counts as no car,** and the reason for a suggestion needn't say who declined.
+- **Passengers aren't notified of a charge,** however large. Their statement shows it.
+- **A change of time zone can reopen yesterday's ticks.**
 - **A guest's host has to be aboard.** Someone who stayed home is never charged, even for their own intern.
 - **A report from before days had several cars named only its day.** If that day's trip had been removed and recorded again, it's shown with the last one, and says that it may be about an earlier one.
 
 ## What's proved, and what's only tested
 
 The proofs are about the server. These gaps apply to all the rules below:
-- **The page is only tested.** That includes the figures on the screens, their rounding, whom a form offers, and what it sends.
+- **The page is only tested.** That includes the figures on the screens, their rounding, the words for a reason, which boxes a form draws and keeps in sight, and what it sends.
 - **Which date today is** in the carpool's time zone is only tested. So is who may invite, disable and give out roles, and that visitors and those who have left are refused.
 - **Stet's store, its sign-in and its test of whether a form is up to date** are taken on trust. Races, lost replies and crashes are only tested, and nothing is proved of a call that panics or runs out of room.
 
@@ -32,7 +39,7 @@ Proved:
 - The list of balances adds up to zero, and has nobody twice. Anyone who is missing from it has left the carpool with a balance of zero.
 - Your statement has a line for each trip that you were on, and no other. Its running balance starts from zero and ends at your balance.
 
-Only tested: the counts of drives and rides, the order by name, the list of trips, and the driver and head count on a statement's lines.
+Only tested: the counts of drives and rides, the order by name, the list of trips and its search, and the driver and head count on a statement's lines.
 
 ### Whose turn it is
 Here a car only counts if its owner offered it for that day.
@@ -44,8 +51,9 @@ Proved:
 - A suggestion seats each waiting rider exactly once, overfills no car, and uses the fewest cars possible.
 - Nobody is asked to drive if a passenger who is further behind, or is level and drove less recently, could drive instead with enough seats for everyone.
 - The reason "only car" is given only if no other car is large enough. "Furthest behind" is given only if the driver is behind everyone else who has a large enough car.
+- A tie is given as the reason only if another rider with a large enough car is level. It says truly whether the driver drove least recently of those, or shares with another of them never having driven or the day of their last drive. If anyone is further behind, or is level and drove less recently, it says that it only counts those with enough seats.
 
-Only tested: the exact choice of drivers, with its last tie-break by name, and which car each passenger gets. src/turn.tests compares those with a search of every set of drivers. Also only tested: the reason that's given for a tie, who is "likely" later on, which days the week shows, which trip is next, and the reminders.
+Only tested: the exact choice of drivers, with its last tie-break by name, and which car each passenger gets. src/turn.tests compares those with a search of every set of drivers. Also only tested: the order of names, who is "likely" later on, which days the week shows, which trip is next, and the reminders.
 
 ### Recording a trip
 Proved:
@@ -56,8 +64,10 @@ Proved:
   - Each guest's host is aboard, and at most 15 are aboard with the guests.
   - If it's a member's, its day is at most 14 days back, and anyone on it who has left has a tick for that day.
 - It's saved as a new trip on that day, with the people and the guests that were sent. Nothing else changes.
+- The people whom the server sends for a day's forms are just those whom these rules allow you, each with the trip that they're already on. For a coordinator that's everyone, even those who have left, and any of them as the driver.
+- The server gives a coordinator a form for every day from 2000 to today on which anyone is still free.
 
-Only tested: which days have a form, what it begins with, its warnings, and the words of a refusal.
+Only tested: which days have a member's form, what a form begins with, its warnings, and the words of a refusal.
 
 ### Correcting a trip
 Proved:
@@ -102,6 +112,8 @@ Data from an earlier release is checked at startup against the first of those ru
 ### The broad tests
 - src/model.tests compares the server with a plain model of a week, through generated actions and crashes.
 - src/access.tests searches for a request that breaks a rule. It gets every kind of change to save, except joining without an invitation, which is always refused.
+- src/leavers.tests changes the day under an open form in generated ways. No tick may go out of sight, and the save has to have just those who are shown.
+- src/names.tests puts spaces and invisible characters in names, and reads back the order of the line, the forms and each table.
 - src/layout.tests measures in Chromium that the longest name fits on each screen, that sixty riders and a form with guests fit on a phone, and that the balances don't scroll sideways.
 - test/ten_years.py runs 3,653 trips among 30 people and their guests through the built server, and compares each balance with its own fractions. test/sixty_riders.py times a full week.
 - test/old_data.py starts the built server on data from the last release that had one trip a day, and test/data_before_guests.py on data from the last without guests.

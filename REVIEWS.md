@@ -1,5 +1,7 @@
 # Reviews
 
+The five bugs below have since been fixed. The owner settled each question as the program stood, and README.md lists them as limits.
+
 ## January 8, 2027, at 76e2065
 
 Two bugs were found. The cases use the office in src/office.tests: today is Monday, March 1, 2027, Ann (5 seats), Bo (4) and Cy (2) are members, and Di is a coordinator.

@@ -23,5 +23,11 @@ pub fn sort<T: Copy + Owned>(edit people: List<T>, name_of: fn(T) -> Text) {
   // Nobody is lost or repeated. That's slow to prove inside each caller.
   claim is_permutation(people, old people)
 
-  text_order.sort_by(edit people, person => tidy(name_of(person)))
+  // Each key is made once, and not at every comparison.
+  var keyed = people.map(person => (text_order.sort_key(tidy(name_of(person))), person))
+  spec unsorted = keyed
+  prove identical(unsorted.map(pair => pair.1), people)
+  keyed.sort_by(pair => pair.0[..])
+  proof permutation_map(keyed, unsorted, pair => pair.1)
+  people = keyed.map(pair => pair.1)
 }

@@ -31,7 +31,9 @@ view TripsScreen() at "/trips" in Shell {
 
   live columns = [
     data_table.column("trip.date", "Day", also_shows: ["shown_day"]),
-    data_table.column("trip.sort_name", "Driver", cell_class: "name-cell", also_shows: ["trip.driver"]),
+    data_table.column("trip.sort_name", "Driver", cell_class: "name-cell", also_shows: [
+      "trip.driver",
+    ]),
     data_table.column("trip.passengers", "Passengers", sortable: false, cell_class: "wrap"),
     data_table.column("trip.head_count", "Aboard"),
   ]

@@ -12,7 +12,6 @@ import ./amount { Amount }
 import ./layout { Shell }
 import ./trip_cards { RemovedTrips, TripCard }
 import ./trip_forms { RecordForm }
-import ./why { Why }
 import ./words
 
 view DayScreen(date: Date) at "/days/{date}" in Shell {
@@ -72,7 +71,7 @@ view Line(turn: Turn, likely: List<Text>, riders: List<Rider>, by_name: List<Rid
         :suggested(_, reason) => {
           <h2>{words.whose_turn(@cars)}</h2>
           if not likely.is_empty() { <p class="likely">{words.likely(likely)}</p> }
-          <Why reason={reason}/>
+          for sentence in words.why(reason) { <p>{sentence}</p> }
         }
         :too_few_seats(missing) => {
           <h2>{words.missing_seats(missing)}</h2>

@@ -4,7 +4,6 @@ import time { Date }
 import ../../src/plan { Day }
 import ../../src/turn { Carload, Rider, Turn }
 import ./car { Car }
-import ./why { Why }
 import ./words
 
 pub view NextTrip(day: Day, today: Date, my_id: Str) {
@@ -30,7 +29,7 @@ pub view NextTrip(day: Day, today: Date, my_id: Str) {
           if cars.size > 1 {
             <p>"The drivers are {locale.list(cars.map(it => it.driver.name))}."</p>
           }
-          <Why reason={reason}/>
+          for sentence in words.why(reason) { <p>{sentence}</p> }
         }
         :too_few_seats(missing) => {
           <h2>{words.missing_seats(missing)}</h2>

@@ -3,7 +3,7 @@ import locale
 import time { Date }
 import ../../share/hosting { with_guests }
 import ../../src/trips { TripSummary }
-import ../../src/turn { Carload, Rider }
+import ../../src/turn { Carload, Reason, Rider }
 
 // As in "Monday, Mar 1".
 pub fn day_name(day: Date) -> Text {
@@ -34,6 +34,24 @@ pub fn car(seats: Int?) -> Text {
     some(0) => "No car"
     some(count) => "{count} seats"
   }
+}
+
+pub fn why(reason: Reason) -> List<Text> {
+  var sentences: List<Text> = [set_apart_by(reason)]
+  if reason is :tied(_, true) {
+    sentences.push("That's among the riders who have enough seats.")
+  }
+
+  sentences
+}
+
+table set_apart_by(reason: Reason) -> Str {
+  :only_car                         => "Nobody else who's riding has enough seats."
+  :furthest_behind                  => "Furthest behind of the riders who have enough seats."
+  :tied(:drove_least_recently, _)   => "Tied for furthest behind, and drove least recently."
+  :tied(:never_drove, _)            => "Tied with others who have never driven, and first by name."
+  :tied(:last_drove_on_same_day, _) => "Tied with others who last drove on the same day, and first by name."
+  :several_cars                     => "No car holds everyone. These are the fewest that do, with the furthest behind first."
 }
 
 pub fn whose_turn(cars: [Carload]) -> Text {

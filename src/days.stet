@@ -97,7 +97,6 @@ fn choices_for(db: State, user: User, date: Date) -> List<Choice> {
   claim are_choices_for(db, user, date, result)
 
   people = db.people.all().to_list().filter(((id, _)) => access.may_include(db, user, date, id))
-  prove every (id, person) in people { db.people.row(id) == person }
   prove every id: Text {
     db.people.row(id) is none
       or not access.may_include(db, user, date, id)
@@ -113,14 +112,6 @@ fn choices_for(db: State, user: User, date: Date) -> List<Choice> {
     may_be_driver: access.may_record(user, id),
     trip: recorded.first_where(((_, trip)) => trip.crew.has(id)).map(((number, _)) => number),
   })
-
-  prove every it in people {
-    any choice in choices { choice.id == it.0 }
-  }
-
-  prove every choice in choices {
-    db.people.row(choice.id) is not none and access.may_include(db, user, date, choice.id)
-  }
 
   prove are_choices_for(db, user, date, choices)
   names.sort(edit choices, choice => choice.name)

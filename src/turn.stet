@@ -148,7 +148,6 @@ fn reason_for(driver: Rider, first_in_line: Rider, riders: [Rider]) -> Reason {
   if able.size == 1 { return :only_car }
   level = able.filter(rider => rider.balance == driver.balance)
   if level.size == 1 { return :furthest_behind }
-  prove level.has(driver)
   prove level.count(rider => rider.last_drove == driver.last_drove) > 0
   tie: Tie = if level.count(rider => rider.last_drove == driver.last_drove) == 1 {
     :drove_least_recently

@@ -111,7 +111,7 @@ Data from an earlier release is checked at startup against the first of those ru
 
 ### The broad tests
 - src/model.tests compares the server with a plain model of a week, through generated actions and crashes.
-- src/access.tests searches for a request that breaks a rule. It gets every kind of change to save, except joining without an invitation, which is always refused.
+- src/access.tests searches for a request that breaks a rule. Joining without an invitation is always refused. A run can also fail to save some other kind of change, such as withdrawing an invitation or removing a trip, and then says so under "Not tested".
 - src/leavers.tests changes the day under an open form in generated ways. No tick may go out of sight, and the save has to have just those who are shown.
 - src/names.tests puts spaces and invisible characters in names, and reads back the order of the line, the forms and each table.
 - src/layout.tests measures in Chromium that the longest name fits on each screen, that sixty riders and a form with guests fit on a phone, and that the balances don't scroll sideways.

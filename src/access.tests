@@ -3,17 +3,18 @@ import server/access_test { Customer }
 import server/request_search
 import server/scenarios { TestClient, anonymous, checkpoint }
 import server/two_worlds
-import ./account { joined, mailed_code, signed_in }
-import ./corrections { correct_to, saved_roster }
-import ./ledger { march }
+import ./balances
+import ./corrections
 import ./main { play }
-import ./office { Office, all_tick, coworker, february, office_with_trips, roster }
-import ./people { id_of, invited }
-import ./profile { set_seats }
+import ./office {
+  Office, all_tick, correct_to, coworker, id_of, invited, joined, mailed_code, office_with_trips,
+  roster, saved_roster, set_seats, signed_in,
+}
+import ./people
 import ./reports { OpenReport }
 import ./reset
+import ./samples { february, march }
 import ./trips { GuestRow, Roster }
-import ./balances
 
 // A carpool's members share its ledger, so this tests the roles. It finds each export by itself.
 test "each route refuses those whose role is too low" with scenarios {

@@ -1,10 +1,10 @@
 import test_tabs { css }
 import server/scenarios { kill, start }
 import ./days
-import ./ledger { march }
 import ./main { play }
-import ./office { Office, office_with_trips, roster }
-import ./people { id_of }
+import ./office { Office, id_of, office_with_trips, roster }
+import ./people
+import ./samples { march }
 import ./trips
 
 with scenarios

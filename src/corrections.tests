@@ -2,25 +2,16 @@ import tasks
 import test_tabs { css }
 import server/scenarios { wait }
 import ./balances
+import ./browsing { shown_balances }
 import ./main { play }
 import ./office {
-  Annex, Coworker, Office, coworker, february, office_with_trips, open_annex, open_office, roster,
-  shown_balances,
+  Annex, Coworker, Office, correct_to, coworker, office_with_trips, open_annex, open_office, roster,
+  saved_roster,
 }
-import ./days
+import ./samples { february }
 import ./trips
 
 with scenarios
-
-pub fn saved_roster(viewer: Coworker, day: Date, number: Int = 1) -> Roster {
-  saved = viewer.client.send(Server.days.get(day)).day.trips
-  saved.first_where(trip => trip.number == number)?.roster else panic("there's no such trip")
-}
-
-pub fn correct_to(coordinator: Coworker, day: Date, changed: Roster, number: Int = 1) {
-  change = Edit.of(saved_roster(coordinator, day, number: number), changed)
-  _ = coordinator.client.send(Server.corrections.correct(day, number, change, "A mistake"))
-}
 
 // The balances of Ann, Bo, Cy and Di, in twelfths of a trip.
 fn twelfths(viewer: Coworker) -> List<Int> {

@@ -1,11 +1,9 @@
 import test_tabs { css }
 import server/scenarios { becomes_true, wait }
-import ./corrections { saved_roster }
-import ./ledger { march }
 import ./main { play }
-import ./office { Office, all_tick, coworker, february, open_office }
+import ./office { Office, all_tick, coworker, open_office, rename, saved_roster }
 import ./people
-import ./profile { rename }
+import ./samples { february, march }
 
 with scenarios, test_tabs
 

@@ -1,21 +1,15 @@
 // Adding and correcting a trip's guests, through the page.
 import test_tabs { BrowserTab, css }
 import server/scenarios { wait }
-import ./corrections { correct_to, saved_roster }
+import ./browsing { add_guests, shown_balances }
 import ./main { play }
-import ./office { Office, february, office_with_guest, open_office, roster, shown_balances }
+import ./office { Office, correct_to, office_with_guest, open_office, roster, saved_roster }
 import ./people
+import ./samples { february }
 
 with scenarios, test_tabs
 
 const day = "/days/2027-02-26"
-const last_host = ".host:nth-last-child(1 of .host)"
-
-pub fn add_guests(tab: BrowserTab, host: Str, count: Str = "1") {
-  tab.click("Add a guest")
-  tab.type(css("{last_host} select"), host)
-  if count != "1" { tab.type(css("{last_host} input"), count) }
-}
 
 test "a form begins with no guests, and counts one as soon as they're added" {
   play(() => {

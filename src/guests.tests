@@ -4,14 +4,15 @@ import tasks
 import test_tabs { css }
 import server/scenarios { kill, start }
 import ./balances
-import ./corrections { correct_to, saved_roster }
-import ./ledger { march }
+import ./browsing { shown_balances }
+import ./corrections
 import ./main { play }
 import ./office {
-  Office, all_tick, coworker, february, office_with_guest, open_office, roster, shown_balances,
+  Office, all_tick, correct_to, coworker, office_with_guest, open_office, roster, saved_roster,
 }
-import ./trips { GuestRow }
 import ./reports
+import ./samples { february, march }
+import ./trips { GuestRow }
 
 with scenarios, test_tabs
 

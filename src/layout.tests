@@ -2,16 +2,16 @@
 import calls { Seen }
 import test_tabs { BrowserTab, css }
 import server/scenarios
-import ./corrections { saved_roster }
-import ./guest_forms { add_guests }
-import ./ledger { march }
+import ./browsing { add_guests }
+import ./corrections
 import ./main { play }
 import ./office {
-  Annex, Office, all_tick, coworker, february, office_with_guest, open_annex, open_office,
+  Annex, Office, all_tick, coworker, office_with_guest, open_annex, open_office, rename,
+  saved_roster,
 }
 import ./plan
-import ./profile { rename }
 import ./reports
+import ./samples { february, march }
 import ./state { UserName }
 
 with scenarios, test_tabs

@@ -2,15 +2,15 @@
 import calls { Seen }
 import test_tabs { BrowserTab, css }
 import server/scenarios { wait }
-import ./account { signed_in }
-import ./corrections { correct_to }
+import ./browsing { shown_balances }
+import ./corrections
 import ./days
-import ./ledger { march }
 import ./main { play }
 import ./office {
-  Coworker, Office, all_tick, coworker, february, open_office, roster, shown_balances,
+  Coworker, Office, all_tick, correct_to, coworker, id_of, open_office, roster, signed_in,
 }
-import ./people { id_of }
+import ./people
+import ./samples { february, march }
 import ./trips
 
 with scenarios, test_tabs

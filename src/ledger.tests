@@ -1,10 +1,5 @@
-import ./crew { GuestCount, Guests, Passengers }
-
-pub fn march(day: Int) -> Date { Date.of(2027, 3, day) else panic("March has no such day") }
-
-pub fn crew_of(driver: Str, passengers: [Text]) -> Crew {
-  Crew { driver, passengers: Passengers.of(Set.of(passengers)) else panic("they don't fit") }
-}
+import ./crew { GuestCount, Guests }
+import ./samples { crew_of, march }
 
 test "the driver earns the whole trip, and all three aboard owe a third" {
   ledger = Ledger.of([DatedCrew { day: march(1), crew: crew_of("ann", ["bo", "cy"]) }])

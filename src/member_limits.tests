@@ -2,13 +2,12 @@
 import test_tabs { css }
 import time { Date }
 import server/scenarios { wait }
-import ./corrections { correct_to }
-import ./ledger { march }
+import ./browsing { shown_balances }
 import ./main { play }
-import ./office { Office, all_tick, coworker, february, open_office, roster, shown_balances }
+import ./office { Office, all_tick, change_settings, correct_to, coworker, open_office, roster }
 import ./people
-import ./pool { change_settings }
 import ./reports
+import ./samples { february, march }
 import ./trips
 
 with scenarios, test_tabs

@@ -2,16 +2,14 @@
 // It covers what the proofs leave out, such as who is likely to drive later in the week.
 import calls { Edit, Seen }
 import server/scenarios { kill, start, wait }
-import ./account { signed_in }
 import ./balances
 import ./corrections
-import ./ledger { march }
 import ./main { play }
-import ./office { Coworker, Office, open_office }
+import ./office { Coworker, Office, open_office, set_seats, signed_in }
 import ./people
 import ./plan { Status }
-import ./profile { set_seats }
 import ./rides { Tick }
+import ./samples { march }
 import ./state { Seats }
 import ./trips { Roster, TripSummary, TypedGuests }
 

@@ -1,10 +1,9 @@
 import test_tabs { BrowserTab, css }
 import server/scenarios
-import ./ledger { march }
 import ./main { play }
-import ./office { Office, all_tick, february, open_office }
+import ./office { Office, all_tick, open_office, rename }
 import ./people
-import ./profile { rename }
+import ./samples { february, march }
 import ./state { UserName }
 
 test "a space that nobody can see doesn't change who drives, or a list's order"

@@ -1,13 +1,24 @@
-// The coworkers that most scenes begin with. A scene starts on Monday, March 1.
-import test_tabs { css }
+// The people in the scenes, and the calls that they make without opening the page. A scene starts
+// on Monday, March 1, 2027.
+import calls { Edit }
 import time { Date }
-import server/scenarios { TestClient }
-import ./people { invited }
-import ./profile { set_seats }
+import server/scenarios {
+  Checkpoint, TestClient, anonymous, as_user, becomes_true, checkpoint, last_as_reply,
+}
+import ./account
+import ./corrections
+import ./days
+import ./people
+import ./pool { Details }
+import ./profile { Profile }
+import ./reset
 import ./rides { Tick }
 import ./roles { Role }
-import ./state { Seats }
+import ./samples { february }
+import ./state { Seats, UserName }
 import ./trips { GuestRow, Roster, TypedGuests }
+
+// ## The office
 
 pub data Coworker { client: TestClient, id: Text }
 
@@ -53,6 +64,8 @@ pub fn coworker(name: Str, seats: Seats, role: Role = :member) -> Coworker {
   Coworker { client, id }
 }
 
+// ## Ticks and trips
+
 pub fn roster(driver: Coworker, came: [Coworker], guests: List<GuestRow> = []) -> Roster {
   Roster { driver: driver.id, came: came.map(it => it.id), guests }
 }
@@ -71,12 +84,63 @@ pub fn all_tick(day: Date, riders: [Coworker]) {
   for rider in riders { rider.ticks(day) }
 }
 
-// The rows of the balances screen that aren't zero, by name.
-pub fn shown_balances(viewer: Coworker) -> List<Text> {
-  tab = viewer.client.open_tab("/balances")
-  (names, amounts) = (tab.texts(css("tbody a")), tab.texts(css("tbody .amount")))
-  rows = List.filled_by(names.size, i => "{names[i]} {amounts[i]}")
-  rows.filter(row => not row.ends_with(" 0.00")).sorted()
+pub fn saved_roster(viewer: Coworker, day: Date, number: Int = 1) -> Roster {
+  saved = viewer.client.send(Server.days.get(day)).day.trips
+  saved.first_where(trip => trip.number == number)?.roster else panic("there's no such trip")
 }
 
-pub fn february(day: Int) -> Date { Date.of(2027, 2, day) else panic("February has no such day") }
+pub fn correct_to(coordinator: Coworker, day: Date, changed: Roster, number: Int = 1) {
+  change = Edit.of(saved_roster(coordinator, day, number: number), changed)
+  _ = coordinator.client.send(Server.corrections.correct(day, number, change, "A mistake"))
+}
+
+// ## Accounts and settings
+
+// The settings in `play` add an admin, who is `signed_in("admin")`.
+pub fn signed_in(name: Str) -> TestClient {
+  signing_in = Server.account.sign_in("{name}@example.com", "a-password")
+  as_user(name).with_login(anonymous().post_call(signing_in))
+}
+
+// Returns someone whom the admin has invited, and their account's id.
+pub fn invited(name: Str, role: Role = :member) -> (TestClient, Text) {
+  (admin, since) = (signed_in("admin"), checkpoint())
+  admin.send(Server.people.invite(name, "{name}@example.com", role))
+  anonymous().send(Server.reset.set_password(mailed_code(name, since), "a-password"))
+  (signed_in(name), id_of(admin, name))
+}
+
+pub fn joined(name: Str) -> TestClient { invited(name).0 }
+
+pub fn id_of(staff: TestClient, name: Str) -> Text {
+  everyone = staff.send(Server.people.list())
+  copy (everyone.first_where(it => it.email == "{name}@example.com") else panic("not listed")).id
+}
+
+// Returns the code in the newest mail to them, which starts with that or with a link that ends in
+// it.
+pub fn mailed_code(name: Str, since: Checkpoint) -> Text {
+  to_them: Text = "MAIL {name}@example.com"
+  expect becomes_true(20s, () => not since.outgoing_calls(to_them).is_empty())
+  line = copy last_as_reply(since.outgoing_calls(to_them)).body.lines()[0]
+  Text(line.cut('#').1 else line)
+}
+
+pub fn set_seats(member: TestClient, seats: Seats) {
+  before = member.send(Server.profile.me()).profile
+  _ = member.send(Server.profile.update(Edit.of(before, Profile { ..before, seats })))
+}
+
+pub fn rename(member: TestClient, name: UserName) {
+  before = member.send(Server.profile.me()).profile
+  _ = member.send(Server.profile.update(Edit.of(before, Profile { ..before, name })))
+}
+
+pub fn change_settings(client: TestClient, time_zone: Str = "UTC", has_weekends: Bool = false) {
+  before = client.send(Server.pool.details())
+  _ = client.send(Server.pool.update(Edit.of(before, Details {
+    ..before,
+    time_zone,
+    has_weekends,
+  })))
+}

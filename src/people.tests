@@ -1,27 +1,14 @@
-import test_tabs { open_tab }
-import server/scenarios { TestClient, anonymous, checkpoint, kill, start, wait }
-import ./account { mailed_code, signed_in }
-import ./corrections { correct_to }
-import ./ledger { march }
+import test_tabs
+import server/scenarios { anonymous, checkpoint, kill, start, wait }
 import ./main { play }
-import ./office { Office, all_tick, coworker, february, open_office, roster }
+import ./office {
+  Office, all_tick, correct_to, coworker, id_of, invited, mailed_code, open_office, roster,
+  signed_in,
+}
 import ./people
 import ./reports
 import ./reset
-import ./roles { Role }
-
-// Returns someone whom the admin has invited, and their account's id.
-pub fn invited(name: Str, role: Role = :member) -> (TestClient, Text) {
-  (admin, since) = (signed_in("admin"), checkpoint())
-  admin.send(Server.people.invite(name, "{name}@example.com", role))
-  anonymous().send(Server.reset.set_password(mailed_code(name, since), "a-password"))
-  (signed_in(name), id_of(admin, name))
-}
-
-pub fn id_of(staff: TestClient, name: Str) -> Text {
-  everyone = staff.send(Server.people.list())
-  copy (everyone.first_where(it => it.email == "{name}@example.com") else panic("not listed")).id
-}
+import ./samples { february, march }
 
 test "an admin invites someone as a coordinator, demotes them, and disables them"
     with scenarios, test_tabs {

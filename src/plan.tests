@@ -1,10 +1,10 @@
 import server/scenarios { wait }
-import ./ledger { march }
 import ./main { play }
-import ./office { Annex, Coworker, Office, all_tick, february, open_annex, open_office }
+import ./office {
+  Annex, Coworker, Office, all_tick, change_settings, open_annex, open_office, set_seats,
+}
 import ./people
-import ./pool { change_settings }
-import ./profile { set_seats }
+import ./samples { february, march }
 
 fn days_for(viewer: Coworker, containing: Date? = none) -> List<Day> {
   viewer.client.send(Server.plan.week(containing)).days

@@ -1,17 +1,9 @@
 import test_tabs { css, open_blank_tab }
-import server/scenarios { TestClient }
-import ./account { joined, sign_in_by_form, signed_in }
-import ./ledger { march }
+import server/scenarios
+import ./browsing { sign_in_by_form }
 import ./main { play }
-
-pub fn change_settings(client: TestClient, time_zone: Str = "UTC", has_weekends: Bool = false) {
-  before = client.send(Server.pool.details())
-  _ = client.send(Server.pool.update(Edit.of(before, Details {
-    ..before,
-    time_zone,
-    has_weekends,
-  })))
-}
+import ./office { change_settings, joined, signed_in }
+import ./samples { march }
 
 test "a coordinator names the carpool, and its time zone decides the date"
     with scenarios, test_tabs {

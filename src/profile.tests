@@ -1,19 +1,8 @@
 import test_tabs
-import server/scenarios { TestClient }
-import ./account { joined }
+import server/scenarios
 import ./main { play }
-import ./office { Office, open_office }
+import ./office { Office, joined, open_office, rename }
 import ./people
-
-pub fn set_seats(member: TestClient, seats: Seats) {
-  before = member.send(Server.profile.me()).profile
-  _ = member.send(Server.profile.update(Edit.of(before, Profile { ..before, seats })))
-}
-
-pub fn rename(member: TestClient, name: UserName) {
-  before = member.send(Server.profile.me()).profile
-  _ = member.send(Server.profile.update(Edit.of(before, Profile { ..before, name })))
-}
 
 test "a newcomer is asked about their car until they've answered" with scenarios, test_tabs {
   play(() => {

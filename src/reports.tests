@@ -1,8 +1,9 @@
 import test_tabs { css }
 import server/scenarios { becomes_true }
-import ./corrections { correct_to, saved_roster }
+import ./corrections
 import ./main { play }
-import ./office { Office, february, office_with_trips, roster }
+import ./office { Office, correct_to, office_with_trips, roster, saved_roster }
+import ./samples { february }
 
 with scenarios
 

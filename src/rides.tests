@@ -1,7 +1,7 @@
 import server/scenarios
-import ./ledger { march }
 import ./main { play }
-import ./office { Office, february, open_office }
+import ./office { Office, open_office }
+import ./samples { february, march }
 
 test "a day can be ticked from today to a year ahead, until you're on one of its trips"
     with scenarios {

@@ -2,14 +2,14 @@
 import calls
 import test_tabs { BrowserTab, css }
 import server/scenarios { wait }
-import ./corrections { correct_to, saved_roster }
-import ./ledger { march }
+import ./browsing { shown_balances }
+import ./corrections
 import ./main { play }
 import ./office {
-  Annex, Coworker, Office, all_tick, coworker, february, open_annex, open_office, roster,
-  shown_balances,
+  Annex, Coworker, Office, all_tick, correct_to, coworker, open_annex, open_office, roster,
+  saved_roster, set_seats,
 }
-import ./profile { set_seats }
+import ./samples { february, march }
 
 with scenarios, test_tabs
 

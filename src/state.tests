@@ -2,8 +2,7 @@
 // a rule were weakened or removed.
 import unicode
 import ./crew { GuestCount }
-import ./ledger { crew_of, march }
-import ./office { february }
+import ./samples { crew_of, february, march }
 
 // Ann and Bo are members, and Cy is a coordinator. It's March 2, and Ann drove Bo yesterday.
 // Ed ticked February 26, and has since left.

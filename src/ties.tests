@@ -1,9 +1,9 @@
 // What the page says about a tie.
 import test_tabs { css }
 import server/scenarios
-import ./ledger { march }
 import ./main { play }
-import ./office { Coworker, Office, all_tick, coworker, february, open_office }
+import ./office { Coworker, Office, all_tick, coworker, open_office }
+import ./samples { february, march }
 
 with scenarios, test_tabs
 

@@ -1,14 +1,13 @@
 import tasks
 import test_tabs { BrowserTab, css, open_blank_tab }
 import server/scenarios { anonymous, becomes_true, wait }
-import ./account { sign_in_by_form }
-import ./ledger { march }
+import ./browsing { shown_balances, sign_in_by_form }
 import ./main { play }
 import ./office {
-  Annex, Office, february, office_with_trips, open_annex, open_office, roster, shown_balances,
+  Annex, Office, change_settings, office_with_trips, open_annex, open_office, roster,
 }
 import ./people
-import ./pool { change_settings }
+import ./samples { february, march }
 import ./state { Person }
 
 test "only the first record that has someone is saved, and the second person is told"

@@ -1,4 +1,4 @@
-import ./ledger { march }
+import ./samples { march }
 
 fn rider(name: Str, seats: Size, balance: Int = 0, last_drove: Date? = none) -> Rider {
   Rider { id: name, name, seats, balance, last_drove }

@@ -1,9 +1,8 @@
 import test_tabs { css }
 import server/scenarios { becomes_true, wait }
-import ./ledger { march }
 import ./main { play }
-import ./office { Annex, Coworker, Office, all_tick, february, open_annex, open_office }
-import ./profile { set_seats }
+import ./office { Annex, Coworker, Office, all_tick, open_annex, open_office, set_seats }
+import ./samples { february, march }
 
 with scenarios, test_tabs
 

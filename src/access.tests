@@ -80,7 +80,7 @@ test "a driver can't tell that their trip has been reported" with scenarios {
     }
 
     _ = ann.client.post_call(Server.reports.close(Seen.of(guess)))
-    ann.client.send(Server.reports.send(february(26), 1, "My own report"))
+    ann.reports(february(26), "My own report")
   })
 }
 
@@ -104,7 +104,8 @@ const only_for_members = """
   """
 
 // This is called for each of two users, on one server. It makes a call of each export whose
-// arguments the tests couldn't guess.
+// arguments the tests couldn't guess. The search replays these calls, and even an extra query here
+// changes what it manages to save. So after an edit, compare what a run lists as "Not tested".
 fn set_up_users(name: Str) -> Customer {
   (member, coordinator) = (coworker(name, 4), coworker("clerk-{name}", 5, :coordinator))
   (signed_out, leaver) = (joined("old-{name}"), coworker("left-{name}", 0, :coordinator))

@@ -2,7 +2,7 @@ import test_tabs { css }
 import server/scenarios { kill, start }
 import ./days
 import ./main { play }
-import ./office { Office, id_of, office_with_trips, roster }
+import ./office { Office, office_with_trips, roster }
 import ./people
 import ./samples { march }
 import ./trips
@@ -48,7 +48,7 @@ test "a statement has only that person's trips, with a running balance in date o
 test "someone who leaves keeps their balance, so the list still adds up to zero" {
   play(() => {
     Office { cy, di, .. } = office_with_trips()
-    di.client.send(Server.people.set_disabled(cy.id, true))
+    di.disables(cy)
     listed = di.client.send(Server.balances.list())
     expect listed.filter(it => it.has_left).map(it => it.balance) == [-300_300]
     expect listed.sum(it => it.balance) == 0
@@ -81,11 +81,7 @@ test "a trip counts once, even if the server crashes or its disk fails while sav
 test "a withdrawn invitation is among the balances only if that person has ridden" {
   play(() => {
     Office { ann, di, .. } = office_with_trips()
-    ids = ["Ed", "Flo"].map(name => {
-      di.client.send(Server.people.invite(name, "{name}@example.com", :member))
-      id_of(di.client, name)
-    })
-
+    ids = [di.invites("Ed"), di.invites("Flo")]
     ann.client.send(Server.trips.record(march(1), trips.Roster { driver: ann.id, came: [ids[0]] }))
     for id in ids { di.client.send(Server.people.withdraw(id)) }
 

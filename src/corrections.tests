@@ -4,10 +4,7 @@ import server/scenarios { wait }
 import ./balances
 import ./browsing { shown_balances }
 import ./main { play }
-import ./office {
-  Annex, Coworker, Office, correct_to, coworker, office_with_trips, open_annex, open_office, roster,
-  saved_roster,
-}
+import ./office { Annex, Coworker, Office, correct_to, coworker, office_with_trips, open_annex, open_office, roster, saved_roster }
 import ./samples { february }
 import ./trips
 
@@ -26,8 +23,7 @@ test "correcting or removing a trip moves the balances and the last drive" {
     expect twelfths(di) == [5, 3, -1, -7]
     expect di.client.send(Server.balances.statement(ann.id)).standing.last_drove == february(23)
 
-    seen = Seen.of(saved_roster(di, february(26)))
-    di.client.send(Server.corrections.remove(february(26), 1, seen, "Snow day"))
+    di.removes(february(26))
     expect twelfths(di) == [5, 9, -7, -7]
   })
 }

@@ -2,7 +2,6 @@ import test_tabs { css }
 import server/scenarios { becomes_true, wait }
 import ./main { play }
 import ./office { Office, all_tick, coworker, open_office, rename, saved_roster }
-import ./people
 import ./samples { february, march }
 
 with scenarios, test_tabs
@@ -87,7 +86,7 @@ test "a rider who has since left isn't put on the trip out of the driver's sight
     Office { ann, bo, cy, di } = open_office()
     all_tick(march(1), [ann, bo, cy])
     wait(24h)
-    di.client.send(Server.people.set_disabled(cy.id, true))
+    di.disables(cy)
 
     tab = ann.client.open_tab("/days/2027-03-01")
     cys_box = css(".came label", showing: "Cy")
@@ -105,7 +104,7 @@ test "both forms show a tick for just the people who are saved, whoever has left
     for rider in [bo, cy] { rider.ticks(march(1), each(:riding, :not_riding)) }
     wait(24h)
     for rider in [bo, cy] {
-      di.client.send(Server.people.set_disabled(rider.id, each(false, true)))
+      if each(false, true) { di.disables(rider) } else { di.lets_back_in(rider) }
     }
 
     ticked = css(".came label:has(:checked)")
@@ -124,7 +123,7 @@ test "a coordinator who picks Cy as the driver doesn't credit a Cy who has left"
   play(() => {
     Office { ann, cy, di, .. } = open_office()
     ann.drove(february(26), [cy])
-    di.client.send(Server.people.set_disabled(cy.id, true))
+    di.disables(cy)
     newcomer = coworker("Cyrus", 4)
     rename(newcomer.client, "Cy")
 

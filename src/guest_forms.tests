@@ -4,7 +4,6 @@ import server/scenarios { wait }
 import ./browsing { add_guests, shown_balances }
 import ./main { play }
 import ./office { Office, correct_to, office_with_guest, open_office, roster, saved_roster }
-import ./people
 import ./samples { february }
 
 with scenarios, test_tabs
@@ -178,11 +177,7 @@ test "a guest stays in sight if their host leaves or joins another trip while th
     for name in ["Bo", "Cy"] { tab.click(name) }
     add_guests(tab, "Cy")
     name = each("Cy", "Someone who has left")
-    if name == "Cy" {
-      cy.drove(february(26), [di])
-    } else {
-      di.client.send(Server.people.set_disabled(cy.id, true))
-    }
+    if name == "Cy" { cy.drove(february(26), [di]) } else { di.disables(cy) }
 
     wait(30s)
     tab.click("Untick them")

@@ -7,10 +7,7 @@ import ./balances
 import ./browsing { shown_balances }
 import ./corrections
 import ./main { play }
-import ./office {
-  Office, all_tick, correct_to, coworker, office_with_guest, open_office, roster, saved_roster,
-}
-import ./reports
+import ./office { Office, all_tick, correct_to, coworker, office_with_guest, open_office, roster, saved_roster }
 import ./samples { february, march }
 import ./trips { GuestRow }
 
@@ -126,8 +123,7 @@ test "a guest's part moves their host up the line, until the trip is removed" {
     expect tab.is_visible("Cy with Bo")
     expect tab.is_visible("Furthest behind of the riders who have enough seats.")
 
-    seen = Seen.of(saved_roster(di, february(26)))
-    di.client.send(Server.corrections.remove(february(26), 1, seen, "Snow day"))
+    di.removes(february(26))
     expect shown_balances(di) == []
     tab.reload()
     expect tab.is_visible("Bo with Cy")
@@ -168,8 +164,8 @@ test "the driver's guests are shown as hers, in a report and in a removed trip t
     }
 
     crew = "Ann, with 2 guests, drove Bo, Cy and 1 guest, and Di"
-    bo.client.send(Server.reports.send(day, 1, "It snowed"))
-    di.client.send(Server.corrections.remove(day, 1, Seen.of(saved_roster(di, day)), "Snow"))
+    bo.reports(day, "It snowed")
+    di.removes(day)
     tab.reload()
     expect tab.texts(css(".removed :is(hgroup p, .report span, .what)")) == [
       "It said that {crew}.",

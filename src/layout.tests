@@ -1,16 +1,10 @@
 // Where things are on the screen. These run in Chromium.
-import calls { Seen }
 import test_tabs { BrowserTab, css }
 import server/scenarios
 import ./browsing { add_guests }
-import ./corrections
 import ./main { play }
-import ./office {
-  Annex, Office, all_tick, coworker, office_with_guest, open_annex, open_office, rename,
-  saved_roster,
-}
+import ./office { Annex, Office, all_tick, coworker, office_with_guest, open_annex, open_office, rename }
 import ./plan
-import ./reports
 import ./samples { february, march }
 import ./state { UserName }
 
@@ -46,16 +40,14 @@ test "the longest name fits wherever it's shown" {
     rename(ann.client, name)
     ann.drove(february(26), [bo], guests: [ann.brings(2)])
     bo.drove(february(25), [ann, cy], guests: [ann.brings(12)])
-    ann.client.send(Server.reports.send(february(26), 1, "Cy came too"))
+    ann.reports(february(26), "Cy came too")
     all_tick(march(1), [ann, each(bo, di)])  // She's picked up, or it's her turn.
     all_tick(march(2), [ann, bo])
     Annex { flo, gus, .. } = open_annex()
     for day in [3, 4] { all_tick(march(day), [ann, bo, cy, di, flo, gus]) }
     ann.drove(february(24), [bo])
-    ann.client.send(Server.reports.send(february(24), 1, "It snowed"))
-    di.client.send(
-      Server.corrections.remove(february(24), 1, Seen.of(saved_roster(di, february(24))), "Snow")
-    )
+    ann.reports(february(24), "It snowed")
+    di.removes(february(24))
 
     (tab, width) = (di.client.open_tab("/"), each(390, 800, 1280))
     tab.resize(width, 800)

@@ -1,23 +1,15 @@
 // People who have left, in a trip's form.
-import calls { Seen }
 import test_tabs { BrowserTab, css }
 import server/scenarios { wait }
 import ./browsing { shown_balances }
-import ./corrections
 import ./days
 import ./main { play }
-import ./office {
-  Coworker, Office, all_tick, correct_to, coworker, id_of, open_office, roster, signed_in,
-}
+import ./office { Office, all_tick, correct_to, coworker, open_office, roster, the_admin }
 import ./people
 import ./samples { february, march }
 import ./trips
 
 with scenarios, test_tabs
-
-fn disable(leaver: Coworker) {
-  signed_in("admin").send(Server.people.set_disabled(leaver.id, true))
-}
 
 // The ticks that can be seen without opening anything, with the driver's.
 fn ticks_in_sight(tab: BrowserTab) -> List<Text> { tab.texts(css(".came label:has(:checked)")) }
@@ -25,7 +17,7 @@ fn ticks_in_sight(tab: BrowserTab) -> List<Text> { tab.texts(css(".came label:ha
 test "a coordinator records a leaver's first ride, and moves it to another day" {
   play(() => {
     Office { ann, cy, di, .. } = open_office()
-    di.client.send(Server.people.set_disabled(cy.id, true))
+    di.disables(cy)
     expect not di.client.open_tab("/balances").screen().contains("Cy")
     anns = ann.client.open_tab("/days/2027-02-26")
     expect anns.texts(css(".came label")) == ["Admin", "Ann", "Bo", "Di"]
@@ -60,9 +52,8 @@ test "corrections put on someone whose invitation was withdrawn, and put a leave
   play(() => {
     Office { ann, cy, di, .. } = open_office()
     ann.drove(february(26), [cy])
-    di.client.send(Server.people.set_disabled(cy.id, true))
-    di.client.send(Server.people.invite("Eve", "Eve@example.com", :member))
-    di.client.send(Server.people.withdraw(id_of(di.client, "Eve")))
+    di.disables(cy)
+    di.client.send(Server.people.withdraw(di.invites("Eve")))
 
     tab = di.client.open_tab("/days/2027-02-26")
     correct_by_pressing(tab, ["Eve (has left)", "Cy (has left)"])
@@ -80,7 +71,7 @@ test "someone who leaves while they're ticked in a coordinator's form stays in s
     tab = di.client.open_tab("/days/2027-02-26")
     tab.type("Who drove", "Ann")
     for name in ["Bo", "Cy"] { tab.click(name) }
-    disable(cy)
+    the_admin().disables(cy)
     wait(5s)
     expect ticks_in_sight(tab) == ["Ann", "Bo", "Cy (has left)"]
     expect not tab.is_visible("Untick them")
@@ -94,7 +85,7 @@ test "someone who has left stays in sight, ticked, when another car is recorded"
     (Office { ann, bo, cy, di }, ed) = (open_office(), coworker("Ed", 2))
     all_tick(march(1), [ed, ann, cy, di])
     wait(24h)
-    disable(cy)
+    di.disables(cy)
 
     tab = ed.client.open_tab("/days/2027-03-01")
     expect ticks_in_sight(tab) == ["Ann", "Cy (has left)", "Di", "Ed"]
@@ -114,7 +105,7 @@ test "a box comes out of the fold with the focus when it's ticked, until the for
   play(() => {
     Office { ann, cy, di, .. } = open_office()
     ann.drove(february(25), [cy])
-    disable(cy)
+    di.disables(cy)
 
     tab = di.client.open_tab("/days/2027-02-26")
     for step in ["People who have left", "Cy (has left)"] { tab.click(step) }
@@ -160,11 +151,11 @@ test "no tick is ever out of sight, and a form saves just those that it shows" (
   set_time_limit(5m)
   play(() => {
     (Office { ann, bo, cy, di }, ed, day) = (open_office(), coworker("Ed", 2), march(1))
-    (riders, admin) = ([cy, coworker("Flo", 0), coworker("Gus", 0)], signed_in("admin"))
+    (riders, admin) = ([cy, coworker("Flo", 0), coworker("Gus", 0)], the_admin())
     ann.drove(february(26), [riders[1]])
     all_tick(day, [ed, ann, cy, di])
     wait(24h)
-    for leaver in riders[..2] { disable(leaver) }
+    for leaver in riders[..2] { admin.disables(leaver) }
     if form is :correction { ed.drove(day, [cy, di]) }
 
     tab = (if form is :members { ed } else { di }).client.open_tab("/days/{day}")
@@ -172,8 +163,8 @@ test "no tick is ever out of sight, and a form saves just those that it shows" (
     within = if form is :correction { "dialog" } else { "form.card" }
     ticks = css("{within} .came label:has(:checked)")
     for step in steps {
-      saved = admin.send(Server.days.get(day)).day.trips
-      accounts = admin.send(Server.people.list())
+      saved = admin.client.send(Server.days.get(day)).day.trips
+      accounts = admin.client.send(Server.people.list())
       account_of = riders.map(rider => accounts.first_where(it => it.id == rider.id) else never)
       match step {
         :press_box(who) => {
@@ -193,16 +184,16 @@ test "no tick is ever out of sight, and a form saves just those that it shows" (
           open_form(tab, form)
         }
         :leave_or_return(who) => {
-          account = account_of[Int(who)]
-          admin.send(Server.people.set_disabled(account.id, not account.is_disabled))
+          (rider, has_left) = (riders[Int(who)], account_of[Int(who)].is_disabled)
+          if has_left { admin.lets_back_in(rider) } else { admin.disables(rider) }
         }
         :other_car_comes_or_goes(with_them) => {
           if saved.first_where(it => it.roster.driver == ann.id) is some(trip) {
-            admin.send(Server.corrections.remove(day, trip.number, Seen.of(trip.roster), "Snow"))
+            admin.removes(day, number: trip.number)
           } else {
             extra = riders.filter(it => with_them is some(who) and it.id == riders[Int(who)].id)
             free = extra.filter(it => not saved.any(trip => trip.roster.came.has(it.id)))
-            admin.send(Server.trips.record(day, roster(ann, [bo] + free)))
+            admin.client.send(Server.trips.record(day, roster(ann, [bo] + free)))
           }
         }
         :other_correction(who) => {
@@ -217,10 +208,10 @@ test "no tick is ever out of sight, and a form saves just those that it shows" (
       expect tab.texts(ticks).size == tab.count(ticks)
     }
 
-    (before, in_sight) = (admin.send(Server.days.get(day)).day.trips, tab.texts(ticks))
+    (before, in_sight) = (admin.client.send(Server.days.get(day)).day.trips, tab.texts(ticks))
     if form is :correction { tab.type("What was wrong", "A mistake") }
     tab.click(css("{within} button.primary"))
-    for trip in admin.send(Server.days.get(day)).day.trips.filter(it => not before.has(it)) {
+    for trip in admin.client.send(Server.days.get(day)).day.trips.filter(it => not before.has(it)) {
       expect ([trip.summary.driver] + trip.summary.passengers).map(it => it.name).sorted()
         == in_sight
     }

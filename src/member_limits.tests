@@ -5,7 +5,6 @@ import server/scenarios { wait }
 import ./browsing { shown_balances }
 import ./main { play }
 import ./office { Office, all_tick, change_settings, correct_to, coworker, open_office, roster }
-import ./people
 import ./reports
 import ./samples { february, march }
 import ./trips
@@ -83,7 +82,7 @@ test "a member's record is refused if it has someone who left while the form was
     Office { ann, bo, cy, di } = open_office()
     tab = ann.client.open_tab("/days/2027-03-01")
     for name in ["Bo", "Cy"] { tab.click(name) }
-    di.client.send(Server.people.set_disabled(cy.id, true))
+    di.disables(cy)
     wait(each(0s, 5s))  // The page may have heard by now.
     tab.click("Save trip")
     expect tab.has_text(css("form"), cy_has_left)
@@ -104,7 +103,7 @@ test "a member's record is refused if someone on it leaves while it's on its way
     tab = ann.client.open_tab("/days/2027-03-01")
     tab.set_network(:late_request(2s))
     tab.click("Save trip")
-    di.client.send(Server.people.set_disabled(cy.id, true))
+    di.disables(cy)
     wait(10s)
     expect tab.has_text(css("form"), cy_has_left) and shown_balances(di).is_empty()
   })
@@ -116,7 +115,7 @@ test "a member's open form says that someone who is ticked has left, and can unt
     tab = coworker("Ed", 5).client.open_tab("/days/2027-03-01")
     for name in ["Bo", "Cy"] { tab.click(name) }
     expect not tab.is_visible("Untick them")
-    di.client.send(Server.people.set_disabled(cy.id, true))
+    di.disables(cy)
     wait(5s)
     tab.click("Untick them")
     tab.click("Save trip")
@@ -127,10 +126,10 @@ test "a member's open form says that someone who is ticked has left, and can unt
 test "the refusal names each person that it's about, and no longer one who is let back in" {
   play(() => {
     Office { ann, bo, cy, di } = open_office()
-    for leaver in [bo, cy] { di.client.send(Server.people.set_disabled(leaver.id, true)) }
+    for leaver in [bo, cy] { di.disables(leaver) }
     expect ann.drove(march(1), [cy, di, bo, cy]) fails e
       and e.message.starts_with("Bo and Cy have left the carpool and have no tick")
-    di.client.send(Server.people.set_disabled(bo.id, false))
+    di.lets_back_in(bo)
     expect ann.drove(march(1), [bo, cy]) fails e and e.message == cy_has_left
     ann.drove(march(1), [bo])
     expect ann.drove(march(1), [cy]) fails e and e.message.starts_with("Ann has already recorded")
@@ -142,7 +141,7 @@ test "a member includes someone who has left only on a day whose tick still stan
     Office { ann, cy, di, .. } = open_office()
     for day in [1, 2] { all_tick(march(day), [ann, cy]) }
     wait(24h)
-    di.client.send(Server.people.set_disabled(cy.id, true))
+    di.disables(cy)
 
     tab = ann.client.open_tab("/days/2027-03-01")
     expect tab.is_visible("Cy (has left)") and tab.is_checked("Cy (has left)")
@@ -157,7 +156,7 @@ test "only a coordinator's forms offer someone who has left and has no tick" {
     Office { ann, bo, cy, di } = open_office()
     ann.drove(february(25), [cy])
     ann.drove(february(26), [bo])
-    di.client.send(Server.people.set_disabled(cy.id, true))
+    di.disables(cy)
     anns = ann.client.open_tab("/days/2027-03-01")
     expect not anns.screen().contains("Cy") and not anns.is_visible("People who have left")
 

@@ -1,21 +1,20 @@
 // The people in the scenes, and the calls that they make without opening the page. A scene starts
 // on Monday, March 1, 2027.
-import calls { Edit }
+import calls { Edit, Seen }
 import time { Date }
-import server/scenarios {
-  Checkpoint, TestClient, anonymous, as_user, becomes_true, checkpoint, last_as_reply,
-}
+import server/scenarios { Checkpoint, TestClient, anonymous, as_user, becomes_true, checkpoint, last_as_reply }
 import ./account
 import ./corrections
 import ./days
 import ./people
 import ./pool { Details }
 import ./profile { Profile }
+import ./reports
 import ./reset
 import ./rides { Tick }
 import ./roles { Role }
 import ./samples { february }
-import ./state { Seats, UserName }
+import ./state { Explanation, Seats, UserName }
 import ./trips { GuestRow, Roster, TypedGuests }
 
 // ## The office
@@ -64,6 +63,12 @@ pub fn coworker(name: Str, seats: Seats, role: Role = :member) -> Coworker {
   Coworker { client, id }
 }
 
+// The settings in `play` add this account.
+pub fn the_admin() -> Coworker {
+  client = signed_in("admin")
+  Coworker { client, id: id_of(client, "admin") }
+}
+
 // ## Ticks and trips
 
 pub fn roster(driver: Coworker, came: [Coworker], guests: List<GuestRow> = []) -> Roster {
@@ -94,9 +99,31 @@ pub fn correct_to(coordinator: Coworker, day: Date, changed: Roster, number: Int
   _ = coordinator.client.send(Server.corrections.correct(day, number, change, "A mistake"))
 }
 
+pub fn Coworker.removes(self, day: Date, number: Int = 1) {
+  seen = Seen.of(saved_roster(self, day, number: number))
+  @client.send(Server.corrections.remove(day, number, seen, "Snow day"))
+}
+
+pub fn Coworker.reports(self, day: Date, text: Explanation, number: Int = 1) {
+  @client.send(Server.reports.send(day, number, text))
+}
+
 // ## Accounts and settings
 
-// The settings in `play` add an admin, who is `signed_in("admin")`.
+pub fn Coworker.disables(self, leaver: Coworker) {
+  @client.send(Server.people.set_disabled(leaver.id, true))
+}
+
+pub fn Coworker.lets_back_in(self, leaver: Coworker) {
+  @client.send(Server.people.set_disabled(leaver.id, false))
+}
+
+// Returns the id of the new account, whose invitation is still pending.
+pub fn Coworker.invites(self, name: UserName) -> Text {
+  @client.send(Server.people.invite(name, "{name}@example.com", :member))
+  id_of(@client, name)
+}
+
 pub fn signed_in(name: Str) -> TestClient {
   signing_in = Server.account.sign_in("{name}@example.com", "a-password")
   as_user(name).with_login(anonymous().post_call(signing_in))

@@ -1,12 +1,8 @@
 import test_tabs
 import server/scenarios { anonymous, checkpoint, kill, start, wait }
 import ./main { play }
-import ./office {
-  Office, all_tick, correct_to, coworker, id_of, invited, mailed_code, open_office, roster,
-  signed_in,
-}
+import ./office { Office, all_tick, correct_to, coworker, id_of, invited, mailed_code, open_office, roster, signed_in, the_admin }
 import ./people
-import ./reports
 import ./reset
 import ./samples { february, march }
 
@@ -74,9 +70,9 @@ test "wherever someone who has left is named, it says so" with scenarios, test_t
     leaver.drove(february(25), [ann])
     ann.drove(february(26), [bo])
     correct_to(leaver, february(26), roster(ann, [leaver]))
-    leaver.client.send(Server.reports.send(february(25), 1, "Wrong day"))
+    leaver.reports(february(25), "Wrong day")
     wait(24h)
-    signed_in("admin").send(Server.people.set_disabled(leaver.id, true))
+    the_admin().disables(leaver)
 
     addresses: List<Text> = [
       "/",

@@ -1,9 +1,6 @@
 import server/scenarios { wait }
 import ./main { play }
-import ./office {
-  Annex, Coworker, Office, all_tick, change_settings, open_annex, open_office, set_seats,
-}
-import ./people
+import ./office { Annex, Coworker, Office, all_tick, change_settings, open_annex, open_office, set_seats }
 import ./samples { february, march }
 
 fn days_for(viewer: Coworker, containing: Date? = none) -> List<Day> {
@@ -62,7 +59,7 @@ test "nobody is suggested who has too few seats, has left their car at home, or 
     set_seats(cy.client, 3)
     expect suggestions(di) == ["Cy", "Cy (Bo)", "Cy"]
 
-    di.client.send(Server.people.set_disabled(cy.id, true))
+    di.disables(cy)
     expect days_for(di).map(day => day.waiting.size) == [1, 2, 2, 0, 0]
     expect suggestions(di) == ["Bo", "Ann"]
   })
@@ -177,7 +174,7 @@ test "someone who leaves keeps their past ticks, and nobody is reminded of their
     Office { ann, bo, di, .. } = open_office()
     for date in [1, 2] { all_tick(march(date), [ann, bo]) }
     wait(24h)
-    di.client.send(Server.people.set_disabled(bo.id, true))
+    di.disables(bo)
     wait(24h)
     expect days_for(ann).map(day => day.waiting.size) == [2, 1, 0, 0, 0]
     expect reminders(ann) == [1]
@@ -190,7 +187,7 @@ test "someone who has left doesn't need a seat when a new time zone brings yeste
     Office { bo, cy, di, .. } = open_office()
     all_tick(march(1), [bo, cy, di])
     wait(16h)  // It's Tuesday in UTC, and Monday afternoon in Honolulu.
-    di.client.send(Server.people.set_disabled(bo.id, true))
+    di.disables(bo)
     change_settings(di.client, time_zone: "Pacific/Honolulu")
     expect suggestions(di) == ["Cy"]
     expect days_for(di)[0].waiting.map(rider => rider.name) == ["Cy", "Di"]

@@ -32,10 +32,9 @@ test "nobody gets a coworker's name, whether by renaming, being invited or comin
     expect di.client.send(Server.people.invite("Ann", "other@example.com", :member)) fails e
       and e.message.starts_with("Someone else here is called")
 
-    di.client.send(Server.people.set_disabled(ann.id, true))
+    di.disables(ann)
     _ = bo.client.send(renaming)
-    expect di.client.send(Server.people.set_disabled(ann.id, false)) fails e
-      and e.message.starts_with("Someone else here is called")
+    expect di.lets_back_in(ann) fails e and e.message.starts_with("Someone else here is called")
   })
 }
 

@@ -1,8 +1,7 @@
 import test_tabs { css }
 import server/scenarios { becomes_true }
-import ./corrections
 import ./main { play }
-import ./office { Office, correct_to, office_with_trips, roster, saved_roster }
+import ./office { Office, correct_to, office_with_trips, roster }
 import ./samples { february }
 
 with scenarios
@@ -31,7 +30,7 @@ test "a member reports a mistake, and a coordinator sees it and settles it" with
 test "another member can't read or close a report, but its author can withdraw it" {
   play(() => {
     Office { ann, cy, di, .. } = office_with_trips()
-    cy.client.send(Server.reports.send(february(26), 1, "I was ill"))
+    cy.reports(february(26), "I was ill")
     closing = Server.reports.close(calls.Seen.of(cy.client.send(Server.reports.list())[0].report))
     expect ann.client.send(Server.reports.list()).is_empty()
     expect ann.client.send(closing) fails e and e.kind is :not_found
@@ -54,14 +53,14 @@ test "a report needs a trip, and each member has one open report for it" {
 test "a report stays with its trip when that's corrected or removed" with test_tabs {
   play(() => {
     (Office { ann, bo, cy, di }, day) = (office_with_trips(), february(26))
-    cy.client.send(Server.reports.send(day, 1, "Bo drove"))
+    cy.reports(day, "Bo drove")
     first_seen = calls.Seen.of(di.client.send(Server.reports.list())[0].report)
     correct_to(di, day, roster(bo, [cy]))
     tab = cy.client.open_tab("/days/2027-02-26")
     expect tab.texts(css(".trip .report span"))
       == ["You reported a trip on Friday, Feb 26 (Bo drove Cy): Bo drove"]
 
-    di.client.send(Server.corrections.remove(day, 1, calls.Seen.of(saved_roster(di, day)), "Snow"))
+    di.removes(day)
     ann.drove(day, [cy])
     tab.reload()
     expect tab.texts(css(".removed .report span"))

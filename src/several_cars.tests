@@ -1,14 +1,10 @@
 // Days on which no car holds everyone, through the page.
-import calls
 import test_tabs { BrowserTab, css }
 import server/scenarios { wait }
 import ./browsing { shown_balances }
 import ./corrections
 import ./main { play }
-import ./office {
-  Annex, Coworker, Office, all_tick, correct_to, coworker, open_annex, open_office, roster,
-  saved_roster, set_seats,
-}
+import ./office { Annex, Coworker, Office, all_tick, correct_to, coworker, open_annex, open_office, roster, set_seats }
 import ./samples { february, march }
 
 with scenarios, test_tabs
@@ -192,11 +188,7 @@ test "changing one trip leaves the open forms of the others as they are" {
     recording.click("Hal")
 
     correct_to(clerk, day, roster(cy, [ann, gus]))
-    if each(false, true) {
-      clerk.client.send(
-        Server.corrections.remove(day, 1, calls.Seen.of(saved_roster(di, day)), "Snow")
-      )
-    }
+    if each(false, true) { clerk.removes(day) }
 
     wait(each(0s, 30s))
     (tab, button, effects) = each(

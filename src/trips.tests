@@ -3,10 +3,7 @@ import test_tabs { BrowserTab, css, open_blank_tab }
 import server/scenarios { anonymous, becomes_true, wait }
 import ./browsing { shown_balances, sign_in_by_form }
 import ./main { play }
-import ./office {
-  Annex, Office, change_settings, office_with_trips, open_annex, open_office, roster,
-}
-import ./people
+import ./office { Annex, Office, change_settings, office_with_trips, open_annex, open_office, roster }
 import ./samples { february, march }
 import ./state { Person }
 
@@ -32,7 +29,7 @@ test "a refusal names everyone in common and who recorded them, ahead of a membe
     with scenarios {
   play(() => {
     (Office { ann, bo, cy, di }, Annex { ed, flo, gus, hal }) = (open_office(), open_annex())
-    di.client.send(Server.people.set_disabled(hal.id, true))
+    di.disables(hal)
     di.client.send(Server.trips.record(february(1), roster(ann, [cy, gus])))
     expect ed.drove(february(1), [gus, hal]) fails e and e.message.starts_with("Di has already")
     expect ed.drove(february(1), [flo]) fails e and e.message == too_old_message

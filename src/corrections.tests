@@ -2,9 +2,12 @@ import tasks
 import test_tabs { css }
 import server/scenarios { wait }
 import ./balances
-import ./browsing { shown_balances }
+import ./browsing { confirm_removal, open_day, save_correction, shown_aboard, shown_balances }
 import ./main { play }
-import ./office { Annex, Coworker, Office, correct_to, coworker, office_with_trips, open_annex, open_office, roster, saved_roster }
+import ./office {
+  Annex, Coworker, Office, correct_to, coworker, office_with_trips, open_annex, open_office, roster,
+  saved_roster,
+}
 import ./samples { february }
 import ./trips
 
@@ -108,7 +111,7 @@ test "each of a day's trips keeps its own corrections and reports" with test_tab
     day = february(26)
     ann.drove(day, [cy, ed])
     bo.drove(day, [flo])
-    eds = ed.client.open_tab("/days/2027-02-26")
+    eds = open_day(ed, february(26))
     for (driver, text) in [("Ann", "I wasn't in it"), ("Bo", "I was in it")] {
       eds.click(css(`.trip[aria-label^="` + driver + `"] button`))
       eds.type("What's wrong", text)
@@ -140,8 +143,7 @@ test "each of a day's trips keeps its own corrections and reports" with test_tab
 
     tab.click(css(`[aria-label="Bo's trip"] button`, text: "Remove this trip"))
     expect tab.is_visible("Bo drove Ed and Flo.")
-    tab.type("What was wrong", "Wrong day")
-    tab.click("Remove")
+    confirm_removal(tab)
     expect shown_balances(di) == ["Ann −0.50", "Cy +0.50"]
 
     bo.drove(day, [gus])
@@ -156,24 +158,21 @@ test "each of a day's trips keeps its own corrections and reports" with test_tab
 test "a coordinator corrects and removes a trip, and members see its history" with test_tabs {
   play(() => {
     Office { ann, bo, cy, di } = office_with_trips()
-    tab = di.client.open_tab("/days/2027-02-26")
+    tab = open_day(di, february(26))
     tab.click("Correct this trip")
     tab.type("Who drove", "Bo")
     tab.click("Cy")
-    tab.type("What was wrong", " ")
-    tab.click("Save correction")
+    save_correction(tab, reason: " ")
     expect tab.is_visible("Say what was wrong, in up to 300 characters.")
-    tab.type("What was wrong", "Cy was ill")
-    tab.click("Save correction")
-    expect tab.texts(css(".aboard .name")) == ["Bo", "Ann", "Di"]
+    save_correction(tab, reason: "Cy was ill")
+    expect shown_aboard(tab) == ["Bo", "Ann", "Di"]
     expect tab.texts(css(".aboard .amount")) == ["+0.67", "−0.33", "−0.33"]
 
     tab.click("Remove this trip")
-    tab.type("What was wrong", "Wrong day")
-    tab.click("Remove")
+    confirm_removal(tab, reason: "Wrong day")
     cy.drove(february(26), [bo])
 
-    anns = ann.client.open_tab("/days/2027-02-26")
+    anns = open_day(ann, february(26))
     expect anns.texts(css(".removed .history .what")) == [
       "Ann recorded that Ann drove Bo, Cy, and Di.",
       "Di corrected it: Bo drove Ann and Di.",
@@ -188,7 +187,7 @@ test "a coordinator corrects and removes a trip, and members see its history" wi
 test "a form that was opened before someone else's correction doesn't undo it" with test_tabs {
   play(() => {
     Office { bo, cy, di, .. } = office_with_trips()
-    tab = di.client.open_tab("/days/2027-02-26")
+    tab = open_day(di, february(26))
     tab.click("Correct this trip")
     tab.click("Cy")
     tab.type("What was wrong", "Cy was ill")
@@ -204,15 +203,14 @@ test "a trip that's corrected while someone types their reason for removing it i
     with test_tabs {
   play(() => {
     Office { bo, cy, di, .. } = office_with_trips()
-    tab = di.client.open_tab("/days/2027-02-26")
+    tab = open_day(di, february(26))
     tab.click("Remove this trip")
     correct_to(coworker("Ed", 0, :coordinator), february(26), roster(bo, [cy]))
 
     // The server refuses it, or the page does once the change has reached it.
     (delay, refusal) = each((0s, "since you saw it"), (30s, "since you opened it"))
     wait(delay)
-    tab.type("What was wrong", "Ann was ill")
-    tab.click("Remove")
+    confirm_removal(tab, reason: "Ann was ill")
     expect tab.has_text(css("dialog"), "this has changed {refusal}")
     expect saved_roster(di, february(26)).driver == bo.id
   })

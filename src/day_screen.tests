@@ -1,5 +1,6 @@
 import test_tabs { css }
 import server/scenarios { becomes_true, wait }
+import ./browsing { open_day, shown_aboard, ticks_in_sight }
 import ./main { play }
 import ./office { Office, all_tick, coworker, open_office, rename, saved_roster }
 import ./samples { february, march }
@@ -43,14 +44,14 @@ test "the driver starts from the ticks, and records who really came" {
     tab.click("Di")
     expect tab.is_visible("With 3 aboard, each owes 1/3 of the trip, and Cy earns all of it.")
     tab.click("Save trip")
-    expect tab.texts(css(".aboard .name")) == ["Cy", "Ann", "Di"]
+    expect shown_aboard(tab) == ["Cy", "Ann", "Di"]
     expect tab.texts(css(".aboard .amount")) == ["+0.67", "−0.33", "−0.33"]
   })
 }
 
 test "a trip with no passengers is refused in plain words" {
   play(() => {
-    tab = open_office().ann.client.open_tab("/days/2027-03-01")
+    tab = open_day(open_office().ann, march(1))
     tab.click("Save trip")
     expect tab.has_text(css("form"), "Tick from 1 to 14 people besides the driver.")
   })
@@ -60,7 +61,7 @@ test "of two drivers who both press Save, the later one is told, and sees the sa
   play(() => {
     Office { ann, bo, .. } = open_office()
     all_tick(march(1), [ann, bo])
-    (anns, bos) = (ann.client.open_tab("/days/2027-03-01"), bo.client.open_tab("/days/2027-03-01"))
+    (anns, bos) = (open_day(ann, march(1)), open_day(bo, march(1)))
     anns.set_network(:late_request(2s))
     anns.click("Save trip")
     bos.click("Save trip")
@@ -71,7 +72,7 @@ test "of two drivers who both press Save, the later one is told, and sees the sa
 
 test "a driver whose request or reply is lost isn't told that someone got there first" {
   play(() => {
-    tab = open_office().ann.client.open_tab("/days/2027-03-01")
+    tab = open_day(open_office().ann, march(1))
     tab.click("Bo")
     tab.set_network(each(:lost_request(1), :lost_reply(1), :repeat(1s)))
     tab.click("Save trip")
@@ -88,12 +89,12 @@ test "a rider who has since left isn't put on the trip out of the driver's sight
     wait(24h)
     di.disables(cy)
 
-    tab = ann.client.open_tab("/days/2027-03-01")
+    tab = open_day(ann, march(1))
     cys_box = css(".came label", showing: "Cy")
     expect tab.is_visible(cys_box)
     tab.click(cys_box)
     tab.click("Save trip")
-    expect tab.texts(css(".aboard .name")) == ["Ann", "Bo"]
+    expect shown_aboard(tab) == ["Ann", "Bo"]
   })
 }
 
@@ -107,15 +108,14 @@ test "both forms show a tick for just the people who are saved, whoever has left
       if each(false, true) { di.disables(rider) } else { di.lets_back_in(rider) }
     }
 
-    ticked = css(".came label:has(:checked)")
-    anns = ann.client.open_tab("/days/2027-03-01")
-    recording = anns.texts(ticked)
+    anns = open_day(ann, march(1))
+    recording = ticks_in_sight(anns)
     anns.click("Save trip")
 
-    dis = di.client.open_tab("/days/2027-03-01")
-    saved = dis.texts(css(".aboard .name"))
+    dis = open_day(di, march(1))
+    saved = shown_aboard(dis)
     dis.click("Correct this trip")
-    expect recording == saved and dis.texts(ticked) == saved
+    expect recording == saved and ticks_in_sight(dis) == saved
   })
 }
 
@@ -127,7 +127,7 @@ test "a coordinator who picks Cy as the driver doesn't credit a Cy who has left"
     newcomer = coworker("Cyrus", 4)
     rename(newcomer.client, "Cy")
 
-    tab = di.client.open_tab("/days/2027-03-01")
+    tab = open_day(di, march(1))
     tab.type("Who drove", "Cy")
     tab.click("Ann")
     tab.click("Save trip")
@@ -144,10 +144,10 @@ test "a coordinator who follows the reminder of other people's trip is asked who
     tab = ed.client.open_tab("/")
     tab.click("Monday, Mar 1")
     tab.click("Save trip")
-    expect tab.texts(css(".aboard .name")) == []
+    expect shown_aboard(tab) == []
     tab.type("Who drove", "Bo")
     tab.click("Save trip")
-    expect tab.texts(css(".aboard .name")) == ["Bo", "Ann"]
+    expect shown_aboard(tab) == ["Bo", "Ann"]
   })
 }
 
@@ -159,9 +159,9 @@ test "a form that's saved as it comes records just those who ticked, whoever ope
     if is_riding { ed.ticks(march(1)) }
     wait(each(0h, 24h))
 
-    tab = ed.client.open_tab("/days/2027-03-01")
+    tab = open_day(ed, march(1))
     tab.click("Save trip")
     aboard: List<Text> = if is_riding { ["Ed", "Ann", "Bo"] } else { [] }
-    expect tab.texts(css(".aboard .name")) == aboard
+    expect shown_aboard(tab) == aboard
   })
 }

@@ -1,19 +1,19 @@
 // Adding and correcting a trip's guests, through the page.
-import test_tabs { BrowserTab, css }
+import test_tabs { css }
 import server/scenarios { wait }
-import ./browsing { add_guests, shown_balances }
+import ./browsing { add_guests, open_day, press_box, save_correction, shown_aboard, shown_balances }
 import ./main { play }
 import ./office { Office, correct_to, office_with_guest, open_office, roster, saved_roster }
 import ./samples { february }
 
 with scenarios, test_tabs
 
-const day = "/days/2027-02-26"
+const day = february(26)
 
 test "a form begins with no guests, and counts one as soon as they're added" {
   play(() => {
     ann = open_office().ann
-    tab = ann.client.open_tab(day)
+    tab = open_day(ann, day)
     expect tab.count(css(".host")) == 0
     for step in ["Bo", "Cy", "Add a guest"] { tab.click(step) }
     expect tab.texts(css(".host option")) == ["Choose…", "Ann", "Bo", "Cy"]
@@ -25,7 +25,7 @@ test "a form begins with no guests, and counts one as soon as they're added" {
     expect tab.is_visible("With 4 aboard, each owes 1/4 of the trip, and Ann earns all of it.")
     expect tab.count(css(".alert")) == 0
     tab.click("Save trip")
-    expect tab.texts(css(".aboard .name")) == ["Ann", "Bo", "Cy and 1 guest"]
+    expect shown_aboard(tab) == ["Ann", "Bo", "Cy and 1 guest"]
     expect shown_balances(ann) == ["Ann +0.75", "Bo −0.25", "Cy −0.50"]
   })
 }
@@ -33,7 +33,7 @@ test "a form begins with no guests, and counts one as soon as they're added" {
 test "a coordinator adds the driver's guests one by one, and her next form has none" {
   play(() => {
     di = open_office().di
-    tab = di.client.open_tab(day)
+    tab = open_day(di, day)
     tab.type("Who drove", "Ann")
     tab.click("Bo")
     for _ in 0..2 { add_guests(tab, "Ann") }
@@ -46,7 +46,7 @@ test "a coordinator adds the driver's guests one by one, and her next form has n
 test "guests count toward the warning about seats" {
   play(() => {
     cy = open_office().cy
-    tab = cy.client.open_tab(day)
+    tab = open_day(cy, day)
     tab.click("Bo")
     expect tab.count(css(".alert")) == 0
     add_guests(tab, "Bo")
@@ -59,7 +59,7 @@ test "guests count toward the warning about seats" {
 test "a form is refused with only a guest, or with a number of guests that can't be" {
   play(() => {
     ann = open_office().ann
-    tab = ann.client.open_tab(day)
+    tab = open_day(ann, day)
     add_guests(tab, "Ann")
     expect not tab.has_text(css("form"), "each owes")
     tab.click("Save trip")
@@ -81,15 +81,10 @@ test "a form is refused with only a guest, or with a number of guests that can't
   })
 }
 
-fn save_correction(tab: BrowserTab) {
-  tab.type("What was wrong", "A mistake")
-  tab.click("Save correction")
-}
-
 test "corrections move a guest, leave them alone and take them off, and a stale one is refused" {
   play(() => {
     di = office_with_guest().di
-    (tab, stale) = (di.client.open_tab(day), di.client.open_tab(day))
+    (tab, stale) = (open_day(di, day), open_day(di, day))
     stale.click("Correct this trip")
     tab.click("Correct this trip")
     tab.type(css("dialog .host select"), "Bo")
@@ -123,11 +118,11 @@ test "corrections move a guest, leave them alone and take them off, and a stale 
 test "after a refusal as out of date, a coordinator chooses whose guests to keep, and never both" {
   play(() => {
     Office { ann, bo, cy, di } = office_with_guest()
-    tab = di.client.open_tab(day)
+    tab = open_day(di, day)
     tab.click("Correct this trip")
     tab.type("Whose guest", "Ann")
-    tab.click(css("dialog .came label", text: "Di"))
-    correct_to(di, february(26), roster(ann, [bo, cy], guests: [bo.brings(1)]))
+    press_box(tab, "Di", within: "dialog")
+    correct_to(di, day, roster(ann, [bo, cy], guests: [bo.brings(1)]))
     wait(each(0s, 30s))
     save_correction(tab)
 
@@ -135,7 +130,7 @@ test "after a refusal as out of date, a coordinator chooses whose guests to keep
     tab.click(choice)
     tab.click("Save correction")
     host = if choice == "Keep mine" { ann } else { bo }
-    expect saved_roster(di, february(26)).guests == [host.brings(1)]
+    expect saved_roster(di, day).guests == [host.brings(1)]
     expect tab.count(css(".aboard .name")) == 4
   })
 }
@@ -143,24 +138,24 @@ test "after a refusal as out of date, a coordinator chooses whose guests to keep
 test "a form that doesn't touch the guests doesn't undo someone else's change to them" {
   play(() => {
     Office { ann, bo, cy, di } = office_with_guest()
-    tab = di.client.open_tab(day)
+    tab = open_day(di, day)
     tab.click("Correct this trip")
-    correct_to(di, february(26), roster(ann, [bo, cy], guests: [bo.brings(1)]))
+    correct_to(di, day, roster(ann, [bo, cy], guests: [bo.brings(1)]))
     wait(each(0s, 30s))
-    tab.click(css("dialog .came label", text: "Di"))
+    press_box(tab, "Di", within: "dialog")
     save_correction(tab)
     expect tab.has_text(css("dialog"), "this has changed since you saw it")
     tab.click("Save correction")
-    expect tab.texts(css(".aboard .name")) == ["Ann", "Bo and 1 guest", "Cy", "Di"]
+    expect shown_aboard(tab) == ["Ann", "Bo and 1 guest", "Cy", "Di"]
   })
 }
 
 test "unticking a host doesn't drop their guest, or charge someone who wasn't aboard" {
   play(() => {
     di = office_with_guest().di
-    tab = di.client.open_tab(day)
+    tab = open_day(di, day)
     tab.click("Correct this trip")
-    tab.click(css("dialog .came label", text: "Cy"))
+    press_box(tab, "Cy", within: "dialog")
     expect tab.is_visible("Cy isn't aboard. Choose another host for these guests, or remove them.")
     save_correction(tab)
     expect tab.has_text(css("dialog"), "A guest's host has to be aboard.")
@@ -173,11 +168,11 @@ test "unticking a host doesn't drop their guest, or charge someone who wasn't ab
 test "a guest stays in sight if their host leaves or joins another trip while the form is open" {
   play(() => {
     Office { ann, bo, cy, di } = open_office()
-    tab = ann.client.open_tab(day)
+    tab = open_day(ann, day)
     for name in ["Bo", "Cy"] { tab.click(name) }
     add_guests(tab, "Cy")
     name = each("Cy", "Someone who has left")
-    if name == "Cy" { cy.drove(february(26), [di]) } else { di.disables(cy) }
+    if name == "Cy" { cy.drove(day, [di]) } else { di.disables(cy) }
 
     wait(30s)
     tab.click("Untick them")
@@ -190,12 +185,12 @@ test "a guest stays in sight if their host leaves or joins another trip while th
 
 test "a double click removes just one host's guests" {
   play(() => {
-    tab = open_office().ann.client.open_tab(day)
+    tab = open_day(open_office().ann, day)
     tab.click("Bo")
     add_guests(tab, "Ann")
     add_guests(tab, "Bo", count: "2")
     tab.double_click(css(".host:nth-child(1 of .host) button"))
     tab.click("Save trip")
-    expect tab.texts(css(".aboard .name")) == ["Ann", "Bo and 2 guests"]
+    expect shown_aboard(tab) == ["Ann", "Bo and 2 guests"]
   })
 }

@@ -4,10 +4,12 @@ import tasks
 import test_tabs { css }
 import server/scenarios { kill, start }
 import ./balances
-import ./browsing { shown_balances }
+import ./browsing { open_day, shown_aboard, shown_balances }
 import ./corrections
 import ./main { play }
-import ./office { Office, all_tick, correct_to, coworker, office_with_guest, open_office, roster, saved_roster }
+import ./office {
+  Office, all_tick, correct_to, coworker, office_with_guest, open_office, roster, saved_roster,
+}
 import ./samples { february, march }
 import ./trips { GuestRow }
 
@@ -119,7 +121,7 @@ test "a guest's part moves their host up the line, until the trip is removed" {
   play(() => {
     Office { bo, cy, di, .. } = office_with_guest()
     all_tick(march(2), [bo, cy])
-    tab = di.client.open_tab("/days/2027-03-02")
+    tab = open_day(di, march(2))
     expect tab.is_visible("Cy with Bo")
     expect tab.is_visible("Furthest behind of the riders who have enough seats.")
 
@@ -134,9 +136,9 @@ test "a guest's part moves their host up the line, until the trip is removed" {
 test "a guest is shown with their host, and is in every head count" {
   play(() => {
     Office { cy, .. } = office_with_guest()
-    tab = cy.client.open_tab("/days/2027-02-26")
+    tab = open_day(cy, february(26))
     expect tab.is_visible("With 4 aboard, each owes 1/4 of the trip, and Ann earns all of it.")
-    expect tab.texts(css(".aboard .name")) == ["Ann", "Bo", "Cy and 1 guest"]
+    expect shown_aboard(tab) == ["Ann", "Bo", "Cy and 1 guest"]
     expect tab.texts(css(".aboard .amount")) == ["+0.75", "−0.25", "−0.50"]
 
     tab.visit("/?week=2027-02-26")

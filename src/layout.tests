@@ -1,9 +1,11 @@
 // Where things are on the screen. These run in Chromium.
 import test_tabs { BrowserTab, css }
 import server/scenarios
-import ./browsing { add_guests }
+import ./browsing { add_guests, open_day }
 import ./main { play }
-import ./office { Annex, Office, all_tick, coworker, office_with_guest, open_annex, open_office, rename }
+import ./office {
+  Annex, Office, all_tick, coworker, office_with_guest, open_annex, open_office, rename,
+}
 import ./plan
 import ./samples { february, march }
 import ./state { UserName }
@@ -81,7 +83,7 @@ test "the longest name fits wherever it's shown" {
     tab.click("Correct this trip")
     found += overflowing(tab, width).map(tag => "{tag} in a correction")
 
-    own = ann.client.open_tab("/days/2027-03-01")
+    own = open_day(ann, march(1))
     own.resize(width, 800)
     found += overflowing(own, width).map(tag => "{tag} on her own screen")
     expect found == []
@@ -162,7 +164,7 @@ test "a form with guests of two hosts fits on a phone" {
     Office { cy, di, .. } = office_with_guest()
     name = UserName(each("Cy", "W".repeat(100)))
     rename(cy.client, name)
-    tab = di.client.open_tab("/days/2027-02-25")
+    tab = open_day(di, february(25))
     tab.resize(390, 800)
     for step in ["Bo", name] { tab.click(step) }
     add_guests(tab, name)

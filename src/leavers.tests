@@ -1,7 +1,10 @@
 // People who have left, in a trip's form.
 import test_tabs { BrowserTab, css }
 import server/scenarios { wait }
-import ./browsing { shown_balances }
+import ./browsing {
+  boxes_in_sight, confirm_removal, open_day, press_box, save_correction, shown_balances,
+  ticks_in_sight,
+}
 import ./days
 import ./main { play }
 import ./office { Office, all_tick, correct_to, coworker, open_office, roster, the_admin }
@@ -11,19 +14,16 @@ import ./trips
 
 with scenarios, test_tabs
 
-// The ticks that can be seen without opening anything, with the driver's.
-fn ticks_in_sight(tab: BrowserTab) -> List<Text> { tab.texts(css(".came label:has(:checked)")) }
-
 test "a coordinator records a leaver's first ride, and moves it to another day" {
   play(() => {
     Office { ann, cy, di, .. } = open_office()
     di.disables(cy)
     expect not di.client.open_tab("/balances").screen().contains("Cy")
-    anns = ann.client.open_tab("/days/2027-02-26")
-    expect anns.texts(css(".came label")) == ["Admin", "Ann", "Bo", "Di"]
+    anns = open_day(ann, february(26))
+    expect boxes_in_sight(anns) == ["Admin", "Ann", "Bo", "Di"]
     expect not anns.is_visible("People who have left")
 
-    tab = di.client.open_tab("/days/2027-02-26")
+    tab = open_day(di, february(26))
     tab.click("People who have left")
     expect tab.texts(css("details label")) == ["Cy (has left)"]
     tab.type("Who drove", "Ann")
@@ -31,8 +31,7 @@ test "a coordinator records a leaver's first ride, and moves it to another day" 
     expect shown_balances(di) == ["Ann +0.50", "Cy −0.50"]
 
     tab.click("Remove this trip")
-    tab.type("What was wrong", "Wrong day")
-    tab.click("Remove")
+    confirm_removal(tab)
     tab.visit("/days/2027-02-25")
     tab.type("Who drove", "Cy (has left)")
     for step in ["Ann", "Save trip"] { tab.click(step) }
@@ -43,9 +42,8 @@ test "a coordinator records a leaver's first ride, and moves it to another day" 
 fn correct_by_pressing(tab: BrowserTab, names: [Str]) {
   tab.click("Correct this trip")
   tab.click(css("dialog summary"))
-  for name in names { tab.click(css("dialog .came label", text: name)) }
-  tab.type("What was wrong", "A mistake")
-  tab.click("Save correction")
+  for name in names { press_box(tab, name, within: "dialog") }
+  save_correction(tab)
 }
 
 test "corrections put on someone whose invitation was withdrawn, and put a leaver back" {
@@ -55,12 +53,12 @@ test "corrections put on someone whose invitation was withdrawn, and put a leave
     di.disables(cy)
     di.client.send(Server.people.withdraw(di.invites("Eve")))
 
-    tab = di.client.open_tab("/days/2027-02-26")
+    tab = open_day(di, february(26))
     correct_by_pressing(tab, ["Eve (has left)", "Cy (has left)"])
     expect shown_balances(di) == ["Ann +0.50", "Eve −0.50"]
     correct_by_pressing(tab, ["Cy (has left)"])
     expect shown_balances(di) == ["Ann +0.67", "Cy −0.33", "Eve −0.33"]
-    expect tab.texts(css(".came label")) == ["Admin", "Bo", "Di"] and tab.count(css("details")) == 0
+    expect boxes_in_sight(tab) == ["Admin", "Bo", "Di"] and tab.count(css("details")) == 0
     expect tab.texts(css("option")) == ["Admin", "Bo", "Di"]
   })
 }
@@ -68,7 +66,7 @@ test "corrections put on someone whose invitation was withdrawn, and put a leave
 test "someone who leaves while they're ticked in a coordinator's form stays in sight" {
   play(() => {
     Office { cy, di, .. } = open_office()
-    tab = di.client.open_tab("/days/2027-02-26")
+    tab = open_day(di, february(26))
     tab.type("Who drove", "Ann")
     for name in ["Bo", "Cy"] { tab.click(name) }
     the_admin().disables(cy)
@@ -87,7 +85,7 @@ test "someone who has left stays in sight, ticked, when another car is recorded"
     wait(24h)
     di.disables(cy)
 
-    tab = ed.client.open_tab("/days/2027-03-01")
+    tab = open_day(ed, march(1))
     expect ticks_in_sight(tab) == ["Ann", "Cy (has left)", "Di", "Ed"]
     tab.click("Ann")
     ann.drove(march(1), [bo])
@@ -95,7 +93,7 @@ test "someone who has left stays in sight, ticked, when another car is recorded"
     expect ticks_in_sight(tab) == ["Cy (has left)", "Di", "Ed"]
 
     tab.click("Cy (has left)")
-    expect tab.is_visible("Cy (has left)") and not tab.is_checked("Cy (has left)")
+    expect tab.is_visible("Cy (has left)") and ticks_in_sight(tab) == ["Di", "Ed"]
     tab.click("Save trip")
     expect shown_balances(di) == ["Ann +0.50", "Bo −0.50", "Di −0.50", "Ed +0.50"]
   })
@@ -107,7 +105,7 @@ test "a box comes out of the fold with the focus when it's ticked, until the for
     ann.drove(february(25), [cy])
     di.disables(cy)
 
-    tab = di.client.open_tab("/days/2027-02-26")
+    tab = open_day(di, february(26))
     for step in ["People who have left", "Cy (has left)"] { tab.click(step) }
     expect ticks_in_sight(tab) == ["Cy (has left)", "Di"] and tab.count(css("details")) == 0
     expect tab.is_focused("Cy (has left)")
@@ -115,7 +113,7 @@ test "a box comes out of the fold with the focus when it's ticked, until the for
     expect ticks_in_sight(tab) == ["Di"] and tab.is_focused("Cy (has left)")
 
     for step in ["Bo", "Save trip"] { tab.click(step) }
-    expect tab.texts(css(".came label")) == ["Admin", "Ann"]
+    expect boxes_in_sight(tab) == ["Admin", "Ann"]
     expect tab.is_visible("People who have left")
   })
 }
@@ -158,10 +156,9 @@ test "no tick is ever out of sight, and a form saves just those that it shows" (
     for leaver in riders[..2] { admin.disables(leaver) }
     if form is :correction { ed.drove(day, [cy, di]) }
 
-    tab = (if form is :members { ed } else { di }).client.open_tab("/days/{day}")
+    tab = open_day(if form is :members { ed } else { di }, day)
     open_form(tab, form)
     within = if form is :correction { "dialog" } else { "form.card" }
-    ticks = css("{within} .came label:has(:checked)")
     for step in steps {
       saved = admin.client.send(Server.days.get(day)).day.trips
       accounts = admin.client.send(Server.people.list())
@@ -205,10 +202,11 @@ test "no tick is ever out of sight, and a form saves just those that it shows" (
       }
 
       wait(5s)
-      expect tab.texts(ticks).size == tab.count(ticks)
+      expect ticks_in_sight(tab, within: within).size == tab.count(css("{within} .came :checked"))
     }
 
-    (before, in_sight) = (admin.client.send(Server.days.get(day)).day.trips, tab.texts(ticks))
+    before = admin.client.send(Server.days.get(day)).day.trips
+    in_sight = ticks_in_sight(tab, within: within)
     if form is :correction { tab.type("What was wrong", "A mistake") }
     tab.click(css("{within} button.primary"))
     for trip in admin.client.send(Server.days.get(day)).day.trips.filter(it => not before.has(it)) {

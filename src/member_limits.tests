@@ -2,7 +2,9 @@
 import test_tabs { css }
 import time { Date }
 import server/scenarios { wait }
-import ./browsing { shown_balances }
+import ./browsing {
+  boxes_in_sight, open_day, save_correction, shown_aboard, shown_balances, ticks_in_sight,
+}
 import ./main { play }
 import ./office { Office, all_tick, change_settings, correct_to, coworker, open_office, roster }
 import ./reports
@@ -28,9 +30,9 @@ test "a member records a trip up to 14 days back, and no further" {
 test "an older day's page sends a member to a coordinator, who has the form" {
   play(() => {
     Office { ann, di, .. } = open_office()
-    closed = ann.client.open_tab("/days/2027-02-14")
+    closed = open_day(ann, february(14))
     expect closed.is_visible(too_old) and closed.count(css("form")) == 0
-    for tab in [ann.client.open_tab("/days/2027-02-15"), di.client.open_tab("/days/2027-02-14")] {
+    for tab in [open_day(ann, february(15)), open_day(di, february(14))] {
       expect tab.is_visible("Save trip") and not tab.is_visible(too_old)
     }
   })
@@ -40,7 +42,7 @@ test "an older day that has a trip still sends a member who isn't on it to a coo
   play(() => {
     Office { ann, bo, cy, di } = open_office()
     di.client.send(Server.trips.record(february(14), roster(ann, [bo])))
-    closed = cy.client.open_tab("/days/2027-02-14")
+    closed = open_day(cy, february(14))
     expect closed.is_visible(too_old) and closed.count(css("form")) == 0
   })
 }
@@ -69,7 +71,7 @@ test "the 14 days are counted in the carpool's time zone" {
     wait(17h)  // It's 02:00 on March 2 in UTC, and still March 1 in New York.
     expect ann.drove(february(15), [bo]) fails e and e.message == too_old
     change_settings(di.client, time_zone: "America/New_York")
-    expect ann.client.open_tab("/days/2027-02-15").is_visible("Save trip")
+    expect open_day(ann, february(15)).is_visible("Save trip")
     ann.drove(february(15), [bo])
   })
 }
@@ -80,7 +82,7 @@ const cy_has_left =
 test "a member's record is refused if it has someone who left while the form was open" {
   play(() => {
     Office { ann, bo, cy, di } = open_office()
-    tab = ann.client.open_tab("/days/2027-03-01")
+    tab = open_day(ann, march(1))
     for name in ["Bo", "Cy"] { tab.click(name) }
     di.disables(cy)
     wait(each(0s, 5s))  // The page may have heard by now.
@@ -89,7 +91,7 @@ test "a member's record is refused if it has someone who left while the form was
     expect shown_balances(di).is_empty() and di.client.send(Server.trips.list()).is_empty()
 
     tab.reload()
-    expect tab.texts(css(".came label")) == ["Admin", "Ann", "Bo", "Di"]
+    expect boxes_in_sight(tab) == ["Admin", "Ann", "Bo", "Di"]
     expect not tab.is_visible("People who have left")
     di.client.send(Server.trips.record(march(1), roster(ann, [bo, cy])))
     expect shown_balances(di) == ["Ann +0.67", "Bo −0.33", "Cy −0.33"]
@@ -100,7 +102,7 @@ test "a member's record is refused if someone on it leaves while it's on its way
   play(() => {
     Office { ann, cy, di, .. } = open_office()
     all_tick(march(1), [ann, cy])
-    tab = ann.client.open_tab("/days/2027-03-01")
+    tab = open_day(ann, march(1))
     tab.set_network(:late_request(2s))
     tab.click("Save trip")
     di.disables(cy)
@@ -112,14 +114,14 @@ test "a member's record is refused if someone on it leaves while it's on its way
 test "a member's open form says that someone who is ticked has left, and can untick them" {
   play(() => {
     Office { cy, di, .. } = open_office()
-    tab = coworker("Ed", 5).client.open_tab("/days/2027-03-01")
+    tab = open_day(coworker("Ed", 5), march(1))
     for name in ["Bo", "Cy"] { tab.click(name) }
     expect not tab.is_visible("Untick them")
     di.disables(cy)
     wait(5s)
     tab.click("Untick them")
     tab.click("Save trip")
-    expect tab.texts(css(".aboard .name")) == ["Ed", "Bo"]
+    expect shown_aboard(tab) == ["Ed", "Bo"]
   })
 }
 
@@ -143,8 +145,8 @@ test "a member includes someone who has left only on a day whose tick still stan
     wait(24h)
     di.disables(cy)
 
-    tab = ann.client.open_tab("/days/2027-03-01")
-    expect tab.is_visible("Cy (has left)") and tab.is_checked("Cy (has left)")
+    tab = open_day(ann, march(1))
+    expect ticks_in_sight(tab) == ["Ann", "Cy (has left)"]
     tab.click("Save trip")
     expect ann.drove(march(2), [cy]) fails e and e.message == cy_has_left
     expect shown_balances(di) == ["Ann +0.50", "Cy −0.50"]
@@ -157,17 +159,16 @@ test "only a coordinator's forms offer someone who has left and has no tick" {
     ann.drove(february(25), [cy])
     ann.drove(february(26), [bo])
     di.disables(cy)
-    anns = ann.client.open_tab("/days/2027-03-01")
+    anns = open_day(ann, march(1))
     expect not anns.screen().contains("Cy") and not anns.is_visible("People who have left")
 
-    dis = di.client.open_tab("/days/2027-03-01")
+    dis = open_day(di, march(1))
     for step in ["People who have left", "Cy (has left)", "Save trip"] { dis.click(step) }
-    expect dis.texts(css(".aboard .name")) == ["Di", "Cy (has left)"]
+    expect shown_aboard(dis) == ["Di", "Cy (has left)"]
 
     dis.visit("/days/2027-02-26")
     for step in ["Correct this trip", "People who have left", "Cy (has left)"] { dis.click(step) }
-    dis.type("What was wrong", "Cy came too")
-    dis.click("Save correction")
-    expect dis.texts(css(".aboard .name")) == ["Ann", "Bo", "Cy (has left)"]
+    save_correction(dis, reason: "Cy came too")
+    expect shown_aboard(dis) == ["Ann", "Bo", "Cy (has left)"]
   })
 }

@@ -1,5 +1,6 @@
 import test_tabs { BrowserTab, css }
 import server/scenarios
+import ./browsing { boxes_in_sight, open_day }
 import ./main { play }
 import ./office { Office, all_tick, open_office, rename }
 import ./people
@@ -13,17 +14,17 @@ test "a space that nobody can see doesn't change who drives, or a list's order"
     all_tick(march(2), [ann, bo])
     for name in [" Bo", "\u{a0}Bo"] {
       rename(bo.client, name)
-      expect di.client.open_tab("/days/2027-03-02").is_visible("Ann's turn")
+      expect open_day(di, march(2)).is_visible("Ann's turn")
     }
 
     rename(ann.client, "Sam Adams")
     rename(bo.client, "Sam  Young")
-    expect di.client.open_tab("/days/2027-03-02").is_visible("Sam Adams's turn")
+    expect open_day(di, march(2)).is_visible("Sam Adams's turn")
 
     di.client.send(Server.people.invite(" Zoe", "zoe@example.com", :member))
     expect di.client.open_tab("/people").texts(css("tbody small")).map(it => Text(it.cut('@').0))
       == ["admin", "Cy", "Di", "Ann", "Bo", "zoe"]
-    expect di.client.open_tab("/days/2027-03-01").texts(css(".came label"))
+    expect boxes_in_sight(open_day(di, march(1)))
       == ["Admin", "Cy", "Di", "Sam Adams", "Sam Young", "Zoe"]
   })
 }
@@ -88,7 +89,7 @@ test "every screen has names in the order that they look" with scenarios, test_t
 
     in_order: List<Text> = ["Adams", "Baker", "Young"]
     all_tick(march(2), [ann, bo, cy])
-    tab = di.client.open_tab("/days/2027-03-02")
+    tab = open_day(di, march(2))
     expect sams(tab, ".line .name") == in_order and sams(tab, ".cars li") == in_order
 
     for i, driver in [cy, ann, bo] { driver.drove(february(22 + i), [di]) }

@@ -1,5 +1,6 @@
 import test_tabs { css }
 import server/scenarios { becomes_true }
+import ./browsing { open_day }
 import ./main { play }
 import ./office { Office, correct_to, office_with_trips, roster }
 import ./samples { february }
@@ -9,14 +10,14 @@ with scenarios
 test "a member reports a mistake, and a coordinator sees it and settles it" with test_tabs {
   play(() => {
     Office { cy, di, .. } = office_with_trips()
-    cys = cy.client.open_tab("/days/2027-02-26")
+    cys = open_day(cy, february(26))
     cys.click("Report a mistake")
     cys.type("What's wrong", "I was ill")
     cys.click("Send")
     expect cys.texts(css(".report span"))
       == ["You reported a trip on Friday, Feb 26 (Ann drove Bo, Cy, and Di): I was ill"]
 
-    dis = di.client.open_tab("/days/2027-02-24")
+    dis = open_day(di, february(24))
     expect dis.count(css(".report")) == 0
     dis.click("Week")
     expect dis.texts(css(".report span"))
@@ -56,7 +57,7 @@ test "a report stays with its trip when that's corrected or removed" with test_t
     cy.reports(day, "Bo drove")
     first_seen = calls.Seen.of(di.client.send(Server.reports.list())[0].report)
     correct_to(di, day, roster(bo, [cy]))
-    tab = cy.client.open_tab("/days/2027-02-26")
+    tab = open_day(cy, february(26))
     expect tab.texts(css(".trip .report span"))
       == ["You reported a trip on Friday, Feb 26 (Bo drove Cy): Bo drove"]
 

@@ -1,57 +1,50 @@
 // Days on which no car holds everyone, through the page.
 import test_tabs { BrowserTab, css }
 import server/scenarios { wait }
-import ./browsing { shown_balances }
+import ./browsing {
+  boxes_in_sight, open_day, press_box, shown_aboard, shown_balances, ticks_in_sight,
+}
 import ./corrections
 import ./main { play }
-import ./office { Annex, Coworker, Office, all_tick, correct_to, coworker, open_annex, open_office, roster, set_seats }
+import ./office {
+  Annex, Office, all_tick, correct_to, coworker, open_annex, open_office, roster, set_seats,
+}
 import ./samples { february, march }
 
 with scenarios, test_tabs
 
-fn open_day(viewer: Coworker, day: Int) -> BrowserTab {
-  viewer.client.open_tab("/days/{march(day)}")
-}
-
 fn cars(tab: BrowserTab) -> List<Text> { tab.texts(css(".cars li")) }
-
-fn offered(tab: BrowserTab) -> List<Text> { tab.texts(css(".came label")) }
-
-// The driver's own box is always ticked, and is left out.
-fn ticked(tab: BrowserTab) -> List<Text> {
-  tab.texts(css(".came label:has(:checked:not(:disabled))"))
-}
 
 test "six riders go in two cars, and each driver records their own" {
   play(() => {
     (Office { ann, bo, cy, di }, Annex { ed, flo, .. }) = (open_office(), open_annex())
     for day in [1, 2] { all_tick(march(day), [ann, bo, cy, di, ed, flo]) }
     for day in [1, 2] {
-      expect cars(open_day(flo, day)) == ["Ann with Cy and Ed", "Bo with Di and Flo"]
+      expect cars(open_day(flo, march(day))) == ["Ann with Cy and Ed", "Bo with Di and Flo"]
     }
 
     likely = "Likely Cy and Ed by then, if earlier days go as planned"
-    expect open_day(flo, 2).texts(css("h2 + .likely")) == [likely]
+    expect open_day(flo, march(2)).texts(css("h2 + .likely")) == [likely]
     week = flo.client.open_tab("/")
     expect week.texts(css(".day:nth-child(2) :is(.verdict, .likely, .name, .role)"))
       == ["Ann and Bo drive", likely, "Ann", "driving", "Cy", "Ed", "Bo", "driving", "Di", "Flo"]
     expect week.count(css(".likely")) == 1
 
-    anns = open_day(ann, 1)
-    expect ticked(anns) == ["Cy", "Ed"]
+    anns = open_day(ann, march(1))
+    expect ticks_in_sight(anns) == ["Ann", "Cy", "Ed"] and anns.is_disabled("Ann")
     anns.click("Save trip")
-    expect anns.texts(css(".aboard .name")) == ["Ann", "Cy", "Ed"]
+    expect shown_aboard(anns) == ["Ann", "Cy", "Ed"]
     expect cars(anns) == ["Bo with Di and Flo"] and not anns.is_visible("Save trip")
 
-    bos = open_day(bo, 1)
-    expect ticked(bos) == ["Di", "Flo"]
-      and offered(bos) == ["Admin", "Bo", "Di", "Flo", "Gus", "Hal"]
+    bos = open_day(bo, march(1))
+    expect ticks_in_sight(bos) == ["Bo", "Di", "Flo"]
+    expect boxes_in_sight(bos) == ["Admin", "Bo", "Di", "Flo", "Gus", "Hal"]
     bos.click("Save trip")
     expect shown_balances(di)
       == ["Ann +0.67", "Bo +0.67", "Cy −0.33", "Di −0.33", "Ed −0.33", "Flo −0.33"]
     expect di.client.open_tab("/trips").texts(css("tbody td:nth-child(3)")).sorted()
       == ["Cy, Ed", "Di, Flo"]
-    expect cars(open_day(flo, 2)) == ["Cy with Di", "Ed with Ann, Bo, and Flo"]
+    expect cars(open_day(flo, march(2))) == ["Cy with Di", "Ed with Ann, Bo, and Flo"]
   })
 }
 
@@ -60,17 +53,17 @@ test "a car that's too small is passed over, and the suggestion follows the cars
     (Office { ann, bo, cy, di }, Annex { ed, flo, gus, hal }) = (open_office(), open_annex())
     ann.drove(february(26), [cy])
     all_tick(march(2), [ann, bo, cy, di, ed, flo, gus, hal])
-    expect cars(open_day(di, 2)) == ["Bo with Cy, Flo, and Hal", "Ed with Ann, Di, and Gus"]
+    expect cars(open_day(di, march(2))) == ["Bo with Cy, Flo, and Hal", "Ed with Ann, Di, and Gus"]
     ed.client.open_tab("/").click("I can drive on Tuesday")
-    expect cars(open_day(di, 2)) == ["Bo with Cy, Ed, and Gus", "Ann with Di, Flo, and Hal"]
+    expect cars(open_day(di, march(2))) == ["Bo with Cy, Ed, and Gus", "Ann with Di, Flo, and Hal"]
 
     ann.ticks(march(2), :riding_without_car)
-    stuck = open_day(di, 2)
+    stuck = open_day(di, march(2))
     expect cars(stuck) == [] and stuck.is_visible("2 seats are missing")
 
     ann.ticks(march(2))
     set_seats(ann.client, 8)
-    tab = open_day(di, 2)
+    tab = open_day(di, march(2))
     expect cars(tab) == ["Ann with Bo, Cy, Di, Ed, Flo, Gus, and Hal"]
     expect tab.is_visible("Nobody else who's riding has enough seats.")
   })
@@ -86,9 +79,9 @@ test "driving alone isn't a trip, for the forecast, the balances or the reminder
     expect week.texts(css(".day[aria-current] :is(.name, .role)"))
       == ["Bo", "driving", "Di", "Cy", "driving alone"]
     expect week.texts(css(".likely")) == ["Likely Cy's turn by then, if earlier days go as planned"]
-    expect ticked(open_day(cy, 1)) == []
+    expect ticks_in_sight(open_day(cy, march(1))) == ["Cy"]
 
-    tab = open_day(bo, 1)
+    tab = open_day(bo, march(1))
     expect cars(tab) == ["Bo with Di", "Cy driving alone"]
     tab.click("Save trip")
     expect shown_balances(di) == ["Bo +0.50", "Di −0.50"]
@@ -106,7 +99,7 @@ test "a form for a past day begins with those who are waiting, if one car holds 
     wait(24h)
     tab = ed.client.open_tab("/")
     tab.click("Monday, Mar 1")
-    expect ticked(tab) == ["Flo"]
+    expect ticks_in_sight(tab) == ["Ed", "Flo"]
     tab.click("Save trip")
     tab.click("Week")
     expect tab.count(css(".alert")) == 0
@@ -118,10 +111,10 @@ test "a form for a past day begins with nobody until one car holds all who are l
     (Office { ann, bo, cy, di }, Annex { ed, flo, .. }) = (open_office(), open_annex())
     all_tick(march(1), [ann, bo, cy, di, ed, flo])
     wait(24h)
-    tab = open_day(ann, 1)
-    expect ticked(tab) == []
+    tab = open_day(ann, march(1))
+    expect ticks_in_sight(tab) == ["Ann"]
     for step in ["Cy", "Ed", "Save trip"] { tab.click(step) }
-    expect ticked(open_day(bo, 1)) == ["Di", "Flo"]
+    expect ticks_in_sight(open_day(bo, march(1))) == ["Bo", "Di", "Flo"]
   })
 }
 
@@ -129,21 +122,21 @@ test "a coordinator records one car after another, each from a fresh form" {
   play(() => {
     (Office { ann, bo, cy, di }, Annex { ed, flo, .. }) = (open_office(), open_annex())
     all_tick(march(1), [ann, bo, cy, di, ed, flo])
-    tab = open_day(di, 1)
+    tab = open_day(di, march(1))
     tab.type("Who drove", "Ann")
     for step in ["Cy", "Di", "Save trip"] { tab.click(step) }
     expect tab.texts(css("option")) == ["Choose…", "Admin", "Bo", "Ed", "Flo", "Gus", "Hal"]
-    expect ticked(tab) == ["Bo", "Ed", "Flo"] and not tab.is_visible("Untick them")
+    expect ticks_in_sight(tab) == ["Bo", "Ed", "Flo"] and not tab.is_visible("Untick them")
     tab.type("Who drove", "Ed")
     tab.click("Save trip")
-    expect tab.texts(css(".aboard .name")) == ["Ann", "Cy", "Di", "Ed", "Bo", "Flo"]
+    expect shown_aboard(tab) == ["Ann", "Cy", "Di", "Ed", "Bo", "Flo"]
   })
 }
 
 test "an open form says that someone who is ticked is now on another trip, and can untick them" {
   play(() => {
     Office { ann, bo, cy, .. } = open_office()
-    tab = open_day(bo, 1)
+    tab = open_day(bo, march(1))
     for name in ["Cy", "Di"] { tab.click(name) }
     ann.drove(march(1), [cy])
     wait(5s)
@@ -152,23 +145,23 @@ test "an open form says that someone who is ticked is now on another trip, and c
     tab.click("Save trip")
     expect tab.has_text(css("form"), "Ann has already recorded this day's trip for Cy,")
     for step in ["Untick them", "Save trip"] { tab.click(step) }
-    expect tab.texts(css(".aboard .name")) == ["Ann", "Cy", "Bo", "Di"]
+    expect shown_aboard(tab) == ["Ann", "Cy", "Bo", "Di"]
   })
 }
 
 test "a coordinator is asked again who drove, if that driver is put on another trip" {
   play(() => {
     Office { ann, bo, di, .. } = open_office()
-    tab = open_day(di, 1)
+    tab = open_day(di, march(1))
     tab.type("Who drove", "Bo")
     tab.click("Di")
     ann.drove(march(1), [bo])
     wait(5s)
     tab.click("Save trip")
-    expect tab.texts(css(".aboard .name")) == ["Ann", "Bo"]
+    expect shown_aboard(tab) == ["Ann", "Bo"]
     tab.type("Who drove", "Cy")
     tab.click("Save trip")
-    expect tab.texts(css(".aboard .name")) == ["Ann", "Bo", "Cy", "Di"]
+    expect shown_aboard(tab) == ["Ann", "Bo", "Cy", "Di"]
   })
 }
 
@@ -179,11 +172,12 @@ test "changing one trip leaves the open forms of the others as they are" {
     ann.drove(day, [cy])
     bo.drove(day, [flo])
 
-    (correcting, removing, recording) = (open_day(di, 1), open_day(di, 1), open_day(ed, 1))
+    (correcting, removing, recording) =
+      (open_day(di, march(1)), open_day(di, march(1)), open_day(ed, march(1)))
     correcting.click(css(`[aria-label="Bo's trip"] button`, text: "Correct this trip"))
-    expect correcting.texts(css("dialog .came label"))
+    expect boxes_in_sight(correcting, within: "dialog")
       == ["Admin", "Bo", "Di", "Ed", "Flo", "Gus", "Hal", "Ivy"]
-    correcting.click(css("dialog .came label", text: "Di"))
+    press_box(correcting, "Di", within: "dialog")
     removing.click(css(`[aria-label="Bo's trip"] button`, text: "Remove this trip"))
     recording.click("Hal")
 

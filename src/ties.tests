@@ -1,6 +1,7 @@
 // What the page says about a tie.
 import test_tabs { css }
 import server/scenarios
+import ./browsing { open_day }
 import ./main { play }
 import ./office { Coworker, Office, all_tick, coworker, open_office }
 import ./samples { february, march }
@@ -9,7 +10,7 @@ with scenarios, test_tabs
 
 // Who is suggested for March 2 and why, which the banner and the day have to agree on.
 fn suggestion(viewer: Coworker) -> List<Text> {
-  day = viewer.client.open_tab("/days/2027-03-02")
+  day = open_day(viewer, march(2))
   reason = day.texts(css("hgroup p"))
   banner = viewer.client.open_tab("/").texts(css(".sign p:not(.when)"))
   expect banner[1..] == reason

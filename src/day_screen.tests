@@ -1,8 +1,8 @@
 import test_tabs { css }
 import server/scenarios { becomes_true, wait }
-import ./browsing { open_day, shown_aboard, ticks_in_sight }
+import ./browsing { open_day, shown_aboard }
 import ./main { play }
-import ./office { Office, all_tick, coworker, open_office, rename, saved_roster }
+import ./office { Office, all_tick, coworker, open_office }
 import ./samples { february, march }
 
 with scenarios, test_tabs
@@ -79,59 +79,6 @@ test "a driver whose request or reply is lost isn't told that someone got there 
     expect becomes_true(45s, () => tab.is_visible("The trip is recorded."))
     wait(5s)
     expect tab.is_visible("Ann drove") and not tab.has_text(css("body"), "already recorded")
-  })
-}
-
-test "a rider who has since left isn't put on the trip out of the driver's sight" {
-  play(() => {
-    Office { ann, bo, cy, di } = open_office()
-    all_tick(march(1), [ann, bo, cy])
-    wait(24h)
-    di.disables(cy)
-
-    tab = open_day(ann, march(1))
-    cys_box = css(".came label", showing: "Cy")
-    expect tab.is_visible(cys_box)
-    tab.click(cys_box)
-    tab.click("Save trip")
-    expect shown_aboard(tab) == ["Ann", "Bo"]
-  })
-}
-
-test "both forms show a tick for just the people who are saved, whoever has left" {
-  play(() => {
-    Office { ann, bo, cy, di } = open_office()
-    all_tick(march(1), [ann, di])
-    for rider in [bo, cy] { rider.ticks(march(1), each(:riding, :not_riding)) }
-    wait(24h)
-    for rider in [bo, cy] {
-      if each(false, true) { di.disables(rider) } else { di.lets_back_in(rider) }
-    }
-
-    anns = open_day(ann, march(1))
-    recording = ticks_in_sight(anns)
-    anns.click("Save trip")
-
-    dis = open_day(di, march(1))
-    saved = shown_aboard(dis)
-    dis.click("Correct this trip")
-    expect recording == saved and ticks_in_sight(dis) == saved
-  })
-}
-
-test "a coordinator who picks Cy as the driver doesn't credit a Cy who has left" {
-  play(() => {
-    Office { ann, cy, di, .. } = open_office()
-    ann.drove(february(26), [cy])
-    di.disables(cy)
-    newcomer = coworker("Cyrus", 4)
-    rename(newcomer.client, "Cy")
-
-    tab = open_day(di, march(1))
-    tab.type("Who drove", "Cy")
-    tab.click("Ann")
-    tab.click("Save trip")
-    expect saved_roster(di, march(1)).driver == newcomer.id
   })
 }
 

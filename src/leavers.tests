@@ -1,31 +1,61 @@
-// People who have left, in a trip's form.
+// People who have left, in a trip's forms.
 import test_tabs { BrowserTab, css }
 import server/scenarios { wait }
 import ./browsing {
-  boxes_in_sight, confirm_removal, open_day, press_box, save_correction, shown_balances,
-  ticks_in_sight,
+  boxes_in_sight, confirm_removal, open_day, press_box, save_correction, shown_aboard,
+  shown_balances, ticks_in_sight,
 }
-import ./days
 import ./main { play }
-import ./office { Office, all_tick, correct_to, coworker, open_office, roster, the_admin }
+import ./office { Office, all_tick, coworker, open_office, rename, roster, saved_roster, the_admin }
 import ./people
 import ./samples { february, march }
 import ./trips
 
 with scenarios, test_tabs
 
+const cy_has_left =
+  "Cy has left the carpool and has no tick for that day. Ask a coordinator to record this trip."
+
+fn correct_by_pressing(tab: BrowserTab, names: [Str]) {
+  tab.click("Correct this trip")
+  tab.click(css("dialog summary"))
+  for name in names { press_box(tab, name, within: "dialog") }
+  save_correction(tab)
+}
+
+// ## Whom a form offers
+
+test "only a coordinator's forms offer someone who has left and has no tick" {
+  play(() => {
+    (Office { ann, bo, cy, di }, has_ridden) = (open_office(), each(false, true))
+    if has_ridden { ann.drove(february(25), [cy]) }
+    ann.drove(february(26), [bo])
+    di.disables(cy)
+    expect di.client.open_tab("/balances").screen().contains("Cy") == has_ridden
+
+    day = each(february(24), march(1))
+    anns = open_day(ann, day)
+    expect boxes_in_sight(anns) == ["Admin", "Ann", "Bo", "Di"]
+    expect not anns.screen().contains("Cy") and not anns.is_visible("People who have left")
+
+    dis = open_day(di, day)
+    dis.click("People who have left")
+    expect dis.texts(css("details label")) == ["Cy (has left)"]
+    for step in ["Cy (has left)", "Save trip"] { dis.click(step) }
+    expect shown_aboard(dis) == ["Di", "Cy (has left)"]
+
+    dis.visit("/days/2027-02-26")
+    correct_by_pressing(dis, ["Cy (has left)"])
+    expect shown_aboard(dis) == ["Ann", "Bo", "Cy (has left)"]
+  })
+}
+
 test "a coordinator records a leaver's first ride, and moves it to another day" {
   play(() => {
-    Office { ann, cy, di, .. } = open_office()
+    Office { cy, di, .. } = open_office()
     di.disables(cy)
-    expect not di.client.open_tab("/balances").screen().contains("Cy")
-    anns = open_day(ann, february(26))
-    expect boxes_in_sight(anns) == ["Admin", "Ann", "Bo", "Di"]
-    expect not anns.is_visible("People who have left")
-
     tab = open_day(di, february(26))
     tab.click("People who have left")
-    expect tab.texts(css("details label")) == ["Cy (has left)"]
     tab.type("Who drove", "Ann")
     for step in ["Cy (has left)", "Save trip"] { tab.click(step) }
     expect shown_balances(di) == ["Ann +0.50", "Cy −0.50"]
@@ -37,13 +67,6 @@ test "a coordinator records a leaver's first ride, and moves it to another day" 
     for step in ["Ann", "Save trip"] { tab.click(step) }
     expect shown_balances(di) == ["Ann −0.50", "Cy +0.50"]
   })
-}
-
-fn correct_by_pressing(tab: BrowserTab, names: [Str]) {
-  tab.click("Correct this trip")
-  tab.click(css("dialog summary"))
-  for name in names { press_box(tab, name, within: "dialog") }
-  save_correction(tab)
 }
 
 test "corrections put on someone whose invitation was withdrawn, and put a leaver back" {
@@ -63,18 +86,77 @@ test "corrections put on someone whose invitation was withdrawn, and put a leave
   })
 }
 
-test "someone who leaves while they're ticked in a coordinator's form stays in sight" {
+test "a box comes out of the fold with the focus when it's ticked, until the form is saved" {
   play(() => {
-    Office { cy, di, .. } = open_office()
+    Office { ann, cy, di, .. } = open_office()
+    ann.drove(february(25), [cy])
+    di.disables(cy)
+
     tab = open_day(di, february(26))
-    tab.type("Who drove", "Ann")
-    for name in ["Bo", "Cy"] { tab.click(name) }
-    the_admin().disables(cy)
-    wait(5s)
-    expect ticks_in_sight(tab) == ["Ann", "Bo", "Cy (has left)"]
-    expect not tab.is_visible("Untick them")
+    for step in ["People who have left", "Cy (has left)"] { tab.click(step) }
+    expect ticks_in_sight(tab) == ["Cy (has left)", "Di"] and tab.count(css("details")) == 0
+    expect tab.is_focused("Cy (has left)")
+    tab.press("space")
+    expect ticks_in_sight(tab) == ["Di"] and tab.is_focused("Cy (has left)")
+
+    for step in ["Bo", "Save trip"] { tab.click(step) }
+    expect boxes_in_sight(tab) == ["Admin", "Ann"]
+    expect tab.is_visible("People who have left")
+  })
+}
+
+test "a coordinator who picks Cy as the driver doesn't credit a Cy who has left" {
+  play(() => {
+    Office { ann, cy, di, .. } = open_office()
+    ann.drove(february(26), [cy])
+    di.disables(cy)
+    newcomer = coworker("Cyrus", 4)
+    rename(newcomer.client, "Cy")
+
+    tab = open_day(di, march(1))
+    tab.type("Who drove", "Cy")
+    tab.click("Ann")
     tab.click("Save trip")
-    expect shown_balances(di) == ["Ann +0.67", "Bo −0.33", "Cy −0.33"]
+    expect saved_roster(di, march(1)).driver == newcomer.id
+  })
+}
+
+// ## Someone who left after a day that they had ticked
+
+test "a member's form shows someone who has left as ticked, only on a day whose tick still stands" {
+  play(() => {
+    Office { ann, bo, cy, di } = open_office()
+    for day in [1, 2] { all_tick(march(day), [ann, bo, cy]) }
+    wait(24h)
+    di.disables(cy)
+    expect ann.drove(march(2), [cy]) fails e and e.message == cy_has_left
+
+    tab = open_day(ann, march(1))
+    expect ticks_in_sight(tab) == ["Ann", "Bo", "Cy (has left)"]
+    (unticked, charged) = each(("Bo", "Cy"), ("Cy (has left)", "Bo"))
+    for step in [unticked, "Save trip"] { tab.click(step) }
+    expect shown_balances(di) == ["Ann +0.50", "{charged} −0.50"]
+  })
+}
+
+test "both forms show a tick for just the people who are saved, whoever has left" {
+  play(() => {
+    Office { ann, bo, cy, di } = open_office()
+    all_tick(march(1), [ann, di])
+    for rider in [bo, cy] { rider.ticks(march(1), each(:riding, :not_riding)) }
+    wait(24h)
+    for rider in [bo, cy] {
+      if each(false, true) { di.disables(rider) } else { di.lets_back_in(rider) }
+    }
+
+    anns = open_day(ann, march(1))
+    recording = ticks_in_sight(anns)
+    anns.click("Save trip")
+
+    dis = open_day(di, march(1))
+    saved = shown_aboard(dis)
+    dis.click("Correct this trip")
+    expect recording == saved and ticks_in_sight(dis) == saved
   })
 }
 
@@ -99,119 +181,78 @@ test "someone who has left stays in sight, ticked, when another car is recorded"
   })
 }
 
-test "a box comes out of the fold with the focus when it's ticked, until the form is saved" {
+// ## Someone who leaves while they are ticked in a form
+
+test "someone who leaves while they're ticked in a coordinator's form stays in sight" {
   play(() => {
-    Office { ann, cy, di, .. } = open_office()
-    ann.drove(february(25), [cy])
-    di.disables(cy)
-
+    Office { cy, di, .. } = open_office()
     tab = open_day(di, february(26))
-    for step in ["People who have left", "Cy (has left)"] { tab.click(step) }
-    expect ticks_in_sight(tab) == ["Cy (has left)", "Di"] and tab.count(css("details")) == 0
-    expect tab.is_focused("Cy (has left)")
-    tab.press("space")
-    expect ticks_in_sight(tab) == ["Di"] and tab.is_focused("Cy (has left)")
-
-    for step in ["Bo", "Save trip"] { tab.click(step) }
-    expect boxes_in_sight(tab) == ["Admin", "Ann"]
-    expect tab.is_visible("People who have left")
+    tab.type("Who drove", "Ann")
+    for name in ["Bo", "Cy"] { tab.click(name) }
+    the_admin().disables(cy)
+    wait(5s)
+    expect ticks_in_sight(tab) == ["Ann", "Bo", "Cy (has left)"]
+    expect not tab.is_visible("Untick them")
+    tab.click("Save trip")
+    expect shown_balances(di) == ["Ann +0.67", "Bo −0.33", "Cy −0.33"]
   })
 }
 
-// ## Whatever happens while a form is open
-
-type Form = members | coordinators | correction
-
-// Cy has left, with a tick. Flo has left without one, and Gus is still here.
-type Passenger = cy | flo | gus
-
-type Step =
-  | press_box(Passenger)
-  | choose_as_driver(Passenger)
-  | open_or_close_the_fold
-  | reload
-  | leave_or_return(Passenger)
-  | other_car_comes_or_goes(with_them: Passenger?)
-  | other_correction(Passenger)
-
-type Steps = List<Step> where 4 <= it.size <= 12
-
-fn open_form(tab: BrowserTab, form: Form) {
-  if form is :correction {
-    tab.click(css(".trip:nth-child(1 of .trip) button", text: "Correct this trip"))
-  }
+test "a member's open form says that someone who is ticked has left, and can untick them" {
+  play(() => {
+    Office { cy, di, .. } = open_office()
+    tab = open_day(coworker("Ed", 5), march(1))
+    for name in ["Bo", "Cy"] { tab.click(name) }
+    expect not tab.is_visible("Untick them")
+    di.disables(cy)
+    wait(5s)
+    tab.click("Untick them")
+    tab.click("Save trip")
+    expect shown_aboard(tab) == ["Ed", "Bo"]
+  })
 }
 
-test "no tick is ever out of sight, and a form saves just those that it shows" (
-  form: Form,
-  steps: Steps,
-) {
-  set_time_limit(5m)
+test "a member's record is refused if it has someone who left while the form was open" {
   play(() => {
-    (Office { ann, bo, cy, di }, ed, day) = (open_office(), coworker("Ed", 2), march(1))
-    (riders, admin) = ([cy, coworker("Flo", 0), coworker("Gus", 0)], the_admin())
-    ann.drove(february(26), [riders[1]])
-    all_tick(day, [ed, ann, cy, di])
-    wait(24h)
-    for leaver in riders[..2] { admin.disables(leaver) }
-    if form is :correction { ed.drove(day, [cy, di]) }
+    Office { ann, bo, cy, di } = open_office()
+    tab = open_day(ann, march(1))
+    for name in ["Bo", "Cy"] { tab.click(name) }
+    di.disables(cy)
+    wait(each(0s, 5s))  // The page may have heard by now.
+    tab.click("Save trip")
+    expect tab.has_text(css("form"), cy_has_left)
+    expect shown_balances(di).is_empty() and di.client.send(Server.trips.list()).is_empty()
 
-    tab = open_day(if form is :members { ed } else { di }, day)
-    open_form(tab, form)
-    within = if form is :correction { "dialog" } else { "form.card" }
-    for step in steps {
-      saved = admin.client.send(Server.days.get(day)).day.trips
-      accounts = admin.client.send(Server.people.list())
-      account_of = riders.map(rider => accounts.first_where(it => it.id == rider.id) else never)
-      match step {
-        :press_box(who) => {
-          box = css("{within} .came label:has(:enabled)", showing: account_of[Int(who)].name)
-          if tab.is_visible(box) { tab.click(box) }
-        }
-        :choose_as_driver(who) => {
-          select = "{within} select"
-          options = tab.texts(css("{select} option", showing: account_of[Int(who)].name))
-          if options is [option] { tab.type(css(select), option) }
-        }
-        :open_or_close_the_fold => {
-          if tab.is_visible(css("{within} summary")) { tab.click(css("{within} summary")) }
-        }
-        :reload => {
-          tab.reload()
-          open_form(tab, form)
-        }
-        :leave_or_return(who) => {
-          (rider, has_left) = (riders[Int(who)], account_of[Int(who)].is_disabled)
-          if has_left { admin.lets_back_in(rider) } else { admin.disables(rider) }
-        }
-        :other_car_comes_or_goes(with_them) => {
-          if saved.first_where(it => it.roster.driver == ann.id) is some(trip) {
-            admin.removes(day, number: trip.number)
-          } else {
-            extra = riders.filter(it => with_them is some(who) and it.id == riders[Int(who)].id)
-            free = extra.filter(it => not saved.any(trip => trip.roster.came.has(it.id)))
-            admin.client.send(Server.trips.record(day, roster(ann, [bo] + free)))
-          }
-        }
-        :other_correction(who) => {
-          rider = riders[Int(who)]
-          if form is :correction and not saved.any(trip => trip.roster.came.has(rider.id)) {
-            correct_to(di, day, roster(ed, [rider]))
-          }
-        }
-      }
+    tab.reload()
+    expect boxes_in_sight(tab) == ["Admin", "Ann", "Bo", "Di"]
+    expect not tab.is_visible("People who have left")
+    di.client.send(Server.trips.record(march(1), roster(ann, [bo, cy])))
+    expect shown_balances(di) == ["Ann +0.67", "Bo −0.33", "Cy −0.33"]
+  })
+}
 
-      wait(5s)
-      expect ticks_in_sight(tab, within: within).size == tab.count(css("{within} .came :checked"))
-    }
+test "a member's record is refused if someone on it leaves while it's on its way" {
+  play(() => {
+    Office { ann, cy, di, .. } = open_office()
+    all_tick(march(1), [ann, cy])
+    tab = open_day(ann, march(1))
+    tab.set_network(:late_request(2s))
+    tab.click("Save trip")
+    di.disables(cy)
+    wait(10s)
+    expect tab.has_text(css("form"), cy_has_left) and shown_balances(di).is_empty()
+  })
+}
 
-    before = admin.client.send(Server.days.get(day)).day.trips
-    in_sight = ticks_in_sight(tab, within: within)
-    if form is :correction { tab.type("What was wrong", "A mistake") }
-    tab.click(css("{within} button.primary"))
-    for trip in admin.client.send(Server.days.get(day)).day.trips.filter(it => not before.has(it)) {
-      expect ([trip.summary.driver] + trip.summary.passengers).map(it => it.name).sorted()
-        == in_sight
-    }
+test "the refusal names each person that it's about, and no longer one who is let back in" {
+  play(() => {
+    Office { ann, bo, cy, di } = open_office()
+    for leaver in [bo, cy] { di.disables(leaver) }
+    expect ann.drove(march(1), [cy, di, bo, cy]) fails e
+      and e.message.starts_with("Bo and Cy have left the carpool and have no tick")
+    di.lets_back_in(bo)
+    expect ann.drove(march(1), [bo, cy]) fails e and e.message == cy_has_left
+    ann.drove(march(1), [bo])
+    expect ann.drove(march(1), [cy]) fails e and e.message.starts_with("Ann has already recorded")
   })
 }

@@ -1,10 +1,7 @@
 import test_tabs
 import server/scenarios { anonymous, checkpoint, kill, start, wait }
 import ./main { play }
-import ./office {
-  Office, all_tick, correct_to, coworker, id_of, invited, mailed_code, open_office, roster,
-  signed_in, the_admin,
-}
+import ./office { Office, all_tick, correct_to, coworker, id_of, invited, mailed_code, open_office, roster, signed_in, the_admin }
 import ./people
 import ./reset
 import ./samples { february, march }

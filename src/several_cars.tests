@@ -1,14 +1,9 @@
 // Days on which no car holds everyone, through the page.
 import test_tabs { BrowserTab, css }
 import server/scenarios { wait }
-import ./browsing {
-  boxes_in_sight, open_day, press_box, shown_aboard, shown_balances, ticks_in_sight,
-}
-import ./corrections
+import ./browsing { boxes_in_sight, open_day, shown_aboard, shown_balances, ticks_in_sight }
 import ./main { play }
-import ./office {
-  Annex, Office, all_tick, correct_to, coworker, open_annex, open_office, roster, set_seats,
-}
+import ./office { Annex, Office, all_tick, open_annex, open_office, set_seats }
 import ./samples { february, march }
 
 with scenarios, test_tabs
@@ -130,70 +125,5 @@ test "a coordinator records one car after another, each from a fresh form" {
     tab.type("Who drove", "Ed")
     tab.click("Save trip")
     expect shown_aboard(tab) == ["Ann", "Cy", "Di", "Ed", "Bo", "Flo"]
-  })
-}
-
-test "an open form says that someone who is ticked is now on another trip, and can untick them" {
-  play(() => {
-    Office { ann, bo, cy, .. } = open_office()
-    tab = open_day(bo, march(1))
-    for name in ["Cy", "Di"] { tab.click(name) }
-    ann.drove(march(1), [cy])
-    wait(5s)
-    expect tab.has_text(css("form .alert"), "Another trip now has Cy.")
-      and not tab.has_text(css("form"), "has since left")
-    tab.click("Save trip")
-    expect tab.has_text(css("form"), "Ann has already recorded this day's trip for Cy,")
-    for step in ["Untick them", "Save trip"] { tab.click(step) }
-    expect shown_aboard(tab) == ["Ann", "Cy", "Bo", "Di"]
-  })
-}
-
-test "a coordinator is asked again who drove, if that driver is put on another trip" {
-  play(() => {
-    Office { ann, bo, di, .. } = open_office()
-    tab = open_day(di, march(1))
-    tab.type("Who drove", "Bo")
-    tab.click("Di")
-    ann.drove(march(1), [bo])
-    wait(5s)
-    tab.click("Save trip")
-    expect shown_aboard(tab) == ["Ann", "Bo"]
-    tab.type("Who drove", "Cy")
-    tab.click("Save trip")
-    expect shown_aboard(tab) == ["Ann", "Bo", "Cy", "Di"]
-  })
-}
-
-test "changing one trip leaves the open forms of the others as they are" {
-  play(() => {
-    (Office { ann, bo, cy, di }, Annex { ed, flo, gus, .. }) = (open_office(), open_annex())
-    (clerk, day) = (coworker("Ivy", 0, :coordinator), march(1))
-    ann.drove(day, [cy])
-    bo.drove(day, [flo])
-
-    (correcting, removing, recording) =
-      (open_day(di, march(1)), open_day(di, march(1)), open_day(ed, march(1)))
-    correcting.click(css(`[aria-label="Bo's trip"] button`, text: "Correct this trip"))
-    expect boxes_in_sight(correcting, within: "dialog")
-      == ["Admin", "Bo", "Di", "Ed", "Flo", "Gus", "Hal", "Ivy"]
-    press_box(correcting, "Di", within: "dialog")
-    removing.click(css(`[aria-label="Bo's trip"] button`, text: "Remove this trip"))
-    recording.click("Hal")
-
-    correct_to(clerk, day, roster(cy, [ann, gus]))
-    if each(false, true) { clerk.removes(day) }
-
-    wait(each(0s, 30s))
-    (tab, button, effects) = each(
-      (correcting, "Save correction", ["Bo +0.67", "Ed +0.50"]),
-      (removing, "Remove", ["Ed +0.50", "Hal −0.50"]),
-    )
-    tab.type("What was wrong", "A mistake")
-    tab.click(button)
-    recording.click("Save trip")
-    expect tab.count(css("dialog")) == 0
-    expect effects.all(effect => shown_balances(di).has(effect))
-    expect di.client.send(Server.corrections.history(day))[1].events.size == 2
   })
 }

@@ -3,9 +3,7 @@ import test_tabs { BrowserTab, css, open_blank_tab }
 import server/scenarios { anonymous, becomes_true, wait }
 import ./browsing { shown_balances, sign_in_by_form }
 import ./main { play }
-import ./office {
-  Annex, Office, change_settings, office_with_trips, open_annex, open_office, roster,
-}
+import ./office { Annex, Office, change_settings, office_with_trips, open_annex, open_office, roster }
 import ./samples { february, march }
 import ./state { Person }
 

@@ -2,15 +2,11 @@
 // meanwhile.
 import test_tabs { BrowserTab, css }
 import server/scenarios { wait }
-import ./browsing {
-  boxes_in_sight, open_day, press_box, shown_aboard, shown_balances, ticks_in_sight,
-}
+import ./browsing { boxes_in_sight, open_day, press_box, shown_aboard, shown_balances, ticks_in_sight }
 import ./corrections
 import ./days
 import ./main { play }
-import ./office {
-  Annex, Office, all_tick, correct_to, coworker, open_annex, open_office, roster, the_admin,
-}
+import ./office { Annex, Office, all_tick, correct_to, coworker, open_annex, open_office, roster, the_admin }
 import ./people
 import ./samples { february, march }
 import ./trips

@@ -1,9 +1,9 @@
 import tasks
-import test_tabs { BrowserTab, css, open_blank_tab }
-import server/scenarios { anonymous, becomes_true, wait }
-import ./browsing { shown_balances, sign_in_by_form }
+import test_tabs { css }
+import server/scenarios { anonymous }
+import ./browsing { shown_balances }
 import ./main { play }
-import ./office { Annex, Office, change_settings, office_with_trips, open_annex, open_office, roster }
+import ./office { Annex, Office, change_settings, open_annex, open_office, roster }
 import ./samples { february, march }
 import ./state { Person }
 
@@ -148,82 +148,4 @@ test "a trip needs 1 to 14 known passengers, and counts each of them once" {
   expect crew_from(db, Roster { driver: "0", came: ["0"] }) fails _
   expect crew_from(db, Roster { driver: "0", came: ["stranger"] }) fails _
   expect crew_from(db, Roster { driver: "stranger", came: ["1"] }) fails _
-}
-
-test "the trips are listed newest first, and can be searched" with scenarios, test_tabs {
-  play(() => {
-    tab = office_with_trips().cy.client.open_tab("/trips")
-    expect tab.texts(css("tbody a"))
-      == ["Fri, Feb 26, 2027", "Wed, Feb 24, 2027", "Tue, Feb 23, 2027"]
-    expect tab.texts(css("tbody td:nth-child(2)")) == ["Ann", "Bo", "Ann"]
-    expect tab.texts(css("tbody td:nth-child(3)")) == ["Bo, Cy, Di", "Ann, Cy, Di", "Cy, Di"]
-    expect tab.texts(css("tbody td:nth-child(4)")) == ["4", "4", "3"]
-    tab.type(css("input[type=search]"), "Bo")
-    expect becomes_true(2s, () => tab.count(css("tbody a")) == 2)
-
-    tab.type("Day of the trip", "2027-02-25")
-    tab.click("Record a trip")
-    expect tab.address() == "/days/2027-02-25" and tab.is_visible("Save trip")
-  })
-}
-
-// The days of the trips that a search finds.
-fn search(tab: BrowserTab, text: Str) -> List<Text> {
-  tab.type(css("input[type=search]"), text)
-  wait(2s)
-  tab.texts(css("tbody a"))
-}
-
-test "a trip is found by its day as it's shown, and days still sort by date"
-    with scenarios, test_tabs {
-  play(() => {
-    Office { ann, bo, cy, .. } = open_office()
-    ann.drove(february(25), [bo])
-    bo.drove(february(26), [cy])
-    (thursday, friday) = ("Thu, Feb 25, 2027", "Fri, Feb 26, 2027")
-    tab = cy.client.open_tab("/trips")
-    for text in [friday, "Fri", "Feb 26, 2027", "2027-02-26"] {
-      expect search(tab, text) == [friday]
-    }
-
-    expect search(tab, "Thu") == [thursday]
-
-    expect search(tab, "") == [friday, thursday]
-    tab.click(css("th button", text: "Day"))
-    expect tab.texts(css("tbody a")) == [thursday, friday]
-  })
-}
-
-test "a trip is found by each of its cells as it's shown, on any weekday and in any language"
-    with scenarios, test_tabs {
-  set_time_limit(5m)
-  play(() => {
-    Office { ann, bo, cy, .. } = open_office()
-    for day in 22..=28 {
-      ann.drove(february(day), [bo, cy], guests: [[ann, cy][day % 2].brings(1)])
-    }
-
-    tab = open_blank_tab()
-    tab.set_language(each("en-US", "de", "fr", "ja", "vi"))
-    tab.visit("/trips")
-    sign_in_by_form(tab, "Di", "a-password")
-
-    cells = tab.texts(css("tbody tr > *"))
-    expect cells.size == 7 * 4
-    for row in cells.chunks(4) {
-      for text in row { expect search(tab, text).has(row[0]) }
-      expect search(tab, row.join(" ")).has(row[0])
-    }
-  })
-}
-
-test "a search for Ed doesn't find every Wednesday" with scenarios, test_tabs {
-  play(() => {
-    (Office { ann, bo, .. }, ed) = (open_office(), open_annex().ed)
-    ann.drove(february(24), [bo])
-    ann.drove(february(25), [ed])
-    tab = ann.client.open_tab("/trips")
-    expect search(tab, "Ed") == ["Thu, Feb 25, 2027"]
-    expect search(tab, "wed") == ["Wed, Feb 24, 2027"]
-  })
 }

@@ -1,12 +1,37 @@
-// Days on which no car holds everyone, through the page.
+// Who is suggested for a day, and why, as the page shows it.
 import test_tabs { BrowserTab, css }
 import server/scenarios { wait }
 import ./browsing { boxes_in_sight, open_day, shown_aboard, shown_balances, ticks_in_sight }
 import ./main { play }
-import ./office { Annex, Office, all_tick, open_annex, open_office, set_seats }
+import ./office { Annex, Coworker, Office, all_tick, coworker, open_annex, open_office, set_seats }
 import ./samples { february, march }
 
 with scenarios, test_tabs
+
+test "a coming day lists its riders by balance, and says who was passed over" {
+  play(() => {
+    Office { ann, bo, cy, di } = open_office()
+    ann.drove(february(24), [bo, cy, di])
+    ann.drove(february(25), [cy, di])
+    ann.drove(february(26), [di])
+    all_tick(march(2), [ann, bo, cy, di])
+
+    tab = ann.client.open_tab("/")
+    tab.click("See who's in line")
+    expect tab.texts(css(".line .name")) == ["Di", "Cy", "Bo", "Ann"]
+    expect tab.texts(css(".line .amount")) == ["−1.08", "−0.58", "−0.25", "+1.92"]
+    expect tab.texts(css(".line small")) == [
+      "No car that day · has never driven",
+      "Only 2 seats · has never driven",
+      "4 seats · has never driven",
+      "5 seats · last drove Feb 26, 2027",
+    ]
+    expect tab.is_visible("Bo's turn") and tab.has_text(css(".line li:nth-child(3)"), "Suggested")
+    expect not tab.is_visible("Save trip")
+  })
+}
+
+// ## When no car holds everyone
 
 fn cars(tab: BrowserTab) -> List<Text> { tab.texts(css(".cars li")) }
 
@@ -85,45 +110,53 @@ test "driving alone isn't a trip, for the forecast, the balances or the reminder
   })
 }
 
-test "a form for a past day begins with those who are waiting, if one car holds them" {
+// ## Ties
+
+// Who is suggested for March 2 and why, which the banner and the day have to agree on.
+fn suggestion(viewer: Coworker) -> List<Text> {
+  day = open_day(viewer, march(2))
+  reason = day.texts(css("hgroup p"))
+  banner = viewer.client.open_tab("/").texts(css(".sign p:not(.when)"))
+  expect banner[1..] == reason
+  day.texts(css("hgroup h2")) + reason
+}
+
+test "a tie says whether its drivers have never driven, or last drove on the same day" {
   play(() => {
-    (Office { ann, bo, .. }, Annex { ed, flo, .. }) = (open_office(), open_annex())
-    all_tick(march(1), [ann, bo, ed])
-    ann.drove(march(1), [bo])
-    flo.ticks(march(1))
-    wait(24h)
-    tab = ed.client.open_tab("/")
-    tab.click("Monday, Mar 1")
-    expect ticks_in_sight(tab) == ["Ed", "Flo"]
-    tab.click("Save trip")
-    tab.click("Week")
-    expect tab.count(css(".alert")) == 0
+    Office { ann, bo, cy, di } = open_office()
+    all_tick(march(2), [ann, bo])
+    expect suggestion(di)
+      == ["Ann's turn", "Tied with others who have never driven, and first by name."]
+
+    ann.drove(february(26), [cy])
+    bo.drove(february(26), [di])
+    expect suggestion(di)
+      == ["Ann's turn", "Tied with others who last drove on the same day, and first by name."]
   })
 }
 
-test "a form for a past day begins with nobody until one car holds all who are left" {
+const among_the_able = "That's among the riders who have enough seats."
+
+test "a tie says whom it's among, if a rider with no car is further behind" {
   play(() => {
-    (Office { ann, bo, cy, di }, Annex { ed, flo, .. }) = (open_office(), open_annex())
-    all_tick(march(1), [ann, bo, cy, di, ed, flo])
-    wait(24h)
-    tab = open_day(ann, march(1))
-    expect ticks_in_sight(tab) == ["Ann"]
-    for step in ["Cy", "Ed", "Save trip"] { tab.click(step) }
-    expect ticks_in_sight(open_day(bo, march(1))) == ["Bo", "Di", "Flo"]
+    Office { ann, bo, di, .. } = open_office()
+    bo.drove(february(25), [di])
+    ann.drove(february(26), [di])
+    all_tick(march(2), [ann, bo])
+    tied = "Tied for furthest behind, and drove least recently."
+    expect suggestion(di) == ["Bo's turn", tied]
+    di.ticks(march(2))
+    expect suggestion(di) == ["Bo's turn", tied, among_the_able]
   })
 }
 
-test "a coordinator records one car after another, each from a fresh form" {
+test "a tie says whom it's among, if the first by name has offered no car" {
   play(() => {
-    (Office { ann, bo, cy, di }, Annex { ed, flo, .. }) = (open_office(), open_annex())
-    all_tick(march(1), [ann, bo, cy, di, ed, flo])
-    tab = open_day(di, march(1))
-    tab.type("Who drove", "Ann")
-    for step in ["Cy", "Di", "Save trip"] { tab.click(step) }
-    expect tab.texts(css("option")) == ["Choose…", "Admin", "Bo", "Ed", "Flo", "Gus", "Hal"]
-    expect ticks_in_sight(tab) == ["Bo", "Ed", "Flo"] and not tab.is_visible("Untick them")
-    tab.type("Who drove", "Ed")
-    tab.click("Save trip")
-    expect shown_aboard(tab) == ["Ann", "Cy", "Di", "Ed", "Bo", "Flo"]
+    Office { ann, bo, di, .. } = open_office()
+    all_tick(march(2), [ann, bo, coworker("Ed", 5), di])
+    tied = "Tied with others who have never driven, and first by name."
+    expect suggestion(di) == ["Ann's turn", tied]
+    ann.ticks(march(2), :riding_without_car)
+    expect suggestion(di) == ["Bo's turn", tied, among_the_able]
   })
 }

@@ -5,7 +5,7 @@ import ./main { play }
 import ./office { Office, all_tick, open_office, rename }
 import ./people
 import ./samples { february, march }
-import ./state { UserName }
+import ./state { Person, State, UserName }
 
 test "a space that nobody can see doesn't change who drives, or a list's order"
     with scenarios, test_tabs {
@@ -31,10 +31,32 @@ test "a space that nobody can see doesn't change who drives, or a list's order"
 
 // ## Any name, with anything in it that can't be seen
 
-const spaces: List<Text> = [" ", "\t", "\u{a0}", "\u{2003}", "\u{2800}", "\u{3000}"]
-const invisibles: List<Text> = ["\u{1}", "\u{ad}", "\u{200b}", "\u{200e}", "\u{3164}", "\u{feff}"]
+const spaces: List<Text> = [
+  " ",
+  "\t",
+  "\n",
+  "\u{a0}",
+  "\u{2003}",
+  "\u{2009}",
+  "\u{202f}",
+  "\u{2800}",
+  "\u{3000}",
+]
 
-type Pick = Int where 0 <= it <= 5
+const invisibles: List<Text> = [
+  "\u{1}",
+  "\u{ad}",
+  "\u{200b}",
+  "\u{200d}",
+  "\u{200e}",
+  "\u{202a}",
+  "\u{3164}",
+  "\u{fe0f}",
+  "\u{feff}",
+]
+
+// A place in either of those lists.
+type Pick = Int where 0 <= it <= 8
 type Unseen = space(Pick) | invisible(Pick)
 type Run = List<Unseen> where it.size <= 2
 
@@ -80,7 +102,7 @@ test "every screen has names in the order that they look" with scenarios, test_t
   set_time_limit(5m)
   play(() => {
     // Whether it would sort early or late, it would take one of the others past Baker.
-    unseen = (spaces + invisibles)[each(0..12)]
+    unseen = (spaces + invisibles)[each(0..spaces.size + invisibles.size)]
     sam = each("{unseen}Sam ", "Sam {unseen}")
     Office { ann, bo, cy, di } = open_office()
     for (who, name) in [(bo, "{sam}Adams"), (cy, "Sam Baker"), (ann, "{sam}Young")] {
@@ -116,4 +138,38 @@ test "every screen has names in the order that they look" with scenarios, test_t
       expect sams(tab, "tbody .name-cell") == in_order
     }
   })
+}
+
+type Disguise =
+  | widen_space(kind: Pick)
+  | swap_space(kind: Pick)
+  | add_mark(kind: Pick, at: u8)
+  | shout
+
+fn disguised(name: Str, disguise: Disguise) -> Text {
+  match disguise {
+    :widen_space(kind) => {
+      (first, rest) = name.cut(' ')
+      "{first} {spaces[kind]}{rest else ""}"
+    }
+    :swap_space(kind) => name.replace(" ", spaces[kind])
+    :add_mark(kind, at) => {
+      start = name.first_bytes(Int(at) % (name.size + 1))
+      "{start}{invisibles[kind]}{name[start.size..]}"
+    }
+    :shout => unicode.upper(name)
+  }
+}
+
+test "a name is taken just when it reads as a coworker's" (disguises: List<Disguise>) {
+  readings: List<Text> = ["Zoë Ann Lee", "Zoe Ann Lee", "Zoëann Lee", "Zoë Ann", "山田 太郎"]
+  for saved in readings {
+    var db = State {}
+    db.people.insert("coworker", Person { name: UserName(saved) })
+    for reading in readings {
+      var typed = copy reading
+      for disguise in disguises { typed = disguised(typed, disguise) }
+      expect db.is_name_taken("newcomer", typed) == (reading == saved)
+    }
+  }
 }

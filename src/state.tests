@@ -1,6 +1,5 @@
 // These tests break each rule on purpose. The mutations never do, so nothing else would notice if
 // a rule were weakened or removed.
-import unicode
 import ./crew { GuestCount }
 import ./samples { crew_of, february, march }
 
@@ -56,49 +55,6 @@ test "nobody gets the name of someone who is still in the carpool" {
   expect who_may(db => db.people.put(id, Person { name: "bo" })).is_empty()
   expect who_may(db => db.people.put(id, Person { name: " BO" })).is_empty()
   expect is_allowed("cy", db => db.people.put(id, Person { name: "ed" }))
-}
-
-// Each of these shows as a space, and each of the marks shows as nothing.
-const spaces: List<Text> = [" ", "\t", "\n", "\u{a0}", "\u{2009}", "\u{202f}", "\u{3000}"]
-
-const marks: List<Text> = [
-  "\u{ad}",
-  "\u{200b}",
-  "\u{200d}",
-  "\u{200e}",
-  "\u{202a}",
-  "\u{fe0f}",
-  "\u{feff}",
-]
-
-type Disguise = widen_space(kind: u8) | swap_space(kind: u8) | add_mark(kind: u8, at: u8) | shout
-
-fn disguised(name: Str, disguise: Disguise) -> Text {
-  match disguise {
-    :widen_space(kind) => {
-      (first, rest) = name.cut(' ')
-      "{first} {spaces[Int(kind) % spaces.size]}{rest else ""}"
-    }
-    :swap_space(kind) => name.replace(" ", spaces[Int(kind) % spaces.size])
-    :add_mark(kind, at) => {
-      start = name.first_bytes(Int(at) % (name.size + 1))
-      "{start}{marks[Int(kind) % marks.size]}{name[start.size..]}"
-    }
-    :shout => unicode.upper(name)
-  }
-}
-
-test "a name is taken just when it reads as a coworker's" (disguises: List<Disguise>) {
-  readings: List<Text> = ["Zoë Ann Lee", "Zoe Ann Lee", "Zoëann Lee", "Zoë Ann", "山田 太郎"]
-  for saved in readings {
-    var db = State {}
-    db.people.insert("coworker", Person { name: UserName(saved) })
-    for reading in readings {
-      var typed = copy reading
-      for disguise in disguises { typed = disguised(typed, disguise) }
-      expect db.is_name_taken("newcomer", typed) == (reading == saved)
-    }
-  }
 }
 
 test "only you say how many seats your car has" {

@@ -6,7 +6,10 @@ import server/two_worlds
 import ./balances
 import ./corrections
 import ./main { play }
-import ./office { Office, all_tick, correct_to, coworker, id_of, invited, joined, mailed_code, office_with_trips, roster, saved_roster, set_seats, signed_in }
+import ./office {
+  Office, all_tick, correct_to, coworker, id_of, invited, joined, mailed_code, office_with_trips,
+  roster, saved_roster, set_seats, signed_in,
+}
 import ./people
 import ./reports { OpenReport }
 import ./reset

@@ -4,7 +4,10 @@ import server/scenarios { wait }
 import ./balances
 import ./browsing { confirm_removal, open_day, save_correction, shown_aboard, shown_balances }
 import ./main { play }
-import ./office { Annex, Coworker, Office, correct_to, coworker, office_with_trips, open_annex, open_office, roster, saved_roster }
+import ./office {
+  Annex, Coworker, Office, correct_to, coworker, office_with_trips, open_annex, open_office, roster,
+  saved_roster,
+}
 import ./samples { february }
 import ./trips
 

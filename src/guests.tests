@@ -7,7 +7,9 @@ import ./balances
 import ./browsing { open_day, shown_aboard, shown_balances }
 import ./corrections
 import ./main { play }
-import ./office { Office, all_tick, correct_to, coworker, office_with_guest, open_office, roster, saved_roster }
+import ./office {
+  Office, all_tick, correct_to, coworker, office_with_guest, open_office, roster, saved_roster,
+}
 import ./samples { february, march }
 import ./trips { GuestRow }
 

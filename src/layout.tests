@@ -3,7 +3,9 @@ import test_tabs { BrowserTab, css }
 import server/scenarios
 import ./browsing { add_guests, open_day }
 import ./main { play }
-import ./office { Annex, Office, all_tick, coworker, office_with_guest, open_annex, open_office, rename }
+import ./office {
+  Annex, Office, all_tick, coworker, office_with_guest, open_annex, open_office, rename,
+}
 import ./plan
 import ./samples { february, march }
 import ./state { UserName }

@@ -1,7 +1,10 @@
 // People who have left, in a trip's forms.
 import test_tabs { BrowserTab, css }
 import server/scenarios { wait }
-import ./browsing { boxes_in_sight, confirm_removal, open_day, press_box, save_correction, shown_aboard, shown_balances, ticks_in_sight }
+import ./browsing {
+  boxes_in_sight, confirm_removal, open_day, press_box, save_correction, shown_aboard,
+  shown_balances, ticks_in_sight,
+}
 import ./main { play }
 import ./office { Office, all_tick, coworker, open_office, rename, roster, saved_roster, the_admin }
 import ./people

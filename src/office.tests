@@ -2,7 +2,9 @@
 // on Monday, March 1, 2027.
 import calls { Edit, Seen }
 import time { Date }
-import server/scenarios { Checkpoint, TestClient, anonymous, as_user, becomes_true, checkpoint, last_as_reply }
+import server/scenarios {
+  Checkpoint, TestClient, anonymous, as_user, becomes_true, checkpoint, last_as_reply,
+}
 import ./account
 import ./corrections
 import ./days

@@ -2,11 +2,17 @@
 // meanwhile.
 import test_tabs { BrowserTab, css }
 import server/scenarios { wait }
-import ./browsing { boxes_in_sight, open_day, press_box, shown_aboard, shown_balances, ticks_in_sight }
+import ./browsing {
+  boxes_in_sight, open_day, press_box, save_correction, shown_aboard, shown_balances,
+  ticks_in_sight,
+}
 import ./corrections
 import ./days
 import ./main { play }
-import ./office { Annex, Office, all_tick, correct_to, coworker, open_annex, open_office, roster, the_admin }
+import ./office {
+  Annex, Office, all_tick, correct_to, coworker, office_with_guest, open_annex, open_office, roster,
+  the_admin,
+}
 import ./people
 import ./samples { february, march }
 import ./trips
@@ -29,6 +35,25 @@ test "an open form says that someone who is ticked is now on another trip, and c
   })
 }
 
+test "one warning covers someone who is on another trip and someone who has left" {
+  play(() => {
+    (Office { ann, bo, cy, di }, ed) = (open_office(), coworker("Ed", 5))
+    tab = open_day(ed, march(1))
+    for name in ["Bo", "Cy", "Di"] { tab.click(name) }
+    ann.drove(march(1), [bo])
+    di.disables(cy)
+    wait(5s)
+    expect tab.texts(css("form .alert")) == [
+      "Another trip now has Bo. Someone who is ticked here has since left the carpool. Untick them",
+    ]
+
+    tab.click("Untick them")
+    expect tab.count(css("form .alert")) == 0
+    tab.click("Save trip")
+    expect shown_balances(di) == ["Ann +0.50", "Bo −0.50", "Di −0.50", "Ed +0.50"]
+  })
+}
+
 test "a coordinator is asked again who drove, if that driver is put on another trip" {
   play(() => {
     Office { ann, bo, di, .. } = open_office()
@@ -42,6 +67,21 @@ test "a coordinator is asked again who drove, if that driver is put on another t
     tab.type("Who drove", "Cy")
     tab.click("Save trip")
     expect shown_aboard(tab) == ["Ann", "Bo", "Cy", "Di"]
+  })
+}
+
+test "an untouched correction takes in a change of passengers, and its first save is accepted" {
+  play(() => {
+    (Office { ann, cy, di, .. }, day) = (office_with_guest(), february(26))
+    tab = open_day(di, day)
+    tab.click("Correct this trip")
+    correct_to(the_admin(), day, roster(ann, [cy], guests: [cy.brings(1)]))
+    wait(30s)
+    expect ticks_in_sight(tab, within: "dialog") == ["Ann", "Cy"]
+
+    press_box(tab, "Di", within: "dialog")
+    save_correction(tab)
+    expect shown_balances(di) == ["Ann +0.75", "Cy −0.50", "Di −0.25"]
   })
 }
 

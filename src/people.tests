@@ -1,10 +1,15 @@
-import test_tabs
+import test_tabs { css }
 import server/scenarios { anonymous, checkpoint, kill, start, wait }
+import ./browsing { open_day, shown_aboard, shown_balances }
 import ./main { play }
-import ./office { Office, all_tick, correct_to, coworker, id_of, invited, mailed_code, open_office, roster, signed_in, the_admin }
+import ./office {
+  Office, all_tick, correct_to, coworker, id_of, invited, mailed_code, open_office, roster,
+  signed_in, the_admin,
+}
 import ./people
 import ./reset
 import ./samples { february, march }
+import ./trips { Roster }
 
 test "an admin invites someone as a coordinator, demotes them, and disables them"
     with scenarios, test_tabs {
@@ -90,5 +95,50 @@ test "wherever someone who has left is named, it says so" with scenarios, test_t
       expect screen.contains("Zed")
       expect not screen.replace("Zed (has left)", "").contains("Zed")
     }
+  })
+}
+
+test "a pending invitation keeps its balance when it's sent again, and a withdrawn one doesn't"
+    with scenarios, test_tabs {
+  play(() => {
+    Office { ann, di, .. } = open_office()
+    eves_ride = Roster { driver: ann.id, came: [di.invites("Eve")] }
+    ann.client.send(Server.trips.record(february(26), eves_ride))
+    inviting_eva = Server.people.invite("Eva", "Eve@example.com", :member)
+    di.client.send(inviting_eva)
+    expect shown_balances(di) == ["Ann +0.50", "Eva −0.50"]
+
+    tab = di.client.open_tab("/people")
+    for step in ["Change Eve@example.com", "Withdraw invitation"] { tab.click(step) }
+    di.client.send(inviting_eva)
+    tab.visit("/balances")
+    expect tab.texts(css("tbody tr:has(.behind) :is(a, small, .amount)"))
+      == ["Eva", "Has left", "−0.50"]
+    expect tab.texts(css("tbody a")) == ["Eva", "Admin", "Bo", "Cy", "Di", "Eva", "Ann"]
+    expect tab.texts(css("tbody tr:nth-child(6) :is(small, .amount)"))
+      == ["Hasn't said if they have a car", "0.00"]
+    tab.visit("/trips")
+    expect tab.texts(css("tbody td:nth-child(3)")) == ["Eva (has left)"]
+  })
+}
+
+test "someone who is let back in has their plain name and their balance, but not their tick"
+    with scenarios, test_tabs {
+  play(() => {
+    Office { ann, cy, di, .. } = open_office()
+    ann.drove(february(26), [cy])
+    all_tick(march(2), [ann, cy])
+    tab = di.client.open_tab("/people")
+    for step in ["Change Cy@example.com", "Disable account", "Disable"] { tab.click(step) }
+    for address in ["/days/2027-02-26", "/?week=2027-02-26"] {
+      expect di.client.open_tab(address).texts(css(":is(.aboard, .riders) :is(.avatar, .name)"))
+        == ["A", "Ann", "C", "Cy (has left)"]
+    }
+
+    for step in ["Change Cy@example.com", "Let back in"] { tab.click(step) }
+    expect shown_aboard(open_day(di, february(26))) == ["Ann", "Cy"]
+    expect shown_balances(di) == ["Ann +0.50", "Cy −0.50"]
+    tab.visit("/days/2027-03-02")
+    expect tab.is_visible("No driver yet") and tab.texts(css(".line .name")) == ["Ann"]
   })
 }

@@ -1,6 +1,8 @@
 import server/scenarios { wait }
 import ./main { play }
-import ./office { Annex, Coworker, Office, all_tick, change_settings, open_annex, open_office, set_seats }
+import ./office {
+  Annex, Coworker, Office, all_tick, change_settings, open_annex, open_office, set_seats,
+}
 import ./samples { february, march }
 
 fn days_for(viewer: Coworker, containing: Date? = none) -> List<Day> {

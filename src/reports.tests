@@ -1,8 +1,8 @@
 import test_tabs { css }
 import server/scenarios { becomes_true }
-import ./browsing { open_day }
+import ./browsing { open_day, shown_balances }
 import ./main { play }
-import ./office { Office, correct_to, office_with_trips, roster }
+import ./office { Office, correct_to, office_with_trips, open_office, roster }
 import ./samples { february }
 
 with scenarios
@@ -25,6 +25,22 @@ test "a member reports a mistake, and a coordinator sees it and settles it" with
     dis.click("Friday, Feb 26")
     dis.click("Mark as settled")
     expect becomes_true(5s, () => cys.is_visible("Report a mistake"))
+  })
+}
+
+test "a member withdraws their report, and can then write another" with test_tabs {
+  play(() => {
+    Office { ann, cy, di, .. } = open_office()
+    ann.drove(february(26), [cy])
+    tab = open_day(cy, february(26))
+    tab.click("Report a mistake")
+    tab.type("What's wrong", "I was ill")
+    tab.click("Send")
+    expect not tab.is_visible("Report a mistake")
+
+    tab.click("Withdraw")
+    expect tab.is_visible("Report a mistake") and di.client.send(Server.reports.list()).is_empty()
+    expect shown_balances(di) == ["Ann +0.50", "Cy −0.50"]
   })
 }
 

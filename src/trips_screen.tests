@@ -83,3 +83,22 @@ test "a search for Ed doesn't find every Wednesday" {
     expect search(tab, "wed") == ["Wed, Feb 24, 2027"]
   })
 }
+
+test "a search can mix a weekday with a name, and a driver's guests sort after her own name" {
+  play(() => {
+    Office { ann, bo, cy, di } = open_office()
+    ann.drove(february(18), [cy], guests: [cy.brings(2)])
+    ann.drove(february(19), [di])
+    ann.drove(february(25), [bo], guests: [ann.brings(1)])
+    bo.drove(february(26), [cy])
+    tab = cy.client.open_tab("/trips")
+    expect search(tab, "Fri") == ["Fri, Feb 26, 2027", "Fri, Feb 19, 2027"]
+    expect search(tab, "Fri Bo") == ["Fri, Feb 26, 2027"]
+    expect search(tab, "Thu Cy") == ["Thu, Feb 18, 2027"]
+    expect search(tab, "guest") == ["Thu, Feb 25, 2027", "Thu, Feb 18, 2027"]
+
+    expect search(tab, "").size == 4
+    tab.click(css("th button", text: "Driver"))
+    expect tab.texts(css("tbody .name-cell")) == ["Ann", "Ann", "Ann and 1 guest", "Bo"]
+  })
+}

@@ -112,6 +112,18 @@ test "a member copies this week's ticks to the next" {
   })
 }
 
+test "a repeat says so if there's nothing to copy, and past weeks don't offer one" {
+  play(() => {
+    tab = open_office().ann.client.open_tab("/")
+    tab.click("Repeat the week before")
+    expect tab.is_visible("The week before has no more ticks to copy.")
+    for heading in ["Last week", "Week of Feb 15, 2027"] {
+      tab.click("Earlier week")
+      expect tab.is_visible(heading) and not tab.is_visible("Repeat the week before")
+    }
+  })
+}
+
 test "a tick shows at once, and goes back if it can't be saved" {
   play(() => {
     tab = open_office().ann.client.open_tab("/")

@@ -1,7 +1,7 @@
 // Who was aboard one trip, and what it does to their balances. People go by their account ids.
-import ../share/units { max_guests, max_seats, points_per_trip }
+import ../share/units { max_aboard, max_guests, points_per_trip }
 
-pub type Passengers = Set<Text> where 1 <= it.size < max_seats, "Tick from 1 to 14 passengers."
+pub type Passengers = Set<Text> where 1 <= it.size < max_aboard, "Tick from 1 to 14 passengers."
 
 // How many guests each host has. A guest has no id, and a coworker who has none isn't listed.
 pub type Guests = Map<Text, GuestCount>
@@ -10,7 +10,7 @@ pub type GuestCount = Int where 1 <= it <= max_guests
 pub data Crew { driver: Text, passengers: Passengers, guests: Guests = Map() }
   where not passengers.has(driver), "The driver can't be a passenger too.",
     guests.all((host, _) => host == driver or passengers.has(host)), "A host has to be aboard.",
-    passengers.size + guests.values().sum() < max_seats, "At most 15 people can be aboard."
+    passengers.size + guests.values().sum() < max_aboard, "At most 15 people can be aboard."
 
 pub fn Crew.head_count(self) -> Int { @passengers.size + @guests.values().sum() + 1 }
 

@@ -5,7 +5,7 @@ import time { Date }
 import server/backend { Tx, User }
 import ../share/hosting { with_guests }
 import ../share/leaving
-import ../share/units { max_guests, max_seats }
+import ../share/units { max_aboard, max_guests }
 import ./access
 import ./crew { Crew, GuestCount, Guests, Passengers }
 import ./names
@@ -148,15 +148,15 @@ spec fn guests_of(rows: [GuestRow], host: Text) -> Int {
   rows.sum(row => if row.host == host { Int(row.count) } else { 0 })
 }
 
-// Everyone on it is in the carpool, and each guest's host is aboard. Besides the driver it has at
-// least one coworker, and at most 14 people in all.
+// Everyone on it is in the carpool, and each guest's host is aboard. It has at least one coworker
+// besides the driver, and at most 15 are aboard with the driver and the guests.
 pub spec fn Roster.is_valid(self, db: State) -> Bool {
   coworkers = Set.of(@came).size - Int(@came.has(@driver))
   db.people.row(@driver) is not none
     and (every id in @came { db.people.row(id) is not none })
     and (every row in @guests { row.count == 0 or row.host == @driver or @came.has(row.host) })
     and 1 <= coworkers
-    and coworkers + @guests.sum(row => row.count) <= 14
+    and 1 + coworkers + @guests.sum(row => row.count) <= 15
 }
 
 pub fn crew_from(db: State, roster: Roster) -> Crew {
@@ -175,7 +175,7 @@ pub fn crew_from(db: State, roster: Roster) -> Crew {
 
   // This comes first, so that a huge request leaves only a few hosts to look for.
   head_count = 1 + passengers.size + roster.guests.sum(row => Int(row.count))
-  if head_count > max_seats {
+  if head_count > max_aboard {
     fail calls.invalid("That's {head_count} aboard with the guests, and a trip has at most 15.")
   }
 

@@ -13,8 +13,9 @@ import ./office {
 import ./people
 import ./reports { OpenReport }
 import ./reset
+import ./rosters { GuestRow, Roster }
 import ./samples { february, march }
-import ./trips { GuestRow, Roster }
+import ./trips
 
 // A carpool's members share its ledger, so this tests the roles. It finds each export by itself.
 test "each route refuses those whose role is too low" with scenarios {

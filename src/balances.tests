@@ -4,6 +4,7 @@ import ./days
 import ./main { play }
 import ./office { Office, office_with_trips, roster }
 import ./people
+import ./rosters { Roster }
 import ./samples { march }
 import ./trips
 
@@ -82,7 +83,7 @@ test "a withdrawn invitation is among the balances only if that person has ridde
   play(() => {
     Office { ann, di, .. } = office_with_trips()
     ids = [di.invites("Ed"), di.invites("Flo")]
-    ann.client.send(Server.trips.record(march(1), trips.Roster { driver: ann.id, came: [ids[0]] }))
+    ann.client.send(Server.trips.record(march(1), Roster { driver: ann.id, came: [ids[0]] }))
     for id in ids { di.client.send(Server.people.withdraw(id)) }
 
     staying: List<Text> = ["Admin", "Ann", "Bo", "Cy", "Di"]

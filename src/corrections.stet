@@ -2,9 +2,12 @@
 import calls { Edit, Seen }
 import time { Date }
 import server/backend { Staff, Tx, User }
+import ./clashes
 import ./crew { Crew }
+import ./rosters { Roster, crew_from, roster_of }
 import ./state { Correction, Explanation, State, Trip }
-import ./trips { Roster, TripSummary, crew_from, roster_of, summary }
+import ./summaries { TripSummary, summary }
+import ./trips
 
 pub type Change = recorded(TripSummary) | corrected(TripSummary) | removed
 pub data Event { by: Text, at: Moment, change: Change, reason: Text? = none }
@@ -50,7 +53,7 @@ export mutation correct(
     fail calls.invalid("That's how the trip is already recorded.")
   }
 
-  taken = trips.clashes(db, day, roster_of(crew), number).map(clash => clash.names)
+  taken = clashes.find(db, day, crew.coworkers(), number).map(clash => clash.names)
   if not taken.is_empty() {
     fail calls.invalid(
       "That would put {taken.join(" and ")} on two trips. Correct the other trip first."

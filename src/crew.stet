@@ -18,6 +18,13 @@ pub fn Crew.guests_of(self, host: Str) -> Int { @guests.get(host) else 0 }
 
 pub fn Crew.has(self, person: Str) -> Bool { person == @driver or @passengers.has(person) }
 
+// The driver and the passengers, in the order of their ids.
+pub fn Crew.coworkers(self) -> List<Text> {
+  claim every person: Text { result.has(person) == @has(person) }
+
+  ([@driver] + @passengers.keys()).sorted()
+}
+
 pub fn Crew.overlaps(self, other: Crew) -> Bool {
   claim result == (any person: Text { @has(person) and other.has(person) })
 

@@ -5,8 +5,9 @@ import ./access
 import ./names
 import ./plan { Day }
 import ./roles { Role }
+import ./rosters { Roster }
 import ./state { State }
-import ./trips { Roster }
+import ./trips
 import ./turn { Rider }
 
 // Someone whom the user can put on a trip. `may_be_driver` says whether that can be as its driver.

@@ -10,8 +10,9 @@ import ./main { play }
 import ./office {
   Office, all_tick, correct_to, coworker, office_with_guest, open_office, roster, saved_roster,
 }
+import ./rosters { GuestRow }
 import ./samples { february, march }
-import ./trips { GuestRow }
+import ./trips
 
 with scenarios, test_tabs
 

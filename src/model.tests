@@ -9,9 +9,11 @@ import ./office { Coworker, Office, open_office, set_seats, signed_in }
 import ./people
 import ./plan { Status }
 import ./rides { Tick }
+import ./rosters { Roster, TypedGuests }
 import ./samples { march }
 import ./state { Seats }
-import ./trips { Roster, TripSummary, TypedGuests }
+import ./summaries { TripSummary }
+import ./trips
 
 // People are numbered in the order of their names.
 type Who = Int where 0 <= it <= 3

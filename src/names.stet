@@ -31,3 +31,9 @@ pub fn sort<T: Copy + Owned>(edit people: List<T>, name_of: fn(T) -> Text) {
   proof permutation_map(keyed, unsorted, pair => pair.1)
   people = keyed.map(pair => pair.1)
 }
+
+// As in "Bo and Cy", for a refusal.
+pub fn joined(take people: List<Text>) -> Text {
+  sort(edit people, name => name)
+  people.join(" and ")
+}

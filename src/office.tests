@@ -15,9 +15,10 @@ import ./reports
 import ./reset
 import ./rides { Tick }
 import ./roles { Role }
+import ./rosters { GuestRow, Roster, TypedGuests }
 import ./samples { february }
 import ./state { Explanation, Seats, UserName }
-import ./trips { GuestRow, Roster, TypedGuests }
+import ./trips
 
 // ## The office
 

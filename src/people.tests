@@ -8,8 +8,9 @@ import ./office {
 }
 import ./people
 import ./reset
+import ./rosters { Roster }
 import ./samples { february, march }
-import ./trips { Roster }
+import ./trips
 
 test "an admin invites someone as a coordinator, demotes them, and disables them"
     with scenarios, test_tabs {

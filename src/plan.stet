@@ -7,7 +7,7 @@ import ./ledger { Ledger }
 import ./names
 import ./rides { Tick }
 import ./state { Person, Ride, State }
-import ./trips { SavedTrip }
+import ./summaries { SavedTrip }
 import ./turn { Rider, Turn, whose_turn }
 
 // What becomes of a day's waiting riders.
@@ -46,7 +46,7 @@ pub spec fn Day.is_true(self, db: State, today: Date) -> Bool {
     @date < today or (every rider in @waiting { db.people.row(rider.id)?.has_left == false })
 
   are_waiting_on(db, today, @date, @waiting)
-    and trips.are_saved_on(db, @date, @trips)
+    and summaries.are_saved_on(db, @date, @trips)
     and has_own_figures
     and has_its_status
     and counts_on_no_leaver
@@ -135,7 +135,7 @@ pub fn day_of(db: State, ledger: Ledger, user: User, today: Date, date: Date) ->
 
   Day {
     date,
-    trips: trips.saved_on(db, date),
+    trips: summaries.saved_on(db, date),
     waiting: riders,
     status,
     my_tick: rides.tick_of(db, date, user.id),

@@ -6,7 +6,8 @@ import server/private_rows { Private }
 import ./access
 import ./roles { Role }
 import ./state { Explanation, Report, State }
-import ./trips { TripSummary }
+import ./summaries { TripSummary }
+import ./trips
 
 pub data OpenReport { day: Date, number: Int, author_id: Text, author: Text, text: Text }
 
@@ -60,7 +61,7 @@ fn find(db: State, user: User, key: (Date, Int, Text)) -> ListedReport? {
   trip = saved else removals.last()?.was else panic("a trip only goes by a removal")
   ListedReport {
     report: OpenReport { day, number, author_id, author: db.name_of(author_id), text: report.text },
-    trip: trips.summary(db, trip.crew),
+    trip: summaries.summary(db, trip.crew),
     is_removed: saved is none,
     may_mean_earlier_trip: not report.named_its_trip and removals.size + Int(saved is not none) > 1,
   }

@@ -7,7 +7,8 @@ import time { Date }
 import widgets/dialog
 import ../../src/corrections { Event }
 import ../../src/days { Choice }
-import ../../src/trips { GuestRow, Roster, SavedTrip }
+import ../../src/rosters { GuestRow, Roster }
+import ../../src/summaries { SavedTrip }
 import ./layout { Field }
 import ./trip_forms { RosterFields }
 import ./words

@@ -6,7 +6,7 @@ import ../../share/hosting { with_guests }
 import ../../share/leaving
 import ../../src/plan { Day }
 import ../../src/rides
-import ../../src/trips { TripSummary }
+import ../../src/summaries { TripSummary }
 import ./words
 
 pub view DayCard(day: Day, is_today: Bool, has_car: Bool) {

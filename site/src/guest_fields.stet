@@ -2,7 +2,7 @@
 import editing { Draft }
 import icons { Icon }
 import ../../src/days { Choice }
-import ../../src/trips { GuestRow, Roster }
+import ../../src/rosters { GuestRow, Roster }
 
 // `aboard` has the ids of the driver and of those who are ticked.
 pub view GuestFields(edit roster: Draft<Roster>, aboard: List<Text>, everyone: List<Choice>) {

@@ -4,7 +4,7 @@ import icons { Icon }
 import time { Date }
 import widgets/dialog
 import ../../src/reports { ListedReport }
-import ../../src/trips { SavedTrip }
+import ../../src/summaries { SavedTrip }
 import ./layout { Field }
 import ./words
 

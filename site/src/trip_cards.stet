@@ -7,7 +7,7 @@ import ../../src/corrections { TripHistory }
 import ../../src/days { Choice }
 import ../../src/profile { Me }
 import ../../src/reports { ListedReport }
-import ../../src/trips { SavedTrip }
+import ../../src/summaries { SavedTrip }
 import ./amount { Amount }
 import ./correcting { CorrectionButtons, History }
 import ./reporting { OpenReports, ReportButton }

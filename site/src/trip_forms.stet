@@ -4,7 +4,8 @@ import locale
 import time { Date }
 import widgets/toasts
 import ../../src/days { Choice }
-import ../../src/trips { Roster }
+import ../../src/rosters { Roster }
+import ../../src/trips
 import ./guest_fields { GuestFields }
 import ./words
 

@@ -2,7 +2,7 @@
 import locale
 import time { Date }
 import ../../share/hosting { with_guests }
-import ../../src/trips { TripSummary }
+import ../../src/summaries { TripSummary }
 import ../../src/turn { Carload, Reason, Rider }
 
 // As in "Monday, Mar 1".

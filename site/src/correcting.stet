@@ -7,10 +7,10 @@ import time { Date }
 import widgets/dialog
 import ../../src/corrections { Event }
 import ../../src/days { Choice }
-import ../../src/rosters { GuestRow, Roster }
+import ../../src/rosters { Roster }
 import ../../src/summaries { SavedTrip }
 import ./layout { Field }
-import ./trip_forms { RosterFields }
+import ./roster_fields { RosterFields }
 import ./words
 
 pub view CorrectionButtons(date: Date, trip: SavedTrip, choices: List<Choice>) {
@@ -48,15 +48,19 @@ view CorrectionForm(date: Date, trip: SavedTrip, choices: List<Choice>, on.close
   // The guests stay as the form found them until a save has been refused. Otherwise a change to
   // them could slip into a form that's open but untouched, and the next would be made on top of it
   // unseen.
-  var held_guests: List<GuestRow>? = trip.roster.guests
-  var draft = Draft.of(Roster { ..trip.roster, guests: @held_guests else trip.roster.guests })
+  var guests_when_opened = trip.roster.guests
+  var has_been_refused = false
+  var draft = Draft.of(Roster {
+    ..trip.roster,
+    guests: if @has_been_refused { trip.roster.guests } else { @guests_when_opened },
+  })
 
   <form
     edits={edit @draft}
     key="{date} {trip.number}"
     on.submit={
       await Server.corrections.correct(date, trip.number, form) catch refusal {
-        @held_guests = none
+        @has_been_refused = true
         fail refusal
       }
 
@@ -66,7 +70,7 @@ view CorrectionForm(date: Date, trip: SavedTrip, choices: List<Choice>, on.close
     <hgroup>
       <h2>"Correct the trip"</h2><p>"It says that {words.who_drove_whom(trip.summary)}."</p>
     </hgroup>
-    <RosterFields roster={edit @draft} everyone={choices} number={trip.number}/>
+    <RosterFields roster={edit @draft} choices={choices} number={trip.number}/>
     <Field label="What was wrong" name="reason" required autocomplete="off"/>
     <footer>
       <button type="button" on.click={on.close()}>"Cancel"</button>

@@ -10,8 +10,8 @@ import ../../src/reports
 import ../../src/turn { Rider, Turn }
 import ./amount { Amount }
 import ./layout { Shell }
+import ./record_form { RecordForm }
 import ./trip_cards { RemovedTrips, TripCard }
-import ./trip_forms { RecordForm }
 import ./words
 
 view DayScreen(date: Date) at "/days/{date}" in Shell {

@@ -5,7 +5,7 @@ import ../../src/days { Choice }
 import ../../src/rosters { GuestRow, Roster }
 
 // `aboard` has the ids of the driver and of those who are ticked.
-pub view GuestFields(edit roster: Draft<Roster>, aboard: List<Text>, everyone: List<Choice>) {
+pub view GuestFields(edit roster: Draft<Roster>, aboard: List<Text>, choices: List<Choice>) {
   <fieldset class="guests">
     <legend>"Guests"</legend>
 
@@ -15,7 +15,7 @@ pub view GuestFields(edit roster: Draft<Roster>, aboard: List<Text>, everyone: L
       <HostRow
         row={edit @roster.guests[i]}
         aboard={aboard}
-        everyone={everyone}
+        choices={choices}
         on.remove={_ = @roster.guests.remove(i)}
       />
     }
@@ -30,9 +30,9 @@ pub view GuestFields(edit roster: Draft<Roster>, aboard: List<Text>, everyone: L
   </fieldset>
 }
 
-view HostRow(edit row: Draft<GuestRow>, aboard: List<Text>, everyone: List<Choice>, on.remove) {
+view HostRow(edit row: Draft<GuestRow>, aboard: List<Text>, choices: List<Choice>, on.remove) {
   live host_id = @row.host.text()
-  live host = everyone.first_where(choice => choice.id == @host_id)
+  live host = choices.first_where(choice => choice.id == @host_id)
 
   // A member's list loses someone who leaves while the form is open.
   live host_name = @host?.name else "Someone who has left"
@@ -47,7 +47,7 @@ view HostRow(edit row: Draft<GuestRow>, aboard: List<Text>, everyone: List<Choic
               if @host_id == "" { "Choose…" } else { {@host_name} }
             </option>
           }
-          for choice in everyone if aboard.has(choice.id) or choice.id == @host_id {
+          for choice in choices if aboard.has(choice.id) or choice.id == @host_id {
             <option value={choice.id}>{choice.name}</option>
           }
         </select>

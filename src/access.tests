@@ -3,6 +3,7 @@ import server/access_test { Customer }
 import server/request_search
 import server/scenarios { TestClient, anonymous, checkpoint }
 import server/two_worlds
+import ../share/naming { Name }
 import ./balances
 import ./corrections
 import ./main { play }
@@ -76,7 +77,7 @@ test "a driver can't tell that their trip has been reported" with scenarios {
       day: february(26),
       number: 1,
       author_id: cy.id,
-      author: "Cy",
+      author: Name { bare: "Cy" },
       text: "A guess",
     }
 

@@ -3,6 +3,7 @@ import calls
 import fields
 import time { Date }
 import server/backend { User }
+import ../share/naming { Name }
 import ./names
 import ./state { State }
 import ./zero_sum
@@ -30,7 +31,7 @@ pub data Entry {
   balance: Int,
 }
 
-pub data Statement { title: Text, standing: Standing, entries: List<Entry> }
+pub data Statement { name: Name, standing: Standing, entries: List<Entry> }
 
 pub Standing is fields.Fields
 pub Entry is fields.Fields
@@ -94,7 +95,7 @@ export query statement(_: User, db: State, id: Text) -> Statement {
     if not crew.has(id) { continue }
     change = crew.effect_on(id)
     balance += change
-    driver = db.name_of(crew.driver)
+    driver = db.name_of(crew.driver).shown()
     entries.push(Entry {
       date,
       sort_name: names.tidy(driver),
@@ -105,7 +106,7 @@ export query statement(_: User, db: State, id: Text) -> Statement {
     })
   }
 
-  Statement { title: db.name_of(id), standing, entries }
+  Statement { name: db.name_of(id), standing, entries }
 }
 
 spec fn adds_up(entries: [Entry]) -> Bool {

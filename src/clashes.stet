@@ -17,6 +17,6 @@ pub fn find(db: State, day: Date, people: [Text], replacing: Int?) -> List<Clash
   others = db.trips_on(day).filter(((number, _)) => number != replacing)
   others.filter(((_, trip)) => people.any(id => trip.crew.has(id))).map(((_, trip)) => {
     in_common = trip.crew.coworkers().filter(id => people.has(id))
-    Clash { trip, names: names.joined(in_common.map(id => db.name_of(id))) }
+    Clash { trip, names: names.joined(in_common.map(id => db.name_of(id).shown())) }
   })
 }

@@ -2,6 +2,7 @@
 import calls { Edit, Seen }
 import time { Date }
 import server/backend { Staff, Tx, User }
+import ../share/naming { Name }
 import ./clashes
 import ./crew { Crew }
 import ./rosters { Roster, crew_from, roster_of }
@@ -10,7 +11,7 @@ import ./summaries { TripSummary, summary }
 import ./trips
 
 pub type Change = recorded(TripSummary) | corrected(TripSummary) | removed
-pub data Event { by: Text, at: Moment, change: Change, reason: Text? = none }
+pub data Event { by: Name, at: Moment, change: Change, reason: Text? = none }
 
 // `trip` is as it is now, or as it was when it was removed. The events are oldest first.
 pub data TripHistory { number: Int, trip: TripSummary, is_removed: Bool, events: List<Event> }

@@ -194,7 +194,8 @@ test "a form that was opened before someone else's correction doesn't undo it" w
     correct_to(coworker("Ed", 0, :coordinator), february(26), roster(bo, [cy]))
     tab.click("Save correction")
     expect tab.has_text(css("dialog"), "while you were editing")
-    expect di.client.send(Server.corrections.history(february(26)))[0].events.map(it => it.by)
+    expect di.client.send(Server.corrections.history(february(26)))[0].events
+        .map(it => it.by.shown())
       == ["Ann", "Ed"]
   })
 }

@@ -1,6 +1,7 @@
 // One day in full.
 import time { Date }
 import server/backend { Now, User }
+import ../share/naming { Name }
 import ./access
 import ./names
 import ./plan { Day }
@@ -12,14 +13,7 @@ import ./turn { Rider }
 
 // Someone whom the user can put on a trip. `may_be_driver` says whether that can be as its driver.
 // If they're already on one that day, `trip` is its number, and only its own form offers them.
-pub data Choice {
-  key id: Text,
-  name: Text,
-  seats: Int,
-  has_left: Bool,
-  may_be_driver: Bool,
-  trip: Int?,
-}
+pub data Choice { key id: Text, name: Name, seats: Int, may_be_driver: Bool, trip: Int? }
 
 pub data DayInFull {
   day: Day,
@@ -107,14 +101,13 @@ fn choices_for(db: State, user: User, date: Date) -> List<Choice> {
   recorded = db.trips_on(date)
   var choices = people.map(((id, person)) => Choice {
     id,
-    name: person.shown_name(),
+    name: person.to_name(),
     seats: person.seats else 0,
-    has_left: person.has_left,
     may_be_driver: access.may_record(user, id),
     trip: recorded.first_where(((_, trip)) => trip.crew.has(id)).map(((number, _)) => number),
   })
 
   prove are_choices_for(db, user, date, choices)
-  names.sort(edit choices, choice => choice.name)
+  names.sort(edit choices, choice => choice.name.shown())
   choices
 }

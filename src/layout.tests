@@ -101,11 +101,11 @@ test "sixty riders go in the first fifteen cars, and fit on a phone" {
     expect days.size == 5
     for day in days {
       :coming(turn, _) = day.status else panic("the week has just begun")
-      expect turn.cars().map(car => car.driver.name) == names[..15]
+      expect turn.cars().map(car => car.driver.name.shown()) == names[..15]
       expect turn.cars().all(car => car.passengers.size == 3)
     }
 
-    expect days[1].status is :coming(_, likely) and likely == names[15..30]
+    expect days[1].status is :coming(_, likely) and likely.map(it => it.shown()) == names[15..30]
 
     tab = riders[0].client.open_tab("/")
     tab.resize(390, 800)

@@ -291,8 +291,8 @@ fn send(edit office: List<Coworker>, model: Model, action: Action) {
 }
 
 fn trip_text(trip: TripSummary) -> Text {
-  shown = trip.passengers.map(it => "{it.name}+{it.guests}").join(", ")
-  "{trip.driver.name}+{trip.driver.guests} drove {shown}: {trip.head_count}"
+  shown = trip.passengers.map(it => "{it.name.shown()}+{it.guests}").join(", ")
+  "{trip.driver.name.shown()}+{trip.driver.guests} drove {shown}: {trip.head_count}"
 }
 
 fn status_text(status: Status) -> Text {
@@ -301,9 +301,11 @@ fn status_text(status: Status) -> Text {
     :coming(:too_few_riders, _) => "too few riders"
     :coming(:too_few_seats(missing), _) => "{missing} missing"
     :coming(:suggested(cars, _), likely) => {
-      seated =
-        cars.map(car => "{car.driver.name} with {car.passengers.map(it => it.name).join(" ")}")
-      "{seated.join(", ")}, likely {likely.join(" ")}"
+      seated = cars.map(car => {
+        "{car.driver.name.shown()} with {car.passengers.map(it => it.name.shown()).join(" ")}"
+      })
+
+      "{seated.join(", ")}, likely {likely.map(it => it.shown()).join(" ")}"
     }
   }
 }
@@ -328,7 +330,7 @@ fn expect_agreement(office: [Coworker], model: Model) {
   shown = viewer.client.send(Server.plan.week(march(1))).days
   expect shown.map(day => status_text(day.status)) == weekdays.map(day => model.status(day))
   for day in weekdays {
-    expect shown[day - 1].waiting.map(it => it.name)
+    expect shown[day - 1].waiting.map(it => it.name.shown())
       == model.waiting(day).map(who => model.name(who))
     expect shown[day - 1].trips.map(it => trip_text(it.summary)) == model.recorded(day)
     expect viewer.client.send(Server.corrections.history(march(day))).sum(it => it.events.size)

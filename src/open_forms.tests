@@ -210,7 +210,7 @@ test "no tick is ever out of sight, and a form saves just those that it shows" (
     if form is :correction { tab.type("What was wrong", "A mistake") }
     tab.click(css("{within} button.primary"))
     for trip in admin.client.send(Server.days.get(day)).day.trips.filter(it => not before.has(it)) {
-      expect ([trip.summary.driver] + trip.summary.passengers).map(it => it.name).sorted()
+      expect ([trip.summary.driver] + trip.summary.passengers).map(it => it.name.shown()).sorted()
         == in_sight
     }
   })

@@ -138,6 +138,6 @@ fn set_has_left(edit db: State, tx: Tx, id: Text, has_left: Bool) {
   if has_left {
     rides.clear_from(edit db, db.today(tx.now), id)
   } else {
-    check_name_is_free(db, id, db.name_of(id))
+    check_name_is_free(db, id, db.name_of(id).bare)
   }
 }

@@ -1,6 +1,7 @@
 // Who is riding on each day, and whose turn it is.
 import time { Date }
 import server/backend { Now, User }
+import ../share/naming { Name }
 import ./access
 import ./crew { Crew, Passengers }
 import ./ledger { Ledger }
@@ -15,7 +16,7 @@ pub type Status =
   | passed
   // `likely` is who will drive instead, if the days before this one go as they're planned.
   // It's empty if that would change nothing.
-  | coming(turn: Turn, likely: List<Text>)
+  | coming(turn: Turn, likely: List<Name>)
 
 pub data Day {
   key date: Date,
@@ -60,7 +61,7 @@ spec fn are_waiting_on(db: State, today: Date, date: Date, riders: [Rider]) -> B
     db.rides.row((date, rider.id)) is some(ride)
       and db.people.row(rider.id) is some(person)
       and not db.has_trip_with(date, rider.id)
-      and rider.name == person.shown_name()
+      and rider.name == person.to_name()
       and rider.seats == seats_offered(person, ride)
   }
 
@@ -163,7 +164,7 @@ fn waiting_on(db: State, ledger: Ledger, today: Date, date: Date) -> List<Rider>
     person = db.people.get(id) else panic("every account has a person")
     Rider {
       id,
-      name: person.shown_name(),
+      name: person.to_name(),
       seats: if ride.offers_car { person.seats else 0 } else { 0 },
       balance: ledger.balance(id),
       last_drove: ledger.last_drove(id),
@@ -181,7 +182,7 @@ fn waiting_on(db: State, ledger: Ledger, today: Date, date: Date) -> List<Rider>
   })
 
   prove are_waiting_on(db, today, date, riders)
-  names.sort(edit riders, rider => rider.name)
+  names.sort(edit riders, rider => rider.name.shown())
   riders
 }
 

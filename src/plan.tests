@@ -18,8 +18,9 @@ fn reminders(viewer: Coworker) -> List<Int> {
 fn suggestions(viewer: Coworker, containing: Date? = none) -> List<Text> {
   days_for(viewer, containing).filter_map(day => match day.status {
     :coming(:suggested(cars, _), likely) => {
-      drivers = cars.map(car => car.driver.name).join(", ")
-      some(if likely.is_empty() { drivers } else { "{drivers} ({likely.join(", ")})" })
+      drivers = cars.map(car => car.driver.name.shown()).join(", ")
+      later = likely.map(name => name.shown()).join(", ")
+      some(if likely.is_empty() { drivers } else { "{drivers} ({later})" })
     }
     else => none
   })
@@ -130,7 +131,8 @@ test "after the first car, the day goes on for those who are still waiting" with
 
     flo.ticks(march(1))
     expect suggestions(di) == ["Ed"]
-    expect di.client.send(Server.plan.next_trip())?.waiting.map(it => it.name) == ["Ed", "Flo"]
+    expect di.client.send(Server.plan.next_trip())?.waiting.map(it => it.name.shown())
+      == ["Ed", "Flo"]
 
     wait(24h)
     expect [ed, flo, di].all(it => reminders(it) == [1])
@@ -192,6 +194,6 @@ test "someone who has left doesn't need a seat when a new time zone brings yeste
     di.disables(bo)
     change_settings(di.client, time_zone: "Pacific/Honolulu")
     expect suggestions(di) == ["Cy"]
-    expect days_for(di)[0].waiting.map(rider => rider.name) == ["Cy", "Di"]
+    expect days_for(di)[0].waiting.map(rider => rider.name.shown()) == ["Cy", "Di"]
   })
 }

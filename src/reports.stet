@@ -3,13 +3,14 @@ import calls
 import time { Date }
 import server/backend { User }
 import server/private_rows { Private }
+import ../share/naming { Name }
 import ./access
 import ./roles { Role }
 import ./state { Explanation, Report, State }
 import ./summaries { TripSummary }
 import ./trips
 
-pub data OpenReport { day: Date, number: Int, author_id: Text, author: Text, text: Text }
+pub data OpenReport { day: Date, number: Int, author_id: Text, author: Name, text: Text }
 
 // The trip is kept apart from the report, so that correcting one doesn't get in the way of closing
 // the other.

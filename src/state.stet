@@ -5,7 +5,7 @@ import server/members
 import server/private_rows { Private }
 import server/saved_state
 import server/store
-import ../share/leaving
+import ../share/naming { Name }
 import ../share/units { max_seats }
 import ./crew { Crew }
 import ./data_rules
@@ -28,9 +28,7 @@ pub type Seats = Int where it == 0 or 2 <= it <= max_seats, "Choose from 2 to 15
 // stays.
 pub data Person { name: UserName, seats: Seats? = none, has_left: Bool = false }
 
-pub fn Person.shown_name(self) -> Text {
-  if @has_left { leaving.with_note(@name) } else { @name }
-}
+pub fn Person.to_name(self) -> Name { Name { bare: @name, has_left: @has_left } }
 
 // Someone needs a ride on some day. Only a Trip changes a balance.
 pub data Ride { offers_car: Bool }
@@ -310,8 +308,8 @@ pub spec fn State.has_trip_with(self, day: Date, id: Text) -> Bool {
   }
 }
 
-pub fn State.name_of(self, id: Str) -> Text {
-  @people.get(id)?.shown_name() else panic("every account has a person")
+pub fn State.name_of(self, id: Str) -> Name {
+  @people.get(id)?.to_name() else panic("every account has a person")
 }
 
 // Whether someone besides `id`, who is still in the carpool, goes by this name.

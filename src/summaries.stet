@@ -1,18 +1,19 @@
 // A saved trip as the screens show it, with names in place of ids.
 import time { Date }
+import ../share/naming { Name }
 import ./crew { Crew }
 import ./names
 import ./rosters { Roster, roster_of }
 import ./state { State }
 
 // `change` is what the trip did to their balance, in points, with their guests' parts.
-pub data Aboard { key id: Text, name: Text, guests: Int, change: Int }
+pub data Aboard { key id: Text, name: Name, guests: Int, change: Int }
 pub data TripSummary { driver: Aboard, passengers: List<Aboard>, head_count: Int }
 pub data SavedTrip { key number: Int, roster: Roster, summary: TripSummary }
 
 pub fn summary(db: State, crew: Crew) -> TripSummary {
   var passengers = crew.passengers.map(id => aboard(db, crew, id))
-  names.sort(edit passengers, passenger => passenger.name)
+  names.sort(edit passengers, passenger => passenger.name.shown())
   TripSummary { driver: aboard(db, crew, crew.driver), passengers, head_count: crew.head_count() }
 }
 

@@ -4,7 +4,6 @@ import fields
 import time { Date }
 import server/backend { Tx, User }
 import ../share/hosting { with_guests }
-import ../share/leaving
 import ./access
 import ./clashes
 import ./crew { Crew }
@@ -39,9 +38,9 @@ export query list(_: User, db: State) -> List<ListedTrip> {
     ListedTrip {
       date,
       number,
-      driver: with_guests(driver.name, driver.guests),
-      sort_name: with_guests(names.tidy(driver.name), driver.guests),
-      passengers: passengers.map(it => with_guests(it.name, it.guests)).join(", "),
+      driver: with_guests(driver.name.shown(), driver.guests),
+      sort_name: with_guests(names.tidy(driver.name.shown()), driver.guests),
+      passengers: passengers.map(it => with_guests(it.name.shown(), it.guests)).join(", "),
       head_count,
     }
   })
@@ -84,7 +83,8 @@ export mutation record(user: User, edit db: State, edit tx: Tx, day: Date, roste
   }
 
   earlier = clashes.find(db, day, [roster.driver] + roster.came, none).map(clash => {
-    "{db.name_of(clash.trip.recorded_by)} has already recorded this day's trip for {clash.names}"
+    recorder = db.name_of(clash.trip.recorded_by).shown()
+    "{recorder} has already recorded this day's trip for {clash.names}"
   })
 
   if not earlier.is_empty() {
@@ -122,7 +122,7 @@ fn check_may_include(db: State, user: User, day: Date, crew: Crew) {
   refused = crew.coworkers().filter(id => not access.may_include(db, user, day, id))
   if refused.is_empty() { return }
 
-  who = names.joined(refused.map(id => Text(leaving.without_note(db.name_of(id)))))
+  who = names.joined(refused.map(id => db.name_of(id).bare))
   has = if refused.size == 1 { "has" } else { "have" }
   reason = "{who} {has} left the carpool and {has} no tick for that day."
   fail calls.forbidden("{reason} Ask a coordinator to record this trip.")

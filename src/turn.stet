@@ -1,9 +1,10 @@
 // Whose turn it is to drive, among one day's riders.
 import time { Date }
+import ../share/naming { Name }
 import ./seating
 
 // `seats` is how many they offer that day, and `balance` is in points.
-pub data Rider { key id: Text, name: Text, seats: Size, balance: Int, last_drove: Date? }
+pub data Rider { key id: Text, name: Name, seats: Size, balance: Int, last_drove: Date? }
 
 // One suggested car. Its passengers are in line order. With none, it isn't a trip.
 pub data Carload { driver: Rider, passengers: List<Rider> }

@@ -1,11 +1,11 @@
 import ./samples { march }
 
 fn rider(name: Str, seats: Size, balance: Int = 0, last_drove: Date? = none) -> Rider {
-  Rider { id: name, name, seats, balance, last_drove }
+  Rider { id: name, name: Name { bare: name }, seats, balance, last_drove }
 }
 
 fn choice(riders: [Rider]) -> (Text, Reason)? {
-  if whose_turn(riders) is :suggested([car], reason) { (car.driver.name, reason) } else { none }
+  if whose_turn(riders) is :suggested([car], reason) { (car.driver.id, reason) } else { none }
 }
 
 test "the rider who is furthest behind drives, even if they drove last" {
@@ -42,7 +42,7 @@ test "nobody is suggested for fewer than two riders, or if seats are missing" {
 
 // Each car as its driver and then its passengers.
 fn seated(riders: [Rider]) -> List<List<Text>> {
-  whose_turn(riders).cars().map(car => [car.driver.name] + car.passengers.map(it => it.name))
+  whose_turn(riders).cars().map(car => [car.driver.id] + car.passengers.map(it => it.id))
 }
 
 test "a small car is taken only if the fewest cars still seat everyone" {
@@ -69,15 +69,15 @@ fn every_set(size: Int) -> List<List<Int>> {
 
 fn seated_slowly(riders: [Rider]) -> List<List<Text>> {
   if riders.size < 2 { return [] }
-  line = riders.sorted_by(it => (it.balance, it.last_drove?.day else 0, it.name))
+  line = riders.sorted_by(it => (it.balance, it.last_drove?.day else 0, it.id))
   places = every_set(line.size).first_where(set => set.sum(at => line[at].seats) >= line.size)
     else return []
-  var cars: List<List<Text>> = places.map(at => [line[at].name])
+  var cars: List<List<Text>> = places.map(at => [line[at].id])
   for at, passenger in line {
     if places.has(at) { continue }
     with_room = List.filled_by(cars.size, i => i).filter(i => cars[i].size < line[places[i]].seats)
     emptiest = with_room.sorted_by(i => (cars[i].size, i))[0]
-    cars[emptiest].push(passenger.name)
+    cars[emptiest].push(passenger.id)
   }
 
   cars

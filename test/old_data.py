@@ -28,7 +28,7 @@ def balances():
 
 
 def crew(trip):
-    return " ".join(person["name"] for person in [trip["driver"], *trip["passengers"]])
+    return " ".join(person["name"]["bare"] for person in [trip["driver"], *trip["passengers"]])
 
 
 def trips(day):

@@ -46,5 +46,5 @@ with server(ADMIN_EMAIL=EMAIL, ADMIN_PASSWORD=PASSWORD, SMTP="log"):
     assert seconds < 1 and len(days) == 7
 
     turn, likely = days[1]["status"]["coming"]
-    assert [car["driver"]["name"] for car in turn["suggested"][0]] == NAMES[:15]
-    assert likely == NAMES[15:30]
+    assert [car["driver"]["name"]["bare"] for car in turn["suggested"][0]] == NAMES[:15]
+    assert [name["bare"] for name in likely] == NAMES[15:30]

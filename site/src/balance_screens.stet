@@ -87,9 +87,9 @@ view StatementScreen(id: Text) at "/balances/{id}" in Shell {
   live table =
     data_table.table(@statement.entries, it => "{it.date}", @columns, default_sort: "-date")
 
-  <title>{@statement.title}</title>
+  <title>{@statement.name.shown()}</title>
   <main class="flow">
-    <h1>{@statement.title}</h1>
+    <h1>{@statement.name.shown()}</h1>
     <dl class="stats">
       <div><dt>"Balance, in trips"</dt><dd><Amount points={@standing.balance}/></dd></div>
       <div><dt>"Drove"</dt><dd>"{@standing.drove}"</dd></div>

@@ -4,15 +4,18 @@ import ../../src/turn { Carload, Rider }
 import ./words
 
 pub view Car(car: Carload, waiting: List<Rider>) {
-  live names = [car.driver.name] + words.passenger_names(car, waiting)
+  live seated = [car.driver] + words.passengers_by_name(car, waiting)
 
   <div class="road">
-    <div class="car light" role="img" aria-label="{@names.size} of {car.driver.seats} seats taken">
+    <div class="car light" role="img" aria-label="{@seated.size} of {car.driver.seats} seats taken">
       for i, bench in benches(car.driver.seats) key i {
         <div class="bench">
           for seat in bench {
-            if @names.get(seat) is some(name) {
-              <Avatar name={name} class={if seat == 0 { "seat at-wheel" } else { "seat" }}/>
+            if @seated.get(seat) is some(rider) {
+              <Avatar
+                name={rider.name.bare}
+                class={if seat == 0 { "seat at-wheel" } else { "seat" }}
+              />
             } else {
               <span class="seat free"></span>
             }

@@ -87,9 +87,9 @@ pub view History(events: List<Event>) {
         <div>
           <span class="what">
             match event.change {
-              :recorded(trip) => "{event.by} recorded that {words.who_drove_whom(trip)}."
-              :corrected(trip) => "{event.by} corrected it: {words.who_drove_whom(trip)}."
-              :removed => "{event.by} removed the trip."
+              :recorded(trip) => "{event.by.shown()} recorded that {words.who_drove_whom(trip)}."
+              :corrected(trip) => "{event.by.shown()} corrected it: {words.who_drove_whom(trip)}."
+              :removed => "{event.by.shown()} removed the trip."
             }
           </span>
           <small>

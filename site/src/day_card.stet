@@ -3,7 +3,7 @@ import avatar { Avatar }
 import icons { Icon }
 import locale
 import ../../share/hosting { with_guests }
-import ../../share/leaving
+import ../../share/naming { Name }
 import ../../src/plan { Day }
 import ../../src/rides
 import ../../src/summaries { TripSummary }
@@ -23,42 +23,46 @@ pub view DayCard(day: Day, is_today: Bool, has_car: Bool) {
     </h3>
     for saved in day.trips {
       TripSummary { driver, passengers, .. } = saved.summary
-      aboard = [driver] + passengers
-      <p class="verdict done"><Icon name={icons.check}/>"{driver.name} drove"</p>
-      <Riders names={aboard.map(it => it.name)} guests={aboard.map(it => it.guests)}/>
+      <p class="verdict done"><Icon name={icons.check}/>"{driver.name.shown()} drove"</p>
+      <Riders>
+        for person in [driver] + passengers {
+          <RiderRow name={person.name} guests={person.guests}/>
+        }
+      </Riders>
     }
     if @shows_waiting {
       <Verdict day={day}/>
       if day.status is :coming(:suggested(cars, _), likely) {
         if not likely.is_empty() { <p class="likely">{words.likely(likely)}</p> }
         for car in cars key car.driver.id {
-          <Riders
-            names={[car.driver.name] + words.passenger_names(car, day.waiting)}
-            first_is={if car.passengers.is_empty() { "driving alone" } else { "driving" }}
-          />
+          role = if car.passengers.is_empty() { "driving alone" } else { "driving" }
+          <Riders is_carload={true}>
+            <RiderRow name={car.driver.name} role={role}/>
+            for rider in words.passengers_by_name(car, day.waiting) {
+              <RiderRow name={rider.name}/>
+            }
+          </Riders>
         }
       } else {
-        <Riders names={day.waiting.map(rider => rider.name)}/>
+        <Riders>
+          for rider in day.waiting { <RiderRow name={rider.name}/> }
+        </Riders>
       }
     }
     if day.may_tick { <TickBoxes day={day} has_car={has_car}/> }
   </li>
 }
 
-// `first_is` marks them as a suggested car, whose driver comes first. A saved trip has `guests`,
-// with a count for each name.
-view Riders(names: List<Text>, guests: List<Int> = [], first_is: Text? = none) {
-  <ul class="riders" class.carload={first_is is not none} aria-label="Riders">
-    for i, name in names key i {
-      <li>
-        <Avatar name={leaving.without_note(name)}/>
-        <span class="name">{with_guests(name, guests.get(i) else 0)}</span> if i == 0
-            and first_is is some(role) {
-          <span class="role">{role}</span>
-        }
-      </li>
-    }
-  </ul>
+view Riders(children: view(), is_carload: Bool = false) {
+  <ul class="riders" class.carload={is_carload} aria-label="Riders">children()</ul>
+}
+
+view RiderRow(name: Name, guests: Int = 0, role: Text? = none) {
+  <li>
+    <Avatar name={name.bare}/>
+    <span class="name">{with_guests(name.shown(), guests)}</span>
+    if role is some(text) { <span class="role">{text}</span> }
+  </li>
 }
 
 view Verdict(day: Day) {

@@ -3,6 +3,7 @@ import avatar { Avatar }
 import icons { Icon }
 import locale
 import time { Date }
+import ../../share/naming { Name }
 import ../../src/corrections
 import ../../src/days
 import ../../src/profile
@@ -59,7 +60,7 @@ view DayScreen(date: Date) at "/days/{date}" in Shell {
   </main>
 }
 
-view Line(turn: Turn, likely: List<Text>, riders: List<Rider>, by_name: List<Rider>) {
+view Line(turn: Turn, likely: List<Name>, riders: List<Rider>, by_name: List<Rider>) {
   live cars = if turn is :suggested(suggested, _) { suggested } else { [] }
 
   // Where there have to be several cars, none is marked as too small.
@@ -94,9 +95,9 @@ view Line(turn: Turn, likely: List<Text>, riders: List<Rider>, by_name: List<Rid
     <ol class="list line">
       for rider in riders {
         <li>
-          <Avatar name={rider.name}/>
+          <Avatar name={rider.name.bare}/>
           <div>
-            <span class="name">{rider.name}</span>
+            <span class="name">{rider.name.shown()}</span>
             <small>
               "{words.offer(rider.seats, @seats_needed)} · {words.last_drive(rider.last_drove)}"
             </small>

@@ -35,7 +35,7 @@ view HostRow(edit row: Draft<GuestRow>, aboard: List<Text>, choices: List<Choice
   live host = choices.first_where(choice => choice.id == @host_id)
 
   // A member's list loses someone who leaves while the form is open.
-  live host_name = @host?.name else "Someone who has left"
+  live host_name = @host?.name.shown() else "Someone who has left"
 
   <div class="host">
     <div>
@@ -48,7 +48,7 @@ view HostRow(edit row: Draft<GuestRow>, aboard: List<Text>, choices: List<Choice
             </option>
           }
           for choice in choices if aboard.has(choice.id) or choice.id == @host_id {
-            <option value={choice.id}>{choice.name}</option>
+            <option value={choice.id}>{choice.name.shown()}</option>
           }
         </select>
       </label>

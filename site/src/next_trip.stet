@@ -21,13 +21,13 @@ pub view NextTrip(day: Day, today: Date, my_id: Str) {
           if my_car is some(car) {
             <MyCar car={car} waiting={day.waiting} my_id={my_id}/>
           } else if cars.size == 1 {
-            <h2>"It's {cars[0].driver.name}'s turn to drive"</h2>
-            <p>"Picking up {locale.list(words.passenger_names(cars[0], day.waiting))}."</p>
+            <h2>"It's {cars[0].driver.name.shown()}'s turn to drive"</h2>
+            <p>"Picking up {words.passenger_list(cars[0], day.waiting)}."</p>
           } else {
             <h2>"{cars.size} cars are going"</h2>
           }
           if cars.size > 1 {
-            <p>"The drivers are {locale.list(cars.map(it => it.driver.name))}."</p>
+            <p>"The drivers are {locale.list(cars.map(it => it.driver.name.shown()))}."</p>
           }
           for sentence in words.why(reason) { <p>{sentence}</p> }
         }
@@ -59,11 +59,11 @@ fn car_with(turn: Turn, id: Str) -> Carload? {
 }
 
 view MyCar(car: Carload, waiting: List<Rider>, my_id: Str) {
-  live passengers = locale.list(words.passenger_names(car, waiting))
+  live passengers = words.passenger_list(car, waiting)
 
   if car.driver.id != my_id {
-    <h2>"You go with {car.driver.name}"</h2>
-    <p>"It's {car.driver.name}'s turn to drive, picking up {@passengers}."</p>
+    <h2>"You go with {car.driver.name.shown()}"</h2>
+    <p>"It's {car.driver.name.shown()}'s turn to drive, picking up {@passengers}."</p>
   } else if car.passengers.is_empty() {
     <h2>"You're driving alone"</h2>
     <p>"That isn't a trip, so there's nothing to record."</p>

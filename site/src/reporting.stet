@@ -48,7 +48,7 @@ view ReportRow(listed: ListedReport, is_mine: Bool) {
   <div class="alert report">
     <Icon name={icons.flag}/>
     <span>
-      if is_mine { "You" } else { {@report.author} }
+      if is_mine { "You" } else { {@report.author.shown()} }
       if listed.is_removed { " reported a removed trip on " } else { " reported a trip on " }
       <a href="/days/{@report.day}">{words.day_name(@report.day)}</a>
       " ({words.who_drove_whom(listed.trip)}): "

@@ -33,7 +33,7 @@ view DriverField(edit roster: Draft<Roster>, offered: List<Choice>) {
           <option value="">"Choose…"</option>
         }
         for choice in offered if choice.may_be_driver {
-          <option value={choice.id}>{choice.name}</option>
+          <option value={choice.id}>{choice.name.shown()}</option>
         }
       </select>
       if not offered.all(choice => choice.may_be_driver) {
@@ -49,7 +49,7 @@ view CameField(edit roster: Draft<Roster>, offered: List<Choice>, aboard: List<T
   var focused_id: Text? = none        // So that the focus follows a box out of the fold.
 
   live folded = offered.filter(choice => {
-    choice.has_left and not aboard.has(choice.id) and not @kept_in_sight.has(choice.id)
+    choice.name.has_left and not aboard.has(choice.id) and not @kept_in_sight.has(choice.id)
   })
 
   fn note_press(id: Text) {
@@ -94,7 +94,7 @@ view Boxes(
             on.change={on.press(person.id)}
           />
         }
-        {person.name}
+        {person.name.shown()}
       </label>
     }
   </div>
@@ -116,7 +116,7 @@ view LostTicks(edit roster: Draft<Roster>, offered: List<Choice>, choices: List<
     <p class="alert warning" role="status">
       <span>
         if not @on_other_trips.is_empty() {
-          "Another trip now has {locale.list(@on_other_trips.map(choice => choice.name))}. "
+          "Another trip now has {locale.list(@on_other_trips.map(choice => choice.name.shown()))}. "
         }
         if @on_other_trips.size < @lost.size {
           "Someone who is ticked here has since left the carpool. "
@@ -132,9 +132,11 @@ view Preview(roster: Draft<Roster>, offered: List<Choice>) {
   driver = offered.first_where(choice => choice.id == roster.driver.text()) else return
   aboard = head_count(roster) else return
 
-  <p class="muted" role="status">{words.split(aboard, driver.name)}</p>
+  <p class="muted" role="status">{words.split(aboard, driver.name.shown())}</p>
   if aboard > driver.seats {
-    <p class="alert warning">"That's more people than {driver.name} has seats for. Is it right?"</p>
+    <p class="alert warning">
+      "That's more people than {driver.name.shown()} has seats for. Is it right?"
+    </p>
   }
 }
 

@@ -2,7 +2,6 @@
 import avatar { Avatar }
 import time { Date }
 import ../../share/hosting { with_guests }
-import ../../share/leaving
 import ../../src/corrections { TripHistory }
 import ../../src/days { Choice }
 import ../../src/profile { Me }
@@ -26,17 +25,17 @@ pub view TripCard(
   live aboard = [@driver] + trip.summary.passengers
   live own_reports = reports.filter(listed => listed.report.number == trip.number)
 
-  <article class="card stack trip" aria-label="{@driver.name}'s trip">
+  <article class="card stack trip" aria-label="{@driver.name.shown()}'s trip">
     <hgroup>
-      <h2>"{@driver.name} drove"</h2>
-      <p>{words.split(trip.summary.head_count, @driver.name)}</p>
+      <h2>"{@driver.name.shown()} drove"</h2>
+      <p>{words.split(trip.summary.head_count, @driver.name.shown())}</p>
     </hgroup>
     <OpenReports reports={@own_reports} my_id={me.id}/>
     <ul class="list aboard">
       for person in @aboard {
         <li>
-          <Avatar name={leaving.without_note(person.name)}/>
-          <div class="name">{with_guests(person.name, person.guests)}</div>
+          <Avatar name={person.name.bare}/>
+          <div class="name">{with_guests(person.name.shown(), person.guests)}</div>
           if person.id == @driver.id { <span class="badge success">"Driver"</span> }
           <Amount points={person.change}/>
         </li>

@@ -2,6 +2,7 @@
 import locale
 import time { Date }
 import ../../share/hosting { with_guests }
+import ../../share/naming { Name }
 import ../../src/summaries { TripSummary }
 import ../../src/turn { Carload, Reason, Rider }
 
@@ -18,14 +19,14 @@ pub fn dated(day: Date) -> Text { "{locale.date(day, :short_weekday)}, {locale.d
 pub fn who_drove_whom(trip: TripSummary) -> Text {
   TripSummary { driver, passengers, .. } = trip
   own_guests = if driver.guests == 0 { "" } else { ", with {hosting.counted(driver.guests)}," }
-  parties = passengers.map(it => with_guests(it.name, it.guests))
+  parties = passengers.map(it => with_guests(it.name.shown(), it.guests))
   whom = if parties.size == 2 and passengers.any(it => it.guests > 0) {
     parties.join(", and ")
   } else {
     locale.list(parties)
   }
 
-  "{driver.name}{own_guests} drove {whom}"
+  "{driver.name.shown()}{own_guests} drove {whom}"
 }
 
 pub fn car(seats: Int?) -> Text {
@@ -55,24 +56,30 @@ table set_apart_by(reason: Reason) -> Str {
 }
 
 pub fn whose_turn(cars: [Carload]) -> Text {
-  drivers = cars.map(car => car.driver.name)
+  drivers = cars.map(car => car.driver.name.shown())
   if drivers.size == 1 { "{drivers[0]}'s turn" } else { "{locale.list(drivers)} drive" }
 }
 
-pub fn likely(drivers: [Text]) -> Text {
+pub fn likely(names: [Name]) -> Text {
+  drivers = names.map(name => name.shown())
   who = if drivers.size == 1 { "{drivers[0]}'s turn" } else { locale.list(drivers) }
   "Likely {who} by then, if earlier days go as planned"
 }
 
 // They come in the order of `waiting`, which is by name.
-pub fn passenger_names(car: Carload, waiting: [Rider]) -> List<Text> {
-  waiting.filter(rider => car.passengers.has(rider)).map(rider => rider.name)
+pub fn passengers_by_name(car: Carload, waiting: [Rider]) -> List<Rider> {
+  waiting.filter(rider => car.passengers.has(rider))
+}
+
+// As in "Bo and Cy".
+pub fn passenger_list(car: Carload, waiting: [Rider]) -> Text {
+  locale.list(passengers_by_name(car, waiting).map(rider => rider.name.shown()))
 }
 
 // As in "Ann with Bo and Cy".
 pub fn who_with_whom(car: Carload, waiting: [Rider]) -> Text {
-  if car.passengers.is_empty() { return "{car.driver.name} driving alone" }
-  "{car.driver.name} with {locale.list(passenger_names(car, waiting))}"
+  if car.passengers.is_empty() { return "{car.driver.name.shown()} driving alone" }
+  "{car.driver.name.shown()} with {passenger_list(car, waiting)}"
 }
 
 pub fn missing_seats(missing: Int) -> Text { "{missing.with_noun("seat is", "seats are")} missing" }

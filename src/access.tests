@@ -45,7 +45,7 @@ test "only coordinators can tell what a member's email address is" with scenario
 
     // Bo drives Ann, and then each outsider tries each write about that trip.
     (day, everyone) = (february(26), bo.send(Server.balances.list()))
-    ann = everyone.first_where(it => it.name == "Ann") else panic("Ann isn't listed")
+    ann = everyone.first_where(it => it.bare_name.text == "Ann") else panic("Ann isn't listed")
     saved = Roster { driver: bo_id, came: [ann.id, bo_id].sorted() }
     bo.send(Server.trips.record(day, saved))
     for outsider in [bo, anonymous()] {

@@ -3,7 +3,7 @@ import calls
 import fields
 import time { Date }
 import server/backend { User }
-import ../share/naming { Name }
+import ../share/naming { Name, NameCell }
 import ./names
 import ./state { State }
 import ./zero_sum
@@ -11,8 +11,7 @@ import ./zero_sum
 // `balance` is in points. `rode` counts the trips on which they were a passenger.
 pub data Standing {
   key id: Text,
-  name: Text,
-  sort_name: Text,
+  bare_name: NameCell,
   seats: Int?,
   has_left: Bool,
   drove: Int,
@@ -21,15 +20,8 @@ pub data Standing {
   balance: Int,
 }
 
-// One trip on someone's statement, with their balance after it.
-pub data Entry {
-  key date: Date,
-  driver: Text,
-  sort_name: Text,
-  head_count: Int,
-  change: Int,
-  balance: Int,
-}
+// One trip on someone's statement, with their balance after it. `driver` is as it's shown.
+pub data Entry { key date: Date, driver: NameCell, head_count: Int, change: Int, balance: Int }
 
 pub data Statement { name: Name, standing: Standing, entries: List<Entry> }
 
@@ -95,11 +87,9 @@ export query statement(_: User, db: State, id: Text) -> Statement {
     if not crew.has(id) { continue }
     change = crew.effect_on(id)
     balance += change
-    driver = db.name_of(crew.driver).shown()
     entries.push(Entry {
       date,
-      sort_name: names.tidy(driver),
-      driver,
+      driver: names.cell(db.name_of(crew.driver).shown()),
       head_count: crew.head_count(),
       change,
       balance,
@@ -116,7 +106,7 @@ spec fn adds_up(entries: [Entry]) -> Bool {
 }
 
 spec fn Standing.is_true(self, db: State) -> Bool {
-  db.people.row(@id)?.name == @name
+  db.people.row(@id)?.name == @bare_name.text
     and @balance == db.true_balance(@id)
     and db.is_last_drive(@id, @last_drove)
 }
@@ -132,8 +122,7 @@ fn standings(db: State) -> List<Standing> {
   (ledger, trips) = (db.ledger(), db.trips.all().values())
   var everyone = db.people.all().to_list().map(((id, person)) => Standing {
     id,
-    name: person.name,
-    sort_name: names.tidy(person.name),
+    bare_name: names.cell(person.name),
     seats: person.seats,
     has_left: person.has_left,
     drove: trips.count(trip => trip.crew.driver == id),
@@ -145,7 +134,7 @@ fn standings(db: State) -> List<Standing> {
   spec unsorted = everyone
   prove every standing in unsorted { standing.is_true(db) }
   prove unsorted.map(it => it.id) == db.people.entries().map(((id, _)) => id)
-  names.sort(edit everyone, standing => standing.name)
+  names.sort(edit everyone, standing => standing.bare_name.text)
   proof permutation_map(everyone, unsorted, it => it.id)
   everyone
 }

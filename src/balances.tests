@@ -87,7 +87,7 @@ test "a withdrawn invitation is among the balances only if that person has ridde
     for id in ids { di.client.send(Server.people.withdraw(id)) }
 
     staying: List<Text> = ["Admin", "Ann", "Bo", "Cy", "Di"]
-    expect di.client.send(Server.balances.list()).map(it => it.name) == staying + ["Ed"]
+    expect di.client.send(Server.balances.list()).map(it => it.bare_name.text) == staying + ["Ed"]
     expect ann.client.send(Server.days.get(march(1))).choices.map(it => it.name.shown()) == staying
     expect di.client.send(Server.days.get(march(1))).choices.map(it => it.name.shown())
       == staying + ["Ed (has left)", "Flo (has left)"]

@@ -317,7 +317,7 @@ fn expect_agreement(office: [Coworker], model: Model) {
   }
 
   viewer = office[coordinator]
-  listed = viewer.client.send(Server.balances.list()).filter(it => it.name != "Admin")
+  listed = viewer.client.send(Server.balances.list()).filter(it => it.bare_name.text != "Admin")
   expected = everyone.filter_map(who => {
     drove = model.trips.count((_, trip) => trip.driver == who)
     aboard = model.trips.count((_, trip) => trip.aboard().has(who))
@@ -325,7 +325,7 @@ fn expect_agreement(office: [Coworker], model: Model) {
     some("{names[who]} {drove} {aboard - drove} {balance(model.trips, who)}")
   })
 
-  expect listed.map(it => "{it.name} {it.drove} {it.rode} {it.balance}") == expected
+  expect listed.map(it => "{it.bare_name.text} {it.drove} {it.rode} {it.balance}") == expected
 
   shown = viewer.client.send(Server.plan.week(march(1))).days
   expect shown.map(day => status_text(day.status)) == weekdays.map(day => model.status(day))

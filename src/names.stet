@@ -1,13 +1,13 @@
 // Comparing people's names, and putting them in order.
 import unicode
 import extra/text_order
+import ../share/naming { NameCell }
 
 const braille_blank = "\u{2800}"  // It looks like a space, but Unicode calls it a symbol.
 
-// A name without its extra spaces and invisible characters. Every list sorts by this, so a row that
-// the page sorts has it as `sort_name`. It isn't shown, since some scripts and emoji need those
-// characters.
-pub fn tidy(name: Str) -> Text {
+// A name without its extra spaces and invisible characters. Every list sorts by this. It isn't
+// shown, since some scripts and emoji need those characters.
+fn tidy(name: Str) -> Text {
   visible = unicode.split_where(name, is_invisible).join("").replace(braille_blank, " ")
   unicode.words(visible).join(" ")
 }
@@ -18,6 +18,8 @@ fn is_invisible(c: Char) -> Bool {
 
 // Names have the same key if they differ only in case, spacing or invisible characters.
 pub fn key(name: Str) -> Text { unicode.name_key(tidy(name)) }
+
+pub fn cell(take text: Text) -> NameCell { NameCell { sort_key: tidy(text), text } }
 
 pub fn sort<T: Copy + Owned>(edit people: List<T>, name_of: fn(T) -> Text) {
   // Nobody is lost or repeated. That's slow to prove inside each caller.

@@ -165,12 +165,15 @@ test "no tick is ever out of sight, and a form saves just those that it shows" (
       account_of = riders.map(rider => accounts.first_where(it => it.id == rider.id) else never)
       match step {
         :press_box(who) => {
-          box = css("{within} .came label:has(:enabled)", showing: account_of[Int(who)].name)
+          box = css(
+            "{within} .came label:has(:enabled)",
+            showing: account_of[Int(who)].bare_name.text,
+          )
           if tab.is_visible(box) { tab.click(box) }
         }
         :choose_as_driver(who) => {
           select = "{within} select"
-          options = tab.texts(css("{select} option", showing: account_of[Int(who)].name))
+          options = tab.texts(css("{select} option", showing: account_of[Int(who)].bare_name.text))
           if options is [option] { tab.type(css(select), option) }
         }
         :open_or_close_the_fold => {

@@ -10,6 +10,7 @@ import time { Date }
 import server/backend { After, Staff, Tx }
 import server/members
 import server/password_reset
+import ../share/naming { NameCell }
 import ./account { UserName }
 import ./account_mail
 import ./names
@@ -48,8 +49,7 @@ fn name_for_admin(db: State, id: Str) -> UserName {
 
 pub data Account {
   key id: Text,
-  name: Text,
-  sort_name: Text,
+  bare_name: NameCell,
   email: Text,
   role: Role,
   is_invited: Bool,
@@ -64,8 +64,7 @@ export query list(staff: Staff) -> List<Account> {
     name = database.state().people.get(member.id)?.name else panic("every account has a person")
     Account {
       id: member.id,
-      sort_name: names.tidy(name),
-      name,
+      bare_name: names.cell(name),
       email: member.name,
       role: roles.with_rank(member.role),
       is_invited: member.invited,

@@ -63,7 +63,7 @@ test "each admin that the settings add has a name of their own" with scenarios {
       start(["ADMIN_EMAIL={admin}@example.com"])
     }
 
-    expect signed_in("third").send(Server.people.list()).map(it => it.name).sorted()
+    expect signed_in("third").send(Server.people.list()).map(it => it.bare_name.text).sorted()
       == ["Admin", "Admin 2", "Admin 3"]
   })
 }

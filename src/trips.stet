@@ -4,6 +4,7 @@ import fields
 import time { Date }
 import server/backend { Tx, User }
 import ../share/hosting { with_guests }
+import ../share/naming { NameCell }
 import ./access
 import ./clashes
 import ./crew { Crew }
@@ -11,7 +12,7 @@ import ./names
 import ./roles { Role }
 import ./rosters { Roster, crew_from }
 import ./state { State, Trip }
-import ./summaries { TripSummary, summary }
+import ./summaries { Aboard, TripSummary, summary }
 
 // An earlier year is a slip. Refusing it also bounds the trips that each screen has to add up.
 pub const first_year = 2000
@@ -21,14 +22,8 @@ pub const too_old_message =
 
 pub const missing_message = "There's no such trip. It may have just been removed."
 
-pub data ListedTrip {
-  date: Date,
-  number: Int,
-  driver: Text,
-  sort_name: Text,
-  passengers: Text,
-  head_count: Int,
-}
+// Its people are as they're shown, each with their guests.
+pub data ListedTrip { date: Date, number: Int, driver: NameCell, passengers: Text, head_count: Int }
 
 pub ListedTrip is fields.Fields
 
@@ -38,12 +33,16 @@ export query list(_: User, db: State) -> List<ListedTrip> {
     ListedTrip {
       date,
       number,
-      driver: with_guests(driver.name.shown(), driver.guests),
-      sort_name: with_guests(names.tidy(driver.name.shown()), driver.guests),
+      driver: cell_with_guests(driver),
       passengers: passengers.map(it => with_guests(it.name.shown(), it.guests)).join(", "),
       head_count,
     }
   })
+}
+
+fn cell_with_guests(host: Aboard) -> NameCell {
+  NameCell { text, sort_key } = names.cell(host.name.shown())
+  NameCell { text: with_guests(text, host.guests), sort_key: with_guests(sort_key, host.guests) }
 }
 
 export mutation record(user: User, edit db: State, edit tx: Tx, day: Date, roster: Roster) {

@@ -74,7 +74,7 @@ test "of two records at once that share a passenger, one is saved, and nothing o
       })
 
       expect are_saved[0] != are_saved[1]
-      expect di.client.send(Server.trips.list()).map(it => "{it.driver}: {it.passengers}")
+      expect di.client.send(Server.trips.list()).map(it => "{it.driver.text}: {it.passengers}")
         == [if are_saved[0] { "Ann: Cy" } else { "Bo: Cy, Flo" }]
     })
   })

@@ -16,11 +16,11 @@ BALANCES = {"Admin": -180_180, "Ann": 420_420, "Bo": -300_300, "Cy": 60_060}
 
 
 def balances():
-    return {row["name"]: row["balance"] for row in call("balances/list")}
+    return {row["bare_name"]["text"]: row["balance"] for row in call("balances/list")}
 
 
 def trips():
-    return [(trip["driver"], trip["passengers"], trip["head_count"]) for trip in call("trips/list")]
+    return [(trip["driver"]["text"], trip["passengers"], trip["head_count"]) for trip in call("trips/list")]
 
 
 def reasons(day):

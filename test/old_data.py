@@ -24,7 +24,7 @@ REPORTS = [
 
 
 def balances():
-    return {row["name"]: row["balance"] for row in call("balances/list")}
+    return {row["bare_name"]["text"]: row["balance"] for row in call("balances/list")}
 
 
 def crew(trip):
@@ -60,7 +60,7 @@ for _ in range(2):
 
 # A new trip inherits nothing from an old one, and an old one can still be changed.
 with server():
-    ids = {row["name"]: row["id"] for row in call("balances/list")}
+    ids = {row["bare_name"]["text"]: row["id"] for row in call("balances/list")}
     call("trips/record", day="2026-12-02", roster={"driver": ids["Ann"], "came": [ids["Bo"]]})
     assert trips(2) == [("Bo Cy", True, ["Snow day"]), ("Ann Bo", False, [])]
     assert reports() == REPORTS

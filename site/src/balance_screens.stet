@@ -6,13 +6,14 @@ import ../../share/units { points_per_trip }
 import ../../src/balances { Standing }
 import ./amount { Amount }
 import ./layout { Shell }
+import ./name_columns
 import ./words
 
 view BalancesScreen() at "/balances" in Shell {
   live standings = await Server.balances.list()
   live widest = max(points_per_trip, @standings.map(it => it.balance.abs()).max() else 0)
   live columns = [
-    data_table.column("sort_name", "Name", cell_class: "name-cell"),
+    name_columns.column("bare_name", "Name"),
     data_table.column("balance", "Balance", cell_class: "card-top"),
     data_table.column("bar", "Behind or ahead", cell_class: "bar-cell", has_data: false),
     data_table.column("drove", "Drove"),
@@ -31,8 +32,8 @@ view BalancesScreen() at "/balances" in Shell {
     </hgroup>
     <data_table.Table table={@table} label="Balances" class="standings">
       view cell(standing, field) {
-        match field {
-          "sort_name" => <Who standing={standing}/>
+        match name_columns.field_of(field) {
+          "bare_name" => <Who standing={standing}/>
           "balance" => <Amount points={standing.balance}/>
           "bar" => <Bar points={standing.balance} widest={@widest}/>
           "last_drove" => <LastDrive standing={standing}/>
@@ -50,9 +51,9 @@ view BalancesScreen() at "/balances" in Shell {
 
 view Who(standing: Standing) {
   <div class="who">
-    <Avatar name={standing.name}/>
+    <Avatar name={standing.bare_name.text}/>
     <div>
-      <a class="row-link" href="/balances/{standing.id}">{standing.name}</a>
+      <a class="row-link" href="/balances/{standing.id}">{standing.bare_name.text}</a>
       <small>
         if standing.has_left { "Has left" } else { {words.car(standing.seats)} }
       </small>
@@ -79,7 +80,7 @@ view StatementScreen(id: Text) at "/balances/{id}" in Shell {
   live standing = @statement.standing
   live columns = [
     data_table.column("date", "Day"),
-    data_table.column("sort_name", "Driver", cell_class: "name-cell"),
+    name_columns.column("driver", "Driver"),
     data_table.column("head_count", "Aboard"),
     data_table.column("change", "Change", cell_class: "card-top"),
     data_table.column("balance", "Balance after"),
@@ -98,9 +99,9 @@ view StatementScreen(id: Text) at "/balances/{id}" in Shell {
     </dl>
     <data_table.Table table={@table} label="Trips" empty="No trips yet.">
       view cell(entry, field) {
-        match field {
+        match name_columns.field_of(field) {
           "date" => <a class="row-link" href="/days/{entry.date}">{words.dated(entry.date)}</a>
-          "sort_name" => "{entry.driver}"
+          "driver" => "{entry.driver.text}"
           "change" => <Amount points={entry.change}/>
           "balance" => <Amount points={entry.balance}/>
           else => "{@table.cell_text(entry, field)}"

@@ -9,17 +9,18 @@ import ../../src/people { Account }
 import ../../src/profile
 import ../../src/roles { Role }
 import ./layout { Field, Shell }
+import ./name_columns
 
 view PeopleScreen() at "/people" in Shell {
   live everyone = await Server.people.list()
   live me = await Server.profile.me()
   live columns = [
-    data_table.column("sort_name", "Name", cell_class: "name-cell"),
+    name_columns.column("bare_name", "Name"),
     data_table.column("role", "Role"),
     data_table.column("status", "Status", has_data: false),
     data_table.actions_column("Changes"),
   ]
-  live table = data_table.table(@everyone, it => it.id, @columns, default_sort: "sort_name")
+  live table = data_table.table(@everyone, it => it.id, @columns, default_sort: @columns[0].field)
 
   <title>"People"</title>
   <main class="flow">
@@ -28,10 +29,10 @@ view PeopleScreen() at "/people" in Shell {
       <div class="wide stack">
         <data_table.Table table={@table} label="Accounts">
           view cell(person, field) {
-            match field {
-              "sort_name" => <div class="who">
-                <Avatar name={person.name}/>
-                <div>{person.name} <small>{person.email}</small></div>
+            match name_columns.field_of(field) {
+              "bare_name" => <div class="who">
+                <Avatar name={person.bare_name.text}/>
+                <div>{person.bare_name.text} <small>{person.email}</small></div>
               </div>
               "status" => <Status person={person}/>
               "actions" => {
@@ -64,7 +65,7 @@ view Changes(person: Account, is_admin: Bool) {
 
     detail = "They'll be signed out, and their coming days cleared. Their trips and balance stay."
     if await dialog.confirm(
-      "Has {person.name} left?",
+      "Has {person.bare_name.text} left?",
       detail: detail,
       accept: "Disable",
       is_destructive: true,

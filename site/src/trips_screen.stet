@@ -8,6 +8,7 @@ import extra/data_table { Query }
 import ../../src/pool
 import ../../src/trips { ListedTrip }
 import ./layout { Shell }
+import ./name_columns
 import ./words
 
 // The table searches a date without its weekday, so `shown_day` gives it that too.
@@ -31,9 +32,7 @@ view TripsScreen() at "/trips" in Shell {
 
   live columns = [
     data_table.column("trip.date", "Day", also_shows: ["shown_day"]),
-    data_table.column("trip.sort_name", "Driver", cell_class: "name-cell", also_shows: [
-      "trip.driver",
-    ]),
+    name_columns.column("trip.driver", "Driver", is_searched: true),
     data_table.column("trip.passengers", "Passengers", sortable: false, cell_class: "wrap"),
     data_table.column("trip.head_count", "Aboard"),
   ]
@@ -70,9 +69,9 @@ view TripsScreen() at "/trips" in Shell {
     <data_table.Table table={@table} label="Trips" empty="No trips have been recorded yet.">
       view cell(row, field) {
         trip = row.trip
-        match field {
+        match name_columns.field_of(field) {
           "trip.date" => <a class="row-link" href="/days/{trip.date}">{words.dated(trip.date)}</a>
-          "trip.sort_name" => "{trip.driver}"
+          "trip.driver" => "{trip.driver.text}"
           else => "{@table.cell_text(row, field)}"
         }
       }

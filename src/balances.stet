@@ -46,10 +46,31 @@ export query list(_: User, db: State) -> List<Standing> {
     zero_sum.of_carpool(db, everyone.map(it => it.id))
   }
 
-  listed = everyone.filter(standing => db.is_listed(standing.id))
-  prove listed == everyone.filter(standing => db.belongs_in_lists(standing.id))
-  prove every standing in everyone { db.belongs_in_lists(standing.id) or standing.balance == 0 }
+  listed = everyone.filter(standing => has_a_row(db, standing.id))
+  prove listed == everyone.filter(standing => is_here_or_has_ridden(db, standing.id))
+  prove every standing in everyone {
+    is_here_or_has_ridden(db, standing.id) or standing.balance == 0
+  }
+
   listed
+}
+
+// Someone who has left stays among the balances if they were on any trip, so that those add up to
+// zero.
+fn has_a_row(db: State, id: Str) -> Bool {
+  claim result == is_here_or_has_ridden(db, id)
+
+  if db.people.get(id)?.has_left == false { return true }
+  for row in db.trips.all() {
+    if row.value().crew.has(id) { return true }
+  }
+
+  false
+}
+
+spec fn is_here_or_has_ridden(db: State, id: Str) -> Bool {
+  db.people.row(id)?.has_left == false
+    or (any (_, trip) in db.trips.entries() { trip.crew.has(id) })
 }
 
 export query statement(_: User, db: State, id: Text) -> Statement {

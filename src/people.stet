@@ -61,7 +61,7 @@ pub Account is fields.Fields
 
 export query list(staff: Staff) -> List<Account> {
   database.members().list().items.map(member => {
-    name = database.state().people.get(member.id)?.name else panic("every account has a person")
+    name = database.state().person(member.id).name
     Account {
       id: member.id,
       bare_name: names.cell(name),
@@ -137,6 +137,6 @@ fn set_has_left(edit db: State, tx: Tx, id: Text, has_left: Bool) {
   if has_left {
     rides.clear_from(edit db, db.today(tx.now), id)
   } else {
-    check_name_is_free(db, id, db.name_of(id).bare)
+    check_name_is_free(db, id, db.person(id).name)
   }
 }

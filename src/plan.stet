@@ -161,7 +161,7 @@ fn waiting_on(db: State, ledger: Ledger, today: Date, date: Date) -> List<Rider>
   prove ticks.all_distinct(((key, _)) => key.1)
 
   ticked = ticks.map((((_, id), ride)) => {
-    person = db.people.get(id) else panic("every account has a person")
+    person = db.person(id)
     Rider {
       id,
       name: person.to_name(),

@@ -12,7 +12,7 @@ fn profile_of(person: Person) -> Profile { Profile { name: person.name, seats: p
 export query me(user: User, db: State) -> Me {
   Me {
     id: user.id,
-    profile: profile_of(access.own_person(db, user)),
+    profile: profile_of(db.person(user.id)),
     is_coordinator: access.is_coordinator(user),
     is_admin: access.is_admin(user),
   }
@@ -28,7 +28,7 @@ export mutation update(user: User, edit db: State, change: Edit<Profile>) -> Pro
   // Nobody leaves the carpool, or comes back, by saving their profile.
   claim db.people.row(user.id)?.has_left == (old db).people.row(user.id)?.has_left
 
-  var person = access.own_person(db, user)
+  var person = db.person(user.id)
   changed = change.over(profile_of(person))
   check_name_is_free(db, user.id, changed.name)
   person.name = changed.name

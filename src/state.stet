@@ -14,6 +14,8 @@ import ./names
 import ./pool_settings { Settings }
 import ./roles { Role }
 
+part state_ledger, state_lookups
+
 // A form shows the message that follows each `where`.
 pub type UserName = Text
   where not it.is_blank() and it.char_count() <= 100, "Enter a name of up to 100 characters."
@@ -27,8 +29,6 @@ pub type Seats = Int where it == 0 or 2 <= it <= max_seats, "Choose from 2 to 15
 // `seats` is none until they've said. Someone who leaves keeps their row, since their balance
 // stays.
 pub data Person { name: UserName, seats: Seats? = none, has_left: Bool = false }
-
-pub fn Person.to_name(self) -> Name { Name { bare: @name, has_left: @has_left } }
 
 // Someone needs a ride on some day. Only a Trip changes a balance.
 pub data Ride { offers_car: Bool }
@@ -159,11 +159,11 @@ pub State is saved_state.Stored {
     )
     proved require kept_number
 
-    kept_first_record = tx.keeps_rule(
+    kept_corrector = tx.keeps_rule(
       "only a coordinator changes a saved trip",
       data_rules.changed_by_coordinator(before, after, tx),
     )
-    proved require kept_first_record
+    proved require kept_corrector
 
     kept_leavers = tx.keeps_rule(
       "only a coordinator includes someone who has left and has no tick for that day",
@@ -224,13 +224,6 @@ pub State is saved_state.Stored {
   }
 }
 
-pub fn State.knows(self, crew: Crew) -> Bool {
-  spec has_passengers = every id in crew.passengers { @people.row(id) is not none }
-  claim result == (@people.row(crew.driver) is not none and has_passengers)
-
-  @people.has(crew.driver) and crew.passengers.all(id => @people.has(id))
-}
-
 // This is true of a new carpool, and `invariants` proves that each change and each start keeps it.
 pub spec fn State.knows_every_crew(self) -> Bool {
   every key: (Date, Int) {
@@ -252,139 +245,3 @@ pub spec fn State.has_nobody_twice(self) -> Bool {
 }
 
 pub proof fn new_carpool_has_nobody_twice() { claim State {}.has_nobody_twice() }
-
-// A day's trips with their numbers, in the order that they were recorded.
-pub fn State.trips_on(self, day: Date) -> List<(Int, Trip)> {
-  claim every (number, trip) in result {
-    @trips.row((day, number)) is some(saved) and identical(saved, trip)
-  }
-
-  claim every number: Int {
-    @trips.row((day, number)) is none or (any it in result { it.0 == number })
-  }
-
-  rows = @trips.all().under(day).to_list()
-  prove every (key, _) in rows { key.0 == day }
-  rows.map((((_, number), trip)) => (number, trip))
-}
-
-// Whether nobody in this crew is on a trip that day besides the one with this number.
-pub fn State.is_apart_from_others(self, day: Date, number: Int, crew: Crew) -> Bool {
-  claim result == (every other: Int {
-    if other != number and @trips.row((day, other)) is some(trip) {
-      every id: Text { not (crew.has(id) and trip.crew.has(id)) }
-    }
-  })
-
-  @trips_on(day).all(((other, trip)) => other == number or not crew.overlaps(trip.crew))
-}
-
-pub fn State.aboard_on(self, day: Date) -> Set<Text> {
-  claim every id: Text { result.has(id) == @has_trip_with(day, id) }
-
-  trips = @trips_on(day)
-  var aboard = Set<Text>()
-  for done, (_, trip) in trips {
-    invariant every id: Text {
-      aboard.has(id) == (any it in trips[..done] { it.1.crew.has(id) })
-    }
-
-    aboard.add(trip.crew.driver)
-    for id in trip.crew.passengers { aboard.add(id) }
-  }
-
-  aboard
-}
-
-pub fn State.is_aboard(self, day: Date, id: Text) -> Bool {
-  claim result == @has_trip_with(day, id)
-
-  @trips_on(day).any(((_, trip)) => trip.crew.has(id))
-}
-
-pub spec fn State.has_trip_with(self, day: Date, id: Text) -> Bool {
-  any number: Int {
-    @trips.row((day, number)) is some(trip) and trip.crew.has(id)
-  }
-}
-
-pub fn State.name_of(self, id: Str) -> Name {
-  @people.get(id)?.to_name() else panic("every account has a person")
-}
-
-// Whether someone besides `id`, who is still in the carpool, goes by this name.
-pub fn State.is_name_taken(self, id: Str, name: Str) -> Bool {
-  claim result == (any other_id: Text {
-    other_id != id and @people.row(other_id) is some(other) and other.holds_name(name)
-  })
-
-  for (other_id, other) in @people.all().to_list() {
-    prove @people.row(other_id) == other
-    if other_id != id and other.holds_name(name) { return true }
-  }
-
-  false
-}
-
-fn Person.holds_name(self, name: Str) -> Bool {
-  not @has_left and names.key(@name) == names.key(name)
-}
-
-// Someone who has left stays among the balances if they were on any trip, so that those add up to
-// zero.
-pub fn State.is_listed(self, id: Str) -> Bool {
-  claim result == @belongs_in_lists(id)
-
-  if @people.get(id)?.has_left == false { return true }
-  for row in @trips.all() {
-    if row.value().crew.has(id) { return true }
-  }
-
-  false
-}
-
-pub spec fn State.belongs_in_lists(self, id: Str) -> Bool {
-  @people.row(id)?.has_left == false or (any (_, trip) in @trips.entries() { trip.crew.has(id) })
-}
-
-pub fn State.today(self, now: Moment) -> Date { @settings.date_at(now) }
-
-pub fn State.ledger(self) -> Ledger {
-  claim @agrees_with(result)
-
-  // `map` would copy each crew a second time.
-  var crews = List<DatedCrew>()
-  for ((day, _), trip) in take @trips.all().to_list() {
-    crews.push(DatedCrew { day, crew: take trip.crew })
-  }
-
-  prove identical(crews, @trips.entries()
-    .map(((key, trip)) => DatedCrew { day: key.0, crew: trip.crew }))
-  Ledger.of(crews)
-}
-
-pub spec fn State.agrees_with(self, ledger: Ledger) -> Bool {
-  every person: Text {
-    ledger.balance(person) == @true_balance(person)
-      and @is_last_drive(person, ledger.last_drove(person))
-  }
-}
-
-// Each saved trip that they were on counts once, and no other counts at all.
-pub spec fn State.true_balance(self, person: Text) -> Int {
-  @trips.entries()
-    .filter(((_, trip)) => trip.crew.has(person))
-    .sum(((_, trip)) => trip.crew.effect_on(person))
-}
-
-// `last` is the day of the latest saved trip that they drove, or none if there isn't one.
-pub spec fn State.is_last_drive(self, person: Text, last: Date?) -> Bool {
-  happened = last is none
-    or (any (key, trip) in @trips.entries() { trip.crew.driver == person and key.0 == last })
-
-  none_is_later = every (key, trip) in @trips.entries() {
-    if trip.crew.driver == person { last is some(latest) and latest >= key.0 }
-  }
-
-  happened and none_is_later
-}

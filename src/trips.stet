@@ -121,7 +121,7 @@ fn check_may_include(db: State, user: User, day: Date, crew: Crew) {
   refused = crew.coworkers().filter(id => not access.may_include(db, user, day, id))
   if refused.is_empty() { return }
 
-  who = names.joined(refused.map(id => db.name_of(id).bare))
+  who = names.joined(refused.map(id => db.person(id).name))
   has = if refused.size == 1 { "has" } else { "have" }
   reason = "{who} {has} left the carpool and {has} no tick for that day."
   fail calls.forbidden("{reason} Ask a coordinator to record this trip.")

@@ -8,13 +8,18 @@ import ./crew { Crew }
 import ./rosters { Roster, crew_from, roster_of }
 import ./state { Correction, Explanation, State, Trip }
 import ./summaries { TripSummary, summary }
+import ./trip_numbers { Holder }
 import ./trips
 
 pub type Change = recorded(TripSummary) | corrected(TripSummary) | removed
 pub data Event { by: Name, at: Moment, change: Change, reason: Text? = none }
 
-// `trip` is as it is now, or as it was when it was removed. The events are oldest first.
-pub data TripHistory { number: Int, trip: TripSummary, is_removed: Bool, events: List<Event> }
+pub data TripHistory {
+  number: Int?,       // None if a later trip has taken it over, along with its reports.
+  trip: TripSummary,  // As it is now, or as it was when it was removed.
+  is_removed: Bool,
+  events: List<Event>,  // Oldest first.
+}
 
 export mutation correct(
   _: Staff,
@@ -119,32 +124,35 @@ export query history(_: User, db: State, day: Date) -> List<TripHistory> {
   Set.of(numbers).keys().sorted().flat_map(number => histories_of(db, day, number))
 }
 
-// Only the number 0 can have had several trips, so a removal ends one of them.
 fn histories_of(db: State, day: Date, number: Int) -> List<TripHistory> {
-  var histories = List<TripHistory>(), changes = List<Event>()
-  for Correction { by, at, reason, was, became } in db.corrections.all()
-      .under((day, number))
-      .values() {
-    if changes.is_empty() { changes.push(recording_of(db, was)) }
-    change: Change = if became is some(crew) { :corrected(summary(db, crew)) } else { :removed }
-    changes.push(Event { by: db.name_of(by), at, change, reason })
-    if became is none {
-      events = replace(edit changes, [])
-      histories.push(TripHistory { number, trip: summary(db, was.crew), is_removed: true, events })
-    }
+  var histories = List<TripHistory>()
+  holders = trip_numbers.holders(db, (day, number))
+  for i, holder in holders {
+    histories.push(TripHistory {
+      number: if i == holders.size - 1 { number } else { none },
+      trip: summary(db, holder.trip.crew),
+      is_removed: holder.is_removed,
+      events: events_of(db, holder),
+    })
   }
 
-  trip = db.trips.get((day, number)) else return histories
-  events = if changes.is_empty() { [recording_of(db, trip)] } else { changes }
-  histories + [TripHistory { number, trip: summary(db, trip.crew), is_removed: false, events }]
+  histories
 }
 
-fn recording_of(db: State, trip: Trip) -> Event {
-  Event {
-    by: db.name_of(trip.recorded_by),
-    at: trip.recorded_at,
-    change: :recorded(summary(db, trip.crew)),
+fn events_of(db: State, holder: Holder) -> List<Event> {
+  first = holder.corrections.first()?.was else holder.trip
+  recording = Event {
+    by: db.name_of(first.recorded_by),
+    at: first.recorded_at,
+    change: :recorded(summary(db, first.crew)),
   }
+
+  [recording] + holder.corrections.map(it => Event {
+    by: db.name_of(it.by),
+    at: it.at,
+    change: if it.became is some(crew) { :corrected(summary(db, crew)) } else { :removed },
+    reason: it.reason,
+  })
 }
 
 fn saved_trip(db: State, key: (Date, Int)) -> Trip {

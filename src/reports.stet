@@ -8,6 +8,7 @@ import ./access
 import ./roles { Role }
 import ./state { Explanation, Report, State }
 import ./summaries { TripSummary }
+import ./trip_numbers
 import ./trips
 
 pub data OpenReport { day: Date, number: Int, author_id: Text, author: Name, text: Text }
@@ -57,13 +58,12 @@ fn find(db: State, user: User, key: (Date, Int, Text)) -> ListedReport? {
   (day, number, author_id) = key
   stored = try db.reports.get(key)
   report = try access.report(user, stored)
-  saved = db.trips.get((day, number))
-  removals = db.corrections.all().under((day, number)).values().filter(it => it.became is none)
-  trip = saved else removals.last()?.was else panic("a trip only goes by a removal")
+  holders = trip_numbers.holders(db, (day, number))
+  last = holders.last() else panic("a trip only goes by a removal")
   ListedReport {
     report: OpenReport { day, number, author_id, author: db.name_of(author_id), text: report.text },
-    trip: summaries.summary(db, trip.crew),
-    is_removed: saved is none,
-    may_mean_earlier_trip: not report.named_its_trip and removals.size + Int(saved is not none) > 1,
+    trip: summaries.summary(db, last.trip.crew),
+    is_removed: last.is_removed,
+    may_mean_earlier_trip: not report.named_its_trip and holders.size > 1,
   }
 }

@@ -63,8 +63,7 @@ pub State is store.Tables {
   reports as store.key_version(2, by: number_report)
 }
 
-// Earlier releases had one trip a day, and knew it by its day alone. All that they saved gets trip
-// number 0. If they removed a trip and recorded another, both have it, one after the other.
+// What was saved before trips had numbers gets the number 0, as trip_numbers.stet explains.
 fn number_trip(day: Date) -> (Date, Int)? { (day, 0) }
 fn number_correction(key: (Date, Int)) -> (Date, Int, Int)? { (key.0, 0, key.1) }
 fn number_report(key: (Date, Text)) -> (Date, Int, Text)? { (key.0, 0, key.1) }

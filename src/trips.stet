@@ -13,6 +13,7 @@ import ./roles { Role }
 import ./rosters { Roster, crew_from }
 import ./state { State, Trip }
 import ./summaries { Aboard, TripSummary, summary }
+import ./trip_numbers
 
 // An earlier year is a slip. Refusing it also bounds the trips that each screen has to add up.
 pub const first_year = 2000
@@ -66,7 +67,7 @@ export mutation record(user: User, edit db: State, edit tx: Tx, day: Date, roste
   claim succeeds == (is_allowed and is_in_range and is_first and roster.is_valid(old db))
 
   // It saves that crew as a new trip on that day, and changes nothing else.
-  spec key = (day, unused_number(old db, day))
+  spec key = (day, trip_numbers.unused(old db, day))
   claim if succeeds {
     (old db).trips.row(key) is none
       and db.trips.row(key) is some(saved)
@@ -105,14 +106,7 @@ export mutation record(user: User, edit db: State, edit tx: Tx, day: Date, roste
   crew = crew_from(db, roster)
   check_may_include(db, user, day, crew)
   trip = Trip { crew, recorded_by: user.id, recorded_at: tx.now }
-  db.trips.insert((day, unused_number(db, day)), trip)
-}
-
-// A trip that was removed keeps its number, since its corrections and reports go by that.
-fn unused_number(db: State, day: Date) -> Int {
-  var number = 1
-  while db.trips.has((day, number)) or db.corrections.count_under((day, number)) > 0 { number += 1 }
-  number
+  db.trips.insert((day, trip_numbers.unused(db, day)), trip)
 }
 
 fn check_may_include(db: State, user: User, day: Date, crew: Crew) {

@@ -38,6 +38,11 @@ def trips(day):
     ]
 
 
+def numbers(day):
+    """The page shows a report under the trip that has its number."""
+    return [history.get("number") for history in call("corrections/history", day=f"2026-12-0{day}")]
+
+
 def reports():
     return [
         (listed["report"]["text"], crew(listed["trip"]), listed["is_removed"], listed["may_mean_earlier_trip"])
@@ -57,6 +62,7 @@ for _ in range(2):
         assert trips(3) == [("Ann Cy", True, ["Wrong day"]), ("Bo Cy", False, ["Cy, not Ann"])]
         assert trips(4) == [("Ann Admin Bo Cy", False, [])]
         assert reports() == REPORTS
+        assert (numbers(2), numbers(3)) == ([0], [None, 0])
 
 # A new trip inherits nothing from an old one, and an old one can still be changed.
 with server():
@@ -71,3 +77,4 @@ with server():
     call("corrections/remove", day="2026-12-03", number=0, seen=saved["roster"], reason="A holiday")
     assert trips(3) == [("Ann Cy", True, ["Wrong day"]), ("Bo Cy", True, ["Cy, not Ann", "A holiday"])]
     assert reports()[2] == ("Nobody went", "Bo Cy", True, False)
+    assert (numbers(2), numbers(3)) == ([0, 1], [None, 0])

@@ -46,7 +46,7 @@ pub view TripCard(
     } else if @own_reports.is_empty() {
       <ReportButton date={date} trip={trip}/>
     }
-    if histories.last_where(it => it.number == trip.number) is some(history) {
+    if histories.first_where(it => it.number == trip.number) is some(history) {
       <History events={history.events}/>
     }
   </article>
@@ -55,14 +55,13 @@ pub view TripCard(
 pub view RemovedTrips(histories: List<TripHistory>, reports: List<ListedReport>, my_id: Str) {
   for i, history in histories key i {
     if not history.is_removed { continue }
-    is_last_with_number = histories.get(i + 1)?.number != history.number
     <article class="card stack removed">
       <hgroup>
         <h2>"Removed trip"</h2>
         <p>"It said that {words.who_drove_whom(history.trip)}."</p>
       </hgroup>
       <OpenReports
-        reports={reports.filter(it => is_last_with_number and it.report.number == history.number)}
+        reports={reports.filter(it => it.report.number == history.number)}
         my_id={my_id}
       />
       <History events={history.events}/>

@@ -27,7 +27,6 @@
 .sign-in-again[open] { display: grid; gap: 1rem }
 .sign-in-again > .row { order: -1 }
 .sign-in-again::backdrop { background: var(--background) }
-fieldset[name=code] { display: contents }
 
 .inline-form { display: flex; flex-flow: row wrap; align-items: end; gap: 1rem }
 .inline-form > div { flex: 1 1 12rem }

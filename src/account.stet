@@ -1,19 +1,12 @@
-// Joining, signing in, and a user's own account.
+// Signing in, and a user's own account.
 import calls
-import error
 import server/backend { Password, Session, User }
-import ../share/joining { anyone_may_join }
-import ./account_mail
-import ./state { database }
+import ./state { UserName, database }
 
-pub type UserName = state.UserName
-
-// The page calls this twice: the first call mails a code, and the second brings it. Without that, a
-// stranger could take someone's address, and be given their records by a coordinator who goes by
-// it. The function that's passed last runs in the transaction that adds the user. It can refuse
-// them or save rows.
+// The plan shows when people are away from home, so nobody gets in without an invitation. The page
+// never calls this, and anyone who does is told why not.
 export mutation join(
-  edit session: Session,
+  edit _session: Session,
   name: UserName,
   email: Text,
   password: Password,
@@ -21,12 +14,8 @@ export mutation join(
 ) by anyone {
   safe to repeat
 
-  if not anyone_may_join { fail calls.forbidden("You need an invitation to join.") }
-  account_mail.check_can_send()
-  backend.sign_up_with_code(edit session, email, password, code, database, (draft, user) => {
-    if draft.state.is_name_taken(user.id, name) { fail error.conflict(code: "taken") }
-    draft.state.people.insert(user.id, state.Person { name })
-  })
+  _ = (name, email, password, code)  // They're a request's fields, so they keep their names.
+  fail calls.forbidden("You need an invitation to join.")
 }
 
 export mutation sign_in(edit session: Session, email: Text, password: Password) by anyone {

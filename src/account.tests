@@ -1,12 +1,8 @@
 import test_tabs { open_tab }
-import server/scenarios { Reply, anonymous, checkpoint }
+import server/scenarios { anonymous, checkpoint, wait }
 import ./browsing { sign_in_by_form }
 import ./main { play }
-import ./office { joined, mailed_code }
-
-fn post_join(name: Str, code: Text?) -> Reply {
-  anonymous().post_call(Server.account.join(name, "{name}@example.com", "a-password", code))
-}
+import ./office { joined }
 
 test "signing in takes the right password, which its owner can change" with scenarios, test_tabs {
   play(() => {
@@ -22,13 +18,14 @@ test "signing in takes the right password, which its owner can change" with scen
   })
 }
 
-test "nobody joins without the code that was mailed to their address" with scenarios {
+test "a request to join is refused, with or without a code, and no mail is sent" with scenarios {
   play(() => {
-    since = checkpoint()
-    _ = post_join("ann", none)
-    code = if anyone_may_join { mailed_code("ann", since) } else { "" }
-    refusal = if anyone_may_join { "That code is wrong" } else { "You need an invitation" }
-    expect post_join("bo", code).contains(refusal)
+    (since, code) = (checkpoint(), each("null", `""`, `"123456"`))
+    fields = `"name": "bo", "email": "bo@example.com", "password": "a-password", "code": ` + code
+    refusal = anonymous().post("/_calls/account/join", "\{{fields}}")
+    expect refusal.status() == 403 and refusal.contains("You need an invitation to join.")
+    wait(20s)
+    expect since.outgoing_calls("MAIL bo@example.com").is_empty()
     expect anonymous().send(Server.account.sign_in("bo@example.com", "a-password")) fails _
   })
 }

@@ -11,14 +11,13 @@ import server/backend { After, Staff, Tx }
 import server/members
 import server/password_reset
 import ../share/naming { NameCell }
-import ./account { UserName }
 import ./account_mail
 import ./names
 import ./profile { check_name_is_free }
 import ./rides
 import ./roles
 import ./roles { Role }
-import ./state { database, Person, State }
+import ./state { Person, State, UserName, database }
 
 // If the role went to whoever joined first, a stranger could take over a new server. If no admin
 // can sign in, a new ADMIN_EMAIL adds another, who can then disable the old ones.

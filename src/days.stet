@@ -2,6 +2,7 @@
 import time { Date }
 import server/backend { Now, User }
 import ../share/naming { Name }
+import ../share/suggestion { Rider }
 import ./access
 import ./names
 import ./plan { Day }
@@ -9,7 +10,6 @@ import ./roles { Role }
 import ./rosters { Roster }
 import ./state { State }
 import ./trips
-import ./turn { Rider }
 
 // Someone whom the user can put on a trip. `may_be_driver` says whether that can be as its driver.
 // If they're already on one that day, `trip` is its number, and only its own form offers them.

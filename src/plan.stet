@@ -2,6 +2,7 @@
 import time { Date }
 import server/backend { Now, User }
 import ../share/naming { Name }
+import ../share/suggestion { Rider, Turn }
 import ./access
 import ./crew { Crew, Passengers }
 import ./ledger { Ledger }
@@ -9,7 +10,7 @@ import ./names
 import ./rides { Tick }
 import ./state { Person, Ride, State }
 import ./summaries { SavedTrip }
-import ./turn { Rider, Turn, whose_turn }
+import ./turn { whose_turn }
 
 // What becomes of a day's waiting riders.
 pub type Status =

@@ -1,5 +1,5 @@
 // Choosing the fewest cars that hold a line of riders, and seating everyone in them.
-import ./turn { Carload, Rider }
+import ../share/suggestion { Carload, Rider }
 
 // Goes down the line, and takes each car unless the fewest cars could then no longer seat everyone.
 // Returns the drivers and the others, both in line order.

@@ -1,34 +1,6 @@
 // Whose turn it is to drive, among one day's riders.
-import time { Date }
-import ../share/naming { Name }
+import ../share/suggestion { Reason, Rider, Tie, Turn }
 import ./seating
-
-// `seats` is how many they offer that day, and `balance` is in points.
-pub data Rider { key id: Text, name: Name, seats: Size, balance: Int, last_drove: Date? }
-
-// One suggested car. Its passengers are in line order. With none, it isn't a trip.
-pub data Carload { driver: Rider, passengers: List<Rider> }
-
-pub fn Carload.has_room(self) -> Bool { @passengers.size + 1 < @driver.seats }
-
-// What set a single driver apart from the others who have enough seats, or else `several_cars`.
-pub type Reason =
-  | only_car
-  | furthest_behind
-  | tied(tie: Tie, passes_over: Bool)  // It passes over anyone ahead in line with too few seats.
-  | several_cars
-
-// The last two are settled by name.
-pub type Tie = drove_least_recently | never_drove | last_drove_on_same_day
-
-pub type Turn =
-  | too_few_riders
-  | too_few_seats(missing: Int)
-  | suggested(cars: List<Carload>, reason: Reason)  // The drivers are in line order.
-
-pub fn Turn.cars(self) -> List<Carload> {
-  if self is :suggested(cars, _) { cars } else { [] }
-}
 
 // A complete tie goes to whoever comes first, so pass the riders in the order of their names.
 pub fn whose_turn(riders: [Rider]) -> Turn {
@@ -81,7 +53,11 @@ pub fn whose_turn(riders: [Rider]) -> Turn {
 
   // No reason is given unless it's true.
   claim if result is :suggested(cars, reason) {
-    if cars.size == 1 { reason.is_true_of(cars[0].driver, riders) } else { reason is :several_cars }
+    if cars.size == 1 {
+      is_true_reason(reason, cars[0].driver, riders)
+    } else {
+      reason is :several_cars
+    }
   }
 
   if riders.size < 2 { return :too_few_riders }
@@ -110,12 +86,12 @@ pub fn whose_turn(riders: [Rider]) -> Turn {
 }
 
 // What each reason tells the riders. That nobody with enough seats is ahead has its own claim.
-spec fn Reason.is_true_of(self, driver: Rider, riders: [Rider]) -> Bool {
+spec fn is_true_reason(reason: Reason, driver: Rider, riders: [Rider]) -> Bool {
   able = riders.filter(rider => rider.seats >= riders.size)
   level = able.filter(rider => rider.balance == driver.balance)
   alike = level.count(rider => rider.last_drove == driver.last_drove)
   is_first = every rider in riders { driver.place_in_line() <= rider.place_in_line() }
-  match self {
+  match reason {
     :only_car => able.size == 1
     :furthest_behind => able.size > 1 and level.size == 1
     :tied(tie, passes_over) => (passes_over or is_first) and match tie {
@@ -135,15 +111,10 @@ spec fn drove_since(rider: Rider, other: Rider) -> Bool {
   }
 }
 
-// The lowest of these drives next.
-pub fn Rider.place_in_line(self) -> (Int, Int) {
-  (@balance, if @last_drove is some(day) { day.day_number() } else { Int.min_value() })
-}
-
 fn reason_for(driver: Rider, first_in_line: Rider, riders: [Rider]) -> Reason {
   proved require riders.has(driver) and driver.seats >= riders.size
   proved require every rider in riders { first_in_line.place_in_line() <= rider.place_in_line() }
-  claim result.is_true_of(driver, riders)
+  claim is_true_reason(result, driver, riders)
 
   able = riders.filter(rider => rider.seats >= riders.size)
   if able.size == 1 { return :only_car }

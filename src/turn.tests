@@ -1,3 +1,5 @@
+import time { Date }
+import ../share/naming { Name }
 import ./samples { march }
 
 fn rider(name: Str, seats: Size, balance: Int = 0, last_drove: Date? = none) -> Rider {

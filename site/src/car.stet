@@ -1,6 +1,6 @@
 // A car seen from above, with its riders in their seats.
 import avatar { Avatar }
-import ../../src/turn { Carload, Rider }
+import ../../share/suggestion { Carload, Rider }
 import ./words
 
 pub view Car(car: Carload, waiting: List<Rider>) {

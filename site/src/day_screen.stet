@@ -4,11 +4,11 @@ import icons { Icon }
 import locale
 import time { Date }
 import ../../share/naming { Name }
+import ../../share/suggestion { Rider, Turn }
 import ../../src/corrections
 import ../../src/days
 import ../../src/profile
 import ../../src/reports
-import ../../src/turn { Rider, Turn }
 import ./amount { Amount }
 import ./layout { Shell }
 import ./record_form { RecordForm }
@@ -61,7 +61,7 @@ view DayScreen(date: Date) at "/days/{date}" in Shell {
 }
 
 view Line(turn: Turn, likely: List<Name>, riders: List<Rider>, by_name: List<Rider>) {
-  live cars = if turn is :suggested(suggested, _) { suggested } else { [] }
+  live cars = turn.cars()
 
   // Where there have to be several cars, none is marked as too small.
   live seats_needed = if @cars.size > 1 { 0 } else { riders.size }

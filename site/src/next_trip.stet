@@ -1,8 +1,8 @@
 // The banner that says whose turn it is next. A rider's own car comes first.
 import locale
 import time { Date }
+import ../../share/suggestion { Carload, Rider, Turn }
 import ../../src/plan { Day }
-import ../../src/turn { Carload, Rider, Turn }
 import ./car { Car }
 import ./words
 
@@ -54,8 +54,7 @@ pub view NextTrip(day: Day, today: Date, my_id: Str) {
 }
 
 fn car_with(turn: Turn, id: Str) -> Carload? {
-  :suggested(cars, _) = turn else return none
-  cars.first_where(car => car.driver.id == id or car.passengers.any(rider => rider.id == id))
+  turn.cars().first_where(car => car.driver.id == id or car.passengers.any(rider => rider.id == id))
 }
 
 view MyCar(car: Carload, waiting: List<Rider>, my_id: Str) {

@@ -3,8 +3,8 @@ import locale
 import time { Date }
 import ../../share/hosting { with_guests }
 import ../../share/naming { Name }
+import ../../share/suggestion { Carload, Reason, Rider }
 import ../../src/summaries { TripSummary }
-import ../../src/turn { Carload, Reason, Rider }
 
 // As in "Monday, Mar 1".
 pub fn day_name(day: Date) -> Text {

@@ -60,6 +60,7 @@ pub spec fn Roster.is_free(self, db: State, day: Date, replacing: Int?) -> Bool 
 pub fn crew_from(db: State, roster: Roster) -> Crew {
   claim succeeds == roster.is_valid(db)
   claim if succeeds { roster.describes(result) }
+  claim if succeeds { db.knows(result) }
 
   if not db.people.has(roster.driver) { fail calls.invalid("Choose who drove.", field: "driver") }
   if not roster.came.all(id => db.people.has(id)) {

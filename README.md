@@ -1,14 +1,25 @@
 # Whose Turn to Drive
 
-A carpool ledger that names the next driver fairly, even though a different mix of people rides each day. Coworkers tick the days that they need a ride, and the app suggests whoever is furthest behind and has enough seats. If no car holds everyone, it suggests the fewest that do, and who goes with whom. Each car is a trip of its own. Its driver has 14 days to record who came, and after that a coordinator can. A trip can have guests, whose parts are charged to their hosts. Members can report a mistake, and a coordinator corrects it. NOTES.md has the rules in full.
+This is a web app for coworkers who share rides to work. It names the next driver fairly, even though a different mix of people rides each day.
 
-## Starting it
+Everyone aboard a trip owes an equal part of it, and the driver earns the whole of it, so each person has a balance. Coworkers tick the days that they need a ride, and the app suggests whoever is furthest behind and has enough seats. If no car holds everyone, it suggests the fewest that do, and who goes with whom. After the trip, its driver records who came, with any guests. Members can report a mistake, and a coordinator corrects it. NOTES.md has the rules in full.
 
-    ADMIN_EMAIL=you@example.com ADMIN_PASSWORD=a-long-password stet run --watch
+## Your first trip
 
-Open http://127.0.0.1:8081 and sign in. Set the time zone under Settings, and invite your coworkers under People. With no mail settings, each invitation's link is printed in the terminal. The server also starts with no settings at all, but nobody can get in until there's an admin. Admins can demote or disable each other.
+In this example, you are Ann, and you drive Bo. Start the server from this folder:
 
-To check it, run `stet prove --thorough` and `stet test --thorough --scripts`. That needs Node 22.15 or later, Chromium and Python 3.9 or later.
+    ADMIN_EMAIL=ann@example.com ADMIN_PASSWORD=a-long-password stet run
+
+1. Open http://127.0.0.1:8080, and sign in with that address and password.
+2. Under "Do you have a car?", change your name to Ann, choose 5 seats, and press "Save".
+3. Under Settings, choose your time zone, and press "Save". If today is a Saturday or a Sunday, first switch on "We ride on weekends too".
+4. Under People, invite Bo at bo@example.com. No mail is set up yet, so his link is printed in the terminal.
+5. Open that link in a private window, choose a password, and sign in as Bo. Give him 4 seats.
+6. Under Week, tick "I need a ride" for today, in both windows. Ann is told "You pick up Bo", and Bo is told "You go with Ann". They're level and neither has driven, so the first by name goes first.
+7. As Ann, press "Drove today? Record the trip". Bo is already ticked, so press "Save trip".
+8. Open Balances. Ann earned the trip and owes half of it, so she's at +0.50, and Bo is at −0.50. On the next day that they both tick, it's Bo's turn.
+
+Stop the server with Ctrl-C. It keeps what you entered in the folder data/, so delete that to start again. It also starts with no settings at all, but nobody can get in until there's an admin. Admins can demote or disable each other.
 
 ## Limits
 
@@ -26,109 +37,54 @@ To check it, run `stet prove --thorough` and `stet test --thorough --scripts`. T
 
 ## What's proved, and what's only tested
 
-The proofs are about the server. These gaps apply to all the rules below:
-- **The page is only tested.** That includes the figures on the screens, their rounding, the words for a reason, which boxes a form draws and keeps in sight, and what it sends.
-- **Which date today is** in the carpool's time zone is only tested. So is who may invite, disable and give out roles, and that visitors and those who have left are refused.
-- **Stet's store, its sign-in and its test of whether a form is up to date** are taken on trust. Races, lost replies and crashes are only tested, and nothing is proved of a call that panics or runs out of room.
+A proof covers every input, and a test only the inputs that it tries. To run both, use `stet prove --thorough` and then `stet test --thorough --scripts`. That needs Node 22.15 or later, Chromium and Python 3.9 or later.
 
-### Balances
-Proved:
-- A trip splits into exactly equal parts, one for each person aboard, guests too. The driver earns the whole trip.
-- Each coworker aboard is charged their own part, and one for each of their guests. Nobody else is charged.
-- Your balance counts each saved trip that you were on once, and no other. Your last drive is the latest trip that you drove.
-- The list of balances adds up to zero, and has nobody twice. Anyone who is missing from it has left the carpool with a balance of zero.
-- Your statement has a line for each trip that you were on, and no other. Its running balance starts from zero and ends at your balance.
+These are proved of the server:
 
-Only tested: the counts of drives and rides, the order by name, the list of trips and its search, and the driver and head count on a statement's lines.
+- **Balances.** A trip splits into exactly equal parts, and only those aboard are charged, each for themselves and their guests. Your balance and your statement count each trip that you were on once. The list of balances adds up to zero.
+- **Suggestions.** A coming day has one whenever two or more are waiting and their offered cars have enough seats. It seats each of them once, overfills no car, and uses the fewest cars. Nobody is asked to drive if a passenger who is further behind, or is level and drove less recently, could do it with enough seats for everyone. The reason that the server gives is true of those riders' seats, balances and last drives.
+- **Records.** A trip is accepted exactly when its people, its day and its sender are allowed, as NOTES.md's first two sections say. It's saved as it was sent. Nobody is ever on two trips on one day. The server offers a form just the people whom you may include.
+- **Corrections.** Only a coordinator changes or removes a trip, and only from a form that's up to date. That changes no other trip, and adds a correction that says truly who did what. No correction is ever edited or removed.
+- **Ticks, seats and settings.** Only you set your seats or tick your days, except that leaving clears your coming days. No tick changes once its day has passed, and a repeat only copies ticks from the week before. Only a coordinator changes the settings.
+- **Names.** Nobody is given the name of someone who is still in the carpool. Which names count as the same is only tested.
+- **Reports.** A member's list has just their own reports, and sending or closing one tells them nothing about anyone else's.
 
-### Whose turn it is
-Here a car only counts if its owner offered it for that day.
+These are only tested:
 
-Proved:
-- A day's waiting riders are those who ticked it and are on none of its trips. Each is there once, with their own balance, last drive and seats. On a coming day, anyone who has left is left out.
-- A day lists each of its trips, with its driver.
-- A coming day has a suggestion whenever two or more are waiting and there are enough seats. If there aren't, the number of missing seats is right.
-- A suggestion seats each waiting rider exactly once, overfills no car, and uses the fewest cars possible.
-- Nobody is asked to drive if a passenger who is further behind, or is level and drove less recently, could drive instead with enough seats for everyone.
-- The reason "only car" is given only if no other car is large enough. "Furthest behind" is given only if the driver is behind everyone else who has a large enough car.
-- A tie is given as the reason only if another rider with a large enough car is level. It says truly whether the driver drove least recently of those, or shares with another of them never having driven or the day of their last drive. If anyone is further behind, or is level and drove less recently, it says that it only counts those with enough seats.
+- **The whole page** is only tested, including its figures, its rounding, its words, and what a form shows and sends.
+- **Accounts and dates** are only tested: who may invite, disable and give out roles, that visitors and leavers are refused, that a valid profile, report or setting is accepted, that no other reply gives away a report or an email address, and which date today is.
+- **The finer choices** are only tested: the exact drivers where several would do, which car each passenger gets, who is "likely" later on, the order of names, the reminders, and which days a repeat adds.
+- **The other lists** are only tested: the trips and their search, a trip's history, and the counts of drives and rides.
+- **Races, lost replies and crashes** are only tested, and nothing is proved of a call that panics or runs out of room.
 
-Only tested: the exact choice of drivers, with its last tie-break by name, and which car each passenger gets. src/turn.tests compares those with a search of every set of drivers. Also only tested: the order of names, who is "likely" later on, which days the week shows, which trip is next, and the reminders.
-
-### Recording a trip
-Proved:
-- A record is accepted exactly when all of these hold:
-  - It's from the driver or a coordinator.
-  - Its day has come, and is in 2000 or later.
-  - It has a driver and at least one coworker as a passenger, all known to the carpool, and none of them is already on a trip that day.
-  - Each guest's host is aboard, and at most 15 are aboard with the guests.
-  - If it's a member's, its day is at most 14 days back, and anyone on it who has left has a tick for that day.
-- It's saved as a new trip on that day, with the people and the guests that were sent. Nothing else changes.
-- The people whom the server sends for a day's forms are just those whom these rules allow you, each with the trip that they're already on. For a coordinator that's everyone, even those who have left, and any of them as the driver.
-- The server gives a coordinator a form for every day from 2000 to today on which anyone is still free.
-
-Only tested: which days have a member's form, what a form begins with, its warnings, and the words of a refusal.
-
-### Correcting a trip
-Proved:
-- A coordinator's correction is accepted exactly when its form is up to date, it changes the driver, passengers or guests, and the result is a valid trip with nobody from another of that day's trips.
-- A removal is accepted exactly when the trip is still as the coordinator saw it.
-- Either does what was asked to that one trip, and adds one correction with their reason. Nothing else changes.
-
-Only tested: that a form keeps the guests that weren't touched, that other trips' open forms still save, and the history that's shown.
-
-### Ticks and profiles
-Proved:
-- A tick is accepted exactly when its day is from today to a year ahead, and you're on none of that day's trips. It's saved as you chose it.
-- Repeating a week changes no tick that's there, and adds none to a day on which you're on a trip. Each tick that it adds is as yours was seven days before, with your car or without.
-- Disabling someone clears all their coming days.
-- A name and seats that are accepted are saved as they were typed.
-
-Only tested: which days a repeat adds, and that a valid profile or valid settings are accepted.
-
-### Reports
-Proved:
-- A member's list has just their own reports, and a coordinator's has them all.
-- Sending or closing a report tells a member nothing about anyone else's.
-- Only one function can look inside a report, and it does so just for its author or a coordinator.
-
-Only tested: that no other reply gives a report away, that a valid one is saved and shown with its trip, and that no reply gives a member someone's email address.
-
-### Whatever is asked of the server
-These are proved of every change, and are also checked before each is saved:
-- Nobody is on two trips on one day, and everyone on a trip stays in the ledger.
-- Only its driver or a coordinator adds a trip, and never for a day after today or before 2000.
-- Only a coordinator adds a trip that's more than 14 days back, or that has someone who has left and has no tick for that day.
-- A trip always says who first recorded it, and when. A new trip never takes over a removed trip's history.
-- Only a coordinator changes or removes a trip. That adds a correction, and nothing else does.
-- A correction says truly who changed what and when, and is never edited or removed.
-- Only you set your seats or tick your days, except that leaving clears your coming days.
-- No tick changes on a day that has passed. A change of time zone can bring back yesterday.
-- Only you write your report, and only a coordinator changes the settings.
-- Nobody is given the name of someone who is still in the carpool. Which names count as the same is only tested.
-
-Data from an earlier release is checked at startup against the first of those rules alone. The balances' adding up to zero rests on that check.
-
-### The broad tests
-- src/model.tests compares the server with a plain model of a week, through generated actions and crashes.
-- src/access.tests searches for a request that breaks a rule. Joining without an invitation is always refused. A run can also fail to save some other kind of change, such as withdrawing an invitation or removing a trip, and then says so under "Not tested".
-- src/leavers.tests changes the day under an open form in generated ways. No tick may go out of sight, and the save has to have just those who are shown.
-- src/names.tests puts spaces and invisible characters in names, and reads back the order of the line, the forms and each table.
-- src/layout.tests measures in Chromium that the longest name fits on each screen, that sixty riders and a form with guests fit on a phone, and that the balances don't scroll sideways.
-- test/ten_years.py runs 3,653 trips among 30 people and their guests through the built server, and compares each balance with its own fractions. test/sixty_riders.py times a full week.
-- test/old_data.py starts the built server on data from the last release that had one trip a day, and test/data_before_guests.py on data from the last without guests.
+Stet's store, its sign-in and its test of whether a form is up to date are taken on trust. Data from an earlier release is checked at startup for just two things: that nobody is on two trips on one day, and that everyone on a trip is in the ledger. The balances' adding up to zero rests on that check.
 
 ## Reading the code
 
-- src/crew.stet and src/ledger.stet have the arithmetic, and src/turn.stet and src/seating.stet choose the cars.
-- src/state.stet has the saved data and lists its rules, which src/data_rules.stet spells out. src/access.stet says who may do what.
+The server is in src/, the page is in site/src/, and share/ has what both use.
+
+- src/crew.stet and src/ledger.stet have the arithmetic. src/turn.stet and src/seating.stet choose the cars, as the types in share/suggestion.stet.
+- src/state.stet has the saved data and lists its rules, which src/data_rules.stet spells out. Its parts, src/state_lookups.stet and src/state_ledger.stet, read that data. src/access.stet says who may do what.
+- A trip has three shapes. A form sends a `Roster` (src/rosters.stet), the store keeps a `Crew`, and a screen gets a `TripSummary` (src/summaries.stet). src/clashes.stet finds who is already on a trip, and src/trip_numbers.stet explains how trips are told apart.
+- share/naming.stet has the shapes in which a name is sent, and src/names.stet compares and sorts names.
 - src/zero_sum.stet and src/privacy.stet are proofs, and never run.
-- Most other files in src/ export what the screens in site/src/ call. src/office.tests has the coworkers that the scenes use.
+- Most other files in src/ export what the screens call. Both of a trip's forms draw site/src/roster_fields.stet.
 
 The page uses Stet's look, data_table, dialog, toasts, menus, combobox, avatar and icons. Two parts that might fit were left. Passengers are checkboxes and not a MultiSelect, since a driver should see everyone at once and need one tap for each. Hosts are rows and not a MultiSelect, since each has a number of guests. The week is a row of cards and not a data_table, since its days are never sorted or searched, and the same goes for one day's few riders.
 
+### The tests
+
+The .tests files in src/ are named for their subjects. They share the people and calls in src/office.tests, the steps through the page in src/browsing.tests, and the plain values in src/samples.tests. These are the broadest:
+
+- src/model.tests compares the server with a plain model of a week, through generated actions and crashes. src/turn.tests compares the suggestions with a search of every set of drivers.
+- src/access.tests searches for a request that breaks a rule. A run can fail to save some kind of change, such as withdrawing an invitation, and then says so under "Not tested". It always says that of joining, which is always refused.
+- src/open_forms.tests changes the day under an open form in generated ways, and src/names.tests hides spaces and invisible characters in names.
+- src/layout.tests measures the screens in Chromium, with long names and sixty riders.
+- The scripts in test/ run the built server on ten years of trips, on a week of sixty riders, and on data from two earlier releases.
+
 ## Putting it online
-Stet's pages are experimental, and `stet doc KNOWN.pages` lists their known bugs.
+
+Stet's support for web pages is still experimental.
 
 For a hosting service, run `stet release --verify --target x86_64-linux-gnu` and then `stet deploy docker`, which adds a Dockerfile and out/backup. Ship everything in out/, and give it these settings. `stet doc DEPLOY BACKUPS` has the rest.
 - HOST=0.0.0.0 serves other machines, and PORT is 8080 by default. HOSTS lists the names that people call it by, separated by commas, such as notes.example.com or a router's nas.lan or nas.fritz.box. The server refuses any other, apart from an address or a local name such as localhost.

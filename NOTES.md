@@ -69,7 +69,7 @@ None.
 ### The week
 - "Today" is the date in the carpool's time zone, which is UTC until a coordinator sets it.
 - Days can be ticked up to a year ahead. Your tick for today closes when you're on a trip, and a
-  repeat then leaves it alone.
+  repeat then leaves it alone. Untick "I can drive", and you aren't suggested, however far behind.
 - Saturdays and Sundays are shown if the settings say so, or if they have a tick or a trip.
 - Drivers are chosen by going down the line, and taking each car's owner unless that makes it
   impossible to seat everyone in the fewest cars. If all the offered cars are too small, the app says
@@ -114,13 +114,15 @@ None.
   its next save is refused as out of date. It then takes in the change, or asks whose guests to keep
   if both changed them.
 - Guests are shown beside their host, as in "Cy and 1 guest", and are in every head count of a trip. A
-  host's statement has one line for the trip, with the whole change.
+  host's statement has one line for the trip, with the whole change. Only coworkers count in a
+  suggestion's seats, or in the counts of drives and rides.
 
 ### After a trip
 - Removing a trip frees those who were on it, so a trip on the wrong day is removed and recorded again.
   The removed trip stays on its day's page, with its history and its open reports.
-- A member has at most one open report for each trip. It stays open until they withdraw it or a
-  coordinator marks it as settled, even if the trip is corrected or removed.
+- Passengers don't confirm a trip, but can report one of any age. A member has at most one open report
+  for each trip. It stays open until they withdraw it or a coordinator marks it as settled, even if the
+  trip is corrected or removed.
 - Balances are shown in trips, to two decimals. Their table doesn't scroll sideways, and its bars are
   left out below 784 pixels.
 - The search in Trips finds a day as it's shown, or as 2027-02-26. A weekday has to be typed as it's
